@@ -1,0 +1,36 @@
+# Notes
+
+## Open questions
+- **Is the term part of the hidden original?** Here the original is the explanation, with its required words and its note for translators. A checker's work never shows the term, but the phrasebook always lists an approved rendering under it, or agents couldn't find it.
+- **What if a check opens after the English has been public?** It's hidden again, but nobody can tell who read it meanwhile without signing in. So checkers confirm that they haven't seen it, and the editor is warned when it may have been public.
+- **When is a check finished?** Here it's open from when the rendering is sent until a checker hands in their English, or the rendering is returned or replaced. It doesn't wait for the editor's approval.
+- **May an editor approve a rendering that's flagged?** Here they may, if they write down why, since "two weeks" is a fair way to say "14 days".
+
+## Rules that must always hold
+
+### Who may see and do what
+- **Anyone,** such as a field agent, reads the phrasebook with no account. It has approved renderings and no others.
+- **A checker** sees the renderings in their languages that need a check, and turns them back into English. They never see another checker's English.
+- **A translator** reads the originals, and writes the renderings in their languages.
+- **An editor** writes the phrases, approves or returns renderings, keeps the list of languages, invites translators and checkers, and chooses their languages.
+- **An admin** is an editor who also gives out roles.
+- Each person has one role, and nobody joins without an invitation.
+
+### The blind check
+- A phrase's original is hidden from checkers and the public while any of its checks is open, in any language.
+- Nobody checks a phrase whose original the app has shown them, or could have shown them in an earlier role.
+- Nobody checks their own rendering.
+
+### The comparison
+- Every number that's missing or added on the way back is flagged.
+- Every required word that doesn't come back is flagged.
+
+### Approval
+- A rendering isn't approved until it has been checked. Only an editor approves it, and not one who translated or checked it.
+- A rendering that's changed needs a new check and a new approval.
+- When an explanation is changed, each of its renderings goes back to the translators.
+- An editor decides only on the texts that were on their screen.
+- A rendering is never returned without a note.
+- Nobody can alter or erase a rendering, a check, an approval or a note once it's been handed in, or sign one with someone else's name.
+
+## Other rules
