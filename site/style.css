@@ -21,3 +21,4 @@ fieldset[name=code] { display: contents }
 .short-form { max-width: 28rem }
 .columns { align-items: start }
 main { overflow-wrap: anywhere }
+.titled { display: grid }

@@ -3,7 +3,7 @@ import server/scenarios { anonymous }
 import server/two_worlds
 import ./account { signed_in }
 import ./main { play }
-import ./people { invited }
+import ./people { Job, invited }
 
 // Everyone works on the same phrases, so this tests roles. It finds each export by itself.
 test "each route refuses the roles that it isn't for" with scenarios {
@@ -17,11 +17,12 @@ test "only editors can tell what a member's email address is" with scenarios {
   set_time_limit(5m)
   two_worlds.run(play, worlds => {
     (admin, (bo, _)) = (signed_in("admin"), invited("bo"))
+    job = Job { role: :checker, language_ids: [] }
     _ = worlds.secretly_either(
       owner: admin,
       outsiders: [bo, anonymous()],
-      () => admin.post_call(Server.people.invite("Ann", "ann@example.com", :checker)),
-      () => admin.post_call(Server.people.invite("Ann", "amy@example.com", :checker)),
+      () => admin.post_call(Server.people.invite("Ann", "ann@example.com", job)),
+      () => admin.post_call(Server.people.invite("Ann", "amy@example.com", job)),
     )
   })
 }

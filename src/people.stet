@@ -4,12 +4,16 @@
 //
 // Nothing here sets a password or an address, since whoever can do that can sign in as anyone, and
 // read what's private to them. People choose their own passwords, by a link that's mailed to them.
+import calls { Edit }
+import fields
 import server/backend { After, Staff, Tx }
 import server/members
 import server/password_reset
 import ./account
 import ./account { UserName }
 import ./account_mail
+import ./languages
+import ./languages { Language }
 import ../share/roles
 import ../share/roles { Role }
 import ./state { database, State }
@@ -26,45 +30,70 @@ pub fn add_first_admin() {
   )
 }
 
+// What someone does on the team.
+pub data Job { role: Role, language_ids: List<Text> }
+
 pub data Person {
   key id: Text,
   name: Text,
   email: Text,
-  role: Role,
+  job: Job,
+  language_names: Text,
   is_invited: Bool,
   is_disabled: Bool,
   may_change: Bool,
 }
 
+pub Job is fields.Fields
+pub Person is fields.Fields
+
 export query list(staff: Staff) -> List<Person> {
-  database.members().list().items.map(member => Person {
+  database.members().list().items.map(member => Person(database.state(), staff, member))
+}
+
+fn Person.new(db: State, staff: Staff, member: members.Member) -> Person {
+  job = Job(db, member)
+  Person {
     id: member.id,
-    name: account.name_of(database.state(), member.id),
+    name: account.name_of(db, member.id),
     email: member.name,
-    role: roles.with_rank(member.role),
+    language_names: listed(db, job.language_ids).map(language => language.name).join(", "),
+    job,
     is_invited: member.invited,
     is_disabled: member.disabled,
-    may_change: member.role < staff.role
-      or (member.role == staff.role and staff.role >= Role.admin.rank() and member.id != staff.id),
-  })
+    may_change: may_change(staff, member),
+  }
+}
+
+fn Job.new(db: State, member: members.Member) -> Job {
+  Job { role: roles.with_rank(member.role), language_ids: db.spoken.get(member.id) else [] }
+}
+
+fn may_change(staff: Staff, member: members.Member) -> Bool {
+  member.role < staff.role or (staff.role == Role.admin.rank() and member.id != staff.id)
+}
+
+// The languages that have these ids, each once.
+fn listed(db: State, ids: [Text]) -> List<Language> {
+  languages.all(db).filter(language => ids.has(language.id))
 }
 
 // Adds a member, and mails them a link. Until they've used it, inviting them again sends a new one.
 // Checking the mail settings needs a port, which a transaction can't use. So this returns `After`,
 // and Invitation's `save` is the transaction.
-export mutation invite(_: Staff, name: UserName, email: Text, role: Role) -> After<Invitation, ()> {
+export mutation invite(_: Staff, name: UserName, email: Text, job: Job) -> After<Invitation, ()> {
   account_mail.check_can_send()
-  After(Invitation { name, email, role })
+  After(Invitation { name, email, job })
 }
 
-data Invitation { name: UserName, email: Text, role: Role }
+data Invitation { name: UserName, email: Text, job: Job }
 
 Invitation is backend.Change {
   fn save(self, staff: Staff, edit db: State, edit tx: Tx) {
-    if @role.is_editor() { roles.check_at_least(staff.role, :admin) }
+    if @job.role.is_editor() { roles.check_at_least(staff.role, :admin) }
     member = password_reset.invite(edit tx, @email, members.as_staff(staff), database)
-    members.set_role(edit tx, member.id, @role.rank(), members.as_staff(staff), database)
     db.names.put(member.id, @name)
+    _ = give_job(staff, edit db, edit tx, member, @job)
   }
 }
 
@@ -72,11 +101,31 @@ Invitation is backend.Change {
 export mutation withdraw(staff: Staff, edit db: State, edit tx: Tx, id: Text) {
   members.withdraw_invitation(edit tx, id, members.as_staff(staff), database)
   db.names.remove(id)
+  db.spoken.remove(id)
 }
 
-export mutation set_role(staff: Staff, edit _db: State, edit tx: Tx, id: Text, role: Role) {
-  roles.check_at_least(staff.role, :admin)
-  members.set_role(edit tx, id, role.rank(), members.as_staff(staff), database)
+// An editor can change someone's languages, and an admin can change their role too.
+export mutation change_job(
+  staff: Staff,
+  edit db: State,
+  edit tx: Tx,
+  id: Text,
+  change: Edit<Job>,
+) -> Job {
+  member = tx.members.get(id) else fail calls.not_found("That person is no longer on the team.")
+  if not may_change(staff, member) { fail calls.forbidden("You can't change that person's job.") }
+  saved = Job(db, member)
+  job = change.over(saved)
+  if job.role != saved.role { roles.check_at_least(staff.role, :admin) }
+  give_job(staff, edit db, edit tx, member, job)
+}
+
+// Returns the job as it's saved.
+fn give_job(staff: Staff, edit db: State, edit tx: Tx, member: members.Member, job: Job) -> Job {
+  language_ids = listed(db, job.language_ids).map(language => language.id)
+  members.set_role(edit tx, member.id, job.role.rank(), members.as_staff(staff), database)
+  db.spoken.put(member.id, language_ids)
+  Job { role: job.role, language_ids }
 }
 
 // For someone who has left. They're signed out and can't sign in, and their rows stay.

@@ -16,6 +16,9 @@ pub type State {
   // By user id. Show these to others, and not email addresses.
   pub names: store.Table<Text, UserName> = store.Table(),
   pub languages: store.Table<Text, LanguageName> = store.Table(),  // by id
+
+  // By user id: the ids of the languages that they translate or check.
+  pub spoken: store.Table<Text, List<Text>> = store.Table(),
 }
 
 pub State is store.Tables
@@ -42,7 +45,7 @@ pub State is saved_state.Stored {
   // nothing is saved. To add a rule, copy one of these, and test it in state.tests.
   fn rules(before: State, after: State, edit tx: saved_state.Tx) {
     // A new table won't compile until it's listed here. Give it a rule, or write `name: _`.
-    State { names, languages } = after
+    State { names, languages, spoken } = after
 
     only_own_name = names.all_changes(before.names, (member_id, _, _) => member_id == tx.user_id)
     tx.guard_rule(
@@ -51,8 +54,9 @@ pub State is saved_state.Stored {
     )
 
     languages_are_same = languages.all_changes(before.languages, (_, _, _) => false)
+      and spoken.all_changes(before.spoken, (_, _, _) => false)
     kept_languages = tx.keeps_rule(
-      "only an editor changes the languages",
+      "only an editor changes the languages, or who works in them",
       languages_are_same or tx.role >= Role.editor.rank(),
     )
     proved require kept_languages

@@ -16,6 +16,7 @@ test "only an editor can set someone else's name" {
   expect is_allowed("bo", :editor, db => db.names.put("ann", "Ann"))
 }
 
-test "only an editor changes the languages" (role: Role) {
+test "only an editor changes the languages, or who works in them" (role: Role) {
+  expect is_allowed("ann", role, db => db.spoken.put("ann", ["so"])) == role.is_editor()
   expect is_allowed("ann", role, db => db.languages.put("so", "Somali")) == role.is_editor()
 }
