@@ -1,0 +1,144 @@
+// Finds the numbers in English text, whether they're in figures or in words.
+import unicode
+import ./number_words { scale, word_at }
+import ./tokens
+
+// `value` is the same however the number was written, so "5,000" and "five thousand" are both
+// "5000". It's text so that no figure is too long for it. `start` and `end` are offsets in bytes.
+pub data Number { value: Text, unit: Text?, start: Int, end: Int }
+
+// `length` is how many tokens it took.
+data Reading { value: Text, length: Int }
+
+pub fn find(text: Str) -> List<Number> {
+  parts = tokens.split(text)
+  words = parts.map(token => token.text)
+  var found = List<Number>(), index = 0
+  while index < words.size {
+    reading = read_number(words[index..]) else {
+      index += if begins_with(words[index..], ["no", "one"]) { 2 } else { 1 }
+      continue
+    }
+
+    next = index + reading.length
+    found.push(Number {
+      value: reading.value,
+      unit: unit_named(word_at(words, next)),
+      start: parts[index].start,
+      end: parts[next - 1].end,
+    })
+
+    index = next
+  }
+
+  found
+}
+
+fn begins_with(words: [Text], wanted: [Str]) -> Bool {
+  for index, word in wanted {
+    if word_at(words, index) != word { return false }
+  }
+
+  true
+}
+
+// Reads a number with what may follow it, as in "2 and a half million" or "half a million".
+fn read_number(words: [Text]) -> Reading? {
+  // Nothing adds to an ordinal, so "the first hundred days" has two numbers.
+  if number_words.ordinal(words) is some(ordinal) {
+    return Reading { value: "{ordinal.value}", length: ordinal.length }
+  }
+
+  var number = try (fraction(words) else figure(words) else spelled(words))
+  if number.value.has('/') or not number.value[0].is_digit() { return number }
+  if not number.value.has('.') and begins_with(words[number.length..], ["and", "a", "half"]) {
+    number = Reading { value: "{number.value}.5", length: number.length + 3 }
+  }
+
+  at = number.length + (if begins_with(words, ["half", "a"]) { 1 } else { 0 })
+  zeros = scale(word_at(words, at)) else return number
+  Reading { value: shifted(number.value, zeros), length: at + 1 }
+}
+
+fn is_figure(word: Str) -> Bool { word.bytes.any(byte => byte.is_digit()) }
+
+// As in "2,500", "2.5k" or "21st".
+fn figure(words: [Text]) -> Reading? {
+  if not is_figure(words[0]) { return none }
+  match word_at(words, 1) {
+    "k" => Reading { value: shifted(words[0], 3), length: 2 }
+    "m" => Reading { value: shifted(words[0], 6), length: 2 }
+    "st" | "nd" | "rd" | "th" => Reading { value: shifted(words[0], 0), length: 2 }
+    else => Reading { value: shifted(words[0], 0), length: 1 }
+  }
+}
+
+fn spelled(words: [Text]) -> Reading? {
+  if other_number_word(words[0]) is some(value) { return Reading { value, length: 1 } }
+  number = try number_words.cardinal(words)
+  Reading { value: "{number.value}", length: number.length }
+}
+
+table other_number_word(word: Str) -> Text? {
+  "half"               => "0.5"
+  "quarter"            => "0.25"
+  "once"               => "1"
+  "twice" or "double"  => "2"
+  "thrice" or "triple" => "3"
+  "dozen"              => "12"
+  "fortnight"          => "14"
+  "dozens" or "hundreds" or "thousands" or "millions" => word
+  else                 => none
+}
+
+// As in "½", "2/3", "a third" or "three quarters".
+fn fraction(words: [Text]) -> Reading? {
+  (first, second, third) = (word_at(words, 0), word_at(words, 1), word_at(words, 2))
+  if unicode.nfkc(first).cut_text("\u{2044}") is (above, some(below)) {
+    return Reading { value: ratio(above, below), length: 1 }
+  }
+
+  if is_figure(first) and second == "/" and is_figure(third) {
+    return Reading { value: ratio(first, third), length: 3 }
+  }
+
+  divisor = try number_words.denominator(second)
+  count = if first is "a" | "an" { 1 } else { (try number_words.cardinal(words[..1])).value }
+  if count < divisor { Reading { value: ratio("{count}", "{divisor}"), length: 2 } } else { none }
+}
+
+fn ratio(above: Str, below: Str) -> Text {
+  match (above, below) {
+    ("1", "2") => "0.5"
+    ("1", "4") => "0.25"
+    ("3", "4") => "0.75"
+    else => "{above}/{below}"
+  }
+}
+
+// Moves a figure's decimal point to the right, and drops the zeros that make no difference.
+fn shifted(written: Str, places: Int) -> Text {
+  (before_point, after_point) = written.cut('.')
+  decimals = (after_point else "").pad_end(places, fill: '0')
+  digits = "{before_point}{decimals[..places]}.{decimals[places..]}"
+  trimmed = unicode.trim_where(digits, c => c == '0')
+  padded: Text = if trimmed.starts_with(".") { "0{trimmed}" } else { trimmed }
+  padded.strip_suffix(".") else padded
+}
+
+// The things that an explanation of livestock cover is likely to count.
+table unit_named(word: Str) -> Text? {
+  "hour" or "hours"                  => "hours"
+  "day" or "days"                    => "days"
+  "week" or "weeks"                  => "weeks"
+  "month" or "months"                => "months"
+  "season" or "seasons"              => "seasons"
+  "year" or "years"                  => "years"
+  "%" or "percent"                   => "percent"
+  "shilling" or "shillings" or "bob" => "shillings"
+  "cow" or "cows" or "cattle"        => "cattle"
+  "camel" or "camels"                => "camels"
+  "goat" or "goats"                  => "goats"
+  "sheep"                            => "sheep"
+  else                               => none
+}

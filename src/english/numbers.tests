@@ -1,0 +1,81 @@
+fn values(text: Str) -> List<Text> { find(text).map(number => number.value) }
+
+test "figures are read however they're punctuated" {
+  expect values("KSh5,000, Ksh.500 or 500/=") == ["5000", "500", "500"]
+  expect values("2.50%, .5, 007, 0 and 100.0.") == ["2.5", "0.5", "7", "0", "100"]
+  expect values("days 1,2 and 5-10") == ["1", "2", "5", "10"]
+  expect values("1.5 million, 2.5k or 3m") == ["1500000", "2500", "3000000"]
+  expect values("9".repeat(60)) == ["9".repeat(60)]
+}
+
+test "numbers in words are read too" {
+  expect values("A hundred and twenty-one goats") == ["121"]
+  expect values("fifteen hundred, or a thousand and one") == ["1500", "1001"]
+  expect values("the 21st, or the twenty-first") == ["21", "21"]
+  expect values("once or twice in a fortnight") == ["1", "2", "14"]
+  expect values("thousands of cattle") == ["thousands"]
+}
+
+test "fractions" {
+  expect values("half, ½, 1/2 or one half") == ["0.5", "0.5", "0.5", "0.5"]
+  expect values("a third, two thirds, 2/3 or three quarters") == ["1/3", "2/3", "2/3", "0.75"]
+  expect values("two and a half months, half a million") == ["2.5", "500000"]
+}
+
+test "numbers that are next to each other stay apart" {
+  expect values("between two hundred and five hundred") == ["200", "500"]
+  expect values("between two thousand and five thousand") == ["2000", "5000"]
+  expect values("twenty, one two") == ["20", "1", "2"]
+  expect values("the first hundred days") == ["1", "100"]
+}
+
+expect values("No one often tends someone's money").is_empty()
+expect values("").is_empty()
+expect find("é twenty-one days") == [Number { value: "21", unit: "days", start: 3, end: 13 }]
+
+// This is written from the other direction, and shares no table with the reader.
+fn spell(n: Int) -> Text {
+  small = "zero one two three four five six seven eight nine ten eleven twelve thirteen fourteen fifteen sixteen seventeen eighteen nineteen"
+  tens = "- - twenty thirty forty fifty sixty seventy eighty ninety"
+  for (size, name) in [
+    (1_000_000_000, "billion"), (1_000_000, "million"), (1_000, "thousand"), (100, "hundred"),
+  ] {
+    if n < size { continue }
+    head = "{spell(n / size)} {name}"
+    rest = n % size
+    return if rest == 0 {
+      head
+    } else if rest < 100 {
+      "{head} and {spell(rest)}"
+    } else {
+      "{head} {spell(rest)}"
+    }
+  }
+
+  if n < 20 { return small.words().list()[n] }
+  if n % 10 == 0 { tens.words().list()[n / 10] } else { "{spell(n - n % 10)}-{spell(n % 10)}" }
+}
+
+test "a number is the same in words as in figures" (drawn: u32) {
+  n = Int(drawn)
+  expect values("Pay {spell(n)} shillings, or KSh {n.with_commas()}.") == ["{n}", "{n}"]
+}
+
+const vocabulary: [Str] = [
+  "a", "and", "half", "one", "twenty", "third", "hundred", "thousand", "billion", "thousands", "7",
+  "0.50", "1,000", "/", ".", ",", "½", "k", "no", "days",
+]
+
+test "no digit is passed over, whatever is around it" (choices: List<u8>) {
+  text = choices.map(choice => vocabulary[choice % vocabulary.size]).join(each(" ", ""))
+  found = find(text)
+  for offset, byte in text.bytes {
+    if byte.is_digit() {
+      expect found.count(number => number.start <= offset < number.end) == 1
+    }
+  }
+}
+
+test "any text can be read" (text: Text) {
+  expect find(text).all(number => not text[number.start..number.end].is_empty())
+}

@@ -1,0 +1,91 @@
+// Splits English text into words, figures and signs.
+import unicode
+
+// `start` and `end` are offsets in the text, in bytes. `text` is in a standard form: a word is in
+// lower case, and a figure has only ASCII digits and a decimal point.
+pub data Token { text: Text, start: Int, end: Int }
+
+// Spaces and hyphens only separate tokens, so "twenty-one" is the same as "twenty one".
+pub fn split(text: Str) -> List<Token> {
+  var tokens = List<Token>(), start = 0
+  while first_char(text[start..]) is some(first) {
+    token = token_at(text, start, first)
+    start = token.end
+    if not is_separator(first) { tokens.push(token) }
+  }
+
+  tokens
+}
+
+fn token_at(text: Str, start: Int, first: Char) -> Token {
+  if is_digit(first) or is_leading_point(text, start) {
+    end = figure_end(text, start)
+    return Token { text: plain_figure(text[start..end]), start, end }
+  }
+
+  if unicode.is_letter(first) {
+    end = word_end(text, start)
+    return Token { text: plain_word(text[start..end]), start, end }
+  }
+
+  sign: Text = "{first}"
+  Token { start, end: start + sign.size, text: sign }
+}
+
+fn first_char(text: Str) -> Char? {
+  for first in text.chars { return first }
+  none
+}
+
+fn is_digit(c: Char) -> Bool { unicode.digit_value(c) is not none }
+
+fn is_separator(c: Char) -> Bool {
+  c is '-' | '\u{2010}' | '\u{2011}' or c.is_space() or unicode.category(c) is :space_separator
+}
+
+fn leading_digits(text: Str) -> Str { unicode.split_prefix_where(text, is_digit).0 }
+
+// The point in " .5" begins a figure, but the one in "Ksh.500" doesn't.
+fn is_leading_point(text: Str, at: Int) -> Bool {
+  rest = text[at..].strip_prefix(".") else return false
+  not leading_digits(rest).is_empty()
+    and (at == 0 or text[at - 1].is_space() or text[at - 1] == '(')
+}
+
+// A comma is part of a figure only if three digits follow it, as in "5,000" and not in "1,2".
+fn figure_end(text: Str, start: Int) -> Int {
+  var end = start + leading_digits(text[start..]).size
+  while text[end..].strip_prefix(",") is some(rest) and leading_digits(rest).char_count() == 3 {
+    end += 1 + leading_digits(rest).size
+  }
+
+  if text[end..].strip_prefix(".") is some(rest) and not leading_digits(rest).is_empty() {
+    end += 1 + leading_digits(rest).size
+  }
+
+  end
+}
+
+fn plain_figure(written: Str) -> Text {
+  var plain = ""
+  for c in written.chars {
+    if unicode.digit_value(c) is some(digit) { plain.add("{digit}") }
+    if c == '.' { plain.add(".") }
+  }
+
+  plain
+}
+
+// An apostrophe stays inside its word, so that "can't" is never taken for "can".
+fn word_end(text: Str, start: Int) -> Int {
+  (word, _) =
+    unicode.split_prefix_where(text[start..], c => unicode.is_letter(c) or is_apostrophe(c))
+  start + unicode.trim_where(word, is_apostrophe).size
+}
+
+fn is_apostrophe(c: Char) -> Bool { c is '\'' | '’' }
+
+fn plain_word(written: Str) -> Text {
+  word = unicode.lower(written).replace("’", "'")
+  word.strip_suffix("'s") else word
+}
