@@ -1,0 +1,60 @@
+// Writes each marked piece as in "[missing: 30]".
+fn drawn(pieces: [Piece]) -> Text {
+  pieces.map(it => if it.mark is :plain { it.text } else { "[{it.mark.name}: {it.text}]" }).join("")
+}
+
+expect flags("Wait 30 days, and pay 5,000.", ["pay"], "Pay five thousand after thirty days.")
+  == Flags {}
+
+test "a number that changes is both missing and added" {
+  compared = compare("No payout for 30 days.", ["payout", "days"], "No money for thirteen days.")
+  expect compared.flags
+    == Flags { missing_numbers: ["30"], added_numbers: ["13"], missing_words: ["payout"] }
+  expect compared.flag_count == 3
+  expect drawn(compared.original) == "No [missing: payout] for [missing: 30] [kept: days]."
+  expect drawn(compared.back) == "No money for [added: thirteen] [kept: days]."
+}
+
+test "a number that's said twice has to come back twice" {
+  compared = compare("5 goats and 5 cows", [], "goats and five cattle")
+  expect compared.flags == Flags { missing_numbers: ["5"] }
+  expect drawn(compared.original) == "[missing: 5] goats and [kept: 5] cows"
+}
+
+test "numbers that come back counting something else are flagged" {
+  compared = compare("1 cow is 10 goats", [], "ten cows are one goat")
+  expect compared.flags == Flags {
+    changed_units: [
+      ChangedUnit { value: "1", sent: "cattle", returned: "goats" },
+      ChangedUnit { value: "10", sent: "goats", returned: "cattle" },
+    ],
+  }
+
+  expect drawn(compared.back) == "[changed: ten] cows are [changed: one] goat"
+  expect flags("30 days", [], "30 whole days") == Flags {}
+}
+
+test "a number that's kept doesn't cover up the missing words around it" {
+  expect drawn(compare("after 30 days", ["after 30 days"], "before 30 days").original)
+    == "[missing: after 30 days]"
+}
+
+test "the marked numbers are the flagged ones" (sent: List<u8>, returned: List<u8>) {
+  (original, back) = (sent.map(n => "{n % 4}"), returned.map(n => "{n % 4}"))
+  compared = compare(original.join("; "), [], back.join("; "))
+  var missing = List<Text>(), added = copy back
+  for value in original {
+    if added.find(value) is some(index) { _ = added.remove(index) } else { missing.push(value) }
+  }
+
+  expect compared.flags.missing_numbers.sorted() == missing.sorted()
+  expect compared.flags.added_numbers.sorted() == added.sorted()
+  expect compared.original.filter(it => it.mark is :missing).map(it => it.text) == missing
+  expect compared.back.filter(it => it.mark is :added).map(it => it.text) == added
+}
+
+test "marking leaves both texts whole" (original: Text, word: Text, back: Text) {
+  compared = compare(original, [word], back)
+  expect compared.original.map(it => it.text).join("") == original
+  expect compared.back.map(it => it.text).join("") == back
+}
