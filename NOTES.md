@@ -37,3 +37,4 @@
 - A number is the same in figures or in words, so "5,000" matches "five thousand" and "1st" matches "first". Fractions, "once", "twice", "dozen" and "fortnight" count too, and so does "one" except in "no one". A hyphen is never a minus.
 - A number has to come back as many times as it was said. One that comes back with another common unit, as "30 months" for "30 days", is flagged too.
 - A required word matches as a whole word, whatever its capitals, and in the singular or the plural.
+- A term is listed once, whatever its capitals, and each required word has to be in its explanation.

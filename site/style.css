@@ -22,3 +22,28 @@ fieldset[name=code] { display: contents }
 .columns { align-items: start }
 main { overflow-wrap: anywhere }
 .titled { display: grid }
+.long-form { max-width: 46rem }
+
+/* The texts that travel there and back. */
+.passage { font: 1.2rem/1.7 var(--font-heading); white-space: pre-wrap }
+textarea.passage { min-height: 10rem }
+.eyebrow {
+  font: 600 0.75rem/1.5 var(--font-sans);
+  letter-spacing: 0.08em;
+  text-transform: uppercase;
+  color: var(--muted-foreground);
+}
+.note { padding-inline-start: 0.75rem; border-inline-start: 3px solid var(--border); white-space: pre-wrap }
+
+/* Each kind of flag has its own underline, so that none depends on color alone. */
+mark[class] {
+  padding: 0.05em 0.15em;
+  border-radius: 0.2em;
+  color: inherit;
+  text-underline-offset: 0.25em;
+  box-decoration-break: clone;
+}
+.mark-kept { background: light-dark(#dcedd0, #2b4424) }
+.mark-missing { background: light-dark(#ffd3cc, #6b2620); text-decoration: underline wavy light-dark(#b3261e, #ff9b90) }
+.mark-added { background: light-dark(#ffe39b, #5c4510); text-decoration: underline double light-dark(#8a5a00, #f2c14e) }
+.mark-changed { background: light-dark(#e5d9fa, #43336b); text-decoration: underline dashed light-dark(#5b3aa8, #c3aefc) }

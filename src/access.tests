@@ -3,7 +3,7 @@ import server/scenarios { anonymous }
 import server/two_worlds
 import ./account { signed_in }
 import ./main { play }
-import ./people { Job, invited }
+import ./people { Job, change_role, invited }
 
 // Everyone works on the same phrases, so this tests roles. It finds each export by itself.
 test "each route refuses the roles that it isn't for" with scenarios {
@@ -47,6 +47,7 @@ fn set_up_users(name: Str) -> Customer {
   (editor, _) = invited("editor-{name}", :editor)
   (checker, _) = invited("checker-{name}", :checker)
   (leaver, leaver_id) = invited("left-{name}", :editor)
+  change_role(admin, "left-{name}", :admin)
   admin.send(Server.people.set_disabled(leaver_id, true))
   Customer {
     people: [admin, copy editor, copy checker],

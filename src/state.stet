@@ -1,9 +1,12 @@
 // What the server saves, and the rules that it follows. Rows are held in memory, and each change is
 // synced to a log on disk before the reply is sent.
 import server/members
+import server/private_rows { Private }
 import server/saved_state
 import server/store
 import ../share/roles { Role }
+import ./phrase { Original, Phrase }
+import ./rules
 
 // A form shows the message that follows each `where`.
 pub type UserName = Text
@@ -19,6 +22,10 @@ pub type State {
 
   // By user id: the ids of the languages that they translate or check.
   pub spoken: store.Table<Text, List<Text>> = store.Table(),
+
+  // Both are by the phrase's id, which is also its original's owner.
+  pub phrases: store.Table<Text, Phrase> = store.Table(),
+  pub originals: store.Table<Text, Private<Original>> = store.Table(),
 }
 
 pub State is store.Tables
@@ -44,21 +51,25 @@ pub State is saved_state.Stored {
   // This runs after every change, whichever mutation, job or sign-up made it. If a rule is broken,
   // nothing is saved. To add a rule, copy one of these, and test it in state.tests.
   fn rules(before: State, after: State, edit tx: saved_state.Tx) {
-    // A new table won't compile until it's listed here. Give it a rule, or write `name: _`.
-    State { names, languages, spoken } = after
+    // A new table won't compile until it's listed here. Give it a rule in rules.stet.
+    State { names: _, languages: _, spoken: _, phrases: _, originals: _ } = after
 
-    only_own_name = names.all_changes(before.names, (member_id, _, _) => member_id == tx.user_id)
-    tx.guard_rule(
+    own_names = tx.keeps_rule(
       "only an editor can set someone else's name",
-      only_own_name or tx.role >= Role.editor.rank(),
+      rules.names_are_own(before, after, tx),
     )
+    proved require own_names
 
-    languages_are_same = languages.all_changes(before.languages, (_, _, _) => false)
-      and spoken.all_changes(before.spoken, (_, _, _) => false)
-    kept_languages = tx.keeps_rule(
+    languages = tx.keeps_rule(
       "only an editor changes the languages, or who works in them",
-      languages_are_same or tx.role >= Role.editor.rank(),
+      rules.editors_keep_languages(before, after, tx),
     )
-    proved require kept_languages
+    proved require languages
+
+    phrases = tx.keeps_rule(
+      "only an editor writes a phrase",
+      rules.editors_write_phrases(before, after, tx),
+    )
+    proved require phrases
   }
 }

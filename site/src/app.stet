@@ -6,6 +6,8 @@ import ./layout { Layout }
 import ./account_screen
 import ./languages_screen
 import ./people_screen
+import ./phrase_form
+import ./phrase_screen
 import ./reset_screens
 import ./sign_in { SignInForm }
 import ./work_screen

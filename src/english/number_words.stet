@@ -1,5 +1,5 @@
-// Reads numbers that are spelled out. Each function is given the words from some point on, and reads
-// the number that they begin with.
+// Reads numbers that are spelled out. Each function is given the words from some point on, and
+// reads the number that they begin with.
 
 // `length` is how many words it took.
 pub data Spelled { value: Int, length: Int }
@@ -25,11 +25,11 @@ fn value_in(names: [Str], word: Str) -> Int? {
 
 // How many zeros the word adds to the number before it.
 pub table scale(word: Str) -> Int? {
-  "hundred" => 2
+  "hundred"  => 2
   "thousand" => 3
-  "million" => 6
-  "billion" => 9
-  else => none
+  "million"  => 6
+  "billion"  => 9
+  else       => none
 }
 
 // This is "" past the end.
@@ -47,13 +47,14 @@ pub fn denominator(word: Str) -> Int? {
   if value >= 3 { value } else { none }
 }
 
-// As in "two thousand five hundred and one". Each scale has to be smaller than the last, so "between
-// two thousand and five thousand" has two numbers.
+// As in "two thousand five hundred and one". Each scale has to be smaller than the last, so
+// "between two thousand and five thousand" has two numbers.
 pub fn cardinal(words: [Text]) -> Spelled? {
   var total = Spelled { value: 0, length: 0 }, last_zeros = Int.max_value(), start = 0
   while below_thousand(words[start..]) is some(group) {
     end = start + group.length
-    zeros = scale(word_at(words, end)) else return Spelled { value: total.value + group.value, length: end }
+    zeros = scale(word_at(words, end))
+      else return Spelled { value: total.value + group.value, length: end }
     if zeros >= last_zeros { break }
     total = Spelled { value: total.value + group.value * 10.pow(zeros), length: end + 1 }
     last_zeros = zeros

@@ -1,0 +1,127 @@
+// The screens where an editor writes a phrase, or changes one.
+import editing { Draft }
+import router
+import text_search
+import widgets/combobox
+import ../../share/topics { Topic }
+import ../../src/account
+import ../../src/phrases { Details }
+import ./layout { Field, Heading, Layout }
+
+view NewPhraseScreen() at "/phrases/new" in Layout {
+  live me = await Server.account.signed_in_as()
+  var draft = Draft<Details>.blank()
+
+  <Heading title="New phrase">"Write it as an agent would say it to a herder."</Heading>
+  if not @me.role.is_editor() {
+    <p class="alert warning">"Only an editor can add a phrase."</p>
+  }
+  <form
+    class="card long-form"
+    edits={edit @draft}
+    key={1}
+    on.submit={
+      id = await Server.phrases.add(form)
+      form.reset()
+      router.push("/phrases/{id}")
+    }
+  >
+    <PhraseFields phrase={edit @draft}/>
+    <footer>
+      <button type="button" on.click={router.push("/phrases")}>"Cancel"</button>
+      <button class="primary">"Send to translators"</button>
+    </footer>
+  </form>
+}
+
+view EditPhraseScreen(id: Text) at "/phrases/{id}/edit" in Layout {
+  live phrase = await Server.phrases.one(id)
+  var draft = Draft.of(@phrase.details)
+
+  <Heading title="Edit phrase">{@phrase.details.term}</Heading>
+  <form
+    class="card long-form"
+    edits={edit @draft}
+    key={id}
+    on.submit={
+      await Server.phrases.update(id, form)
+      router.push("/phrases/{id}")
+    }
+  >
+    <PhraseFields phrase={edit @draft}/>
+    <footer>
+      <button type="button" on.click={router.push("/phrases/{id}")}>"Cancel"</button>
+      <button class="primary">"Save"</button>
+    </footer>
+  </form>
+}
+
+view PhraseFields(edit phrase: Draft<Details>) {
+  <div class="columns">
+    <Field label="Term" value={edit @phrase.term} required placeholder="Waiting period"/>
+    <label>
+      "Topic"
+      <select value={edit @phrase.topic}>
+        for topic in Topic.all { <option value={topic.name}>{topic.label}</option> }
+      </select>
+    </label>
+  </div>
+  <div>
+    <label>
+      "Explanation"
+      <textarea class="passage" value={edit @phrase.explanation} required></textarea>
+    </label>
+    <small class="muted">
+      "Every number in it has to come back, whether it's in figures or in words."
+    </small>
+  </div>
+  <RequiredWordsField
+    explanation={@phrase.explanation.text()}
+    chosen={@phrase.required_words.map(word => word.text())}
+    on.change={
+      @phrase.required_words.clear()
+      for word in value { @phrase.required_words.add().set(word) }
+    }
+  />
+  <div>
+    <label>
+      "Note for translators (optional)" <textarea value={edit @phrase.guidance}></textarea>
+    </label>
+  </div>
+}
+
+// Offers the explanation's own words, and takes a run of several if it's typed.
+view RequiredWordsField(explanation: Str, chosen: List<Text>, on.change: List<Text>) {
+  var search = ""
+  live offered = words_in(explanation).filter(word => text_search.contains(word, @search))
+
+  <div class="titled">
+    <label for="required-words">"Required words"</label>
+    <combobox.MultiSelect
+      id="required-words"
+      allows_custom={true}
+      chosen={chosen.map(as_option)}
+      options={@offered.map(as_option)}
+      on.search={@search = value}
+      on.change={on.change(value.map(option => option.value))}
+    />
+    <small class="muted">
+      "The words that carry the meaning, such as “not” or “drought”. Press Enter after each."
+    </small>
+  </div>
+}
+
+fn as_option(word: Text) -> combobox.Option { combobox.Option { value: word, label: word } }
+
+fn words_in(text: Str) -> List<Text> {
+  var plain = text.lower_ascii(), found = List<Text>()
+  for sign in [".", ",", ";", ":", "!", "?", "(", ")", "\"", "“", "”"] {
+    plain = plain.replace(sign, " ")
+  }
+
+  for word in plain.words() {
+    if not word[0].is_digit() and not found.has(word) { found.push(word) }
+  }
+
+  found
+}

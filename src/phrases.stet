@@ -1,0 +1,81 @@
+// Writing, editing and retiring phrases, which is the editors' work.
+import calls { Edit }
+import unicode
+import server/backend { Staff, Tx, User }
+import server/private_rows { Private }
+import ../share/topics { Topic }
+import ./access
+import ./comparison
+import ./english/wording
+import ./marking { Piece }
+import ./phrase { Explanation, Guidance, Original, Phrase, RequiredWords, Term }
+import ./state { State }
+
+// What an editor writes.
+pub data Details {
+  term: Term,
+  topic: Topic = :cover,
+  explanation: Explanation,
+  required_words: RequiredWords = [],
+  guidance: Guidance = "",
+}
+
+fn Details.original(self) -> Original {
+  Original { explanation: @explanation, required_words: @required_words, guidance: @guidance }
+}
+
+// `marked` is the explanation, with a mark on all that has to come back.
+pub data ShownPhrase { details: Details, marked: List<Piece>, is_retired: Bool }
+
+fn details(db: State, user: User, id: Str) -> Details {
+  Phrase { term, topic, .. } = access.phrase(db, id)
+  Original { explanation, required_words, guidance } = access.original(db, user, id)
+  Details { term, topic, explanation, required_words, guidance }
+}
+
+export query one(user: User, db: State, id: Text) -> ShownPhrase {
+  access.permit(user, :editing)
+  written = details(db, user, id)
+  ShownPhrase {
+    marked: comparison.marked(written.explanation, written.required_words),
+    details: written,
+    is_retired: access.phrase(db, id).is_retired,
+  }
+}
+
+export mutation add(_: Staff, edit db: State, edit tx: Tx, written: Details) -> Text {
+  id = tx.new_id()
+  check_details(db, id, written)
+  db.phrases.insert(id, Phrase { term: written.term, topic: written.topic })
+  db.originals.insert(id, Private(id, written.original()))
+  id
+}
+
+export mutation update(user: User, edit db: State, id: Text, change: Edit<Details>) -> Details {
+  access.permit(user, :editing)
+  saved = details(db, user, id)
+  written = change.over(saved)
+  check_details(db, id, written)
+  db.phrases.put(id, Phrase { ..access.phrase(db, id), term: written.term, topic: written.topic })
+  db.originals.put(id, Private(id, written.original()))
+  written
+}
+
+// A retired phrase leaves the phrasebook and everyone's work, and keeps its history.
+export mutation set_retired(_: Staff, edit db: State, id: Text, is_retired: Bool) {
+  db.phrases.put(id, Phrase { ..access.phrase(db, id), is_retired })
+}
+
+fn check_details(db: State, id: Str, written: Details) {
+  for row in db.phrases.all() {
+    if row.key() != id and unicode.name_key(row.value().term) == unicode.name_key(written.term) {
+      fail calls.invalid("There's already a phrase for that term.", field: "term")
+    }
+  }
+
+  for word in written.required_words {
+    if wording.find(written.explanation, word).is_empty() {
+      fail calls.invalid("“{word}” is required, but it isn't in the explanation.")
+    }
+  }
+}
