@@ -51,14 +51,43 @@ export mutation add(_: Staff, edit db: State, edit tx: Tx, written: Details) -> 
   id
 }
 
-export mutation update(user: User, edit db: State, id: Text, change: Edit<Details>) -> Details {
+export mutation update(
+  user: User,
+  edit db: State,
+  edit tx: Tx,
+  id: Text,
+  change: Edit<Details>,
+) -> Details {
   access.permit(user, :editing)
   saved = details(db, user, id)
   written = change.over(saved)
   check_details(db, id, written)
   db.phrases.put(id, Phrase { ..access.phrase(db, id), term: written.term, topic: written.topic })
   db.originals.put(id, Private(id, written.original()))
+  if written.explanation != saved.explanation { outdate_renderings(edit db, tx, id) }
   written
+}
+
+fn outdate_renderings(edit db: State, tx: Tx, phrase_id: Text) {
+  for id in db.renderings.all_with_key(it => it.current, phrase_id).keys() {
+    invariant every key: Text {
+      was = (old db.renderings).row(key)
+      now = db.renderings.row(key)
+      identical(now, was)
+        or (was is some(row)
+          and row.is_current()
+          and identical(now, some(row.ended(:outdated, tx))))
+    }
+
+    if db.renderings.get(id) is some(row) and row.is_current() {
+      db.renderings.put(id, row.ended(:outdated, tx))
+    }
+  }
+
+  // The proof of `State.rules` can't tell that the loop has reached them all.
+  if db.renderings.count_by(it => it.current, phrase_id) != 0 {
+    panic("a rendering is still current")
+  }
 }
 
 // A retired phrase leaves the phrasebook and everyone's work, and keeps its history.

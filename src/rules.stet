@@ -1,6 +1,7 @@
 // The tests behind `State.rules`. Each says whether a change from `before` to `after` is allowed.
 import server/saved_state { Tx }
 import ../share/roles { Role }
+import ./rendering { Rendering }
 import ./state { State }
 
 fn is_by_editor(tx: Tx) -> Bool { tx.role >= Role.editor.rank() }
@@ -19,4 +20,62 @@ pub fn editors_write_phrases(before: State, after: State, tx: Tx) -> Bool {
   is_by_editor(tx)
     or (after.phrases.all_changes(before.phrases, (_, _, _) => false)
       and after.originals.all_changes(before.originals, (_, _, _) => false))
+}
+
+pub fn history_is_fixed(before: State, after: State) -> Bool {
+  after.renderings.all_changes(before.renderings, (_, old_row, new_row) => {
+    was = old_row else return true
+    new_row is some(now) and was.ending is none and only_adds_to(was, now)
+  })
+}
+
+fn only_adds_to(was: Rendering, now: Rendering) -> Bool {
+  now.phrase_id == was.phrase_id
+    and now.language_id == was.language_id
+    and now.text == was.text
+    and now.signed == was.signed
+    and (was.check is none or now.check == was.check)
+    and (was.approval is none or now.approval == was.approval)
+}
+
+pub fn renderings_begin_unchecked(before: State, after: State, tx: Tx) -> Bool {
+  after.renderings.all_changes(before.renderings, (_, old_row, new_row) => {
+    (none, some(sent)) = (old_row, new_row) else return true
+    tx.role == Role.translator.rank()
+      and sent.signed.user_id == tx.user_id
+      and sent.check is none
+      and sent.approval is none
+  })
+}
+
+pub fn checks_are_blind(before: State, after: State, tx: Tx) -> Bool {
+  after.renderings.all_changes(before.renderings, (_, old_row, new_row) => {
+    (some(was), some(now)) = (old_row, new_row) else return true
+    (none, some(check)) = (was.check, now.check) else return true
+    tx.role == Role.checker.rank()
+      and check.signed.user_id == tx.user_id
+      and now.signed.user_id != tx.user_id
+      and not before.sightings.has((tx.user_id, now.phrase_id))
+  })
+}
+
+pub fn approvals_are_independent(before: State, after: State, tx: Tx) -> Bool {
+  after.renderings.all_changes(before.renderings, (_, old_row, new_row) => {
+    (some(was), some(now)) = (old_row, new_row) else return true
+    (none, some(approval)) = (was.approval, now.approval) else return true
+    is_by_editor(tx)
+      and approval.signed.user_id == tx.user_id
+      and now.signed.user_id != tx.user_id
+      and was.check is some(check)
+      and check.signed.user_id != tx.user_id
+  })
+}
+
+// A translator can only mark one as replaced.
+pub fn editors_return_renderings(before: State, after: State, tx: Tx) -> Bool {
+  after.renderings.all_changes(before.renderings, (_, _, new_row) => {
+    ending = new_row?.ending else return true
+    ending.signed.user_id == tx.user_id
+      and (is_by_editor(tx) or (ending.cause is :replaced and tx.role == Role.translator.rank()))
+  })
 }

@@ -6,6 +6,7 @@ import server/saved_state
 import server/store
 import ../share/roles { Role }
 import ./phrase { Original, Phrase }
+import ./rendering { Rendering, RenderingIndexes }
 import ./rules
 
 // A form shows the message that follows each `where`.
@@ -26,6 +27,12 @@ pub type State {
   // Both are by the phrase's id, which is also its original's owner.
   pub phrases: store.Table<Text, Phrase> = store.Table(),
   pub originals: store.Table<Text, Private<Original>> = store.Table(),
+
+  // By id, which puts them in the order that they were sent.
+  pub renderings: store.Table<Text, Rendering, store.InMemory, RenderingIndexes> = store.Table(),
+
+  // By user and phrase: when it was recorded that they've seen its original, or had the chance to.
+  pub sightings: store.Table<(Text, Text), Moment> = store.Table(),
 }
 
 pub State is store.Tables
@@ -52,7 +59,8 @@ pub State is saved_state.Stored {
   // nothing is saved. To add a rule, copy one of these, and test it in state.tests.
   fn rules(before: State, after: State, edit tx: saved_state.Tx) {
     // A new table won't compile until it's listed here. Give it a rule in rules.stet.
-    State { names: _, languages: _, spoken: _, phrases: _, originals: _ } = after
+    State { names: _, languages: _, spoken: _, phrases: _, originals, renderings, sightings } =
+      after
 
     own_names = tx.keeps_rule(
       "only an editor can set someone else's name",
@@ -71,5 +79,52 @@ pub State is saved_state.Stored {
       rules.editors_write_phrases(before, after, tx),
     )
     proved require phrases
+
+    history = tx.keeps_rule(
+      "nothing that's been handed in is altered or erased",
+      rules.history_is_fixed(before, after),
+    )
+    proved require history
+
+    sending = tx.keeps_rule(
+      "a new rendering is its translator's, and needs a new check",
+      rules.renderings_begin_unchecked(before, after, tx),
+    )
+    proved require sending
+
+    checking = tx.keeps_rule(
+      "nobody checks their own rendering, or one whose original they've seen",
+      rules.checks_are_blind(before, after, tx),
+    )
+    proved require checking
+
+    memory = tx.keeps_rule(
+      "who has seen an original is never forgotten",
+      sightings.all_changes(before.sightings, (_, _, since) => since is not none),
+    )
+    proved require memory
+
+    approving = tx.keeps_rule(
+      "only an editor who had no hand in a rendering approves it",
+      rules.approvals_are_independent(before, after, tx),
+    )
+    proved require approving
+
+    returning = tx.keeps_rule(
+      "only an editor returns a rendering",
+      rules.editors_return_renderings(before, after, tx),
+    )
+    proved require returning
+
+    // This test is written here so that no other code is let into the originals (see main.stet).
+    none_are_left = originals.all_changes(before.originals, (id, old_row, new_row) => {
+      (some(was), some(now)) = (old_row, new_row) else return new_row is not none
+      reader = private_rows.read_as(id)
+      was.read(reader)?.explanation == now.read(reader)?.explanation
+        or renderings.count_by(it => it.current, id) == 0
+    })
+
+    rewording = tx.keeps_rule("no rendering outlives a change to its explanation", none_are_left)
+    proved require rewording
   }
 }

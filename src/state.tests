@@ -1,9 +1,53 @@
 // These tests break each rule in `State.rules` on purpose. The mutations never do, so nothing else
 // would notice if a rule were weakened or removed.
+import ./rendering { Approval, BackTranslation, Cause, Check, Ending, Signature }
+
+// Tito has sent three renderings of one phrase. The first has an open check, Chege has checked the
+// second, and Edna has approved the third. Sam has seen the original.
+fn sample_state() -> State {
+  var db = State {}
+  db.phrases.put("phrase", Phrase { term: "Premium", topic: :buying })
+  explain(edit db, "You pay 500.")
+  for id in ["open", "checked", "approved"] { send(edit db, id, "tito") }
+  for id in ["checked", "approved"] { hand_in(edit db, id, "chege") }
+  approve(edit db, "approved", "edna")
+  db.sightings.put(("sam", "phrase"), Moment.epoch())
+  db
+}
+
+fn signed_by(user_id: Str) -> Signature { Signature { user_id, at: Moment.epoch() } }
+
+fn explain(edit db: State, explanation: Text, guidance: Text = "") {
+  db.originals.put("phrase", Private("phrase", Original { explanation, guidance }))
+}
+
+fn send(edit db: State, id: Str, user_id: Str) {
+  db.renderings.put(id, Rendering {
+    phrase_id: "phrase",
+    language_id: id,
+    text: "Unalipa 500.",
+    signed: signed_by(user_id),
+  })
+}
+
+fn hand_in(edit db: State, id: Str, user_id: Str) {
+  back = Private(user_id, BackTranslation { english: "Pay 500.", remark: "" })
+  _ = db.renderings.update(id, row => { row.check = Check { back, signed: signed_by(user_id) } })
+}
+
+fn approve(edit db: State, id: Str, user_id: Str) {
+  _ = db.renderings.update(id, row => {
+    row.approval = Approval { reason: "", signed: signed_by(user_id) }
+  })
+}
+
+fn end(edit db: State, id: Str, user_id: Str, cause: Cause) {
+  _ = db.renderings.update(id, row => { row.ending = Ending { cause, signed: signed_by(user_id) } })
+}
 
 // Returns whether the rules let this person make this edit.
 fn is_allowed(user_id: Str, role: Role, make_edit: fn(edit State)) -> Bool {
-  before = State {}
+  before = sample_state()
   var after = copy before, tx = saved_state.fake_tx(user_id, Moment.epoch(), role.rank())
   make_edit(edit after)
   saved_state.run_rules(before, after, edit tx)
@@ -19,4 +63,66 @@ test "only an editor can set someone else's name" {
 test "only an editor changes the languages, or who works in them" (role: Role) {
   expect is_allowed("ann", role, db => db.spoken.put("ann", ["so"])) == role.is_editor()
   expect is_allowed("ann", role, db => db.languages.put("so", "Somali")) == role.is_editor()
+}
+
+test "only an editor writes a phrase" (role: Role) {
+  expect is_allowed("ann", role, db => explain(edit db, "You pay 500.", "Be brief."))
+    == role.is_editor()
+  expect is_allowed("ann", role, db => db.phrases.put("new", Phrase {
+    term: "Agent",
+    topic: :help,
+  })) == role.is_editor()
+}
+
+test "nothing that's been handed in is altered or erased" (role: Role) {
+  id = each("open", "checked", "approved")
+  expect not is_allowed("tito", role, db => db.renderings.remove(id))
+  expect not is_allowed("tito", role, db => {
+    _ = db.renderings.update(id, row => { row.text = "Unalipa 5." })
+  })
+
+  expect not is_allowed("ann", role, db => hand_in(edit db, "checked", "ann"))
+  expect not is_allowed("ann", role, db => approve(edit db, "approved", "ann"))
+}
+
+test "a new rendering is its translator's, and needs a new check" (role: Role) {
+  expect is_allowed("ann", role, db => send(edit db, "new", "ann")) == (role is :translator)
+  expect not is_allowed("ann", role, db => send(edit db, "new", "tito"))
+  expect not is_allowed("ann", role, db => {
+    send(edit db, "new", "ann")
+    hand_in(edit db, "new", "chege")
+  })
+}
+
+test "nobody checks their own rendering, or one whose original they've seen" (role: Role) {
+  expect is_allowed("ann", role, db => hand_in(edit db, "open", "ann")) == (role is :checker)
+  expect not is_allowed("ann", role, db => hand_in(edit db, "open", "chege"))
+  expect not is_allowed("tito", role, db => hand_in(edit db, "open", "tito"))
+  expect not is_allowed("sam", role, db => hand_in(edit db, "open", "sam"))
+  expect not is_allowed("sam", role, db => db.sightings.remove(("sam", "phrase")))
+}
+
+test "only an editor who had no hand in a rendering approves it" (role: Role) {
+  expect is_allowed("ann", role, db => approve(edit db, "checked", "ann")) == role.is_editor()
+  expect not is_allowed("ann", role, db => approve(edit db, "checked", "edna"))
+  promoted = each("tito", "chege")
+  expect not is_allowed(promoted, role, db => approve(edit db, "checked", promoted))
+}
+
+test "only an editor returns a rendering" (role: Role) {
+  expect is_allowed("ann", role, db => end(edit db, "checked", "ann", :returned("No.")))
+    == role.is_editor()
+  expect is_allowed("ann", role, db => end(edit db, "checked", "ann", :replaced))
+    == (role is not :checker)
+  expect not is_allowed("ann", role, db => end(edit db, "checked", "edna", :returned("No.")))
+}
+
+test "no rendering outlives a change to its explanation" {
+  spared = each("", "open", "checked", "approved")
+  expect spared.is_empty() == is_allowed("edna", :editor, db => {
+    explain(edit db, "You pay 600.")
+    for id in ["open", "checked", "approved"] {
+      if id != spared { end(edit db, id, "edna", :outdated) }
+    }
+  })
 }

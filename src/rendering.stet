@@ -1,0 +1,76 @@
+// A rendering as it's saved. Its text never changes: a translator who wants other words sends a new
+// rendering, which begins with no check and no approval.
+import server/private_rows { Private }
+import server/saved_state { Tx }
+import server/store
+
+pub type Passage = Text
+  where not it.is_blank() and it.char_count() <= 3_000, "Write it in up to 3,000 characters."
+
+pub type ReturnNote = Text
+  where not it.is_blank() and it.char_count() <= 1_000,
+    "Tell the translator what to change, in up to 1,000 characters."
+
+pub type Remark = Text where it.char_count() <= 1_000, "Keep it to 1,000 characters."
+
+pub data Signature { user_id: Text, at: Moment }
+
+pub fn Signature.new(tx: Tx) -> Signature { Signature { user_id: tx.user_id, at: tx.now } }
+
+// What a checker hands in. A good one is nearly the original, so it's private too.
+pub data BackTranslation { english: Passage, remark: Remark }
+pub data Check { back: Private<BackTranslation>, signed: Signature }
+
+// `reason` says why any flags were accepted.
+pub data Approval { reason: Remark, signed: Signature }
+
+// A rendering is outdated when the explanation that it renders is changed.
+pub type Cause = returned(ReturnNote) | replaced | outdated
+pub data Ending { cause: Cause, signed: Signature }
+
+pub data Rendering {
+  phrase_id: Text,
+  language_id: Text,
+  text: Passage,
+  signed: Signature,
+  check: Check? = none,
+  approval: Approval? = none,
+  ending: Ending? = none,
+} where approval is none or check is not none
+
+pub fn Rendering.is_current(self) -> Bool { @ending is none }
+pub fn Rendering.has_open_check(self) -> Bool { @ending is none and @check is none }
+
+pub fn Rendering.awaits_review(self) -> Bool {
+  @ending is none and @check is not none and @approval is none
+}
+
+pub fn Rendering.is_approved(self) -> Bool { @ending is none and @approval is not none }
+
+pub fn Rendering.ended(self, cause: Cause, tx: Tx) -> Rendering {
+  Rendering { ..self, ending: Ending { cause, signed: Signature(tx) } }
+}
+
+// The first two are by phrase and language, and the rest by phrase.
+pub data RenderingIndexes {
+  versions: store.Index<(Text, Text)>,
+  current_version: store.Index<(Text, Text)>,
+  current: store.Index<Text>,
+  open_checks: store.Index<Text>,
+  to_review: store.Index<Text>,
+  approved: store.Index<Text>,
+}
+
+pub RenderingIndexes is store.Indexes<Text, Rendering> {
+  fn add_keys(edit self, _id: Text, row: Rendering) {
+    @versions.add((row.phrase_id, row.language_id))
+    if row.is_current() {
+      @current_version.add_unique((row.phrase_id, row.language_id))
+      @current.add(row.phrase_id)
+    }
+
+    if row.has_open_check() { @open_checks.add(row.phrase_id) }
+    if row.awaits_review() { @to_review.add(row.phrase_id) }
+    if row.is_approved() { @approved.add(row.phrase_id) }
+  }
+}
