@@ -38,3 +38,5 @@
 - A number has to come back as many times as it was said. One that comes back with another common unit, as "30 months" for "30 days", is flagged too.
 - A required word matches as a whole word, whatever its capitals, and in the singular or the plural.
 - A term is listed once, whatever its capitals, and each required word has to be in its explanation.
+- Any translator of a language may revise its rendering. If that was approved, it leaves the phrasebook at once. The same words can be sent again only after a return or a change to the explanation.
+- Changing a phrase's term, topic, required words or note leaves its renderings where they are.

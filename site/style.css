@@ -47,3 +47,28 @@ mark[class] {
 .mark-missing { background: light-dark(#ffd3cc, #6b2620); text-decoration: underline wavy light-dark(#b3261e, #ff9b90) }
 .mark-added { background: light-dark(#ffe39b, #5c4510); text-decoration: underline double light-dark(#8a5a00, #f2c14e) }
 .mark-changed { background: light-dark(#e5d9fa, #43336b); text-decoration: underline dashed light-dark(#5b3aa8, #c3aefc) }
+
+.pair { display: grid; grid-template-columns: repeat(auto-fit, minmax(min(20rem, 100%), 1fr)); gap: 1rem }
+.pair > * { align-content: start }
+.flags { display: flex; flex-wrap: wrap; gap: 0.5rem; padding: 0; list-style: none }
+.flags li { margin: 0; padding: 0.5rem 0.875rem; border: 1px solid var(--border); border-radius: var(--radius); background: var(--card) }
+.flags mark { font-weight: 600 }
+.badge { white-space: nowrap }
+.badge.in-check { background: light-dark(#dceaf7, #1d3850); color: light-dark(#17507f, #a9d2f5) }
+
+/* A list of work, in which each row is a link. */
+.queue { display: grid; gap: 0.5rem; padding: 0; list-style: none }
+.queue li { margin: 0 }
+.queue a {
+  display: flex;
+  align-items: center;
+  gap: 0.75rem;
+  padding: 0.75rem 1rem;
+  border: 1px solid var(--border);
+  border-radius: var(--radius);
+  background: var(--card);
+  color: inherit;
+  text-decoration: none;
+}
+.queue a:hover { border-color: var(--primary) }
+.queue .titled { flex: 1; min-width: 0 }

@@ -4,16 +4,21 @@ import server/backend { Password, Session, User }
 import ../share/joining { anyone_may_join }
 import ./account_mail
 import ../share/roles { Role }
+import ./languages
 import ./state { database, State }
 
 pub type UserName = state.UserName
 
 pub fn name_of(db: State, user_id: Str) -> Text { db.names.get(user_id) else "" }
 
-pub data Me { name: Text, role: Role }
+pub data Me { name: Text, role: Role, languages: List<Text> }
 
 fn Me.new(db: State, user: User) -> Me {
-  Me { name: name_of(db, user.id), role: roles.with_rank(user.role) }
+  Me {
+    name: name_of(db, user.id),
+    role: roles.with_rank(user.role),
+    languages: languages.spoken_by(db, user.id).map(language => language.name),
+  }
 }
 
 // This is none for a visitor.

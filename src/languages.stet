@@ -13,6 +13,10 @@ pub fn all(db: State) -> List<Language> {
   languages.sorted_by(language => unicode.name_key(language.name))
 }
 
+pub fn spoken_by(db: State, user_id: Str) -> List<Language> {
+  all(db).filter(language => access.speaks(db, user_id, language.id))
+}
+
 export query list(_: Staff, db: State) -> List<Language> { all(db) }
 
 export mutation add(_: Staff, edit db: State, edit tx: Tx, name: LanguageName) -> Text {

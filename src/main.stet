@@ -17,8 +17,12 @@ import ./people
 import ./routes
 import ./state { database }
 
-// No other code can look inside a saved original.
-claim never uses private_rows.read_as except [access.visible_original, state.State.rules]
+// No other code can look inside a saved original or back-translation.
+claim never uses private_rows.read_as except [
+  access.visible_original,
+  access.back_translation,
+  state.State.rules,
+]
 
 fn main() {
   system.private_file_modes()  // so that this machine's other users can't read what it saves

@@ -13,7 +13,8 @@ pub type RequiredWords = List<Text>
 
 pub type Guidance = Text where it.char_count() <= 500, "Keep the note to 500 characters."
 
-pub data Phrase { term: Term, topic: Topic, is_retired: Bool = false }
+// `edition` goes up each time that the explanation is changed.
+pub data Phrase { term: Term, topic: Topic, edition: Int = 1, is_retired: Bool = false }
 
 // What a checker mustn't see.
 pub data Original {

@@ -62,9 +62,14 @@ export mutation update(
   saved = details(db, user, id)
   written = change.over(saved)
   check_details(db, id, written)
-  db.phrases.put(id, Phrase { ..access.phrase(db, id), term: written.term, topic: written.topic })
+  var phrase = Phrase { ..access.phrase(db, id), term: written.term, topic: written.topic }
+  if written.explanation != saved.explanation {
+    phrase.edition += 1
+    outdate_renderings(edit db, tx, id)
+  }
+
+  db.phrases.put(id, phrase)
   db.originals.put(id, Private(id, written.original()))
-  if written.explanation != saved.explanation { outdate_renderings(edit db, tx, id) }
   written
 }
 

@@ -31,6 +31,7 @@ pub data Ending { cause: Cause, signed: Signature }
 pub data Rendering {
   phrase_id: Text,
   language_id: Text,
+  edition: Int = 1,  // of the explanation that it renders
   text: Passage,
   signed: Signature,
   check: Check? = none,

@@ -8,6 +8,7 @@ import ./people
 import ./phrases
 import ./reset
 import ./state { database }
+import ./translating
 
 // To keep one user from filling the server, add `calls_per_tenant` (`stet doc OVERLOAD`).
 pub fn config() -> http.Config {
@@ -23,6 +24,7 @@ pub fn add(edit router: backend.Router) {
   people.add_routes(edit router)
   phrases.add_routes(edit router)
   reset.add_routes(edit router)
+  translating.add_routes(edit router)
   backend.add_sign_out(edit router, database)
   router.background(() => account_mail.send_codes(database))
   router.background(() => account_mail.send_links(database))

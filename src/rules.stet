@@ -32,6 +32,7 @@ pub fn history_is_fixed(before: State, after: State) -> Bool {
 fn only_adds_to(was: Rendering, now: Rendering) -> Bool {
   now.phrase_id == was.phrase_id
     and now.language_id == was.language_id
+    and now.edition == was.edition
     and now.text == was.text
     and now.signed == was.signed
     and (was.check is none or now.check == was.check)

@@ -1,12 +1,15 @@
 // The people and the phrase that most scenes begin with.
 import calls
 import server/scenarios { TestClient }
+import ../share/stages { Stage }
 import ./account { signed_in }
 import ./languages
 import ./people { invited }
 import ./phrases { Details }
+import ./translating { Worksheet }
 
 pub const explanation = "Your cover starts 30 days after you pay. Until then there is no payout."
+pub const in_swahili = "Bima yako inaanza siku 30 baada ya kulipa. Kabla ya hapo hakuna fidia."
 
 pub fn waiting_period() -> Details {
   Details {
@@ -45,4 +48,14 @@ pub fn Team.edit_phrase(self, change: fn(edit Details)) {
   var edited = copy saved
   change(edit edited)
   _ = @edna.send(Server.phrases.update(@phrase_id, calls.Edit.of(saved, edited)))
+}
+
+pub fn Team.worksheet(self) -> Worksheet {
+  @tito.send(Server.translating.worksheet(@phrase_id, @swahili))
+}
+
+pub fn Team.stage(self) -> Stage { @worksheet().basis.stage }
+
+pub fn Team.translate(self, text: Str = in_swahili) {
+  @tito.send(Server.translating.send(calls.Seen.of(@worksheet().basis), text))
 }

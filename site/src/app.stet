@@ -10,6 +10,7 @@ import ./phrase_form
 import ./phrase_screen
 import ./reset_screens
 import ./sign_in { SignInForm }
+import ./translate_screens
 import ./work_screen
 
 // The page's settings, which an ordinary app leaves as they are.

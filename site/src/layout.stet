@@ -1,6 +1,7 @@
 // What the screens share.
 import avatar { Avatar }
 import icons { Icon }
+import locale
 import router
 import widgets/dialog
 import widgets/toasts
@@ -38,6 +39,9 @@ view MemberBar(me: Me) {
   task live { await Server.follow_changes() }
 
   <nav>
+    if me.role is :translator {
+      <NavLink to="translate"><Icon name={icons.pen_line}/>"Translate"</NavLink>
+    }
     if me.role.is_editor() {
       <NavLink to="languages"><Icon name={icons.languages}/>"Languages"</NavLink>
       <NavLink to="people"><Icon name={icons.users}/>"People"</NavLink>
@@ -62,6 +66,14 @@ pub view Heading(title: Str, children: view(), buttons: view()) {
     <hgroup><h1>{title}</h1><p>children()</p></hgroup>
     buttons()
   </header>
+}
+
+pub view OwnLanguages(me: Me) {
+  if me.languages.is_empty() {
+    "You have no languages yet. Ask an editor to add yours."
+  } else {
+    "You work in {locale.list(me.languages)}."
+  }
 }
 
 // An input and its label. If what's typed is refused, Stet puts the reason after the label, inside

@@ -1,4 +1,5 @@
 // Draws the English texts, with their numbers and required words marked.
+import ../../src/comparison { Comparison, Flags }
 import ../../src/marking { Mark, Piece }
 
 pub view MarkedText(pieces: List<Piece>) {
@@ -31,4 +32,43 @@ pub view OriginalCard(marked: List<Piece>, guidance: Str) {
       <p class="note"><strong>"For translators: "</strong>{guidance}</p>
     }
   </article>
+}
+
+pub view SideBySide(compared: Comparison) {
+  <div class="pair">
+    <article class="card stack there">
+      <h3 class="eyebrow">"What the editor wrote"</h3>
+      <MarkedText pieces={compared.original}/>
+    </article>
+    <article class="card stack back">
+      <h3 class="eyebrow">"What came back"</h3>
+      <MarkedText pieces={compared.back}/>
+    </article>
+  </div>
+  if compared.flag_count == 0 {
+    <p class="alert success">
+      "Nothing is flagged. That covers the numbers and required words, but not the meaning."
+    </p>
+  } else {
+    <FlagList flags={compared.flags}/>
+  }
+}
+
+view FlagList(flags: Flags) {
+  <ul class="flags" aria-label="Flags">
+    for index, number in flags.missing_numbers key index {
+      <li>"Number missing: " <mark class="mark-missing">{number}</mark></li>
+    }
+    for index, number in flags.added_numbers key index {
+      <li>"Number added: " <mark class="mark-added">{number}</mark></li>
+    }
+    for index, it in flags.changed_units key index {
+      <li>
+        "Unit changed: " <mark class="mark-changed">"{it.value} {it.sent} → {it.returned}"</mark>
+      </li>
+    }
+    for index, word in flags.missing_words key index {
+      <li>"Word missing: " <mark class="mark-missing">{word}</mark></li>
+    }
+  </ul>
 }

@@ -49,6 +49,11 @@ view EditPhraseScreen(id: Text) at "/phrases/{id}/edit" in Layout {
     }
   >
     <PhraseFields phrase={edit @draft}/>
+    if @draft.explanation.text() != @phrase.details.explanation {
+      <p class="alert warning">
+        "Changing the explanation takes each rendering out of the phrasebook, to be translated and checked again."
+      </p>
+    }
     <footer>
       <button type="button" on.click={router.push("/phrases/{id}")}>"Cancel"</button>
       <button class="primary">"Save"</button>

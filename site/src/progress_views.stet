@@ -1,0 +1,50 @@
+// Shows how far a rendering has come.
+import icons { Icon }
+import widgets/relative_time { RelativeTime }
+import ../../share/stages { Stage }
+import ../../src/progress { Deed, Event }
+
+pub view StageBadge(stage: Stage) { <span class="badge {stage.tone}">{stage.label}</span> }
+
+pub view Journey(stage: Stage, language: Str) {
+  live steps: List<Text> = ["Into {language}", "Back to English", "Editor's approval"]
+
+  <ol class="journey" aria-label="Progress">
+    for index, step in @steps key index {
+      <li class.done={index < stage.step} aria-current={if index == stage.step { "step" }}>
+        <span class="stop">
+          if index < stage.step { <Icon name={icons.check}/> } else { "{index + 1}" }
+        </span>
+        <span>{step}</span>
+      </li>
+    }
+  </ol>
+}
+
+pub view History(events: List<Event>) {
+  if not events.is_empty() {
+    <section>
+      <h2>"History"</h2>
+      <ol class="history">
+        for index, happened in events key index {
+          <li class="deed-{happened.deed.name}">
+            <div class="row">
+              <strong>"{happened.name} {described(happened.deed)}"</strong>
+              <small class="muted"><RelativeTime at={happened.at} is_past={true}/></small>
+            </div>
+            if not happened.words.is_blank() { <p dir="auto" translate="no">{happened.words}</p> }
+          </li>
+        }
+      </ol>
+    </section>
+  }
+}
+
+table described(deed: Deed) -> Str {
+  :translated => "sent a rendering"
+  :checked    => "turned it back"
+  :remarked   => "left a remark"
+  :approved   => "approved it"
+  :returned   => "returned it"
+  :reworded   => "changed the English"
+}

@@ -1,0 +1,110 @@
+// A translator's list of phrases, and the screen where they render one.
+import calls
+import icons { Icon }
+import router
+import widgets/toasts
+import ../../share/stages { Stage }
+import ../../src/account
+import ../../src/translating { Assignment, Worksheet }
+import ./layout { Heading, Layout, OwnLanguages }
+import ./passages { OriginalCard, SideBySide }
+import ./progress_views { History, Journey, StageBadge }
+
+view TranslateScreen() at "/translate" in Layout {
+  live assignments = await Server.translating.assignments()
+  live me = await Server.account.signed_in_as()
+
+  // Those that have come back go first, since agents may be waiting for them.
+  live to_do = @assignments
+    .filter(it => it.stage.needs_translator())
+    .sorted_by(it => it.stage is :untranslated)
+  live sent =
+    @assignments.filter(it => not it.stage.needs_translator()).sorted_by(it => it.stage.step)
+
+  <Heading title="To translate"><OwnLanguages me={@me}/></Heading>
+  if @to_do.is_empty() { <p class="empty">"Nothing is waiting for you."</p> }
+  <AssignmentList id="to-do" assignments={@to_do}/>
+  if not @sent.is_empty() {
+    <section><h2>"Sent on"</h2><AssignmentList id="sent" assignments={@sent}/></section>
+  }
+}
+
+view AssignmentList(assignments: List<Assignment>, ...ul) {
+  <ul class="queue" ...>
+    for it in assignments key "{it.phrase_id} {it.language.id}" {
+      <li>
+        <a
+          href="/translate/{it.phrase_id}/{it.language.id}"
+          aria-label="{it.term} in {it.language.name}"
+        >
+          <div class="titled">
+            <strong>{it.term}</strong><small class="muted">{it.language.name}</small>
+          </div>
+          <StageBadge stage={it.stage}/>
+          <Icon name={icons.chevron_right}/>
+        </a>
+      </li>
+    }
+  </ul>
+}
+
+view WorksheetScreen(
+  phrase_id: Text,
+  language_id: Text,
+) at "/translate/{phrase_id}/{language_id}" in Layout {
+  live sheet = await Server.translating.worksheet(phrase_id, language_id)
+
+  <Heading title={@sheet.term}>
+    "{@sheet.language} " <StageBadge stage={@sheet.basis.stage}/>
+  </Heading>
+  <Journey stage={@sheet.basis.stage} language={@sheet.language}/>
+  if @sheet.history.first() is some(last) and last.deed is :returned {
+    <div class="alert warning">
+      <p><strong>"{last.name} returned this: "</strong>{last.words}</p>
+    </div>
+  }
+  <div class="pair">
+    <OriginalCard marked={@sheet.marked} guidance={@sheet.guidance}/>
+    <RenderingForm sheet={@sheet}/>
+  </div>
+  if @sheet.last_check is some(compared) {
+    <section class="stack"><h2>"How it came back"</h2><SideBySide compared={compared}/></section>
+  }
+  <History events={@sheet.history}/>
+}
+
+view RenderingForm(sheet: Worksheet) {
+  live decision = calls.deciding_on(sheet.basis)
+
+  <form
+    class="card"
+    on.submit={
+      await Server.translating.send(@decision.seen, form)
+      toasts.show("It's gone to the checkers.", kind: :success)
+      router.push("/translate")
+    }
+  >
+    <div>
+      <label>
+        <span class="eyebrow">"In {sheet.language}"</span>
+        <textarea
+          class="passage"
+          name="text"
+          value={sheet.basis.last_text}
+          dir="auto"
+          spellcheck="false"
+          required
+        ></textarea>
+      </label>
+    </div>
+    <small class="muted">{what_sending_does(sheet.basis.stage)}</small>
+    <footer><button class="primary">"Send for checking"</button></footer>
+  </form>
+}
+
+table what_sending_does(stage: Stage) -> Str {
+  :untranslated or :returned => "A checker will see only these words, so leave the English out of them."
+  :outdated                  => "The English has changed since this was written. Bring it up to date."
+  :in_check or :in_review    => "If you change it, it will need a new check."
+  :approved                  => "If you change it, it leaves the phrasebook until it's been checked and approved again."
+}

@@ -1,0 +1,90 @@
+// A translator's work.
+import calls { Seen }
+import server/backend { Tx, User }
+import ../share/stages { Stage }
+import ./access
+import ./comparison
+import ./comparison { Comparison }
+import ./languages
+import ./languages { Language }
+import ./marking { Piece }
+import ./progress
+import ./progress { Event }
+import ./rendering { Passage, Rendering, Signature }
+import ./state { State }
+
+pub data Assignment { phrase_id: Text, term: Text, language: Language, stage: Stage }
+
+// Every phrase in each of the translator's languages, oldest first.
+export query assignments(user: User, db: State) -> List<Assignment> {
+  access.permit(user, :translating)
+  spoken = languages.spoken_by(db, user.id)
+  var found = List<Assignment>()
+  for (phrase_id, phrase) in db.phrases.all().to_list() {
+    if phrase.is_retired { continue }
+    for language in spoken {
+      stage = progress.stage(db, phrase_id, language.id)
+      found.push(Assignment { phrase_id, term: phrase.term, language, stage })
+    }
+  }
+
+  found
+}
+
+// What a translator was working from. If any of it has changed, they have to look again before they
+// send.
+pub data Basis { phrase_id: Text, language_id: Text, edition: Int, last_text: Text, stage: Stage }
+
+fn Basis.new(db: State, phrase_id: Text, language_id: Text) -> Basis {
+  Basis {
+    phrase_id,
+    language_id,
+    edition: access.active_phrase(db, phrase_id).edition,
+    last_text: progress.latest(db, phrase_id, language_id).map(((_, row)) => row.text) else "",
+    stage: progress.stage(db, phrase_id, language_id),
+  }
+}
+
+pub data Worksheet {
+  basis: Basis,
+  term: Text,
+  language: Text,
+  marked: List<Piece>,
+  guidance: Text,
+  last_check: Comparison?,
+  history: List<Event>,
+}
+
+export query worksheet(user: User, db: State, phrase_id: Text, language_id: Text) -> Worksheet {
+  access.permit_in(db, user, :translating, language_id)
+  basis = Basis(db, phrase_id, language_id)
+  original = access.original(db, user, phrase_id)
+  last = progress.latest(db, phrase_id, language_id)
+  Worksheet {
+    basis,
+    term: access.phrase(db, phrase_id).term,
+    language: access.language_name(db, language_id),
+    marked: comparison.marked(original.explanation, original.required_words),
+    guidance: original.guidance,
+    last_check: if last is some((_, row)) { progress.compared(db, user, row) } else { none },
+    history: progress.history(db, user, phrase_id, language_id),
+  }
+}
+
+// Opens a check. Any earlier rendering ends, and takes its check and its approval with it.
+export mutation send(user: User, edit db: State, edit tx: Tx, seen: Seen<Basis>, text: Passage) {
+  Basis { phrase_id, language_id, edition, .. } = seen.value
+  access.permit_in(db, user, :translating, language_id)
+  seen.check_unchanged(Basis(db, phrase_id, language_id))
+
+  if db.renderings.find(it => it.current_version, (phrase_id, language_id)) is some((id, current)) {
+    if current.text.trim() == text.trim() {
+      fail calls.invalid("You haven't changed anything.", field: "text")
+    }
+
+    db.renderings.put(id, current.ended(:replaced, tx))
+  }
+
+  sent = Rendering { phrase_id, language_id, edition, text, signed: Signature(tx) }
+  db.renderings.insert(tx.new_id(), sent)
+}

@@ -1,0 +1,77 @@
+import test_tabs { css }
+import server/scenarios { wait }
+import ./main { play }
+import ./people { invited }
+import ./team { Team, in_swahili }
+
+with scenarios
+
+test "a translator renders a phrase once, whatever the network does" with test_tabs {
+  play(() => {
+    team = Team()
+    _ = team.edna.send(Server.languages.add("Somali"))
+    tab = team.tito.open_tab("/translate")
+    expect tab.texts(css("#to-do small")) == ["Swahili"]
+    tab.click("Waiting period in Swahili")
+    expect tab.texts(css("mark")) == ["cover", "30", "no payout"]
+    expect tab.is_visible("For translators: Keep it short.")
+    tab.type("In Swahili", in_swahili)
+    tab.set_network(each(:ok, :lost_request(1), :lost_reply(1)))
+    tab.click("Send for checking")
+    wait(45s)
+    expect tab.texts(css("#sent .badge")) == ["With checkers"] and tab.count(css("#to-do li")) == 0
+    expect team.worksheet().history.map(it => it.words) == [in_swahili]
+  })
+}
+
+test "a translator works only in their own languages" {
+  play(() => {
+    team = Team()
+    somali = team.edna.send(Server.languages.add("Somali"))
+    seen = Seen.of(Basis { ..team.worksheet().basis, language_id: somali })
+    expect team.tito.send(Server.translating.send(seen, "Sug.")) fails e
+      and e.message == "That isn't one of your languages."
+  })
+}
+
+test "nothing is sent over a colleague's rendering, or from English that has changed" {
+  play(() => {
+    team = Team()
+    (tala, _) = invited("tala", :translator, [team.swahili])
+    seen = Seen.of(team.worksheet().basis)
+    if each(true, false) {
+      team.translate()
+    } else {
+      team.edit_phrase(it => { it.explanation += " Ask us." })
+    }
+
+    expect tala.send(Server.translating.send(seen, "Subiri.")) fails e
+      and e.code == "changed_elsewhere"
+  })
+}
+
+test "sending the same words again doesn't undo their progress" {
+  play(() => {
+    team = Team()
+    team.translate()
+    expect team.translate("{in_swahili} ") fails e and e.message == "You haven't changed anything."
+  })
+}
+
+test "a translator keeps their typing when the English changes under them" with test_tabs {
+  play(() => {
+    team = Team()
+    team.translate()
+    tab = team.tito.open_tab("/translate/{team.phrase_id}/{team.swahili}")
+    expect tab.value("In Swahili") == in_swahili
+    tab.type("In Swahili", "Subiri.")
+    team.edit_phrase(it => { it.explanation = it.explanation.replace("30", "45") })
+    wait(15s)
+    expect tab.is_visible("English changed") and tab.is_visible("45")
+    tab.click("Send for checking")
+    expect tab.has_text(css("body"), "changed since") and tab.value("In Swahili") == "Subiri."
+    expect team.stage() is :outdated
+    tab.click("Send for checking")
+    expect team.stage() is :in_check
+  })
+}
