@@ -40,3 +40,6 @@
 - A term is listed once, whatever its capitals, and each required word has to be in its explanation.
 - Any translator of a language may revise its rendering. If that was approved, it leaves the phrasebook at once. The same words can be sent again only after a return or a change to the explanation.
 - Changing a phrase's term, topic, required words or note leaves its renderings where they are.
+- A check isn't reserved: the first to be handed in counts. A checker may check a later rendering of the same phrase, since they still haven't seen its original.
+- A checker who recognizes a phrase can step aside, and is never offered it again.
+- A signed-in checker sees a public original only by asking for it, and then can't check that phrase again.

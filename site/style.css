@@ -72,3 +72,4 @@ mark[class] {
 }
 .queue a:hover { border-color: var(--primary) }
 .queue .titled { flex: 1; min-width: 0 }
+.one-line { overflow: hidden; text-overflow: ellipsis; white-space: nowrap }

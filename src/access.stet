@@ -27,15 +27,15 @@ pub fn permit(user: User, work: Work) {
   if not does(user, work) { fail calls.forbidden(work.refusal) }
 }
 
+const not_their_language = "That isn't one of your languages."
+
 pub fn speaks(db: State, user_id: Str, language_id: Str) -> Bool {
   db.spoken.get(user_id) is some(ids) and ids.has(language_id)
 }
 
 pub fn permit_in(db: State, user: User, work: Work, language_id: Str) {
   permit(user, work)
-  if not speaks(db, user.id, language_id) {
-    fail calls.forbidden("That isn't one of your languages.")
-  }
+  if not speaks(db, user.id, language_id) { fail calls.forbidden(not_their_language) }
 }
 
 // The languages' names are public.
@@ -53,14 +53,96 @@ pub fn active_phrase(db: State, id: Str) -> Phrase {
   found
 }
 
+pub fn is_active(db: State, phrase_id: Str) -> Bool {
+  db.phrases.get(phrase_id)?.is_retired == false
+}
+
+pub fn rendering(db: State, id: Str) -> Rendering {
+  db.renderings.get(id) else fail calls.not_found("There's no such rendering.")
+}
+
+// ## Checks
+
+// Returns why this checker can't check the rendering, or none if they can.
+pub fn check_refusal(db: State, checker_id: Text, row: Rendering) -> Text? {
+  if row.ending is not none or not is_active(db, row.phrase_id) {
+    return "This rendering has been changed or withdrawn, so it no longer needs a check."
+  }
+
+  if row.check is not none { return "This check has already been finished." }
+  if not speaks(db, checker_id, row.language_id) { return not_their_language }
+  if row.signed.user_id == checker_id or db.sightings.has((checker_id, row.phrase_id)) {
+    return "You may have seen this phrase's original, so someone else has to check it."
+  }
+
+  none
+}
+
+// The checks that this checker could do now, oldest first.
+pub fn checks_for(db: State, checker_id: Text) -> List<(Text, Rendering)> {
+  open = db.renderings.all_by(it => it.open_checks).to_list()
+  open
+    .filter(((_, row)) => check_refusal(db, checker_id, row) is none)
+    .sorted_by(((_, row)) => row.signed.at)
+}
+
+// A checker may read the renderings in their languages, and any that they've checked.
+pub fn rendering_for_checker(db: State, user: User, id: Str) -> Rendering {
+  permit(user, :checking)
+  row = rendering(db, id)
+  if row.check?.signed.user_id != user.id { permit_in(db, user, :checking, row.language_id) }
+  row
+}
+
+pub fn open_check(db: State, user: User, id: Str) -> Rendering {
+  row = rendering_for_checker(db, user, id)
+  if check_refusal(db, user.id, row) is some(reason) { fail calls.forbidden(reason) }
+  row
+}
+
 // ## The two English texts
 
 // This is the only way to an original. `user` is none for the public.
-pub fn visible_original(db: State, user: User?, phrase_id: Str) -> Original? {
-  member = try user
-  if not (does(member, :editing) or does(member, :translating)) { return none }
+pub fn visible_original(db: State, user: User?, phrase_id: Text) -> Original? {
+  spec is_writer = user is some(writer) and writer.role >= Role.translator.rank()
+
+  // Checkers and the public get nothing while any rendering of the phrase is waiting for its check.
+  claim if result is not none and not is_writer {
+    every id: Text {
+      if db.renderings.row(id) is some(row) and row.phrase_id == phrase_id {
+        row.check is not none or row.ending is not none
+      }
+    }
+  }
+
+  // A checker is never shown one without a record of it, which bars them from checking it.
+  claim if result is not none and not is_writer and user is some(checker) {
+    db.sightings.row((checker.id, phrase_id)) is not none
+  }
+
+  if not may_read_original(db, user, phrase_id) { return none }
   stored = try db.originals.get(phrase_id)
   stored.read(private_rows.read_as(phrase_id))
+}
+
+fn may_read_original(db: State, user: User?, phrase_id: Text) -> Bool {
+  member = user else return is_released(db, phrase_id)
+  does(member, :editing)
+    or does(member, :translating)
+    or (is_released(db, phrase_id) and db.sightings.has((member.id, phrase_id)))
+}
+
+// Whether the phrase is in the phrasebook, with none of its checks open.
+fn is_released(db: State, phrase_id: Text) -> Bool {
+  is_active(db, phrase_id)
+    and db.renderings.count_by(it => it.approved, phrase_id) > 0
+    and db.renderings.count_by(it => it.open_checks, phrase_id) == 0
+}
+
+// A checker has to wait for the approval, or nobody might be left to check a rendering that's
+// returned.
+pub fn may_reveal(db: State, row: Rendering) -> Bool {
+  row.is_approved() and is_released(db, row.phrase_id)
 }
 
 pub fn original(db: State, user: User, phrase_id: Str) -> Original {

@@ -4,6 +4,7 @@ import server/two_worlds
 import ./account { signed_in }
 import ./main { play }
 import ./people { Job, change_role, invited }
+import ./team { Team }
 
 // Everyone works on the same phrases, so this tests roles. It finds each export by itself.
 test "each route refuses the roles that it isn't for" with scenarios {
@@ -43,18 +44,23 @@ const only_for_admins = """
 // This is called for each of two users, on one server. If the test can't make an export work, it
 // prints a line to add here, and a release waits for that.
 fn set_up_users(name: Str) -> Customer {
-  admin = signed_in("admin")
-  (editor, _) = invited("editor-{name}", :editor)
-  (checker, _) = invited("checker-{name}", :checker)
+  team = Team(suffix: "-{name}")
   (leaver, leaver_id) = invited("left-{name}", :editor)
-  change_role(admin, "left-{name}", :admin)
-  admin.send(Server.people.set_disabled(leaver_id, true))
+  change_role(team.admin, "left-{name}", :admin)
+  team.admin.send(Server.people.set_disabled(leaver_id, true))
+  team.edit_phrase(it => { it.guidance = "Ask {name}." })
+  team.translate()
+  team.turn_back()
+  team.translate("Subiri, {name}.")
   Customer {
-    people: [admin, copy editor, copy checker],
+    people: [team.admin, team.edna, team.tito, team.chege],
     refused: [
       (leaver, "/_calls/* except {for_anyone}"),
-      (checker, "/_calls/* except {for_members}"),
-      (editor, only_for_admins),
+      (team.chege, "/_calls/* except {for_members} /_calls/checking/*"),
+      (team.tito, "/_calls/* except {for_members} /_calls/translating/*"),
+      (team.edna, only_for_admins),
+      (team.edna, "/_calls/checking/* /_calls/translating/*"),
+      (team.admin, "/_calls/checking/* /_calls/translating/*"),
     ],
   }
 }

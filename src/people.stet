@@ -122,6 +122,11 @@ export mutation change_job(
 
 // Returns the job as it's saved.
 fn give_job(staff: Staff, edit db: State, edit tx: Tx, member: members.Member, job: Job) -> Job {
+  // Every other role can read originals, so whoever has held one counts as having read them all.
+  if job.role is :checker and member.role != Role.checker.rank() and not member.invited {
+    for phrase_id in db.phrases.all().keys() { db.record_sighting(member.id, phrase_id, tx.now) }
+  }
+
   language_ids = listed(db, job.language_ids).map(language => language.id)
   members.set_role(edit tx, member.id, job.role.rank(), members.as_staff(staff), database)
   db.spoken.put(member.id, language_ids)

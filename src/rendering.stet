@@ -52,7 +52,7 @@ pub fn Rendering.ended(self, cause: Cause, tx: Tx) -> Rendering {
   Rendering { ..self, ending: Ending { cause, signed: Signature(tx) } }
 }
 
-// The first two are by phrase and language, and the rest by phrase.
+// The first two are by phrase and language, the last is by user, and the rest are by phrase.
 pub data RenderingIndexes {
   versions: store.Index<(Text, Text)>,
   current_version: store.Index<(Text, Text)>,
@@ -60,6 +60,7 @@ pub data RenderingIndexes {
   open_checks: store.Index<Text>,
   to_review: store.Index<Text>,
   approved: store.Index<Text>,
+  checker: store.Index<Text>,
 }
 
 pub RenderingIndexes is store.Indexes<Text, Rendering> {
@@ -73,5 +74,6 @@ pub RenderingIndexes is store.Indexes<Text, Rendering> {
     if row.has_open_check() { @open_checks.add(row.phrase_id) }
     if row.awaits_review() { @to_review.add(row.phrase_id) }
     if row.is_approved() { @approved.add(row.phrase_id) }
+    if row.check is some(check) { @checker.add(check.signed.user_id) }
   }
 }

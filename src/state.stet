@@ -37,6 +37,10 @@ pub type State {
 
 pub State is store.Tables
 
+pub fn State.record_sighting(edit self, user_id: Text, phrase_id: Text, now: Moment) {
+  if not @sightings.has((user_id, phrase_id)) { @sightings.insert((user_id, phrase_id), now) }
+}
+
 pub const database = saved_state.Database<State>.new()
 
 // Users sign in with an email address that they've shown is theirs. Their session is in a cookie.

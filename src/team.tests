@@ -3,6 +3,7 @@ import calls
 import server/scenarios { TestClient }
 import ../share/stages { Stage }
 import ./account { signed_in }
+import ./checking
 import ./languages
 import ./people { invited }
 import ./phrases { Details }
@@ -10,6 +11,7 @@ import ./translating { Worksheet }
 
 pub const explanation = "Your cover starts 30 days after you pay. Until then there is no payout."
 pub const in_swahili = "Bima yako inaanza siku 30 baada ya kulipa. Kabla ya hapo hakuna fidia."
+pub const faithful = "Your cover begins thirty days after paying. Before that there is no payout."
 
 pub fn waiting_period() -> Details {
   Details {
@@ -30,14 +32,18 @@ pub data Team {
   phrase_id: Text,
 }
 
-pub fn Team.new() -> Team {
-  (edna, _) = invited("edna", :editor)
-  swahili = edna.send(Server.languages.add("Swahili"))
+// A `suffix` goes on each name, so that two teams can share a server.
+pub fn Team.new(suffix: Str = "") -> Team {
+  (edna, _) = invited("edna{suffix}", :editor)
+  swahili = edna.send(Server.languages.add("Swahili{suffix}"))
   Team {
     admin: signed_in("admin"),
-    tito: invited("tito", :translator, [swahili]).0,
-    chege: invited("chege", :checker, [swahili]).0,
-    phrase_id: edna.send(Server.phrases.add(waiting_period())),
+    tito: invited("tito{suffix}", :translator, [swahili]).0,
+    chege: invited("chege{suffix}", :checker, [swahili]).0,
+    phrase_id: edna.send(Server.phrases.add(Details {
+      ..waiting_period(),
+      term: "Waiting period{suffix}",
+    })),
     edna,
     swahili,
   }
@@ -58,4 +64,15 @@ pub fn Team.stage(self) -> Stage { @worksheet().basis.stage }
 
 pub fn Team.translate(self, text: Str = in_swahili) {
   @tito.send(Server.translating.send(calls.Seen.of(@worksheet().basis), text))
+}
+
+// Returns their ids.
+pub fn waiting_checks(checker: TestClient) -> List<Text> {
+  checker.send(Server.checking.desk()).waiting.map(slip => slip.id)
+}
+
+// Chege checks the rendering that was sent last.
+pub fn Team.turn_back(self, english: Str = faithful, remark: Str = "") {
+  id = waiting_checks(@chege).last() else panic("no check is waiting")
+  @chege.send(Server.checking.hand_in(id, english, remark, true))
 }

@@ -4,6 +4,7 @@ import calls { CallError }
 import site
 import ./layout { Layout }
 import ./account_screen
+import ./check_screens
 import ./languages_screen
 import ./people_screen
 import ./phrase_form

@@ -39,6 +39,9 @@ view MemberBar(me: Me) {
   task live { await Server.follow_changes() }
 
   <nav>
+    if me.role is :checker {
+      <NavLink to="check"><Icon name={icons.undo_2}/>"Check"</NavLink>
+    }
     if me.role is :translator {
       <NavLink to="translate"><Icon name={icons.pen_line}/>"Translate"</NavLink>
     }
