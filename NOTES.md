@@ -43,3 +43,4 @@
 - A check isn't reserved: the first to be handed in counts. A checker may check a later rendering of the same phrase, since they still haven't seen its original.
 - A checker who recognizes a phrase can step aside, and is never offered it again.
 - A signed-in checker sees a public original only by asking for it, and then can't check that phrase again.
+- An editor can return a rendering at any stage, which calls off its check or takes it out of the phrasebook.

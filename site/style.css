@@ -73,3 +73,7 @@ mark[class] {
 .queue a:hover { border-color: var(--primary) }
 .queue .titled { flex: 1; min-width: 0 }
 .one-line { overflow: hidden; text-overflow: ellipsis; white-space: nowrap }
+
+.rendering { background: var(--muted); box-shadow: none }
+.decision form { display: flex; flex-direction: column; align-items: stretch; max-width: 46rem }
+.decision footer { margin-top: auto }

@@ -100,6 +100,19 @@ pub fn open_check(db: State, user: User, id: Str) -> Rendering {
   row
 }
 
+// ## Approvals
+
+// Returns why this editor can't approve the rendering, or none if they can.
+pub fn approval_refusal(editor: User, row: Rendering) -> Text? {
+  check = row.check else return "This can't be approved until it's been checked."
+  if row.approval is not none { return "This has already been approved." }
+  if row.signed.user_id == editor.id or check.signed.user_id == editor.id {
+    return "You translated or checked this, so another editor has to approve it."
+  }
+
+  none
+}
+
 // ## The two English texts
 
 // This is the only way to an original. `user` is none for the public.

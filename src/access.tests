@@ -5,6 +5,7 @@ import ./account { signed_in }
 import ./main { play }
 import ./people { Job, change_role, invited }
 import ./team { Team }
+import ./checking
 
 // Everyone works on the same phrases, so this tests roles. It finds each export by itself.
 test "each route refuses the roles that it isn't for" with scenarios {
@@ -49,8 +50,9 @@ fn set_up_users(name: Str) -> Customer {
   change_role(team.admin, "left-{name}", :admin)
   team.admin.send(Server.people.set_disabled(leaver_id, true))
   team.edit_phrase(it => { it.guidance = "Ask {name}." })
-  team.translate()
-  team.turn_back()
+  team.publish()
+  (curious, _) = invited("curious-{name}", :checker)
+  curious.send(Server.checking.see_original(team.review().case.id))
   team.translate("Subiri, {name}.")
   Customer {
     people: [team.admin, team.edna, team.tito, team.chege],

@@ -8,6 +8,7 @@ import ./languages
 import ./people
 import ./phrases
 import ./reset
+import ./reviewing
 import ./state { database }
 import ./translating
 
@@ -26,6 +27,7 @@ pub fn add(edit router: backend.Router) {
   people.add_routes(edit router)
   phrases.add_routes(edit router)
   reset.add_routes(edit router)
+  reviewing.add_routes(edit router)
   translating.add_routes(edit router)
   backend.add_sign_out(edit router, database)
   router.background(() => account_mail.send_codes(database))

@@ -7,6 +7,7 @@ import ./checking
 import ./languages
 import ./people { invited }
 import ./phrases { Details }
+import ./reviewing { Review }
 import ./translating { Worksheet }
 
 pub const explanation = "Your cover starts 30 days after you pay. Until then there is no payout."
@@ -75,4 +76,21 @@ pub fn waiting_checks(checker: TestClient) -> List<Text> {
 pub fn Team.turn_back(self, english: Str = faithful, remark: Str = "") {
   id = waiting_checks(@chege).last() else panic("no check is waiting")
   @chege.send(Server.checking.hand_in(id, english, remark, true))
+}
+
+pub fn Team.review(self) -> Review { @edna.send(Server.reviewing.one(@phrase_id, @swahili)) }
+
+pub fn Team.approve(self) {
+  @edna.send(Server.reviewing.approve(calls.Seen.of(@review().case), "Close enough."))
+}
+
+pub fn Team.send_back(self) {
+  @edna.send(Server.reviewing.send_back(calls.Seen.of(@review().case), "Try again."))
+}
+
+// Takes a rendering all the way into the phrasebook.
+pub fn Team.publish(self, text: Str = in_swahili) {
+  @translate(text)
+  @turn_back()
+  @approve()
 }

@@ -10,6 +10,8 @@ import ./people_screen
 import ./phrase_form
 import ./phrase_screen
 import ./reset_screens
+import ./review_queue_screen
+import ./review_screen
 import ./sign_in { SignInForm }
 import ./translate_screens
 import ./work_screen

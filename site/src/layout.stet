@@ -46,6 +46,7 @@ view MemberBar(me: Me) {
       <NavLink to="translate"><Icon name={icons.pen_line}/>"Translate"</NavLink>
     }
     if me.role.is_editor() {
+      <NavLink to="review"><Icon name={icons.columns_2}/>"Review"</NavLink>
       <NavLink to="languages"><Icon name={icons.languages}/>"Languages"</NavLink>
       <NavLink to="people"><Icon name={icons.users}/>"People"</NavLink>
     }

@@ -1,0 +1,99 @@
+// Where an editor compares the two English texts, and approves or returns the rendering.
+import calls
+import router
+import widgets/toasts
+import ../../src/reviewing { Review }
+import ./layout { Heading, Layout }
+import ./passages { SideBySide }
+import ./progress_views { History, Journey, StageBadge }
+
+view ReviewScreen(
+  phrase_id: Text,
+  language_id: Text,
+) at "/review/{phrase_id}/{language_id}" in Layout {
+  live review = await Server.reviewing.one(phrase_id, language_id)
+
+  <Heading title={@review.case.term}>
+    "{@review.language} " <StageBadge stage={@review.case.stage}/>
+    view buttons() {
+      <a class="button ghost" href="/phrases/{phrase_id}">"Open the phrase"</a>
+    }
+  </Heading>
+  <Journey stage={@review.case.stage} language={@review.language}/>
+  <div class="stack">
+    if @review.case.compared is some(compared) { <SideBySide compared={compared}/> }
+    <article class="card stack rendering">
+      <h2 class="eyebrow">"By way of {@review.language}"</h2>
+      <p class="passage" dir="auto" translate="no">{@review.case.text}</p>
+      if not @review.checker_remark.is_blank() {
+        <p class="note"><strong>"The checker says: "</strong>{@review.checker_remark}</p>
+      }
+    </article>
+    if @review.may_have_been_public and @review.case.stage is :in_review {
+      <p class="alert">
+        "This phrase was in the phrasebook before this check, so its English may have been public. The checker says that they hadn't seen it."
+      </p>
+    }
+    <Decision review={@review}/>
+  </div>
+  <History events={@review.history}/>
+}
+
+view Decision(review: Review) {
+  live decision = calls.deciding_on(review.case)
+
+  if not review.case.stage.needs_translator() {
+    <div class="pair decision">
+      <form
+        class="card"
+        on.submit={
+          await Server.reviewing.send_back(@decision.seen, form)
+          finish("It's gone back to the translators.")
+        }
+      >
+        <ReturnFields is_approved={review.case.stage is :approved}/>
+      </form>
+      if review.case.stage is :in_review {
+        <form
+          class="card"
+          on.submit={
+            await Server.reviewing.approve(@decision.seen, form)
+            finish("It's in the {review.language} phrasebook.")
+          }
+        >
+          <ApprovalFields review={review}/>
+        </form>
+      }
+    </div>
+  }
+}
+
+fn finish(news: Str) {
+  toasts.show(news, kind: :success)
+  router.push("/review")
+}
+
+view ReturnFields(is_approved: Bool) {
+  <h2>"Return it"</h2>
+  <div><label>"What should the translator change?" <textarea name="note"></textarea></label></div>
+  if is_approved {
+    <small class="muted">"It will leave the phrasebook at once."</small>
+  }
+  <footer><button>"Return with this note"</button></footer>
+}
+
+view ApprovalFields(review: Review) {
+  <h2>"Approve it"</h2>
+  if review.approval_refusal is some(refusal) {
+    <p class="muted">{refusal}</p>
+  } else if review.case.compared?.flag_count == 0 {
+    <p class="muted">"If the two texts mean the same, field agents can start using it."</p>
+  } else {
+    <div><label>"Why don't the flags matter?" <textarea name="reason"></textarea></label></div>
+  }
+  <footer>
+    <button class="primary" disabled={review.approval_refusal is not none}>
+      "Approve for the phrasebook"
+    </button>
+  </footer>
+}

@@ -1,0 +1,139 @@
+// An editor's decision on each rendering.
+import calls { Seen }
+import server/backend { Staff, Tx, User }
+import ../share/roles { Role }
+import ../share/stages { Stage }
+import ./access
+import ./comparison { Comparison }
+import ./progress
+import ./progress { Event }
+import ./rendering { Approval, Remark, Rendering, ReturnNote, Signature }
+import ./state { database, State }
+
+// `since` is when it began to wait.
+pub data Waiting { phrase_id: Text, language_id: Text, term: Text, language: Text, since: Moment }
+
+fn Waiting.new(db: State, row: Rendering) -> Waiting {
+  Waiting {
+    phrase_id: row.phrase_id,
+    language_id: row.language_id,
+    term: access.phrase(db, row.phrase_id).term,
+    language: access.language_name(db, row.language_id),
+    since: row.check?.signed.at else row.signed.at,
+  }
+}
+
+pub data Checked { waiting: Waiting, flag_count: Int }
+
+// The renderings that have come back, oldest first.
+export query queue(user: User, db: State) -> List<Checked> {
+  access.permit(user, :editing)
+  var found = List<Checked>()
+  for row in db.renderings.all_by(it => it.to_review).values() {
+    if not access.is_active(db, row.phrase_id) { continue }
+    compared = progress.compared(db, user, row) else panic("an editor can read both texts")
+    found.push(Checked { waiting: Waiting(db, row), flag_count: compared.flag_count })
+  }
+
+  found.sorted_by(checked => checked.waiting.since)
+}
+
+// The open checks that nobody on the team can do. Each keeps its original hidden until it's dealt
+// with.
+export query stranded(_: Staff) -> List<Waiting> {
+  checkers =
+    database.members().list().items.filter(it => it.role == Role.checker.rank() and not it.disabled)
+  db = database.state()
+  var rows = db.renderings.all_by(it => it.open_checks).values()
+  rows.retain(row => access.is_active(db, row.phrase_id))
+  rows.retain(row => checkers.all(it => access.check_refusal(db, it.id, row) is not none))
+  rows.map(row => Waiting(db, row))
+}
+
+// What an editor decides on. If any of it has changed, they have to look again.
+pub data Case { id: Text, term: Text, text: Text, stage: Stage, compared: Comparison? }
+
+// It's always about the latest rendering.
+fn Case.new(db: State, user: User, phrase_id: Text, language_id: Text) -> Case {
+  (id, row) = progress.latest(db, phrase_id, language_id)
+    else fail calls.not_found("That hasn't been translated yet.")
+  Case {
+    id,
+    term: access.active_phrase(db, phrase_id).term,
+    text: row.text,
+    stage: progress.stage(db, phrase_id, language_id),
+    compared: progress.compared(db, user, row),
+  }
+}
+
+pub data Review {
+  case: Case,
+  language: Text,
+  checker_remark: Text,
+  may_have_been_public: Bool,
+  approval_refusal: Text?,
+  history: List<Event>,
+}
+
+export query one(user: User, db: State, phrase_id: Text, language_id: Text) -> Review {
+  access.permit(user, :editing)
+  case = Case(db, user, phrase_id, language_id)
+  row = access.rendering(db, case.id)
+  Review {
+    case,
+    language: access.language_name(db, language_id),
+    checker_remark: access.back_translation(user, row)?.remark else "",
+    may_have_been_public: was_listed_before_check(db, row),
+    approval_refusal: access.approval_refusal(user, row),
+    history: progress.history(db, user, phrase_id, language_id),
+  }
+}
+
+// If the phrase was already in the phrasebook, the checker could have read it there without signing
+// in.
+fn was_listed_before_check(db: State, row: Rendering) -> Bool {
+  others = db.renderings.all_by(it => it.versions).under(row.phrase_id).values()
+  others.any(other => other.approval is some(approval) and approval.signed.at <= row.signed.at)
+}
+
+export mutation approve(
+  user: User,
+  edit db: State,
+  edit tx: Tx,
+  seen: Seen<Case>,
+  reason: Remark = "",
+) {
+  row = decided_on(db, user, seen)
+  if access.approval_refusal(user, row) is some(refusal) { fail calls.forbidden(refusal) }
+  if progress.compared(db, user, row)?.flag_count != 0 and reason.is_blank() {
+    fail calls.invalid("Say why the flags don't matter.", field: "reason")
+  }
+
+  db.renderings.put(seen.value.id, Rendering {
+    ..row,
+    approval: Approval { reason, signed: Signature(tx) },
+  })
+}
+
+// This also calls off an open check, or takes an approved rendering out of the phrasebook.
+export mutation send_back(
+  user: User,
+  edit db: State,
+  edit tx: Tx,
+  seen: Seen<Case>,
+  note: ReturnNote,
+) {
+  row = decided_on(db, user, seen)
+  db.renderings.put(seen.value.id, row.ended(:returned(note), tx))
+}
+
+fn decided_on(db: State, user: User, seen: Seen<Case>) -> Rendering {
+  access.permit(user, :editing)
+  row = access.rendering(db, seen.value.id)
+  seen.check_unchanged(Case(db, user, row.phrase_id, row.language_id))
+  if not row.is_current() {
+    fail calls.invalid("This is already back with the translators.")
+  }
+
+  row
+}

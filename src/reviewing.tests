@@ -1,0 +1,162 @@
+import tasks
+import test_tabs { css }
+import server/scenarios { wait }
+import ./main { play }
+import ./people { change_role, invited }
+import ./team { Team, faithful, in_swahili, waiting_checks }
+import ./checking
+
+with scenarios
+
+const garbled = "Your cover starts three days after you pay. Until then there is a payout."
+
+test "an editor sees what was lost, and returns it with a note" with test_tabs {
+  play(() => {
+    team = Team()
+    team.translate()
+    team.turn_back(garbled, remark: "The end is unclear.")
+    tab = team.edna.open_tab("/review")
+    expect tab.texts(css("#checked .badge")) == ["3 flags"]
+    tab.click(css("#checked a"))
+    expect tab.texts(css(".there .mark-missing")) == ["30", "no payout"]
+    expect tab.texts(css(".back .mark-added")) == ["three"]
+      and tab.texts(css(".back p")) == [garbled]
+    expect tab.texts(css(".flags li"))
+      == ["Number missing: 30", "Number added: 3", "Word missing: no payout"]
+    expect tab.is_visible("The checker says: The end is unclear.")
+
+    tab.click("Return with this note")
+    expect tab.is_visible("Tell the translator what to change, in up to 1,000 characters.")
+    tab.type("What should the translator change?", "It's thirty days.")
+    tab.click("Return with this note")
+    expect tab.is_visible("Nothing is waiting for you.")
+
+    desk = team.tito.open_tab("/translate")
+    expect desk.texts(css("#to-do .badge")) == ["Returned"]
+    desk.click("Waiting period in Swahili")
+    expect desk.is_visible("edna returned this: It's thirty days.")
+      and desk.count(css(".flags li")) == 3
+  })
+}
+
+test "a flagged rendering is approved only with a reason, which is kept" with test_tabs {
+  play(() => {
+    team = Team()
+    team.translate()
+    back = faithful.replace("days", "months")
+    team.turn_back(back)
+    tab = team.edna.open_tab("/review/{team.phrase_id}/{team.swahili}")
+    expect tab.texts(css(".flags li")) == ["Unit changed: 30 days → months"]
+    expect tab.has_text(css(".journey [aria-current]"), "Editor's approval")
+    tab.click("Approve for the phrasebook")
+    expect tab.is_visible("Say why the flags don't matter.")
+    tab.type("Why don't the flags matter?", "Siku means days.")
+    tab.set_network(each(:ok, :lost_reply(1)))
+    tab.click("Approve for the phrasebook")
+    wait(45s)
+    tab.back()
+    expect tab.texts(css(".history strong"))
+      == ["edna approved it", "chege turned it back", "tito sent a rendering"]
+    expect tab.texts(css(".history p")) == ["Siku means days.", back, in_swahili]
+  })
+}
+
+test "a rendering that's changed needs a new check, however far it had come" {
+  play(() => {
+    team = Team()
+    team.translate()
+    team.turn_back()
+    stale = Seen.of(team.review().case)
+    if each(true, false) { team.approve() }
+    team.translate("Subiri siku 3.")
+    expect team.stage() is :in_check and team.review().case.compared is none
+    expect team.edna.send(Server.reviewing.approve(stale, "")) fails e
+      and e.code == "changed_elsewhere"
+    expect team.approve() fails e and e.message == "This can't be approved until it's been checked."
+  })
+}
+
+test "a rendering that's been returned can't be approved" {
+  play(() => {
+    team = Team()
+    team.translate()
+    team.turn_back()
+    team.send_back()
+    expect team.approve() fails e and e.message == "This is already back with the translators."
+  })
+}
+
+test "of two editors who decide at once, one is told to look again" {
+  play(() => {
+    team = Team()
+    team.translate()
+    team.turn_back()
+    seen = Seen.of(team.review().case)
+    simulate(only: [], () => {
+      replies = tasks.map_index(2, i => if i == 0 {
+        team.edna.post_call(Server.reviewing.approve(seen, ""))
+      } else {
+        team.admin.post_call(Server.reviewing.send_back(seen, "Too stiff."))
+      })
+
+      expect replies.count(reply => reply.contains("changed_elsewhere")) == 1
+      expect team.stage() == (if replies[0].status() == 200 { :approved } else { :returned })
+    })
+  })
+}
+
+test "someone who becomes an editor can't approve their own work" with test_tabs {
+  play(() => {
+    team = Team()
+    team.translate()
+    team.turn_back()
+    name = each("tito", "chege")
+    change_role(team.admin, name, :editor)
+    promoted = if name == "tito" { team.tito } else { team.chege }
+    expect promoted.open_tab("/review/{team.phrase_id}/{team.swahili}")
+      .is_disabled("Approve for the phrasebook")
+    expect Team { ..team, edna: promoted }.approve() fails e
+      and e.message.contains("another editor")
+  })
+}
+
+test "editors are told of a check that nobody can do" with test_tabs {
+  play(() => {
+    team = Team()
+    team.translate()
+    expect team.edna.send(Server.reviewing.stranded()).is_empty()
+    team.chege.send(Server.checking.step_aside(waiting_checks(team.chege)[0]))
+    expect team.edna.open_tab("/review").texts(css("#stranded strong")) == ["Waiting period"]
+    (_, cara_id) = invited("cara", :checker, [team.swahili])
+    expect team.edna.send(Server.reviewing.stranded()).is_empty()
+    team.edna.send(Server.people.set_disabled(cara_id, true))
+    expect team.edna.send(Server.reviewing.stranded()).size == 1
+  })
+}
+
+test "an editor is warned if the English may have been public before the check" {
+  play(() => {
+    team = Team()
+    team.publish()
+    expect not team.review().may_have_been_public
+    team.translate("Subiri siku 30.")
+    team.turn_back()
+    expect team.review().may_have_been_public
+  })
+}
+
+test "a checker who asks for an approved original can't check that phrase again" with test_tabs {
+  play(() => {
+    team = Team()
+    team.publish()
+    tab = team.chege.open_tab("/check/{team.review().case.id}")
+    expect tab.count(css(".there")) == 0
+    tab.click("See the original")
+    tab.click("Show it to me")
+    expect tab.texts(css(".there mark")) == ["cover", "30", "no payout"]
+
+    team.translate("Subiri siku 30.")
+    wait(15s)
+    expect tab.count(css(".there")) == 0 and waiting_checks(team.chege).is_empty()
+  })
+}
