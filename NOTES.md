@@ -44,3 +44,6 @@
 - A checker who recognizes a phrase can step aside, and is never offered it again.
 - A signed-in checker sees a public original only by asking for it, and then can't check that phrase again.
 - An editor can return a rendering at any stage, which calls off its check or takes it out of the phrasebook.
+- The phrasebook folds each original away until it's asked for, and leaves it off a printout.
+- While a phrase is waiting for a checker, they don't find it in the phrasebook in any language.
+- A retired phrase leaves the phrasebook and everyone's work, and comes back just as it was.

@@ -113,6 +113,24 @@ pub fn approval_refusal(editor: User, row: Rendering) -> Text? {
   none
 }
 
+// The renderings that this reader finds in the phrasebook, with their ids. A checker doesn't get
+// those of a phrase that's waiting for them, since they may know that language too.
+pub fn phrasebook(db: State, user: User?) -> List<(Text, Rendering)> {
+  claim every listed in result {
+    listed.1.check is not none and listed.1.approval is not none and listed.1.ending is none
+  }
+
+  waiting = if user is some(member) and does(member, :checking) {
+    checks_for(db, member.id)
+  } else {
+    []
+  }
+
+  withheld = Set.of(waiting.map(((_, row)) => row.phrase_id))
+  approved = db.renderings.all_by(it => it.approved).to_list()
+  approved.filter(((_, row)) => is_active(db, row.phrase_id) and not withheld.has(row.phrase_id))
+}
+
 // ## The two English texts
 
 // This is the only way to an original. `user` is none for the public.

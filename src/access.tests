@@ -32,7 +32,7 @@ test "only editors can tell what a member's email address is" with scenarios {
 // List what a lower role may use after `except`, so that a route that's added later is refused too.
 const for_anyone = """
   /_calls/account/me /_calls/account/join /_calls/account/sign_in /_calls/reset/*
-  /_calls/session /_calls/sign_out
+  /_calls/phrasebook/read /_calls/session /_calls/sign_out
   """
 
 const for_members = "{for_anyone} /_calls/account/*"

@@ -34,7 +34,7 @@ test "a checker sees only the rendering, and hands in their English" with test_t
 test "of three checkers who hand in at once, just one is taken" {
   play(() => {
     team = Team()
-    checkers = ["cara", "cora", "cyrus"].map(name => invited(name, :checker, [team.swahili]).0)
+    checkers = ["cara", "cora", "cyrus"].map(name => invited(name, :checker, [team.language_id]).0)
     team.translate()
     id = waiting_checks(team.chege)[0]
     simulate(only: [], () => {
@@ -70,7 +70,7 @@ test "a check of words that have since been changed is refused" with test_tabs {
 test "a checker who steps aside leaves that phrase to others, for good" with test_tabs {
   play(() => {
     team = Team()
-    (cara, _) = invited("cara", :checker, [team.swahili])
+    (cara, _) = invited("cara", :checker, [team.language_id])
     team.translate()
     tab = team.chege.open_tab("/check/{waiting_checks(cara)[0]}")
     tab.click("I've seen it before")
@@ -84,12 +84,12 @@ test "a checker who steps aside leaves that phrase to others, for good" with tes
 test "a former translator or editor checks only the phrases that were written since" {
   play(() => {
     team = Team()
-    (sam, _) = invited("sam", each(:translator, :editor, :admin), [team.swahili])
+    (sam, _) = invited("sam", each(:translator, :editor, :admin), [team.language_id])
 
     // An invitation would mark them as someone who has never signed in.
     again = Server.people.invite("sam", "sam@example.com", Job {
       role: :checker,
-      language_ids: [team.swahili],
+      language_ids: [team.language_id],
     })
 
     expect team.admin.send(again) fails _
@@ -100,9 +100,8 @@ test "a former translator or editor checks only the phrases that were written si
       and e.message.contains("may have seen this phrase's original")
     expect waiting_checks(sam).is_empty()
 
-    phrase_id =
-      team.edna.send(Server.phrases.add(Details { term: "Premium", explanation: "What you pay." }))
-    Team { ..team, phrase_id }.translate("Unacholipa.")
+    team.on_phrase(Details { term: "Premium", explanation: "What you pay." })
+      .translate("Unacholipa.")
     expect sam.send(Server.checking.desk()).waiting.map(slip => slip.text) == ["Unacholipa."]
   })
 }

@@ -45,7 +45,7 @@ test "a flagged rendering is approved only with a reason, which is kept" with te
     team.translate()
     back = faithful.replace("days", "months")
     team.turn_back(back)
-    tab = team.edna.open_tab("/review/{team.phrase_id}/{team.swahili}")
+    tab = team.edna.open_tab("/review/{team.phrase_id}/{team.language_id}")
     expect tab.texts(css(".flags li")) == ["Unit changed: 30 days → months"]
     expect tab.has_text(css(".journey [aria-current]"), "Editor's approval")
     tab.click("Approve for the phrasebook")
@@ -113,7 +113,7 @@ test "someone who becomes an editor can't approve their own work" with test_tabs
     name = each("tito", "chege")
     change_role(team.admin, name, :editor)
     promoted = if name == "tito" { team.tito } else { team.chege }
-    expect promoted.open_tab("/review/{team.phrase_id}/{team.swahili}")
+    expect promoted.open_tab("/review/{team.phrase_id}/{team.language_id}")
       .is_disabled("Approve for the phrasebook")
     expect Team { ..team, edna: promoted }.approve() fails e
       and e.message.contains("another editor")
@@ -127,7 +127,7 @@ test "editors are told of a check that nobody can do" with test_tabs {
     expect team.edna.send(Server.reviewing.stranded()).is_empty()
     team.chege.send(Server.checking.step_aside(waiting_checks(team.chege)[0]))
     expect team.edna.open_tab("/review").texts(css("#stranded strong")) == ["Waiting period"]
-    (_, cara_id) = invited("cara", :checker, [team.swahili])
+    (_, cara_id) = invited("cara", :checker, [team.language_id])
     expect team.edna.send(Server.reviewing.stranded()).is_empty()
     team.edna.send(Server.people.set_disabled(cara_id, true))
     expect team.edna.send(Server.reviewing.stranded()).size == 1

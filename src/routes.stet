@@ -6,6 +6,7 @@ import ./account_mail
 import ./checking
 import ./languages
 import ./people
+import ./phrasebook
 import ./phrases
 import ./reset
 import ./reviewing
@@ -25,6 +26,7 @@ pub fn add(edit router: backend.Router) {
   checking.add_routes(edit router)
   languages.add_routes(edit router)
   people.add_routes(edit router)
+  phrasebook.add_routes(edit router)
   phrases.add_routes(edit router)
   reset.add_routes(edit router)
   reviewing.add_routes(edit router)

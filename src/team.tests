@@ -29,24 +29,40 @@ pub data Team {
   edna: TestClient,
   tito: TestClient,
   chege: TestClient,
-  swahili: Text,
+  language_id: Text,
   phrase_id: Text,
 }
 
 // A `suffix` goes on each name, so that two teams can share a server.
 pub fn Team.new(suffix: Str = "") -> Team {
   (edna, _) = invited("edna{suffix}", :editor)
-  swahili = edna.send(Server.languages.add("Swahili{suffix}"))
+  language_id = edna.send(Server.languages.add("Swahili{suffix}"))
   Team {
     admin: signed_in("admin"),
-    tito: invited("tito{suffix}", :translator, [swahili]).0,
-    chege: invited("chege{suffix}", :checker, [swahili]).0,
+    tito: invited("tito{suffix}", :translator, [language_id]).0,
+    chege: invited("chege{suffix}", :checker, [language_id]).0,
     phrase_id: edna.send(Server.phrases.add(Details {
       ..waiting_period(),
       term: "Waiting period{suffix}",
     })),
     edna,
-    swahili,
+    language_id,
+  }
+}
+
+// The same people, at work on a new phrase.
+pub fn Team.on_phrase(self, written: Details) -> Team {
+  Team { ..self, phrase_id: @edna.send(Server.phrases.add(written)) }
+}
+
+// The same phrase, with a new language's own translator and checker.
+pub fn Team.in_language(self, name: Str) -> Team {
+  language_id = @edna.send(Server.languages.add(name))
+  Team {
+    ..self,
+    tito: invited("tito-{name.lower_ascii()}", :translator, [language_id]).0,
+    chege: invited("chege-{name.lower_ascii()}", :checker, [language_id]).0,
+    language_id,
   }
 }
 
@@ -58,7 +74,7 @@ pub fn Team.edit_phrase(self, change: fn(edit Details)) {
 }
 
 pub fn Team.worksheet(self) -> Worksheet {
-  @tito.send(Server.translating.worksheet(@phrase_id, @swahili))
+  @tito.send(Server.translating.worksheet(@phrase_id, @language_id))
 }
 
 pub fn Team.stage(self) -> Stage { @worksheet().basis.stage }
@@ -78,7 +94,7 @@ pub fn Team.turn_back(self, english: Str = faithful, remark: Str = "") {
   @chege.send(Server.checking.hand_in(id, english, remark, true))
 }
 
-pub fn Team.review(self) -> Review { @edna.send(Server.reviewing.one(@phrase_id, @swahili)) }
+pub fn Team.review(self) -> Review { @edna.send(Server.reviewing.one(@phrase_id, @language_id)) }
 
 pub fn Team.approve(self) {
   @edna.send(Server.reviewing.approve(calls.Seen.of(@review().case), "Close enough."))

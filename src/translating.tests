@@ -37,7 +37,7 @@ test "a translator works only in their own languages" {
 test "nothing is sent over a colleague's rendering, or from English that has changed" {
   play(() => {
     team = Team()
-    (tala, _) = invited("tala", :translator, [team.swahili])
+    (tala, _) = invited("tala", :translator, [team.language_id])
     seen = Seen.of(team.worksheet().basis)
     if each(true, false) {
       team.translate()
@@ -62,7 +62,7 @@ test "a translator keeps their typing when the English changes under them" with 
   play(() => {
     team = Team()
     team.translate()
-    tab = team.tito.open_tab("/translate/{team.phrase_id}/{team.swahili}")
+    tab = team.tito.open_tab("/translate/{team.phrase_id}/{team.language_id}")
     expect tab.value("In Swahili") == in_swahili
     tab.type("In Swahili", "Subiri.")
     team.edit_phrase(it => { it.explanation = it.explanation.replace("30", "45") })

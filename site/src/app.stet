@@ -9,6 +9,7 @@ import ./languages_screen
 import ./people_screen
 import ./phrase_form
 import ./phrase_screen
+import ./phrasebook_screen
 import ./reset_screens
 import ./review_queue_screen
 import ./review_screen

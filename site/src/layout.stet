@@ -12,6 +12,9 @@ import ./sign_in { SignInAgain }
 pub view Layout(children: view()) {
   live me = await Server.account.me()
 
+  // Shows what the team has done meanwhile, such as withdrawing a rendering that an agent has open.
+  task live { await Server.follow_changes() }
+
   <title>"There and Back"</title>
   if Server.session_ended { <SignInAgain/> }
 
@@ -35,9 +38,6 @@ pub view Layout(children: view()) {
 }
 
 view MemberBar(me: Me) {
-  // Shows what the rest of the team has done meanwhile.
-  task live { await Server.follow_changes() }
-
   <nav>
     if me.role is :checker {
       <NavLink to="check"><Icon name={icons.undo_2}/>"Check"</NavLink>

@@ -1,0 +1,63 @@
+// The public phrasebook, which field agents read with no account.
+import unicode
+import server/backend { User }
+import ../share/topics { Topic }
+import ./access
+import ./languages
+import ./languages { Language }
+import ./rendering { Rendering }
+import ./state { State }
+
+// It's hidden while the phrase has an open check. Otherwise only a checker has to ask for it.
+pub type English = shown(Text) | hidden | on_request
+
+pub data Entry {
+  key id: Text,
+  term: Text,
+  topic: Topic,
+  text: Text,
+  english: English,
+  approved_at: Moment,
+}
+
+// `languages` has those with any entries, and `language` is none if there aren't any.
+pub data Book { languages: List<Language>, language: Language?, entries: List<Entry> }
+
+// With no `language_id`, this gives the first language that has any entries.
+export query read(user: User?, db: State, language_id: Text?) -> Book by anyone {
+  listed = access.phrasebook(db, user)
+  in_use = languages.all(db).filter(it => listed.any(((_, row)) => row.language_id == it.id))
+  language = if language_id is some(id) {
+    some(Language { id, name: access.language_name(db, id) })
+  } else {
+    in_use.first()
+  }
+
+  var entries = List<Entry>()
+  for (id, row) in listed {
+    if row.language_id == language?.id { entries.push(Entry(db, user, id, row)) }
+  }
+
+  entries.sort_by(entry => unicode.name_key(entry.term))
+  Book { languages: in_use, language, entries }
+}
+
+fn Entry.new(db: State, user: User?, id: Text, row: Rendering) -> Entry {
+  phrase = access.phrase(db, row.phrase_id)
+  Entry {
+    id,
+    term: phrase.term,
+    topic: phrase.topic,
+    text: row.text,
+    english: english(db, user, row),
+    approved_at: row.approval?.signed.at else panic("only approved renderings are listed"),
+  }
+}
+
+fn english(db: State, user: User?, row: Rendering) -> English {
+  if access.visible_original(db, user, row.phrase_id) is some(original) {
+    return :shown(original.explanation)
+  }
+
+  if access.may_reveal(db, row) { :on_request } else { :hidden }
+}

@@ -1,0 +1,109 @@
+import test_tabs { css, open_tab }
+import server/scenarios { TestClient, anonymous, kill, start, wait }
+import ./checking
+import ./main { play }
+import ./phrases { Details }
+import ./team { Team, explanation, in_swahili }
+
+with scenarios
+
+fn entries(reader: TestClient, language_id: Text) -> List<Entry> {
+  reader.send(Server.phrasebook.read(language_id)).entries
+}
+
+test "an agent finds the approved renderings by language, topic and search" with test_tabs {
+  play(() => {
+    team = Team()
+    tab = open_tab("/")
+    expect tab.is_visible("The first phrases will be here once they've been checked and approved.")
+    team.publish()
+    team.on_phrase(Details { term: "Premium", topic: :buying, explanation: "What you pay." })
+      .publish("Unacholipa.")
+    team.on_phrase(Details { term: "Policy", explanation: "Your contract." })
+      .publish("Mkataba wako.")
+    team.in_language("Somali").publish("Sug 30 maalmood.")
+    team.in_language("Borana").translate("Eegi.")
+
+    tab.reload()
+    expect tab.texts(css("[role=tab]")) == ["Somali", "Swahili"]
+    expect tab.texts(css(".passage")) == ["Sug 30 maalmood."]
+    expect tab.is_visible("Approved Mar 1, 2027")
+    tab.click("Swahili")
+    expect tab.texts(css("h2")) == ["How cover works", "Buying cover"]
+    expect tab.texts(css("h3")) == ["Policy", "Waiting period", "Premium"]
+    expect tab.texts(css(".passage")) == ["Mkataba wako.", in_swahili, "Unacholipa."]
+    tab.type("Search", "WAKO policy")
+    expect tab.texts(css("h3")) == ["Policy"] and not tab.is_visible("Your contract.")
+    tab.click("In English")
+    expect tab.is_visible("Your contract.")
+    tab.click("Large text for Policy")
+    expect tab.texts(css("dialog .passage")) == ["Mkataba wako."]
+  })
+}
+
+test "the English is hidden until the last open check is finished" {
+  play(() => {
+    team = Team()
+    (somali, borana) = (team.in_language("Somali"), team.in_language("Borana"))
+    somali.translate("Sug.")
+    borana.translate("Eegi.")
+    team.publish()
+    somali.turn_back()
+    kill()
+    start([])
+    for reader in [anonymous(), copy team.chege] {
+      expect entries(reader, team.language_id)[0].english is :hidden
+    }
+
+    expect team.chege.send(Server.checking.see_original(team.review().case.id)) fails e
+      and e.kind is :forbidden
+
+    if each(true, false) { borana.turn_back() } else { borana.send_back() }
+    expect entries(anonymous(), team.language_id)[0].english == :shown(explanation)
+    expect entries(team.chege, team.language_id)[0].english is :on_request
+
+    somali.translate("Sug 30 maalmood.")
+    expect entries(anonymous(), team.language_id)[0].english is :hidden
+  })
+}
+
+test "a checker isn't shown other renderings of a phrase that's waiting for them" {
+  play(() => {
+    team = Team()
+    team.publish()
+    somali = team.in_language("Somali")
+    expect entries(somali.chege, team.language_id).size == 1
+    somali.translate("Sug.")
+    expect entries(somali.chege, team.language_id).is_empty()
+  })
+}
+
+test "a rendering that's been checked isn't listed until it's approved" {
+  play(() => {
+    team = Team()
+    team.translate()
+    team.turn_back()
+    expect entries(anonymous(), team.language_id).is_empty()
+  })
+}
+
+type Withdrawal = revised | returned | reworded | retired
+
+test "a rendering that's withdrawn leaves a phrasebook that's already open" with test_tabs {
+  play(() => {
+    team = Team()
+    team.publish()
+    team.edit_phrase(it => { it.term = "The wait" })
+    tab = open_tab("/")
+    expect tab.is_visible(in_swahili)
+    match each(Withdrawal.all) {
+      :revised => team.translate("Subiri.")
+      :returned => team.send_back()
+      :reworded => team.edit_phrase(it => { it.explanation += " Ask us." })
+      :retired => team.edna.send(Server.phrases.set_retired(team.phrase_id, true))
+    }
+
+    wait(2m)
+    expect tab.count(css(".passage")) == 0
+  })
+}
