@@ -3,12 +3,15 @@ import calls { Edit }
 import unicode
 import server/backend { Staff, Tx, User }
 import server/private_rows { Private }
+import ../share/stages { Stage }
 import ../share/topics { Topic }
 import ./access
 import ./comparison
 import ./english/wording
+import ./languages
 import ./marking { Piece }
 import ./phrase { Explanation, Guidance, Original, Phrase, RequiredWords, Term }
+import ./progress
 import ./state { State }
 
 // What an editor writes.
@@ -24,8 +27,15 @@ fn Details.original(self) -> Original {
   Original { explanation: @explanation, required_words: @required_words, guidance: @guidance }
 }
 
+pub data LanguageStage { language: languages.Language, stage: Stage }
+
 // `marked` is the explanation, with a mark on all that has to come back.
-pub data ShownPhrase { details: Details, marked: List<Piece>, is_retired: Bool }
+pub data ShownPhrase {
+  details: Details,
+  marked: List<Piece>,
+  is_retired: Bool,
+  stages: List<LanguageStage>,
+}
 
 fn details(db: State, user: User, id: Str) -> Details {
   Phrase { term, topic, .. } = access.phrase(db, id)
@@ -40,6 +50,8 @@ export query one(user: User, db: State, id: Text) -> ShownPhrase {
     marked: comparison.marked(written.explanation, written.required_words),
     details: written,
     is_retired: access.phrase(db, id).is_retired,
+    stages: languages.all(db)
+      .map(language => LanguageStage { language, stage: progress.stage(db, id, language.id) }),
   }
 }
 

@@ -5,6 +5,7 @@ import ./account
 import ./account_mail
 import ./checking
 import ./languages
+import ./overview
 import ./people
 import ./phrasebook
 import ./phrases
@@ -25,6 +26,7 @@ pub fn add(edit router: backend.Router) {
   account.add_routes(edit router)
   checking.add_routes(edit router)
   languages.add_routes(edit router)
+  overview.add_routes(edit router)
   people.add_routes(edit router)
   phrasebook.add_routes(edit router)
   phrases.add_routes(edit router)

@@ -6,6 +6,7 @@ import ./layout { Layout }
 import ./account_screen
 import ./check_screens
 import ./languages_screen
+import ./overview_screen
 import ./people_screen
 import ./phrase_form
 import ./phrase_screen

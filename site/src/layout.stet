@@ -46,10 +46,12 @@ view MemberBar(me: Me) {
       <NavLink to="translate"><Icon name={icons.pen_line}/>"Translate"</NavLink>
     }
     if me.role.is_editor() {
+      <NavLink to="phrases"><Icon name={icons.list_checks}/>"Phrases"</NavLink>
       <NavLink to="review"><Icon name={icons.columns_2}/>"Review"</NavLink>
       <NavLink to="languages"><Icon name={icons.languages}/>"Languages"</NavLink>
       <NavLink to="people"><Icon name={icons.users}/>"People"</NavLink>
     }
+    <NavLink to=""><Icon name={icons.book_open}/>"Phrasebook"</NavLink>
   </nav>
   <div class="row">
     <a href="/account" aria-label="Your account" class="account"><Avatar name={me.name}/></a>

@@ -1,9 +1,10 @@
 // One phrase, as its editors see it.
 import icons { Icon }
 import widgets/dialog
-import ../../src/phrases
+import ../../src/phrases { LanguageStage }
 import ./layout { Heading, Layout }
 import ./passages { OriginalCard }
+import ./progress_views { StageLink }
 
 view PhraseScreen(id: Text) at "/phrases/{id}" in Layout {
   live phrase = await Server.phrases.one(id)
@@ -25,7 +26,23 @@ view PhraseScreen(id: Text) at "/phrases/{id}" in Layout {
       </button>
     </div>
   }
-  <OriginalCard marked={@phrase.marked} guidance={@phrase.details.guidance}/>
+  <div class="columns">
+    <div class="wide">
+      <OriginalCard marked={@phrase.marked} guidance={@phrase.details.guidance}/>
+    </div>
+    if not @phrase.is_retired { <StageList id={id} stages={@phrase.stages}/> }
+  </div>
+}
+
+view StageList(id: Str, stages: List<LanguageStage>) {
+  <ul class="list" id="stages">
+    for it in stages key it.language.id {
+      <li>
+        <div><strong>{it.language.name}</strong></div>
+        <StageLink phrase_id={id} language_id={it.language.id} stage={it.stage}/>
+      </li>
+    }
+  </ul>
 }
 
 view RetireButton(id: Str) {

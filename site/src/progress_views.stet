@@ -6,6 +6,15 @@ import ../../src/progress { Deed, Event }
 
 pub view StageBadge(stage: Stage) { <span class="badge {stage.tone}">{stage.label}</span> }
 
+// Leads an editor to the rendering, if there is one.
+pub view StageLink(phrase_id: Str, language_id: Str, stage: Stage) {
+  if stage is :untranslated {
+    <StageBadge stage={stage}/>
+  } else {
+    <a class="badge {stage.tone}" href="/review/{phrase_id}/{language_id}">{stage.label}</a>
+  }
+}
+
 pub view Journey(stage: Stage, language: Str) {
   live steps: List<Text> = ["Into {language}", "Back to English", "Editor's approval"]
 
