@@ -14,6 +14,8 @@ fieldset[name=code] { display: contents }
 :root {
   --font-heading: "Iowan Old Style", Charter, Georgia, "Noto Serif", serif;
   --font-size: 16px;
+  --sand: light-dark(#f9e6c8, #3a2617);
+  --on-sand: light-dark(#5e4632, #dcc6ad);
 }
 
 .brand { font-family: var(--font-heading) }
@@ -21,6 +23,9 @@ fieldset[name=code] { display: contents }
 .short-form { max-width: 28rem }
 .columns { align-items: start }
 main { overflow-wrap: anywhere }
+main section { border-top-width: 1px; border-top-color: var(--border) }
+main section h2:not(.eyebrow) { font-family: var(--font-heading); font-size: 1.35rem }
+article.card :is(h2, h3, p) { margin-block: 0 }
 .titled { display: grid }
 .long-form { max-width: 46rem }
 
@@ -53,7 +58,9 @@ mark[class] {
 .flags { display: flex; flex-wrap: wrap; gap: 0.5rem; padding: 0; list-style: none }
 .flags li { margin: 0; padding: 0.5rem 0.875rem; border: 1px solid var(--border); border-radius: var(--radius); background: var(--card) }
 .flags mark { font-weight: 600 }
-.badge { white-space: nowrap }
+.badge { white-space: nowrap; text-decoration: none }
+a.badge:hover { text-decoration: underline }
+.badge.neutral { background: none; color: var(--muted-foreground) }
 .badge.in-check { background: light-dark(#dceaf7, #1d3850); color: light-dark(#17507f, #a9d2f5) }
 
 /* A list of work, in which each row is a link. */
@@ -77,3 +84,9 @@ mark[class] {
 .rendering { background: var(--muted); box-shadow: none }
 .decision form { display: flex; flex-direction: column; align-items: stretch; max-width: 46rem }
 .decision footer { margin-top: auto }
+
+/* The phrasebook's languages are large enough for a thumb. */
+[role=tablist] { flex-wrap: wrap; gap: 0.5rem; border: 0; box-shadow: none }
+[role=tab] { margin: 0; padding: 0.5rem 1.125rem; border: 1px solid var(--border); border-radius: 2rem; background: var(--card); box-shadow: none }
+[role=tab]::after { display: none }
+[role=tab][aria-selected=true] { border-color: var(--primary); background: var(--primary); color: var(--primary-foreground) }

@@ -57,10 +57,10 @@ pub view SideBySide(compared: Comparison) {
 view FlagList(flags: Flags) {
   <ul class="flags" aria-label="Flags">
     for index, number in flags.missing_numbers key index {
-      <li>"Number missing: " <mark class="mark-missing">{number}</mark></li>
+      <li>"Number missing: " <mark class="mark-missing">{readable(number)}</mark></li>
     }
     for index, number in flags.added_numbers key index {
-      <li>"Number added: " <mark class="mark-added">{number}</mark></li>
+      <li>"Number added: " <mark class="mark-added">{readable(number)}</mark></li>
     }
     for index, it in flags.changed_units key index {
       <li>
@@ -72,3 +72,10 @@ view FlagList(flags: Flags) {
     }
   </ul>
 }
+
+// A number of four digits gets no comma, since it may be a year.
+fn readable(number: Str) -> Text {
+  if number.to_int() is some(whole) and whole >= 10_000 { whole.with_commas() } else { number }
+}
+
+expect ["14000", "2027", "1/3"].map(number => readable(number)) == ["14,000", "2027", "1/3"]

@@ -4,11 +4,11 @@
   align-items: end;
   overflow: hidden;
   border-radius: calc(var(--radius) * 2);
-  background: light-dark(#f9e6c8, #3a2617);
+  background: var(--sand);
 }
 .banner hgroup { align-self: center; padding: 2rem 0 2rem 2rem }
 .banner h1 { font-size: clamp(1.4rem, 3.5vw, 2.25rem); line-height: 1.15; text-wrap: balance }
-.banner p { max-width: 34rem; margin-top: 0.75rem; color: light-dark(#5e4632, #dcc6ad) }
+.banner p { max-width: 34rem; margin-top: 0.75rem; color: var(--on-sand) }
 .banner img { display: block; width: 100% }
 
 .toolbar { display: flex; flex-wrap: wrap; align-items: center; justify-content: space-between; gap: 1rem }

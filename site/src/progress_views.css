@@ -1,4 +1,4 @@
-.journey { display: flex; gap: 0.75rem; padding: 0; list-style: none; color: var(--muted-foreground) }
+.journey { display: flex; gap: 0.75rem; padding: 0 0 0.5rem; list-style: none; color: var(--muted-foreground) }
 .journey li { display: flex; align-items: center; gap: 0.5rem; margin: 0 }
 .journey li:not(:last-child) { flex: auto }
 .journey li:not(:last-child)::after { content: ""; flex: 1; border-top: 2px dotted var(--input) }

@@ -2,7 +2,7 @@
 import calls
 import router
 import widgets/toasts
-import ../../src/reviewing { Review }
+import ../../src/reviewing { Case, Review }
 import ./layout { Heading, Layout }
 import ./passages { SideBySide }
 import ./progress_views { History, Journey, StageBadge }
@@ -16,7 +16,7 @@ view ReviewScreen(
   <Heading title={@review.case.term}>
     "{@review.language} " <StageBadge stage={@review.case.stage}/>
     view buttons() {
-      <a class="button ghost" href="/phrases/{phrase_id}">"Open the phrase"</a>
+      <a class="button" href="/phrases/{phrase_id}">"Open the phrase"</a>
     }
   </Heading>
   <Journey stage={@review.case.stage} language={@review.language}/>
@@ -51,7 +51,7 @@ view Decision(review: Review) {
           finish("It's gone back to the translators.")
         }
       >
-        <ReturnFields is_approved={review.case.stage is :approved}/>
+        <ReturnFields case={review.case}/>
       </form>
       if review.case.stage is :in_review {
         <form
@@ -73,26 +73,31 @@ fn finish(news: Str) {
   router.push("/review")
 }
 
-view ReturnFields(is_approved: Bool) {
+fn is_flagged(case: Case) -> Bool { case.stage is :in_review and case.compared?.flag_count != 0 }
+
+view ReturnFields(case: Case) {
   <h2>"Return it"</h2>
   <div><label>"What should the translator change?" <textarea name="note"></textarea></label></div>
-  if is_approved {
+  if case.stage is :approved {
     <small class="muted">"It will leave the phrasebook at once."</small>
   }
-  <footer><button>"Return with this note"</button></footer>
+  <footer><button class.primary={is_flagged(case)}>"Return with this note"</button></footer>
 }
 
 view ApprovalFields(review: Review) {
   <h2>"Approve it"</h2>
   if review.approval_refusal is some(refusal) {
     <p class="muted">{refusal}</p>
-  } else if review.case.compared?.flag_count == 0 {
+  } else if not is_flagged(review.case) {
     <p class="muted">"If the two texts mean the same, field agents can start using it."</p>
   } else {
     <div><label>"Why don't the flags matter?" <textarea name="reason"></textarea></label></div>
   }
   <footer>
-    <button class="primary" disabled={review.approval_refusal is not none}>
+    <button
+      class.primary={not is_flagged(review.case)}
+      disabled={review.approval_refusal is not none}
+    >
       "Approve for the phrasebook"
     </button>
   </footer>
