@@ -48,7 +48,7 @@ pub fn flags(original: Str, required_words: [Text], back: Str) -> Flags {
   Flags {
     missing_numbers: unmatched(sent, returned).map(number => number.value),
     added_numbers: unmatched(returned, sent).map(number => number.value),
-    changed_units: sent.filter_map(number => changed_unit(number, sent, returned)),
+    changed_units: changed_units(sent, returned).map(((_, change)) => change),
     missing_words: required_words.filter(word => wording.find(back, word).is_empty()),
   }
 }
@@ -83,13 +83,18 @@ fn has_twin(number: Number, others: [Number]) -> Bool {
   others.any(other => other.value == number.value and other.unit == number.unit)
 }
 
-fn changed_unit(number: Number, own: [Number], others: [Number]) -> ChangedUnit? {
-  if has_twin(number, others) { return none }
-  partner = try others.first_where(other => {
-    other.value == number.value and other.unit is not none and not has_twin(other, own)
-  })
+// The numbers of `own` that count something which no equal number of `others` does.
+fn strays(own: [Number], others: [Number]) -> List<Number> {
+  own.filter(number => number.unit is not none and not has_twin(number, others))
+}
 
-  ChangedUnit { value: number.value, sent: try number.unit, returned: try partner.unit }
+// Gives each of `own` whose unit has changed, with the change.
+fn changed_units(own: [Number], others: [Number]) -> List<(Number, ChangedUnit)> {
+  partners = strays(others, own)
+  strays(own, others).filter_map(number => {
+    partner = try partners.first_where(other => other.value == number.value)
+    (number, ChangedUnit { value: number.value, sent: try number.unit, returned: try partner.unit })
+  })
 }
 
 // The two texts as they're drawn side by side.
@@ -119,16 +124,11 @@ fn marked_against(
 ) -> List<Piece> {
   (own, others) = (numbers.find(text), numbers.find(other))
   left = unmatched(own, others)
+  changed = changed_units(own, others).map(((number, _)) => number)
   var highlights = own.map(number => Highlight {
     start: number.start,
     end: number.end,
-    mark: if left.has(number) {
-      alone
-    } else if changed_unit(number, own, others) is none {
-      :kept
-    } else {
-      :changed
-    },
+    mark: if left.has(number) { alone } else if changed.has(number) { :changed } else { :kept },
   })
 
   for word in required_words {

@@ -58,3 +58,8 @@ test "marking leaves both texts whole" (original: Text, word: Text, back: Text) 
   expect compared.original.map(it => it.text).join("") == original
   expect compared.back.map(it => it.text).join("") == back
 }
+
+test "the longest texts can be compared, even if they're all numbers" {
+  compared = compare("1 ".repeat(499) + "1%", [], "1%".repeat(1_500))
+  expect compared.flags == Flags { added_numbers: List.filled(1_000, "1") }
+}

@@ -68,6 +68,7 @@ fn figure(words: [Text]) -> Reading? {
   match word_at(words, 1) {
     "k" => Reading { value: shifted(words[0], 3), length: 2 }
     "m" => Reading { value: shifted(words[0], 6), length: 2 }
+    "bn" => Reading { value: shifted(words[0], 9), length: 2 }
     "st" | "nd" | "rd" | "th" => Reading { value: shifted(words[0], 0), length: 2 }
     else => Reading { value: shifted(words[0], 0), length: 1 }
   }
@@ -75,20 +76,27 @@ fn figure(words: [Text]) -> Reading? {
 
 fn spelled(words: [Text]) -> Reading? {
   if other_number_word(words[0]) is some(value) { return Reading { value, length: 1 } }
+  if is_inexact(words[0]) { return Reading { value: words[0], length: 1 } }
   number = try number_words.cardinal(words)
   Reading { value: "{number.value}", length: number.length }
 }
 
+// A word such as "thousands" or "thirds" isn't given a value, so it matches only itself.
+fn is_inexact(word: Str) -> Bool {
+  if word is "halves" | "dozens" | "fortnights" | "thousandth" | "millionth" { return true }
+  singular = word.strip_suffix("s") else return false
+  scale(singular) is not none or number_words.denominator(word) is not none
+}
+
 table other_number_word(word: Str) -> Text? {
-  "half"               => "0.5"
-  "quarter"            => "0.25"
-  "once"               => "1"
-  "twice" or "double"  => "2"
-  "thrice" or "triple" => "3"
-  "dozen"              => "12"
-  "fortnight"          => "14"
-  "dozens" or "hundreds" or "thousands" or "millions" => word
-  else                 => none
+  "half" or "halved"                => "0.5"
+  "quarter"                         => "0.25"
+  "once"                            => "1"
+  "twice" or "double" or "doubled"  => "2"
+  "thrice" or "triple" or "tripled" => "3"
+  "dozen"                           => "12"
+  "fortnight"                       => "14"
+  else                              => none
 }
 
 // As in "½", "2/3", "a third" or "three quarters".

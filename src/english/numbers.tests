@@ -5,6 +5,7 @@ test "figures are read however they're punctuated" {
   expect values("2.50%, .5, 007, 0 and 100.0.") == ["2.5", "0.5", "7", "0", "100"]
   expect values("days 1,2 and 5-10") == ["1", "2", "5", "10"]
   expect values("1.5 million, 2.5k or 3m") == ["1500000", "2500", "3000000"]
+  expect values("5bn") == ["5000000000"]
   expect values("9".repeat(60)) == ["9".repeat(60)]
 }
 
@@ -17,6 +18,7 @@ test "numbers in words are read too" {
 }
 
 test "fractions" {
+  expect values("2 thirds, or five quarters, halved") == ["2", "thirds", "5", "quarters", "0.5"]
   expect values("half, ½, 1/2 or one half") == ["0.5", "0.5", "0.5", "0.5"]
   expect values("a third, two thirds, 2/3 or three quarters") == ["1/3", "2/3", "2/3", "0.75"]
   expect values("two and a half months, half a million") == ["2.5", "500000"]
