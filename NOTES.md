@@ -47,3 +47,4 @@
 - The phrasebook folds each original away until it's asked for, and leaves it off a printout.
 - While a phrase is waiting for a checker, they don't find it in the phrasebook in any language.
 - A retired phrase leaves the phrasebook and everyone's work, and comes back just as it was.
+- A rendering is refused if it has the whole original in it. The app doesn't notice a part of one.

@@ -5,6 +5,7 @@ import ../share/stages { Stage }
 import ./access
 import ./comparison
 import ./comparison { Comparison }
+import ./english/wording
 import ./languages
 import ./languages { Language }
 import ./marking { Piece }
@@ -76,6 +77,9 @@ export mutation send(user: User, edit db: State, edit tx: Tx, seen: Seen<Basis>,
   Basis { phrase_id, language_id, edition, .. } = seen.value
   access.permit_in(db, user, :translating, language_id)
   seen.check_unchanged(Basis(db, phrase_id, language_id))
+  if not wording.find(text, access.original(db, user, phrase_id).explanation).is_empty() {
+    fail calls.invalid("Take the original out, since the checker mustn't see it.", field: "text")
+  }
 
   if db.renderings.find(it => it.current_version, (phrase_id, language_id)) is some((id, current)) {
     if current.text.trim() == text.trim() {

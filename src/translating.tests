@@ -2,7 +2,7 @@ import test_tabs { css }
 import server/scenarios { wait }
 import ./main { play }
 import ./people { invited }
-import ./team { Team, in_swahili }
+import ./team { Team, explanation, in_swahili }
 
 with scenarios
 
@@ -73,5 +73,12 @@ test "a translator keeps their typing when the English changes under them" with 
     expect team.stage() is :outdated
     tab.click("Send for checking")
     expect team.stage() is :in_check
+  })
+}
+
+test "an original that was pasted in to work from isn't passed on to the checker" {
+  play(() => {
+    expect Team().translate("{explanation}\n{in_swahili}") fails e
+      and e.message == "Take the original out, since the checker mustn't see it."
   })
 }
