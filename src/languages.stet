@@ -1,5 +1,5 @@
 // The languages that phrases are translated into.
-import calls { Edit }
+import calls { Edit, Seen }
 import unicode
 import server/backend { Staff, Tx }
 import ./access
@@ -36,6 +36,21 @@ export mutation rename(
   check_name_is_free(db, id, new_name)
   db.languages.put(id, new_name)
   new_name
+}
+
+// For one that was added by mistake. Once a language has renderings, their history needs it.
+export mutation remove(_: Staff, edit db: State, seen: Seen<Language>) {
+  id = seen.value.id
+  name = access.language_name(db, id)
+  seen.check_unchanged(Language { id, name })
+  if db.renderings.all().values().any(row => row.language_id == id) {
+    fail calls.invalid("{name} has renderings, so it can't be removed.")
+  }
+
+  db.languages.remove(id)
+  for user_id in db.spoken.all().keys() {
+    _ = db.spoken.update(user_id, ids => ids.retain(other => other != id))
+  }
 }
 
 fn check_name_is_free(db: State, id: Str, name: Str) {

@@ -2,6 +2,8 @@ import test_tabs { css }
 import server/scenarios
 import ./account { signed_in }
 import ./main { play }
+import ./people
+import ./team { Team }
 
 test "an editor adds and renames languages, but can't list one twice" with scenarios, test_tabs {
   play(() => {
@@ -16,5 +18,24 @@ test "an editor adds and renames languages, but can't list one twice" with scena
     tab.type("Name", "Somali")
     tab.click("Save")
     expect tab.texts(css("li strong")) == ["Somali", "Turkana"]
+  })
+}
+
+test "a language can be removed until it has a rendering" with scenarios, test_tabs {
+  play(() => {
+    team = Team()
+    somali = team.in_language("Somali")
+    team.publish()
+    tab = team.edna.open_tab("/languages")
+    expect tab.texts(css("li small")) == ["0 of 1 phrase approved", "1 of 1 phrase approved"]
+    tab.click("Remove Somali")
+    tab.click("Remove it")
+    expect tab.texts(css("li strong")) == ["Swahili"] and not tab.is_visible("Remove Swahili")
+    expect team.edna.send(Server.people.list())
+      .all(it => not it.job.language_ids.has(somali.language_id))
+
+    swahili = Seen.of(Language { id: team.language_id, name: "Swahili" })
+    expect team.edna.send(Server.languages.remove(swahili)) fails e
+      and e.message == "Swahili has renderings, so it can't be removed."
   })
 }

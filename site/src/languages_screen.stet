@@ -1,22 +1,27 @@
 // The editors' list of languages.
+import calls
 import editing { Draft }
-import ../../src/account
+import widgets/dialog
+import ../../share/stages { Stage }
 import ../../src/languages { Language }
+import ../../src/overview
 import ./layout { Field, Heading, Layout }
 
 view LanguagesScreen() at "/languages" in Layout {
-  live listed = await Server.languages.list()
+  live shown = await Server.overview.all()
 
   <Heading title="Languages">"Every phrase is translated into each of these."</Heading>
   <div class="columns">
     <div class="wide">
-      if @listed.is_empty() {
+      if @shown.languages.is_empty() {
         <p class="empty">
           "Add the languages that your herders speak, such as Borana, Somali or Turkana."
         </p>
       }
       <ul class="list">
-        for language in @listed { <LanguageRow language={language}/> }
+        for index, language in @shown.languages {
+          <LanguageRow language={language} stages={@shown.active.map(line => line.stages[index])}/>
+        }
       </ul>
     </div>
     <form
@@ -32,14 +37,30 @@ view LanguagesScreen() at "/languages" in Layout {
   </div>
 }
 
-view LanguageRow(language: Language) {
+view LanguageRow(language: Language, stages: List<Stage>) {
+  live decision = calls.deciding_on(language)
+  live approved = stages.count(stage => stage is :approved)
   var is_renaming = false
+
+  fn remove() {
+    if await dialog.confirm("Remove {language.name}?", accept: "Remove it", is_destructive: true) {
+      await Server.languages.remove(@decision.seen)
+    }
+  }
 
   <li tabindex="-1">
     if @is_renaming {
       <RenameForm language={language} on.close={@is_renaming = false}/>
     } else {
-      <div><strong>{language.name}</strong></div>
+      <div>
+        <strong>{language.name}</strong>
+        <small>"{@approved} of {stages.size.with_noun("phrase", "phrases")} approved"</small>
+      </div>
+      if stages.all(stage => stage is :untranslated) {
+        <button class="ghost small" aria-label="Remove {language.name}" on.click={await remove()}>
+          "Remove"
+        </button>
+      }
       <button
         class="ghost small"
         aria-label="Rename {language.name}"
