@@ -4,13 +4,14 @@ import server/two_worlds
 import ./account { signed_in }
 import ./main { play }
 import ./people { Job, change_role, invited }
+import ./phrases { Details }
 import ./team { Team }
 import ./checking
 
 // Everyone works on the same phrases, so this tests roles. It finds each export by itself.
 test "each route refuses the roles that it isn't for" with scenarios {
   set_time_limit(5m)
-  access_test.run(play, set_up_users, [:shared("/*")])
+  access_test.run(play, set_up_users, [:shared("/*"), :shared_reply("/_calls/phrasebook/read")])
 }
 
 // This plays a scene twice, changing only a secret, and fails if any route then sends an outsider
@@ -54,6 +55,10 @@ fn set_up_users(name: Str) -> Customer {
   (curious, _) = invited("curious-{name}", :checker)
   curious.send(Server.checking.see_original(team.review().case.id))
   team.translate("Subiri, {name}.")
+
+  // This one stays in the phrasebook.
+  public = Details { term: "Premium {name}", explanation: "What you pay." }
+  team.on_phrase(public).publish("Unacholipa.")
   Customer {
     people: [team.admin, team.edna, team.tito, team.chege],
     refused: [

@@ -82,3 +82,18 @@ test "an original that was pasted in to work from isn't passed on to the checker
       and e.message == "Take the original out, since the checker mustn't see it."
   })
 }
+
+test "a crash never leaves a changed rendering approved, or sends it twice" {
+  play(() => {
+    team = Team()
+    team.publish()
+    sending = Server.translating.send(Seen.of(team.worksheet().basis), "Subiri.")
+    same_call = team.tito.with_header("idempotency-key", "revision")
+    _ = simulate(() => same_call.post_call(sending))
+    basis = team.worksheet().basis
+    expect basis.stage == (if basis.last_text == in_swahili { :approved } else { :in_check })
+    same_call.send(sending)
+    expect team.worksheet().history.map(it => it.deed)
+      == [:translated, :approved, :checked, :translated]
+  })
+}
