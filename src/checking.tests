@@ -1,11 +1,13 @@
 import tasks
 import test_tabs { css }
-import server/scenarios { wait }
+import server/scenarios { anonymous, checkpoint, wait }
+import ./account { mailed_code, signed_in }
 import ./main { play }
 import ./people { Job, change_role, invited }
 import ./phrases { Details }
 import ./team { Team, faithful, in_swahili, waiting_checks }
 import ./languages
+import ./reset
 
 with scenarios
 
@@ -117,5 +119,17 @@ test "a checker can't reach another language's check, or ask for an original ear
     expect omar.send(Server.checking.hand_in(id, faithful, "", true)) fails e
       and e.kind is :forbidden
     expect team.chege.send(Server.checking.see_original(id)) fails e and e.kind is :forbidden
+  })
+}
+
+test "someone who was invited in the wrong role, but never signed in, can still check" {
+  play(() => {
+    (team, since) = (Team(), checkpoint())
+    job = Job { role: :translator, language_ids: [team.language_id] }
+    team.admin.send(Server.people.invite("sam", "sam@example.com", job))
+    change_role(team.admin, "sam", :checker)
+    anonymous().send(Server.reset.set_password(mailed_code("sam", since), "a-password"))
+    team.translate()
+    expect waiting_checks(signed_in("sam")).size == 1
   })
 }

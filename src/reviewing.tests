@@ -3,6 +3,7 @@ import test_tabs { css }
 import server/scenarios { wait }
 import ./main { play }
 import ./people { change_role, invited }
+import ./phrases { Details }
 import ./team { Team, faithful, in_swahili, waiting_checks }
 import ./checking
 
@@ -158,5 +159,35 @@ test "a checker who asks for an approved original can't check that phrase again"
     team.translate("Subiri siku 30.")
     wait(15s)
     expect tab.count(css(".there")) == 0 and waiting_checks(team.chege).is_empty()
+  })
+}
+
+test "both queues begin with what has waited longest" with test_tabs {
+  play(() => {
+    team = Team()
+    team.on_phrase(Details { term: "Premium", explanation: "What you pay." })
+      .translate("Unacholipa.")
+    wait(1m)
+    team.translate()
+    expect team.chege.open_tab("/check").texts(css("#waiting strong"))
+      == ["Unacholipa.", in_swahili]
+    for id in waiting_checks(team.chege) {
+      team.chege.send(Server.checking.hand_in(id, faithful, "", true))
+      wait(1m)
+    }
+
+    tab = team.edna.open_tab("/review")
+    expect tab.texts(css("#checked strong")) == ["Premium", "Waiting period"]
+    expect tab.texts(css("#checked .badge")) == ["1 flag", "No flags"]
+  })
+}
+
+test "a check isn't compared with an explanation that was written after it" {
+  play(() => {
+    team = Team()
+    team.publish()
+    if each(true, false) { team.send_back() }
+    team.edit_phrase(it => { it.explanation = it.explanation.replace("30", "45") })
+    expect team.stage() is :outdated and team.review().case.compared is none
   })
 }
