@@ -113,6 +113,8 @@ pub fn approval_refusal(editor: User, row: Rendering) -> Text? {
   none
 }
 
+// ## The phrasebook
+
 // The renderings that this reader finds in the phrasebook, with their ids. A checker doesn't get
 // those of a phrase that's waiting for them, since they may know that language too.
 pub fn phrasebook(db: State, user: User?) -> List<(Text, Rendering)> {
