@@ -32,7 +32,7 @@ That no rendering stays in use after its explanation is changed is checked on ev
 - src/comparison.stet works out the flags, from what src/english/ finds.
 - src/phrases, translating, checking, reviewing and phrasebook.stet follow a phrase on its way. Their screens are in site/src/.
 
-The page uses Stet's look, data_table, dialog, toasts, tabs, menus and combobox. It leaves out diff_view, which marks every word that differs: a back-translation is meant to be worded differently, so that would bury the numbers and words that matter.
+The page uses Stet's look, data_table, dialog, toasts, tabs, menus, tooltips and combobox. It leaves out diff_view, which marks every word that differs: a back-translation is meant to be worded differently, so that would bury the numbers and words that matter.
 
 ## Putting it online
 Stet's pages are experimental.

@@ -25,6 +25,9 @@ test "an editor sees what was lost, and returns it with a note" with test_tabs {
     expect tab.texts(css(".flags li"))
       == ["Number missing: 30", "Number added: 3", "Word missing: no payout"]
     expect tab.is_visible("The checker says: The end is unclear.")
+    tab.hover(css(".back .mark-added"))
+    wait(1s)
+    expect tab.is_visible("Added on the way back")
 
     tab.click("Return with this note")
     expect tab.is_visible("Tell the translator what to change, in up to 1,000 characters.")

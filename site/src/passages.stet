@@ -8,13 +8,13 @@ pub view MarkedText(pieces: List<Piece>) {
       if piece.mark is :plain {
         "{piece.text}"
       } else {
-        <mark class="mark-{piece.mark.name}" title={meaning(piece.mark)}>{piece.text}</mark>
+        <mark class="mark-{piece.mark.name}" data-tip={meaning(piece.mark)}>{piece.text}</mark>
       }
     }
   </p>
 }
 
-table meaning(mark: Mark) -> Str? {
+table meaning(mark: Mark) -> Literal? {
   :plain or :kept => none
   :changed        => "Counts something else"
   :missing        => "Didn't come back"
