@@ -48,3 +48,4 @@
 - While a phrase is waiting for a checker, they don't find it in the phrasebook in any language.
 - A retired phrase leaves the phrasebook and everyone's work, and comes back just as it was.
 - A rendering is refused if it has the whole original in it. The app doesn't notice a part of one.
+- A language can be removed only until its first rendering is sent.
