@@ -1,10 +1,7 @@
 # Notes
 
 ## Open questions
-- **Is the term part of the hidden original?** Here the original is the explanation, with its required words and its note for translators. A checker's work never shows the term, but the phrasebook always lists an approved rendering under it, or agents couldn't find it.
-- **What if a check opens after the English has been public?** It's hidden again, but nobody can tell who read it meanwhile without signing in. So checkers confirm that they haven't seen it, and the editor is warned when it may have been public.
-- **When is a check finished?** Here it's open from when the rendering is sent until a checker hands in their English, or the rendering is returned or replaced. It doesn't wait for the editor's approval.
-- **May an editor approve a rendering that's flagged?** Here they may, if they write down why, since "two weeks" is a fair way to say "14 days".
+None.
 
 ## Rules that must always hold
 
@@ -17,7 +14,9 @@
 - Each person has one role, and nobody joins without an invitation.
 
 ### The blind check
-- A phrase's original is hidden from checkers and the public while any of its checks is open, in any language.
+- A phrase's original is hidden from checkers and the public while any of its checks is open, in any language. English that was public is hidden again when a check opens.
+- The original is the explanation, with its required words and its note for translators. The term stays public, though a checker's work never shows it.
+- A check is open from when its rendering is sent. It's finished when it's handed in, without waiting for approval, or when the rendering is returned or replaced.
 - Nobody checks a phrase whose original the app has shown them, or could have shown them in an earlier role.
 - Nobody checks their own rendering.
 
@@ -27,6 +26,7 @@
 
 ### Approval
 - A rendering isn't approved until it has been checked. Only an editor approves it, and not one who translated or checked it.
+- A flagged rendering may be approved, but only with a written reason.
 - A rendering that's changed needs a new check and a new approval.
 - When an explanation is changed, each of its renderings goes back to the translators.
 - An editor decides only on the texts that were on their screen.
@@ -41,6 +41,7 @@
 - Any translator of a language may revise its rendering. If that was approved, it leaves the phrasebook at once. The same words can be sent again only after a return or a change to the explanation.
 - Changing a phrase's term, topic, required words or note leaves its renderings where they are.
 - A check isn't reserved: the first to be handed in counts. A checker may check a later rendering of the same phrase, since they still haven't seen its original.
+- A checker confirms that they haven't seen the original, and the editor is warned when it may have been public before the check.
 - A checker who recognizes a phrase can step aside, and is never offered it again.
 - A signed-in checker sees a public original only by asking for it, and then can't check that phrase again.
 - An editor can return a rendering at any stage, which calls off its check or takes it out of the phrasebook.
