@@ -63,3 +63,18 @@ test "the longest texts can be compared, even if they're all numbers" {
   compared = compare("1 ".repeat(499) + "1%", [], "1%".repeat(1_500))
   expect compared.flags == Flags { added_numbers: List.filled(1_000, "1") }
 }
+
+fn change(value: Str, sent: Str, returned: Str) -> ChangedUnit {
+  ChangedUnit { value, sent, returned }
+}
+
+test "a unit is known in the ways that explanations write it" {
+  expect flags(
+    "You bear 10% of the loss. Report it within 7 working days.",
+    [],
+    "You bear KSh 10 of the loss. Report it within 7 weeks.",
+  ) == Flags { changed_units: [change("10", "percent", "shillings"), change("7", "days", "weeks")] }
+
+  expect flags("You pay 10 per cent.", [], "You pay 10/=.")
+    == Flags { changed_units: [change("10", "percent", "shillings")] }
+}

@@ -65,6 +65,30 @@ test "a flagged rendering is approved only with a reason, which is kept" with te
   })
 }
 
+// A team whose phrase has been there and back, and is waiting for the editor.
+fn came_back(original: Str, back: Str) -> Team {
+  team = Team().on_phrase(Details { term: "Claim", explanation: original })
+  team.translate()
+  team.turn_back(back)
+  team
+}
+
+test "a percentage that comes back in shillings isn't approved without a reason" with test_tabs {
+  play(() => {
+    team = came_back(
+      "You bear 10% of the loss. Report it within 7 working days.",
+      "You bear KSh 10 of the loss. Report it within 7 weeks.",
+    )
+
+    tab = team.edna.open_tab("/review/{team.phrase_id}/{team.language_id}")
+    expect tab.texts(css(".flags li"))
+      == ["Unit changed: 10 percent → shillings", "Unit changed: 7 days → weeks"]
+    expect tab.texts(css(".back .mark-changed")) == ["10", "7"]
+    tab.click("Approve for the phrasebook")
+    expect tab.is_visible("Say why the flags don't matter.") and team.stage() is :in_review
+  })
+}
+
 test "a rendering that's changed needs a new check, however far it had come" {
   play(() => {
     team = Team()
