@@ -1,5 +1,10 @@
 fn values(text: Str) -> List<Text> { find(text).map(number => number.value) }
 
+// Writes each number as in "30 days", or as in "30" if it has no unit.
+fn quantities(text: Str) -> List<Text> {
+  find(text).map(it => if it.unit is some(unit) { "{it.value} {unit}" } else { it.value })
+}
+
 test "figures are read however they're punctuated" {
   expect values("KSh5,000, Ksh.500 or 500/=") == ["5000", "500", "500"]
   expect values("2.50%, .5, 007, 0 and 100.0.") == ["2.5", "0.5", "7", "0", "100"]
@@ -61,6 +66,43 @@ fn spell(n: Int) -> Text {
 test "a number is the same in words as in figures" (drawn: u32) {
   n = Int(drawn)
   expect values("Pay {spell(n)} shillings, or KSh {n.with_commas()}.") == ["{n}", "{n}"]
+}
+
+const periods: [Str] = ["hour", "day", "week", "month", "season", "year"]
+
+// What may stand between a number and its unit.
+const gaps: [Str] = [
+  " ", "-", " working ", " business ", " Calendar ", " full ", " whole ", " full working ",
+]
+
+// Each way to write a unit, with "#" for the number, and the unit that it means.
+fn unit_forms() -> List<(Text, Text)> {
+  var forms: List<(Text, Text)> = [("#%", "percent")]
+  for sign in ["KSh", "KShs", "KES", "Sh", "Shs", "ksh", "KSHS", "Kes", "SH", "shs"] {
+    for gap in ["", " ", ".", ". "] { forms.push(("{sign}{gap}#", "shillings")) }
+  }
+
+  for form in ["#/=", "#/-", "# /=", "# /-", "KSh #/-"] { forms.push((form, "shillings")) }
+  for gap in gaps {
+    for name in ["percent", "per cent", "Per-Cent"] { forms.push(("#{gap}{name}", "percent")) }
+    for name in ["cow", "cows", "cattle"] { forms.push(("#{gap}{name}", "cattle")) }
+    forms.extend([("#{gap}bob", "shillings"), ("#{gap}sheep", "sheep")])
+    for name in periods + ["shilling", "camel", "goat"] {
+      forms.extend([("#{gap}{name}", "{name}s"), ("#{gap}{name}s", "{name}s")])
+    }
+  }
+
+  forms
+}
+
+test "a unit is read however it's written, whatever is beside it" (n: u16, other: u16) {
+  forms = unit_forms()
+  (other_form, other_unit) = forms[other % forms.size]
+  neighbor = other_form.replace("#", "7")
+  for (form, unit) in forms {
+    expect quantities("{neighbor} {form.replace("#", Int(n).with_commas())} {neighbor}")
+      == ["7 {other_unit}", "{n} {unit}", "7 {other_unit}"]
+  }
 }
 
 const vocabulary: [Str] = [
