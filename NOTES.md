@@ -36,6 +36,7 @@ None.
 ## Other rules
 - A number is the same in figures or in words, so "5,000" matches "five thousand" and "1st" matches "first". Fractions, "once", "twice", "dozen" and "fortnight" count too, and so does "one" except in "no one". A hyphen is never a minus.
 - A number has to come back as many times as it was said. One that comes back with another common unit, as "30 months" for "30 days", is flagged too.
+- A sign for shillings before a number outranks a unit after it, so "KSh 500 goat cover" is in shillings.
 - A required word matches as a whole word, whatever its capitals, and in the singular or the plural.
 - A term is listed once, whatever its capitals, and each required word has to be in its explanation.
 - Any translator of a language may revise its rendering. If that was approved, it leaves the phrasebook at once. The same words can be sent again only after a return or a change to the explanation.

@@ -12,6 +12,21 @@ Open the address that it prints, and choose "Team sign-in". Add a language, invi
 
 `stet prove` proves the claims, and `stet test --scripts` runs the tests. The tests and `--watch` need Node 22.15 or later.
 
+## How numbers are read, and the limits
+
+No rule reads all English rightly, so an editor still has to read both texts. These are the only units that the app knows:
+- **Shillings:** KSh, KShs, KES, Sh or Shs before the amount, in any capitals and with or without a full stop or a space, or "/=", "/-", "shillings" or "bob" after it.
+- **Percent:** "%", "percent" or "per cent".
+- **Periods:** hours, days, weeks, months, seasons and years.
+- **Animals:** cattle or cows, camels, goats and sheep.
+
+"Working", "business", "calendar", "full" or "whole" may stand between a number and its unit.
+
+The app doesn't notice:
+- **Two numbers of the same unit changing places.** "Wait 30 days, and claim in 7 days" passes as "Wait 7 days, and claim in 30 days". It never looks at the order of the numbers.
+- **A change to or from a unit that it doesn't know,** as from "30 days" to "30 nights" or "30 dry months", or from "10%" to "10 KSh". In "5 to 10 days", only the 10 has a unit.
+- **"7 working days" coming back as "7 calendar days".**
+
 ## What's proved, and what's only tested
 
 | Proved | Only tested |

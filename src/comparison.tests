@@ -32,6 +32,8 @@ test "numbers that come back counting something else are flagged" {
 
   expect drawn(compared.back) == "[changed: ten] cows are [changed: one] goat"
   expect flags("30 days", [], "30 whole days") == Flags {}
+  expect flags("30 days", [], "30 nights") == Flags {}
+  expect flags("30 nights", [], "30 days") == Flags {}
 }
 
 test "a number that's kept doesn't cover up the missing words around it" {

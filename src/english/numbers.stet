@@ -2,6 +2,7 @@
 import unicode
 import ./number_words { scale, word_at }
 import ./tokens
+import ./units
 
 // `value` is the same however the number was written, so "5,000" and "five thousand" are both
 // "5000". It's text so that no figure is too long for it. `start` and `end` are offsets in bytes.
@@ -12,7 +13,10 @@ data Reading { value: Text, length: Int }
 
 pub fn find(text: Str) -> List<Number> {
   parts = tokens.split(text)
-  words = parts.map(token => token.text)
+
+  // A hyphen isn't a token, but "/-" needs its own, or "500/- 30 days" would have a fraction.
+  words: List<Text> =
+    parts.map(it => if text[it.start..].starts_with("/-") { "/-" } else { it.text })
   var found = List<Number>(), index = 0
   while index < words.size {
     reading = read_number(words[index..]) else {
@@ -23,7 +27,7 @@ pub fn find(text: Str) -> List<Number> {
     next = index + reading.length
     found.push(Number {
       value: reading.value,
-      unit: unit_named(word_at(words, next)),
+      unit: units.of_number(words[..index], words[next..]),
       start: parts[index].start,
       end: parts[next - 1].end,
     })
@@ -132,21 +136,4 @@ fn shifted(written: Str, places: Int) -> Text {
   trimmed = unicode.trim_where(digits, c => c == '0')
   padded: Text = if trimmed.starts_with(".") { "0{trimmed}" } else { trimmed }
   padded.strip_suffix(".") else padded
-}
-
-// The things that an explanation of livestock cover is likely to count.
-table unit_named(word: Str) -> Text? {
-  "hour" or "hours"                  => "hours"
-  "day" or "days"                    => "days"
-  "week" or "weeks"                  => "weeks"
-  "month" or "months"                => "months"
-  "season" or "seasons"              => "seasons"
-  "year" or "years"                  => "years"
-  "%" or "percent"                   => "percent"
-  "shilling" or "shillings" or "bob" => "shillings"
-  "cow" or "cows" or "cattle"        => "cattle"
-  "camel" or "camels"                => "camels"
-  "goat" or "goats"                  => "goats"
-  "sheep"                            => "sheep"
-  else                               => none
 }

@@ -105,9 +105,12 @@ test "a unit is read however it's written, whatever is beside it" (n: u16, other
   }
 }
 
+expect quantities("KSh five hundred, or KSh 500 goat cover") == ["500 shillings", "500 shillings"]
+expect quantities("5 fish. 6 KSh, 7 working") == ["5", "6", "7"]
+
 const vocabulary: [Str] = [
   "a", "and", "half", "one", "twenty", "third", "hundred", "thousand", "billion", "thousands", "7",
-  "0.50", "1,000", "/", ".", ",", "½", "k", "no", "days",
+  "0.50", "1,000", "/", ".", ",", "½", "k", "no", "days", "/-", "KSh", "full",
 ]
 
 test "no digit is passed over, whatever is around it" (choices: List<u8>) {

@@ -1,0 +1,45 @@
+// Works out what a number counts, from the words on either side of it.
+import ./number_words { word_at }
+
+// A sign for shillings outranks the word after the number, so "KSh 500 goat cover" isn't goats.
+pub fn of_number(before: [Text], after: [Text]) -> Text? {
+  if ends_with_shilling_sign(before) { "shillings" } else { at_start(after) }
+}
+
+fn ends_with_shilling_sign(words: [Text]) -> Bool {
+  last = words.size - 1
+  at = if word_at(words, last) == "." { last - 1 } else { last }
+  word_at(words, at) is "ksh" | "kshs" | "kes" | "sh" | "shs"
+}
+
+fn at_start(words: [Text]) -> Text? {
+  match past_qualifiers(words) {
+    ["/", "=", ..] | ["/-", ..] => "shillings"
+    ["per", "cent", ..] => "percent"
+    [word, ..] => named(word)
+    [] => none
+  }
+}
+
+// These words make no difference to a unit, so "7 full working days" is 7 days.
+fn past_qualifiers(words: [Text]) -> [Text] {
+  first = words.find_where(it => it is not "working" | "business" | "calendar" | "full" | "whole")
+  words[(first else words.size)..]
+}
+
+// The things that an explanation of livestock cover is likely to count.
+table named(word: Str) -> Text? {
+  "hour" or "hours"                  => "hours"
+  "day" or "days"                    => "days"
+  "week" or "weeks"                  => "weeks"
+  "month" or "months"                => "months"
+  "season" or "seasons"              => "seasons"
+  "year" or "years"                  => "years"
+  "%" or "percent"                   => "percent"
+  "shilling" or "shillings" or "bob" => "shillings"
+  "cow" or "cows" or "cattle"        => "cattle"
+  "camel" or "camels"                => "camels"
+  "goat" or "goats"                  => "goats"
+  "sheep"                            => "sheep"
+  else                               => none
+}
