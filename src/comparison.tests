@@ -80,3 +80,15 @@ test "a unit is known in the ways that explanations write it" {
   expect flags("You pay 10 per cent.", [], "You pay 10/=.")
     == Flags { changed_units: [change("10", "percent", "shillings")] }
 }
+
+test "each mention of a number has to keep its unit" {
+  compared = compare(
+    "Wait 30 days, then claim within 30 days.",
+    [],
+    "Wait 30 days, then claim within 30 months.",
+  )
+
+  expect compared.flags == Flags { changed_units: [change("30", "days", "months")] }
+  expect drawn(compared.original) == "Wait [kept: 30] days, then claim within [changed: 30] days."
+  expect drawn(compared.back) == "Wait [kept: 30] days, then claim within [changed: 30] months."
+}
