@@ -24,6 +24,18 @@ spec fn mentions(text: Str, value: Text) -> Int {
   numbers.find(text).count(number => number.value == value)
 }
 
+spec fn mentions_in_unit(text: Str, value: Text, unit: Text) -> Int {
+  numbers.find(text).count(number => number.value == value and number.unit == some(unit))
+}
+
+spec fn says_more_often(text: Str, other: Str, value: Text, unit: Text) -> Bool {
+  mentions_in_unit(text, value, unit) > mentions_in_unit(other, value, unit)
+}
+
+spec fn has_every_unit(text: Str) -> Bool {
+  numbers.find(text).all(number => number.unit is not none)
+}
+
 pub fn flags(original: Str, required_words: [Text], back: Str) -> Flags {
   claim every value: Text {
     result.missing_numbers.count(it => it == value)
@@ -33,6 +45,19 @@ pub fn flags(original: Str, required_words: [Text], back: Str) -> Flags {
   claim every value: Text {
     result.added_numbers.count(it => it == value)
       == max(0, mentions(back, value) - mentions(original, value))
+  }
+
+  // A number that's short of one unit and has too many of another is flagged, and no other is.
+  claim every value: Text, lost: Text, gained: Text {
+    if says_more_often(original, back, value, lost)
+        and says_more_often(back, original, value, gained) {
+      result.changed_units.any(it => it.value == value)
+    }
+  }
+
+  claim every it in result.changed_units {
+    says_more_often(original, back, it.value, it.sent)
+      and says_more_often(back, original, it.value, it.returned)
   }
 
   claim every word in required_words {
@@ -101,6 +126,13 @@ fn changed_units(own: [Number], others: [Number]) -> List<(Number, ChangedUnit)>
 pub data Comparison { original: List<Piece>, back: List<Piece>, flags: Flags, flag_count: Int }
 
 pub fn compare(original: Str, required_words: [Text], back: Str) -> Comparison {
+  // "Nothing is flagged" means that each number came back with its unit as often as it was said.
+  claim if result.flag_count == 0 and has_every_unit(original) and has_every_unit(back) {
+    every value: Text, unit: Text {
+      mentions_in_unit(original, value, unit) == mentions_in_unit(back, value, unit)
+    }
+  }
+
   found = flags(original, required_words, back)
   Comparison {
     original: marked_against(original, back, required_words, :missing),

@@ -92,3 +92,38 @@ test "each mention of a number has to keep its unit" {
   expect drawn(compared.original) == "Wait [kept: 30] days, then claim within [changed: 30] days."
   expect drawn(compared.back) == "Wait [kept: 30] days, then claim within [changed: 30] months."
 }
+
+type Mentions = List<u8> where it.size <= 8
+
+// With so few values and units, mentions often repeat. The app doesn't know "nights".
+fn mention(choice: u8) -> Text {
+  "{choice % 2} {["days", "months", "goats", "nights"][choice / 2 % 4]}"
+}
+
+// Gives each number that has this mark, with the word after it.
+fn marked_as(pieces: [Piece], mark: marking.Mark) -> List<Text> {
+  var found = List<Text>()
+  for index, piece in pieces {
+    if piece.mark == mark { found.push("{piece.text} {pieces[index + 1].text.trim()}") }
+  }
+
+  found.sorted()
+}
+
+test "each flag has a mention of its own, which is the one that's marked" (
+  sent: Mentions,
+  returned: Mentions,
+) {
+  Comparison { original, back, flags: found, .. } =
+    compare(sent.map(mention).join(" "), [], returned.map(mention).join(" "))
+  changes = found.changed_units
+  expect marked_as(original, :changed) == changes.map(it => "{it.value} {it.sent}").sorted()
+  expect marked_as(back, :changed) == changes.map(it => "{it.value} {it.returned}").sorted()
+  expect marked_as(original, :missing).size == found.missing_numbers.size
+  expect marked_as(back, :added).size == found.added_numbers.size
+
+  green = marked_as(original, :kept)
+  green_back = marked_as(back, :kept)
+  expect green.size == green_back.size
+  if not (green + green_back).any(it => it.ends_with("nights")) { expect green == green_back }
+}
