@@ -22,6 +22,7 @@ None.
 
 ### The comparison
 - Every number that's missing or added on the way back is flagged.
+- When every number in both texts has a known unit, "Nothing is flagged" means that each number came back with its unit as many times as it was said.
 - Every required word that doesn't come back is flagged.
 
 ### Approval
@@ -35,7 +36,8 @@ None.
 
 ## Other rules
 - A number is the same in figures or in words, so "5,000" matches "five thousand" and "1st" matches "first". Fractions, "once", "twice", "dozen" and "fortnight" count too, and so does "one" except in "no one". A hyphen is never a minus.
-- A number has to come back as many times as it was said. One that comes back with another common unit, as "30 months" for "30 days", is flagged too.
+- A number has to come back as many times as it was said, and each mention has to keep its unit. There's no unit flag where either side gives no known unit.
+- Mentions of a number pair off wherever they stand: first those with the same unit, then those with two different known units, then the rest. Of mentions that are alike, the later ones get the mark.
 - A sign for shillings before a number outranks a unit after it, so "KSh 500 goat cover" is in shillings.
 - A required word matches as a whole word, whatever its capitals, and in the singular or the plural.
 - A term is listed once, whatever its capitals, and each required word has to be in its explanation.

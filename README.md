@@ -34,7 +34,8 @@ The app doesn't notice:
 | Queries and mutations can read a saved original through just one function. It gives checkers and the public nothing while any of the phrase's checks is open. | That each query tells it who is really asking, that no other reply gives the original away, and that the original does appear afterward. |
 | That function shows a signed-in checker an original only if they're on record as having seen it. No such record is erased, and nobody who has one can check that phrase. Nobody checks their own rendering. | That a former translator or editor is put on record. |
 | The one function that reads a back-translation never gives a checker someone else's. | That no other reply gives it away. |
-| Of the numbers that were found in the two texts, exactly those that are missing or added are flagged. A required word is flagged just when it wasn't found. | Finding the numbers and the words, the flag for a changed unit, and what the page marks. |
+| Of the numbers that were found in the two texts, exactly those that are missing or added are flagged. A required word is flagged just when it wasn't found. | Finding the numbers and the words, and what the page marks. |
+| If every number that was found has a known unit and nothing is flagged, each came back with its unit as many times as it was said. A number is flagged for its unit just when it came back less often in one known unit and more often in another. | Finding each number's unit, and that each changed mention gets one flag. |
 | A rendering's words never change, and a new rendering begins with no check and no approval. No check, approval or note is altered, erased or signed for someone else. | That a new rendering takes the old one's place, even through a crash. |
 | Only an editor approves or returns a rendering. It's approved only after its check, and never by whoever translated or checked it. | That flags need a reason, and that a decision from a screen that's out of date is refused. |
 | The list that the phrasebook is made from has only renderings that are checked, approved and not withdrawn. | That it has all of them, each under the right term and language. |
@@ -44,7 +45,7 @@ That no rendering stays in use after its explanation is changed is checked on ev
 ## Reading the code
 
 - src/rendering.stet and src/state.stet have what's saved, and src/rules.stet says how it may change. src/access.stet says who may see and do what.
-- src/comparison.stet works out the flags, from what src/english/ finds.
+- src/comparison.stet works out the flags, from what src/english/ finds and src/pairing.stet pairs off.
 - src/phrases, translating, checking, reviewing and phrasebook.stet follow a phrase on its way. Their screens are in site/src/.
 
 The page uses Stet's look, data_table, dialog, toasts, tabs, menus, tooltips and combobox. It leaves out diff_view, which marks every word that differs: a back-translation is meant to be worded differently, so that would bury the numbers and words that matter.
