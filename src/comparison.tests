@@ -127,3 +127,17 @@ test "each flag has a mention of its own, which is the one that's marked" (
   expect green.size == green_back.size
   if not (green + green_back).any(it => it.ends_with("nights")) { expect green == green_back }
 }
+
+test "\"a month\" is one month" {
+  original = "Cover starts after a month."
+  compared = compare(original, [], "Cover starts when you pay.")
+  expect compared.flags == Flags { missing_numbers: ["1"] }
+  expect drawn(compared.original) == "Cover starts after [missing: a] month."
+  expect flags(original, [], "Cover starts after a week.")
+    == Flags { changed_units: [change("1", "months", "weeks")] }
+  expect flags("Cover lasts one year.", [], "Cover lasts a year.") == Flags {}
+  expect flags("Half a year", [], "half a month")
+    == Flags { changed_units: [change("0.5", "years", "months")] }
+  expect flags("Pay KSh 500 a year.", [], "Pay KSh 500 every year.")
+    == Flags { missing_numbers: ["1"] }
+}
