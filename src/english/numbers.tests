@@ -108,9 +108,30 @@ test "a unit is read however it's written, whatever is beside it" (n: u16, other
 expect quantities("KSh five hundred, or KSh 500 goat cover") == ["500 shillings", "500 shillings"]
 expect quantities("5 fish. 6 KSh, 7 working") == ["5", "6", "7"]
 
+test "a period with an article is the same as it is in figures, wherever it stands" {
+  (words, figure) = each(
+    ("a", "1"),
+    ("An", "1"),
+    ("Half a", "0.5"),
+    ("half-an", "0.5"),
+    ("a half a", "0.5"),
+    ("½ a", "0.5"),
+  )
+  before = each("", "after", "twice", "halved", "KSh 0.50", "500/-", "500 KSh", "two thousand")
+  for period in periods {
+    for gap in gaps {
+      expect quantities("{before} {words}{gap}{period}")
+        == quantities(before) + ["{figure} {period}s"]
+    }
+  }
+}
+
+expect quantities("a month's wait, or a 30-day one") == ["1 months", "30 days", "1"]
+expect quantities("a cow, a shilling, a monthly fee, a full payout, plan A").is_empty()
+
 const vocabulary: [Str] = [
   "a", "and", "half", "one", "twenty", "third", "hundred", "thousand", "billion", "thousands", "7",
-  "0.50", "1,000", "/", ".", ",", "½", "k", "no", "days", "/-", "KSh", "full",
+  "0.50", "1,000", "/", ".", ",", "½", "k", "no", "days", "/-", "KSh", "full", "year",
 ]
 
 test "no digit is passed over, whatever is around it" (choices: List<u8>) {
