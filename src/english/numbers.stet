@@ -27,7 +27,7 @@ pub fn find(text: Str) -> List<Number> {
     next = index + reading.length
     found.push(Number {
       value: reading.value,
-      unit: units.of_number(words[..index], words[next..]),
+      unit: units.of_number(words, index, next),
       start: parts[index].start,
       end: parts[next - 1].end,
     })
@@ -53,6 +53,7 @@ fn read_number(words: [Text]) -> Reading? {
     return Reading { value: "{ordinal.value}", length: ordinal.length }
   }
 
+  if period_count(words) is some(count) { return count }
   var number = try (fraction(words) else figure(words) else spelled(words))
   if number.value.has('/') or not number.value[0].is_digit() { return number }
   if not number.value.has('.') and begins_with(words[number.length..], ["and", "a", "half"]) {
@@ -62,6 +63,20 @@ fn read_number(words: [Text]) -> Reading? {
   at = number.length + (if begins_with(words, ["half", "a"]) { 1 } else { 0 })
   zeros = scale(word_at(words, at)) else return number
   Reading { value: shifted(number.value, zeros), length: at + 1 }
+}
+
+// As in "a month" or "half a year". The period itself is left, to be read as the unit.
+fn period_count(words: [Text]) -> Reading? {
+  if units.begins_one_period(words) { return Reading { value: "1", length: 1 } }
+  half_length = match words {
+    ["half" | "½", ..] => 1
+    ["a" | "one", "half", ..] => 2
+    ["1", "/", "2", ..] => 3
+    else => return none
+  }
+
+  if not units.begins_one_period(words[half_length..]) { return none }
+  Reading { value: "0.5", length: half_length + 1 }
 }
 
 fn is_figure(word: Str) -> Bool { word.bytes.any(byte => byte.is_digit()) }

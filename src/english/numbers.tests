@@ -116,6 +116,7 @@ test "a period with an article is the same as it is in figures, wherever it stan
     ("half-an", "0.5"),
     ("a half a", "0.5"),
     ("½ a", "0.5"),
+    ("1/2 a", "0.5"),
   )
   before = each("", "after", "twice", "halved", "KSh 0.50", "500/-", "500 KSh", "two thousand")
   for period in periods {
@@ -126,6 +127,7 @@ test "a period with an article is the same as it is in figures, wherever it stan
   }
 }
 
+expect quantities("one half a year, or two and a half a year") == ["0.5 years", "2.5", "1 years"]
 expect quantities("a month's wait, or a 30-day one") == ["1 months", "30 days", "1"]
 expect quantities("a cow, a shilling, a monthly fee, a full payout, plan A").is_empty()
 

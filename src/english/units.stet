@@ -1,9 +1,17 @@
 // Works out what a number counts, from the words on either side of it.
 import ./number_words { word_at }
 
-// A sign for shillings outranks the word after the number, so "KSh 500 goat cover" isn't goats.
-pub fn of_number(before: [Text], after: [Text]) -> Text? {
-  if ends_with_shilling_sign(before) { "shillings" } else { at_start(after) }
+// The number is `words[start..end]`. A sign for shillings outranks the word after it, so "KSh 500
+// goat cover" isn't goats. But the "a" of "500 KSh a month" is only a number because of its period.
+pub fn of_number(words: [Text], start: Int, end: Int) -> Text? {
+  is_amount = ends_with_shilling_sign(words[..start]) and not begins_one_period(words[end - 1..])
+  if is_amount { "shillings" } else { at_start(words[end..]) }
+}
+
+// As in "an hour" or "a full year".
+pub fn begins_one_period(words: [Text]) -> Bool {
+  word_at(words, 0) is "a" | "an"
+    and word_at(past_qualifiers(words[1..]), 0) is "hour" | "day" | "week" | "month" | "season" | "year"
 }
 
 fn ends_with_shilling_sign(words: [Text]) -> Bool {
