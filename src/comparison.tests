@@ -141,3 +141,8 @@ test "\"a month\" is one month" {
   expect flags("Pay KSh 500 a year.", [], "Pay KSh 500 every year.")
     == Flags { missing_numbers: ["1"] }
 }
+
+test "a telephone number can't lose a digit" {
+  expect flags("Call 0722 000 123.", [], "Call 0722 00 123.")
+    == Flags { missing_numbers: ["000"], added_numbers: ["00"] }
+}

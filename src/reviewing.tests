@@ -89,6 +89,19 @@ test "a percentage that comes back in shillings isn't approved without a reason"
   })
 }
 
+test "a telephone number's flags show its digits as they were written" with test_tabs {
+  play(() => {
+    team = came_back("Call 0722 000 123 or 0733000456.", "Call 0722 00 123 or 073300456.")
+    tab = team.edna.open_tab("/review/{team.phrase_id}/{team.language_id}")
+    expect tab.texts(css(".flags li")) == [
+      "Number missing: 000",
+      "Number missing: 0733000456",
+      "Number added: 00",
+      "Number added: 073300456",
+    ]
+  })
+}
+
 test "a rendering that's changed needs a new check, however far it had come" {
   play(() => {
     team = Team()

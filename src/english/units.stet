@@ -11,7 +11,8 @@ pub fn of_number(words: [Text], start: Int, end: Int) -> Text? {
 // As in "an hour" or "a full year".
 pub fn begins_one_period(words: [Text]) -> Bool {
   word_at(words, 0) is "a" | "an"
-    and word_at(past_qualifiers(words[1..]), 0) is "hour" | "day" | "week" | "month" | "season" | "year"
+    and word_at(past_qualifiers(words[1..]), 0) is "hour" | "day" | "week" | "month" | "season"
+      | "year"
 }
 
 fn ends_with_shilling_sign(words: [Text]) -> Bool {
