@@ -79,3 +79,8 @@ fn readable(number: Str) -> Text {
 }
 
 expect ["14000", "2027", "1/3"].map(number => readable(number)) == ["14,000", "2027", "1/3"]
+
+test "a flag shows every digit, and only an amount gets commas" (n: u64) {
+  code = each("0", "00") + "{n}"
+  expect readable(code) == code and readable("{n}").replace(",", "") == "{n}"
+}

@@ -68,6 +68,11 @@ test "a number is the same in words as in figures" (drawn: u32) {
   expect values("Pay {spell(n)} shillings, or KSh {n.with_commas()}.") == ["{n}", "{n}"]
 }
 
+test "a whole figure keeps every one of its digits" (choices: List<u8>) {
+  digits = each("0", "00", "7") + choices.map(choice => "{choice % 10}").join("")
+  expect values("Call {digits}, or {digits} {digits}-{digits}.") == List.filled(4, digits)
+}
+
 const periods: [Str] = ["hour", "day", "week", "month", "season", "year"]
 
 // What may stand between a number and its unit.
