@@ -39,6 +39,7 @@ None.
 - A number has to come back as many times as it was said, and each mention has to keep its unit. There's no unit flag where either side gives no known unit.
 - Mentions of a number pair off wherever they stand: first those with the same unit, then those with two different known units, then the rest. Of mentions that are alike, the later ones get the mark.
 - A sign for shillings before a number outranks a unit after it, so "KSh 500 goat cover" is in shillings.
+- A whole figure keeps its leading zeros even when it's multiplied, so "05k" doesn't match "5k". A figure with a decimal point drops them.
 - A required word matches as a whole word, whatever its capitals, and in the singular or the plural.
 - A term is listed once, whatever its capitals, and each required word has to be in its explanation.
 - Any translator of a language may revise its rendering. If that was approved, it leaves the phrasebook at once. The same words can be sent again only after a return or a change to the explanation.

@@ -73,8 +73,10 @@ view FlagList(flags: Flags) {
   </ul>
 }
 
-// A number of four digits gets no comma, since it may be a year.
+// A number of four digits gets no comma, since it may be a year. Nor does one that begins with 0,
+// which may be a telephone number.
 fn readable(number: Str) -> Text {
+  if number.starts_with("0") { return number }
   if number.to_int() is some(whole) and whole >= 10_000 { whole.with_commas() } else { number }
 }
 

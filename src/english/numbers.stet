@@ -143,9 +143,11 @@ fn ratio(above: Str, below: Str) -> Text {
   }
 }
 
-// Moves a figure's decimal point to the right, and drops the zeros that make no difference.
+// Moves a figure's decimal point to the right, and drops the zeros that make no difference. A whole
+// figure keeps those in front, since it may be part of a telephone number.
 fn shifted(written: Str, places: Int) -> Text {
   (before_point, after_point) = written.cut('.')
+  if after_point is none and written != "0" { return "{written}{"0".repeat(places)}" }
   decimals = (after_point else "").pad_end(places, fill: '0')
   digits = "{before_point}{decimals[..places]}.{decimals[places..]}"
   trimmed = unicode.trim_where(digits, c => c == '0')

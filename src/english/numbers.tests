@@ -7,7 +7,8 @@ fn quantities(text: Str) -> List<Text> {
 
 test "figures are read however they're punctuated" {
   expect values("KSh5,000, Ksh.500 or 500/=") == ["5000", "500", "500"]
-  expect values("2.50%, .5, 007, 0 and 100.0.") == ["2.5", "0.5", "7", "0", "100"]
+  expect values("2.50%, .5, 007, 0 and 100.0.") == ["2.5", "0.5", "007", "0", "100"]
+  expect values("07.50, 00.0, 0k, 05k, the 01st") == ["7.5", "0", "0", "05000", "01"]
   expect values("days 1,2 and 5-10") == ["1", "2", "5", "10"]
   expect values("1.5 million, 2.5k or 3m") == ["1500000", "2500", "3000000"]
   expect values("5bn") == ["5000000000"]
