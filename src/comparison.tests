@@ -146,3 +146,25 @@ test "a telephone number can't lose a digit" {
   expect flags("Call 0722 000 123.", [], "Call 0722 00 123.")
     == Flags { missing_numbers: ["000"], added_numbers: ["00"] }
 }
+
+test "the M of M-Pesa isn't a million" {
+  expect flags(
+    "Pay KSh 500 by M-Pesa. The fund holds KSh 3m.",
+    [],
+    "Make a KSh 500 M-Pesa payment. The fund holds three million shillings.",
+  ) == Flags {}
+}
+
+test "a comma after \"thousand\" doesn't cut a number in two" {
+  expect flags(
+    "Pay KES 2,500 within 7 working days. Cover lasts one year.",
+    [],
+    "Pay two thousand, five hundred shillings within seven days. Cover lasts a year.",
+  ) == Flags {}
+
+  expect flags(
+    "Pay 2,000, 5,000 or 9,000.",
+    [],
+    "Pay two thousand, five thousand or nine thousand.",
+  ) == Flags {}
+}
