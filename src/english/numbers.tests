@@ -33,6 +33,7 @@ test "fractions" {
 test "numbers that are next to each other stay apart" {
   expect values("between two hundred and five hundred") == ["200", "500"]
   expect values("between two thousand and five thousand") == ["2000", "5000"]
+  expect values("two hundred, five") == ["200", "5"]
   expect values("twenty, one two") == ["20", "1", "2"]
   expect values("the first hundred days") == ["1", "100"]
 }
@@ -40,6 +41,7 @@ test "numbers that are next to each other stay apart" {
 expect values("No one often tends someone's money").is_empty()
 expect values("").is_empty()
 expect find("é twenty-one days") == [Number { value: "21", unit: "days", start: 3, end: 13 }]
+expect find("two thousand, days later") == [Number { value: "2000", unit: none, start: 0, end: 12 }]
 
 // This is written from the other direction, and shares no table with the reader.
 fn spell(n: Int) -> Text {
@@ -67,6 +69,38 @@ fn spell(n: Int) -> Text {
 test "a number is the same in words as in figures" (drawn: u32) {
   n = Int(drawn)
   expect values("Pay {spell(n)} shillings, or KSh {n.with_commas()}.") == ["{n}", "{n}"]
+}
+
+// Puts a comma after each word that may have one inside a number.
+fn with_pauses(text: Str) -> Text {
+  text.replace("thousand", "thousand,").replace("illion", "illion,")
+}
+
+test "a number in words is the same with commas as without" (high: u8, low: u32) {
+  n = Int(high) * 1_000_000_000 + low
+  expect values(with_pauses(spell(n))) == ["{n}"]
+}
+
+test "such a comma neither ends a number nor joins two" (choices: List<u8>) {
+  words = [
+    "two", "twenty", "hundred", "thousand", "million", "billion", "and", "and a half", "5", "first",
+  ]
+  text = choices.map(choice => words[choice % words.size]).join(" ")
+  expect values(with_pauses(text)) == values(text)
+}
+
+test "a letter multiplies a figure just when it touches it" (drawn: u16) {
+  n = Int(drawn)
+  for (letter, size) in [
+    ("k", 1_000), ("K", 1_000), ("m", 1_000_000), ("M", 1_000_000), ("bn", 1_000_000_000),
+  ] {
+    expect values("{n}{letter} M-Pesa") == ["{n * size}"]
+    for gap in [" ", "-", "\n", "\u{a0}"] { expect values("{n}{gap}{letter}") == ["{n}"] }
+  }
+
+  for name in ["M-Pesa", "M-PESA", "m-pesa", "M Pesa", "MPesa"] {
+    expect values("{n}{name} or {n} {name}") == ["{n}", "{n}"]
+  }
 }
 
 test "a whole figure keeps every one of its digits" (choices: List<u8>) {
