@@ -26,6 +26,8 @@ No rule reads all English rightly, so an editor still has to read both texts. Th
 
 A whole figure of two or more digits that begins with 0, as in a telephone number, matches only those same digits. Each group is a number of its own, so "0722 000 123" is flagged if it comes back as "0722000123".
 
+The letters k, m and bn multiply a figure only when they touch it, and the M of M-Pesa never does. A comma after "thousand", "million" or "billion" doesn't end a number that would have gone on without it, so "two thousand, five hundred" is 2,500 even where it was meant as a list.
+
 The app doesn't notice:
 - **Two numbers of the same unit changing places.** "Wait 30 days, and claim in 7 days" passes as "Wait 7 days, and claim in 30 days". It never looks at the order of the numbers.
 - **A change to or from a unit that it doesn't know,** as from "30 days" to "30 nights" or "30 dry months", or from "10%" to "10 KSh". In "5 to 10 days", only the 10 has a unit.

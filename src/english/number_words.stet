@@ -58,7 +58,7 @@ pub fn cardinal(words: [Text]) -> Spelled? {
     if zeros >= last_zeros { break }
     total = Spelled { value: total.value + group.value * 10.pow(zeros), length: end + 1 }
     last_zeros = zeros
-    start = after_and(words, total.length)
+    start = after_and(words, after_comma(words, total.length))
   }
 
   if total.length > 0 { total } else { none }
@@ -92,4 +92,10 @@ fn below_hundred(words: [Text], last_names: [Str]) -> Spelled? {
 
 fn after_and(words: [Text], index: Int) -> Int {
   if word_at(words, index) == "and" { index + 1 } else { index }
+}
+
+// A comma after one of these words doesn't end a number, as in "two thousand, five hundred".
+pub fn after_comma(words: [Text], index: Int) -> Int {
+  follows_scale = word_at(words, index - 1) is "thousand" | "million" | "billion"
+  if follows_scale and word_at(words, index) == "," { index + 1 } else { index }
 }

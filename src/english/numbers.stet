@@ -1,6 +1,6 @@
 // Finds the numbers in English text, whether they're in figures or in words.
 import unicode
-import ./number_words { scale, word_at }
+import ./number_words { after_comma, scale, word_at }
 import ./tokens
 import ./units
 
@@ -19,7 +19,8 @@ pub fn find(text: Str) -> List<Number> {
     parts.map(it => if text[it.start..].starts_with("/-") { "/-" } else { it.text })
   var found = List<Number>(), index = 0
   while index < words.size {
-    reading = read_number(words[index..]) else {
+    touches_next = parts.get(index + 1)?.start == parts[index].end
+    reading = read_number(words[index..], touches_next) else {
       index += if begins_with(words[index..], ["no", "one"]) { 2 } else { 1 }
       continue
     }
@@ -47,20 +48,23 @@ fn begins_with(words: [Text], wanted: [Str]) -> Bool {
 }
 
 // Reads a number with what may follow it, as in "2 and a half million" or "half a million".
-fn read_number(words: [Text]) -> Reading? {
+// `touches_next` says that nothing stands between the first two tokens.
+fn read_number(words: [Text], touches_next: Bool) -> Reading? {
   // Nothing adds to an ordinal, so "the first hundred days" has two numbers.
   if number_words.ordinal(words) is some(ordinal) {
     return Reading { value: "{ordinal.value}", length: ordinal.length }
   }
 
   if period_count(words) is some(count) { return count }
-  var number = try (fraction(words) else figure(words) else spelled(words))
+  var number = try (fraction(words) else figure(words, touches_next) else spelled(words))
   if number.value.has('/') or not number.value[0].is_digit() { return number }
-  if not number.value.has('.') and begins_with(words[number.length..], ["and", "a", "half"]) {
-    number = Reading { value: "{number.value}.5", length: number.length + 3 }
+  var at = after_comma(words, number.length)
+  if not number.value.has('.') and begins_with(words[at..], ["and", "a", "half"]) {
+    at += 3
+    number = Reading { value: "{number.value}.5", length: at }
   }
 
-  at = number.length + (if begins_with(words, ["half", "a"]) { 1 } else { 0 })
+  if begins_with(words, ["half", "a"]) { at += 1 }
   zeros = scale(word_at(words, at)) else return number
   Reading { value: shifted(number.value, zeros), length: at + 1 }
 }
@@ -82,12 +86,13 @@ fn period_count(words: [Text]) -> Reading? {
 fn is_figure(word: Str) -> Bool { word.bytes.any(byte => byte.is_digit()) }
 
 // As in "2,500", "2.5k" or "21st".
-fn figure(words: [Text]) -> Reading? {
+fn figure(words: [Text], touches_next: Bool) -> Reading? {
   if not is_figure(words[0]) { return none }
+  multiplies = touches_next and not begins_with(words[1..], ["m", "pesa"])
   match word_at(words, 1) {
-    "k" => Reading { value: shifted(words[0], 3), length: 2 }
-    "m" => Reading { value: shifted(words[0], 6), length: 2 }
-    "bn" => Reading { value: shifted(words[0], 9), length: 2 }
+    "k" if multiplies => Reading { value: shifted(words[0], 3), length: 2 }
+    "m" if multiplies => Reading { value: shifted(words[0], 6), length: 2 }
+    "bn" if multiplies => Reading { value: shifted(words[0], 9), length: 2 }
     "st" | "nd" | "rd" | "th" => Reading { value: shifted(words[0], 0), length: 2 }
     else => Reading { value: shifted(words[0], 0), length: 1 }
   }
