@@ -146,6 +146,7 @@ test "a unit is read however it's written, whatever is beside it" (n: u16, other
 }
 
 expect quantities("KSh five hundred, or KSh 500 goat cover") == ["500 shillings", "500 shillings"]
+expect quantities("KSh a thousand, or in KSh a 30-day fee") == ["1000 shillings", "30 days"]
 expect quantities("5 fish. 6 KSh, 7 working") == ["5", "6", "7"]
 
 test "a period with an article is the same as it is in figures, wherever it stands" {

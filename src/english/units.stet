@@ -1,10 +1,12 @@
 // Works out what a number counts, from the words on either side of it.
-import ./number_words { word_at }
+import ./number_words { scale, word_at }
 
 // The number is `words[start..end]`. A sign for shillings outranks the word after it, so "KSh 500
 // goat cover" isn't goats. But the "a" of "500 KSh a month" is only a number because of its period.
 pub fn of_number(words: [Text], start: Int, end: Int) -> Text? {
-  is_amount = ends_with_shilling_sign(words[..start]) and not begins_one_period(words[end - 1..])
+  has_article = word_at(words, start - 1) == "a" and scale(words[start]) is not none  // "a million"
+  before = words[..if has_article { start - 1 } else { start }]
+  is_amount = ends_with_shilling_sign(before) and not begins_one_period(words[end - 1..])
   if is_amount { "shillings" } else { at_start(words[end..]) }
 }
 
