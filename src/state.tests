@@ -1,5 +1,8 @@
 // These tests break each rule in `State.rules` on purpose. The mutations never do, so nothing else
 // would notice if a rule were weakened or removed.
+import ./access
+import ./comparison
+import ./progress
 import ./rendering { Approval, BackTranslation, Cause, Check, Ending, Signature }
 
 // Tito has sent three renderings of one phrase. The first has an open check, Chege has checked the
@@ -125,4 +128,13 @@ test "no rendering outlives a change to its explanation" {
       if id != spared { end(edit db, id, "edna", :outdated) }
     }
   })
+}
+
+// An earlier version of the app, which flagged less, may have saved such an approval.
+test "an approval with no reason stands, even if its texts are flagged today" {
+  var db = sample_state()
+  explain(edit db, "You pay 500 a year.")
+  expect comparison.flags("You pay 500 a year.", [], "Pay 500.").count() == 1
+  expect progress.stage(db, "phrase", "approved") is :approved
+  expect access.phrasebook(db, none).map(((id, _)) => id) == ["approved"]
 }
