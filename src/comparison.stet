@@ -1,6 +1,5 @@
 // Compares an explanation with the English that came back from its rendering.
 import ./english/numbers
-import ./english/numbers { Number }
 import ./english/wording
 import ./marking
 import ./marking { Highlight, Piece }
