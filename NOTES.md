@@ -1,7 +1,7 @@
 # Notes
 
 ## Open questions
-None.
+- **Should "KSh" count after an amount too?** Today it counts only before one. So in "Pay 500 KSh. 30 days later…", the 500 has no unit and the 30 is in shillings. If both texts are worded that way, "30 months" for "30 days" isn't flagged.
 
 ## Rules that must always hold
 
@@ -38,9 +38,11 @@ None.
 - A number is the same in figures or in words, so "5,000" matches "five thousand" and "1st" matches "first". Fractions, "once", "twice", "dozen" and "fortnight" count too, and so does "one" except in "no one". A hyphen is never a minus.
 - A number has to come back as many times as it was said, and each mention has to keep its unit. There's no unit flag where either side gives no known unit.
 - Mentions of a number pair off wherever they stand: first those with the same unit, then those with two different known units, then the rest. Of mentions that are alike, the later ones get the mark.
-- A sign for shillings before a number outranks a unit after it, so "KSh 500 goat cover" is in shillings.
+- A sign for shillings before a number outranks a unit after it, so "KSh 500 goat cover" is in shillings. But "a month" and "half a year" are always periods, as in "500 KSh a month".
+- "½ a year", "1/2 a year", "a half a year" and "one half a year" are the same as "half a year".
 - A whole figure keeps its leading zeros even when it's multiplied, so "05k" doesn't match "5k". A figure with a decimal point drops them.
 - A required word matches as a whole word, whatever its capitals, and in the singular or the plural.
+- Flags are worked out whenever the texts are shown. An approved rendering stays approved even if it now shows a flag.
 - A term is listed once, whatever its capitals, and each required word has to be in its explanation.
 - Any translator of a language may revise its rendering. If that was approved, it leaves the phrasebook at once. The same words can be sent again only after a return or a change to the explanation.
 - Changing a phrase's term, topic, required words or note leaves its renderings where they are.

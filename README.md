@@ -31,6 +31,7 @@ The letters k, m and bn multiply a figure only when they touch it, and the M of 
 The app doesn't notice:
 - **Two numbers of the same unit changing places.** "Wait 30 days, and claim in 7 days" passes as "Wait 7 days, and claim in 30 days". It never looks at the order of the numbers.
 - **A change to or from a unit that it doesn't know,** as from "30 days" to "30 nights" or "30 dry months", or from "10%" to "10 KSh". In "5 to 10 days", only the 10 has a unit.
+- **The unit after a number that happens to follow a sign for shillings.** In "pay 500 KSh 30 days before", the 30 is read as shillings.
 - **"7 working days" coming back as "7 calendar days".**
 
 ## What's proved, and what's only tested
