@@ -42,6 +42,19 @@ spec fn has_every_unit(text: Str) -> Bool {
   numbers.find(text).all(number => number.unit is not none)
 }
 
+// Each number came back as many times as it was said, whether or not it has a unit. None went from
+// one known unit to another, and every required word came back.
+spec fn all_came_back(original: Str, required_words: [Text], back: Str) -> Bool {
+  keeps_numbers = every value: Text { mentions(original, value) == mentions(back, value) }
+  keeps_units = every value: Text, lost: Text?, gained: Text? {
+    not says_more_often(original, back, value, lost)
+      or not says_more_often(back, original, value, gained)
+  }
+
+  keeps_words = every word in required_words { not wording.find(back, word).is_empty() }
+  keeps_numbers and keeps_units and keeps_words
+}
+
 pub fn flags(original: Str, required_words: [Text], back: Str) -> Flags {
   claim every value: Text {
     result.missing_numbers.count(it => it == value)
@@ -70,24 +83,52 @@ pub fn flags(original: Str, required_words: [Text], back: Str) -> Flags {
     result.missing_words.has(word) == wording.find(back, word).is_empty()
   }
 
+  claim every word in result.missing_words { required_words.has(word) }
+
   // An editor is never told that the numbers agree when they don't.
   claim if result.missing_numbers.is_empty() and result.added_numbers.is_empty() {
     every value: Text { mentions(original, value) == mentions(back, value) }
   }
 
+  claim (result.count() == 0) == all_came_back(original, required_words, back)
+
   paired = Pairing(numbers.find(original), numbers.find(back))
-  Flags {
+  found = Flags {
     missing_numbers: paired.own_left.map(number => number.value),
     added_numbers: paired.others_left.map(number => number.value),
     changed_units: paired.changed.map(pair => ChangedUnit(pair)),
     missing_words: required_words.filter(word => wording.find(back, word).is_empty()),
   }
+
+  prove every value in found.missing_numbers { mentions(original, value) > mentions(back, value) }
+  prove every value in found.added_numbers { mentions(original, value) < mentions(back, value) }
+  prove if all_came_back(original, required_words, back) {
+    found.missing_numbers.is_empty() and found.added_numbers.is_empty()
+  }
+
+  prove if found.changed_units.first() is some(it) {
+    says_more_often(original, back, it.value, it.sent)
+      and says_more_often(back, original, it.value, it.returned)
+  }
+
+  found
 }
 
 // The two texts as they're drawn side by side.
 pub data Comparison { original: List<Piece>, back: List<Piece>, flags: Flags, flag_count: Int }
 
 pub fn compare(original: Str, required_words: [Text], back: Str) -> Comparison {
+  // The review screen gets every flag, and is told how many there are.
+  claim result.flags == flags(original, required_words, back)
+  claim result.flag_count
+    == result.flags.missing_numbers.size
+      + result.flags.added_numbers.size
+      + result.flags.changed_units.size
+      + result.flags.missing_words.size
+
+  // Nothing is lost without a flag, and a faithful text gets none.
+  claim (result.flag_count == 0) == all_came_back(original, required_words, back)
+
   // "Nothing is flagged" means that each number came back with its unit as often as it was said.
   claim if result.flag_count == 0 and has_every_unit(original) and has_every_unit(back) {
     every value: Text, unit: Text? {
