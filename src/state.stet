@@ -5,6 +5,7 @@ import server/private_rows { Private }
 import server/saved_state
 import server/store
 import ../share/roles { Role }
+import ./comparison
 import ./phrase { Original, Phrase }
 import ./rendering { Rendering, RenderingIndexes }
 import ./rules
@@ -120,7 +121,21 @@ pub State is saved_state.Stored {
     )
     proved require returning
 
-    // This test is written here so that no other code is let into the originals (see main.stet).
+    // The last two tests are written here so that no other code is let into the English texts (see
+    // main.stet). This one compares them itself, so it doesn't rest on what a screen was shown.
+    are_explained = renderings.all_changes(before.renderings, (_, old_row, new_row) => {
+      (none, some(row)) = (old_row?.approval, new_row) else return true
+      (some(approval), some(check)) = (row.approval, row.check) else return true
+      if not approval.reason.is_blank() { return true }
+      stored = originals.get(row.phrase_id) else return false
+      original = stored.read(private_rows.read_as(row.phrase_id)) else return false
+      back = check.back.read(private_rows.read_as(check.signed.user_id)) else return false
+      comparison.flags(original.explanation, original.required_words, back.english).count() == 0
+    })
+
+    explaining = tx.keeps_rule("a flagged rendering is approved only with a reason", are_explained)
+    proved require explaining
+
     none_are_left = originals.all_changes(before.originals, (id, old_row, new_row) => {
       (some(was), some(now)) = (old_row, new_row) else return new_row is not none
       reader = private_rows.read_as(id)

@@ -1,9 +1,8 @@
 // These tests break each rule in `State.rules` on purpose. The mutations never do, so nothing else
 // would notice if a rule were weakened or removed.
 import ./access
-import ./comparison
 import ./progress
-import ./rendering { Approval, BackTranslation, Cause, Check, Ending, Signature }
+import ./rendering { Approval, BackTranslation, Cause, Check, Ending, Passage, Remark, Signature }
 
 // Tito has sent three renderings of one phrase. The first has an open check, Chege has checked the
 // second, and Edna has approved the third. Sam has seen the original.
@@ -33,14 +32,14 @@ fn send(edit db: State, id: Str, user_id: Str) {
   })
 }
 
-fn hand_in(edit db: State, id: Str, user_id: Str) {
-  back = Private(user_id, BackTranslation { english: "Pay 500.", remark: "" })
+fn hand_in(edit db: State, id: Str, user_id: Str, english: Passage = "Pay 500.") {
+  back = Private(user_id, BackTranslation { english, remark: "" })
   _ = db.renderings.update(id, row => { row.check = Check { back, signed: signed_by(user_id) } })
 }
 
-fn approve(edit db: State, id: Str, user_id: Str) {
+fn approve(edit db: State, id: Str, user_id: Str, reason: Remark = "") {
   _ = db.renderings.update(id, row => {
-    row.approval = Approval { reason: "", signed: signed_by(user_id) }
+    row.approval = Approval { reason, signed: signed_by(user_id) }
   })
 }
 
@@ -50,7 +49,10 @@ fn end(edit db: State, id: Str, user_id: Str, cause: Cause) {
 
 // Returns whether the rules let this person make this edit.
 fn is_allowed(user_id: Str, role: Role, make_edit: fn(edit State)) -> Bool {
-  before = sample_state()
+  is_allowed_from(sample_state(), user_id, role, make_edit)
+}
+
+fn is_allowed_from(before: State, user_id: Str, role: Role, make_edit: fn(edit State)) -> Bool {
   var after = copy before, tx = saved_state.fake_tx(user_id, Moment.epoch(), role.rank())
   make_edit(edit after)
   saved_state.run_rules(before, after, edit tx)
@@ -110,6 +112,35 @@ test "only an editor who had no hand in a rendering approves it" (role: Role) {
   expect not is_allowed("ann", role, db => approve(edit db, "checked", "edna"))
   promoted = each("tito", "chege")
   expect not is_allowed(promoted, role, db => approve(edit db, "checked", promoted))
+}
+
+test "a flagged rendering is approved only with a reason" {
+  (english, is_flagged) = each(
+    ("Pay five hundred after thirty days.", false),
+    ("Pay after 30 days.", true),
+    ("Pay 500 or 600 after 30 days.", true),
+    ("Pay 500 after 30 months.", true),
+    ("Give 500 after 30 days.", true),
+  )
+
+  var db = sample_state()
+  original = Original { explanation: "You pay 500 after 30 days.", required_words: ["pay"] }
+  db.originals.put("phrase", Private("phrase", original))
+  hand_in(edit db, "open", "chege", english: english)
+  expect is_allowed_from(
+    db,
+    "edna",
+    :editor,
+    it => approve(edit it, "open", "edna", reason: "Fine."),
+  )
+  for reason in ["", " \n", "\u{a0}\u{200b}"] {
+    expect is_allowed_from(
+      db,
+      "edna",
+      :editor,
+      it => approve(edit it, "open", "edna", reason: reason),
+    ) == not is_flagged
+  }
 }
 
 test "only an editor returns a rendering" (role: Role) {
