@@ -80,3 +80,13 @@ pub fn editors_return_renderings(before: State, after: State, tx: Tx) -> Bool {
       and (is_by_editor(tx) or (ending.cause is :replaced and tx.role == Role.translator.rank()))
   })
 }
+
+pub fn work_is_assigned(before: State, after: State, tx: Tx) -> Bool {
+  after.renderings.all_changes(before.renderings, (_, old_row, new_row) => {
+    now = new_row else return true
+    if old_row is some(was) and (was.check is not none or now.check is none) { return true }
+    before.phrases.get(now.phrase_id)?.is_retired == false
+      and before.spoken.get(tx.user_id) is some(language_ids)
+      and language_ids.has(now.language_id)
+  })
+}

@@ -121,8 +121,15 @@ pub State is saved_state.Stored {
     )
     proved require returning
 
-    // The last two tests are written here so that no other code is let into the English texts (see
-    // main.stet). This one compares them itself, so it doesn't rest on what a screen was shown.
+    own_languages = tx.keeps_rule(
+      "people translate and check only in their own languages, and no retired phrase",
+      rules.work_is_assigned(before, after, tx),
+    )
+    proved require own_languages
+
+    // The last three tests are written here so that no other code is let into the English texts
+    // (see main.stet). This one compares them itself, so it doesn't rest on what a screen was
+    // shown.
     are_explained = renderings.all_changes(before.renderings, (_, old_row, new_row) => {
       (none, some(row)) = (old_row?.approval, new_row) else return true
       (some(approval), some(check)) = (row.approval, row.check) else return true
@@ -145,5 +152,25 @@ pub State is saved_state.Stored {
 
     rewording = tx.keeps_rule("no rendering outlives a change to its explanation", none_are_left)
     proved require rewording
+
+    // Ending a rendering can finish its check, and so make its original public.
+    causes_are_true = renderings.all_changes(before.renderings, (_, _, new_row) => {
+      row = new_row else return true
+      cause = row.ending?.cause else return true
+      (id, reader) = (row.phrase_id, private_rows.read_as(row.phrase_id))
+      match cause {
+        :returned(_) => true
+        :replaced => renderings.count_by(it => it.current_version, (id, row.language_id)) > 0
+        :outdated => before.originals.get(id) is some(was)
+          and originals.get(id) is some(now)
+          and was.read(reader)?.explanation != now.read(reader)?.explanation
+      }
+    })
+
+    ending = tx.keeps_rule(
+      "a rendering ends with no note only if it's replaced or its explanation is changed",
+      causes_are_true,
+    )
+    proved require ending
   }
 }

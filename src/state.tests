@@ -5,7 +5,8 @@ import ./progress
 import ./rendering { Approval, BackTranslation, Cause, Check, Ending, Passage, Remark, Signature }
 
 // Tito has sent three renderings of one phrase. The first has an open check, Chege has checked the
-// second, and Edna has approved the third. Sam has seen the original.
+// second, and Edna has approved the third. Sam has seen the original. Each rendering's language
+// has the same id as it does.
 fn sample_state() -> State {
   var db = State {}
   db.phrases.put("phrase", Phrase { term: "Premium", topic: :buying })
@@ -14,6 +15,10 @@ fn sample_state() -> State {
   for id in ["checked", "approved"] { hand_in(edit db, id, "chege") }
   approve(edit db, "approved", "edna")
   db.sightings.put(("sam", "phrase"), Moment.epoch())
+  for user_id in ["ann", "tito", "chege", "sam"] {
+    db.spoken.put(user_id, ["open", "checked", "approved", "new"])
+  }
+
   db
 }
 
@@ -23,10 +28,10 @@ fn explain(edit db: State, explanation: Text, guidance: Text = "") {
   db.originals.put("phrase", Private("phrase", Original { explanation, guidance }))
 }
 
-fn send(edit db: State, id: Str, user_id: Str) {
+fn send(edit db: State, id: Str, user_id: Str, language_id: Text? = none) {
   db.renderings.put(id, Rendering {
     phrase_id: "phrase",
-    language_id: id,
+    language_id: language_id else id,
     text: "Unalipa 500.",
     signed: signed_by(user_id),
   })
@@ -146,9 +151,41 @@ test "a flagged rendering is approved only with a reason" {
 test "only an editor returns a rendering" (role: Role) {
   expect is_allowed("ann", role, db => end(edit db, "checked", "ann", :returned("No.")))
     == role.is_editor()
-  expect is_allowed("ann", role, db => end(edit db, "checked", "ann", :replaced))
-    == (role is not :checker)
+  expect (role is :translator) == is_allowed("ann", role, db => {
+    end(edit db, "checked", "ann", :replaced)
+    send(edit db, "new", "ann", language_id: "checked")
+  })
+
   expect not is_allowed("ann", role, db => end(edit db, "checked", "edna", :returned("No.")))
+}
+
+test "a rendering ends with no note only if it's replaced or reworded" (role: Role) {
+  cause = each(Cause.replaced, :outdated)
+  expect not is_allowed("ann", role, db => end(edit db, "open", "ann", cause))
+  expect not is_allowed("ann", role, db => {
+    end(edit db, "open", "ann", cause)
+    send(edit db, "new", "ann")
+  })
+
+  expect not is_allowed("ann", role, db => {
+    end(edit db, "open", "ann", cause)
+    explain(edit db, "You pay 500.", "Be brief.")
+  })
+}
+
+test "people translate and check only in their own languages, and no retired phrase" {
+  (language_ids, is_retired, is_assigned) = each<(List<Text>, Bool, Bool)>(
+    (["open", "new"], false, true),
+    (["open", "new"], true, false),
+    (["checked"], false, false),
+    ([], false, false),
+  )
+
+  var db = sample_state()
+  db.spoken.put("ann", language_ids)
+  _ = db.phrases.update("phrase", phrase => { phrase.is_retired = is_retired })
+  expect is_allowed_from(db, "ann", :translator, it => send(edit it, "new", "ann")) == is_assigned
+  expect is_allowed_from(db, "ann", :checker, it => hand_in(edit it, "open", "ann")) == is_assigned
 }
 
 test "no rendering outlives a change to its explanation" {
