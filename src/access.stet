@@ -135,12 +135,39 @@ pub fn phrasebook(db: State, user: User?) -> List<(Text, Rendering)> {
 
 // ## The two English texts
 
+pub spec fn is_writer(user: User) -> Bool { user.role >= Role.translator.rank() }
+
+// Who is to be shown an original. This is written from the rows, and shares nothing with the code.
+pub spec fn is_shown_to(db: State, user: User?, phrase_id: Text) -> Bool {
+  is_approved = any id: Text {
+    db.renderings.row(id) is some(row)
+      and row.phrase_id == phrase_id
+      and row.approval is not none
+      and row.ending is none
+  }
+
+  is_being_checked = any id: Text {
+    db.renderings.row(id) is some(row)
+      and row.phrase_id == phrase_id
+      and row.check is none
+      and row.ending is none
+  }
+
+  is_public =
+    db.phrases.row(phrase_id)?.is_retired == false and is_approved and not is_being_checked
+  match user {
+    none => is_public
+    some(member) =>
+      is_writer(member) or (is_public and db.sightings.row((member.id, phrase_id)) is not none)
+  }
+}
+
 // This is the only way to an original. `user` is none for the public.
 pub fn visible_original(db: State, user: User?, phrase_id: Text) -> Original? {
-  spec is_writer = user is some(writer) and writer.role >= Role.translator.rank()
+  spec is_outsider = user is none or (user is some(member) and not is_writer(member))
 
   // Checkers and the public get nothing while any rendering of the phrase is waiting for its check.
-  claim if result is not none and not is_writer {
+  claim if result is not none and is_outsider {
     every id: Text {
       if db.renderings.row(id) is some(row) and row.phrase_id == phrase_id {
         row.check is not none or row.ending is not none
@@ -149,8 +176,15 @@ pub fn visible_original(db: State, user: User?, phrase_id: Text) -> Original? {
   }
 
   // A checker is never shown one without a record of it, which bars them from checking it.
-  claim if result is not none and not is_writer and user is some(checker) {
+  claim if result is not none and is_outsider and user is some(checker) {
     db.sightings.row((checker.id, phrase_id)) is not none
+  }
+
+  // Whoever may see it gets that phrase's own original, and nobody else gets anything.
+  claim if is_shown_to(db, user, phrase_id) and db.originals.row(phrase_id) is some(saved) {
+    result == saved.read(private_rows.read_as(phrase_id))
+  } else {
+    result is none
   }
 
   if not may_read_original(db, user, phrase_id) { return none }

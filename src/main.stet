@@ -13,15 +13,27 @@ import server/http
 import server/private_rows
 import server/saved_state
 import ./access
+import ./checking
 import ./people
+import ./phrasebook
+import ./phrases
+import ./reviewing
 import ./routes
+import ./secrecy
 import ./state { database }
+import ./translating
 
 // No other code can look inside a saved original or back-translation.
 claim never uses private_rows.read_as except [
   access.visible_original,
   access.back_translation,
   state.State.rules,
+]
+
+// No other export can look at an original. Before you add one, read secrecy.stet.
+claim never uses access.visible_original except [
+  phrasebook.read, checking.sheet, phrases.one, phrases.update, reviewing.queue, reviewing.one,
+  reviewing.approve, reviewing.send_back, translating.worksheet, translating.send,
 ]
 
 fn main() {

@@ -33,17 +33,19 @@ export query read(user: User?, db: State, language_id: Text?) -> Book by anyone 
     in_use.first()
   }
 
-  var entries = List<Entry>()
-  for (id, row) in listed {
-    if row.language_id == language?.id { entries.push(Entry(db, user, id, row)) }
-  }
+  chosen = listed.filter(((_, row)) => row.language_id == language?.id)
+  entries = chosen.map(((id, row)) => Entry(db, user, id, row))
+  Book { languages: in_use, language, entries: by_term(entries) }
+}
 
+// This isn't given the State, so secrecy.stet's proof needn't look inside the sort.
+fn by_term(take entries: List<Entry>) -> List<Entry> {
   entries.sort_by(entry => unicode.name_key(entry.term))
-  Book { languages: in_use, language, entries }
+  entries
 }
 
 fn Entry.new(db: State, user: User?, id: Text, row: Rendering) -> Entry {
-  phrase = access.phrase(db, row.phrase_id)
+  phrase = db.phrases.get(row.phrase_id) else panic("only a phrase in use is listed")
   Entry {
     id,
     term: phrase.term,

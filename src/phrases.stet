@@ -44,6 +44,8 @@ fn details(db: State, user: User, id: Str) -> Details {
 }
 
 export query one(user: User, db: State, id: Text) -> ShownPhrase {
+  claim before access.visible_original() { access.is_writer(user) }
+
   access.permit(user, :editing)
   written = details(db, user, id)
   ShownPhrase {
@@ -70,6 +72,8 @@ export mutation update(
   id: Text,
   change: Edit<Details>,
 ) -> Details {
+  claim before access.visible_original() { access.is_writer(user) }
+
   access.permit(user, :editing)
   saved = details(db, user, id)
   written = change.over(saved)

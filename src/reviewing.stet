@@ -27,6 +27,8 @@ pub data Checked { waiting: Waiting, flag_count: Int }
 
 // The renderings that have come back, oldest first.
 export query queue(user: User, db: State) -> List<Checked> {
+  claim before access.visible_original() { access.is_writer(user) }
+
   access.permit(user, :editing)
   var found = List<Checked>()
   for row in db.renderings.all_by(it => it.to_review).values() {
@@ -76,6 +78,8 @@ pub data Review {
 }
 
 export query one(user: User, db: State, phrase_id: Text, language_id: Text) -> Review {
+  claim before access.visible_original() { access.is_writer(user) }
+
   access.permit(user, :editing)
   case = Case(db, user, phrase_id, language_id)
   row = access.rendering(db, case.id)
@@ -103,6 +107,8 @@ export mutation approve(
   seen: Seen<Case>,
   reason: Remark = "",
 ) {
+  claim before access.visible_original() { access.is_writer(user) }
+
   row = decided_on(db, user, seen)
   if access.approval_refusal(user, row) is some(refusal) { fail calls.forbidden(refusal) }
   if progress.compared(db, user, row)?.flag_count != 0 and reason.is_blank() {
@@ -123,6 +129,8 @@ export mutation send_back(
   seen: Seen<Case>,
   note: ReturnNote,
 ) {
+  claim before access.visible_original() { access.is_writer(user) }
+
   row = decided_on(db, user, seen)
   db.renderings.put(seen.value.id, row.ended(:returned(note), tx))
 }

@@ -57,6 +57,8 @@ pub data Worksheet {
 }
 
 export query worksheet(user: User, db: State, phrase_id: Text, language_id: Text) -> Worksheet {
+  claim before access.visible_original() { access.is_writer(user) }
+
   access.permit_in(db, user, :translating, language_id)
   basis = Basis(db, phrase_id, language_id)
   original = access.original(db, user, phrase_id)
@@ -74,6 +76,8 @@ export query worksheet(user: User, db: State, phrase_id: Text, language_id: Text
 
 // Opens a check. Any earlier rendering ends, and takes its check and its approval with it.
 export mutation send(user: User, edit db: State, edit tx: Tx, seen: Seen<Basis>, text: Passage) {
+  claim before access.visible_original() { access.is_writer(user) }
+
   Basis { phrase_id, language_id, edition, .. } = seen.value
   access.permit_in(db, user, :translating, language_id)
   seen.check_unchanged(Basis(db, phrase_id, language_id))
