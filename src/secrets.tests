@@ -1,35 +1,117 @@
 // Each of these plays a scene twice, changing only a secret, and fails if any route then sends a
 // checker or the public something different.
-import calls { Edit }
-import server/scenarios { anonymous }
-import server/two_worlds
+import calls { Edit, Seen }
+import server/scenarios { TestClient, anonymous }
+import server/two_worlds { Worlds }
 import ./checking
 import ./main { play }
 import ./people { invited }
+import ./phrase { Term }
 import ./phrases { Details }
+import ./reviewing
 import ./team { Team, faithful, waiting_checks, waiting_period }
 
 with scenarios
+
+// Edna rewrites every part of the original, in one way in each world.
+fn write_secret(
+  edit worlds: Worlds,
+  team: Team,
+  outsiders: [TestClient],
+  other_term: Term = waiting_period().term,
+) {
+  first = Details { ..waiting_period(), explanation: "Wait 30 days.", required_words: ["wait"] }
+  second = Details { term: other_term, explanation: "Pay 500 now.", guidance: "Be gentle." }
+  _ = worlds.secretly_either(
+    owner: team.edna,
+    outsiders: outsiders,
+    () => team.edna.post_call(
+      Server.phrases.update(team.phrase_id, Edit.of(waiting_period(), first))
+    ),
+    () => team.edna.post_call(
+      Server.phrases.update(team.phrase_id, Edit.of(waiting_period(), second))
+    ),
+  )
+}
+
+// Publishes the phrase, and has Chege ask for its original. He doesn't read it yet.
+fn publish_and_ask(team: Team) {
+  team.publish()
+  team.chege.send(Server.checking.see_original(team.review().case.id))
+}
 
 test "nothing gives away an original while one of its checks is open" {
   set_time_limit(10m)
   two_worlds.run(play, worlds => {
     team = Team()
     somali = team.in_language("Somali")
-    first = Details { ..waiting_period(), explanation: "Wait 30 days.", required_words: ["wait"] }
-    second = Details { term: first.term, explanation: "Pay 500 now.", guidance: "Be gentle." }
-    _ = worlds.secretly_either(
-      owner: team.edna,
-      outsiders: [copy team.chege, copy somali.chege, anonymous()],
-      () => team.edna.post_call(
-        Server.phrases.update(team.phrase_id, Edit.of(waiting_period(), first))
-      ),
-      () => team.edna.post_call(
-        Server.phrases.update(team.phrase_id, Edit.of(waiting_period(), second))
-      ),
-    )
+    write_secret(edit worlds, team, [copy team.chege, copy somali.chege, anonymous()])
     somali.translate("Sug.")
     team.publish()
+  })
+}
+
+test "nothing gives a public original to a checker who hasn't asked for it" {
+  set_time_limit(10m)
+
+  // The first is how to ask. The rest end the session in hand, which leaves a member of the public.
+  ways_to_see: [Str] = [
+    "POST /_calls/checking/see_original",
+    "POST /_calls/sign_out",
+    "POST /_calls/account/sign_in",
+    "POST /_calls/account/change_password",
+  ]
+  two_worlds.run(play, worlds => {
+    team = Team()
+    (cara, _) = invited("cara", :checker, [team.language_id])
+    write_secret(edit worlds, team, [copy team.chege, cara])
+    team.publish()
+  }, except: ways_to_see)
+}
+
+test "a new check hides an original again, even from a checker who had asked for it" {
+  set_time_limit(10m)
+  two_worlds.run(play, worlds => {
+    team = Team()
+    somali = team.in_language("Somali")
+    write_secret(edit worlds, team, [copy team.chege, copy somali.chege, anonymous()])
+    publish_and_ask(team)
+    somali.translate("Sug.")
+  })
+}
+
+type Withdrawal = retired | returned
+
+test "nothing gives away the original of a phrase that has left the phrasebook" {
+  set_time_limit(10m)
+  withdrawal = each(Withdrawal.all)
+  two_worlds.run(play, worlds => {
+    team = Team()
+    write_secret(edit worlds, team, [copy team.chege, anonymous()])
+    publish_and_ask(team)
+    match withdrawal {
+      :retired => team.edna.send(Server.phrases.set_retired(team.phrase_id, true))
+      :returned => team.send_back()
+    }
+  })
+}
+
+// Cara is on record as having seen it, and its only check is finished. Another phrase is public.
+test "nothing gives away the original or the term of a phrase that isn't approved anywhere" {
+  set_time_limit(10m)
+  two_worlds.run(play, worlds => {
+    team = Team()
+    (cara, _) = invited("cara", :checker, [team.language_id])
+    write_secret(
+      edit worlds,
+      team,
+      [copy team.chege, copy cara, anonymous()],
+      other_term: "Premium",
+    )
+    team.translate()
+    cara.send(Server.checking.step_aside(waiting_checks(cara)[0]))
+    team.turn_back()
+    team.on_phrase(Details { term: "Agent", explanation: "Who helps you." }).publish("Wakala.")
   })
 }
 
