@@ -33,17 +33,18 @@ test "a checker sees only the rendering, and hands in their English" with test_t
   })
 }
 
-test "of three checkers who hand in at once, just one is taken" {
+test "of three checkers who hand in at once, just one is taken" (delays: [u8; 3]) {
   play(() => {
     team = Team()
     checkers = ["cara", "cora", "cyrus"].map(name => invited(name, :checker, [team.language_id]).0)
     team.translate()
     id = waiting_checks(team.chege)[0]
     simulate(only: [], () => {
-      replies = tasks.map_index(
-        3,
-        i => checkers[i].post_call(Server.checking.hand_in(id, "Wait.", "", true)),
-      )
+      replies = tasks.map_index(3, i => {
+        wait(1ms * Int(delays[i] % 2))
+        checkers[i].post_call(Server.checking.hand_in(id, "Wait.", "", true))
+      })
+
       expect replies.count(reply => reply.status() == 200) == 1
       expect replies.count(reply => reply.contains("This check has already been finished.")) == 2
     })

@@ -127,17 +127,20 @@ test "a rendering that's been returned can't be approved" {
   })
 }
 
-test "of two editors who decide at once, one is told to look again" {
+test "of two editors who decide at once, one is told to look again" (delays: [u8; 2]) {
   play(() => {
     team = Team()
     team.translate()
     team.turn_back()
     seen = Seen.of(team.review().case)
     simulate(only: [], () => {
-      replies = tasks.map_index(2, i => if i == 0 {
-        team.edna.post_call(Server.reviewing.approve(seen, ""))
-      } else {
-        team.admin.post_call(Server.reviewing.send_back(seen, "Too stiff."))
+      replies = tasks.map_index(2, i => {
+        wait(1ms * Int(delays[i] % 2))
+        if i == 0 {
+          team.edna.post_call(Server.reviewing.approve(seen, ""))
+        } else {
+          team.admin.post_call(Server.reviewing.send_back(seen, "Too stiff."))
+        }
       })
 
       expect replies.count(reply => reply.contains("changed_elsewhere")) == 1

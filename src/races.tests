@@ -1,0 +1,81 @@
+// People who act at once, each from the screen that they had. The model in model.tests says what
+// may come of it.
+import tasks
+import server/scenarios { set_disk_fault, wait }
+import ./main { play }
+import ./model { Model, Step, Tongue }
+import ./workflow { Office, Start, is_accepted }
+
+with scenarios
+
+// All that can touch a Swahili rendering, or its original, while it's on its way.
+const racers: List<Step> = [
+  :translate(:swahili), :translate(:somali), :check(:chege, :swahili, true),
+  :check(:cara, :swahili, false), :step_aside(:chege, :swahili), :see_original(:chege, :somali),
+  :approve(:swahili, false), :send_back(:swahili), :reword, :require_word, :set_retired(true),
+]
+
+// The store makes one change at a time, so a race comes down to which request gets there first.
+test "any two requests may arrive in either order" {
+  set_time_limit(5m)
+  start = each(Start.in_check, :in_review, :approved)
+  steps: [Step] = [each(racers), each(racers)]
+  play(() => {
+    var office = Office(start, :approved)
+    office.take_in_turn(steps)
+    office.expect_models_screens()
+  })
+}
+
+// When each request is sent, and whether they then overlap while the disk syncs.
+data Timing { delays: [u8; 3], is_disk_slow: Bool }
+
+const orders = [[0, 1, 2], [0, 2, 1], [1, 0, 2], [1, 2, 0], [2, 0, 1], [2, 1, 0]]
+
+// Some order of the three steps has to explain both their replies and what everyone then sees.
+fn race(start: Start, steps: [Step], timing: Timing) {
+  play(() => {
+    var office = Office(start, :approved)
+    prepared = steps.map(step => office.prepare(step) else panic("there's no screen for it"))
+    if timing.is_disk_slow { set_disk_fault(:slow(20ms)) }
+    accepted = tasks.map_index(3, i => {
+      wait(10ms * Int(timing.delays[i] % 3))
+      is_accepted(prepared[i].send())
+    })
+
+    office.note_renderings()
+    screens = Tongue.all.map(tongue => office.screens(tongue))
+    expect orders.any(order => {
+      var model = copy office.model
+      for i in order {
+        if model.apply(steps[i], office.model) != accepted[i] { return false }
+      }
+
+      screens == Tongue.all.map(tongue => model.screens(tongue))
+    })
+  })
+}
+
+test "a revision and a rewording race a check" (timing: Timing) {
+  race(:in_check, [:check(:chege, :swahili, true), :translate(:swahili), :reword], timing)
+}
+
+test "a revision and a rewording race an approval" (timing: Timing) {
+  race(:in_review, [:approve(:swahili, false), :translate(:swahili), :reword], timing)
+}
+
+test "two checks race a return" (timing: Timing) {
+  race(
+    :in_check,
+    [:check(:chege, :swahili, true), :check(:cara, :swahili, false), :send_back(:swahili)],
+    timing,
+  )
+}
+
+test "an approval with no reason races a return and a new required word" (timing: Timing) {
+  race(:in_review, [:approve(:swahili, false), :send_back(:swahili), :require_word], timing)
+}
+
+test "asking for an original races a revision and a rewording" (timing: Timing) {
+  race(:approved, [:see_original(:chege, :somali), :translate(:swahili), :reword], timing)
+}
