@@ -8,6 +8,7 @@ import ./phrases { Details }
 import ./team { Team, faithful, in_swahili, waiting_checks }
 import ./languages
 import ./reset
+import ./translating
 
 with scenarios
 
@@ -132,5 +133,26 @@ test "someone who was invited in the wrong role, but never signed in, can still 
     anonymous().send(Server.reset.set_password(mailed_code("sam", since), "a-password"))
     team.translate()
     expect waiting_checks(signed_in("sam")).size == 1
+  })
+}
+
+test "a request that a translator began before becoming a checker gets no original" {
+  play(() => {
+    team = Team()
+    asking = Server.translating.worksheet(team.phrase_id, team.language_id)
+    slow_line = team.tito.with_slow_body(4s)
+    expect slow_line.post_call(asking).contains("no payout")
+    (reply, _) = tasks.all(
+      () => slow_line.post_call(asking),
+      () => {
+        wait(1s)
+        change_role(team.admin, "tito", :checker)
+      },
+    )
+
+    // The server notices that the caller has changed, and has them ask again.
+    expect reply.status() == 503 and not reply.contains("no payout")
+    expect reply.header("retry-after") == "1"
+    expect team.tito.send(asking) fails e and e.kind is :forbidden
   })
 }

@@ -10,6 +10,7 @@ import server/compression
 import server/config
 import server/earlier_pages
 import server/http
+import server/members
 import server/private_rows
 import server/saved_state
 import ./access
@@ -35,6 +36,9 @@ claim never uses access.visible_original except [
   phrasebook.read, checking.sheet, phrases.one, phrases.update, reviewing.queue, reviewing.one,
   reviewing.approve, reviewing.send_back, translating.worksheet, translating.send,
 ]
+
+// Nothing else can make someone a checker, and so skip the record of what they may have seen.
+claim never uses members.set_role except [people.give_job]
 
 fn main() {
   system.private_file_modes()  // so that this machine's other users can't read what it saves

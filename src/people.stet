@@ -122,6 +122,16 @@ export mutation change_job(
 
 // Returns the job as it's saved.
 fn give_job(staff: Staff, edit db: State, edit tx: Tx, member: members.Member, job: Job) -> Job {
+  // A former translator or editor is barred from checking every phrase that there is so far.
+  spec was_writer = member.role >= Role.translator.rank() and not member.invited
+  claim if succeeds and was_writer and job.role is :checker {
+    every phrase_id: Text {
+      db.phrases.row(phrase_id) is none or db.sightings.row((member.id, phrase_id)) is not none
+    }
+  }
+
+  claim before members.set_role(_, id, rank) { id == member.id and rank == job.role.rank() }
+
   // Every other role can read originals, so whoever has held one counts as having read them all.
   if job.role is :checker and member.role != Role.checker.rank() and not member.invited {
     for phrase_id in db.phrases.all().keys() { db.record_sighting(member.id, phrase_id, tx.now) }
