@@ -74,7 +74,8 @@ fn Model.accepts(self, step: Step, shown: Model) -> Bool {
       and (has_reason or @flag_count(tongue) == 0)
     :send_back(tongue) =>
       @may_decide(shown, tongue) and @of(tongue).stage is :in_check | :in_review | :approved
-    :reword | :require_word => @rewordings == shown.rewordings and @requires_word == shown.requires_word
+    :reword | :require_word =>
+      @rewordings == shown.rewordings and @requires_word == shown.requires_word
     :set_retired(_) => true
   }
 }
@@ -128,9 +129,13 @@ pub fn Model.screens(self, tongue: Tongue) -> Screens {
   Screens {
     stage: latest.stage,
     flag_count: if @is_retired { none } else { @flag_count(tongue) },
-    in_phrasebook: [none, some(Checker.chege), some(Checker.cara)].map(reader => if @is_listed(tongue, reader) { some((copy text, @english(reader))) } else { none }),
+    in_phrasebook: [none, some(Checker.chege), some(Checker.cara)].map(
+      reader => if @is_listed(tongue, reader) { some((copy text, @english(reader))) } else { none }
+    ),
     to_check: Checker.all.map(it => if @may_check(it, tongue) { some(copy text) } else { none }),
-    is_compared: Checker.all.map(it => latest.checker == it and @english(it) is :shown(_) and latest.stage is not :outdated),
+    is_compared: Checker.all.map(
+      it => latest.checker == it and @english(it) is :shown(_) and latest.stage is not :outdated
+    ),
   }
 }
 

@@ -8,7 +8,6 @@ import ./main { play }
 import ./people { invited }
 import ./phrase { Term }
 import ./phrases { Details }
-import ./reviewing
 import ./team { Team, faithful, waiting_checks, waiting_period }
 
 with scenarios
