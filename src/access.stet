@@ -122,6 +122,23 @@ pub fn phrasebook(db: State, user: User?) -> List<(Text, Rendering)> {
     listed.1.check is not none and listed.1.approval is not none and listed.1.ending is none
   }
 
+  claim every listed in result {
+    identical(db.renderings.row(listed.0), some(listed.1))
+      and db.phrases.row(listed.1.phrase_id)?.is_retired == false
+  }
+
+  // The public gets all of them.
+  claim if user is none {
+    every id: Text {
+      if db.renderings.row(id) is some(row)
+          and row.approval is not none
+          and row.ending is none
+          and db.phrases.row(row.phrase_id)?.is_retired == false {
+        result.any(listed => listed.0 == id)
+      }
+    }
+  }
+
   waiting = if user is some(member) and does(member, :checking) {
     checks_for(db, member.id)
   } else {

@@ -23,8 +23,44 @@ pub data Entry {
 // `languages` has those with any entries, and `language` is none if there aren't any.
 pub data Book { languages: List<Language>, language: Language?, entries: List<Entry> }
 
+// Whether this rendering belongs in the phrasebook for that language.
+spec fn belongs(db: State, id: Text, language_id: Text?) -> Bool {
+  db.renderings.row(id) is some(row)
+    and row.check is not none
+    and row.approval is not none
+    and row.ending is none
+    and row.language_id == language_id
+    and db.phrases.row(row.phrase_id)?.is_retired == false
+}
+
+spec fn is_as_saved(db: State, user: User?, entry: Entry) -> Bool {
+  db.renderings.row(entry.id) is some(row)
+    and entry.text == row.text
+    and entry.term == db.phrases.row(row.phrase_id)?.term
+    and if access.visible_original(db, user, row.phrase_id) is some(original) {
+      entry.english == :shown(original.explanation)
+    } else {
+      entry.english is not :shown(_)
+    }
+}
+
 // With no `language_id`, this gives the first language that has any entries.
 export query read(user: User?, db: State, language_id: Text?) -> Book by anyone {
+  // An agent reads only approved words, under their own term, language and English.
+  claim if succeeds {
+    every entry in result.entries {
+      belongs(db, entry.id, result.language?.id) and is_as_saved(db, user, entry)
+    }
+  }
+
+  // The public gets all of those in the language that they asked for.
+  claim if succeeds and language_id is not none { result.language?.id == language_id }
+  claim if succeeds and user is none {
+    every id: Text {
+      if belongs(db, id, result.language?.id) { result.entries.any(entry => entry.id == id) }
+    }
+  }
+
   listed = access.phrasebook(db, user)
   in_use = languages.all(db).filter(it => listed.any(((_, row)) => row.language_id == it.id))
   language = if language_id is some(id) {
@@ -40,6 +76,8 @@ export query read(user: User?, db: State, language_id: Text?) -> Book by anyone 
 
 // This isn't given the State, so secrecy.stet's proof needn't look inside the sort.
 fn by_term(take entries: List<Entry>) -> List<Entry> {
+  claim is_permutation(result, old entries)
+
   entries.sort_by(entry => unicode.name_key(entry.term))
   entries
 }
