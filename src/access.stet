@@ -240,6 +240,11 @@ pub fn back_translation(user: User, row: Rendering) -> BackTranslation? {
     row.check?.signed.user_id == user.id
   }
 
+  // Its checker, translators and editors get just what was handed in.
+  claim if row.check is some(done) and (is_writer(user) or done.signed.user_id == user.id) {
+    result == done.back.read(private_rows.read_as(done.signed.user_id))
+  }
+
   check = try row.check
   if does(user, :checking) and check.signed.user_id != user.id { return none }
   check.back.read(private_rows.read_as(check.signed.user_id))

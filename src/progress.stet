@@ -29,6 +29,15 @@ pub fn is_outdated(db: State, row: Rendering) -> Bool {
 // This is none if there's no check yet, if either text is hidden from the user, or if the original
 // has been reworded since.
 pub fn compared(db: State, user: User, row: Rendering) -> Comparison? {
+  // It's this rendering's check that's compared, with its own phrase's original and required words.
+  claim if db.phrases.row(row.phrase_id)?.edition == row.edition
+      and access.visible_original(db, user, row.phrase_id) is some(there)
+      and access.back_translation(user, row) is some(and_back) {
+    result == comparison.compare(there.explanation, there.required_words, and_back.english)
+  } else {
+    result is none
+  }
+
   if is_outdated(db, row) { return none }
   original = try access.visible_original(db, user, row.phrase_id)
   back = try access.back_translation(user, row)

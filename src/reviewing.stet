@@ -68,6 +68,13 @@ fn Case.new(db: State, user: User, phrase_id: Text, language_id: Text) -> Case {
   }
 }
 
+// Whether the case has its rendering's words and comparison as they're saved now.
+spec fn is_up_to_date(case: Case, db: State, user: User) -> Bool {
+  db.renderings.row(case.id) is some(row)
+    and case.text == row.text
+    and case.compared == progress.compared(db, user, row)
+}
+
 pub data Review {
   case: Case,
   language: Text,
@@ -79,6 +86,7 @@ pub data Review {
 
 export query one(user: User, db: State, phrase_id: Text, language_id: Text) -> Review {
   claim before access.visible_original() { access.is_writer(user) }
+  claim if succeeds { is_up_to_date(result.case, db, user) }
 
   access.permit(user, :editing)
   case = Case(db, user, phrase_id, language_id)
@@ -109,6 +117,14 @@ export mutation approve(
 ) {
   claim before access.visible_original() { access.is_writer(user) }
 
+  // The editor has decided on the texts that were on their screen, and on no other rendering.
+  claim if succeeds {
+    is_up_to_date(seen.value, old db, user)
+      and db.renderings.differs_only_at(old db.renderings, seen.value.id)
+  }
+
+  claim if succeeds { db.renderings.row(seen.value.id)?.approval?.reason == reason }
+
   row = decided_on(db, user, seen)
   if access.approval_refusal(user, row) is some(refusal) { fail calls.forbidden(refusal) }
   if progress.compared(db, user, row)?.flag_count != 0 and reason.is_blank() {
@@ -130,6 +146,16 @@ export mutation send_back(
   note: ReturnNote,
 ) {
   claim before access.visible_original() { access.is_writer(user) }
+
+  // The editor has decided on the texts that were on their screen, and on no other rendering.
+  claim if succeeds {
+    is_up_to_date(seen.value, old db, user)
+      and db.renderings.differs_only_at(old db.renderings, seen.value.id)
+  }
+
+  claim if succeeds {
+    db.renderings.row(seen.value.id)?.ending?.cause == :returned(note)
+  }
 
   row = decided_on(db, user, seen)
   db.renderings.put(seen.value.id, row.ended(:returned(note), tx))
