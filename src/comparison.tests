@@ -168,3 +168,50 @@ test "a comma after \"thousand\" doesn't cut a number in two" {
     "Pay two thousand, five thousand or nine thousand.",
   ) == Flags {}
 }
+
+// Some of these begin or end with another, which mustn't count as it.
+table Word | singular: Str | plural: Str {
+  pay      | "pay"         | "pays"
+  payout   | "payout"      | "payouts"
+  out      | "out"         | "outs"
+  policy   | "policy"      | "policies"
+  loss     | "loss"        | "losses"
+}
+
+data Written { word: Word, is_plural: Bool, is_upper: Bool, has_hyphen: Bool }
+type Wanted = List<Written> where 1 <= it.size <= 2
+
+fn written_out(words: [Written]) -> Text {
+  var text = ""
+  for it in words {
+    form = if it.is_plural { it.word.plural } else { it.word.singular }
+    if text != "" {
+      text.add(if it.has_hyphen { "-" } else { " " })
+    }
+
+    text.add(if it.is_upper { form.upper_ascii() } else { Text(form) })
+  }
+
+  text
+}
+
+fn has_run(words: [Word], run: [Word]) -> Bool {
+  for start in 0..=words.size - run.size {
+    if words[start..start + run.size] == run { return true }
+  }
+
+  false
+}
+
+test "required words are flagged and marked just when they don't come back" (
+  wanted: Wanted,
+  returned: List<Written>,
+) {
+  required = written_out(wanted)
+  compared = compare("Then {required}.", [required], written_out(returned))
+  is_back = has_run(returned.map(it => it.word), wanted.map(it => it.word))
+  expect compared.flags == if is_back { Flags {} } else { Flags { missing_words: [required] } }
+  expect drawn(compared.original)
+    == "Then [{if is_back { "kept" } else { "missing" }}: {required}]."
+  expect compared.back.any(it => it.mark is :kept) == is_back
+}

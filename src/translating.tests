@@ -97,3 +97,18 @@ test "a crash never leaves a changed rendering approved, or sends it twice" {
       == [:translated, :approved, :checked, :translated]
   })
 }
+
+test "the same words can be sent again after a return or a rewording, and need a new check" {
+  play(() => {
+    team = Team()
+    team.publish()
+    if each(true, false) {
+      team.send_back()
+    } else {
+      team.edit_phrase(it => { it.explanation += " Ask us." })
+    }
+
+    team.translate()
+    expect team.stage() is :in_check and team.review().case.compared is none
+  })
+}
