@@ -71,10 +71,11 @@ test "a checker isn't shown other renderings of a phrase that's waiting for them
   play(() => {
     team = Team()
     team.publish()
+    team.on_phrase(Details { term: "Premium", explanation: "What you pay." }).publish("Unacholipa.")
     somali = team.in_language("Somali")
-    expect entries(somali.chege, team.language_id).size == 1
+    expect entries(somali.chege, team.language_id).size == 2
     somali.translate("Sug.")
-    expect entries(somali.chege, team.language_id).is_empty()
+    expect entries(somali.chege, team.language_id).map(it => it.term) == ["Premium"]
   })
 }
 

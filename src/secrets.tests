@@ -95,7 +95,8 @@ test "nothing gives away the original of a phrase that has left the phrasebook" 
   })
 }
 
-// Cara is on record as having seen it, and its only check is finished. Another phrase is public.
+// No check is open, and Chege has both done one and gone on record, so his sheet is all set to show
+// the original. Another phrase is public.
 test "nothing gives away the original or the term of a phrase that isn't approved anywhere" {
   set_time_limit(10m)
   two_worlds.run(play, worlds => {
@@ -108,8 +109,10 @@ test "nothing gives away the original or the term of a phrase that isn't approve
       other_term: "Premium",
     )
     team.translate()
-    cara.send(Server.checking.step_aside(waiting_checks(cara)[0]))
     team.turn_back()
+    team.translate("Subiri.")
+    team.chege.send(Server.checking.step_aside(waiting_checks(team.chege)[0]))
+    Team { ..team, chege: cara }.turn_back()
     team.on_phrase(Details { term: "Agent", explanation: "Who helps you." }).publish("Wakala.")
   })
 }
