@@ -31,7 +31,7 @@
 - A rendering that's changed needs a new check and a new approval.
 - When an explanation is changed, each of its renderings goes back to the translators.
 - An editor decides only on the texts that were on their screen.
-- A rendering is never returned without a note.
+- A rendering is never returned without a note. It ends in no other way, unless it's replaced or its explanation is changed.
 - Nobody can alter or erase a rendering, a check, an approval or a note once it's been handed in, or sign one with someone else's name.
 
 ## Other rules
@@ -49,7 +49,7 @@
 - A check isn't reserved: the first to be handed in counts. A checker may check a later rendering of the same phrase, since they still haven't seen its original.
 - A checker confirms that they haven't seen the original, and the editor is warned when it may have been public before the check.
 - A checker who recognizes a phrase can step aside, and is never offered it again.
-- A signed-in checker sees a public original only by asking for it, and then can't check that phrase again.
+- A signed-in checker sees a public original only by asking for it, and then can't check that phrase again. One who has stepped aside from it, or could read it in an earlier role, needn't ask.
 - An editor can return a rendering at any stage, which calls off its check or takes it out of the phrasebook.
 - The phrasebook folds each original away until it's asked for, and leaves it off a printout.
 - While a phrase is waiting for a checker, they don't find it in the phrasebook in any language.

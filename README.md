@@ -38,20 +38,36 @@ The app doesn't notice:
 
 | Proved | Only tested |
 |-|-|
-| Queries and mutations can read a saved original through just one function. It gives checkers and the public nothing while any of the phrase's checks is open. | That each query tells it who is really asking, that no other reply gives the original away, and that the original does appear afterward. |
-| That function shows a signed-in checker an original only if they're on record as having seen it. No such record is erased, and nobody who has one can check that phrase. Nobody checks their own rendering. | That a former translator or editor is put on record. |
+| Translators and editors can read an original. The public can just when its phrase is approved in some language, isn't retired and has no open check. A signed-in checker also has to be on record as having seen it. Only one function gives an original out. | That signing in finds the right person and role. |
+| What a hidden original says makes no difference to the phrasebook or to a checker's sheet, or to their refusals. No other query or mutation looks at an original for a checker or the public. | That nothing copies an original to where they can read it, and that a checker's work never shows the term. |
+| No record of having seen an original is erased, and nobody who has one can check that phrase. Only one function changes a member's role. If it's told that a new checker was a translator or an editor, it puts them on record for every phrase. | That it's told their real role, and whether they had accepted their invitation. Who may give out roles. |
+| People translate and check only in their own languages, and never a retired phrase. Nobody checks their own rendering. | Which checks a checker is offered. |
 | The one function that reads a back-translation never gives a checker someone else's. | That no other reply gives it away. |
-| Of the numbers that were found in the two texts, exactly those that are missing or added are flagged. A required word is flagged just when it wasn't found. | Finding the numbers and the words, and what the page marks. |
+| Of the numbers that were found in the two texts, exactly those that are missing or added are flagged, with or without a unit. A required word is flagged just when it wasn't found. | Finding the numbers and the words. |
 | If every number that was found has a known unit and nothing is flagged, each came back with its unit as many times as it was said. A number is flagged for its unit just when it came back less often in one known unit and more often in another. | Finding each number's unit, and that each changed mention gets one flag. |
-| A rendering's words never change, and a new rendering begins with no check and no approval. No check, approval or note is altered, erased or signed for someone else. | That a new rendering takes the old one's place, even through a crash. |
-| Only an editor approves or returns a rendering. It's approved only after its check, and never by whoever translated or checked it. | That flags need a reason, and that a decision from a screen that's out of date is refused. |
-| The list that the phrasebook is made from has only renderings that are checked, approved and not withdrawn. | That it has all of them, each under the right term and language. |
+| A comparison is of the rendering's own check and its phrase's original. The review screen is sent all its flags, and their count, which is 0 just when none of those things was found. | That the two texts are sent whole, what's marked in them, what the page draws, and the count in the editors' queue. |
+| A rendering that's flagged when it's approved needs a reason that isn't blank. | That one with no flags needs no reason. |
+| An approval or a return is saved only if the words and the comparison that the editor sends back are still the saved ones. It keeps their reason or note, and changes no other rendering. | That the page sends back what it showed, and that a translator's out-of-date screen is refused. |
+| A rendering's words never change, and a new rendering begins with no check and no approval. No check, approval or note is altered, erased or signed for someone else. A rendering ends with no note only if another takes its place or its explanation is changed. | That a new rendering is sent just once, even through a crash. |
+| Only an editor approves or returns a rendering. It's approved only after its check, and never by whoever translated or checked it. | That a fair request is accepted, here and above. |
+| The phrasebook has only renderings that are checked, approved and not withdrawn, each with its own words, term, language and English. The public gets all of those in the language that they ask for. | Their order and topics, the list of languages, and which of them a checker gets. |
 
-That no rendering stays in use after its explanation is changed is checked on every save. Nothing about the page or the accounts is proved. The app can't know what a checker has read while signed out or been told by someone, so for that it has only their word.
+That no rendering stays in use after its explanation is changed is checked on every save.
+
+The proofs stop here:
+- They take the store's word for its rows, and say nothing of a panic or of how long a reply takes.
+- The rules about saving cover each change that this version makes, and not rows that were saved before. So an old approval may have flags and no reason.
+- Nothing about the page, or about signing in and invitations, is proved.
+- The app can't know what a checker has read while signed out or been told by someone, so for that it has only their word.
+
+Three kinds of test cover much of the right-hand column:
+- **A plain model** (src/model.tests) follows one phrase in two languages. src/workflow.tests takes drawn steps in it and on the server, and compares each reply and what everyone is then shown.
+- **Races** (src/races.tests) send every pair of eleven requests in both orders, and five sets of three at once. The model has to explain what comes of them.
+- **Two worlds** (src/secrets.tests) play a scene twice with different secrets, and compare what every route sends to outsiders. An original is tried with a check open, hidden again, public but not asked for, retired, returned and not yet approved.
 
 ## Reading the code
 
-- src/rendering.stet and src/state.stet have what's saved, and src/rules.stet says how it may change. src/access.stet says who may see and do what.
+- src/rendering.stet and src/state.stet have what's saved, and src/rules.stet says how it may change. src/access.stet says who may see and do what, and src/secrecy.stet proves that a hidden original stays hidden.
 - src/comparison.stet works out the flags, from what src/english/ finds and src/pairing.stet pairs off.
 - src/phrases, translating, checking, reviewing and phrasebook.stet follow a phrase on its way. Their screens are in site/src/.
 
