@@ -7,6 +7,7 @@ import server/backend { User }
 import server/private_rows { Private }
 import ./access
 import ./checking
+import ./languages
 import ./phrase { Original }
 import ./phrasebook
 import ./state { State }
@@ -29,7 +30,16 @@ pub fn hidden_original_changes_no_book(
   claim result
 
   before = outcome(() => phrasebook.read(user, db, language_id))
+  spec was = db
   db.originals.put(phrase_id, Private(phrase_id, other))
+
+  // The book is made from these three, and none of them has changed.
+  prove identical(access.phrasebook(db, user), access.phrasebook(was, user))
+  prove identical(languages.all(db), languages.all(was))
+  prove every id: Text {
+    identical(access.visible_original(db, user, id), access.visible_original(was, user, id))
+  }
+
   after = outcome(() => phrasebook.read(user, db, language_id))
   proof_only(identical(before, after))
 }
