@@ -45,7 +45,7 @@ The app doesn't notice:
 | The one function that reads a back-translation never gives a checker someone else's. | That no other reply gives it away. |
 | Of the numbers that were found in the two texts, exactly those that are missing or added are flagged, with or without a unit. A required word is flagged just when it wasn't found. | Finding the numbers and the words. |
 | If every number that was found has a known unit and nothing is flagged, each came back with its unit as many times as it was said. A number is flagged for its unit just when it came back less often in one known unit and more often in another. | Finding each number's unit, and that each changed mention gets one flag. |
-| A comparison is of the rendering's own check and its phrase's original. The review screen is sent all its flags, and their count, which is 0 just when none of those things was found. | That the two texts are sent whole, what's marked in them, what the page draws, and the count in the editors' queue. |
+| A comparison is of the rendering's own check and its phrase's original. The review screen is sent all its flags, and their count. That's 0 just when, of what was found, no number is missing, added or in another unit, and no required word is missing. | That the two texts are sent whole, what's marked in them, what the page draws, and the count in the editors' queue. |
 | A rendering that's flagged when it's approved needs a reason that isn't blank. | That one with no flags needs no reason. |
 | An approval or a return is saved only if the words and the comparison that the editor sends back are still the saved ones. It keeps their reason or note, and changes no other rendering. | That the page sends back what it showed, and that a translator's out-of-date screen is refused. |
 | A rendering's words never change, and a new rendering begins with no check and no approval. No check, approval or note is altered, erased or signed for someone else. A rendering ends with no note only if another takes its place or its explanation is changed. | That a new rendering is sent just once, even through a crash. |
