@@ -83,6 +83,18 @@ test "an original that was pasted in to work from isn't passed on to the checker
   })
 }
 
+test "nor is one that has lost its last full stop, or is translated a sentence at a time" {
+  play(() => {
+    pasted = each(
+      "Your cover starts 30 days after you pay. Until then there is no payout\n{in_swahili}",
+      "Your cover starts 30 days after you pay.\nSubiri siku 30.\nUntil then there is no payout.",
+    )
+
+    expect Team().translate(pasted) fails e
+      and e.message == "Take the original out, since the checker mustn't see it."
+  })
+}
+
 test "a crash never leaves a changed rendering approved, or sends it twice" {
   play(() => {
     team = Team()
