@@ -2,7 +2,7 @@ import test_tabs { css }
 import server/scenarios { wait }
 import ./main { play }
 import ./people { invited }
-import ./team { Team, explanation, in_swahili }
+import ./team { Team, explanation, in_swahili, waiting_checks }
 
 with scenarios
 
@@ -92,6 +92,27 @@ test "nor is one that has lost its last full stop, or is translated a sentence a
 
     expect Team().translate(pasted) fails e
       and e.message == "Take the original out, since the checker mustn't see it."
+  })
+}
+
+// What a translator may leave between two words of the English that they worked from.
+const leavings: [Str] = [" ", "\n", ", ", ". ", " – ", "” “", " (siku 7) ", "\nHakuna fidia.\n"]
+
+test "no rendering gives its checker every word of the original in order" (choices: [u8; 14]) {
+  play(() => {
+    team = Team()
+    var pasted = ""
+    for index, word in explanation.replace(".", "").words() {
+      choice = choices[index]
+      pasted.add(if choice < 128 { Text(word) } else { word.upper_ascii() })
+      pasted.add(leavings[choice % leavings.size])
+    }
+
+    expect team.translate(pasted) fails e and e.field == "text"
+    expect waiting_checks(team.chege).is_empty()
+
+    // A rendering may still borrow words, as Kenya's languages do.
+    team.translate("Cover yako inaanza after 30 days. Kabla ya hapo, no payout.")
   })
 }
 
