@@ -54,5 +54,5 @@
 - The phrasebook folds each original away until it's asked for, and leaves it off a printout.
 - While a phrase is waiting for a checker, they don't find it in the phrasebook in any language.
 - A retired phrase leaves the phrasebook and everyone's work, and comes back just as it was.
-- A rendering is refused if it has the whole original in it. The app doesn't notice a part of one.
+- A rendering is refused if it has every word of the explanation in order, whatever stands between them. The app doesn't notice a part of one.
 - A language can be removed only until its first rendering is sent.

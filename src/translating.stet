@@ -81,7 +81,7 @@ export mutation send(user: User, edit db: State, edit tx: Tx, seen: Seen<Basis>,
   Basis { phrase_id, language_id, edition, .. } = seen.value
   access.permit_in(db, user, :translating, language_id)
   seen.check_unchanged(Basis(db, phrase_id, language_id))
-  if not wording.find(text, access.original(db, user, phrase_id).explanation).is_empty() {
+  if wording.has_copy(text, access.original(db, user, phrase_id).explanation) {
     fail calls.invalid("Take the original out, since the checker mustn't see it.", field: "text")
   }
 

@@ -1,4 +1,5 @@
-// Finds a required word, or a run of words, in English text.
+// Finds a required word, a run of words or a copy of an original in a text.
+import unicode
 import ./tokens
 
 // These are offsets in bytes.
@@ -19,13 +20,31 @@ pub fn find(text: Str, wanted: Str) -> List<Span> {
   found
 }
 
+// Whether `text` has every word and figure of `original` in order, whatever stands between them.
+pub fn has_copy(text: Str, original: Str) -> Bool {
+  wanted = tokens.split(original).filter(token => not is_sign(token))
+  var matched = 0
+  for token in tokens.split(text) {
+    if wanted.get(matched) is some(next) and is_same_word(token.text, next.text) { matched += 1 }
+  }
+
+  not wanted.is_empty() and matched == wanted.size
+}
+
+fn is_sign(token: tokens.Token) -> Bool {
+  unicode.trim_where(token.text, c => not unicode.is_word_char(c)).is_empty()
+}
+
 fn are_same_words(run: [tokens.Token], wanted: [tokens.Token]) -> Bool {
   for index, token in run {
-    (word, other) = (token.text, wanted[index].text)
-    if word != other and plural(word) != other and word != plural(other) { return false }
+    if not is_same_word(token.text, wanted[index].text) { return false }
   }
 
   true
+}
+
+fn is_same_word(word: Str, other: Str) -> Bool {
+  word == other or plural(word) == other or word == plural(other)
 }
 
 // A short word has none, or "a" would match "as".
@@ -46,3 +65,7 @@ expect find("nothing in the notes", "not").is_empty()
 expect find("you can't, you cannot", "can").is_empty()
 expect find("waiting. Period", "waiting period").is_empty()
 expect find("grass", each("", "-", "green grass")).is_empty()
+
+expect has_copy(`Say "it's paid" now`, "“It’s paid.”")
+expect not has_copy(each("", "pay you", "you 30"), "You pay 30.")
+expect not has_copy("Lipa.", "…")
