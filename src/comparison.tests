@@ -142,6 +142,15 @@ test "\"a month\" is one month" {
     == Flags { missing_numbers: ["1"] }
 }
 
+test "\"once\" doesn't stand in for a month, or a fortnight for 14 of anything" {
+  expect flags("Cover starts one month after you pay.", [], "Cover starts once you pay.")
+    == Flags { changed_units: [change("1", "months", "times")] }
+  expect flags("You may claim twice.", [], "You may claim for two years.")
+    == Flags { changed_units: [change("2", "times", "years")] }
+  expect flags("Report it within a fortnight.", [], "Report it within 14 months.")
+    == Flags { changed_units: [change("14", "days", "months")] }
+}
+
 test "a telephone number can't lose a digit" {
   expect flags("Call 0722 000 123.", [], "Call 0722 00 123.")
     == Flags { missing_numbers: ["000"], added_numbers: ["00"] }
