@@ -149,6 +149,27 @@ expect quantities("KSh five hundred, or KSh 500 goat cover") == ["500 shillings"
 expect quantities("KSh a thousand, or in KSh a 30-day fee") == ["1000 shillings", "30 days"]
 expect quantities("5 fish. 6 KSh, 7 working") == ["5", "6", "7"]
 
+test "a word that says what it counts is the same as its long form, whatever is beside it" {
+  (word, long_form) = each(
+    ("Once", "1 time"),
+    ("twice", "two times"),
+    ("double", "2 times"),
+    ("doubled", "2 times"),
+    ("thrice", "three times"),
+    ("triple", "3 times"),
+    ("tripled", "3 times"),
+    ("a fortnight", "14 days"),
+  )
+
+  expect find(long_form)[0].unit is not none
+  for before in ["", "within", "500 KSh", "KSh 500"] {
+    for after in ["", "you pay", "cattle die", "a year", "7 goats"] {
+      expect quantities("{before} {word} {after}")
+        == quantities(before) + quantities(long_form) + quantities(after)
+    }
+  }
+}
+
 test "a period with an article is the same as it is in figures, wherever it stands" {
   (words, figure) = each(
     ("a", "1"),
