@@ -17,7 +17,8 @@ Open the address that it prints, and choose "Team sign-in". Add a language, invi
 No rule reads all English rightly, so an editor still has to read both texts. These are the only units that the app knows:
 - **Shillings:** KSh, KShs, KES, Sh or Shs before the amount, in any capitals and with or without a full stop or a space, or "/=", "/-", "shillings" or "bob" after it.
 - **Percent:** "%", "percent" or "per cent".
-- **Periods:** hours, days, weeks, months, seasons and years.
+- **Periods:** hours, days, weeks, months, seasons and years. A fortnight is 14 days.
+- **Times:** "3 times", "once", "twice", "thrice", "double" and "triple". "Once" is always 1 time, even in "once you pay".
 - **Animals:** cattle or cows, camels, goats and sheep.
 
 "Working", "business", "calendar", "full" or "whole" may stand between a number and its unit.

@@ -8,8 +8,8 @@ import ./units
 // "5000". It's text so that no figure is too long for it. `start` and `end` are offsets in bytes.
 pub data Number { value: Text, unit: Text?, start: Int, end: Int }
 
-// `length` is how many tokens it took.
-data Reading { value: Text, length: Int }
+// `length` is how many tokens it took. It has a `unit` only if those tokens say what they count.
+data Reading { value: Text, unit: Text? = none, length: Int = 1 }
 
 pub fn find(text: Str) -> List<Number> {
   parts = tokens.split(text)
@@ -28,7 +28,7 @@ pub fn find(text: Str) -> List<Number> {
     next = index + reading.length
     found.push(Number {
       value: reading.value,
-      unit: units.of_number(words, index, next),
+      unit: reading.unit else units.of_number(words, index, next),
       start: parts[index].start,
       end: parts[next - 1].end,
     })
@@ -99,7 +99,7 @@ fn figure(words: [Text], touches_next: Bool) -> Reading? {
 }
 
 fn spelled(words: [Text]) -> Reading? {
-  if other_number_word(words[0]) is some(value) { return Reading { value, length: 1 } }
+  if other_number_word(words[0]) is some(number) { return number }
   if is_inexact(words[0]) { return Reading { value: words[0], length: 1 } }
   number = try number_words.cardinal(words)
   Reading { value: "{number.value}", length: number.length }
@@ -112,14 +112,14 @@ fn is_inexact(word: Str) -> Bool {
   scale(singular) is not none or number_words.denominator(word) is not none
 }
 
-table other_number_word(word: Str) -> Text? {
-  "half" or "halved"                => "0.5"
-  "quarter"                         => "0.25"
-  "once"                            => "1"
-  "twice" or "double" or "doubled"  => "2"
-  "thrice" or "triple" or "tripled" => "3"
-  "dozen"                           => "12"
-  "fortnight"                       => "14"
+table other_number_word(word: Str) -> Reading? {
+  "half" or "halved"                => Reading { value: "0.5" }
+  "quarter"                         => Reading { value: "0.25" }
+  "once"                            => Reading { value: "1", unit: "times" }
+  "twice" or "double" or "doubled"  => Reading { value: "2", unit: "times" }
+  "thrice" or "triple" or "tripled" => Reading { value: "3", unit: "times" }
+  "dozen"                           => Reading { value: "12" }
+  "fortnight"                       => Reading { value: "14", unit: "days" }
   else                              => none
 }
 

@@ -127,7 +127,7 @@ fn unit_forms() -> List<(Text, Text)> {
     for name in ["percent", "per cent", "Per-Cent"] { forms.push(("#{gap}{name}", "percent")) }
     for name in ["cow", "cows", "cattle"] { forms.push(("#{gap}{name}", "cattle")) }
     forms.extend([("#{gap}bob", "shillings"), ("#{gap}sheep", "sheep")])
-    for name in periods + ["shilling", "camel", "goat"] {
+    for name in periods + ["time", "shilling", "camel", "goat"] {
       forms.extend([("#{gap}{name}", "{name}s"), ("#{gap}{name}s", "{name}s")])
     }
   }
