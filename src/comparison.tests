@@ -151,6 +151,13 @@ test "\"once\" doesn't stand in for a month, or a fortnight for 14 of anything" 
     == Flags { changed_units: [change("14", "days", "months")] }
 }
 
+test "the \"one\" of \"no one-month wait\" is a number" {
+  expect flags("There is no one-month wait.", [], "There is no wait.")
+    == Flags { missing_numbers: ["1"] }
+  expect flags("There is no limit.", [], "There is no one year limit.")
+    == Flags { added_numbers: ["1"] }
+}
+
 test "a telephone number can't lose a digit" {
   expect flags("Call 0722 000 123.", [], "Call 0722 00 123.")
     == Flags { missing_numbers: ["000"], added_numbers: ["00"] }
