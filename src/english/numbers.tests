@@ -149,6 +149,17 @@ expect quantities("KSh five hundred, or KSh 500 goat cover") == ["500 shillings"
 expect quantities("KSh a thousand, or in KSh a 30-day fee") == ["1000 shillings", "30 days"]
 expect quantities("5 fish. 6 KSh, 7 working") == ["5", "6", "7"]
 
+test "a number is the same after \"no\", unless the two mean nobody" (drawn: u32) {
+  number = each("one", "One", "one and a half", "one third", "one hundred and one", spell(drawn))
+  for (form, _) in unit_forms() + [("#-off fee", "")] {
+    if not form.starts_with("#") { continue }
+    text = form.replace("#", number)
+    expect quantities("no {text}") == quantities(text)
+  }
+
+  expect values(each("No one pays", "to no-one.", "No one’s cattle", "no one - ever")).is_empty()
+}
+
 test "a word that says what it counts is the same as its long form, whatever is beside it" {
   (word, long_form) = each(
     ("Once", "1 time"),
