@@ -21,22 +21,30 @@ pub fn find(text: Str) -> List<Number> {
   while index < words.size {
     touches_next = parts.get(index + 1)?.start == parts[index].end
     reading = read_number(words[index..], touches_next) else {
-      index += if begins_with(words[index..], ["no", "one"]) { 2 } else { 1 }
+      index += 1
       continue
     }
 
     next = index + reading.length
-    found.push(Number {
+    number = Number {
       value: reading.value,
       unit: reading.unit else units.of_number(words, index, next),
       start: parts[index].start,
       end: parts[next - 1].end,
-    })
+    }
 
+    is_no_one = word_at(words, index - 1) == "no" and words[index..next] == ["one"]
+    if not (is_no_one and means_nobody(text, number)) { found.push(number) }
     index = next
   }
 
   found
+}
+
+// As in "no one pays" or "no one's goats", but not "no one year limit" or "no one-off fee".
+fn means_nobody(text: Str, one: Number) -> Bool {
+  is_possessive = one.end - one.start > "one".size
+  is_possessive or (one.unit is none and not tokens.begins_with_hyphen(text[one.end..]))
 }
 
 fn begins_with(words: [Text], wanted: [Str]) -> Bool {

@@ -39,8 +39,12 @@ fn first_char(text: Str) -> Char? {
 
 fn is_digit(c: Char) -> Bool { unicode.digit_value(c) is not none }
 
+fn is_hyphen(c: Char) -> Bool { c is '-' | '\u{2010}' | '\u{2011}' }
+
+pub fn begins_with_hyphen(text: Str) -> Bool { first_char(text) is some(c) and is_hyphen(c) }
+
 fn is_separator(c: Char) -> Bool {
-  c is '-' | '\u{2010}' | '\u{2011}' or c.is_space() or unicode.category(c) is :space_separator
+  is_hyphen(c) or c.is_space() or unicode.category(c) is :space_separator
 }
 
 fn leading_digits(text: Str) -> Str { unicode.split_prefix_where(text, is_digit).0 }
