@@ -158,6 +158,18 @@ test "the \"one\" of \"no one-month wait\" is a number" {
     == Flags { added_numbers: ["1"] }
 }
 
+test "a decimal point isn't lost, in words or after a quotation mark" {
+  expect flags("You pay 5%.", [], each("You pay point five percent.", "You pay “.5%”."))
+    == Flags { missing_numbers: ["5"], added_numbers: ["0.5"] }
+  expect flags("You pay two point five percent.", [], "You pay five point two percent.")
+    == Flags { missing_numbers: ["2.5"], added_numbers: ["5.2"] }
+}
+
+test "a number with a fractional part is one number" {
+  expect flags("You pay 2.5%.", [], "You pay two point five percent.") == Flags {}
+  expect flags("Wait 2½ months.", [], "Wait two and a half months.") == Flags {}
+}
+
 test "a telephone number can't lose a digit" {
   expect flags("Call 0722 000 123.", [], "Call 0722 00 123.")
     == Flags { missing_numbers: ["000"], added_numbers: ["00"] }
