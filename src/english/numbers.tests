@@ -71,6 +71,38 @@ test "a number is the same in words as in figures" (drawn: u32) {
   expect values("Pay {spell(n)} shillings, or KSh {n.with_commas()}.") == ["{n}", "{n}"]
 }
 
+test "a number with decimals is the same in words as in figures" (whole: u32, drawn: u16) {
+  decimals: Text = "{each("", "0")}{drawn}"
+  spelled_decimals = decimals.bytes.map(digit => spell(digit - '0')).join(" ")
+  for after in ["", " percent", " million shillings"] {
+    expect quantities("{spell(whole)} point {spelled_decimals}{after}")
+      == quantities("{whole}.{decimals}{after}")
+    expect quantities("KSh point {spelled_decimals}{after}")
+      == quantities("KSh 0.{decimals}{after}")
+  }
+}
+
+test "a number and a half is the same however it's written" (whole: u32) {
+  for half in ["½", " ½", " 1/2", "-1/2", " and a half", " point five", " point fifty"] {
+    for after in [" months", "%", " million shillings"] {
+      expect quantities("{whole}{half}{after}") == quantities("{whole}.5{after}")
+    }
+  }
+}
+
+test "a point begins a figure unless it's the full stop of what's before it" (drawn: u16) {
+  for before in ["", " ", "\u{a0}", "\n", "(", "[", "“", "‘", "\"", "-", "–", "=", ":", "~"] {
+    expect values("{before}.{drawn}") == values("0.{drawn}")
+  }
+
+  for before in ["Ksh", "café", "%", ")", "”", ".."] {
+    expect values("{before}.{drawn}") == ["{drawn}"]
+  }
+}
+
+expect values("At that point two cows die. See point 5, once ½ is paid") == ["2", "5", "1", "0.5"]
+expect values("nought point oh five, or two point twenty-five") == ["0.05", "2.25"]
+
 // Puts a comma after each word that may have one inside a number.
 fn with_pauses(text: Str) -> Text {
   text.replace("thousand", "thousand,").replace("illion", "illion,")
@@ -206,7 +238,8 @@ expect quantities("a cow, a shilling, a monthly fee, a full payout, plan A").is_
 
 const vocabulary: [Str] = [
   "a", "and", "half", "one", "twenty", "third", "hundred", "thousand", "billion", "thousands", "7",
-  "0.50", "1,000", "/", ".", ",", "½", "k", "no", "days", "/-", "KSh", "full", "year",
+  "0.50", "1,000", "/", ".", ",", "½", "k", "no", "days", "/-", "KSh", "full", "year", "point",
+  "that", "1/2",
 ]
 
 test "no digit is passed over, whatever is around it" (choices: List<u8>) {
