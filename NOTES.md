@@ -36,6 +36,7 @@
 
 ## Other rules
 - A number is the same in figures or in words, so "5,000" matches "five thousand" and "1st" matches "first". Fractions, "once", "twice", "dozen" and "fortnight" count too, and so does "one" except where "no one" means nobody. It counts there too if a hyphen or a known unit follows, as in "no one-month wait". A hyphen is never a minus.
+- "Two point five", "2½" and "2 1/2" are all 2.5. "Point five" is 0.5, though not in "at that point five goats". So is ".5", unless its point could end what's before it, as in "Ksh.5".
 - A number has to come back as many times as it was said, and each mention has to keep its unit. There's no unit flag where either side gives no known unit.
 - Mentions of a number pair off wherever they stand: first those with the same unit, then those with two different known units, then the rest. Of mentions that are alike, the later ones get the mark.
 - A sign for shillings before a number outranks a unit after it, so "KSh 500 goat cover" is in shillings. But "a month" and "half a year" are always periods, as in "500 KSh a month".

@@ -3,6 +3,7 @@
 
 // `length` is how many words it took.
 pub data Spelled { value: Int, length: Int }
+pub data Decimals { digits: Text, length: Int }
 
 const cardinals: [Str] = [
   "zero", "one", "two", "three", "four", "five", "six", "seven", "eight", "nine", "ten", "eleven",
@@ -62,6 +63,23 @@ pub fn cardinal(words: [Text]) -> Spelled? {
   }
 
   if total.length > 0 { total } else { none }
+}
+
+// As in "point five", "point oh five" or "point twenty-five".
+pub fn decimals(words: [Text]) -> Decimals? {
+  if word_at(words, 0) != "point" { return none }
+  var digits = "", length = 1
+  while decimal_group(words[length..]) is some(group) {
+    digits.add("{group.value}")
+    length += group.length
+  }
+
+  if digits.is_empty() { none } else { Decimals { digits, length } }
+}
+
+fn decimal_group(words: [Text]) -> Spelled? {
+  if word_at(words, 0) is "oh" | "nought" { return Spelled { value: 0, length: 1 } }
+  below_hundred(words, cardinals)
 }
 
 fn below_thousand(words: [Text]) -> Spelled? {

@@ -1,6 +1,6 @@
 // Finds the numbers in English text, whether they're in figures or in words.
 import unicode
-import ./number_words { after_comma, scale, word_at }
+import ./number_words { Decimals, after_comma, scale, word_at }
 import ./tokens
 import ./units
 
@@ -21,7 +21,8 @@ pub fn find(text: Str) -> List<Number> {
   while index < words.size {
     touches_next = parts.get(index + 1)?.start == parts[index].end
     reading = read_number(words[index..], touches_next) else {
-      index += 1
+      // "At that point two cows die" has no decimal.
+      index += if words[index..] is ["this" | "that" | "which", "point", ..] { 2 } else { 1 }
       continue
     }
 
@@ -65,16 +66,29 @@ fn read_number(words: [Text], touches_next: Bool) -> Reading? {
 
   if period_count(words) is some(count) { return count }
   var number = try (fraction(words) else figure(words, touches_next) else spelled(words))
-  if number.value.has('/') or not number.value[0].is_digit() { return number }
+  if number.unit is not none or number.value.has('/') or not number.value[0].is_digit() {
+    return number
+  }
+
   var at = after_comma(words, number.length)
-  if not number.value.has('.') and begins_with(words[at..], ["and", "a", "half"]) {
-    at += 3
-    number = Reading { value: "{number.value}.5", length: at }
+  if not number.value.has('.') and fractional_part(words[at..]) is some(part) {
+    at += part.length
+    number = Reading { value: shifted("{number.value}.{part.digits}", 0), length: at }
   }
 
   if begins_with(words, ["half", "a"]) { at += 1 }
   zeros = scale(word_at(words, at)) else return number
   Reading { value: shifted(number.value, zeros), length: at + 1 }
+}
+
+// What a whole number may go on with, as in "2½" or "two point five".
+fn fractional_part(words: [Text]) -> Decimals? {
+  if period_count(words) is not none { return none }  // "KSh 500 ½ a year"
+  match words {
+    ["½", ..] => Decimals { digits: "5", length: 1 }
+    ["and", "a", "half", ..] | ["1", "/", "2", ..] => Decimals { digits: "5", length: 3 }
+    else => number_words.decimals(words)
+  }
 }
 
 // As in "a month" or "half a year". The period itself is left, to be read as the unit.
@@ -109,6 +123,10 @@ fn figure(words: [Text], touches_next: Bool) -> Reading? {
 fn spelled(words: [Text]) -> Reading? {
   if other_number_word(words[0]) is some(number) { return number }
   if is_inexact(words[0]) { return Reading { value: words[0], length: 1 } }
+  if number_words.decimals(words) is some(part) {
+    return Reading { value: shifted(".{part.digits}", 0), length: part.length }
+  }
+
   number = try number_words.cardinal(words)
   Reading { value: "{number.value}", length: number.length }
 }

@@ -95,7 +95,7 @@ test "a point begins a figure unless it's the full stop of what's before it" (dr
     expect values("{before}.{drawn}") == values("0.{drawn}")
   }
 
-  for before in ["Ksh", "café", "%", ")", "”", ".."] {
+  for before in ["Ksh", "café", "%", "/-", "/=", ")", "”", ".."] {
     expect values("{before}.{drawn}") == ["{drawn}"]
   }
 }

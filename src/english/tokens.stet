@@ -52,8 +52,16 @@ fn leading_digits(text: Str) -> Str { unicode.split_prefix_where(text, is_digit)
 // The point in " .5" begins a figure, but the one in "Ksh.500" doesn't.
 fn is_leading_point(text: Str, at: Int) -> Bool {
   rest = text[at..].strip_prefix(".") else return false
-  not leading_digits(rest).is_empty()
-    and (at == 0 or text[at - 1].is_space() or text[at - 1] == '(')
+  not leading_digits(rest).is_empty() and not may_take_full_stop(text[..at])
+}
+
+fn may_take_full_stop(text: Str) -> Bool {
+  (_, last_word) = unicode.split_suffix_where(
+    text,
+    c => unicode.is_word_char(c) or unicode.category(c) is :close_punctuation | :final_punctuation,
+  )
+
+  not last_word.is_empty() or ["%", ".", "/-", "/="].any(sign => text.ends_with(sign))
 }
 
 // A comma is part of a figure only if three digits follow it, as in "5,000" and not in "1,2".
