@@ -197,6 +197,10 @@ test "a comma after \"thousand\" doesn't cut a number in two" {
   ) == Flags {}
 }
 
+test "a required calf may come back as calves" {
+  expect flags("A calf isn't covered.", ["calf"], "Calves aren't covered.") == Flags {}
+}
+
 // Some of these begin or end with another, which mustn't count as it.
 table Word | singular: Str | plural: Str {
   pay      | "pay"         | "pays"
