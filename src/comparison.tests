@@ -247,3 +247,23 @@ test "required words are flagged and marked just when they don't come back" (
     == "Then [{if is_back { "kept" } else { "missing" }}: {required}]."
   expect compared.back.any(it => it.mark is :kept) == is_back
 }
+
+// Each is a singular and its plural. The last few only look like another's form.
+const forms: [Str] = [
+  "calf calves", "hoof hooves", "life lives", "wife wives", "thief thieves", "ox oxen", "man men",
+  "woman women", "herdsman herdsmen", "child children", "person people", "foot feet",
+  "tooth teeth", "buffalo buffaloes", "camel camels", "day days", "levy levies", "tax taxes",
+  "relief reliefs", "relieve relieves", "safe safes", "save saves",
+]
+
+test "a required word matches its own singular and plural, and no other word's" {
+  for pair in forms {
+    for other in forms {
+      for wanted in pair.words() {
+        for back in other.words() {
+          expect flags(wanted, [Text(wanted)], back).missing_words.is_empty() == (pair == other)
+        }
+      }
+    }
+  }
+}
