@@ -42,7 +42,7 @@
 - A sign for shillings before a number outranks a unit after it, so "KSh 500 goat cover" is in shillings. But "a month" and "half a year" are always periods, as in "500 KSh a month".
 - "½ a year", "1/2 a year", "a half a year" and "one half a year" are the same as "half a year".
 - A whole figure keeps its leading zeros even when it's multiplied, so "05k" doesn't match "5k". A figure with a decimal point drops them.
-- A required word matches as a whole word, whatever its capitals, and in the singular or the plural.
+- A required word matches as a whole word, whatever its capitals, and in the singular or the plural. Only the likeliest irregular plurals are known, such as "calves", "oxen", "herdsmen" and "children".
 - Flags are worked out whenever the texts are shown. An approved rendering stays approved even if it now shows a flag.
 - A term is listed once, whatever its capitals, and each required word has to be in its explanation.
 - Any translator of a language may revise its rendering. If that was approved, it leaves the phrasebook at once. The same words can be sent again only after a return or a change to the explanation.

@@ -44,11 +44,32 @@ fn are_same_words(run: [tokens.Token], wanted: [tokens.Token]) -> Bool {
 }
 
 fn is_same_word(word: Str, other: Str) -> Bool {
-  word == other or plural(word) == other or word == plural(other)
+  word == other or is_plural_of(word, other) or is_plural_of(other, word)
+}
+
+fn is_plural_of(word: Str, singular: Str) -> Bool {
+  word == regular_plural(singular)
+    or irregular_plural(singular) == word
+    or (singular.strip_suffix("man") is some(stem) and word.strip_suffix("men") == stem)
+}
+
+table irregular_plural(word: Str) -> Str? {
+  "calf"    => "calves"
+  "hoof"    => "hooves"
+  "life"    => "lives"
+  "wife"    => "wives"
+  "thief"   => "thieves"
+  "ox"      => "oxen"
+  "buffalo" => "buffaloes"
+  "child"   => "children"
+  "person"  => "people"
+  "foot"    => "feet"
+  "tooth"   => "teeth"
+  else      => none
 }
 
 // A short word has none, or "a" would match "as".
-fn plural(word: Str) -> Text {
+fn regular_plural(word: Str) -> Text {
   if word.size < 3 { return word }
   if ["s", "x", "z", "ch", "sh"].any(ending => word.ends_with(ending)) { return "{word}es" }
   if word.strip_suffix("y") is some(stem) and not "aeiou".has(stem[stem.size - 1]) {
