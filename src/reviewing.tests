@@ -2,7 +2,7 @@ import tasks
 import test_tabs { css }
 import server/scenarios { wait }
 import ./main { play }
-import ./people { change_role, invited }
+import ./people { Job, change_role, invited }
 import ./phrases { Details }
 import ./team { Team, faithful, in_swahili, waiting_checks }
 import ./checking
@@ -175,6 +175,17 @@ test "editors are told of a check that nobody can do" with test_tabs {
     expect team.edna.send(Server.reviewing.stranded()).is_empty()
     team.edna.send(Server.people.set_disabled(cara_id, true))
     expect team.edna.send(Server.reviewing.stranded()).size == 1
+  })
+}
+
+test "an invitation that's never accepted doesn't hide that nobody can do a check" {
+  play(() => {
+    team = Team()
+    team.translate()
+    team.chege.send(Server.checking.step_aside(waiting_checks(team.chege)[0]))
+    job = Job { role: :checker, language_ids: [team.language_id] }
+    team.edna.send(Server.people.invite("Cara", "cara@exmaple.example", job))
+    expect team.edna.send(Server.reviewing.stranded()).map(it => it.term) == ["Waiting period"]
   })
 }
 
