@@ -1,11 +1,13 @@
 import tasks
 import test_tabs { css }
-import server/scenarios { wait }
+import server/scenarios { anonymous, checkpoint, wait }
+import ./account { mailed_code, signed_in }
 import ./main { play }
-import ./people { Job, change_role, invited }
+import ./people { Job, change_role, id_of, invited }
 import ./phrases { Details }
 import ./team { Team, faithful, in_swahili, waiting_checks }
 import ./checking
+import ./reset
 
 with scenarios
 
@@ -186,6 +188,29 @@ test "an invitation that's never accepted doesn't hide that nobody can do a chec
     job = Job { role: :checker, language_ids: [team.language_id] }
     team.edna.send(Server.people.invite("Cara", "cara@exmaple.example", job))
     expect team.edna.send(Server.reviewing.stranded()).map(it => it.term) == ["Waiting period"]
+  })
+}
+
+// The check is tried too, so that the list is judged by what can really be done.
+test "a check is listed as stranded just when nobody can hand it in" {
+  play(() => {
+    (team, since) = (Team(), checkpoint())
+    team.translate()
+    id = waiting_checks(team.chege)[0]
+    team.chege.send(Server.checking.step_aside(id))
+    job = Job { role: each(:checker, :translator), language_ids: each([team.language_id], []) }
+    team.edna.send(Server.people.invite("cara", "cara@example.com", job))
+    if each(true, false) {
+      anonymous().send(Server.reset.set_password(mailed_code("cara", since), "a-password"))
+    }
+
+    team.edna.send(Server.people.set_disabled(id_of(team.edna, "cara"), each(false, true)))
+    is_listed = not team.edna.send(Server.reviewing.stranded()).is_empty()
+    signing_in = anonymous().post_call(Server.account.sign_in("cara@example.com", "a-password"))
+    is_done = signing_in.status() == 200
+      and signed_in("cara").post_call(Server.checking.hand_in(id, faithful, "", true)).status()
+        == 200
+    expect is_listed != is_done
   })
 }
 
