@@ -49,6 +49,7 @@
 - Changing a phrase's term, topic, required words or note leaves its renderings where they are.
 - A check isn't reserved: the first to be handed in counts. A checker may check a later rendering of the same phrase, since they still haven't seen its original.
 - A checker confirms that they haven't seen the original, and the editor is warned when it may have been public before the check.
+- Editors are told of each check that nobody can do. A checker who is disabled, or hasn't accepted their invitation, doesn't count.
 - A checker who recognizes a phrase can step aside, and is never offered it again.
 - A signed-in checker sees a public original only by asking for it, and then can't check that phrase again. One who has stepped aside from it, or could read it in an earlier role, needn't ask.
 - An editor can return a rendering at any stage, which calls off its check or takes it out of the phrasebook.

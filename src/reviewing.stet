@@ -43,8 +43,8 @@ export query queue(user: User, db: State) -> List<Checked> {
 // The open checks that nobody on the team can do. Each keeps its original hidden until it's dealt
 // with.
 export query stranded(_: Staff) -> List<Waiting> {
-  checkers =
-    database.members().list().items.filter(it => it.role == Role.checker.rank() and not it.disabled)
+  can_sign_in = database.members().list().items.filter(it => not it.disabled and not it.invited)
+  checkers = can_sign_in.filter(it => it.role == Role.checker.rank())
   db = database.state()
   var rows = db.renderings.all_by(it => it.open_checks).values()
   rows.retain(row => access.is_active(db, row.phrase_id))
