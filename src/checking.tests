@@ -34,6 +34,21 @@ test "a checker sees only the rendering, and hands in their English" with test_t
   })
 }
 
+test "a check that was left until last is the first of the latest" {
+  play(() => {
+    team = Team()
+    team.translate()
+    other = team.on_phrase(Details { term: "Premium", explanation: "What you pay." })
+    for n in 0..finished_shown {
+      other.translate("Lipa {n}.")
+      other.turn_back()
+    }
+
+    team.turn_back()
+    expect team.chege.send(Server.checking.desk()).finished[0].text == in_swahili
+  })
+}
+
 test "of three checkers who hand in at once, just one is taken" (delays: [u8; 3]) {
   play(() => {
     team = Team()
