@@ -49,6 +49,31 @@ test "a check that was left until last is the first of the latest" {
   })
 }
 
+test "each checker's own checks are listed newest first, in whatever order they were done" (
+  choices: [(u8, Bool); 4],
+) {
+  play(() => {
+    team = Team()
+    checkers = [copy team.chege, invited("cara", :checker, [team.language_id]).0]
+    for n in 0..choices.size {
+      team.on_phrase(Details { term: "Term {n}", explanation: "What you pay." }).translate()
+    }
+
+    var handed_in: List<List<Text>> = [[], []]
+    for (choice, is_cara) in choices {
+      (who, waiting) = (if is_cara { 1 } else { 0 }, waiting_checks(team.chege))
+      id = waiting[choice % waiting.size]
+      checkers[who].send(Server.checking.hand_in(id, faithful, "", true))
+      handed_in[who].insert(0, id)
+      wait(1s)
+    }
+
+    for who, checker in checkers {
+      expect checker.send(Server.checking.desk()).finished.map(slip => slip.id) == handed_in[who]
+    }
+  })
+}
+
 test "of three checkers who hand in at once, just one is taken" (delays: [u8; 3]) {
   play(() => {
     team = Team()
