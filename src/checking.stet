@@ -35,11 +35,10 @@ const finished_shown = 20
 
 export query desk(user: User, db: State) -> Desk {
   access.permit(user, :checking)
-  own = db.renderings
-    .all_with_key(it => it.checker, user.id)
-    .reversed()
-    .limit(finished_shown)
-    .to_list()
+  var own = db.renderings.all_with_key(it => it.checker, user.id).to_list()
+  own.sort_by(((_, row)) => row.check?.signed.at else panic("only a checked one has a checker"))
+  own.reverse()
+  own.truncate(finished_shown)
   Desk {
     waiting: access.checks_for(db, user.id).map(((id, row)) => Slip(db, id, row)),
     finished: own.map(((id, row)) => Slip(db, id, row)),
