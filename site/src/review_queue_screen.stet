@@ -30,7 +30,8 @@ view ReviewQueueScreen() at "/review" in Layout {
       <hgroup>
         <h2>"Nobody can check these"</h2>
         <p>
-          "Each stays here until there's a checker who has joined and hasn't seen its original. " <a href="/people">"Invite one."</a>
+          "Each stays here until there's a checker who has joined and hasn't seen its original. "
+          <a href="/people">"Invite one."</a>
         </p>
       </hgroup>
       <ul class="queue" id="stranded">

@@ -46,7 +46,7 @@ table named(word: Str) -> Text? {
   "month" or "months"                => "months"
   "season" or "seasons"              => "seasons"
   "year" or "years"                  => "years"
-  "time" or "times" => "times"
+  "time" or "times"                  => "times"
   "%" or "percent"                   => "percent"
   "shilling" or "shillings" or "bob" => "shillings"
   "cow" or "cows" or "cattle"        => "cattle"
