@@ -1,7 +1,14 @@
 # Notes
 
 ## Open questions
-- **Should "KSh" count after an amount too?** Today it counts only before one. So in "Pay 500 KSh. 30 days later…", the 500 has no unit and the 30 is in shillings. If both texts are worded that way, "30 months" for "30 days" isn't flagged.
+Each of these can let a wrong rendering through, or a check that isn't blind. The worst is first.
+- **Should a number that loses its known unit be flagged?** Today it isn't, so any other 1 can stand in for "a month". "Cover starts after a month" passes as "Cover starts with your first payment", and "thirty (30) days" as "thirty (30) months". Flagging it would also flag a faithful "5 cows" that comes back as "5 head of cattle".
+- **Should a rendering be refused for a whole sentence of its original?** Today it takes the whole explanation, so a sentence that's left in English reaches the checker. So can an earlier wording, or the note for translators. Refusing one would also refuse a line that has to stay in English, such as a company's name.
+- **Should two phrases with the same explanation count as one original?** Today each is separate. One's English can be public while the other's check is open, and a checker who has read it may do that check, with no warning to the editor. The second phrase could be refused, as a repeated term is.
+- **Should the order of the numbers count?** Today it doesn't, so "0722 000 123" passes as "0722 123 000", and "Wait 30 days, and claim in 7 days" as "Wait 7 days, and claim in 30 days". Flagging that would also flag a faithful sentence that's turned round, unless it's only for telephone numbers.
+- **Should "KSh" count after an amount too?** Today it counts only before one. So in "Pay 500 KSh. 30 days later…", the 500 has no unit and the 30 is in shillings. If both texts are worded that way, "30 months" for "30 days" isn't flagged. Nor is "10%" coming back as "10 KSh".
+- **Should "5 M", "5mn" and "2B" be millions and billions?** Today they're 5 and 2, so "KSh 5 M" passes as "KSh 5".
+- **Should "non-refundable" count as the required word "refundable"?** Today it does, as "not refundable" does, since a hyphen is read as a space.
 
 ## Rules that must always hold
 

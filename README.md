@@ -29,10 +29,14 @@ A whole figure of two or more digits that begins with 0, as in a telephone numbe
 
 The letters k, m and bn multiply a figure only when they touch it, and the M of M-Pesa never does. A comma after "thousand", "million" or "billion" doesn't end a number that would have gone on without it, so "two thousand, five hundred" is 2,500 even where it was meant as a list.
 
+"Point" before a number in words is a decimal point, even in "the trigger point twenty percent". Some rarer forms match only the same wording, and are flagged needlessly against a plain figure: "two dozen", "2¼", "a million and a half", "5 hundred thousand" and "one hundred and twentieth". "Between five hundred and two thousand" is read as 502,000.
+
 The app doesn't notice:
-- **Two numbers of the same unit changing places.** "Wait 30 days, and claim in 7 days" passes as "Wait 7 days, and claim in 30 days". It never looks at the order of the numbers.
-- **A change to or from a unit that it doesn't know,** as from "30 days" to "30 nights" or "30 dry months", or from "10%" to "10 KSh". In "5 to 10 days", only the 10 has a unit.
+- **One number standing in for another of the same value,** if either has no known unit. "Cover starts after a month" passes as "Cover starts with your first payment".
+- **Two numbers of the same unit changing places.** "Wait 30 days, and claim in 7 days" passes as "Wait 7 days, and claim in 30 days". It never looks at the order of the numbers, even in a telephone number.
+- **A change to or from a unit that it doesn't know,** as from "30 days" to "30 nights" or "30 dry months", or from "10%" to "10 KSh". In "5 to 10 days", only the 10 has a unit, and in "thirty (30) days" neither has.
 - **The unit after a number that happens to follow a sign for shillings.** In "pay 500 KSh 30 days before", the 30 is read as shillings.
+- **A number that it can't read,** such as "Zone II", "a decade", "a couple", or the millions of "5 M" and "5mn".
 - **"7 working days" coming back as "7 calendar days".**
 
 ## What's proved, and what's only tested
@@ -40,7 +44,7 @@ The app doesn't notice:
 | Proved | Only tested |
 |-|-|
 | Translators and editors can read an original. The public can just when its phrase is approved in some language, isn't retired and has no open check. A signed-in checker also has to be on record as having seen it. Only one function gives an original out. | That signing in finds the right person and role. |
-| What a hidden original says makes no difference to the phrasebook or to a checker's sheet, or to their refusals. No other query or mutation looks at an original for a checker or the public. | That nothing copies an original to where they can read it, and that a checker's work never shows the term. |
+| What a hidden original says makes no difference to the phrasebook or to a checker's sheet, or to their refusals. No other query or mutation looks at an original for a checker or the public. | That nothing copies an original to where they can read it, that a rendering with its whole original in it is refused, and that a checker's work never shows the term. |
 | No record of having seen an original is erased, and nobody who has one can check that phrase. Only one function changes a member's role. If it's told that a new checker was a translator or an editor, it puts them on record for every phrase. | That it's told their real role, and whether they had accepted their invitation. Who may give out roles. |
 | People translate and check only in their own languages, and never a retired phrase. Nobody checks their own rendering. | Which checks a checker is offered. |
 | The one function that reads a back-translation never gives a checker someone else's. | That no other reply gives it away. |
@@ -50,16 +54,17 @@ The app doesn't notice:
 | A rendering that's flagged when it's approved needs a reason that isn't blank. | That one with no flags needs no reason. |
 | An approval or a return is saved only if the words and the comparison that the editor sends back are still the saved ones. It keeps their reason or note, and changes no other rendering. | That the page sends back what it showed, and that a translator's out-of-date screen is refused. |
 | A rendering's words never change, and a new rendering begins with no check and no approval. No check, approval or note is altered, erased or signed for someone else. A rendering ends with no note only if another takes its place or its explanation is changed. | That a new rendering is sent just once, even through a crash. |
-| Only an editor approves or returns a rendering. It's approved only after its check, and never by whoever translated or checked it. | That a fair request is accepted, here and above. |
+| Only an editor approves or returns a rendering. It's approved only after its check, and never by whoever translated or checked it. | That editors are told of a check that nobody can do. |
 | The phrasebook has only renderings that are checked, approved and not withdrawn, each with its own words, term, language and English. The public gets all of those in the language that they ask for. | Their order and topics, the list of languages, and which of them a checker gets. |
 
 That no rendering stays in use after its explanation is changed is checked on every save.
 
 The proofs stop here:
+- A server that refused every request would meet them. That a fair one is accepted is only tested.
 - They take the store's word for its rows, and say nothing of a panic or of how long a reply takes.
 - The rules about saving cover each change that this version makes, and not rows that were saved before. So an old approval may have flags and no reason.
 - Nothing about the page, or about signing in and invitations, is proved.
-- The app can't know what a checker has read while signed out or been told by someone, so for that it has only their word.
+- The app can't know what a checker has read while signed out or been told by someone, so for that it has only their word. It knows accounts and not people, so an editor could invite a second address of their own as a checker.
 
 Three kinds of test cover much of the right-hand column:
 - **A plain model** (src/model.tests) follows one phrase in two languages. src/workflow.tests takes drawn steps in it and on the server, and compares each reply and what everyone is then shown.
