@@ -81,6 +81,12 @@ test "a unit is known in the ways that explanations write it" {
     == Flags { changed_units: [change("10", "percent", "shillings")] }
 }
 
+test "a unit is found past a closing bracket or \"head of\"" {
+  expect flags("Wait thirty (30) days.", [], "Wait thirty (30) months.")
+    == Flags { changed_units: [change("30", "days", "months")] }
+  expect flags("Insure 5 cows in Zone 2.", [], "In Zone 2, insure five head of cattle.") == Flags {}
+}
+
 test "each mention of a number has to keep its unit" {
   compared = compare(
     "Wait 30 days, then claim within 30 days.",

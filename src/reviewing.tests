@@ -91,6 +91,34 @@ test "a percentage that comes back in shillings isn't approved without a reason"
   })
 }
 
+// The flags that the editor is shown.
+fn flags_shown(team: Team) -> List<Text> {
+  team.edna.open_tab("/review/{team.phrase_id}/{team.language_id}").texts(css(".flags li"))
+}
+
+test "a number that loses or gains its unit isn't approved without a reason" with test_tabs {
+  play(() => {
+    (month, payment) = ("Cover starts after a month.", "Cover starts with your first payment.")
+    (original, back, flag) = each(
+      (month, payment, "Unit changed: 1 months → no known unit"),
+      (payment, month, "Unit changed: 1 with no known unit → months"),
+    )
+
+    team = came_back(original, back)
+    expect flags_shown(team) == [flag]
+    expect team.edna.send(Server.reviewing.approve(Seen.of(team.review().case), "")) fails e
+      and e.message == "Say why the flags don't matter."
+  })
+}
+
+test "shillings can't come back as dollars, or hours as minutes" with test_tabs {
+  play(() => {
+    team = came_back("Pay KSh 500 within 48 hours.", "Pay 500 dollars within 48 minutes.")
+    expect flags_shown(team)
+      == ["Unit changed: 500 shillings → no known unit", "Unit changed: 48 hours → no known unit"]
+  })
+}
+
 test "a telephone number's flags show its digits as they were written" with test_tabs {
   play(() => {
     team = came_back("Call 0722 000 123 or 0733000456.", "Call 0722 00 123 or 073300456.")
