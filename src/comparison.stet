@@ -38,10 +38,6 @@ spec fn says_more_often(text: Str, other: Str, value: Text, unit: Text?) -> Bool
   pairing.has_more(numbers.find(text), numbers.find(other), value, unit)
 }
 
-spec fn has_every_unit(text: Str) -> Bool {
-  numbers.find(text).all(number => number.unit is not none)
-}
-
 // Each number came back as many times as it was said, whether or not it has a unit. None went from
 // one known unit to another, and every required word came back.
 spec fn all_came_back(original: Str, required_words: [Text], back: Str) -> Bool {
@@ -129,8 +125,9 @@ pub fn compare(original: Str, required_words: [Text], back: Str) -> Comparison {
   // Nothing is lost without a flag, and a faithful text gets none.
   claim (result.flag_count == 0) == all_came_back(original, required_words, back)
 
-  // "Nothing is flagged" means that each number came back with its unit as often as it was said.
-  claim if result.flag_count == 0 and has_every_unit(original) and has_every_unit(back) {
+  // "Nothing is flagged" means that each number came back as often as it was said, with the same
+  // known unit or with none on both sides.
+  claim if result.flag_count == 0 {
     every value: Text, unit: Text? {
       mentions_in_unit(original, value, unit) == mentions_in_unit(back, value, unit)
     }

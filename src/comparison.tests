@@ -128,10 +128,8 @@ test "each flag has a mention of its own, which is the one that's marked" (
   expect marked_as(original, :missing).size == found.missing_numbers.size
   expect marked_as(back, :added).size == found.added_numbers.size
 
-  green = marked_as(original, :kept)
-  green_back = marked_as(back, :kept)
-  expect green.size == green_back.size
-  if not (green + green_back).any(it => it.ends_with("nights")) { expect green == green_back }
+  expect marked_as(original, :kept) == marked_as(back, :kept)
+  expect (found.count() == 0) == (sent.map(mention).sorted() == returned.map(mention).sorted())
 }
 
 test "\"a month\" is one month" {

@@ -177,6 +177,17 @@ test "a unit is read however it's written, whatever is beside it" (n: u16, other
   }
 }
 
+test "a closing bracket or \"head of\" hides no unit" (n: u16) {
+  for (form, unit) in unit_forms() {
+    after = form.strip_prefix("#") else continue
+    for number in ["(#)", "[#]", "([#] )", "# head of ", "# Head-of ", "(#) head of "] {
+      expect quantities(number.replace("#", "{n}") + after) == ["{n} {unit}"]
+    }
+  }
+}
+
+expect quantities("5 head, 6 of your goats, 7 (days), 8 head goats") == ["5", "6", "7", "8"]
+expect quantities("(a) Day or night, or a head of year").is_empty()
 expect quantities("KSh five hundred, or KSh 500 goat cover") == ["500 shillings", "500 shillings"]
 expect quantities("KSh a thousand, or in KSh a 30-day fee") == ["1000 shillings", "30 days"]
 expect quantities("5 fish. 6 KSh, 7 working") == ["5", "6", "7"]
