@@ -2,7 +2,6 @@
 
 ## Open questions
 Each of these can let a wrong rendering through, or a check that isn't blind. The worst is first.
-- **Should a number that loses its known unit be flagged?** Today it isn't, so any other 1 can stand in for "a month". "Cover starts after a month" passes as "Cover starts with your first payment", and "thirty (30) days" as "thirty (30) months". Flagging it would also flag a faithful "5 cows" that comes back as "5 head of cattle".
 - **Should a rendering be refused for a whole sentence of its original?** Today it takes the whole explanation, so a sentence that's left in English reaches the checker. So can an earlier wording, or the note for translators. Refusing one would also refuse a line that has to stay in English, such as a company's name.
 - **Should two phrases with the same explanation count as one original?** Today each is separate. One's English can be public while the other's check is open, and a checker who has read it may do that check, with no warning to the editor. The second phrase could be refused, as a repeated term is.
 - **Should the order of the numbers count?** Today it doesn't, so "0722 000 123" passes as "0722 123 000", and "Wait 30 days, and claim in 7 days" as "Wait 7 days, and claim in 30 days". Flagging that would also flag a faithful sentence that's turned round, unless it's only for telephone numbers.
@@ -29,7 +28,7 @@ Each of these can let a wrong rendering through, or a check that isn't blind. Th
 
 ### The comparison
 - Every number that's missing or added on the way back is flagged.
-- When every number in both texts has a known unit, "Nothing is flagged" means that each number came back with its unit as many times as it was said.
+- "Nothing is flagged" means that each number came back as many times as it was said, with the same known unit or with none on both sides.
 - Every required word that doesn't come back is flagged.
 
 ### Approval
@@ -44,7 +43,7 @@ Each of these can let a wrong rendering through, or a check that isn't blind. Th
 ## Other rules
 - A number is the same in figures or in words, so "5,000" matches "five thousand" and "1st" matches "first". Fractions, "once", "twice", "dozen" and "fortnight" count too, and so does "one" except where "no one" means nobody. It counts there too if a hyphen or a known unit follows, as in "no one-month wait". A hyphen is never a minus.
 - "Two point five", "2½" and "2 1/2" are all 2.5. "Point five" is 0.5, though not in "at that point five goats". So is ".5", unless its point could end what's before it, as in "Ksh.5".
-- A number has to come back as many times as it was said, and each mention has to keep its unit. There's no unit flag where either side gives no known unit.
+- A number has to come back as many times as it was said, and each mention has to keep its unit. A known unit on one side and none on the other is a changed unit, and its flag says which side has none. Two mentions with no known unit match.
 - Mentions of a number pair off wherever they stand: first those with the same unit, then those with two different known units, then the rest. Of mentions that are alike, the later ones get the mark.
 - A sign for shillings before a number outranks a unit after it, so "KSh 500 goat cover" is in shillings. But "a month" and "half a year" are always periods, as in "500 KSh a month".
 - "½ a year", "1/2 a year", "a half a year" and "one half a year" are the same as "half a year".

@@ -21,7 +21,7 @@ No rule reads all English rightly, so an editor still has to read both texts. Th
 - **Times:** "3 times", "once", "twice", "thrice", "double" and "triple". "Once" is always 1 time, even in "once you pay".
 - **Animals:** cattle or cows, camels, goats and sheep.
 
-"Working", "business", "calendar", "full" or "whole" may stand between a number and its unit.
+"Working", "business", "calendar", "full", "whole", "head of" or a closing bracket may stand between a number and the unit after it. With anything else between them the number has no known unit, so "5 goats" is flagged, needlessly, if it comes back as "5 of your goats".
 
 "A" or "an" before hour, day, week, month, season or year is the number 1, and "half a year" is 0.5 years. So "a year" is flagged, needlessly, if it comes back as "every year".
 
@@ -32,9 +32,9 @@ The letters k, m and bn multiply a figure only when they touch it, and the M of 
 "Point" before a number in words is a decimal point, even in "the trigger point twenty percent". Some rarer forms match only the same wording, and are flagged needlessly against a plain figure: "two dozen", "2¼", "a million and a half", "5 hundred thousand" and "one hundred and twentieth". "Between five hundred and two thousand" is read as 502,000.
 
 The app doesn't notice:
-- **One number standing in for another of the same value,** if either has no known unit. "Cover starts after a month" passes as "Cover starts with your first payment".
+- **One number standing in for another of the same value,** if neither has a known unit. "Zone 1" passes as "your first payment".
 - **Two numbers of the same unit changing places.** "Wait 30 days, and claim in 7 days" passes as "Wait 7 days, and claim in 30 days". It never looks at the order of the numbers, even in a telephone number.
-- **A change to or from a unit that it doesn't know,** as from "30 days" to "30 nights" or "30 dry months", or from "10%" to "10 KSh". In "5 to 10 days", only the 10 has a unit, and in "thirty (30) days" neither has.
+- **A change between two units that it doesn't know,** as from "30 minutes" to "30 nights", or from "30 dry days" to "30 dry months". In "5 to 10 days" and "thirty (30) days", only the second number has a unit.
 - **The unit after a number that happens to follow a sign for shillings.** In "pay 500 KSh 30 days before", the 30 is read as shillings.
 - **A number that it can't read,** such as "Zone II", "a decade", "a couple", or the millions of "5 M" and "5mn".
 - **"7 working days" coming back as "7 calendar days".**
@@ -49,7 +49,7 @@ The app doesn't notice:
 | People translate and check only in their own languages, and never a retired phrase. Nobody checks their own rendering. | Which checks a checker is offered. |
 | The one function that reads a back-translation never gives a checker someone else's. | That no other reply gives it away. |
 | Of the numbers that were found in the two texts, exactly those that are missing or added are flagged, with or without a unit. A required word is flagged just when it wasn't found. | Finding the numbers and the words. |
-| If every number that was found has a known unit and nothing is flagged, each came back with its unit as many times as it was said. A number is flagged for its unit just when it came back less often in one known unit and more often in another. | Finding each number's unit, and that each changed mention gets one flag. |
+| If nothing is flagged, each number that was found came back as many times as it was said, with the same known unit or with none on both sides. A number is flagged for its unit just when it came back less often in one unit and more often in another, where having no known unit counts as one. | Finding each number's unit, and that each changed mention gets one flag. |
 | A comparison is of the rendering's own check and its phrase's original. The review screen is sent all its flags, and their count. That's 0 just when, of what was found, no number is missing, added or in another unit, and no required word is missing. | That the two texts are sent whole, what's marked in them, what the page draws, and the count in the editors' queue. |
 | A rendering that's flagged when it's approved needs a reason that isn't blank. | That one with no flags needs no reason. |
 | An approval or a return is saved only if the words and the comparison that the editor sends back are still the saved ones. It keeps their reason or note, and changes no other rendering. | That the page sends back what it showed, and that a translator's out-of-date screen is refused. |

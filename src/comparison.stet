@@ -5,13 +5,12 @@ import ./marking
 import ./marking { Highlight, Piece }
 import ./pairing { Pair, Pairing }
 
-// A number that came back, but counting something else, as "30 months" does for "30 days".
-pub data ChangedUnit { value: Text, sent: Text, returned: Text }
+// A number that came back, but counting something else, as "30 months" does for "30 days". A side
+// that has no known unit is none.
+pub data ChangedUnit { value: Text, sent: Text?, returned: Text? }
 
 fn ChangedUnit.new(pair: Pair) -> ChangedUnit {
-  (some(sent), some(returned)) = (pair.own.unit, pair.other.unit)
-    else panic("a unit only changes from a known one to a known one")
-  ChangedUnit { value: pair.own.value, sent, returned }
+  ChangedUnit { value: pair.own.value, sent: pair.own.unit, returned: pair.other.unit }
 }
 
 // A number is listed once for each time that it's missing or added.
@@ -38,13 +37,12 @@ spec fn says_more_often(text: Str, other: Str, value: Text, unit: Text?) -> Bool
   pairing.has_more(numbers.find(text), numbers.find(other), value, unit)
 }
 
-// Each number came back as many times as it was said, whether or not it has a unit. None went from
-// one known unit to another, and every required word came back.
+// Each number came back as many times as it was said, with the same known unit or with none on both
+// sides, and every required word came back.
 spec fn all_came_back(original: Str, required_words: [Text], back: Str) -> Bool {
   keeps_numbers = every value: Text { mentions(original, value) == mentions(back, value) }
-  keeps_units = every value: Text, lost: Text?, gained: Text? {
-    not says_more_often(original, back, value, lost)
-      or not says_more_often(back, original, value, gained)
+  keeps_units = every value: Text, unit: Text? {
+    mentions_in_unit(original, value, unit) == mentions_in_unit(back, value, unit)
   }
 
   keeps_words = every word in required_words { not wording.find(back, word).is_empty() }
@@ -63,6 +61,7 @@ pub fn flags(original: Str, required_words: [Text], back: Str) -> Flags {
   }
 
   // A number that's short of one unit and has too many of another is flagged, and no other is.
+  // Having no known unit counts as one of those.
   claim every value: Text, lost: Text?, gained: Text? {
     if says_more_often(original, back, value, lost)
         and says_more_often(back, original, value, gained) {

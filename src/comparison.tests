@@ -32,8 +32,14 @@ test "numbers that come back counting something else are flagged" {
 
   expect drawn(compared.back) == "[changed: ten] cows are [changed: one] goat"
   expect flags("30 days", [], "30 whole days") == Flags {}
-  expect flags("30 days", [], "30 nights") == Flags {}
-  expect flags("30 nights", [], "30 days") == Flags {}
+  expect flags("30 days", [], "30 nights") == Flags { changed_units: [change("30", "days", none)] }
+  expect flags("30 nights", [], "30 days") == Flags { changed_units: [change("30", none, "days")] }
+  expect flags("30 nights", [], "30 moons") == Flags {}
+}
+
+test "two known units pair off before one that isn't known" {
+  expect flags("5 nights or 5 days", [], "5 weeks")
+    == Flags { missing_numbers: ["5"], changed_units: [change("5", "days", "weeks")] }
 }
 
 test "a number that's kept doesn't cover up the missing words around it" {
@@ -63,10 +69,13 @@ test "marking leaves both texts whole" (original: Text, word: Text, back: Text) 
 
 test "the longest texts can be compared, even if they're all numbers" {
   compared = compare("1 ".repeat(499) + "1%", [], "1%".repeat(1_500))
-  expect compared.flags == Flags { added_numbers: List.filled(1_000, "1") }
+  expect compared.flags == Flags {
+    added_numbers: List.filled(1_000, "1"),
+    changed_units: List.filled(499, change("1", none, "percent")),
+  }
 }
 
-fn change(value: Str, sent: Str, returned: Str) -> ChangedUnit {
+fn change(value: Str, sent: Text?, returned: Text?) -> ChangedUnit {
   ChangedUnit { value, sent, returned }
 }
 
@@ -123,8 +132,10 @@ test "each flag has a mention of its own, which is the one that's marked" (
   Comparison { original, back, flags: found, .. } =
     compare(sent.map(mention).join(" "), [], returned.map(mention).join(" "))
   changes = found.changed_units
-  expect marked_as(original, :changed) == changes.map(it => "{it.value} {it.sent}").sorted()
-  expect marked_as(back, :changed) == changes.map(it => "{it.value} {it.returned}").sorted()
+  expect marked_as(original, :changed)
+    == changes.map(it => "{it.value} {it.sent else "nights"}").sorted()
+  expect marked_as(back, :changed)
+    == changes.map(it => "{it.value} {it.returned else "nights"}").sorted()
   expect marked_as(original, :missing).size == found.missing_numbers.size
   expect marked_as(back, :added).size == found.added_numbers.size
 

@@ -3,7 +3,7 @@ import ./english/numbers { Number }
 
 pub data Pair { own: Number, other: Number }
 
-// `changed` has the pairs whose units are known and differ. The other two have found no partner.
+// `changed` has the pairs whose units differ. The other two have found no partner.
 pub data Pairing { changed: List<Pair>, own_left: List<Number>, others_left: List<Number> }
 
 spec fn mentions(numbers: [Number], value: Text) -> Int { numbers.count(it => it.value == value) }
@@ -12,13 +12,13 @@ pub spec fn mentions_in_unit(numbers: [Number], value: Text, unit: Text?) -> Int
   numbers.count(it => it.value == value and it.unit == unit)
 }
 
-// This is never true of an unknown unit.
 pub spec fn has_more(own: [Number], others: [Number], value: Text, unit: Text?) -> Bool {
-  unit is not none and mentions_in_unit(own, value, unit) > mentions_in_unit(others, value, unit)
+  mentions_in_unit(own, value, unit) > mentions_in_unit(others, value, unit)
 }
 
 // The closest matches go first, so it's "5 goats" that's left of "5 goats and 5 cows" when only "5
-// cows" comes back. A number with no known unit goes last, so that it can't hide a change.
+// cows" comes back. A number with no known unit goes last, so that a flag names both units if it
+// can.
 pub fn Pairing.new(own: [Number], others: [Number]) -> Pairing {
   claim every value: Text {
     mentions(result.own_left, value) == max(0, mentions(own, value) - mentions(others, value))
@@ -39,9 +39,7 @@ pub fn Pairing.new(own: [Number], others: [Number]) -> Pairing {
 
   claim if result.changed.is_empty()
       and result.own_left.is_empty()
-      and result.others_left.is_empty()
-      and own.all(it => it.unit is not none)
-      and others.all(it => it.unit is not none) {
+      and result.others_left.is_empty() {
     every value: Text, unit: Text? {
       mentions_in_unit(own, value, unit) == mentions_in_unit(others, value, unit)
     }
@@ -49,8 +47,16 @@ pub fn Pairing.new(own: [Number], others: [Number]) -> Pairing {
 
   var own_left: List<Number> = own, others_left: List<Number> = others
   _ = pair_off(edit own_left, edit others_left, :same_unit)
-  changed = pair_off(edit own_left, edit others_left, :known_units)
-  _ = pair_off(edit own_left, edit others_left, :any_units)
+  spec own_extra = own_left
+  spec others_extra = others_left
+  both_known = pair_off(edit own_left, edit others_left, :known_units)
+  one_known = pair_off(edit own_left, edit others_left, :any_units)
+  changed = both_known + one_known
+
+  // Each mention that found no partner in its own unit is now left over or changed.
+  prove every it in own_extra { own_left.has(it) or changed.any(pair => pair.own == it) }
+  prove every it in others_extra { others_left.has(it) or changed.any(pair => pair.other == it) }
+  prove every it in changed { own_extra.has(it.own) and others_extra.has(it.other) }
   Pairing { changed, own_left, others_left }
 }
 

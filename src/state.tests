@@ -125,6 +125,7 @@ test "a flagged rendering is approved only with a reason" {
     ("Pay after 30 days.", true),
     ("Pay 500 or 600 after 30 days.", true),
     ("Pay 500 after 30 months.", true),
+    ("Pay 500 after 30 minutes.", true),
     ("Give 500 after 30 days.", true),
   )
 

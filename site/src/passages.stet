@@ -1,5 +1,5 @@
 // Draws the English texts, with their numbers and required words marked.
-import ../../src/comparison { Comparison, Flags }
+import ../../src/comparison { ChangedUnit, Comparison, Flags }
 import ../../src/marking { Mark, Piece }
 
 pub view MarkedText(pieces: List<Piece>) {
@@ -63,14 +63,18 @@ view FlagList(flags: Flags) {
       <li>"Number added: " <mark class="mark-added">{readable(number)}</mark></li>
     }
     for index, it in flags.changed_units key index {
-      <li>
-        "Unit changed: " <mark class="mark-changed">"{it.value} {it.sent} → {it.returned}"</mark>
-      </li>
+      <li>"Unit changed: " <mark class="mark-changed">{described(it)}</mark></li>
     }
     for index, word in flags.missing_words key index {
       <li>"Word missing: " <mark class="mark-missing">{word}</mark></li>
     }
   </ul>
+}
+
+fn described(change: ChangedUnit) -> Text {
+  sent = change.sent else "with no known unit"
+  returned = change.returned else "no known unit"
+  "{change.value} {sent} → {returned}"
 }
 
 // A number of four digits gets no comma, since it may be a year. Nor does one that begins with 0,

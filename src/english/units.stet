@@ -1,4 +1,5 @@
 // Works out what a number counts, from the words on either side of it.
+import unicode
 import ./number_words { scale, word_at }
 
 // The number is `words[start..end]`. A sign for shillings outranks the word after it, so "KSh 500
@@ -24,12 +25,29 @@ fn ends_with_shilling_sign(words: [Text]) -> Bool {
 }
 
 fn at_start(words: [Text]) -> Text? {
-  match past_qualifiers(words) {
+  match past_gap(words) {
     ["/", "=", ..] | ["/-", ..] => "shillings"
     ["per", "cent", ..] => "percent"
     [word, ..] => named(word)
     [] => none
   }
+}
+
+// Passes over all that may stand between a number and its unit, as in "(5) head of cattle".
+fn past_gap(words: [Text]) -> [Text] {
+  var rest = words
+  loop {
+    rest = past_qualifiers(rest)
+    match rest {
+      ["head", "of", ..] => rest = rest[2..]
+      [sign, ..] if is_closing_bracket(sign) => rest = rest[1..]
+      else => return rest
+    }
+  }
+}
+
+fn is_closing_bracket(word: Str) -> Bool {
+  unicode.trim_where(word, c => unicode.category(c) is :close_punctuation).is_empty()
 }
 
 // These words make no difference to a unit, so "7 full working days" is 7 days.
