@@ -2,6 +2,7 @@ import test_tabs { css }
 import server/scenarios { wait }
 import ./main { play }
 import ./people { invited }
+import ./phrases { Details }
 import ./team { Team, explanation, in_swahili, waiting_checks }
 
 with scenarios
@@ -114,6 +115,32 @@ test "no rendering gives its checker every word of the original in order" (choic
     // A rendering may still borrow words, as Kenya's languages do.
     team.translate("Cover yako inaanza after 30 days. Kabla ya hapo, no payout.")
   })
+}
+
+test "a sentence that's left in English is refused, and the translator is shown it" with test_tabs {
+  play(() => {
+    team = Team().on_phrase(Details {
+      term: "Start of cover",
+      explanation: "Cover starts 30 days after you pay. Animals that die before then are not covered. Call Kenya Livestock Insurance Programme on 0722 000 123.",
+    })
+
+    left = "animals that die before then are NOT covered"
+    typed = "Bima huanza siku 30 baada ya kulipa. {left}, piga simu Kenya Livestock Insurance Programme 0722 000 123."
+    tab = team.tito.open_tab("/translate/{team.phrase_id}/{team.language_id}")
+    tab.type("In Swahili", typed)
+    tab.click("Send for checking")
+    expect waiting_checks(team.chege).is_empty()
+    expect tab.is_visible(refusal_for("Animals that die before then are not covered."))
+    expect tab.value("In Swahili") == typed
+
+    tab.type("In Swahili", typed.replace(left, "Wanyama wanaokufa kabla ya hapo hawalipiwi"))
+    tab.click("Send for checking")
+    expect team.stage() is :in_check
+  })
+}
+
+fn refusal_for(sentence: Str) -> Text {
+  "Translate this sentence, since the checker mustn't see it in English: “{sentence}”"
 }
 
 test "a crash never leaves a changed rendering approved, or sends it twice" {
