@@ -143,6 +143,60 @@ fn refusal_for(sentence: Str) -> Text {
   "Translate this sentence, since the checker mustn't see it in English: “{sentence}”"
 }
 
+// Each has its count of words besides its figures.
+const sentences: [(Str, Int)] = [
+  ("Pay 2.5% or 5,000 by the 21st", 4),
+  ("Dead calves aren’t covered here", 5),
+  ("Call 0722 000 123, then keep 2.5 kilos safe", 5),
+  ("Your herder's M-Pesa line gets it", 7),
+]
+
+const endings: [Str] = [". ", "! ", "? ", "?!\u{a0}", "\n", ".\n", "\r\n", " \n\n"]
+
+// What a translator may put between two words without hiding them.
+const joints: [Str] = [" ", "\n", ", ", ".", ". ", "-", " – ", "” “", " (", "/", "_", "* *"]
+
+// Writes the words with drawn capitals and punctuation.
+fn retyped(words: [Str], choices: [u8]) -> Text {
+  var text = ""
+  for index, word in words {
+    choice = choices[index]
+    text.add(if choice < 128 { Text(word) } else { word.upper_ascii().replace("’", "'") })
+    text.add(joints[choice % joints.size])
+  }
+
+  text
+}
+
+test "a rendering is refused just when it has a whole sentence of five words" (
+  ends: [u8; 4],
+  choices: [u8; 9],
+) {
+  set_time_limit(2m)
+  play(() => {
+    ended = List.filled_by(4, i => "{sentences[i].0}{endings[ends[i] % endings.size]}")
+    team = Team().on_phrase(Details { term: "Claim", explanation: ended.join("") })
+    for index, (sentence, word_count) in sentences {
+      words = sentence.words().list()
+      whole = "{each("", "Bima ")}{retyped(words, choices)}sasa"
+      if word_count < 5 {
+        team.translate(whole)
+      } else {
+        expect team.translate(whole) fails e
+          and e.message == refusal_for(ended[index].replace("\u{a0}", "").trim())
+      }
+
+      // With any word translated, or run on into another, it's no longer that sentence.
+      var changed = copy words
+      at = choices[0] % words.size
+      for other in ["hapo", "ku{words[at]}", "{words[at]}ni"] {
+        changed[at] = other
+        team.translate(retyped(changed, choices))
+      }
+    }
+  })
+}
+
 test "a crash never leaves a changed rendering approved, or sends it twice" {
   play(() => {
     team = Team()
