@@ -2,7 +2,6 @@
 
 ## Open questions
 Each of these can let a wrong rendering through, or a check that isn't blind. The worst is first.
-- **Should a rendering be refused for a whole sentence of its original?** Today it takes the whole explanation, so a sentence that's left in English reaches the checker. So can an earlier wording, or the note for translators. Refusing one would also refuse a line that has to stay in English, such as a company's name.
 - **Should two phrases with the same explanation count as one original?** Today each is separate. One's English can be public while the other's check is open, and a checker who has read it may do that check, with no warning to the editor. The second phrase could be refused, as a repeated term is.
 - **Should the order of the numbers count?** Today it doesn't, so "0722 000 123" passes as "0722 123 000", and "Wait 30 days, and claim in 7 days" as "Wait 7 days, and claim in 30 days". Flagging that would also flag a faithful sentence that's turned round, unless it's only for telephone numbers.
 - **Should "KSh" count after an amount too?** Today it counts only before one. So in "Pay 500 KSh. 30 days later…", the 500 has no unit and the 30 is in shillings. If both texts are worded that way, "30 months" for "30 days" isn't flagged. Nor is "10%" coming back as "10 KSh".
@@ -25,6 +24,7 @@ Each of these can let a wrong rendering through, or a check that isn't blind. Th
 - A check is open from when its rendering is sent. It's finished when it's handed in, without waiting for approval, or when the rendering is returned or replaced.
 - Nobody checks a phrase whose original the app has shown them, or could have shown them in an earlier role.
 - Nobody checks their own rendering.
+- No rendering is accepted that has, word after word, a whole sentence of its explanation with five or more words besides its figures. Capitals and punctuation make no difference. A sentence ends with its line, or at ".", "!" or "?" before a space.
 
 ### The comparison
 - Every number that's missing or added on the way back is flagged.
@@ -62,5 +62,6 @@ Each of these can let a wrong rendering through, or a check that isn't blind. Th
 - The phrasebook folds each original away until it's asked for, and leaves it off a printout.
 - While a phrase is waiting for a checker, they don't find it in the phrasebook in any language.
 - A retired phrase leaves the phrasebook and everyone's work, and comes back just as it was.
-- A rendering is refused if it has every word of the explanation in order, whatever stands between them. The app doesn't notice a part of one.
+- A rendering is refused if it has every word of the explanation in order, whatever stands between them. Short of that, a translator who leaves a sentence in English is shown the first such sentence, and keeps what they typed.
+- In counting a sentence's words, "M-Pesa" is two, "can't" and "thirty" are one each, and "21st" and "5k" are figures.
 - A language can be removed only until its first rendering is sent.

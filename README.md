@@ -39,12 +39,19 @@ The app doesn't notice:
 - **A number that it can't read,** such as "Zone II", "a decade", "a couple", or the millions of "5 M" and "5mn".
 - **"7 working days" coming back as "7 calendar days".**
 
+## What can still give an original away
+
+A rendering is refused if it has the whole explanation, or a whole sentence of five or more words. The app doesn't notice:
+- **A copy of the note for translators, or of an earlier wording.**
+- **A shorter sentence, a part of one, or one with a word changed.** The full stop in "KSh. 500" ends a sentence, and one before a closing quotation mark doesn't.
+
 ## What's proved, and what's only tested
 
 | Proved | Only tested |
 |-|-|
 | Translators and editors can read an original. The public can just when its phrase is approved in some language, isn't retired and has no open check. A signed-in checker also has to be on record as having seen it. Only one function gives an original out. | That signing in finds the right person and role. |
 | What a hidden original says makes no difference to the phrasebook or to a checker's sheet, or to their refusals. No other query or mutation looks at an original for a checker or the public. | That nothing copies an original to where they can read it, that a rendering with its whole original in it is refused, and that a checker's work never shows the term. |
+| No new rendering is saved if a sentence of its explanation is found in it. | Finding the sentence, and that the translator is shown it. |
 | No record of having seen an original is erased, and nobody who has one can check that phrase. Only one function changes a member's role. If it's told that a new checker was a translator or an editor, it puts them on record for every phrase. | That it's told their real role, and whether they had accepted their invitation. Who may give out roles. |
 | People translate and check only in their own languages, and never a retired phrase. Nobody checks their own rendering. | Which checks a checker is offered. |
 | The one function that reads a back-translation never gives a checker someone else's. | That no other reply gives it away. |
@@ -62,7 +69,7 @@ That no rendering stays in use after its explanation is changed is checked on ev
 The proofs stop here:
 - A server that refused every request would meet them. That a fair one is accepted is only tested.
 - They take the store's word for its rows, and say nothing of a panic or of how long a reply takes.
-- The rules about saving cover each change that this version makes, and not rows that were saved before. So an old approval may have flags and no reason.
+- The rules about saving cover each change that this version makes, and not rows that were saved before. So an old approval may have flags and no reason, and an old rendering may have an English sentence.
 - Nothing about the page, or about signing in and invitations, is proved.
 - The app can't know what a checker has read while signed out or been told by someone, so for that it has only their word. It knows accounts and not people, so an editor could invite a second address of their own as a checker.
 

@@ -6,6 +6,7 @@ import server/saved_state
 import server/store
 import ../share/roles { Role }
 import ./comparison
+import ./english/wording
 import ./phrase { Original, Phrase }
 import ./rendering { Rendering, RenderingIndexes }
 import ./rules
@@ -127,7 +128,7 @@ pub State is saved_state.Stored {
     )
     proved require own_languages
 
-    // The last three tests are written here so that no other code is let into the English texts
+    // The rest of the tests are written here so that no other code is let into the English texts
     // (see main.stet). This one compares them itself, so it doesn't rest on what a screen was
     // shown.
     are_explained = renderings.all_changes(before.renderings, (_, old_row, new_row) => {
@@ -142,6 +143,16 @@ pub State is saved_state.Stored {
 
     explaining = tx.keeps_rule("a flagged rendering is approved only with a reason", are_explained)
     proved require explaining
+
+    are_translated = renderings.all_changes(before.renderings, (_, old_row, new_row) => {
+      (none, some(sent)) = (old_row, new_row) else return true
+      stored = originals.get(sent.phrase_id) else return false
+      original = stored.read(private_rows.read_as(sent.phrase_id)) else return false
+      wording.copied_sentence(sent.text, original.explanation) is none
+    })
+
+    copying = tx.keeps_rule("no new rendering has a sentence of its explanation", are_translated)
+    proved require copying
 
     none_are_left = originals.all_changes(before.originals, (id, old_row, new_row) => {
       (some(was), some(now)) = (old_row, new_row) else return new_row is not none

@@ -28,11 +28,17 @@ fn explain(edit db: State, explanation: Text, guidance: Text = "") {
   db.originals.put("phrase", Private("phrase", Original { explanation, guidance }))
 }
 
-fn send(edit db: State, id: Str, user_id: Str, language_id: Text? = none) {
+fn send(
+  edit db: State,
+  id: Str,
+  user_id: Str,
+  language_id: Text? = none,
+  text: Passage = "Unalipa 500.",
+) {
   db.renderings.put(id, Rendering {
     phrase_id: "phrase",
     language_id: language_id else id,
-    text: "Unalipa 500.",
+    text,
     signed: signed_by(user_id),
   })
 }
@@ -101,6 +107,20 @@ test "a new rendering is its translator's, and needs a new check" (role: Role) {
   expect not is_allowed("ann", role, db => {
     send(edit db, "new", "ann")
     hand_in(edit db, "new", "chege")
+  })
+}
+
+test "no new rendering has a sentence of its explanation, but one that's been sent stays" {
+  var db = sample_state()
+  explain(edit db, "You pay 500. We never give it back.")
+  send(edit db, "old", "tito", language_id: "new", text: "We never give it back.")
+  expect is_allowed_from(db, "chege", :checker, it => hand_in(edit it, "old", "chege"))
+
+  (text, is_copied) =
+    each(("You pay 500. Hairudishwi.", false), ("Lipa. We never give it back", true))
+  expect is_copied != is_allowed_from(db, "tito", :translator, it => {
+    end(edit it, "old", "tito", :replaced)
+    send(edit it, "new", "tito", text: text)
   })
 }
 

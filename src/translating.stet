@@ -81,8 +81,16 @@ export mutation send(user: User, edit db: State, edit tx: Tx, seen: Seen<Basis>,
   Basis { phrase_id, language_id, edition, .. } = seen.value
   access.permit_in(db, user, :translating, language_id)
   seen.check_unchanged(Basis(db, phrase_id, language_id))
-  if wording.has_copy(text, access.original(db, user, phrase_id).explanation) {
+  explanation = access.original(db, user, phrase_id).explanation
+  if wording.has_copy(text, explanation) {
     fail calls.invalid("Take the original out, since the checker mustn't see it.", field: "text")
+  }
+
+  if wording.copied_sentence(text, explanation) is some(sentence) {
+    fail calls.invalid(
+      "Translate this sentence, since the checker mustn't see it in English: “{sentence}”",
+      field: "text",
+    )
   }
 
   if db.renderings.find(it => it.current_version, (phrase_id, language_id)) is some((id, current)) {

@@ -2,6 +2,7 @@
 import unicode
 import ./number_words { Decimals, after_comma, scale, word_at }
 import ./tokens
+import ./tokens { is_figure }
 import ./units
 
 // `value` is the same however the number was written, so "5,000" and "five thousand" are both
@@ -104,8 +105,6 @@ fn period_count(words: [Text]) -> Reading? {
   if not units.begins_one_period(words[half_length..]) { return none }
   Reading { value: "0.5", length: half_length + 1 }
 }
-
-fn is_figure(word: Str) -> Bool { word.bytes.any(byte => byte.is_digit()) }
 
 // As in "2,500", "2.5k" or "21st".
 fn figure(words: [Text], touches_next: Bool) -> Reading? {

@@ -17,6 +17,8 @@ pub fn split(text: Str) -> List<Token> {
   tokens
 }
 
+pub fn is_figure(word: Str) -> Bool { word.bytes.any(byte => byte.is_digit()) }
+
 fn token_at(text: Str, start: Int, first: Char) -> Token {
   if is_digit(first) or is_leading_point(text, start) {
     end = figure_end(text, start)
