@@ -32,6 +32,35 @@ test "a term is only listed once" {
   })
 }
 
+const excess = "You bear the first KSh 500 of each loss."
+
+fn twin_of(term: Str) -> Text { "The phrase “{term}” already has that explanation." }
+
+test "an explanation is only listed once, even if its phrase is retired" with test_tabs {
+  play(() => {
+    team = Team().on_phrase(Details { term: "Excess", explanation: excess })
+    team.edna.send(Server.phrases.set_retired(team.phrase_id, each(false, true)))
+    tab = team.edna.open_tab("/phrases/new")
+    tab.type("Term", "Deductible")
+    tab.type("Explanation", "you bear the first KSh 500 of each loss")
+    tab.click("Send to translators")
+    expect tab.is_visible(twin_of("Excess"))
+    expect tab.value("Explanation") == "you bear the first KSh 500 of each loss"
+  })
+}
+
+test "an explanation can't be changed into another phrase's" {
+  play(() => {
+    team = Team()
+      .on_phrase(Details { term: "Excess", explanation: excess })
+      .on_phrase(Details { term: "Deductible", explanation: excess.replace("500", "5,000") })
+    team.publish()
+    expect team.edit_phrase(it => { it.explanation = excess }) fails e
+      and e.message == twin_of("Excess")
+    expect team.stage() is :approved
+  })
+}
+
 test "one editor's save doesn't overwrite another's" with test_tabs {
   play(() => {
     team = Team()
