@@ -1,5 +1,6 @@
+import tasks
 import test_tabs { css }
-import server/scenarios
+import server/scenarios { wait }
 import ./main { play }
 import ./team { Team, waiting_period }
 
@@ -58,6 +59,89 @@ test "an explanation can't be changed into another phrase's" {
     expect team.edit_phrase(it => { it.explanation = excess }) fails e
       and e.message == twin_of("Excess")
     expect team.stage() is :approved
+  })
+}
+
+// Each says something else, though they differ by little more than punctuation.
+const amounts: [Str] = ["2.5 %", "25 %", "2 5 %", ".25 %", "25"]
+
+// What may stand between two words, or after the last.
+const joints: [Str] = [" ", "  ", "\n", "\u{a0}", ", ", ". ", "-", " – ", "” “", " (", "!"]
+
+data Wording { amount: u8, choices: [u8; 9] }
+
+fn Wording.meaning(self) -> Int { @amount % amounts.size }
+
+fn Wording.text(self) -> Text {
+  var text = ""
+  words = "You bear {amounts[@meaning()]} of each loss".words().list()
+  for index, word in words {
+    choice = @choices[index]
+    text.add(if choice < 128 { Text(word) } else { word.upper_ascii() })
+    text.add(joints[choice % joints.size])
+    if words.get(index + 1) == ".25" { text.add(" ") }
+  }
+
+  text
+}
+
+type Writing = add(Wording) | reword(u8, Wording) | retire(u8)
+type Writings = List<Writing> where it.size <= 12
+
+test "a phrase is refused just when another has its explanation" (steps: Writings) {
+  set_time_limit(2m)
+  play(() => {
+    team = Team()
+    var teams: List<Team> = [copy team], meanings: List<Int?> = [none]  // by the term's number
+    for step in steps {
+      (index, wording) = match step {
+        :add(wording) => (teams.size, wording)
+        :reword(choice, wording) => (choice % teams.size, wording)
+        :retire(choice) => {
+          team.edna.send(Server.phrases.set_retired(teams[choice % teams.size].phrase_id, true))
+          continue
+        }
+      }
+
+      written = Details { term: "Term {index}", explanation: wording.text() }
+      twin = meanings.find(wording.meaning())
+      if twin is some(other) and other != index {
+        expect write(edit teams, index, written) fails e and e.message == twin_of("Term {other}")
+      } else {
+        write(edit teams, index, written)
+        if index == meanings.size { meanings.push(none) }
+        meanings[index] = wording.meaning()
+      }
+    }
+  })
+}
+
+// Changes that team's phrase, or adds one if there's no such team yet.
+fn write(edit teams: List<Team>, index: Int, written: Details) {
+  if index < teams.size {
+    teams[index].edit_phrase(it => { it = written })
+  } else {
+    teams.push(teams[0].on_phrase(written))
+  }
+}
+
+test "of three who save one explanation at once, just one succeeds" (delays: [u8; 3]) {
+  play(() => {
+    team = Team()
+    reworded = Edit.of(waiting_period(), Details { term: "Own share", explanation: excess })
+    saves = [
+      team.edna.new_call(Server.phrases.add(Details { term: "Excess", explanation: excess })),
+      team.admin.new_call(Server.phrases.add(Details { term: "Deductible", explanation: excess })),
+      team.admin.new_call(Server.phrases.update(team.phrase_id, reworded)),
+    ]
+
+    replies = tasks.map_index(3, i => {
+      wait(1ms * Int(delays[i] % 3))
+      saves[i].send()
+    })
+
+    expect replies.count(reply => reply.status() == 200) == 1
+    expect replies.count(reply => reply.contains("already has that explanation")) == 2
   })
 }
 
