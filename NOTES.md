@@ -2,7 +2,6 @@
 
 ## Open questions
 Each of these can let a wrong rendering through, or a check that isn't blind. The worst is first.
-- **Should two phrases with the same explanation count as one original?** Today each is separate. One's English can be public while the other's check is open, and a checker who has read it may do that check, with no warning to the editor. The second phrase could be refused, as a repeated term is.
 - **Should the order of the numbers count?** Today it doesn't, so "0722 000 123" passes as "0722 123 000", and "Wait 30 days, and claim in 7 days" as "Wait 7 days, and claim in 30 days". Flagging that would also flag a faithful sentence that's turned round, unless it's only for telephone numbers.
 - **Should "KSh" count after an amount too?** Today it counts only before one. So in "Pay 500 KSh. 30 days later…", the 500 has no unit and the 30 is in shillings. If both texts are worded that way, "30 months" for "30 days" isn't flagged. Nor is "10%" coming back as "10 KSh".
 - **Should "5 M", "5mn" and "2B" be millions and billions?** Today they're 5 and 2, so "KSh 5 M" passes as "KSh 5".
@@ -25,6 +24,7 @@ Each of these can let a wrong rendering through, or a check that isn't blind. Th
 - Nobody checks a phrase whose original the app has shown them, or could have shown them in an earlier role.
 - Nobody checks their own rendering.
 - No rendering is accepted that has, word after word, a whole sentence of its explanation with five or more words besides its figures. Capitals and punctuation make no difference. A sentence ends with its line, or at ".", "!" or "?" before a space.
+- No change gives two phrases the same explanation, even if one is retired. Capitals, spacing and the punctuation between or after words make no difference.
 
 ### The comparison
 - Every number that's missing or added on the way back is flagged.
@@ -51,6 +51,8 @@ Each of these can let a wrong rendering through, or a check that isn't blind. Th
 - A required word matches as a whole word, whatever its capitals, and in the singular or the plural. Only the likeliest irregular plurals are known, such as "calves", "oxen", "herdsmen" and "children".
 - Flags are worked out whenever the texts are shown. An approved rendering stays approved even if it now shows a flag.
 - A term is listed once, whatever its capitals, and each required word has to be in its explanation.
+- An editor whose explanation another phrase has is told that phrase's term. Twins that are already saved stay, and their other fields can be changed. A twin's explanation can be changed only to one that no other phrase has.
+- In telling twins apart, a figure's decimal point counts, and so do "%" and symbols such as "$". An apostrophe doesn't, and nor does the comma in "5,000".
 - Any translator of a language may revise its rendering. If that was approved, it leaves the phrasebook at once. The same words can be sent again only after a return or a change to the explanation.
 - Changing a phrase's term, topic, required words or note leaves its renderings where they are.
 - A check isn't reserved: the first to be handed in counts. A checker may check a later rendering of the same phrase, since they still haven't seen its original.

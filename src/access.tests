@@ -57,7 +57,7 @@ fn set_up_users(name: Str) -> Customer {
   team.translate("Subiri, {name}.")
 
   // This one stays in the phrasebook.
-  public = Details { term: "Premium {name}", explanation: "What you pay." }
+  public = Details { term: "Premium {name}", explanation: "What you pay, {name}." }
   team.on_phrase(public).publish("Unacholipa.")
   Customer {
     people: [team.admin, team.edna, team.tito, team.chege],

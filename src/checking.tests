@@ -56,7 +56,8 @@ test "each checker's own checks are listed newest first, in whatever order they 
     team = Team()
     checkers = [copy team.chege, invited("cara", :checker, [team.language_id]).0]
     for n in 0..choices.size {
-      team.on_phrase(Details { term: "Term {n}", explanation: "What you pay." }).translate()
+      team.on_phrase(Details { term: "Term {n}", explanation: "What you pay in Zone {n}." })
+        .translate()
     }
 
     var handed_in: List<List<Text>> = [[], []]

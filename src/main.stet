@@ -33,8 +33,17 @@ claim never uses private_rows.read_as except [
 
 // No other export can look at an original. Before you add one, read secrecy.stet.
 claim never uses access.visible_original except [
-  phrasebook.read, checking.sheet, phrases.one, phrases.update, reviewing.queue, reviewing.one,
-  reviewing.approve, reviewing.send_back, translating.worksheet, translating.send,
+  phrasebook.read,
+  checking.sheet,
+  phrases.one,
+  phrases.add,
+  phrases.update,
+  reviewing.queue,
+  reviewing.one,
+  reviewing.approve,
+  reviewing.send_back,
+  translating.worksheet,
+  translating.send,
 ]
 
 // Nothing else can make someone a checker, and so skip the record of what they may have seen.

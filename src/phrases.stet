@@ -2,6 +2,7 @@
 import calls { Edit }
 import unicode
 import server/backend { Staff, Tx, User }
+import server/private_rows
 import server/private_rows { Private }
 import ../share/stages { Stage }
 import ../share/topics { Topic }
@@ -57,9 +58,13 @@ export query one(user: User, db: State, id: Text) -> ShownPhrase {
   }
 }
 
-export mutation add(_: Staff, edit db: State, edit tx: Tx, written: Details) -> Text {
+export mutation add(user: User, edit db: State, edit tx: Tx, written: Details) -> Text {
+  claim before access.visible_original() { access.is_writer(user) }
+
+  access.permit(user, :editing)
   id = tx.new_id()
   check_details(db, id, written)
+  check_has_no_twin(db, user, id, written.explanation)
   db.phrases.insert(id, Phrase { term: written.term, topic: written.topic })
   db.originals.insert(id, Private(id, written.original()))
   id
@@ -74,12 +79,18 @@ export mutation update(
 ) -> Details {
   claim before access.visible_original() { access.is_writer(user) }
 
+  // A twin that's already saved can still have its other fields changed.
+  claim before check_has_no_twin(_, _, _, explanation) {
+    access.visible_original(old db, user, id)?.explanation != explanation
+  }
+
   access.permit(user, :editing)
   saved = details(db, user, id)
   written = change.over(saved)
   check_details(db, id, written)
   var phrase = Phrase { ..access.phrase(db, id), term: written.term, topic: written.topic }
   if written.explanation != saved.explanation {
+    check_has_no_twin(db, user, id, written.explanation)
     phrase.edition += 1
     outdate_renderings(edit db, tx, id)
   }
@@ -126,6 +137,26 @@ fn check_details(db: State, id: Str, written: Details) {
   for word in written.required_words {
     if wording.find(written.explanation, word).is_empty() {
       fail calls.invalid("“{word}” is required, but it isn't in the explanation.")
+    }
+  }
+}
+
+// A twin's English could be public while this phrase is being checked. A retired one may come back.
+fn check_has_no_twin(db: State, user: User, id: Str, explanation: Str) {
+  claim if succeeds {
+    every other_id: Text {
+      if other_id != id
+          and db.originals.row(other_id)?.read(private_rows.read_as(other_id)) is some(other) {
+        not wording.is_same_text(explanation, other.explanation)
+      }
+    }
+  }
+
+  for other_id in db.originals.all().keys() {
+    if other_id == id { continue }
+    if wording.is_same_text(explanation, access.original(db, user, other_id).explanation) {
+      term = access.phrase(db, other_id).term
+      fail calls.invalid("The phrase “{term}” already has that explanation.", field: "explanation")
     }
   }
 }

@@ -164,6 +164,20 @@ pub State is saved_state.Stored {
     rewording = tx.keeps_rule("no rendering outlives a change to its explanation", none_are_left)
     proved require rewording
 
+    // Twins that were saved before this rule stay, until one's explanation is changed.
+    are_unique = originals.all_changes(before.originals, (id, old_row, new_row) => {
+      reader = private_rows.read_as(id)
+      now = new_row?.read(reader) else return true
+      if old_row?.read(reader) is some(was) and was.explanation == now.explanation { return true }
+      originals.all().to_list().all(((other_id, stored)) => {
+        other = stored.read(private_rows.read_as(other_id)) else return true
+        other_id == id or not wording.is_same_text(now.explanation, other.explanation)
+      })
+    })
+
+    twinning = tx.keeps_rule("no change gives two phrases the same explanation", are_unique)
+    proved require twinning
+
     // Ending a rendering can finish its check, and so make its original public.
     causes_are_true = renderings.all_changes(before.renderings, (_, _, new_row) => {
       row = new_row else return true

@@ -219,6 +219,21 @@ test "no rendering outlives a change to its explanation" {
   })
 }
 
+test "no change gives two phrases the same explanation, but twins that are saved stay" {
+  var db = sample_state()
+  explain_other(edit db, "You pay 600.")
+  (explanation, is_twin) = each(("you pay 500", true), ("You pay 5,000.", false))
+  expect is_allowed("edna", :editor, it => explain_other(edit it, explanation)) != is_twin
+  expect is_allowed_from(db, "edna", :editor, it => explain_other(edit it, explanation)) != is_twin
+
+  explain_other(edit db, explanation)
+  expect is_allowed_from(db, "edna", :editor, it => explain(edit it, "You pay 500.", "Be brief."))
+}
+
+fn explain_other(edit db: State, explanation: Text) {
+  db.originals.put("other", Private("other", Original { explanation }))
+}
+
 // An earlier version of the app, which flagged less, may have saved such an approval.
 test "an approval with no reason stands, even if its texts are flagged today" {
   var db = sample_state()

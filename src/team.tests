@@ -33,7 +33,7 @@ pub data Team {
   phrase_id: Text,
 }
 
-// A `suffix` goes on each name, so that two teams can share a server.
+// A `suffix` goes on each name and on the explanation, so that two teams can share a server.
 pub fn Team.new(suffix: Str = "") -> Team {
   (edna, _) = invited("edna{suffix}", :editor)
   language_id = edna.send(Server.languages.add("Swahili{suffix}"))
@@ -44,6 +44,7 @@ pub fn Team.new(suffix: Str = "") -> Team {
     phrase_id: edna.send(Server.phrases.add(Details {
       ..waiting_period(),
       term: "Waiting period{suffix}",
+      explanation: "{explanation}{suffix}",
     })),
     edna,
     language_id,

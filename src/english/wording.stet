@@ -1,4 +1,5 @@
-// Finds a required word, a run of words or a copy of an original in a text.
+// Finds a required word, a run of words or a copy of an original in a text, and tells whether two
+// texts are the same.
 import unicode
 import ./tokens
 
@@ -34,8 +35,8 @@ pub fn has_copy(text: Str, original: Str) -> Bool {
 // A shorter sentence may be a name, which has to stay in English.
 const fewest_telling_words = 5
 
-// Returns the first sentence of `original` that's long enough to matter, and is in `text` word after
-// word, whatever its capitals and punctuation.
+// Returns the first sentence of `original` that's long enough to matter, and is in `text` word
+// after word, whatever its capitals and punctuation.
 pub fn copied_sentence(text: Str, original: Str) -> Text? {
   // A translator is only ever told to take out a sentence of the original.
   claim if result is some(sentence) { sentences(original).has(sentence) }
@@ -89,6 +90,31 @@ fn has_run(parts: [Text], wanted: Str) -> Bool {
   }
 
   false
+}
+
+// Capitals, spacing and punctuation make no difference, unless they make another figure, as in
+// "2.5" and "25".
+pub fn is_same_text(text: Str, other: Str) -> Bool {
+  // Texts with different figures are never taken for each other.
+  claim if result { figures(text) == figures(other) }
+
+  run_together(text) == run_together(other) and figures(text) == figures(other)
+}
+
+fn run_together(text: Str) -> Text {
+  plain = unicode.name_key(unicode.nfkc(text))
+  unicode.split_where(plain, is_space_or_punctuation).join("")
+}
+
+// Unicode calls "%" punctuation, but it's a unit.
+fn is_space_or_punctuation(c: Char) -> Bool {
+  c.is_space()
+    or unicode.is_default_ignorable(c)
+    or (c != '%' and unicode.category(c).label.starts_with("P"))
+}
+
+fn figures(text: Str) -> List<Text> {
+  tokens.split(text).map(token => token.text).filter(word => tokens.is_figure(word))
 }
 
 fn is_sign(token: tokens.Token) -> Bool {
@@ -153,5 +179,11 @@ expect not has_copy("Lipa.", "…")
 
 expect copied_sentence("You cant claim over KSh5000.", "Wait. You can’t claim over KSh 5,000")
   == "You can’t claim over KSh 5,000"
-expect copied_sentence(each("", "You can claim after 3 days"), "You can claim after 30 days.") is none
+
+expect copied_sentence(each("", "You can claim after 3 days"), "You can claim after 30 days.")
+  is none
+
 expect copied_sentence("Then you pay us again", "Pay Ksh.500.Then you pay us again.") is none
+
+expect is_same_text("It’s KSh 5,000, or 10 %.", "“it's ksh5000 or 10%”")
+expect not is_same_text("A calf is covered.", each("A calf is not covered.", "Is a calf covered?"))
