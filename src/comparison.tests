@@ -96,6 +96,17 @@ test "a unit is found past a closing bracket or \"head of\"" {
   expect flags("Insure 5 cows in Zone 2.", [], "In Zone 2, insure five head of cattle.") == Flags {}
 }
 
+test "\"KSh\" after an amount belongs to that amount" {
+  expect flags(
+    "Pay 500 KSh. 30 days later, cover starts.",
+    [],
+    "Pay 500 KSh. 30 months later, cover starts.",
+  ) == Flags { changed_units: [change("30", "days", "months")] }
+  expect flags("You bear 10% of the loss.", [], "You bear 10 KSh of the loss.")
+    == Flags { changed_units: [change("10", "percent", "shillings")] }
+  expect flags("In 2027 KSh 500 a month is due.", [], "Pay 500 KSh a month in 2027.") == Flags {}
+}
+
 test "each mention of a number has to keep its unit" {
   compared = compare(
     "Wait 30 days, then claim within 30 days.",
