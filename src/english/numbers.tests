@@ -147,11 +147,16 @@ const gaps: [Str] = [
   " ", "-", " working ", " business ", " Calendar ", " full ", " whole ", " full working ",
 ]
 
+const signs: [Str] = ["KSh", "KShs", "KES", "Sh", "Shs", "ksh", "KSHS", "Kes", "SH", "shs"]
+
 // Each way to write a unit, with "#" for the number, and the unit that it means.
 fn unit_forms() -> List<(Text, Text)> {
   var forms: List<(Text, Text)> = [("#%", "percent")]
-  for sign in ["KSh", "KShs", "KES", "Sh", "Shs", "ksh", "KSHS", "Kes", "SH", "shs"] {
+  for sign in signs {
     for gap in ["", " ", ".", ". "] { forms.push(("{sign}{gap}#", "shillings")) }
+    for end in [".", ".\n", ",", " each"] {
+      forms.extend([("#{sign}{end}", "shillings"), ("# {sign}{end}", "shillings")])
+    }
   }
 
   for form in ["#/=", "#/-", "# /=", "# /-", "KSh #/-"] { forms.push((form, "shillings")) }
@@ -174,6 +179,29 @@ test "a unit is read however it's written, whatever is beside it" (n: u16, other
   for (form, unit) in forms {
     expect quantities("{neighbor} {form.replace("#", Int(n).with_commas())} {neighbor}")
       == ["7 {other_unit}", "{n} {unit}", "7 {other_unit}"]
+  }
+}
+
+test "a sign between two numbers belongs to just one of them" (n: u16, choice: u8) {
+  sign = signs[choice % signs.size]
+  for (next, value) in [("7", "7"), ("seven", "7"), ("a million", "1000000"), ("7 goat", "7")] {
+    for gap in [" ", "\u{a0}", "."] {
+      expect quantities("in {n} {sign}{gap}{next}") == ["{n}", "{value} shillings"]
+    }
+
+    for stop in [". ", ".\n", ".\u{a0}"] {
+      text = "{n} {sign}{stop}{next}"
+      expect quantities(text) == ["{n} shillings"] + quantities(next)
+      expect quantities("5 {sign}. {text}") == ["5 shillings"] + quantities(text)
+
+      // Neither of these needs the sign.
+      expect quantities("KSh {text}") == ["{n} shillings", "{value} shillings"]
+      expect quantities("once {sign}{stop}{next}") == ["1 times", "{value} shillings"]
+    }
+  }
+
+  for next in ["", "a month", "half a year", "a full season", "twice", "a fortnight"] {
+    expect quantities("{n} {sign} {next}") == ["{n} shillings"] + quantities(next)
   }
 }
 
