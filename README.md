@@ -15,7 +15,7 @@ Open the address that it prints, and choose "Team sign-in". Add a language, invi
 ## How numbers are read, and the limits
 
 No rule reads all English rightly, so an editor still has to read both texts. These are the only units that the app knows:
-- **Shillings:** KSh, KShs, KES, Sh or Shs before the amount, in any capitals and with or without a full stop or a space, or "/=", "/-", "shillings" or "bob" after it.
+- **Shillings:** KSh, KShs, KES, Sh or Shs before the amount, in any capitals and with or without a full stop or a space, or any of those, "/=", "/-", "shillings" or "bob" after it. A sign between two numbers goes with the second in "in 2027 KSh 500", and with the first in "500 KSh. 30 days later". So "the first KSh. 500" is misread, and flagged needlessly against "the first 500 shillings".
 - **Percent:** "%", "percent" or "per cent".
 - **Periods:** hours, days, weeks, months, seasons and years. A fortnight is 14 days.
 - **Times:** "3 times", "once", "twice", "thrice", "double" and "triple". "Once" is always 1 time, even in "once you pay".
@@ -35,7 +35,7 @@ The app doesn't notice:
 - **One number standing in for another of the same value,** if neither has a known unit. "Zone 1" passes as "your first payment".
 - **Two numbers of the same unit changing places.** "Wait 30 days, and claim in 7 days" passes as "Wait 7 days, and claim in 30 days". It never looks at the order of the numbers, even in a telephone number.
 - **A change between two units that it doesn't know,** as from "30 minutes" to "30 nights", or from "30 dry days" to "30 dry months". In "5 to 10 days" and "thirty (30) days", only the second number has a unit.
-- **The unit after a number that happens to follow a sign for shillings.** In "pay 500 KSh 30 days before", the 30 is read as shillings.
+- **The unit after a number that comes straight after a sign for shillings.** In "pay 500 KSh 30 days before", the 30 is read as shillings.
 - **A number that it can't read,** such as "Zone II", "a decade", "a couple", or the millions of "5 M" and "5mn".
 - **"7 working days" coming back as "7 calendar days".**
 

@@ -12,32 +12,53 @@ pub data Number { value: Text, unit: Text?, start: Int, end: Int }
 // `length` is how many tokens it took. It has a `unit` only if those tokens say what they count.
 data Reading { value: Text, unit: Text? = none, length: Int = 1 }
 
+// A reading of the tokens from `start` up to `end`.
+data Mention { value: Text, unit: Text?, start: Int, end: Int }
+
 pub fn find(text: Str) -> List<Number> {
   parts = tokens.split(text)
 
   // A hyphen isn't a token, but "/-" needs its own, or "500/- 30 days" would have a fraction.
-  words: List<Text> =
+  var words: List<Text> =
     parts.map(it => if text[it.start..].starts_with("/-") { "/-" } else { it.text })
-  var found = List<Number>(), index = 0
+  mentions = read_numbers(words, parts)
+  var found = List<Number>()
+  for index, Mention { value, unit, start, end } in mentions {
+    // Once a sign is spelled out, it's this number's unit and can't be the next one's.
+    if unit is none and units.sign_after(words, start, end) is some(sign) {
+      leads_on = mentions.get(index + 1) is some(next)
+        and next.unit is none
+        and units.sign_before(words, next.start, next.end) == sign
+        and not tokens.begins_with_full_stop(text[parts[sign].end..])
+      if not leads_on { words[sign] = "shillings" }
+    }
+
+    number = Number {
+      value,
+      unit: unit else units.of_number(words, start, end),
+      start: parts[start].start,
+      end: parts[end - 1].end,
+    }
+
+    is_no_one = word_at(words, start - 1) == "no" and words[start..end] == ["one"]
+    if not (is_no_one and means_nobody(text, number)) { found.push(number) }
+  }
+
+  found
+}
+
+fn read_numbers(words: [Text], parts: [tokens.Token]) -> List<Mention> {
+  var found = List<Mention>(), index = 0
   while index < words.size {
     touches_next = parts.get(index + 1)?.start == parts[index].end
-    reading = read_number(words[index..], touches_next) else {
+    Reading { value, unit, length } = read_number(words[index..], touches_next) else {
       // "At that point two cows die" has no decimal.
       index += if words[index..] is ["this" | "that" | "which", "point", ..] { 2 } else { 1 }
       continue
     }
 
-    next = index + reading.length
-    number = Number {
-      value: reading.value,
-      unit: reading.unit else units.of_number(words, index, next),
-      start: parts[index].start,
-      end: parts[next - 1].end,
-    }
-
-    is_no_one = word_at(words, index - 1) == "no" and words[index..next] == ["one"]
-    if not (is_no_one and means_nobody(text, number)) { found.push(number) }
-    index = next
+    found.push(Mention { value, unit, start: index, end: index + length })
+    index += length
   }
 
   found

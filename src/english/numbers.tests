@@ -154,9 +154,7 @@ fn unit_forms() -> List<(Text, Text)> {
   var forms: List<(Text, Text)> = [("#%", "percent")]
   for sign in signs {
     for gap in ["", " ", ".", ". "] { forms.push(("{sign}{gap}#", "shillings")) }
-    for end in [".", ".\n", ",", " each"] {
-      forms.extend([("#{sign}{end}", "shillings"), ("# {sign}{end}", "shillings")])
-    }
+    for end in [".", ".\n", ",", " each"] { forms.push(("# {sign}{end}", "shillings")) }
   }
 
   for form in ["#/=", "#/-", "# /=", "# /-", "KSh #/-"] { forms.push((form, "shillings")) }
@@ -184,13 +182,14 @@ test "a unit is read however it's written, whatever is beside it" (n: u16, other
 
 test "a sign between two numbers belongs to just one of them" (n: u16, choice: u8) {
   sign = signs[choice % signs.size]
+  amount: Text = "{n}{each("", " ")}{sign}"
   for (next, value) in [("7", "7"), ("seven", "7"), ("a million", "1000000"), ("7 goat", "7")] {
     for gap in [" ", "\u{a0}", "."] {
-      expect quantities("in {n} {sign}{gap}{next}") == ["{n}", "{value} shillings"]
+      expect quantities("in {amount}{gap}{next}") == ["{n}", "{value} shillings"]
     }
 
     for stop in [". ", ".\n", ".\u{a0}"] {
-      text = "{n} {sign}{stop}{next}"
+      text = "{amount}{stop}{next}"
       expect quantities(text) == ["{n} shillings"] + quantities(next)
       expect quantities("5 {sign}. {text}") == ["5 shillings"] + quantities(text)
 
@@ -201,7 +200,7 @@ test "a sign between two numbers belongs to just one of them" (n: u16, choice: u
   }
 
   for next in ["", "a month", "half a year", "a full season", "twice", "a fortnight"] {
-    expect quantities("{n} {sign} {next}") == ["{n} shillings"] + quantities(next)
+    expect quantities("{amount} {next}") == ["{n} shillings"] + quantities(next)
   }
 }
 
@@ -218,7 +217,7 @@ expect quantities("5 head, 6 of your goats, 7 (days), 8 head goats") == ["5", "6
 expect quantities("(a) Day or night, or a head of year").is_empty()
 expect quantities("KSh five hundred, or KSh 500 goat cover") == ["500 shillings", "500 shillings"]
 expect quantities("KSh a thousand, or in KSh a 30-day fee") == ["1000 shillings", "30 days"]
-expect quantities("5 fish. 6 KSh, 7 working") == ["5", "6", "7"]
+expect quantities("5 fish. 6 KSh, 7 working") == ["5", "6 shillings", "7"]
 
 test "a number is the same after \"no\", unless the two mean nobody" (drawn: u32) {
   number = each("one", "One", "one and a half", "one third", "one hundred and one", spell(drawn))

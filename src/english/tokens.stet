@@ -45,6 +45,12 @@ fn is_hyphen(c: Char) -> Bool { c is '-' | '\u{2010}' | '\u{2011}' }
 
 pub fn begins_with_hyphen(text: Str) -> Bool { first_char(text) is some(c) and is_hyphen(c) }
 
+// It takes a space after it, so the point in "Ksh.500" isn't one.
+pub fn begins_with_full_stop(text: Str) -> Bool {
+  rest = unicode.trim(text).strip_prefix(".") else return false
+  first_char(rest) is some(c) and c.is_space()
+}
+
 fn is_separator(c: Char) -> Bool {
   is_hyphen(c) or c.is_space() or unicode.category(c) is :space_separator
 }

@@ -2,26 +2,36 @@
 import unicode
 import ./number_words { scale, word_at }
 
-// The number is `words[start..end]`. A sign for shillings outranks the word after it, so "KSh 500
-// goat cover" isn't goats. But the "a" of "500 KSh a month" is only a number because of its period.
+// The number is `words[start..end]`, here and below. A sign for shillings outranks the word after
+// it, so "KSh 500 goat cover" isn't goats.
 pub fn of_number(words: [Text], start: Int, end: Int) -> Text? {
-  has_article = word_at(words, start - 1) == "a" and scale(words[start]) is not none  // "a million"
-  before = words[..if has_article { start - 1 } else { start }]
-  is_amount = ends_with_shilling_sign(before) and not begins_one_period(words[end - 1..])
-  if is_amount { "shillings" } else { at_start(words[end..]) }
+  if sign_before(words, start, end) is none { at_start(words[end..]) } else { "shillings" }
 }
+
+// Where the sign for shillings is that leads into the number. The "a" of "500 KSh a month" is only
+// a number because of its period, so it's no amount.
+pub fn sign_before(words: [Text], start: Int, end: Int) -> Int? {
+  if begins_one_period(words[end - 1..]) { return none }
+  has_article = word_at(words, start - 1) == "a" and scale(words[start]) is not none  // "a million"
+  last = if has_article { start - 2 } else { start - 1 }
+  at = if word_at(words, last) == "." { last - 1 } else { last }
+  if is_shilling_sign(word_at(words, at)) { at } else { none }
+}
+
+// Where the sign for shillings is that follows the number, unless that has a sign already.
+pub fn sign_after(words: [Text], start: Int, end: Int) -> Int? {
+  if sign_before(words, start, end) is not none { return none }
+  at = words.size - past_gap(words[end..]).size
+  if is_shilling_sign(word_at(words, at)) { at } else { none }
+}
+
+fn is_shilling_sign(word: Str) -> Bool { word is "ksh" | "kshs" | "kes" | "sh" | "shs" }
 
 // As in "an hour" or "a full year".
 pub fn begins_one_period(words: [Text]) -> Bool {
   word_at(words, 0) is "a" | "an"
     and word_at(past_qualifiers(words[1..]), 0) is "hour" | "day" | "week" | "month" | "season"
       | "year"
-}
-
-fn ends_with_shilling_sign(words: [Text]) -> Bool {
-  last = words.size - 1
-  at = if word_at(words, last) == "." { last - 1 } else { last }
-  word_at(words, at) is "ksh" | "kshs" | "kes" | "sh" | "shs"
 }
 
 fn at_start(words: [Text]) -> Text? {
