@@ -201,6 +201,14 @@ test "a telephone number can't lose a digit" {
     == Flags { missing_numbers: ["000"], added_numbers: ["00"] }
 }
 
+test "a telephone number can't be shuffled, but can be grouped another way" {
+  expect flags("Call 0722 000 123.", [], "Call 0722 123 000.")
+    == Flags { missing_numbers: ["0722000123"], added_numbers: ["0722123000"] }
+  expect flags("Call 0722 000 123.", [], "Call 0722000123.") == Flags {}
+  expect flags("Call 0722 000 123 24 hours a day.", [], "Call 0722.000.123, 24 hours a day.")
+    == Flags {}
+}
+
 test "the M of M-Pesa isn't a million" {
   expect flags(
     "Pay KSh 500 by M-Pesa. The fund holds KSh 3m.",
