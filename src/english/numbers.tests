@@ -140,6 +140,53 @@ test "a whole figure keeps every one of its digits" (choices: List<u8>) {
   expect values("Call {digits}, or {digits} {digits}-{digits}.") == List.filled(4, digits)
 }
 
+// Each of the last nine digits is drawn with what goes before it, which is often nothing.
+fn telephone_number(drawn: [(u8, u8)]) -> (Text, Text) {
+  joints = ["", "", "", "", " ", "\u{a0}", "-", "\u{2011}", "."]
+  var digits = "0", written = "0"
+  for (digit, joint) in drawn {
+    if digits.size >= 3 { written.add(joints[joint % joints.size]) }
+    digits.add("{digit % 10}")
+    written.add("{digit % 10}")
+  }
+
+  (digits, written)
+}
+
+test "a telephone number is its ten digits, however they're grouped and whatever is beside them" (
+  drawn: [(u8, u8); 9],
+) {
+  (digits, written) = telephone_number(drawn)
+  for before in ["", "Tel.", "(", "Zone 2 ", "24/", "{written} ", "{written}.", "{written} / "] {
+    for after in ["", ".", " 24 hours", "-24", "/4", ", 500", " and a half", " ½", " million"] {
+      expect values(before + written + after) == values(before) + [digits] + values(after)
+    }
+  }
+
+  expect find("Call {written}.")
+    == [Number { value: digits, unit: none, start: 5, end: 5 + written.size }]
+}
+
+test "other groups of figures stay apart" {
+  text = each(
+    "0722 000 12",
+    "0722 000 1234",
+    "7220 000 123",
+    "07 22 00 01 23",
+    "08-01-2027 10",
+    "0722  000 123",
+    "0722 - 000 123",
+    "0722, 000 123",
+    "0722. 000 123",
+    "0722\n000 123",
+  )
+
+  groups = unicode.split_where(text, c => not c.is_digit()).filter(it => it != "")
+  expect values(text) == groups.map(it => Text(it))
+}
+
+expect values("020 123 456 1,000 or 0.0123456789") == ["020", "123", "456", "1000", "0.0123456789"]
+
 const periods: [Str] = ["hour", "day", "week", "month", "season", "year"]
 
 // What may stand between a number and its unit.
