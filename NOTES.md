@@ -2,7 +2,6 @@
 
 ## Open questions
 Each of these can let a wrong rendering through, or a check that isn't blind. The worst is first.
-- **Should the order of the numbers count?** Today it doesn't, so "0722 000 123" passes as "0722 123 000", and "Wait 30 days, and claim in 7 days" as "Wait 7 days, and claim in 30 days". Flagging that would also flag a faithful sentence that's turned round, unless it's only for telephone numbers.
 - **Is a number with a unit of its own "another amount"?** Today it is, as in "in 2027 KSh 500 goat cover". So in "Pay 500 KSh 30 days before", with no comma or full stop, the 500 has no unit and the 30 is in shillings, even on a new line. If both texts are worded that way, "30 months" for "30 days" isn't flagged.
 - **Should "5 M", "5mn" and "2B" be millions and billions?** Today they're 5 and 2, so "KSh 5 M" passes as "KSh 5".
 - **Should "non-refundable" count as the required word "refundable"?** Today it does, as "not refundable" does, since a hyphen is read as a space.
@@ -48,6 +47,7 @@ Each of these can let a wrong rendering through, or a check that isn't blind. Th
 - A sign for shillings before a number outranks a unit after it, so "KSh 500 goat cover" is in shillings. But "a month" and "half a year" are always periods, as in "500 KSh a month".
 - A sign for shillings straight after a number belongs to it and not to the next, unless the number has a sign already or the sign leads straight into another amount, as in "in 2027 KSh 500". One that's followed by a full stop and a space doesn't lead straight on. "A month", "twice" and "a fortnight" are never amounts. What may stand before any other unit may stand before the sign, as in "(500) KSh".
 - "½ a year", "1/2 a year", "a half a year" and "one half a year" are the same as "half a year".
+- Groups of figures that make exactly ten digits are one telephone number, if the first begins with 0 and has three digits or more, and one space, hyphen or full stop stands between each two. It matches only those ten digits, however they're grouped, and its flag shows them. It's never part of a fraction, so "0722 000 123 / 0733 000 456" is two of them.
 - A whole figure keeps its leading zeros even when it's multiplied, so "05k" doesn't match "5k". A figure with a decimal point drops them.
 - A required word matches as a whole word, whatever its capitals, and in the singular or the plural. Only the likeliest irregular plurals are known, such as "calves", "oxen", "herdsmen" and "children".
 - Flags are worked out whenever the texts are shown. An approved rendering stays approved even if it now shows a flag.

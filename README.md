@@ -25,7 +25,7 @@ No rule reads all English rightly, so an editor still has to read both texts. Th
 
 "A" or "an" before hour, day, week, month, season or year is the number 1, and "half a year" is 0.5 years. So "a year" is flagged, needlessly, if it comes back as "every year".
 
-A whole figure of two or more digits that begins with 0, as in a telephone number, matches only those same digits. Each group is a number of its own, so "0722 000 123" is flagged if it comes back as "0722000123".
+A whole figure of two or more digits that begins with 0, as in a telephone number, matches only those same digits. Groups that make ten such digits are one number, so "0722 000 123" matches "0722.000.123" and "0722000123", and not "0722 123 000".
 
 The letters k, m and bn multiply a figure only when they touch it, and the M of M-Pesa never does. A comma after "thousand", "million" or "billion" doesn't end a number that would have gone on without it, so "two thousand, five hundred" is 2,500 even where it was meant as a list.
 
@@ -33,7 +33,8 @@ The letters k, m and bn multiply a figure only when they touch it, and the M of 
 
 The app doesn't notice:
 - **One number standing in for another of the same value,** if neither has a known unit. "Zone 1" passes as "your first payment".
-- **Two numbers of the same unit changing places.** "Wait 30 days, and claim in 7 days" passes as "Wait 7 days, and claim in 30 days". It never looks at the order of the numbers, even in a telephone number.
+- **Two numbers of the same unit changing places.** "Wait 30 days, and claim in 7 days" passes as "Wait 7 days, and claim in 30 days". The order of the numbers doesn't count.
+- **Shuffled groups in any other telephone number,** such as "+254 722 000 123" or "(0722) 000 123". Each group is a number of its own.
 - **A change between two units that it doesn't know,** as from "30 minutes" to "30 nights", or from "30 dry days" to "30 dry months". In "5 to 10 days" and "thirty (30) days", only the second number has a unit.
 - **The unit after a number that comes straight after a sign for shillings.** In "pay 500 KSh 30 days before", the 30 is read as shillings.
 - **A number that it can't read,** such as "Zone II", "a decade", "a couple", or the millions of "5 M" and "5mn".

@@ -198,7 +198,7 @@ test "a number with a fractional part is one number" {
 
 test "a telephone number can't lose a digit" {
   expect flags("Call 0722 000 123.", [], "Call 0722 00 123.")
-    == Flags { missing_numbers: ["000"], added_numbers: ["00"] }
+    == Flags { missing_numbers: ["0722000123"], added_numbers: ["0722", "00", "123"] }
 }
 
 test "a telephone number can't be shuffled, but can be grouped another way" {
@@ -207,6 +207,10 @@ test "a telephone number can't be shuffled, but can be grouped another way" {
   expect flags("Call 0722 000 123.", [], "Call 0722000123.") == Flags {}
   expect flags("Call 0722 000 123 24 hours a day.", [], "Call 0722.000.123, 24 hours a day.")
     == Flags {}
+}
+
+test "a required word may still be one group of a telephone number" {
+  expect flags("Call 0722 000 123.", ["0722"], "Call 0722-000-123.") == Flags {}
 }
 
 test "the M of M-Pesa isn't a million" {

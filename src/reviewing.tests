@@ -124,9 +124,11 @@ test "a telephone number's flags show its digits as they were written" with test
     team = came_back("Call 0722 000 123 or 0733000456.", "Call 0722 00 123 or 073300456.")
     tab = team.edna.open_tab("/review/{team.phrase_id}/{team.language_id}")
     expect tab.texts(css(".flags li")) == [
-      "Number missing: 000",
+      "Number missing: 0722000123",
       "Number missing: 0733000456",
+      "Number added: 0722",
       "Number added: 00",
+      "Number added: 123",
       "Number added: 073300456",
     ]
   })

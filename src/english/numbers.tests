@@ -137,7 +137,9 @@ test "a letter multiplies a figure just when it touches it" (drawn: u16) {
 
 test "a whole figure keeps every one of its digits" (choices: List<u8>) {
   digits = each("0", "00", "7") + choices.map(choice => "{choice % 10}").join("")
-  expect values("Call {digits}, or {digits} {digits}-{digits}.") == List.filled(4, digits)
+  makes_telephone = digits.size == 5 and digits.starts_with("0")
+  expect values("Call {digits}, or {digits} {digits}-{digits}.")
+    == if makes_telephone { [digits, digits + digits, digits] } else { List.filled(4, digits) }
 }
 
 // Each of the last nine digits is drawn with what goes before it, which is often nothing.

@@ -6,10 +6,12 @@ import unicode
 pub data Token { text: Text, start: Int, end: Int }
 
 // Spaces and hyphens only separate tokens, so "twenty-one" is the same as "twenty one".
-pub fn split(text: Str) -> List<Token> {
+// With `joins_telephones`, the groups of "0722 000 123" are one token.
+pub fn split(text: Str, joins_telephones: Bool = false) -> List<Token> {
   var tokens = List<Token>(), start = 0
   while first_char(text[start..]) is some(first) {
-    token = token_at(text, start, first)
+    telephone = if joins_telephones { telephone_at(text, start) } else { none }
+    token = telephone else token_at(text, start, first)
     start = token.end
     if not is_separator(first) { tokens.push(token) }
   }
@@ -34,6 +36,32 @@ fn token_at(text: Str, start: Int, first: Char) -> Token {
   Token { start, end: start + sign.size, text: sign }
 }
 
+const telephone_digits = 10
+
+pub fn is_telephone(word: Str) -> Bool {
+  word.size == telephone_digits and word.starts_with("0") and not word.has('.')
+}
+
+// Its first group begins with 0 and has three digits or more, so that "08-01-2027 10" isn't one.
+fn telephone_at(text: Str, start: Int) -> Token? {
+  first = leading_digits(text[start..])
+  var digits = plain_figure(first), end = start + first.size
+  if digits.size < 3 or not digits.starts_with("0") { return none }
+  while digits.size < telephone_digits {
+    joint = try first_char(text[end..])
+    if not (joint == '.' or is_hyphen(joint) or is_space_in_line(joint)) { return none }
+    end += "{joint}".size
+    group = leading_digits(text[end..])
+    if group.is_empty() { return none }
+    digits.add(plain_figure(group))
+    end += group.size
+  }
+
+  // The 1 of "020 123 456 1,000" isn't a group.
+  if digits.size > telephone_digits or begins_with_thousands(text[end..]) { return none }
+  Token { text: digits, start, end }
+}
+
 fn first_char(text: Str) -> Char? {
   for first in text.chars { return first }
   none
@@ -51,9 +79,9 @@ pub fn begins_with_full_stop(text: Str) -> Bool {
   first_char(rest) is some(c) and c.is_space()
 }
 
-fn is_separator(c: Char) -> Bool {
-  is_hyphen(c) or c.is_space() or unicode.category(c) is :space_separator
-}
+fn is_space_in_line(c: Char) -> Bool { unicode.category(c) is :space_separator }
+
+fn is_separator(c: Char) -> Bool { is_hyphen(c) or c.is_space() or is_space_in_line(c) }
 
 fn leading_digits(text: Str) -> Str { unicode.split_prefix_where(text, is_digit).0 }
 
@@ -73,11 +101,13 @@ fn may_take_full_stop(text: Str) -> Bool {
 }
 
 // A comma is part of a figure only if three digits follow it, as in "5,000" and not in "1,2".
+fn begins_with_thousands(text: Str) -> Bool {
+  text.strip_prefix(",") is some(rest) and leading_digits(rest).char_count() == 3
+}
+
 fn figure_end(text: Str, start: Int) -> Int {
   var end = start + leading_digits(text[start..]).size
-  while text[end..].strip_prefix(",") is some(rest) and leading_digits(rest).char_count() == 3 {
-    end += 1 + leading_digits(rest).size
-  }
+  while begins_with_thousands(text[end..]) { end += 1 + leading_digits(text[end + 1..]).size }
 
   if text[end..].strip_prefix(".") is some(rest) and not leading_digits(rest).is_empty() {
     end += 1 + leading_digits(rest).size

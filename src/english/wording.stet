@@ -113,8 +113,10 @@ fn is_space_or_punctuation(c: Char) -> Bool {
     or (c != '%' and unicode.category(c).label.starts_with("P"))
 }
 
+// They're read a second time, so that a telephone number is one figure whatever is between its groups.
 fn figures(text: Str) -> List<Text> {
-  tokens.split(text).map(token => token.text).filter(word => tokens.is_figure(word))
+  apart = tokens.split(text).map(token => token.text).filter(word => tokens.is_figure(word))
+  tokens.split(apart.join(" "), joins_telephones: true).map(token => token.text)
 }
 
 fn is_sign(token: tokens.Token) -> Bool {
@@ -186,4 +188,5 @@ expect copied_sentence(each("", "You can claim after 3 days"), "You can claim af
 expect copied_sentence("Then you pay us again", "Pay Ksh.500.Then you pay us again.") is none
 
 expect is_same_text("It’s KSh 5,000, or 10 %.", "“it's ksh5000 or 10%”")
+expect is_same_text("Call 0722 000 123", each("Call 0722000123", "Call (0722)  000.123"))
 expect not is_same_text("A calf is covered.", each("A calf is not covered.", "Is a calf covered?"))
