@@ -3,8 +3,8 @@
 ## Open questions
 Each of these can let a wrong rendering through, or a check that isn't blind. The worst is first.
 - **Is a number with a unit of its own "another amount"?** Today it is, as in "in 2027 KSh 500 goat cover". So in "Pay 500 KSh 30 days before", with no comma or full stop, the 500 has no unit and the 30 is in shillings, even on a new line. If both texts are worded that way, "30 months" for "30 days" isn't flagged.
-- **Should "5 M", "5mn" and "2B" be millions and billions?** Today they're 5 and 2, so "KSh 5 M" passes as "KSh 5".
-- **Should "non-refundable" count as the required word "refundable"?** Today it does, as "not refundable" does, since a hyphen is read as a space.
+- **Should the full stop in "KSh. 500" end a sentence?** Today it does, as any does before a space. So "You must pay KSh. 500 for each goat" is two sentences of under five words, and can reach the checker in English unless it's the whole explanation.
+- **Should "+254 722 000 123" and "(0722) 000 123" be telephone numbers?** Today they aren't, so their groups can still be shuffled with no flag.
 
 ## Rules that must always hold
 

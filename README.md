@@ -37,8 +37,9 @@ The app doesn't notice:
 - **Shuffled groups in any other telephone number,** such as "+254 722 000 123" or "(0722) 000 123". Each group is a number of its own.
 - **A change between two units that it doesn't know,** as from "30 minutes" to "30 nights", or from "30 dry days" to "30 dry months". In "5 to 10 days" and "thirty (30) days", only the second number has a unit.
 - **The unit after a number that comes straight after a sign for shillings.** In "pay 500 KSh 30 days before", the 30 is read as shillings.
-- **A number that it can't read,** such as "Zone II", "a decade", "a couple", or the millions of "5 M" and "5mn".
+- **A number that it can't read,** such as "Zone II", "a decade", "a couple", or the millions of "5 M" and "5mn". "5 M" is 5, so "KSh 5 M" passes as "KSh 5".
 - **"7 working days" coming back as "7 calendar days".**
+- **A "not" that's added or lost,** unless it's a required word that no longer comes back at all. "Not refundable" and "non-refundable" both have the required word "refundable".
 
 ## What can still give an original away
 
