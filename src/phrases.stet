@@ -58,9 +58,10 @@ export query one(user: User, db: State, id: Text) -> ShownPhrase {
   }
 }
 
-export mutation add(user: User, edit db: State, edit tx: Tx, written: Details) -> Text {
-  claim before access.visible_original() { access.is_writer(user) }
+export mutation add(staff: Staff, edit db: State, edit tx: Tx, written: Details) -> Text {
+  claim before access.visible_original() { access.is_writer(User.of_staff(staff)) }
 
+  user = User.of_staff(staff)
   access.permit(user, :editing)
   id = tx.new_id()
   check_details(db, id, written)

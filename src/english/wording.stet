@@ -113,7 +113,8 @@ fn is_space_or_punctuation(c: Char) -> Bool {
     or (c != '%' and unicode.category(c).label.starts_with("P"))
 }
 
-// They're read a second time, so that a telephone number is one figure whatever is between its groups.
+// They're read a second time, so that a telephone number is one figure whatever is between its
+// groups.
 fn figures(text: Str) -> List<Text> {
   apart = tokens.split(text).map(token => token.text).filter(word => tokens.is_figure(word))
   tokens.split(apart.join(" "), joins_telephones: true).map(token => token.text)
