@@ -45,7 +45,7 @@ The app doesn't notice:
 
 A rendering is refused if it has the whole explanation, or a whole sentence of five or more words. An explanation is refused if another phrase has it. The app doesn't notice:
 - **A copy of the note for translators, or of an earlier wording.**
-- **A near twin:** a phrase whose explanation differs from another's by a word or a number. One's English can be public while the other is being checked. The same goes for twins that were saved before they were refused, and nothing lists those.
+- **A near twin:** a phrase whose explanation differs from another's by a word, a number or a symbol. One's English can be public while the other is being checked. The same goes for twins that were saved before they were refused, and nothing lists those.
 - **A shorter sentence, a part of one, or one with a word changed.** The full stop in "KSh. 500" ends a sentence, and one before a closing quotation mark doesn't.
 
 ## What's proved, and what's only tested
@@ -54,7 +54,7 @@ A rendering is refused if it has the whole explanation, or a whole sentence of f
 |-|-|
 | Translators and editors can read an original. The public can just when its phrase is approved in some language, isn't retired and has no open check. A signed-in checker also has to be on record as having seen it. Only one function gives an original out. | That signing in finds the right person and role. |
 | What a hidden original says makes no difference to the phrasebook or to a checker's sheet, or to their refusals. No other query or mutation looks at an original for a checker or the public. | That nothing copies an original to where they can read it, that a rendering with its whole original in it is refused, and that a checker's work never shows the term. |
-| No new rendering is saved if a sentence of its explanation is found in it. | Finding the sentence, and that the translator is shown it. |
+| No new rendering is saved if a sentence of its explanation is found in it. | Finding each sentence of five or more words, and that the translator is shown it. |
 | No phrase is given an explanation that's found to be the same as another's, retired or not. | Telling when two are the same, and that the editor is told the other term. |
 | No record of having seen an original is erased, and nobody who has one can check that phrase. Only one function changes a member's role. If it's told that a new checker was a translator or an editor, it puts them on record for every phrase. | That it's told their real role, and whether they had accepted their invitation. Who may give out roles. |
 | People translate and check only in their own languages, and never a retired phrase. Nobody checks their own rendering. | Which checks a checker is offered. |
