@@ -1,29 +1,35 @@
 # Notes
 
 ## Open questions
-Each of these can let a wrong rendering through, or a check that isn't blind. The worst is first.
-- **Is a number with a unit of its own "another amount"?** Today it is, as in "in 2027 KSh 500 goat cover". So in "Pay 500 KSh 30 days before", with no comma or full stop, the 500 has no unit and the 30 is in shillings, even on a new line. If both texts are worded that way, "30 months" for "30 days" isn't flagged.
-- **Should the full stop in "KSh. 500" end a sentence?** Today it does, as any does before a space. So "You must pay KSh. 500 for each goat" is two sentences of under five words, and can reach the checker in English unless it's the whole explanation.
-- **Should "+254 722 000 123" and "(0722) 000 123" be telephone numbers?** Today they aren't, so their groups can still be shuffled with no flag.
+- **How far must a next wording differ from the explanation in use?** Today any change counts, apart from spaces at its ends, so that a comma can be mended without emptying the phrasebook. The English in use is then all but the next wording, and is public whenever no check is open.
 
 ## Rules that must always hold
 
 ### Who may see and do what
-- **Anyone,** such as a field agent, reads the phrasebook with no account. It has approved renderings and no others.
+- **Anyone,** such as a field agent, reads the phrasebook with no account. It has the renderings in use and no others.
 - **A checker** sees the renderings in their languages that need a check, and turns them back into English. They never see another checker's English.
 - **A translator** reads the originals, and writes the renderings in their languages.
-- **An editor** writes the phrases, approves or returns renderings, keeps the list of languages, invites translators and checkers, and chooses their languages.
+- **An editor** writes the phrases and their next wordings, approves or returns renderings, keeps the list of languages, invites translators and checkers, and chooses their languages.
 - **An admin** is an editor who also gives out roles.
 - Each person has one role, and nobody joins without an invitation.
 
+### In use, and in the works
+- In each language a phrase has at most one rendering in use, and one in the works. Sending a rendering replaces only the one in the works.
+- The phrasebook has at most one entry for a phrase in each language, and it was checked and approved against the explanation now in use. Agents never get the old premium in one language and the new in another.
+- No revision and no work on a next wording takes an entry out of the phrasebook, or changes its words, until an editor approves the revision or puts the wording into use.
+- A phrase has at most one next wording. While it has, every rendering sent is of that wording and is compared with it, and the explanation in use can't be changed.
+- An approved rendering of a next wording is ready. It stays out of the phrasebook until the wording is put into use, which happens in all languages in one step.
+- The history keeps every rendering, and says who started, changed, dropped or put into use a next wording, and when.
+
 ### The blind check
-- A phrase's original is hidden from checkers and the public while any of its checks is open, in any language. English that was public is hidden again when a check opens.
+- A phrase's original is hidden from checkers and the public while any of its checks is open, in any language and of either wording. English that was public is hidden again when a check opens.
+- Checkers and the public are never shown a next wording, or a comparison with it, until it's in use.
 - The original is the explanation, with its required words and its note for translators. The term stays public, though a checker's work never shows it.
-- A check is open from when its rendering is sent. It's finished when it's handed in, without waiting for approval, or when the rendering is returned or replaced.
-- Nobody checks a phrase whose original the app has shown them, or could have shown them in an earlier role.
+- A check is open from when its rendering is sent. It's finished when it's handed in, without waiting for approval, or when the rendering ends.
+- Nobody checks a phrase whose original the app has shown them, or could have shown them in an earlier role. That goes for its next wording too.
 - Nobody checks their own rendering.
-- No rendering is accepted that has, word after word, a whole sentence of its explanation with five or more words besides its figures. Capitals and punctuation make no difference. A sentence ends with its line, or at ".", "!" or "?" before a space.
-- No change gives two phrases the same explanation, even if one is retired. Capitals, spacing and the punctuation between or after words make no difference.
+- No rendering is accepted that has, word after word, a whole sentence of either of its phrase's wordings with five or more words besides its figures. Capitals and punctuation make no difference. A sentence ends with its line, or at ".", "!" or "?" before a space.
+- No change gives two phrases the same explanation, in use or next, even if one is retired. Capitals, spacing and the punctuation between or after words make no difference.
 
 ### The comparison
 - Every number that's missing or added on the way back is flagged.
@@ -34,9 +40,9 @@ Each of these can let a wrong rendering through, or a check that isn't blind. Th
 - A rendering isn't approved until it has been checked. Only an editor approves it, and not one who translated or checked it.
 - A flagged rendering may be approved, but only with a written reason.
 - A rendering that's changed needs a new check and a new approval.
-- When an explanation is changed, each of its renderings goes back to the translators.
+- When an explanation is changed, each of its renderings ends, whether it's in use or in the works. Starting a next wording ends those in the works, and dropping one ends its own for good.
 - An editor decides only on the texts that were on their screen.
-- A rendering is never returned without a note. It ends in no other way, unless it's replaced or its explanation is changed.
+- A rendering is never returned without a note. It ends in no other way, unless it's replaced, its explanation is changed or dropped, or it's in the works when a next wording is started.
 - Nobody can alter or erase a rendering, a check, an approval or a note once it's been handed in, or sign one with someone else's name.
 
 ## Other rules
@@ -54,17 +60,24 @@ Each of these can let a wrong rendering through, or a check that isn't blind. Th
 - A term is listed once, whatever its capitals, and each required word has to be in its explanation.
 - An editor whose explanation another phrase has is told that phrase's term. Twins that are already saved stay, and their other fields can be changed. A twin's explanation can be changed only to one that no other phrase has.
 - In telling twins apart, a figure's decimal point counts, and so do "%" and symbols such as "$". An apostrophe doesn't, and nor does the comma in "5,000".
-- Any translator of a language may revise its rendering. If that was approved, it leaves the phrasebook at once. The same words can be sent again only after a return or a change to the explanation.
-- Changing a phrase's term, topic, required words or note leaves its renderings where they are.
+- Any translator of a language may revise its rendering. Approving the revision puts it in the old one's place.
+- A rendering is refused if it has the words that are in the works, or if it's a revision with the words in use. Spaces at its ends make no difference. A rendering of a next wording may repeat the words in use, and still needs its own check.
+- A returned revision stays on the translators' list, with its note, until one of them sends another or keeps the words in use. Keeping them needs no check, and goes in the history. It isn't offered while there's a next wording.
+- If the rendering in use is returned while another is in the works, its note is on the translators' list too.
+- An editor is warned before starting a next wording or changing its explanation, and is shown which languages will lose their entry before putting it into use. That's refused if those languages have changed since, or any part of the wording has, even its note. Dropping is refused if the wording has changed.
+- When a next wording is put into use, its renderings that aren't ready carry on where they are, and enter the phrasebook once approved.
+- When a next wording is dropped, a language with a rendering in use has nothing left to do, even if a revision had been returned before. Any other is on the translators' list.
+- Changing a phrase's term, topic, required words or note, or its next wording's required words or note, leaves its renderings where they are.
 - A check isn't reserved: the first to be handed in counts. A checker may check a later rendering of the same phrase, since they still haven't seen its original.
 - A checker confirms that they haven't seen the original, and the editor is warned when it may have been public before the check.
 - Editors are told of each check that nobody can do. A checker who is disabled, or hasn't accepted their invitation, doesn't count.
 - A checker who recognizes a phrase can step aside, and is never offered it again.
 - A signed-in checker sees a public original only by asking for it, and then can't check that phrase again. One who has stepped aside from it, or could read it in an earlier role, needn't ask.
-- An editor can return a rendering at any stage, which calls off its check or takes it out of the phrasebook.
+- A ready rendering's checker isn't offered the original on their sheet, since there's nothing to compare yet. They can ask in the phrasebook for the one in use.
+- An editor can return a rendering at any stage, which calls off its check or takes it out of the phrasebook. If there's one in use and one in the works, the other stays.
 - The phrasebook folds each original away until it's asked for, and leaves it off a printout.
 - While a phrase is waiting for a checker, they don't find it in the phrasebook in any language.
-- A retired phrase leaves the phrasebook and everyone's work, and comes back just as it was.
-- A rendering is refused if it has every word of the explanation in order, whatever stands between them. Short of that, a translator who leaves a sentence in English is shown the first such sentence, and keeps what they typed.
+- A retired phrase leaves the phrasebook and everyone's work, and comes back just as it was. Editors can still work on its next wording.
+- A rendering is refused if it has every word of either explanation in order, whatever stands between them. Short of that, a translator who leaves a sentence in English is shown the first such sentence, and keeps what they typed.
 - In counting a sentence's words, "M-Pesa" is two, "can't" and "thirty" are one each, and "21st" and "5k" are figures.
 - A language can be removed only until its first rendering is sent.
