@@ -14,6 +14,7 @@ pub type Step =
   | see_original(Checker, Tongue)
   | approve(Tongue, has_reason: Bool)
   | send_back(Tongue)
+  | withdraw(Tongue)  // Returns the rendering in use.
   | reword
   | require_word  // No back-translation has that word.
   | set_retired(Bool)
@@ -28,6 +29,7 @@ pub data Latest {
 
 pub data Model {
   latest: List<Latest> = [Latest {}, Latest {}],  // by Tongue
+  in_use: List<Latest?> = [none, none],           // by Tongue
   has_seen: List<Bool> = [false, false],          // by Checker
   rewordings: Int = 0,
   requires_word: Bool = false,
@@ -36,9 +38,11 @@ pub data Model {
 
 pub fn Model.of(self, tongue: Tongue) -> Latest { @latest[Int(tongue)] }
 
+pub fn Model.used(self, tongue: Tongue) -> Latest? { @in_use[Int(tongue)] }
+
 fn Model.is_public(self) -> Bool {
   not @is_retired
-    and @latest.any(it => it.stage is :approved)
+    and @in_use.any(it => it is not none)
     and not @latest.any(it => it.stage is :in_check)
 }
 
@@ -47,16 +51,16 @@ fn Model.may_check(self, checker: Checker, tongue: Tongue) -> Bool {
 }
 
 // This is none unless there's a check of the explanation as it is now.
-fn Model.flag_count(self, tongue: Tongue) -> Int? {
-  latest = @of(tongue)
+fn Model.flag_count(self, latest: Latest) -> Int? {
   if latest.checker is none or latest.stage is :outdated { return none }
   (if latest.is_faithful { 0 } else { 1 }) + (if @requires_word { 1 } else { 0 })
 }
 
-fn Model.may_decide(self, shown: Model, tongue: Tongue) -> Bool {
+// `seen` is the rendering that was on the editor's screen.
+fn Model.may_decide(self, shown: Model, tongue: Tongue, seen: Latest) -> Bool {
   not @is_retired
-    and @of(tongue) == shown.of(tongue)
-    and @flag_count(tongue) == shown.flag_count(tongue)
+    and (@of(tongue) == seen or @used(tongue) == seen)
+    and @flag_count(seen) == shown.flag_count(seen)
 }
 
 // `shown` is how things stood when the person's screen was drawn.
@@ -67,13 +71,14 @@ fn Model.accepts(self, step: Step, shown: Model) -> Bool {
     :check(checker, tongue, _) | :step_aside(checker, tongue) =>
       @may_check(checker, tongue) and @of(tongue).count == shown.of(tongue).count
     :see_original(_, tongue) => @is_public()
-      and @of(tongue).stage is :approved
-      and @of(tongue).count == shown.of(tongue).count
-    :approve(tongue, has_reason) => @may_decide(shown, tongue)
+      and @used(tongue) is some(used)
+      and used.count == (shown.used(tongue) else shown.of(tongue)).count
+    :approve(tongue, has_reason) => @may_decide(shown, tongue, shown.of(tongue))
       and @of(tongue).stage is :in_review
-      and (has_reason or @flag_count(tongue) == 0)
-    :send_back(tongue) =>
-      @may_decide(shown, tongue) and @of(tongue).stage is :in_check | :in_review | :approved
+      and (has_reason or @flag_count(@of(tongue)) == 0)
+    :send_back(tongue) => @may_decide(shown, tongue, shown.of(tongue))
+      and shown.of(tongue).stage is :in_check | :in_review | :approved
+    :withdraw(tongue) => shown.used(tongue) is some(seen) and @may_decide(shown, tongue, seen)
     :reword | :require_word =>
       @rewordings == shown.rewordings and @requires_word == shown.requires_word
     :set_retired(_) => true
@@ -95,9 +100,14 @@ pub fn Model.apply(edit self, step: Step, shown: Model) -> Bool {
       is_faithful,
     }
     :step_aside(checker, _) | :see_original(checker, _) => @has_seen[Int(checker)] = true
-    :approve(tongue, _) => @latest[Int(tongue)].stage = :approved
-    :send_back(tongue) => @latest[Int(tongue)].stage = :returned
+    :approve(tongue, _) => {
+      @latest[Int(tongue)].stage = :approved
+      @in_use[Int(tongue)] = @of(tongue)
+    }
+    :send_back(tongue) => @send_back(tongue, shown.of(tongue).count)
+    :withdraw(tongue) => @send_back(tongue, shown.used(tongue)?.count)
     :reword => {
+      @in_use = [none, none]
       @rewordings += 1
       for edit latest in @latest {
         if latest.count > 0 { latest.stage = :outdated }
@@ -108,6 +118,11 @@ pub fn Model.apply(edit self, step: Step, shown: Model) -> Bool {
   }
 
   true
+}
+
+fn Model.send_back(edit self, tongue: Tongue, count: Int?) {
+  if @of(tongue).count == count { @latest[Int(tongue)].stage = :returned }
+  if @used(tongue)?.count == count { @in_use[Int(tongue)] = none }
 }
 
 pub fn rendering_text(tongue: Tongue, count: Int) -> Text { "{tongue.name} {count}" }
@@ -128,9 +143,9 @@ pub fn Model.screens(self, tongue: Tongue) -> Screens {
   text = rendering_text(tongue, latest.count)
   Screens {
     stage: latest.stage,
-    flag_count: if @is_retired { none } else { @flag_count(tongue) },
+    flag_count: if @is_retired { none } else { @flag_count(latest) },
     in_phrasebook: [none, some(Checker.chege), some(Checker.cara)].map(
-      reader => if @is_listed(tongue, reader) { some((copy text, @english(reader))) } else { none }
+      reader => @entry(tongue, reader)
     ),
     to_check: Checker.all.map(it => if @may_check(it, tongue) { some(copy text) } else { none }),
     is_compared: Checker.all.map(
@@ -139,9 +154,10 @@ pub fn Model.screens(self, tongue: Tongue) -> Screens {
   }
 }
 
-fn Model.is_listed(self, tongue: Tongue, reader: Checker?) -> Bool {
+fn Model.entry(self, tongue: Tongue, reader: Checker?) -> (Text, English)? {
   is_waiting = reader is some(checker) and Tongue.all.any(it => @may_check(checker, it))
-  not @is_retired and @of(tongue).stage is :approved and not is_waiting
+  if @is_retired or is_waiting { return none }
+  (rendering_text(tongue, (try @used(tongue)).count), @english(reader))
 }
 
 fn Model.english(self, reader: Checker?) -> English {

@@ -88,7 +88,7 @@ test "a rendering that's been checked isn't listed until it's approved" {
   })
 }
 
-type Withdrawal = revised | returned | reworded | retired
+type Withdrawal = returned | reworded | retired
 
 test "a rendering that's withdrawn leaves a phrasebook that's already open" with test_tabs {
   play(() => {
@@ -98,7 +98,6 @@ test "a rendering that's withdrawn leaves a phrasebook that's already open" with
     tab = open_tab("/")
     expect tab.is_visible(in_swahili)
     match each(Withdrawal.all) {
-      :revised => team.translate("Subiri.")
       :returned => team.send_back()
       :reworded => team.edit_phrase(it => { it.explanation += " Ask us." })
       :retired => team.edna.send(Server.phrases.set_retired(team.phrase_id, true))
@@ -106,5 +105,22 @@ test "a rendering that's withdrawn leaves a phrasebook that's already open" with
 
     wait(2m)
     expect tab.count(css(".passage")) == 0
+  })
+}
+
+test "a phrasebook that's already open keeps a rendering until its revision is approved"
+    with test_tabs {
+  play(() => {
+    team = Team()
+    team.publish()
+    tab = open_tab("/")
+    team.translate("Subiri.")
+    wait(2m)
+    expect tab.texts(css(".passage")) == [in_swahili]
+    expect tab.is_visible("The English is hidden while another rendering is being checked.")
+    team.turn_back()
+    team.approve()
+    wait(2m)
+    expect tab.texts(css(".passage")) == ["Subiri."]
   })
 }

@@ -46,16 +46,18 @@ pub fn Rendering.awaits_review(self) -> Bool {
   @ending is none and @check is not none and @approval is none
 }
 
+pub fn Rendering.is_pending(self) -> Bool { @ending is none and @approval is none }
 pub fn Rendering.is_approved(self) -> Bool { @ending is none and @approval is not none }
 
 pub fn Rendering.ended(self, cause: Cause, tx: Tx) -> Rendering {
   Rendering { ..self, ending: Ending { cause, signed: Signature(tx) } }
 }
 
-// The first two are by phrase and language, the last is by user, and the rest are by phrase.
+// The first three are by phrase and language, the last is by user, and the rest are by phrase.
 pub data RenderingIndexes {
   versions: store.Index<(Text, Text)>,
-  current_version: store.Index<(Text, Text)>,
+  pending_version: store.Index<(Text, Text)>,
+  approved_version: store.Index<(Text, Text)>,
   current: store.Index<Text>,
   open_checks: store.Index<Text>,
   to_review: store.Index<Text>,
@@ -66,14 +68,18 @@ pub data RenderingIndexes {
 pub RenderingIndexes is store.Indexes<Text, Rendering> {
   fn add_keys(edit self, _id: Text, row: Rendering) {
     @versions.add((row.phrase_id, row.language_id))
-    if row.is_current() {
-      @current_version.add_unique((row.phrase_id, row.language_id))
-      @current.add(row.phrase_id)
+    if row.is_current() { @current.add(row.phrase_id) }
+    if row.is_pending() {
+      @pending_version.add_unique((row.phrase_id, row.language_id))
+    }
+
+    if row.is_approved() {
+      @approved_version.add_unique((row.phrase_id, row.language_id))
+      @approved.add(row.phrase_id)
     }
 
     if row.has_open_check() { @open_checks.add(row.phrase_id) }
     if row.awaits_review() { @to_review.add(row.phrase_id) }
-    if row.is_approved() { @approved.add(row.phrase_id) }
     if row.check is some(check) { @checker.add(check.signed.user_id) }
   }
 }

@@ -55,15 +55,13 @@ export query stranded(_: Staff) -> List<Waiting> {
 // What an editor decides on. If any of it has changed, they have to look again.
 pub data Case { id: Text, term: Text, text: Text, stage: Stage, compared: Comparison? }
 
-// It's always about the latest rendering.
-fn Case.new(db: State, user: User, phrase_id: Text, language_id: Text) -> Case {
-  (id, row) = progress.latest(db, phrase_id, language_id)
-    else fail calls.not_found("That hasn't been translated yet.")
+fn Case.new(db: State, user: User, id: Text) -> Case {
+  row = access.rendering(db, id)
   Case {
     id,
-    term: access.active_phrase(db, phrase_id).term,
+    term: access.active_phrase(db, row.phrase_id).term,
     text: row.text,
-    stage: progress.stage(db, phrase_id, language_id),
+    stage: progress.stage_of(db, row),
     compared: progress.compared(db, user, row),
   }
 }
@@ -75,8 +73,10 @@ spec fn is_up_to_date(case: Case, db: State, user: User) -> Bool {
     and case.compared == progress.compared(db, user, row)
 }
 
+// `words_in_use` is there if the case is about another rendering than the one in use.
 pub data Review {
   case: Case,
+  words_in_use: Text?,
   language: Text,
   checker_remark: Text,
   may_have_been_public: Bool,
@@ -84,15 +84,29 @@ pub data Review {
   history: List<Event>,
 }
 
-export query one(user: User, db: State, phrase_id: Text, language_id: Text) -> Review {
+// Gives the rendering in the works, unless there's none or the one in use is asked for.
+export query one(
+  user: User,
+  db: State,
+  phrase_id: Text,
+  language_id: Text,
+  wants_in_use: Bool = false,
+) -> Review {
   claim before access.visible_original() { access.is_writer(user) }
   claim if succeeds { is_up_to_date(result.case, db, user) }
 
   access.permit(user, :editing)
-  case = Case(db, user, phrase_id, language_id)
-  row = access.rendering(db, case.id)
+  in_use = progress.in_use(db, phrase_id, language_id)
+  (id, row) = if wants_in_use {
+    in_use else fail calls.not_found("No rendering of that is in use.")
+  } else {
+    progress.latest(db, phrase_id, language_id)
+      else fail calls.not_found("That hasn't been translated yet.")
+  }
+
   Review {
-    case,
+    case: Case(db, user, id),
+    words_in_use: if in_use is some((used_id, used)) and used_id != id { used.text } else { none },
     language: access.language_name(db, language_id),
     checker_remark: access.back_translation(user, row)?.remark else "",
     may_have_been_public: was_listed_before_check(db, row),
@@ -108,6 +122,7 @@ fn was_listed_before_check(db: State, row: Rendering) -> Bool {
   others.any(other => other.approval is some(approval) and approval.signed.at <= row.signed.at)
 }
 
+// A revision takes the place of the rendering in use.
 export mutation approve(
   user: User,
   edit db: State,
@@ -117,10 +132,19 @@ export mutation approve(
 ) {
   claim before access.visible_original() { access.is_writer(user) }
 
-  // The editor has decided on the texts that were on their screen, and on no other rendering.
+  // The editor has decided on the texts that were on their screen. No other rendering changes,
+  // apart from the one whose place it takes.
+  claim if succeeds { is_up_to_date(seen.value, old db, user) }
   claim if succeeds {
-    is_up_to_date(seen.value, old db, user)
-      and db.renderings.differs_only_at(old db.renderings, seen.value.id)
+    every id: Text {
+      id == seen.value.id
+        or identical(db.renderings.row(id), (old db.renderings).row(id))
+        or ((old db.renderings).row(id) is some(was)
+          and db.renderings.row(seen.value.id) is some(now)
+          and was.is_approved()
+          and (was.phrase_id, was.language_id) == (now.phrase_id, now.language_id)
+          and db.renderings.row(id) == was.ended(:replaced, tx))
+    }
   }
 
   claim if succeeds { db.renderings.row(seen.value.id)?.approval?.reason == reason }
@@ -129,6 +153,10 @@ export mutation approve(
   if access.approval_refusal(user, row) is some(refusal) { fail calls.forbidden(refusal) }
   if progress.compared(db, user, row)?.flag_count != 0 and reason.is_blank() {
     fail calls.invalid("Say why the flags don't matter.", field: "reason")
+  }
+
+  if progress.in_use(db, row.phrase_id, row.language_id) is some((id, used)) {
+    db.renderings.put(id, used.ended(:replaced, tx))
   }
 
   db.renderings.put(seen.value.id, Rendering {
@@ -163,8 +191,8 @@ export mutation send_back(
 
 fn decided_on(db: State, user: User, seen: Seen<Case>) -> Rendering {
   access.permit(user, :editing)
+  seen.check_unchanged(Case(db, user, seen.value.id))
   row = access.rendering(db, seen.value.id)
-  seen.check_unchanged(Case(db, user, row.phrase_id, row.language_id))
   if not row.is_current() {
     fail calls.invalid("This is already back with the translators.")
   }

@@ -185,7 +185,12 @@ pub State is saved_state.Stored {
       (id, reader) = (row.phrase_id, private_rows.read_as(row.phrase_id))
       match cause {
         :returned(_) => true
-        :replaced => renderings.count_by(it => it.current_version, (id, row.language_id)) > 0
+        // Only another that's approved can take the place of the one in use.
+        :replaced => if row.approval is none {
+          renderings.count_by(it => it.pending_version, (id, row.language_id)) > 0
+        } else {
+          renderings.count_by(it => it.approved_version, (id, row.language_id)) > 0
+        }
         :outdated => before.originals.get(id) is some(was)
           and originals.get(id) is some(now)
           and was.read(reader)?.explanation != now.read(reader)?.explanation

@@ -194,6 +194,23 @@ test "a rendering ends with no note only if it's replaced or reworded" (role: Ro
   })
 }
 
+test "only an approved revision takes the place of the rendering in use" (role: Role) {
+  expect not is_allowed("ann", role, db => {
+    end(edit db, "approved", "ann", :replaced)
+    send(edit db, "new", "ann", language_id: "approved")
+  })
+
+  var db = sample_state()
+  send(edit db, "revision", "tito", language_id: "approved")
+  hand_in(edit db, "revision", "chege")
+  expect not is_allowed_from(db, "ann", role, it => end(edit it, "approved", "ann", :replaced))
+  expect not is_allowed_from(db, "ann", role, it => end(edit it, "revision", "ann", :replaced))
+  expect role.is_editor() == is_allowed_from(db, "ann", role, it => {
+    end(edit it, "approved", "ann", :replaced)
+    approve(edit it, "revision", "ann")
+  })
+}
+
 test "people translate and check only in their own languages, and no retired phrase" {
   (language_ids, is_retired, is_assigned) = each<(List<Text>, Bool, Bool)>(
     (["open", "new"], false, true),

@@ -105,6 +105,15 @@ pub fn Team.send_back(self) {
   @edna.send(Server.reviewing.send_back(calls.Seen.of(@review().case), "Try again."))
 }
 
+pub fn Team.review_in_use(self) -> Review {
+  @edna.send(Server.reviewing.one(@phrase_id, @language_id, true))
+}
+
+// Returns the rendering in use to the translators.
+pub fn Team.withdraw(self) {
+  @edna.send(Server.reviewing.send_back(calls.Seen.of(@review_in_use().case), "It misleads."))
+}
+
 // Takes a rendering all the way into the phrasebook.
 pub fn Team.publish(self, text: Str = in_swahili) {
   @translate(text)

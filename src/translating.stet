@@ -74,7 +74,7 @@ export query worksheet(user: User, db: State, phrase_id: Text, language_id: Text
   }
 }
 
-// Opens a check. Any earlier rendering ends, and takes its check and its approval with it.
+// Opens a check. Any rendering in the works ends, and the one in use stays.
 export mutation send(user: User, edit db: State, edit tx: Tx, seen: Seen<Basis>, text: Passage) {
   claim before access.visible_original() { access.is_writer(user) }
 
@@ -93,7 +93,12 @@ export mutation send(user: User, edit db: State, edit tx: Tx, seen: Seen<Basis>,
     )
   }
 
-  if db.renderings.find(it => it.current_version, (phrase_id, language_id)) is some((id, current)) {
+  if progress.in_use(db, phrase_id, language_id) is some((_, used))
+      and used.text.trim() == text.trim() {
+    fail calls.invalid("Those words are already in use.", field: "text")
+  }
+
+  if db.renderings.find(it => it.pending_version, (phrase_id, language_id)) is some((id, current)) {
     if current.text.trim() == text.trim() {
       fail calls.invalid("You haven't changed anything.", field: "text")
     }

@@ -19,11 +19,12 @@ pub data Office {
   teams: List<Team>,                     // by Tongue
   checkers: List<TestClient>,            // by Checker
   rendering_ids: List<Text> = ["", ""],  // by Tongue: the latest
+  used_ids: List<Text> = ["", ""],       // by Tongue: the last that was in use
   model: Model = Model {},
 }
 
 // How far a rendering has come when a test begins.
-pub type Start = untranslated | in_check | in_review | approved
+pub type Start = untranslated | in_check | in_review | approved | revised | revision_checked
 
 pub fn Office.new(swahili: Start, somali: Start) -> Office {
   team = Team()
@@ -36,7 +37,7 @@ pub fn Office.new(swahili: Start, somali: Start) -> Office {
 
   for (tongue, start) in [(Tongue.swahili, swahili), (Tongue.somali, somali)] {
     steps: [Step] = [:translate(tongue), :check(:chege, tongue, true), :approve(tongue, false)]
-    for step in steps[..Int(start)] { office.take_in_turn([step]) }
+    for index in 0..Int(start) { office.take_in_turn([steps[index % steps.size]]) }
   }
 
   office
@@ -59,14 +60,23 @@ pub fn Office.prepare(self, step: Step) -> Call? {
     }
     :step_aside(checker, tongue) =>
       @checkers[Int(checker)].new_call(Server.checking.step_aside(@rendering_ids[Int(tongue)]))
-    :see_original(checker, tongue) =>
-      @checkers[Int(checker)].new_call(Server.checking.see_original(@rendering_ids[Int(tongue)]))
+    :see_original(checker, tongue) => {
+      id = if @model.used(tongue) is none {
+        @rendering_ids[Int(tongue)]
+      } else {
+        @used_ids[Int(tongue)]
+      }
+
+      @checkers[Int(checker)].new_call(Server.checking.see_original(id))
+    }
     :approve(tongue, has_reason) => {
       reason = if has_reason { "Close enough." } else { "" }
       @teams[0].edna.new_call(Server.reviewing.approve(Seen.of(try @case(tongue)), reason))
     }
     :send_back(tongue) =>
       admin.new_call(Server.reviewing.send_back(Seen.of(try @case(tongue)), "Try again."))
+    :withdraw(tongue) =>
+      admin.new_call(Server.reviewing.send_back(Seen.of(try @case_in_use(tongue)), "It misleads."))
     :reword | :require_word => {
       saved = admin.send(Server.phrases.one(phrase_id)).details
       var edited = copy saved
@@ -85,6 +95,15 @@ pub fn Office.prepare(self, step: Step) -> Call? {
 fn Office.case(self, tongue: Tongue) -> reviewing.Case? {
   if @model.is_retired or @model.of(tongue).count == 0 { return none }
   @teams[Int(tongue)].review().case
+}
+
+fn Office.case_in_use(self, tongue: Tongue) -> reviewing.Case? {
+  review = @teams[Int(tongue)].review_in_use() catch e {
+    expect e.kind is :not_found
+    return none
+  }
+
+  review.case
 }
 
 // A 500 would mean that only `State.rules` had stopped it.
@@ -107,6 +126,7 @@ pub fn Office.take_in_turn(edit self, steps: [Step]) {
 pub fn Office.note_renderings(edit self) {
   for tongue in Tongue.all {
     if @case(tongue) is some(case) { @rendering_ids[Int(tongue)] = case.id }
+    if @case_in_use(tongue) is some(case) { @used_ids[Int(tongue)] = case.id }
   }
 }
 

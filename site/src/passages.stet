@@ -34,6 +34,14 @@ pub view OriginalCard(marked: List<Piece>, guidance: Str) {
   </article>
 }
 
+pub view InUseCard(words: Str, language: Str, children: view()) {
+  <article class="card stack in-use">
+    <h2 class="eyebrow">"In use in {language}"</h2>
+    <p class="passage" dir="auto" translate="no">{words}</p>
+    children()
+  </article>
+}
+
 pub view SideBySide(compared: Comparison) {
   <div class="pair">
     <article class="card stack there">

@@ -120,7 +120,7 @@ view English(entry: Entry) {
   match entry.english {
     :shown(explanation) => <details><summary>"In English"</summary><p>{explanation}</p></details>
     :hidden => <small class="muted">
-      <Icon name={icons.eye_off}/>"The English is hidden while another language is being checked."
+      <Icon name={icons.eye_off}/>"The English is hidden while another rendering is being checked."
     </small>
     :on_request => <RevealButton id={entry.id}/>
   }

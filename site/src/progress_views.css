@@ -36,5 +36,5 @@
   background: var(--dot, var(--input));
 }
 .deed-approved { --dot: var(--success) }
-.deed-returned, .deed-reworded { --dot: var(--destructive) }
+.deed-returned, .deed-withdrew, .deed-reworded { --dot: var(--destructive) }
 .history p { color: var(--muted-foreground); white-space: pre-wrap }

@@ -55,5 +55,6 @@ table described(deed: Deed) -> Str {
   :remarked   => "left a remark"
   :approved   => "approved it"
   :returned   => "returned it"
+  :withdrew   => "returned the rendering in use"
   :reworded   => "changed the English"
 }

@@ -4,7 +4,7 @@ import router
 import widgets/toasts
 import ../../src/reviewing { Case, Review }
 import ./layout { Heading, Layout }
-import ./passages { SideBySide }
+import ./passages { InUseCard, SideBySide }
 import ./progress_views { History, Journey, StageBadge }
 
 view ReviewScreen(
@@ -13,30 +13,50 @@ view ReviewScreen(
 ) at "/review/{phrase_id}/{language_id}" in Layout {
   live review = await Server.reviewing.one(phrase_id, language_id)
 
-  <Heading title={@review.case.term}>
-    "{@review.language} " <StageBadge stage={@review.case.stage}/>
+  <ReviewPage review={@review} phrase_id={phrase_id} language_id={language_id}/>
+}
+
+view InUseScreen(
+  phrase_id: Text,
+  language_id: Text,
+) at "/review/{phrase_id}/{language_id}/in-use" in Layout {
+  live review = await Server.reviewing.one(phrase_id, language_id, true)
+
+  <ReviewPage review={@review} phrase_id={phrase_id} language_id={language_id}/>
+}
+
+view ReviewPage(review: Review, phrase_id: Str, language_id: Str) {
+  <Heading title={review.case.term}>
+    "{review.language} " <StageBadge stage={review.case.stage}/>
     view buttons() {
       <a class="button" href="/phrases/{phrase_id}">"Open the phrase"</a>
     }
   </Heading>
-  <Journey stage={@review.case.stage} language={@review.language}/>
+  <Journey stage={review.case.stage} language={review.language}/>
   <div class="stack">
-    if @review.case.compared is some(compared) { <SideBySide compared={compared}/> }
-    <article class="card stack rendering">
-      <h2 class="eyebrow">"By way of {@review.language}"</h2>
-      <p class="passage" dir="auto" translate="no">{@review.case.text}</p>
-      if not @review.checker_remark.is_blank() {
-        <p class="note"><strong>"The checker says: "</strong>{@review.checker_remark}</p>
+    if review.case.compared is some(compared) { <SideBySide compared={compared}/> }
+    <div class="pair">
+      <article class="card stack rendering">
+        <h2 class="eyebrow">"By way of {review.language}"</h2>
+        <p class="passage" dir="auto" translate="no">{review.case.text}</p>
+        if not review.checker_remark.is_blank() {
+          <p class="note"><strong>"The checker says: "</strong>{review.checker_remark}</p>
+        }
+      </article>
+      if review.words_in_use is some(words) {
+        <InUseCard words={words} language={review.language}>
+          <a href="/review/{phrase_id}/{language_id}/in-use">"Open the one in use"</a>
+        </InUseCard>
       }
-    </article>
-    if @review.may_have_been_public and @review.case.stage is :in_review {
+    </div>
+    if review.may_have_been_public and review.case.stage is :in_review {
       <p class="alert">
         "This phrase was in the phrasebook before this check, so its English may have been public. The checker says that they hadn't seen it."
       </p>
     }
-    <Decision review={@review}/>
+    <Decision review={review}/>
   </div>
-  <History events={@review.history}/>
+  <History events={review.history}/>
 }
 
 view Decision(review: Review) {
@@ -51,7 +71,7 @@ view Decision(review: Review) {
           finish("It's gone back to the translators.")
         }
       >
-        <ReturnFields case={review.case}/>
+        <ReturnFields review={review}/>
       </form>
       if review.case.stage is :in_review {
         <form
@@ -75,13 +95,15 @@ fn finish(news: Str) {
 
 fn is_flagged(case: Case) -> Bool { case.stage is :in_review and case.compared?.flag_count != 0 }
 
-view ReturnFields(case: Case) {
+view ReturnFields(review: Review) {
   <h2>"Return it"</h2>
   <div><label>"What should the translator change?" <textarea name="note"></textarea></label></div>
-  if case.stage is :approved {
+  if review.case.stage is :approved {
     <small class="muted">"It will leave the phrasebook at once."</small>
+  } else if review.words_in_use is not none {
+    <small class="muted">"The one in use will stay in the phrasebook."</small>
   }
-  <footer><button class.primary={is_flagged(case)}>"Return with this note"</button></footer>
+  <footer><button class.primary={is_flagged(review.case)}>"Return with this note"</button></footer>
 }
 
 view ApprovalFields(review: Review) {
@@ -92,6 +114,9 @@ view ApprovalFields(review: Review) {
     <p class="muted">"If the two texts mean the same, field agents can start using it."</p>
   } else {
     <div><label>"Why don't the flags matter?" <textarea name="reason"></textarea></label></div>
+  }
+  if review.words_in_use is not none {
+    <small class="muted">"It will take the place of the one in use."</small>
   }
   <footer>
     <button

@@ -106,5 +106,5 @@ table what_sending_does(stage: Stage) -> Str {
   :untranslated or :returned => "A checker will see only these words, so leave the English out of them."
   :outdated                  => "The English has changed since this was written. Bring it up to date."
   :in_check or :in_review    => "If you change it, it will need a new check."
-  :approved                  => "If you change it, it leaves the phrasebook until it's been checked and approved again."
+  :approved                  => "If you change it, these words stay in use until yours have been checked and approved."
 }

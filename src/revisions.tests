@@ -1,0 +1,83 @@
+// A rendering stays in use while its revision is on its way.
+import test_tabs { css }
+import server/scenarios
+import ./main { play }
+import ./premium {
+  at_500, book, has_no_entry, in_somali, premium_teams, public_gets, unalipa, utalipa,
+}
+import ./team { waiting_checks }
+
+with scenarios
+
+test "the words in use stay public until their revision is approved" {
+  play(() => {
+    (swahili, somali) = premium_teams()
+    swahili.translate(utalipa)
+    expect public_gets(swahili, unalipa) and public_gets(somali, in_somali)
+    expect book(swahili, swahili.chege).is_empty()
+    swahili.turn_back(at_500)
+    expect public_gets(swahili, unalipa, at_500) and public_gets(somali, in_somali, at_500)
+    swahili.approve()
+    expect public_gets(swahili, utalipa, at_500)
+  })
+}
+
+test "a revision with the words in use is refused, whatever is in the works" {
+  play(() => {
+    (swahili, _) = premium_teams()
+    steps = each(0, 1, 2)
+    if steps >= 1 { swahili.translate(utalipa) }
+    if steps >= 2 { swahili.send_back() }
+    expect swahili.translate(each("", " \n") + unalipa) fails e
+      and e.message == "Those words are already in use."
+  })
+}
+
+test "an editor returns a revision, and the one in use stays" with test_tabs {
+  play(() => {
+    (swahili, _) = premium_teams()
+    swahili.translate(utalipa)
+    tab = swahili.edna.open_tab("/review/{swahili.phrase_id}/{swahili.language_id}")
+    expect tab.texts(css(".rendering .passage")) == [utalipa]
+    expect tab.texts(css(".in-use .passage")) == [unalipa]
+    tab.type("What should the translator change?", "The old tense was right.")
+    tab.click("Return with this note")
+    expect public_gets(swahili, unalipa, at_500) and swahili.stage() is :returned
+  })
+}
+
+test "an editor returns the one in use, and its revision's check stays open" with test_tabs {
+  play(() => {
+    (swahili, _) = premium_teams()
+    swahili.translate(utalipa)
+    tab = swahili.edna.open_tab("/review/{swahili.phrase_id}/{swahili.language_id}")
+    tab.click("Open the one in use")
+    expect tab.texts(css(".rendering .passage")) == [unalipa]
+    tab.type("What should the translator change?", "It misleads.")
+    tab.click("Return with this note")
+    expect has_no_entry(swahili) and waiting_checks(swahili.chege).size == 1
+
+    swahili.turn_back(at_500)
+    swahili.approve()
+    expect public_gets(swahili, utalipa, at_500)
+    tab.visit("/review/{swahili.phrase_id}/{swahili.language_id}")
+    expect tab.texts(css(".history strong"))[..5] == [
+      "edna approved it",
+      "chege turned it back",
+      "edna returned the rendering in use",
+      "tito sent a rendering",
+      "edna approved it",
+    ]
+  })
+}
+
+test "a changed explanation ends both renderings" {
+  play(() => {
+    (swahili, _) = premium_teams()
+    swahili.translate(utalipa)
+    swahili.edit_phrase(it => { it.explanation = it.explanation.replace("500", "650") })
+    expect has_no_entry(swahili) and waiting_checks(swahili.chege).is_empty()
+    expect swahili.stage() is :outdated
+    expect swahili.worksheet().history.count(it => it.deed is :reworded) == 1
+  })
+}
