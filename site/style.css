@@ -79,6 +79,7 @@ a.badge:hover { text-decoration: underline }
 }
 .queue a:hover { border-color: var(--primary) }
 .queue .titled { flex: 1; min-width: 0 }
+.queue .note { margin: 0.25rem 0 0 }
 .one-line { overflow: hidden; text-overflow: ellipsis; white-space: nowrap }
 
 .rendering { background: var(--muted); box-shadow: none }

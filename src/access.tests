@@ -54,6 +54,9 @@ fn set_up_users(name: Str) -> Customer {
   team.publish()
   (curious, _) = invited("curious-{name}", :checker)
   curious.send(Server.checking.see_original(team.review().case.id))
+  team.translate("Ngoja, {name}.")
+  team.send_back()
+  team.keep()
   team.translate("Subiri, {name}.")
 
   // This one stays in the phrasebook.

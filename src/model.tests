@@ -9,6 +9,7 @@ pub type Checker = chege | cara
 
 pub type Step =
   | translate(Tongue)
+  | keep(Tongue)
   | check(Checker, Tongue, is_faithful: Bool)
   | step_aside(Checker, Tongue)
   | see_original(Checker, Tongue)
@@ -19,7 +20,7 @@ pub type Step =
   | require_word  // No back-translation has that word.
   | set_retired(Bool)
 
-// The latest rendering in one language. `count` is how many have been sent.
+// A rendering, which is the `count`th that was sent in its language.
 pub data Latest {
   count: Int = 0,
   stage: Stage = :untranslated,
@@ -28,6 +29,7 @@ pub data Latest {
 }
 
 pub data Model {
+  sent: List<Int> = [0, 0],  // by Tongue: how many
   latest: List<Latest> = [Latest {}, Latest {}],  // by Tongue
   in_use: List<Latest?> = [none, none],           // by Tongue
   has_seen: List<Bool> = [false, false],          // by Checker
@@ -56,6 +58,13 @@ fn Model.flag_count(self, latest: Latest) -> Int? {
   (if latest.is_faithful { 0 } else { 1 }) + (if @requires_word { 1 } else { 0 })
 }
 
+fn Model.may_write(self, shown: Model, tongue: Tongue) -> Bool {
+  not @is_retired
+    and @of(tongue) == shown.of(tongue)
+    and @used(tongue) == shown.used(tongue)
+    and @rewordings == shown.rewordings
+}
+
 // `seen` is the rendering that was on the editor's screen.
 fn Model.may_decide(self, shown: Model, tongue: Tongue, seen: Latest) -> Bool {
   not @is_retired
@@ -66,8 +75,8 @@ fn Model.may_decide(self, shown: Model, tongue: Tongue, seen: Latest) -> Bool {
 // `shown` is how things stood when the person's screen was drawn.
 fn Model.accepts(self, step: Step, shown: Model) -> Bool {
   match step {
-    :translate(tongue) =>
-      not @is_retired and @of(tongue) == shown.of(tongue) and @rewordings == shown.rewordings
+    :translate(tongue) => @may_write(shown, tongue)
+    :keep(tongue) => @may_write(shown, tongue) and @of(tongue).stage is :returned and @used(tongue) is not none
     :check(checker, tongue, _) | :step_aside(checker, tongue) =>
       @may_check(checker, tongue) and @of(tongue).count == shown.of(tongue).count
     :see_original(_, tongue) => @is_public()
@@ -89,10 +98,11 @@ fn Model.accepts(self, step: Step, shown: Model) -> Bool {
 pub fn Model.apply(edit self, step: Step, shown: Model) -> Bool {
   if not @accepts(step, shown) { return false }
   match step {
-    :translate(tongue) => @latest[Int(tongue)] = Latest {
-      count: @of(tongue).count + 1,
-      stage: :in_check,
+    :translate(tongue) => {
+      @sent[Int(tongue)] += 1
+      @latest[Int(tongue)] = Latest { count: @sent[Int(tongue)], stage: :in_check }
     }
+    :keep(tongue) => @latest[Int(tongue)] = @used(tongue) else panic("one is in use")
     :check(checker, tongue, is_faithful) => @latest[Int(tongue)] = Latest {
       count: @of(tongue).count,
       stage: :in_review,

@@ -3,6 +3,7 @@ import server/scenarios { TestClient, anonymous }
 import ./phrasebook { English }
 import ./phrases { Details }
 import ./team { Team }
+import ./translating { Assignment }
 
 pub const at_500 = "You pay KSh 500 for each goat."
 pub const unalipa = "Unalipa KSh 500 kwa kila mbuzi."
@@ -36,3 +37,9 @@ pub fn public_gets(team: Team, text: Text, english: Text? = none) -> Bool {
 }
 
 pub fn has_no_entry(team: Team) -> Bool { book(team, anonymous()).is_empty() }
+
+// The translator's line for the phrase.
+pub fn assignment(team: Team) -> Assignment {
+  listed = team.tito.send(Server.translating.assignments())
+  listed.first_where(it => it.phrase_id == team.phrase_id) else panic("it isn't listed")
+}

@@ -13,15 +13,24 @@ pub fn in_use(db: State, phrase_id: Text, language_id: Text) -> (Text, Rendering
   db.renderings.find(it => it.approved_version, (phrase_id, language_id))
 }
 
-// Returns the last rendering that was sent, with its id.
-pub fn latest(db: State, phrase_id: Text, language_id: Text) -> (Text, Rendering)? {
-  versions = db.renderings.all_with_key(it => it.versions, (phrase_id, language_id))
-  versions.reversed().limit(1).to_list().first()
+// Returns the rendering that the work is about, with its id. That's the one in the works, or else
+// the one in use, or else the one that ended last.
+pub fn in_hand(db: State, phrase_id: Text, language_id: Text) -> (Text, Rendering)? {
+  newest = db.renderings.all_with_key(it => it.versions, (phrase_id, language_id)).reversed()
+  (id, last) = try newest.limit(1).to_list().first()
+  if not db.kept.has(id) { return (id, last) }
+  if in_use(db, phrase_id, language_id) is some(used) { return used }
+  versions(db, phrase_id, language_id).sorted_by(((_, row)) => row.ending?.signed.at else row.signed.at).last()
+}
+
+// Oldest first, with their ids.
+fn versions(db: State, phrase_id: Text, language_id: Text) -> List<(Text, Rendering)> {
+  db.renderings.all_with_key(it => it.versions, (phrase_id, language_id)).to_list()
 }
 
 pub fn stage(db: State, phrase_id: Text, language_id: Text) -> Stage {
-  (_, last) = latest(db, phrase_id, language_id) else return :untranslated
-  stage_of(db, last)
+  (_, row) = in_hand(db, phrase_id, language_id) else return :untranslated
+  stage_of(db, row)
 }
 
 pub fn stage_of(db: State, row: Rendering) -> Stage {
@@ -53,16 +62,34 @@ pub fn compared(db: State, user: User, row: Rendering) -> Comparison? {
   comparison.compare(original.explanation, original.required_words, back.english)
 }
 
-pub type Deed = translated | checked | remarked | approved | returned | withdrew | reworded
+pub type Deed = translated | checked | remarked | approved | returned | withdrew | kept | reworded
 
 // `words` is what they wrote, if anything.
 pub data Event { deed: Deed, name: Text, at: Moment, words: Text }
 
+// The returns that the translators have still to answer: that of the rendering in hand, and that of
+// the one that was in use when it was sent.
+pub fn open_returns(db: State, phrase_id: Text, language_id: Text) -> List<Event> {
+  (id, row) = in_hand(db, phrase_id, language_id) else return []
+  if stage_of(db, row) is :approved { return [] }
+  versions(db, phrase_id, language_id).filter_map(((other_id, other)) => {
+    signed = try other.ending?.signed
+    note = try other.return_note()
+    if other_id == id { return Event(db, :returned, signed, note) }
+    was_in_use = other.approval is not none and not is_outdated(db, other)
+    if was_in_use and signed.at > row.signed.at { Event(db, :withdrew, signed, note) } else { none }
+  })
+}
+
 // Gives the newest first.
 pub fn history(db: State, user: User, phrase_id: Text, language_id: Text) -> List<Event> {
-  versions = db.renderings.all_with_key(it => it.versions, (phrase_id, language_id)).values()
+  sent = versions(db, phrase_id, language_id)
   var found = List<Event>()
-  for index, row in versions { found.append(events(db, user, row, versions.get(index + 1))) }
+  for index, (id, row) in sent {
+    found.append(events(db, user, row, sent.get(index + 1).map(later => later.1.signed.at)))
+    if db.kept.get(id) is some(signed) { found.push(Event(db, :kept, signed, "")) }
+  }
+
   found.sort_by(event => event.at)
 
   // One change to the explanation can end two renderings.
@@ -74,8 +101,8 @@ pub fn history(db: State, user: User, phrase_id: Text, language_id: Text) -> Lis
   listed
 }
 
-// `later` is the rendering that was sent after it.
-fn events(db: State, user: User, row: Rendering, later: Rendering?) -> List<Event> {
+// `followed_at` is when the next rendering was sent.
+fn events(db: State, user: User, row: Rendering, followed_at: Moment?) -> List<Event> {
   var found: List<Event> = [Event(db, :translated, row.signed, row.text)]
   if row.check is some(check) and access.back_translation(user, row) is some(back) {
     found.push(Event(db, :checked, check.signed, back.english))
@@ -89,7 +116,7 @@ fn events(db: State, user: User, row: Rendering, later: Rendering?) -> List<Even
   ending = row.ending else return found
 
   // It stayed in use while the later one was in the works.
-  is_overtaken = later is some(next) and next.signed.at < ending.signed.at
+  is_overtaken = followed_at is some(at) and at < ending.signed.at
   match ending.cause {
     :returned(note) =>
       found.push(Event(db, if is_overtaken { :withdrew } else { :returned }, ending.signed, note))

@@ -49,6 +49,10 @@ pub fn Rendering.awaits_review(self) -> Bool {
 pub fn Rendering.is_pending(self) -> Bool { @ending is none and @approval is none }
 pub fn Rendering.is_approved(self) -> Bool { @ending is none and @approval is not none }
 
+pub fn Rendering.return_note(self) -> ReturnNote? {
+  if @ending?.cause is some(:returned(note)) { note } else { none }
+}
+
 pub fn Rendering.ended(self, cause: Cause, tx: Tx) -> Rendering {
   Rendering { ..self, ending: Ending { cause, signed: Signature(tx) } }
 }

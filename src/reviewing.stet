@@ -100,7 +100,7 @@ export query one(
   (id, row) = if wants_in_use {
     in_use else fail calls.not_found("No rendering of that is in use.")
   } else {
-    progress.latest(db, phrase_id, language_id)
+    progress.in_hand(db, phrase_id, language_id)
       else fail calls.not_found("That hasn't been translated yet.")
   }
 

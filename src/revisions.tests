@@ -3,7 +3,7 @@ import test_tabs { css }
 import server/scenarios
 import ./main { play }
 import ./premium {
-  at_500, book, has_no_entry, in_somali, premium_teams, public_gets, unalipa, utalipa,
+  assignment, at_500, book, has_no_entry, in_somali, premium_teams, public_gets, unalipa, utalipa,
 }
 import ./team { waiting_checks }
 
@@ -68,6 +68,69 @@ test "an editor returns the one in use, and its revision's check stays open" wit
       "tito sent a rendering",
       "edna approved it",
     ]
+  })
+}
+
+test "a translator keeps the words in use, which clears their list and opens no check"
+    with test_tabs {
+  play(() => {
+    (swahili, _) = premium_teams()
+    swahili.translate(utalipa)
+    swahili.send_back()
+    tab = swahili.tito.open_tab("/translate")
+    expect tab.texts(css("#to-do .titled > strong")) == ["Premium", "Waiting period"]
+    expect tab.texts(css("#to-do .note")) == ["edna returned this: Try again."]
+    tab.click("Premium in Swahili")
+    expect tab.value("In Swahili") == utalipa and tab.texts(css(".in-use .passage")) == [unalipa]
+    tab.click("Keep the words in use")
+    expect tab.texts(css("#to-do .titled > strong")) == ["Waiting period"]
+    expect tab.count(css(".note")) == 0 and waiting_checks(swahili.chege).is_empty()
+    expect public_gets(swahili, unalipa, at_500)
+
+    tab.click("Premium in Swahili")
+    expect tab.value("In Swahili") == unalipa and not tab.is_visible("Keep the words in use")
+    expect tab.texts(css(".history strong"))[..3]
+      == ["tito kept the words in use", "edna returned it", "tito sent a rendering"]
+  })
+}
+
+test "the words in use are kept only in place of a returned revision" {
+  play(() => {
+    (swahili, _) = premium_teams()
+    steps = each(0, 1, 2)
+    if steps >= 1 { swahili.translate(utalipa) }
+    if steps >= 2 {
+      swahili.send_back()
+      swahili.withdraw()
+    }
+
+    expect swahili.keep() fails e
+      and e.message == "You can keep the words in use only after their revision is returned."
+  })
+}
+
+test "the translators get the notes of both renderings, if both are returned" {
+  play(() => {
+    (swahili, _) = premium_teams()
+    swahili.translate(utalipa)
+    swahili.withdraw()
+    expect assignment(swahili).returns.map(it => it.words) == ["It misleads."]
+    swahili.send_back()
+    expect assignment(swahili).returns.map(it => it.words) == ["It misleads.", "Try again."]
+    swahili.translate(unalipa)
+    expect assignment(swahili).returns.is_empty()
+  })
+}
+
+test "words that were kept can be returned in their turn" {
+  play(() => {
+    (swahili, _) = premium_teams()
+    swahili.translate(utalipa)
+    swahili.send_back()
+    swahili.keep()
+    swahili.send_back()
+    expect has_no_entry(swahili) and swahili.stage() is :returned
+    expect swahili.worksheet().basis.last_text == unalipa and assignment(swahili).returns.size == 1
   })
 }
 

@@ -81,6 +81,18 @@ pub fn editors_return_renderings(before: State, after: State, tx: Tx) -> Bool {
   })
 }
 
+pub fn translators_keep_words(before: State, after: State, tx: Tx) -> Bool {
+  after.kept.all_changes(before.kept, (id, old_row, new_row) => {
+    (none, some(signed)) = (old_row, new_row) else return false
+    tx.role == Role.translator.rank()
+      and signed.user_id == tx.user_id
+      and before.renderings.get(id) is some(row)
+      and row.return_note() is not none
+      and before.spoken.get(tx.user_id) is some(language_ids)
+      and language_ids.has(row.language_id)
+  })
+}
+
 pub fn work_is_assigned(before: State, after: State, tx: Tx) -> Bool {
   after.renderings.all_changes(before.renderings, (_, old_row, new_row) => {
     now = new_row else return true

@@ -8,7 +8,7 @@ import ../share/roles { Role }
 import ./comparison
 import ./english/wording
 import ./phrase { Original, Phrase }
-import ./rendering { Rendering, RenderingIndexes }
+import ./rendering { Rendering, RenderingIndexes, Signature }
 import ./rules
 
 // A form shows the message that follows each `where`.
@@ -32,6 +32,9 @@ pub type State {
 
   // By id, which puts them in the order that they were sent.
   pub renderings: store.Table<Text, Rendering, store.InMemory, RenderingIndexes> = store.Table(),
+
+  // By the id of a returned revision: who chose to keep the words in use instead.
+  pub kept: store.Table<Text, Signature> = store.Table(),
 
   // By user and phrase: when it was recorded that they've seen its original, or had the chance to.
   pub sightings: store.Table<(Text, Text), Moment> = store.Table(),
@@ -65,8 +68,16 @@ pub State is saved_state.Stored {
   // nothing is saved. To add a rule, copy one of these, and test it in state.tests.
   fn rules(before: State, after: State, edit tx: saved_state.Tx) {
     // A new table won't compile until it's listed here. Give it a rule in rules.stet.
-    State { names: _, languages: _, spoken: _, phrases: _, originals, renderings, sightings } =
-      after
+    State {
+      names: _,
+      languages: _,
+      spoken: _,
+      phrases: _,
+      originals,
+      renderings,
+      kept: _,
+      sightings,
+    } = after
 
     own_names = tx.keeps_rule(
       "only an editor can set someone else's name",
@@ -121,6 +132,12 @@ pub State is saved_state.Stored {
       rules.editors_return_renderings(before, after, tx),
     )
     proved require returning
+
+    keeping = tx.keeps_rule(
+      "only one of its translators gives up a returned revision, and that stays on record",
+      rules.translators_keep_words(before, after, tx),
+    )
+    proved require keeping
 
     own_languages = tx.keeps_rule(
       "people translate and check only in their own languages, and no retired phrase",

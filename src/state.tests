@@ -211,6 +211,22 @@ test "only an approved revision takes the place of the rendering in use" (role: 
   })
 }
 
+test "only one of its translators gives up a returned revision, and that stays on record" (
+  role: Role,
+) {
+  var db = sample_state()
+  end(edit db, "checked", "edna", :returned("No."))
+  expect is_allowed_from(db, "ann", role, it => it.kept.put("checked", signed_by("ann")))
+    == (role is :translator)
+  expect not is_allowed_from(db, "ann", role, it => it.kept.put("checked", signed_by("tito")))
+  expect not is_allowed_from(db, "bo", role, it => it.kept.put("checked", signed_by("bo")))
+  expect not is_allowed_from(db, "ann", role, it => it.kept.put("open", signed_by("ann")))
+
+  db.kept.put("checked", signed_by("tito"))
+  expect not is_allowed_from(db, "tito", role, it => it.kept.remove("checked"))
+  expect not is_allowed_from(db, "ann", role, it => it.kept.put("checked", signed_by("ann")))
+}
+
 test "people translate and check only in their own languages, and no retired phrase" {
   (language_ids, is_retired, is_assigned) = each<(List<Text>, Bool, Bool)>(
     (["open", "new"], false, true),

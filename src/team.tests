@@ -84,6 +84,10 @@ pub fn Team.translate(self, text: Str = in_swahili) {
   @tito.send(Server.translating.send(calls.Seen.of(@worksheet().basis), text))
 }
 
+pub fn Team.keep(self) {
+  @tito.send(Server.translating.keep(calls.Seen.of(@worksheet().basis)))
+}
+
 // Returns their ids.
 pub fn waiting_checks(checker: TestClient) -> List<Text> {
   checker.send(Server.checking.desk()).waiting.map(slip => slip.id)

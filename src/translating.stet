@@ -14,7 +14,13 @@ import ./progress { Event }
 import ./rendering { Passage, Rendering, Signature }
 import ./state { State }
 
-pub data Assignment { phrase_id: Text, term: Text, language: Language, stage: Stage }
+pub data Assignment {
+  phrase_id: Text,
+  term: Text,
+  language: Language,
+  stage: Stage,
+  returns: List<Event>,
+}
 
 // Every phrase in each of the translator's languages, oldest first.
 export query assignments(user: User, db: State) -> List<Assignment> {
@@ -25,7 +31,8 @@ export query assignments(user: User, db: State) -> List<Assignment> {
     if phrase.is_retired { continue }
     for language in spoken {
       stage = progress.stage(db, phrase_id, language.id)
-      found.push(Assignment { phrase_id, term: phrase.term, language, stage })
+      returns = progress.open_returns(db, phrase_id, language.id)
+      found.push(Assignment { phrase_id, term: phrase.term, language, stage, returns })
     }
   }
 
@@ -34,20 +41,32 @@ export query assignments(user: User, db: State) -> List<Assignment> {
 
 // What a translator was working from. If any of it has changed, they have to look again before they
 // send.
-pub data Basis { phrase_id: Text, language_id: Text, edition: Int, last_text: Text, stage: Stage }
+pub data Basis {
+  phrase_id: Text,
+  language_id: Text,
+  edition: Int,
+  last_text: Text,
+  words_in_use: Text?,
+  stage: Stage,
+}
 
 fn Basis.new(db: State, phrase_id: Text, language_id: Text) -> Basis {
   Basis {
     phrase_id,
     language_id,
     edition: access.active_phrase(db, phrase_id).edition,
-    last_text: progress.latest(db, phrase_id, language_id).map(((_, row)) => row.text) else "",
+    last_text: progress.in_hand(db, phrase_id, language_id).map(((_, row)) => row.text) else "",
+    words_in_use: progress.in_use(db, phrase_id, language_id).map(((_, row)) => row.text),
     stage: progress.stage(db, phrase_id, language_id),
   }
 }
 
+fn Basis.may_keep(self) -> Bool { @stage is :returned and @words_in_use is not none }
+
 pub data Worksheet {
   basis: Basis,
+  may_keep: Bool,
+  returns: List<Event>,
   term: Text,
   language: Text,
   marked: List<Piece>,
@@ -62,9 +81,11 @@ export query worksheet(user: User, db: State, phrase_id: Text, language_id: Text
   access.permit_in(db, user, :translating, language_id)
   basis = Basis(db, phrase_id, language_id)
   original = access.original(db, user, phrase_id)
-  last = progress.latest(db, phrase_id, language_id)
+  last = progress.in_hand(db, phrase_id, language_id)
   Worksheet {
+    may_keep: basis.may_keep(),
     basis,
+    returns: progress.open_returns(db, phrase_id, language_id),
     term: access.phrase(db, phrase_id).term,
     language: access.language_name(db, language_id),
     marked: comparison.marked(original.explanation, original.required_words),
@@ -93,8 +114,7 @@ export mutation send(user: User, edit db: State, edit tx: Tx, seen: Seen<Basis>,
     )
   }
 
-  if progress.in_use(db, phrase_id, language_id) is some((_, used))
-      and used.text.trim() == text.trim() {
+  if seen.value.words_in_use?.trim() == text.trim() {
     fail calls.invalid("Those words are already in use.", field: "text")
   }
 
@@ -108,4 +128,17 @@ export mutation send(user: User, edit db: State, edit tx: Tx, seen: Seen<Basis>,
 
   sent = Rendering { phrase_id, language_id, edition, text, signed: Signature(tx) }
   db.renderings.insert(tx.new_id(), sent)
+}
+
+// Takes a returned revision off the translators' list. The words in use have had their check.
+export mutation keep(user: User, edit db: State, edit tx: Tx, seen: Seen<Basis>) {
+  Basis { phrase_id, language_id, .. } = seen.value
+  access.permit_in(db, user, :translating, language_id)
+  seen.check_unchanged(Basis(db, phrase_id, language_id))
+  if not seen.value.may_keep() {
+    fail calls.invalid("You can keep the words in use only after their revision is returned.")
+  }
+
+  (id, _) = progress.in_hand(db, phrase_id, language_id) else panic("a revision was returned")
+  db.kept.insert(id, Signature(tx))
 }

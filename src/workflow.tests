@@ -24,7 +24,14 @@ pub data Office {
 }
 
 // How far a rendering has come when a test begins.
-pub type Start = untranslated | in_check | in_review | approved | revised | revision_checked
+pub type Start =
+  | untranslated
+  | in_check
+  | in_review
+  | approved
+  | revised
+  | revision_checked
+  | revision_returned
 
 pub fn Office.new(swahili: Start, somali: Start) -> Office {
   team = Team()
@@ -36,8 +43,16 @@ pub fn Office.new(swahili: Start, somali: Start) -> Office {
   }
 
   for (tongue, start) in [(Tongue.swahili, swahili), (Tongue.somali, somali)] {
-    steps: [Step] = [:translate(tongue), :check(:chege, tongue, true), :approve(tongue, false)]
-    for index in 0..Int(start) { office.take_in_turn([steps[index % steps.size]]) }
+    (translate, check) = (Step.translate(tongue), Step.check(:chege, tongue, true))
+    steps: [Step] = [
+      translate,
+      check,
+      :approve(tongue, false),
+      translate,
+      check,
+      :send_back(tongue),
+    ]
+    for step in steps[..Int(start)] { office.take_in_turn([step]) }
   }
 
   office
@@ -50,8 +65,13 @@ pub fn Office.prepare(self, step: Step) -> Call? {
     :translate(tongue) => {
       if @model.is_retired { return none }
       team = @teams[Int(tongue)]
-      text = rendering_text(tongue, @model.of(tongue).count + 1)
+      text = rendering_text(tongue, @model.sent[Int(tongue)] + 1)
       team.tito.new_call(Server.translating.send(Seen.of(team.worksheet().basis), text))
+    }
+    :keep(tongue) => {
+      if @model.is_retired { return none }
+      team = @teams[Int(tongue)]
+      team.tito.new_call(Server.translating.keep(Seen.of(team.worksheet().basis)))
     }
     :check(checker, tongue, is_faithful) => {
       english = if is_faithful { Text(faithful) } else { faithful.replace("thirty", "some") }

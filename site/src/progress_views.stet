@@ -30,6 +30,12 @@ pub view Journey(stage: Stage, language: Str) {
   </ol>
 }
 
+// An editor's note that the translators have still to answer.
+pub view ReturnNote(event: Event) {
+  what = if event.deed is :withdrew { "the rendering in use" } else { "this" }
+  <strong>"{event.name} returned {what}: "</strong>{event.words}
+}
+
 pub view History(events: List<Event>) {
   if not events.is_empty() {
     <section>
@@ -56,5 +62,6 @@ table described(deed: Deed) -> Str {
   :approved   => "approved it"
   :returned   => "returned it"
   :withdrew   => "returned the rendering in use"
+  :kept       => "kept the words in use"
   :reworded   => "changed the English"
 }

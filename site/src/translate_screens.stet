@@ -5,10 +5,10 @@ import router
 import widgets/toasts
 import ../../share/stages { Stage }
 import ../../src/account
-import ../../src/translating { Assignment, Worksheet }
+import ../../src/translating { Assignment, Basis, Worksheet }
 import ./layout { Heading, Layout, OwnLanguages }
-import ./passages { OriginalCard, SideBySide }
-import ./progress_views { History, Journey, StageBadge }
+import ./passages { InUseCard, OriginalCard, SideBySide }
+import ./progress_views { History, Journey, ReturnNote, StageBadge }
 
 view TranslateScreen() at "/translate" in Layout {
   live assignments = await Server.translating.assignments()
@@ -39,6 +39,7 @@ view AssignmentList(assignments: List<Assignment>, ...ul) {
         >
           <div class="titled">
             <strong>{it.term}</strong><small class="muted">{it.language.name}</small>
+            for index, event in it.returns key index { <p class="note"><ReturnNote event={event}/></p> }
           </div>
           <StageBadge stage={it.stage}/>
           <Icon name={icons.chevron_right}/>
@@ -58,19 +59,40 @@ view WorksheetScreen(
     "{@sheet.language} " <StageBadge stage={@sheet.basis.stage}/>
   </Heading>
   <Journey stage={@sheet.basis.stage} language={@sheet.language}/>
-  if @sheet.history.first() is some(last) and last.deed is :returned {
-    <div class="alert warning">
-      <p><strong>"{last.name} returned this: "</strong>{last.words}</p>
-    </div>
+  for index, event in @sheet.returns key index {
+    <div class="alert warning"><p><ReturnNote event={event}/></p></div>
   }
   <div class="pair">
-    <OriginalCard marked={@sheet.marked} guidance={@sheet.guidance}/>
+    <div class="stack">
+      <OriginalCard marked={@sheet.marked} guidance={@sheet.guidance}/>
+      if @sheet.basis.words_in_use is some(words) {
+        <InUseCard words={words} language={@sheet.language}>
+          if @sheet.may_keep { <KeepButton basis={@sheet.basis}/> }
+        </InUseCard>
+      }
+    </div>
     <RenderingForm sheet={@sheet}/>
   </div>
   if @sheet.last_check is some(compared) {
     <section class="stack"><h2>"How it came back"</h2><SideBySide compared={compared}/></section>
   }
   <History events={@sheet.history}/>
+}
+
+view KeepButton(basis: Basis) {
+  live decision = calls.deciding_on(basis)
+
+  <div>
+    <button
+      on.click={
+        await Server.translating.keep(@decision.seen)
+        toasts.show("The words in use stay, with no new check.", kind: :success)
+        router.push("/translate")
+      }
+    >
+      "Keep the words in use"
+    </button>
+  </div>
 }
 
 view RenderingForm(sheet: Worksheet) {
