@@ -26,6 +26,7 @@ test "a language can be removed until it has a rendering" with scenarios, test_t
     team = Team()
     somali = team.in_language("Somali")
     team.publish()
+    if each(true, false) { team.translate("Subiri.") }
     tab = team.edna.open_tab("/languages")
     expect tab.texts(css("li small")) == ["0 of 1 phrase approved", "1 of 1 phrase approved"]
     tab.click("Remove Somali")

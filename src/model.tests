@@ -1,6 +1,6 @@
 // A plain model of one phrase in two languages, written from NOTES.md. It calls none of the
 // server's code.
-import ../share/stages { Stage }
+import ../share/stages { Stage, Status }
 import ./phrasebook { English }
 import ./team { explanation }
 
@@ -29,7 +29,7 @@ pub data Latest {
 }
 
 pub data Model {
-  sent: List<Int> = [0, 0],  // by Tongue: how many
+  sent: List<Int> = [0, 0],                       // by Tongue: how many
   latest: List<Latest> = [Latest {}, Latest {}],  // by Tongue
   in_use: List<Latest?> = [none, none],           // by Tongue
   has_seen: List<Bool> = [false, false],          // by Checker
@@ -76,7 +76,8 @@ fn Model.may_decide(self, shown: Model, tongue: Tongue, seen: Latest) -> Bool {
 fn Model.accepts(self, step: Step, shown: Model) -> Bool {
   match step {
     :translate(tongue) => @may_write(shown, tongue)
-    :keep(tongue) => @may_write(shown, tongue) and @of(tongue).stage is :returned and @used(tongue) is not none
+    :keep(tongue) =>
+      @may_write(shown, tongue) and @of(tongue).stage is :returned and @used(tongue) is not none
     :check(checker, tongue, _) | :step_aside(checker, tongue) =>
       @may_check(checker, tongue) and @of(tongue).count == shown.of(tongue).count
     :see_original(_, tongue) => @is_public()
@@ -141,7 +142,7 @@ pub fn explanation_after(rewordings: Int) -> Text { explanation + " Ask us.".rep
 
 // All that people are shown of the phrase in one language.
 pub data Screens {
-  stage: Stage,
+  status: Status,
   flag_count: Int?,
   in_phrasebook: List<(Text, English)?>,  // for the public, and then for each checker
   to_check: List<Text?>,  // by Checker
@@ -152,7 +153,7 @@ pub fn Model.screens(self, tongue: Tongue) -> Screens {
   latest = @of(tongue)
   text = rendering_text(tongue, latest.count)
   Screens {
-    stage: latest.stage,
+    status: Status { is_in_use: @used(tongue) is not none, stage: latest.stage },
     flag_count: if @is_retired { none } else { @flag_count(latest) },
     in_phrasebook: [none, some(Checker.chege), some(Checker.cara)].map(
       reader => @entry(tongue, reader)

@@ -1,14 +1,14 @@
 // Where every phrase stands in every language.
 import fields
 import server/backend { Staff }
-import ../share/stages { Stage }
+import ../share/stages { Status }
 import ./languages
 import ./languages { Language }
 import ./progress
 import ./state { State }
 
-// `stages` has one for each of the overview's languages, in the same order.
-pub data Line { key id: Text, term: Text, topic: Text, stages: List<Stage> }
+// `statuses` has one for each of the overview's languages, in the same order.
+pub data Line { key id: Text, term: Text, topic: Text, statuses: List<Status> }
 
 pub Line is fields.Fields
 
@@ -17,8 +17,8 @@ pub data Overview { languages: List<Language>, active: List<Line> = [], retired:
 export query all(_: Staff, db: State) -> Overview {
   var found = Overview { languages: languages.all(db) }
   for (id, phrase) in db.phrases.all().to_list() {
-    stages = found.languages.map(language => progress.stage(db, id, language.id))
-    line = Line { id, term: phrase.term, topic: phrase.topic.label, stages }
+    statuses = found.languages.map(language => progress.status(db, id, language.id))
+    line = Line { id, term: phrase.term, topic: phrase.topic.label, statuses }
     if phrase.is_retired { found.retired.push(line) } else { found.active.push(line) }
   }
 

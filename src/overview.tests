@@ -4,7 +4,7 @@ import ./account { signed_in }
 import ./main { play }
 import ./phrases { Details }
 import ./reviewing
-import ./team { Team, waiting_checks }
+import ./team { Team, in_swahili, waiting_checks }
 import ./translating
 
 with scenarios
@@ -29,7 +29,7 @@ test "the overview has each phrase's stage in each language, and adds them up" w
     badges = tab.texts(css("tbody .badge"))
     expect badges[0..3] == ["To translate", "With editors", "To translate"]
     expect badges[3..6] == ["To translate", "With checkers", "Returned"]
-    expect badges[6..] == ["To translate", "With checkers", "Approved"]
+    expect badges[6..] == ["To translate", "With checkers", "In use"]
     expect tab.texts(css(".stats dd")) == ["5", "2", "1", "1 of 9"]
 
     tab.click("Premium")
@@ -37,6 +37,27 @@ test "the overview has each phrase's stage in each language, and adds them up" w
     expect tab.texts(css("#stages .badge")) == badges[3..6]
     tab.click("Returned")
     expect tab.address() == "/review/{premium.phrase_id}/{team.language_id}"
+  })
+}
+
+test "both lists show whether a rendering is in use, and where its revision stands" with test_tabs {
+  play(() => {
+    team = Team()
+    team.publish()
+    team.translate("Subiri.")
+    (overview, list) = (team.edna.open_tab("/phrases"), team.tito.open_tab("/translate"))
+    expect overview.texts(css("tbody .badge")) == ["In use", "With checkers"]
+    expect overview.texts(css(".stats dd")) == ["0", "1", "0", "1 of 1"]
+    expect list.texts(css("#sent .badge")) == ["In use", "With checkers"]
+    overview.click(css("tbody a", text: "In use"))
+    expect overview.texts(css(".rendering .passage")) == [in_swahili]
+
+    team.send_back()
+    list.reload()
+    expect list.texts(css("#to-do .badge")) == ["In use", "Returned"]
+    team.withdraw()
+    list.reload()
+    expect list.texts(css("#to-do .badge")) == ["Returned"]
   })
 }
 

@@ -4,7 +4,7 @@ import unicode
 import server/backend { Staff, Tx, User }
 import server/private_rows
 import server/private_rows { Private }
-import ../share/stages { Stage }
+import ../share/stages { Status }
 import ../share/topics { Topic }
 import ./access
 import ./comparison
@@ -28,7 +28,7 @@ fn Details.original(self) -> Original {
   Original { explanation: @explanation, required_words: @required_words, guidance: @guidance }
 }
 
-pub data LanguageStage { language: languages.Language, stage: Stage }
+pub data LanguageStage { language: languages.Language, status: Status }
 
 // `marked` is the explanation, with a mark on all that has to come back.
 pub data ShownPhrase {
@@ -54,7 +54,7 @@ export query one(user: User, db: State, id: Text) -> ShownPhrase {
     details: written,
     is_retired: access.phrase(db, id).is_retired,
     stages: languages.all(db)
-      .map(language => LanguageStage { language, stage: progress.stage(db, id, language.id) }),
+      .map(language => LanguageStage { language, status: progress.status(db, id, language.id) }),
   }
 }
 

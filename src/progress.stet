@@ -1,6 +1,6 @@
 // Where a phrase stands in one language, and how it got there.
 import server/backend { User }
-import ../share/stages { Stage }
+import ../share/stages { Stage, Status }
 import ./access
 import ./account
 import ./comparison
@@ -20,12 +20,21 @@ pub fn in_hand(db: State, phrase_id: Text, language_id: Text) -> (Text, Renderin
   (id, last) = try newest.limit(1).to_list().first()
   if not db.kept.has(id) { return (id, last) }
   if in_use(db, phrase_id, language_id) is some(used) { return used }
-  versions(db, phrase_id, language_id).sorted_by(((_, row)) => row.ending?.signed.at else row.signed.at).last()
+  versions(db, phrase_id, language_id)
+    .sorted_by(((_, row)) => row.ending?.signed.at else row.signed.at)
+    .last()
 }
 
 // Oldest first, with their ids.
 fn versions(db: State, phrase_id: Text, language_id: Text) -> List<(Text, Rendering)> {
   db.renderings.all_with_key(it => it.versions, (phrase_id, language_id)).to_list()
+}
+
+pub fn status(db: State, phrase_id: Text, language_id: Text) -> Status {
+  Status {
+    is_in_use: in_use(db, phrase_id, language_id) is not none,
+    stage: stage(db, phrase_id, language_id),
+  }
 }
 
 pub fn stage(db: State, phrase_id: Text, language_id: Text) -> Stage {

@@ -1,7 +1,7 @@
 // A translator's work.
 import calls { Seen }
 import server/backend { Tx, User }
-import ../share/stages { Stage }
+import ../share/stages { Stage, Status }
 import ./access
 import ./comparison
 import ./comparison { Comparison }
@@ -18,7 +18,7 @@ pub data Assignment {
   phrase_id: Text,
   term: Text,
   language: Language,
-  stage: Stage,
+  status: Status,
   returns: List<Event>,
 }
 
@@ -30,9 +30,9 @@ export query assignments(user: User, db: State) -> List<Assignment> {
   for (phrase_id, phrase) in db.phrases.all().to_list() {
     if phrase.is_retired { continue }
     for language in spoken {
-      stage = progress.stage(db, phrase_id, language.id)
+      status = progress.status(db, phrase_id, language.id)
       returns = progress.open_returns(db, phrase_id, language.id)
-      found.push(Assignment { phrase_id, term: phrase.term, language, stage, returns })
+      found.push(Assignment { phrase_id, term: phrase.term, language, status, returns })
     }
   }
 

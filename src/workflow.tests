@@ -155,7 +155,7 @@ pub fn Office.screens(self, tongue: Tongue) -> Screens {
   stages = team.edna.send(Server.phrases.one(team.phrase_id)).stages
   own = stages.first_where(it => it.language.id == team.language_id) else panic("not listed")
   Screens {
-    stage: own.stage,
+    status: own.status,
     flag_count: @case(tongue)?.compared?.flag_count,
     in_phrasebook: ([anonymous()] + @checkers).map(reader => {
       entries = reader.send(Server.phrasebook.read(team.language_id)).entries

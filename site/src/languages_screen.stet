@@ -2,7 +2,7 @@
 import calls
 import editing { Draft }
 import widgets/dialog
-import ../../share/stages { Stage }
+import ../../share/stages { Status }
 import ../../src/languages { Language }
 import ../../src/overview
 import ./layout { Field, Heading, Layout }
@@ -20,7 +20,10 @@ view LanguagesScreen() at "/languages" in Layout {
       }
       <ul class="list">
         for index, language in @shown.languages {
-          <LanguageRow language={language} stages={@shown.active.map(line => line.stages[index])}/>
+          <LanguageRow
+            language={language}
+            statuses={@shown.active.map(line => line.statuses[index])}
+          />
         }
       </ul>
     </div>
@@ -37,9 +40,9 @@ view LanguagesScreen() at "/languages" in Layout {
   </div>
 }
 
-view LanguageRow(language: Language, stages: List<Stage>) {
+view LanguageRow(language: Language, statuses: List<Status>) {
   live decision = calls.deciding_on(language)
-  live approved = stages.count(stage => stage is :approved)
+  live approved = statuses.count(it => it.is_in_use)
   var is_renaming = false
 
   fn remove() {
@@ -54,9 +57,9 @@ view LanguageRow(language: Language, stages: List<Stage>) {
     } else {
       <div>
         <strong>{language.name}</strong>
-        <small>"{@approved} of {stages.size.with_noun("phrase", "phrases")} approved"</small>
+        <small>"{@approved} of {statuses.size.with_noun("phrase", "phrases")} approved"</small>
       </div>
-      if stages.all(stage => stage is :untranslated) {
+      if statuses.all(it => it.stage is :untranslated) {
         <button class="ghost small" aria-label="Remove {language.name}" on.click={await remove()}>
           "Remove"
         </button>

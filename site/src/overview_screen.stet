@@ -1,11 +1,11 @@
 // The editors' table of every phrase in every language.
 import icons { Icon }
 import extra/data_table { DataTable }
-import ../../share/stages { Stage }
+import ../../share/stages { Status }
 import ../../src/languages { Language }
 import ../../src/overview { Line }
 import ./layout { Heading, Layout }
-import ./progress_views { StageLink }
+import ./progress_views { StatusLinks }
 
 view OverviewScreen() at "/phrases" in Layout {
   live shown = await Server.overview.all()
@@ -19,7 +19,7 @@ view OverviewScreen() at "/phrases" in Layout {
   if @shown.active.is_empty() or @shown.languages.is_empty() {
     <FirstSteps/>
   } else {
-    <Totals stages={@shown.active.flat_map(line => line.stages)}/>
+    <Totals statuses={@shown.active.flat_map(line => line.statuses)}/>
   }
   if not @shown.active.is_empty() {
     <StageTable lines={@shown.active} languages={@shown.languages}/>
@@ -47,12 +47,14 @@ view FirstSteps() {
   </div>
 }
 
-view Totals(stages: List<Stage>) {
+view Totals(statuses: List<Status>) {
+  live stages = statuses.map(it => it.stage)
+
   <dl class="stats">
-    <div><dt>"With translators"</dt><dd>"{stages.count(it => it.needs_translator())}"</dd></div>
-    <div><dt>"With checkers"</dt><dd>"{stages.count(it => it is :in_check)}"</dd></div>
-    <div><dt>"With editors"</dt><dd>"{stages.count(it => it is :in_review)}"</dd></div>
-    <div><dt>"Approved"</dt><dd>"{stages.count(it => it is :approved)} of {stages.size}"</dd></div>
+    <div><dt>"With translators"</dt><dd>"{@stages.count(it => it.needs_translator())}"</dd></div>
+    <div><dt>"With checkers"</dt><dd>"{@stages.count(it => it is :in_check)}"</dd></div>
+    <div><dt>"With editors"</dt><dd>"{@stages.count(it => it is :in_review)}"</dd></div>
+    <div><dt>"In use"</dt><dd>"{statuses.count(it => it.is_in_use)} of {statuses.size}"</dd></div>
   </dl>
 }
 
@@ -66,7 +68,7 @@ view StageTable(lines: List<Line>, languages: List<Language>) {
   <DataTable table={@table} label="Phrases">
     view cell(line, field) {
       if languages.find_where(language => language.id == field) is some(index) {
-        <StageLink phrase_id={line.id} language_id={field} stage={line.stages[index]}/>
+        <StatusLinks phrase_id={line.id} language_id={field} status={line.statuses[index]}/>
       } else if field == "term" {
         <a href="/phrases/{line.id}"><strong>{line.term}</strong></a>
       } else {

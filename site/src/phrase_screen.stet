@@ -4,7 +4,7 @@ import widgets/dialog
 import ../../src/phrases { LanguageStage }
 import ./layout { Heading, Layout }
 import ./passages { OriginalCard }
-import ./progress_views { StageLink }
+import ./progress_views { StatusLinks }
 
 view PhraseScreen(id: Text) at "/phrases/{id}" in Layout {
   live phrase = await Server.phrases.one(id)
@@ -39,7 +39,7 @@ view StageList(id: Str, stages: List<LanguageStage>) {
     for it in stages key it.language.id {
       <li>
         <div><strong>{it.language.name}</strong></div>
-        <StageLink phrase_id={id} language_id={it.language.id} stage={it.stage}/>
+        <StatusLinks phrase_id={id} language_id={it.language.id} status={it.status}/>
       </li>
     }
   </ul>

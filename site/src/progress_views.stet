@@ -1,18 +1,35 @@
 // Shows how far a rendering has come.
 import icons { Icon }
 import widgets/relative_time { RelativeTime }
-import ../../share/stages { Stage }
+import ../../share/stages { Stage, Status }
 import ../../src/progress { Deed, Event }
 
 pub view StageBadge(stage: Stage) { <span class="badge {stage.tone}">{stage.label}</span> }
 
-// Leads an editor to the rendering, if there is one.
-pub view StageLink(phrase_id: Str, language_id: Str, stage: Stage) {
-  if stage is :untranslated {
-    <StageBadge stage={stage}/>
-  } else {
-    <a class="badge {stage.tone}" href="/review/{phrase_id}/{language_id}">{stage.label}</a>
-  }
+// Whether a rendering is in use, and where the one in the works stands.
+pub view StatusBadges(status: Status) {
+  <span class="badges">
+    if status.is_in_use { <StageBadge stage={:approved}/> }
+    if status.stage is not :approved { <StageBadge stage={status.stage}/> }
+  </span>
+}
+
+// The same for an editor, with a link to each rendering.
+pub view StatusLinks(phrase_id: Str, language_id: Str, status: Status) {
+  stage = status.stage
+
+  <span class="badges">
+    if status.is_in_use {
+      <a class="badge success" href="/review/{phrase_id}/{language_id}/in-use">
+        {Stage.approved.label}
+      </a>
+    }
+    if stage is :untranslated {
+      <StageBadge stage={stage}/>
+    } else if stage is not :approved {
+      <a class="badge {stage.tone}" href="/review/{phrase_id}/{language_id}">{stage.label}</a>
+    }
+  </span>
 }
 
 pub view Journey(stage: Stage, language: Str) {
@@ -33,6 +50,7 @@ pub view Journey(stage: Stage, language: Str) {
 // An editor's note that the translators have still to answer.
 pub view ReturnNote(event: Event) {
   what = if event.deed is :withdrew { "the rendering in use" } else { "this" }
+
   <strong>"{event.name} returned {what}: "</strong>{event.words}
 }
 

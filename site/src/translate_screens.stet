@@ -8,7 +8,7 @@ import ../../src/account
 import ../../src/translating { Assignment, Basis, Worksheet }
 import ./layout { Heading, Layout, OwnLanguages }
 import ./passages { InUseCard, OriginalCard, SideBySide }
-import ./progress_views { History, Journey, ReturnNote, StageBadge }
+import ./progress_views { History, Journey, ReturnNote, StageBadge, StatusBadges }
 
 view TranslateScreen() at "/translate" in Layout {
   live assignments = await Server.translating.assignments()
@@ -16,10 +16,11 @@ view TranslateScreen() at "/translate" in Layout {
 
   // Those that have come back go first, since agents may be waiting for them.
   live to_do = @assignments
-    .filter(it => it.stage.needs_translator())
-    .sorted_by(it => it.stage is :untranslated)
-  live sent =
-    @assignments.filter(it => not it.stage.needs_translator()).sorted_by(it => it.stage.step)
+    .filter(it => it.status.stage.needs_translator())
+    .sorted_by(it => it.status.stage is :untranslated)
+  live sent = @assignments
+    .filter(it => not it.status.stage.needs_translator())
+    .sorted_by(it => it.status.stage.step)
 
   <Heading title="To translate"><OwnLanguages me={@me}/></Heading>
   if @to_do.is_empty() { <p class="empty">"Nothing is waiting for you."</p> }
@@ -39,9 +40,11 @@ view AssignmentList(assignments: List<Assignment>, ...ul) {
         >
           <div class="titled">
             <strong>{it.term}</strong><small class="muted">{it.language.name}</small>
-            for index, event in it.returns key index { <p class="note"><ReturnNote event={event}/></p> }
+            for index, event in it.returns key index {
+              <p class="note"><ReturnNote event={event}/></p>
+            }
           </div>
-          <StageBadge stage={it.stage}/>
+          <StatusBadges status={it.status}/>
           <Icon name={icons.chevron_right}/>
         </a>
       </li>
