@@ -61,6 +61,7 @@ mark[class] {
 .badge { white-space: nowrap; text-decoration: none }
 a.badge:hover { text-decoration: underline }
 .badge.neutral { background: none; color: var(--muted-foreground) }
+.badge.ready { background: light-dark(#e5d9fa, #43336b); color: light-dark(#4a2d8f, #d9cbfd) }
 .badge.in-check { background: light-dark(#dceaf7, #1d3850); color: light-dark(#17507f, #a9d2f5) }
 
 /* A list of work, in which each row is a link. */

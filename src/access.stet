@@ -57,6 +57,11 @@ pub fn is_active(db: State, phrase_id: Str) -> Bool {
   db.phrases.get(phrase_id)?.is_retired == false
 }
 
+// Whether it's in the phrasebook, or would be if its phrase weren't retired.
+pub fn is_in_use(db: State, row: Rendering) -> Bool {
+  row.is_approved() and db.phrases.get(row.phrase_id)?.edition == row.edition
+}
+
 pub fn rendering(db: State, id: Str) -> Rendering {
   db.renderings.get(id) else fail calls.not_found("There's no such rendering.")
 }
@@ -125,6 +130,7 @@ pub fn phrasebook(db: State, user: User?) -> List<(Text, Rendering)> {
   claim every listed in result {
     identical(db.renderings.row(listed.0), some(listed.1))
       and db.phrases.row(listed.1.phrase_id)?.is_retired == false
+      and db.phrases.row(listed.1.phrase_id)?.edition == listed.1.edition
   }
 
   // The public gets all of them.
@@ -133,7 +139,8 @@ pub fn phrasebook(db: State, user: User?) -> List<(Text, Rendering)> {
       if db.renderings.row(id) is some(row)
           and row.approval is not none
           and row.ending is none
-          and db.phrases.row(row.phrase_id)?.is_retired == false {
+          and db.phrases.row(row.phrase_id)?.is_retired == false
+          and db.phrases.row(row.phrase_id)?.edition == row.edition {
         result.any(listed => listed.0 == id)
       }
     }
@@ -147,7 +154,12 @@ pub fn phrasebook(db: State, user: User?) -> List<(Text, Rendering)> {
 
   withheld = Set.of(waiting.map(((_, row)) => row.phrase_id))
   approved = db.renderings.all_by(it => it.approved).to_list()
-  approved.filter(((_, row)) => is_active(db, row.phrase_id) and not withheld.has(row.phrase_id))
+  approved.filter(((_, row)) => {
+    db.phrases.get(row.phrase_id) is some(its)
+      and not its.is_retired
+      and its.edition == row.edition
+      and not withheld.has(row.phrase_id)
+  })
 }
 
 // ## The two English texts
@@ -156,9 +168,10 @@ pub spec fn is_writer(user: User) -> Bool { user.role >= Role.translator.rank() 
 
 // Who is to be shown an original. This is written from the rows, and shares nothing with the code.
 pub spec fn is_shown_to(db: State, user: User?, phrase_id: Text) -> Bool {
-  is_approved = any id: Text {
+  has_entry = any id: Text {
     db.renderings.row(id) is some(row)
       and row.phrase_id == phrase_id
+      and row.edition == db.phrases.row(phrase_id)?.edition
       and row.approval is not none
       and row.ending is none
   }
@@ -170,8 +183,7 @@ pub spec fn is_shown_to(db: State, user: User?, phrase_id: Text) -> Bool {
       and row.ending is none
   }
 
-  is_public =
-    db.phrases.row(phrase_id)?.is_retired == false and is_approved and not is_being_checked
+  is_public = db.phrases.row(phrase_id)?.is_retired == false and has_entry and not is_being_checked
   match user {
     none => is_public
     some(member) =>
@@ -179,7 +191,7 @@ pub spec fn is_shown_to(db: State, user: User?, phrase_id: Text) -> Bool {
   }
 }
 
-// This is the only way to an original. `user` is none for the public.
+// This is the only way to the original in use. `user` is none for the public.
 pub fn visible_original(db: State, user: User?, phrase_id: Text) -> Original? {
   spec is_outsider = user is none or (user is some(member) and not is_writer(member))
 
@@ -218,8 +230,9 @@ fn may_read_original(db: State, user: User?, phrase_id: Text) -> Bool {
 
 // Whether the phrase is in the phrasebook, with none of its checks open.
 fn is_released(db: State, phrase_id: Text) -> Bool {
-  is_active(db, phrase_id)
-    and db.renderings.count_by(it => it.approved, phrase_id) > 0
+  db.phrases.get(phrase_id) is some(found)
+    and not found.is_retired
+    and db.renderings.count_by(it => it.approved, (phrase_id, found.edition)) > 0
     and db.renderings.count_by(it => it.open_checks, phrase_id) == 0
 }
 
@@ -232,6 +245,20 @@ pub fn may_reveal(db: State, row: Rendering) -> Bool {
 pub fn original(db: State, user: User, phrase_id: Str) -> Original {
   visible_original(db, user, phrase_id)
     else fail calls.forbidden("That original is hidden from you.")
+}
+
+// This is the only way to a next wording.
+pub fn visible_next(db: State, user: User, phrase_id: Text) -> Original? {
+  // Translators and editors get that phrase's own, and a checker never gets any.
+  claim if is_writer(user) and db.next_originals.row(phrase_id) is some(saved) {
+    result == saved.read(private_rows.read_as(phrase_id))
+  } else {
+    result is none
+  }
+
+  if not does(user, :editing) and not does(user, :translating) { return none }
+  stored = try db.next_originals.get(phrase_id)
+  stored.read(private_rows.read_as(phrase_id))
 }
 
 // This is the only way to a back-translation. A checker can read only their own.

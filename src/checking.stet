@@ -62,7 +62,8 @@ fn standing(db: State, user: User, row: Rendering) -> Standing {
   if access.back_translation(user, row) is some(back) {
     return :done(OwnCheck {
       english: back.english,
-      may_reveal: access.may_reveal(db, row),
+      // A ready one would have nothing to be compared with.
+      may_reveal: access.may_reveal(db, row) and access.is_in_use(db, row),
       compared: progress.compared(db, user, row),
     })
   }

@@ -15,6 +15,7 @@ import server/private_rows
 import server/saved_state
 import ./access
 import ./checking
+import ./next_wordings
 import ./people
 import ./phrasebook
 import ./phrases
@@ -27,6 +28,7 @@ import ./translating
 // No other code can look inside a saved original or back-translation.
 claim never uses private_rows.read_as except [
   access.visible_original,
+  access.visible_next,
   access.back_translation,
   state.State.rules,
 ]
@@ -38,6 +40,8 @@ claim never uses access.visible_original except [
   phrases.one,
   phrases.add,
   phrases.update,
+  next_wordings.start,
+  next_wordings.change,
   reviewing.queue,
   reviewing.one,
   reviewing.approve,

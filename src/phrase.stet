@@ -1,5 +1,6 @@
 // A phrase as it's saved. Its original is a row of its own, so that it can be kept private.
 import ../share/topics { Topic }
+import ./rendering { Signature }
 
 pub type Term = Text
   where not it.is_blank() and it.char_count() <= 80, "Enter a term of up to 80 characters."
@@ -13,12 +14,28 @@ pub type RequiredWords = List<Text>
 
 pub type Guidance = Text where it.char_count() <= 500, "Keep the note to 500 characters."
 
-// `edition` goes up each time that the explanation is changed.
-pub data Phrase { term: Term, topic: Topic, edition: Int = 1, is_retired: Bool = false }
+// Each explanation that a phrase is given has an edition of its own, which its renderings carry.
+// `edition` is the one in use.
+pub data Phrase {
+  term: Term,
+  topic: Topic,
+  edition: Int = 1,
+  is_retired: Bool = false,
+  next_edition: Int? = none,  // of its next wording, if it has one
+} where next_edition is none or (next_edition is some(next) and next > edition)
 
-// What a checker mustn't see.
+// The edition that translators work from.
+pub fn Phrase.wanted_edition(self) -> Int { @next_edition else @edition }
+
+pub fn Phrase.unused_edition(self) -> Int { @wanted_edition() + 1 }
+
+// What a checker mustn't see. A next wording is one of these too.
 pub data Original {
   explanation: Explanation,
   required_words: RequiredWords = [],
   guidance: Guidance = "",
 }
+
+// What an editor did about a next wording, and the edition that it then had.
+pub type Move = started | changed
+pub data Milestone { move: Move, edition: Int, signed: Signature }

@@ -31,6 +31,7 @@ spec fn belongs(db: State, id: Text, language_id: Text?) -> Bool {
     and row.ending is none
     and row.language_id == language_id
     and db.phrases.row(row.phrase_id)?.is_retired == false
+    and db.phrases.row(row.phrase_id)?.edition == row.edition
 }
 
 spec fn is_as_saved(db: State, user: User?, entry: Entry) -> Bool {

@@ -13,6 +13,7 @@ import ./languages
 import ./marking { Piece }
 import ./phrase { Explanation, Guidance, Original, Phrase, RequiredWords, Term }
 import ./progress
+import ./rendering { Cause }
 import ./state { State }
 
 // What an editor writes.
@@ -91,9 +92,16 @@ export mutation update(
   check_details(db, id, written)
   var phrase = Phrase { ..access.phrase(db, id), term: written.term, topic: written.topic }
   if written.explanation != saved.explanation {
+    if phrase.next_edition is not none {
+      fail calls.invalid(
+        "The explanation in use can't be changed while there's a next wording.",
+        field: "explanation",
+      )
+    }
+
     check_has_no_twin(db, user, id, written.explanation)
-    phrase.edition += 1
-    outdate_renderings(edit db, tx, id)
+    end_edition(edit db, tx, id, phrase.edition, :outdated)
+    phrase.edition = phrase.unused_edition()
   }
 
   db.phrases.put(id, phrase)
@@ -101,24 +109,27 @@ export mutation update(
   written
 }
 
-fn outdate_renderings(edit db: State, tx: Tx, phrase_id: Text) {
-  for id in db.renderings.all_with_key(it => it.current, phrase_id).keys() {
+// Ends every rendering of that edition.
+pub fn end_edition(edit db: State, tx: Tx, phrase_id: Text, edition: Int, cause: Cause) {
+  for id in db.renderings.all_with_key(it => it.current, (phrase_id, edition)).keys() {
     invariant every key: Text {
       was = (old db.renderings).row(key)
       now = db.renderings.row(key)
       identical(now, was)
         or (was is some(row)
           and row.is_current()
-          and identical(now, some(row.ended(:outdated, tx))))
+          and row.phrase_id == phrase_id
+          and row.edition == edition
+          and identical(now, some(row.ended(cause, tx))))
     }
 
     if db.renderings.get(id) is some(row) and row.is_current() {
-      db.renderings.put(id, row.ended(:outdated, tx))
+      db.renderings.put(id, row.ended(cause, tx))
     }
   }
 
   // The proof of `State.rules` can't tell that the loop has reached them all.
-  if db.renderings.count_by(it => it.current, phrase_id) != 0 {
+  if db.renderings.count_by(it => it.current, (phrase_id, edition)) != 0 {
     panic("a rendering is still current")
   }
 }
@@ -135,6 +146,10 @@ fn check_details(db: State, id: Str, written: Details) {
     }
   }
 
+  check_required_words(written.original())
+}
+
+pub fn check_required_words(written: Original) {
   for word in written.required_words {
     if wording.find(written.explanation, word).is_empty() {
       fail calls.invalid("“{word}” is required, but it isn't in the explanation.")
@@ -143,11 +158,20 @@ fn check_details(db: State, id: Str, written: Details) {
 }
 
 // A twin's English could be public while this phrase is being checked. A retired one may come back.
-fn check_has_no_twin(db: State, user: User, id: Str, explanation: Str) {
+pub fn check_has_no_twin(db: State, user: User, id: Str, explanation: Str) {
   claim if succeeds {
     every other_id: Text {
       if other_id != id
           and db.originals.row(other_id)?.read(private_rows.read_as(other_id)) is some(other) {
+        not wording.is_same_text(explanation, other.explanation)
+      }
+    }
+  }
+
+  claim if succeeds {
+    every other_id: Text {
+      if other_id != id
+          and db.next_originals.row(other_id)?.read(private_rows.read_as(other_id)) is some(other) {
         not wording.is_same_text(explanation, other.explanation)
       }
     }
@@ -158,6 +182,18 @@ fn check_has_no_twin(db: State, user: User, id: Str, explanation: Str) {
     if wording.is_same_text(explanation, access.original(db, user, other_id).explanation) {
       term = access.phrase(db, other_id).term
       fail calls.invalid("The phrase “{term}” already has that explanation.", field: "explanation")
+    }
+  }
+
+  for other_id in db.next_originals.all().keys() {
+    if other_id == id { continue }
+    next = access.visible_next(db, user, other_id) else panic("an editor can read a next wording")
+    if wording.is_same_text(explanation, next.explanation) {
+      term = access.phrase(db, other_id).term
+      fail calls.invalid(
+        "The phrase “{term}” already has that as its next wording.",
+        field: "explanation",
+      )
     }
   }
 }

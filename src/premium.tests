@@ -1,11 +1,15 @@
 // The phrase that the tests of revisions and next wordings begin with.
+import calls { Edit }
 import server/scenarios { TestClient, anonymous }
+import ./next_wordings { Next, Wording }
 import ./phrasebook { English }
 import ./phrases { Details }
 import ./team { Team }
 import ./translating { Assignment }
 
 pub const at_500 = "You pay KSh 500 for each goat."
+pub const at_650 = "You pay KSh 650 for each goat."
+pub const unalipa_650 = "Unalipa KSh 650 kwa kila mbuzi."
 pub const unalipa = "Unalipa KSh 500 kwa kila mbuzi."
 pub const utalipa = "Utalipa KSh 500 kwa kila mbuzi."
 pub const in_somali = "Waxaad bixisaa KSh 500 ri kasta."
@@ -42,4 +46,37 @@ pub fn has_no_entry(team: Team) -> Bool { book(team, anonymous()).is_empty() }
 pub fn assignment(team: Team) -> Assignment {
   listed = team.tito.send(Server.translating.assignments())
   listed.first_where(it => it.phrase_id == team.phrase_id) else panic("it isn't listed")
+}
+
+pub fn start_next(team: Team, explanation: Text = at_650) {
+  team.edna.send(Server.next_wordings.start(team.phrase_id, Wording {
+    explanation,
+    required_words: ["goat"],
+  }))
+}
+
+pub fn next_of(team: Team) -> Next {
+  team.edna.send(Server.next_wordings.one(team.phrase_id)).next else panic("it has no next wording")
+}
+
+pub fn change_next(team: Team, change: fn(edit Wording)) {
+  saved = next_of(team).wording
+  var edited = copy saved
+  change(edit edited)
+  _ = team.edna.send(Server.next_wordings.change(team.phrase_id, Edit.of(saved, edited)))
+}
+
+// The same teams, once the next wording is started and Swahili is ready.
+pub fn swahili_is_ready() -> (Team, Team) {
+  (swahili, somali) = premium_teams()
+  start_next(swahili)
+  swahili.translate(unalipa_650)
+  swahili.turn_back("For each goat you pay 650 shillings.")
+  expect swahili.review().case.compared?.flag_count == 0
+  swahili.approve()
+  (swahili, somali)
+}
+
+pub fn public_gets_500(swahili: Team, somali: Team) -> Bool {
+  public_gets(swahili, unalipa, at_500) and public_gets(somali, in_somali, at_500)
 }

@@ -24,8 +24,9 @@ pub data Check { back: Private<BackTranslation>, signed: Signature }
 // `reason` says why any flags were accepted.
 pub data Approval { reason: Remark, signed: Signature }
 
-// A rendering is outdated when the explanation that it renders is changed.
-pub type Cause = returned(ReturnNote) | replaced | outdated
+// A rendering is outdated when the explanation that it renders is changed. It's set aside when
+// work on a next wording ends it, and the phrase's milestones say how.
+pub type Cause = returned(ReturnNote) | replaced | outdated | set_aside
 pub data Ending { cause: Cause, signed: Signature }
 
 pub data Rendering {
@@ -57,29 +58,28 @@ pub fn Rendering.ended(self, cause: Cause, tx: Tx) -> Rendering {
   Rendering { ..self, ending: Ending { cause, signed: Signature(tx) } }
 }
 
-// The first three are by phrase and language, the last is by user, and the rest are by phrase.
 pub data RenderingIndexes {
-  versions: store.Index<(Text, Text)>,
-  pending_version: store.Index<(Text, Text)>,
-  approved_version: store.Index<(Text, Text)>,
-  current: store.Index<Text>,
-  open_checks: store.Index<Text>,
-  to_review: store.Index<Text>,
-  approved: store.Index<Text>,
-  checker: store.Index<Text>,
+  versions: store.Index<(Text, Text)>,               // by phrase and language
+  pending_version: store.Index<(Text, Text)>,        // the same
+  approved_version: store.Index<(Text, Text, Int)>,  // by phrase, language and edition
+  current: store.Index<(Text, Int)>,                 // by phrase and edition
+  approved: store.Index<(Text, Int)>,                // the same
+  open_checks: store.Index<Text>,                    // by phrase
+  to_review: store.Index<Text>,                      // the same
+  checker: store.Index<Text>,                        // by user
 }
 
 pub RenderingIndexes is store.Indexes<Text, Rendering> {
   fn add_keys(edit self, _id: Text, row: Rendering) {
     @versions.add((row.phrase_id, row.language_id))
-    if row.is_current() { @current.add(row.phrase_id) }
+    if row.is_current() { @current.add((row.phrase_id, row.edition)) }
     if row.is_pending() {
       @pending_version.add_unique((row.phrase_id, row.language_id))
     }
 
     if row.is_approved() {
-      @approved_version.add_unique((row.phrase_id, row.language_id))
-      @approved.add(row.phrase_id)
+      @approved_version.add_unique((row.phrase_id, row.language_id, row.edition))
+      @approved.add((row.phrase_id, row.edition))
     }
 
     if row.has_open_check() { @open_checks.add(row.phrase_id) }

@@ -122,7 +122,7 @@ fn was_listed_before_check(db: State, row: Rendering) -> Bool {
   others.any(other => other.approval is some(approval) and approval.signed.at <= row.signed.at)
 }
 
-// A revision takes the place of the rendering in use.
+// A revision takes the place of the rendering in use. One of a next wording becomes ready.
 export mutation approve(
   user: User,
   edit db: State,
@@ -142,7 +142,8 @@ export mutation approve(
         or ((old db.renderings).row(id) is some(was)
           and db.renderings.row(seen.value.id) is some(now)
           and was.is_approved()
-          and (was.phrase_id, was.language_id) == (now.phrase_id, now.language_id)
+          and (was.phrase_id, was.language_id, was.edition)
+            == (now.phrase_id, now.language_id, now.edition)
           and db.renderings.row(id) == was.ended(:replaced, tx))
     }
   }
@@ -155,7 +156,8 @@ export mutation approve(
     fail calls.invalid("Say why the flags don't matter.", field: "reason")
   }
 
-  if progress.in_use(db, row.phrase_id, row.language_id) is some((id, used)) {
+  place = (row.phrase_id, row.language_id, row.edition)
+  if db.renderings.find(it => it.approved_version, place) is some((id, used)) {
     db.renderings.put(id, used.ended(:replaced, tx))
   }
 

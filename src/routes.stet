@@ -5,6 +5,7 @@ import ./account
 import ./account_mail
 import ./checking
 import ./languages
+import ./next_wordings
 import ./overview
 import ./people
 import ./phrasebook
@@ -26,6 +27,7 @@ pub fn add(edit router: backend.Router) {
   account.add_routes(edit router)
   checking.add_routes(edit router)
   languages.add_routes(edit router)
+  next_wordings.add_routes(edit router)
   overview.add_routes(edit router)
   people.add_routes(edit router)
   phrasebook.add_routes(edit router)

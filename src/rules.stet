@@ -19,7 +19,14 @@ pub fn editors_keep_languages(before: State, after: State, tx: Tx) -> Bool {
 pub fn editors_write_phrases(before: State, after: State, tx: Tx) -> Bool {
   is_by_editor(tx)
     or (after.phrases.all_changes(before.phrases, (_, _, _) => false)
-      and after.originals.all_changes(before.originals, (_, _, _) => false))
+      and after.originals.all_changes(before.originals, (_, _, _) => false)
+      and after.next_originals.all_changes(before.next_originals, (_, _, _) => false))
+}
+
+pub fn milestones_are_signed(before: State, after: State, tx: Tx) -> Bool {
+  after.milestones.all_changes(before.milestones, (_, old_row, new_row) => {
+    old_row is none and is_by_editor(tx) and new_row?.signed.user_id == tx.user_id
+  })
 }
 
 pub fn history_is_fixed(before: State, after: State) -> Bool {
@@ -46,6 +53,13 @@ pub fn renderings_begin_unchecked(before: State, after: State, tx: Tx) -> Bool {
       and sent.signed.user_id == tx.user_id
       and sent.check is none
       and sent.approval is none
+  })
+}
+
+pub fn renderings_are_of_wanted_edition(before: State, after: State) -> Bool {
+  after.renderings.all_changes(before.renderings, (_, old_row, new_row) => {
+    (none, some(sent)) = (old_row, new_row) else return true
+    after.phrases.get(sent.phrase_id)?.wanted_edition() == sent.edition
   })
 }
 

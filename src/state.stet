@@ -7,7 +7,7 @@ import server/store
 import ../share/roles { Role }
 import ./comparison
 import ./english/wording
-import ./phrase { Original, Phrase }
+import ./phrase { Milestone, Original, Phrase }
 import ./rendering { Rendering, RenderingIndexes, Signature }
 import ./rules
 
@@ -26,9 +26,13 @@ pub type State {
   // By user id: the ids of the languages that they translate or check.
   pub spoken: store.Table<Text, List<Text>> = store.Table(),
 
-  // Both are by the phrase's id, which is also its original's owner.
+  // These are by the phrase's id, which is also its original's owner.
   pub phrases: store.Table<Text, Phrase> = store.Table(),
   pub originals: store.Table<Text, Private<Original>> = store.Table(),
+  pub next_originals: store.Table<Text, Private<Original>> = store.Table(),
+
+  // By phrase, and then by an id that sorts among the renderings' in the order that they were made.
+  pub milestones: store.Table<(Text, Text), Milestone> = store.Table(),
 
   // By id, which puts them in the order that they were sent.
   pub renderings: store.Table<Text, Rendering, store.InMemory, RenderingIndexes> = store.Table(),
@@ -72,8 +76,10 @@ pub State is saved_state.Stored {
       names: _,
       languages: _,
       spoken: _,
-      phrases: _,
+      phrases,
       originals,
+      next_originals,
+      milestones: _,
       renderings,
       kept: _,
       sightings,
@@ -91,11 +97,11 @@ pub State is saved_state.Stored {
     )
     proved require languages
 
-    phrases = tx.keeps_rule(
+    writing = tx.keeps_rule(
       "only an editor writes a phrase",
       rules.editors_write_phrases(before, after, tx),
     )
-    proved require phrases
+    proved require writing
 
     history = tx.keeps_rule(
       "nothing that's been handed in is altered or erased",
@@ -103,11 +109,23 @@ pub State is saved_state.Stored {
     )
     proved require history
 
+    recording = tx.keeps_rule(
+      "a next wording's history is signed by its editors, and never altered",
+      rules.milestones_are_signed(before, after, tx),
+    )
+    proved require recording
+
     sending = tx.keeps_rule(
       "a new rendering is its translator's, and needs a new check",
       rules.renderings_begin_unchecked(before, after, tx),
     )
     proved require sending
+
+    wanted = tx.keeps_rule(
+      "a new rendering is of the next wording if there is one, or else of the one in use",
+      rules.renderings_are_of_wanted_edition(before, after),
+    )
+    proved require wanted
 
     checking = tx.keeps_rule(
       "nobody checks their own rendering, or one whose original they've seen",
@@ -145,15 +163,14 @@ pub State is saved_state.Stored {
     )
     proved require own_languages
 
-    // The rest of the tests are written here so that no other code is let into the English texts
-    // (see main.stet). This one compares them itself, so it doesn't rest on what a screen was
+    // The rest of the tests are written in this file so that no other code is let into the English
+    // texts (see main.stet). This one compares them itself, so it doesn't rest on what a screen was
     // shown.
     are_explained = renderings.all_changes(before.renderings, (_, old_row, new_row) => {
       (none, some(row)) = (old_row?.approval, new_row) else return true
       (some(approval), some(check)) = (row.approval, row.check) else return true
       if not approval.reason.is_blank() { return true }
-      stored = originals.get(row.phrase_id) else return false
-      original = stored.read(private_rows.read_as(row.phrase_id)) else return false
+      original = after.original_of(row.phrase_id, row.edition) else return false
       back = check.back.read(private_rows.read_as(check.signed.user_id)) else return false
       comparison.flags(original.explanation, original.required_words, back.english).count() == 0
     })
@@ -163,61 +180,121 @@ pub State is saved_state.Stored {
 
     are_translated = renderings.all_changes(before.renderings, (_, old_row, new_row) => {
       (none, some(sent)) = (old_row, new_row) else return true
-      stored = originals.get(sent.phrase_id) else return false
-      original = stored.read(private_rows.read_as(sent.phrase_id)) else return false
-      wording.copied_sentence(sent.text, original.explanation) is none
+      in_use = explanation_in(originals.get(sent.phrase_id), sent.phrase_id) else return false
+      if wording.copied_sentence(sent.text, in_use) is not none { return false }
+      next = explanation_in(next_originals.get(sent.phrase_id), sent.phrase_id) else return true
+      wording.copied_sentence(sent.text, next) is none
     })
 
-    copying = tx.keeps_rule("no new rendering has a sentence of its explanation", are_translated)
+    copying = tx.keeps_rule("no new rendering has a sentence of either wording", are_translated)
     proved require copying
 
-    none_are_left = originals.all_changes(before.originals, (id, old_row, new_row) => {
-      (some(was), some(now)) = (old_row, new_row) else return new_row is not none
-      reader = private_rows.read_as(id)
-      was.read(reader)?.explanation == now.read(reader)?.explanation
-        or renderings.count_by(it => it.current, id) == 0
-    })
+    none_are_left = phrases.all_changes(
+      before.phrases,
+      (id, _, _) => leaves_none(before, after, id),
+    )
+      and originals.all_changes(
+        before.originals,
+        (id, _, new_row) => new_row is not none and leaves_none(before, after, id),
+      )
+      and next_originals.all_changes(
+        before.next_originals,
+        (id, _, _) => leaves_none(before, after, id),
+      )
 
     rewording = tx.keeps_rule("no rendering outlives a change to its explanation", none_are_left)
     proved require rewording
 
     // Twins that were saved before this rule stay, until one's explanation is changed.
     are_unique = originals.all_changes(before.originals, (id, old_row, new_row) => {
-      reader = private_rows.read_as(id)
-      now = new_row?.read(reader) else return true
-      if old_row?.read(reader) is some(was) and was.explanation == now.explanation { return true }
-      originals.all().to_list().all(((other_id, stored)) => {
-        other = stored.read(private_rows.read_as(other_id)) else return true
-        other_id == id or not wording.is_same_text(now.explanation, other.explanation)
-      })
+      now = explanation_in(new_row, id) else return true
+      explanation_in(old_row, id) == now or after.has_no_twin(id, now)
     })
 
-    twinning = tx.keeps_rule("no change gives two phrases the same explanation", are_unique)
+    next_are_unique = next_originals.all_changes(before.next_originals, (id, old_row, new_row) => {
+      now = explanation_in(new_row, id) else return true
+      explanation_in(old_row, id) == now or after.has_no_twin(id, now)
+    })
+
+    twinning = tx.keeps_rule(
+      "no change gives two phrases the same explanation",
+      are_unique and next_are_unique,
+    )
     proved require twinning
 
     // Ending a rendering can finish its check, and so make its original public.
     causes_are_true = renderings.all_changes(before.renderings, (_, _, new_row) => {
       row = new_row else return true
       cause = row.ending?.cause else return true
-      (id, reader) = (row.phrase_id, private_rows.read_as(row.phrase_id))
+      (id, language_id) = (row.phrase_id, row.language_id)
       match cause {
         :returned(_) => true
         // Only another that's approved can take the place of the one in use.
-        :replaced => if row.approval is none {
-          renderings.count_by(it => it.pending_version, (id, row.language_id)) > 0
+        :replaced => if row.approval is none or before.phrases.get(id)?.edition != row.edition {
+          renderings.count_by(it => it.pending_version, (id, language_id)) > 0
         } else {
-          renderings.count_by(it => it.approved_version, (id, row.language_id)) > 0
+          renderings.count_by(it => it.approved_version, (id, language_id, row.edition)) > 0
         }
-        :outdated => before.originals.get(id) is some(was)
-          and originals.get(id) is some(now)
-          and was.read(reader)?.explanation != now.read(reader)?.explanation
+        :outdated => is_reworded(before, after, id, row.edition)
+        :set_aside => is_reworded(before, after, id, row.edition)
+          or (row.approval is none
+            and before.phrases.get(id)?.next_edition is none
+            and phrases.get(id)?.next_edition is not none)
       }
     })
 
     ending = tx.keeps_rule(
-      "a rendering ends with no note only if it's replaced or its explanation is changed",
+      "a rendering ends with no note only if it's replaced, or its explanation is no longer wanted",
       causes_are_true,
     )
     proved require ending
   }
+}
+
+// ## Helpers for the rules alone, since they look inside originals
+
+fn explanation_in(stored: Private<Original>?, phrase_id: Str) -> Text? {
+  stored?.read(private_rows.read_as(phrase_id))?.explanation
+}
+
+// This is none unless the edition is the one in use, or the next.
+fn State.original_of(self, phrase_id: Text, edition: Int) -> Original? {
+  phrase = try @phrases.get(phrase_id)
+  if edition != phrase.edition and edition != phrase.next_edition { return none }
+  stored = try if edition == phrase.edition {
+    @originals.get(phrase_id)
+  } else {
+    @next_originals.get(phrase_id)
+  }
+
+  stored.read(private_rows.read_as(phrase_id))
+}
+
+// Whether the edition's explanation is changed or gone.
+fn is_reworded(before: State, after: State, phrase_id: Text, edition: Int) -> Bool {
+  before.original_of(phrase_id, edition)?.explanation
+    != after.original_of(phrase_id, edition)?.explanation
+}
+
+// Whether each of the phrase's two editions has kept its explanation, or has no renderings left.
+fn leaves_none(before: State, after: State, phrase_id: Text) -> Bool {
+  was = before.phrases.get(phrase_id) else return true
+  [was.edition, was.wanted_edition()].all(edition => {
+    not is_reworded(before, after, phrase_id, edition)
+      or after.renderings.count_by(it => it.current, (phrase_id, edition)) == 0
+  })
+}
+
+fn State.has_no_twin(self, phrase_id: Text, explanation: Str) -> Bool {
+  @originals.all()
+      .to_list()
+      .all(((id, stored)) => id == phrase_id or not is_twin(explanation, id, stored))
+    and @next_originals.all()
+      .to_list()
+      .all(((id, stored)) => id == phrase_id or not is_twin(explanation, id, stored))
+}
+
+fn is_twin(explanation: Str, phrase_id: Str, stored: Private<Original>) -> Bool {
+  other = stored.read(private_rows.read_as(phrase_id)) else return false
+  wording.is_same_text(explanation, other.explanation)
 }

@@ -181,7 +181,7 @@ test "only an editor returns a rendering" (role: Role) {
 }
 
 test "a rendering ends with no note only if it's replaced or reworded" (role: Role) {
-  cause = each(Cause.replaced, :outdated)
+  cause = each(Cause.replaced, :outdated, :set_aside)
   expect not is_allowed("ann", role, db => end(edit db, "open", "ann", cause))
   expect not is_allowed("ann", role, db => {
     end(edit db, "open", "ann", cause)
@@ -249,6 +249,77 @@ test "no rendering outlives a change to its explanation" {
     for id in ["open", "checked", "approved"] {
       if id != spared { end(edit db, id, "edna", :outdated) }
     }
+  })
+}
+
+// Gives the phrase a next wording, or changes it.
+fn prepare(edit db: State, explanation: Text, edition: Int = 2) {
+  _ = db.phrases.update("phrase", phrase => { phrase.next_edition = edition })
+  db.next_originals.put("phrase", Private("phrase", Original { explanation }))
+}
+
+fn send_next(edit db: State, id: Str, text: Passage = "Unalipa 650.") {
+  send(edit db, id, "tito", text: text)
+  _ = db.renderings.update(id, row => { row.edition = 2 })
+}
+
+test "only an editor writes a next wording, or adds to its history" (role: Role) {
+  var db = sample_state()
+  prepare(edit db, "You pay 650.")
+  expect is_allowed_from(db, "ann", role, it => prepare(edit it, "You pay 700."))
+    == role.is_editor()
+
+  key: (Text, Text) = ("phrase", "1")
+  milestone = Milestone { move: :started, edition: 2, signed: signed_by("ann") }
+  expect is_allowed("ann", role, it => it.milestones.put(key, milestone)) == role.is_editor()
+  expect not is_allowed("bo", role, it => it.milestones.put(key, milestone))
+  db.milestones.put(key, milestone)
+  expect not is_allowed_from(db, "ann", role, it => it.milestones.remove(key))
+}
+
+test "a new rendering is of the next wording, and has a sentence of neither" {
+  var db = sample_state()
+  explain(edit db, "We never give it back.")
+  prepare(edit db, "We always give it back.")
+  expect is_allowed_from(db, "tito", :translator, it => send_next(edit it, "new"))
+  expect not is_allowed_from(db, "tito", :translator, it => send(edit it, "new", "tito"))
+  expect not is_allowed("tito", :translator, it => send_next(edit it, "new"))
+  copied = "Lipa. We {each("never", "always")} give it back."
+  expect not is_allowed_from(db, "tito", :translator, it => send_next(edit it, "new", text: copied))
+}
+
+test "a rendering of a next wording is flagged against that, and doesn't outlive it" {
+  var db = sample_state()
+  prepare(edit db, "You pay 650.")
+  send_next(edit db, "new")
+  amount = each(500, 650)
+  hand_in(edit db, "new", "chege", english: "Pay {amount}.")
+  expect is_allowed_from(db, "edna", :editor, it => approve(edit it, "new", "edna"))
+    == (amount == 650)
+
+  (is_ended, edition) = (each(true, false), each(2, 3))
+  expect is_ended == is_allowed_from(db, "edna", :editor, it => {
+    prepare(edit it, "You pay 700.", edition: edition)
+    if is_ended { end(edit it, "new", "edna", :set_aside) }
+  })
+}
+
+test "starting a next wording can end a rendering in the works, but not one in use" {
+  id = each("open", "checked", "approved")
+  expect (id != "approved") == is_allowed("edna", :editor, db => {
+    prepare(edit db, "You pay 650.")
+    end(edit db, id, "edna", :set_aside)
+  })
+}
+
+test "no change gives one phrase's next wording to another" {
+  var db = sample_state()
+  explain_other(edit db, "You pay 600.")
+  expect not is_allowed_from(db, "edna", :editor, it => prepare(edit it, "you pay 600"))
+  prepare(edit db, "You pay 650.")
+  expect not is_allowed_from(db, "edna", :editor, it => explain_other(edit it, "you pay 650"))
+  expect not is_allowed_from(db, "edna", :editor, it => {
+    it.next_originals.put("other", Private("other", Original { explanation: "you pay 650" }))
   })
 }
 

@@ -54,14 +54,17 @@ fn Basis.new(db: State, phrase_id: Text, language_id: Text) -> Basis {
   Basis {
     phrase_id,
     language_id,
-    edition: access.active_phrase(db, phrase_id).edition,
+    edition: access.active_phrase(db, phrase_id).wanted_edition(),
     last_text: progress.in_hand(db, phrase_id, language_id).map(((_, row)) => row.text) else "",
     words_in_use: progress.in_use(db, phrase_id, language_id).map(((_, row)) => row.text),
     stage: progress.stage(db, phrase_id, language_id),
   }
 }
 
-fn Basis.may_keep(self) -> Bool { @stage is :returned and @words_in_use is not none }
+// The words in use can't stand for a next wording without a check.
+fn Basis.may_keep(self, db: State) -> Bool {
+  @stage is :returned and @words_in_use is not none and not progress.has_next(db, @phrase_id)
+}
 
 pub data Worksheet {
   basis: Basis,
@@ -83,14 +86,18 @@ export query worksheet(user: User, db: State, phrase_id: Text, language_id: Text
   original = access.original(db, user, phrase_id)
   last = progress.in_hand(db, phrase_id, language_id)
   Worksheet {
-    may_keep: basis.may_keep(),
+    may_keep: basis.may_keep(db),
     basis,
     returns: progress.open_returns(db, phrase_id, language_id),
     term: access.phrase(db, phrase_id).term,
     language: access.language_name(db, language_id),
     marked: comparison.marked(original.explanation, original.required_words),
     guidance: original.guidance,
-    last_check: if last is some((_, row)) { progress.compared(db, user, row) } else { none },
+    last_check: if last is some((_, row)) and row.edition == basis.edition {
+      progress.compared(db, user, row)
+    } else {
+      none
+    },
     history: progress.history(db, user, phrase_id, language_id),
   }
 }
@@ -102,23 +109,14 @@ export mutation send(user: User, edit db: State, edit tx: Tx, seen: Seen<Basis>,
   Basis { phrase_id, language_id, edition, .. } = seen.value
   access.permit_in(db, user, :translating, language_id)
   seen.check_unchanged(Basis(db, phrase_id, language_id))
-  explanation = access.original(db, user, phrase_id).explanation
-  if wording.has_copy(text, explanation) {
-    fail calls.invalid("Take the original out, since the checker mustn't see it.", field: "text")
-  }
-
-  if wording.copied_sentence(text, explanation) is some(sentence) {
-    fail calls.invalid(
-      "Translate this sentence, since the checker mustn't see it in English: “{sentence}”",
-      field: "text",
-    )
-  }
-
-  if seen.value.words_in_use?.trim() == text.trim() {
+  check_has_no_english(text, access.original(db, user, phrase_id).explanation)
+  if access.visible_next(db, user, phrase_id) is some(next) {
+    check_has_no_english(text, next.explanation)
+  } else if seen.value.words_in_use?.trim() == text.trim() {
     fail calls.invalid("Those words are already in use.", field: "text")
   }
 
-  if db.renderings.find(it => it.pending_version, (phrase_id, language_id)) is some((id, current)) {
+  if progress.in_the_works(db, phrase_id, language_id) is some((id, current)) {
     if current.text.trim() == text.trim() {
       fail calls.invalid("You haven't changed anything.", field: "text")
     }
@@ -130,12 +128,25 @@ export mutation send(user: User, edit db: State, edit tx: Tx, seen: Seen<Basis>,
   db.renderings.insert(tx.new_id(), sent)
 }
 
+fn check_has_no_english(text: Str, explanation: Str) {
+  if wording.has_copy(text, explanation) {
+    fail calls.invalid("Take the original out, since the checker mustn't see it.", field: "text")
+  }
+
+  if wording.copied_sentence(text, explanation) is some(sentence) {
+    fail calls.invalid(
+      "Translate this sentence, since the checker mustn't see it in English: “{sentence}”",
+      field: "text",
+    )
+  }
+}
+
 // Takes a returned revision off the translators' list. The words in use have had their check.
 export mutation keep(user: User, edit db: State, edit tx: Tx, seen: Seen<Basis>) {
   Basis { phrase_id, language_id, .. } = seen.value
   access.permit_in(db, user, :translating, language_id)
   seen.check_unchanged(Basis(db, phrase_id, language_id))
-  if not seen.value.may_keep() {
+  if not seen.value.may_keep(db) {
     fail calls.invalid("You can keep the words in use only after their revision is returned.")
   }
 

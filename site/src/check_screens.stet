@@ -119,7 +119,7 @@ view HandedIn(id: Str, own: OwnCheck) {
     <p class="passage">{own.english}</p>
     if not own.may_reveal {
       <small class="muted">
-        "The original is hidden until this is approved and all its checks are finished."
+        "The original is hidden until this is in use and all its checks are finished."
       </small>
     } else if own.compared is none {
       <div><RevealButton id={id}/></div>

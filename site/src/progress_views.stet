@@ -74,12 +74,14 @@ pub view History(events: List<Event>) {
 }
 
 table described(deed: Deed) -> Str {
-  :translated => "sent a rendering"
-  :checked    => "turned it back"
-  :remarked   => "left a remark"
-  :approved   => "approved it"
-  :returned   => "returned it"
-  :withdrew   => "returned the rendering in use"
-  :kept       => "kept the words in use"
-  :reworded   => "changed the English"
+  :translated   => "sent a rendering"
+  :checked      => "turned it back"
+  :remarked     => "left a remark"
+  :approved     => "approved it"
+  :returned     => "returned it"
+  :withdrew     => "returned the rendering in use"
+  :kept         => "kept the words in use"
+  :reworded     => "changed the English"
+  :started_next => "started a next wording"
+  :changed_next => "changed the next wording"
 }

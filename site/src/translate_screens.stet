@@ -128,8 +128,9 @@ view RenderingForm(sheet: Worksheet) {
 }
 
 table what_sending_does(stage: Stage) -> Str {
-  :untranslated or :returned => "A checker will see only these words, so leave the English out of them."
-  :outdated                  => "The English has changed since this was written. Bring it up to date."
-  :in_check or :in_review    => "If you change it, it will need a new check."
-  :approved                  => "If you change it, these words stay in use until yours have been checked and approved."
+  :untranslated or :returned        => "A checker will see only these words, so leave the English out of them."
+  :outdated                         => "The English has changed since this was written. Bring it up to date."
+  :next_wanted                      => "Render the next wording. It needs its own check, even if your words stay the same."
+  :in_check or :in_review or :ready => "If you change it, it will need a new check."
+  :approved                         => "If you change it, these words stay in use until yours have been checked and approved."
 }

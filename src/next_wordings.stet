@@ -1,0 +1,114 @@
+// Preparing a phrase's next wording while the one in use stays, which is the editors' work.
+import calls { Edit }
+import server/backend { Tx, User }
+import server/private_rows { Private }
+import ./access
+import ./comparison
+import ./marking { Piece }
+import ./phrase { Explanation, Guidance, Milestone, Move, Original, Phrase, RequiredWords }
+import ./phrases
+import ./progress
+import ./progress { Event }
+import ./rendering { Signature }
+import ./state { State }
+
+// What an editor writes.
+pub data Wording {
+  explanation: Explanation,
+  required_words: RequiredWords = [],
+  guidance: Guidance = "",
+}
+
+fn Wording.original(self) -> Original {
+  Original { explanation: @explanation, required_words: @required_words, guidance: @guidance }
+}
+
+// A phrase's next wording, as an editor sees it.
+pub data Next { phrase_id: Text, edition: Int, wording: Wording }
+
+fn find(db: State, user: User, phrase_id: Text) -> Next? {
+  edition = try db.phrases.get(phrase_id)?.next_edition
+  Original { explanation, required_words, guidance } = try access.visible_next(db, user, phrase_id)
+  Next { phrase_id, edition, wording: Wording { explanation, required_words, guidance } }
+}
+
+const has_none = "This phrase no longer has a next wording."
+
+// `history` has the newest first.
+pub data Outlook { next: Next?, marked: List<Piece>, history: List<Event> }
+
+export query one(user: User, db: State, id: Text) -> Outlook {
+  access.permit(user, :editing)
+  next = find(db, user, id)
+  Outlook {
+    marked: next.map(it => comparison.marked(it.wording.explanation, it.wording.required_words))
+      else [],
+    next,
+    history: progress.milestones(db, id).reversed(),
+  }
+}
+
+// The revisions that are in the works go back to the translators.
+export mutation start(user: User, edit db: State, edit tx: Tx, id: Text, written: Wording) {
+  claim before access.visible_original() { access.is_writer(user) }
+
+  access.permit(user, :editing)
+  phrase = access.phrase(db, id)
+  if phrase.next_edition is not none {
+    fail calls.invalid("This phrase already has a next wording.")
+  }
+
+  phrases.check_required_words(written.original())
+  check_is_new(db, user, id, written.explanation)
+  for key in db.renderings.all_with_key(it => it.current, (id, phrase.edition)).keys() {
+    if db.renderings.get(key) is some(row) and row.is_pending() {
+      db.renderings.put(key, row.ended(:set_aside, tx))
+    }
+  }
+
+  edition = phrase.unused_edition()
+  db.phrases.put(id, Phrase { ..phrase, next_edition: edition })
+  db.next_originals.put(id, Private(id, written.original()))
+  record(edit db, edit tx, id, :started, edition)
+}
+
+// If the explanation is changed, its renderings go back to the translators.
+export mutation change(
+  user: User,
+  edit db: State,
+  edit tx: Tx,
+  id: Text,
+  edited: Edit<Wording>,
+) -> Wording {
+  claim before access.visible_original() { access.is_writer(user) }
+
+  access.permit(user, :editing)
+  phrase = access.phrase(db, id)
+  saved = find(db, user, id) else fail calls.invalid(has_none)
+  written = edited.over(saved.wording)
+  if written == saved.wording { return written }
+  phrases.check_required_words(written.original())
+  var edition = saved.edition
+  if written.explanation != saved.wording.explanation {
+    check_is_new(db, user, id, written.explanation)
+    phrases.end_edition(edit db, tx, id, edition, :set_aside)
+    edition = phrase.unused_edition()
+  }
+
+  db.phrases.put(id, Phrase { ..phrase, next_edition: edition })
+  db.next_originals.put(id, Private(id, written.original()))
+  record(edit db, edit tx, id, :changed, edition)
+  written
+}
+
+fn check_is_new(db: State, user: User, id: Text, explanation: Str) {
+  if explanation.trim() == access.original(db, user, id).explanation.trim() {
+    fail calls.invalid("That's the explanation that's in use.", field: "explanation")
+  }
+
+  phrases.check_has_no_twin(db, user, id, explanation)
+}
+
+fn record(edit db: State, edit tx: Tx, phrase_id: Text, move: Move, edition: Int) {
+  db.milestones.insert((phrase_id, tx.new_id()), Milestone { move, edition, signed: Signature(tx) })
+}
