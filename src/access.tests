@@ -5,6 +5,7 @@ import ./account { signed_in }
 import ./main { play }
 import ./people { Job, change_role, invited }
 import ./phrases { Details }
+import ./premium { change_next, drop_next, start_next, use_next }
 import ./team { Team }
 import ./checking
 
@@ -61,7 +62,15 @@ fn set_up_users(name: Str) -> Customer {
 
   // This one stays in the phrasebook.
   public = Details { term: "Premium {name}", explanation: "What you pay, {name}." }
-  team.on_phrase(public).publish("Unacholipa.")
+  priced = team.on_phrase(public)
+  priced.publish("Unacholipa.")
+  start_next(priced, "What you pay for a goat, {name}.")
+  drop_next(priced)
+  start_next(priced, "What you pay for a goat, {name}.")
+  priced.publish("Unacholipa kwa mbuzi.")
+  use_next(priced)
+  start_next(priced, "What you pay for each goat, {name}.")
+  change_next(priced, it => { it.guidance = "Ask {name}." })
   Customer {
     people: [team.admin, team.edna, team.tito, team.chege],
     refused: [

@@ -1,9 +1,11 @@
 // Preparing a phrase's next wording while the one in use stays, which is the editors' work.
-import calls { Edit }
+import calls { Edit, Seen }
 import server/backend { Tx, User }
 import server/private_rows { Private }
 import ./access
 import ./comparison
+import ./languages
+import ./languages { Language }
 import ./marking { Piece }
 import ./phrase { Explanation, Guidance, Milestone, Move, Original, Phrase, RequiredWords }
 import ./phrases
@@ -34,8 +36,21 @@ fn find(db: State, user: User, phrase_id: Text) -> Next? {
 
 const has_none = "This phrase no longer has a next wording."
 
+// What an editor decides on when they put a next wording into use. `losing` has the languages that
+// will lose their entry.
+pub data Switch { next: Next, losing: List<Language> }
+
+fn Switch.new(db: State, next: Next) -> Switch {
+  losing = languages.all(db).filter(language => {
+    progress.in_use(db, next.phrase_id, language.id) is not none
+      and progress.ready(db, next.phrase_id, language.id) is none
+  })
+
+  Switch { next, losing }
+}
+
 // `history` has the newest first.
-pub data Outlook { next: Next?, marked: List<Piece>, history: List<Event> }
+pub data Outlook { switch: Switch?, marked: List<Piece>, history: List<Event> }
 
 export query one(user: User, db: State, id: Text) -> Outlook {
   access.permit(user, :editing)
@@ -43,7 +58,7 @@ export query one(user: User, db: State, id: Text) -> Outlook {
   Outlook {
     marked: next.map(it => comparison.marked(it.wording.explanation, it.wording.required_words))
       else [],
-    next,
+    switch: next.map(it => Switch(db, it)),
     history: progress.milestones(db, id).reversed(),
   }
 }
@@ -99,6 +114,38 @@ export mutation change(
   db.next_originals.put(id, Private(id, written.original()))
   record(edit db, edit tx, id, :changed, edition)
   written
+}
+
+// Its renderings end for good, since no later wording gets their edition.
+export mutation drop(user: User, edit db: State, edit tx: Tx, seen: Seen<Next>) {
+  access.permit(user, :editing)
+  id = seen.value.phrase_id
+  next = find(db, user, id) else fail calls.invalid(has_none)
+  seen.check_unchanged(next)
+  phrases.end_edition(edit db, tx, id, next.edition, :set_aside)
+  db.phrases.put(id, Phrase {
+    ..access.phrase(db, id),
+    next_edition: none,
+    dropped_edition: next.edition,
+  })
+
+  db.next_originals.remove(id)
+  record(edit db, edit tx, id, :dropped, next.edition)
+}
+
+// The phrasebook lists the edition in use, so the ready renderings all enter it with this one
+// change.
+export mutation put_into_use(user: User, edit db: State, edit tx: Tx, seen: Seen<Switch>) {
+  access.permit(user, :editing)
+  id = seen.value.next.phrase_id
+  next = find(db, user, id) else fail calls.invalid(has_none)
+  seen.check_unchanged(Switch(db, next))
+  phrase = access.phrase(db, id)
+  phrases.end_edition(edit db, tx, id, phrase.edition, :set_aside)
+  db.phrases.put(id, Phrase { ..phrase, edition: next.edition, next_edition: none })
+  db.originals.put(id, Private(id, next.wording.original()))
+  db.next_originals.remove(id)
+  record(edit db, edit tx, id, :put_into_use, next.edition)
 }
 
 fn check_is_new(db: State, user: User, id: Text, explanation: Str) {

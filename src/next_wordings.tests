@@ -1,16 +1,16 @@
-import calls { Seen }
-import server/scenarios { kill }
+import server/scenarios { anonymous, kill }
 import ../share/stages { Status }
 import ./checking
 import ./comparison { Flags }
 import ./main { play }
 import ./phrases { Details }
 import ./premium {
-  assignment, at_500, at_650, book, change_next, premium_teams, public_gets, public_gets_500,
-  start_next, swahili_is_ready, unalipa, unalipa_650, utalipa,
+  assignment, at_500, at_650, book, change_next, drop_next, has_no_entry, in_somali, switch_shown,
+  use_next, premium_teams, public_gets, public_gets_500, start_next, swahili_is_ready, unalipa,
+  unalipa_650, utalipa,
 }
 import ./reviewing
-import ./team { waiting_checks }
+import ./team { Team, waiting_checks }
 
 with scenarios
 
@@ -154,5 +154,160 @@ test "a rendering is refused if it has the English of either wording" {
     change_next(swahili, it => { it.explanation += " Ask your agent about the rest." })
     expect swahili.translate("{unalipa_650} Ask your agent about the rest.") fails e
       and e.message.ends_with("in English: “Ask your agent about the rest.”")
+  })
+}
+
+const somali_650 = "Waxaad bixisaa KSh 650 ri kasta."
+
+test "a next wording is put into use in all languages, and the rest carry on" {
+  play(() => {
+    (swahili, somali) = swahili_is_ready()
+    somali.translate(somali_650)
+    expect switch_shown(swahili).losing.map(it => it.name) == ["Somali"]
+    use_next(swahili)
+    expect public_gets(swahili, unalipa_650) and has_no_entry(somali)
+    somali.turn_back(at_650)
+    expect public_gets(swahili, unalipa_650, at_650) and has_no_entry(somali)
+    somali.approve()
+    expect public_gets(somali, somali_650, at_650)
+  })
+}
+
+type Meanwhile = revised | made_ready | withdrawn | noted | reworded | started_again
+
+test "it isn't put into use from a screen whose wording or languages have changed" {
+  play(() => {
+    (swahili, somali) = swahili_is_ready()
+    seen = Seen.of(switch_shown(swahili))
+    meanwhile = each(Meanwhile.all)
+    match meanwhile {
+      :revised => swahili.translate("Utalipa KSh 650 kwa kila mbuzi.")
+      :made_ready => somali.publish(somali_650)
+      :withdrawn => somali.withdraw()
+      :noted => change_next(swahili, it => { it.guidance = "From March." })
+      :reworded => change_next(swahili, it => { it.explanation += " Ask us." })
+      :started_again => {
+        drop_next(swahili)
+        start_next(swahili)
+      }
+    }
+
+    expect swahili.edna.send(Server.next_wordings.put_into_use(seen)) fails e
+      and e.code == "changed_elsewhere"
+    expect book(swahili, anonymous()).map(it => it.0) == [unalipa]
+    expect meanwhile is :withdrawn or book(somali, anonymous()).map(it => it.0) == [in_somali]
+  })
+}
+
+test "an approval is refused if the wording has gone into use since it was shown" {
+  play(() => {
+    (swahili, somali) = swahili_is_ready()
+    somali.translate(somali_650)
+    somali.turn_back(at_650)
+    seen = Seen.of(somali.review().case)
+    use_next(swahili)
+    expect somali.edna.send(Server.reviewing.approve(seen, "")) fails e
+      and e.code == "changed_elsewhere"
+  })
+}
+
+test "a dropped wording's renderings end for good, and leave nothing to do" {
+  play(() => {
+    (swahili, somali) = swahili_is_ready()
+    if each(true, false) {
+      somali.translate(somali_650)
+      somali.send_back()
+    }
+
+    ready_id = swahili.review().case.id
+    drop_next(swahili)
+    for team in [copy swahili, copy somali] {
+      expect assignment(team).status == Status { is_in_use: true, stage: :approved }
+      expect assignment(team).returns.is_empty()
+    }
+
+    expect swahili.worksheet().basis.last_text == unalipa and public_gets_500(swahili, somali)
+    if each(true, false) {
+      start_next(swahili)
+      expect swahili.stage() is :next_wanted and public_gets_500(swahili, somali)
+      use_next(swahili)
+    } else {
+      swahili.edit_phrase(it => { it.explanation = at_650 })
+    }
+
+    expect has_no_entry(swahili) and swahili.stage() is :outdated
+    swahili.publish(unalipa_650)
+    swahili.chege.send(Server.checking.see_original(swahili.review().case.id))
+    expect swahili.chege.send(Server.checking.sheet(ready_id)).standing is :done(own)
+      and own.compared is none
+  })
+}
+
+test "a drop clears a revision that was returned before, but not one that's returned after" {
+  play(() => {
+    (swahili, somali) = premium_teams()
+    swahili.translate(utalipa)
+    swahili.send_back()
+    start_next(swahili)
+    somali.translate(somali_650)
+    somali.withdraw()
+    drop_next(swahili)
+    expect swahili.stage() is :approved
+
+    // Somali has nothing in use, so it's back to the words that were returned.
+    expect somali.stage() is :returned and somali.worksheet().basis.last_text == in_somali
+    expect assignment(somali).returns.map(it => it.words) == ["It misleads."]
+    swahili.translate(utalipa)
+    swahili.send_back()
+    expect swahili.stage() is :returned
+  })
+}
+
+test "a phrase that's only ready has never been public" {
+  play(() => {
+    team = Team().on_phrase(Details { term: "Premium", explanation: at_500 })
+    somali = team.in_language("Somali")
+    start_next(team)
+    team.publish(unalipa_650)
+    expect has_no_entry(team)
+    expect team.chege.send(Server.checking.see_original(team.review().case.id)) fails e
+      and e.kind is :forbidden
+    somali.translate(somali_650)
+    use_next(team)
+    expect not somali.review().may_have_been_public
+    somali.translate(in_somali)
+    expect somali.review().may_have_been_public
+  })
+}
+
+test "a translator or a checker can't start, change, drop or put into use a next wording" {
+  play(() => {
+    (swahili, somali) = swahili_is_ready()
+    outsider = if each(true, false) { swahili.tito } else { swahili.chege }
+    switch = switch_shown(swahili)
+    (id, saved) = (swahili.phrase_id, switch.next.wording)
+    replies = [
+      outsider.post_call(Server.next_wordings.start(id, saved)),
+      outsider.post_call(Server.next_wordings.change(id, Edit.of(saved, Wording {
+        ..saved,
+        guidance: "No.",
+      }))),
+      outsider.post_call(Server.next_wordings.drop(Seen.of(switch.next))),
+      outsider.post_call(Server.next_wordings.put_into_use(Seen.of(switch))),
+    ]
+
+    expect replies.all(reply => reply.status() == 403)
+    expect switch_shown(swahili) == switch and public_gets_500(swahili, somali)
+  })
+}
+
+test "a crash never leaves one language with the old premium and another with the new" {
+  play(() => {
+    (swahili, somali) = swahili_is_ready()
+    somali.publish(somali_650)
+    switching = Server.next_wordings.put_into_use(Seen.of(switch_shown(swahili)))
+    _ = simulate(() => swahili.edna.post_call(switching))
+    expect public_gets_500(swahili, somali)
+      or (public_gets(swahili, unalipa_650, at_650) and public_gets(somali, somali_650, at_650))
   })
 }

@@ -22,12 +22,13 @@ pub data Phrase {
   edition: Int = 1,
   is_retired: Bool = false,
   next_edition: Int? = none,  // of its next wording, if it has one
+  dropped_edition: Int = 0,   // of the last one that was dropped
 } where next_edition is none or (next_edition is some(next) and next > edition)
 
 // The edition that translators work from.
 pub fn Phrase.wanted_edition(self) -> Int { @next_edition else @edition }
 
-pub fn Phrase.unused_edition(self) -> Int { @wanted_edition() + 1 }
+pub fn Phrase.unused_edition(self) -> Int { max(@wanted_edition(), @dropped_edition) + 1 }
 
 // What a checker mustn't see. A next wording is one of these too.
 pub data Original {
@@ -37,5 +38,5 @@ pub data Original {
 }
 
 // What an editor did about a next wording, and the edition that it then had.
-pub type Move = started | changed
+pub type Move = started | changed | dropped | put_into_use
 pub data Milestone { move: Move, edition: Int, signed: Signature }

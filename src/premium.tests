@@ -1,7 +1,7 @@
 // The phrase that the tests of revisions and next wordings begin with.
-import calls { Edit }
+import calls { Edit, Seen }
 import server/scenarios { TestClient, anonymous }
-import ./next_wordings { Next, Wording }
+import ./next_wordings { Switch, Wording }
 import ./phrasebook { English }
 import ./phrases { Details }
 import ./team { Team }
@@ -55,15 +55,24 @@ pub fn start_next(team: Team, explanation: Text = at_650) {
   }))
 }
 
-pub fn next_of(team: Team) -> Next {
-  team.edna.send(Server.next_wordings.one(team.phrase_id)).next else panic("it has no next wording")
+pub fn switch_shown(team: Team) -> Switch {
+  team.edna.send(Server.next_wordings.one(team.phrase_id)).switch
+    else panic("it has no next wording")
 }
 
 pub fn change_next(team: Team, change: fn(edit Wording)) {
-  saved = next_of(team).wording
+  saved = switch_shown(team).next.wording
   var edited = copy saved
   change(edit edited)
   _ = team.edna.send(Server.next_wordings.change(team.phrase_id, Edit.of(saved, edited)))
+}
+
+pub fn drop_next(team: Team) {
+  team.edna.send(Server.next_wordings.drop(Seen.of(switch_shown(team).next)))
+}
+
+pub fn use_next(team: Team) {
+  team.edna.send(Server.next_wordings.put_into_use(Seen.of(switch_shown(team))))
 }
 
 // The same teams, once the next wording is started and Swahili is ready.

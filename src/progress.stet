@@ -32,11 +32,21 @@ pub fn in_the_works(db: State, phrase_id: Text, language_id: Text) -> (Text, Ren
 pub fn in_hand(db: State, phrase_id: Text, language_id: Text) -> (Text, Rendering)? {
   newest = db.renderings.all_with_key(it => it.versions, (phrase_id, language_id)).reversed()
   (id, last) = try newest.limit(1).to_list().first()
-  if not db.kept.has(id) { return (id, last) }
+  if last.is_current() or not is_settled(db, phrase_id, id) { return (id, last) }
   if in_use(db, phrase_id, language_id) is some(used) { return used }
+
+  // A dropped wording's rendering is of use only if there's no other.
+  edition = try db.phrases.get(phrase_id)?.edition
   versions(db, phrase_id, language_id)
-    .sorted_by(((_, row)) => row.ending?.signed.at else row.signed.at)
+    .sorted_by(((_, row)) => (row.edition == edition, row.ending?.signed.at else row.signed.at))
     .last()
+}
+
+// Whether a rendering that has ended needs no other in its place. A translator has then kept the
+// words in use, or a next wording has been dropped since it was sent.
+fn is_settled(db: State, phrase_id: Text, id: Text) -> Bool {
+  since = db.milestones.all().under(phrase_id).after((phrase_id, id))
+  db.kept.has(id) or since.values().any(it => it.move is :dropped)
 }
 
 // Oldest first, with their ids.
@@ -127,6 +137,8 @@ pub type Deed =
   | reworded
   | started_next
   | changed_next
+  | dropped_next
+  | used_next
 
 // `words` is what they wrote, if anything.
 pub data Event { deed: Deed, name: Text, at: Moment, words: Text }
@@ -135,7 +147,7 @@ pub data Event { deed: Deed, name: Text, at: Moment, words: Text }
 // the one that was in use when it was sent.
 pub fn open_returns(db: State, phrase_id: Text, language_id: Text) -> List<Event> {
   (id, row) = in_hand(db, phrase_id, language_id) else return []
-  if row.is_approved() { return [] }
+  if access.is_in_use(db, row) { return [] }
   versions(db, phrase_id, language_id).filter_map(((other_id, other)) => {
     signed = try other.ending?.signed
     note = try other.return_note()
@@ -174,8 +186,10 @@ pub fn milestones(db: State, phrase_id: Text) -> List<Event> {
 }
 
 table deed_of(move: Move) -> Deed {
-  :started => :started_next
-  :changed => :changed_next
+  :started      => :started_next
+  :changed      => :changed_next
+  :dropped      => :dropped_next
+  :put_into_use => :used_next
 }
 
 // `followed_at` is when the next rendering was sent.

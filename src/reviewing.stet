@@ -53,7 +53,14 @@ export query stranded(_: Staff) -> List<Waiting> {
 }
 
 // What an editor decides on. If any of it has changed, they have to look again.
-pub data Case { id: Text, term: Text, text: Text, stage: Stage, compared: Comparison? }
+pub data Case {
+  id: Text,
+  term: Text,
+  text: Text,
+  stage: Stage,
+  is_of_next: Bool,
+  compared: Comparison?,
+}
 
 fn Case.new(db: State, user: User, id: Text) -> Case {
   row = access.rendering(db, id)
@@ -62,6 +69,7 @@ fn Case.new(db: State, user: User, id: Text) -> Case {
     term: access.active_phrase(db, row.phrase_id).term,
     text: row.text,
     stage: progress.stage_of(db, row),
+    is_of_next: db.phrases.get(row.phrase_id)?.next_edition == row.edition,
     compared: progress.compared(db, user, row),
   }
 }
@@ -119,7 +127,15 @@ export query one(
 // in.
 fn was_listed_before_check(db: State, row: Rendering) -> Bool {
   others = db.renderings.all_by(it => it.versions).under(row.phrase_id).values()
-  others.any(other => other.approval is some(approval) and approval.signed.at <= row.signed.at)
+  milestones = db.milestones.all().under(row.phrase_id).values()
+  others.any(other => {
+    // One of a next wording wasn't listed until that was put into use.
+    last = milestones.last_where(it => it.edition == other.edition)
+    other.approval is some(approval)
+      and approval.signed.at <= row.signed.at
+      and (last is none
+        or (last is some(it) and it.move is :put_into_use and it.signed.at <= row.signed.at))
+  })
 }
 
 // A revision takes the place of the rendering in use. One of a next wording becomes ready.

@@ -205,10 +205,13 @@ pub State is saved_state.Stored {
     rewording = tx.keeps_rule("no rendering outlives a change to its explanation", none_are_left)
     proved require rewording
 
-    // Twins that were saved before this rule stay, until one's explanation is changed.
+    // Twins that were saved before this rule stay, until one's explanation is changed. A next
+    // wording was tested when it was written.
     are_unique = originals.all_changes(before.originals, (id, old_row, new_row) => {
       now = explanation_in(new_row, id) else return true
-      explanation_in(old_row, id) == now or after.has_no_twin(id, now)
+      explanation_in(old_row, id) == now
+        or explanation_in(before.next_originals.get(id), id) == now
+        or after.has_no_twin(id, now)
     })
 
     next_are_unique = next_originals.all_changes(before.next_originals, (id, old_row, new_row) => {

@@ -37,6 +37,6 @@
   border-radius: 50%;
   background: var(--dot, var(--input));
 }
-.deed-approved { --dot: var(--success) }
+.deed-approved, .deed-used_next { --dot: var(--success) }
 .deed-returned, .deed-withdrew, .deed-reworded { --dot: var(--destructive) }
 .history p { color: var(--muted-foreground); white-space: pre-wrap }

@@ -84,4 +84,6 @@ table described(deed: Deed) -> Str {
   :reworded     => "changed the English"
   :started_next => "started a next wording"
   :changed_next => "changed the next wording"
+  :dropped_next => "dropped the next wording"
+  :used_next    => "put the next wording into use"
 }
