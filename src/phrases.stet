@@ -36,6 +36,7 @@ pub data ShownPhrase {
   details: Details,
   marked: List<Piece>,
   is_retired: Bool,
+  has_next: Bool,
   stages: List<LanguageStage>,
 }
 
@@ -54,6 +55,7 @@ export query one(user: User, db: State, id: Text) -> ShownPhrase {
     marked: comparison.marked(written.explanation, written.required_words),
     details: written,
     is_retired: access.phrase(db, id).is_retired,
+    has_next: progress.has_next(db, id),
     stages: languages.all(db)
       .map(language => LanguageStage { language, status: progress.status(db, id, language.id) }),
   }

@@ -6,6 +6,7 @@ import ./layout { Layout }
 import ./account_screen
 import ./check_screens
 import ./languages_screen
+import ./next_wording_forms
 import ./overview_screen
 import ./people_screen
 import ./phrase_form

@@ -21,9 +21,9 @@ table meaning(mark: Mark) -> Literal? {
   :added          => "Added on the way back"
 }
 
-pub view OriginalCard(marked: List<Piece>, guidance: Str) {
+pub view OriginalCard(marked: List<Piece>, guidance: Str, title: Str = "The original") {
   <article class="card stack original">
-    <h2 class="eyebrow">"The original"</h2>
+    <h2 class="eyebrow">{title}</h2>
     <MarkedText pieces={marked}/>
     if marked.any(piece => piece.mark is :kept) {
       <small class="muted">"The marked numbers and words have to come back."</small>

@@ -5,6 +5,7 @@ import text_search
 import widgets/combobox
 import ../../share/topics { Topic }
 import ../../src/account
+import ../../src/phrase { Explanation, Guidance, RequiredWords }
 import ../../src/phrases { Details }
 import ./layout { Field, Heading, Layout }
 
@@ -49,9 +50,13 @@ view EditPhraseScreen(id: Text) at "/phrases/{id}/edit" in Layout {
     }
   >
     <PhraseFields phrase={edit @draft}/>
-    if @draft.explanation.text() != @phrase.details.explanation {
+    if @phrase.has_next {
+      <p class="alert">
+        "The explanation in use can't be changed while there's a next wording. The rest can."
+      </p>
+    } else if @draft.explanation.text() != @phrase.details.explanation {
       <p class="alert warning">
-        "Changing the explanation takes each rendering out of the phrasebook, to be translated and checked again."
+        "Changing the explanation takes each rendering out of the phrasebook, to be translated and checked again. To keep them in use meanwhile, start a next wording instead."
       </p>
     }
     <footer>
@@ -71,26 +76,38 @@ view PhraseFields(edit phrase: Draft<Details>) {
       </select>
     </label>
   </div>
+  <WordingFields
+    explanation={edit @phrase.explanation}
+    required_words={edit @phrase.required_words}
+    guidance={edit @phrase.guidance}
+  />
+}
+
+pub view WordingFields(
+  edit explanation: Draft<Explanation>,
+  edit required_words: Draft<RequiredWords>,
+  edit guidance: Draft<Guidance>,
+) {
   <div>
     <label>
       "Explanation"
-      <textarea class="passage" value={edit @phrase.explanation} required></textarea>
+      <textarea class="passage" value={edit @explanation} required></textarea>
     </label>
     <small class="muted">
       "Every number in it has to come back, whether it's in figures or in words."
     </small>
   </div>
   <RequiredWordsField
-    explanation={@phrase.explanation.text()}
-    chosen={@phrase.required_words.map(word => word.text())}
+    explanation={@explanation.text()}
+    chosen={@required_words.map(word => word.text())}
     on.change={
-      @phrase.required_words.clear()
-      for word in value { @phrase.required_words.add().set(word) }
+      @required_words.clear()
+      for word in value { @required_words.add().set(word) }
     }
   />
   <div>
     <label>
-      "Note for translators (optional)" <textarea value={edit @phrase.guidance}></textarea>
+      "Note for translators (optional)" <textarea value={edit @guidance}></textarea>
     </label>
   </div>
 }

@@ -1,0 +1,95 @@
+// What each person is shown of a next wording.
+import test_tabs { css }
+import server/scenarios { wait }
+import ./main { play }
+import ./premium {
+  at_500, at_650, has_no_entry, premium_teams, public_gets, public_gets_500, swahili_is_ready,
+  unalipa_650,
+}
+
+with scenarios
+
+test "an editor is warned, and starts a next wording from the one in use" with test_tabs {
+  play(() => {
+    (swahili, somali) = premium_teams()
+    tab = swahili.edna.open_tab("/phrases/{swahili.phrase_id}")
+    tab.click("Start a next wording")
+    expect tab.value("Explanation") == at_500
+    expect tab.has_text(css(".alert.warning"), "sends the renderings in the works back")
+    tab.click("Send to translators")
+    expect tab.is_visible("That's the explanation that's in use.")
+    tab.type("Explanation", at_650)
+    tab.click("Send to translators")
+    expect tab.texts(css(".passage")) == [at_500, at_650]
+    expect tab.texts(css("mark")) == ["500", "goat", "650", "goat"]
+    expect tab.texts(css("#losing"))
+      == ["If it's put into use now, Somali and Swahili will lose their entries."]
+    expect tab.texts(css("#stages .badge"))
+      == ["In use", "Next wording to translate", "In use", "Next wording to translate"]
+    expect public_gets_500(swahili, somali) and not tab.is_visible("Start a next wording")
+    tab.click("Edit")
+    expect tab.has_text(css(".alert"), "can't be changed while there's a next wording")
+  })
+}
+
+test "an editor is warned only of a change to the explanation, and can drop the wording"
+    with test_tabs {
+  play(() => {
+    (swahili, somali) = swahili_is_ready()
+    tab = swahili.edna.open_tab("/phrases/{swahili.phrase_id}")
+    tab.click("Edit the next wording")
+    tab.type("Note for translators (optional)", "From March.")
+    expect tab.count(css(".alert.warning")) == 0
+    tab.click("Save")
+    expect tab.is_visible("For translators: From March.") and tab.is_visible("Ready")
+
+    tab.click("Edit the next wording")
+    tab.type("Explanation", at_650.replace("650", "700"))
+    expect tab.has_text(css(".alert.warning"), "even those that are ready")
+    tab.click("Save")
+    expect not tab.is_visible("Ready")
+
+    tab.click("Drop")
+    tab.click("Drop it")
+    expect tab.texts(css("#stages .badge")) == ["In use", "In use"]
+    expect tab.texts(css(".passage")) == [at_500] and public_gets_500(swahili, somali)
+    expect tab.texts(css(".history strong")) == [
+      "edna dropped the next wording",
+      "edna changed the next wording",
+      "edna changed the next wording",
+      "edna started a next wording",
+    ]
+  })
+}
+
+test "an editor is shown who will lose an entry, and puts the wording into use once"
+    with test_tabs {
+  play(() => {
+    (swahili, somali) = swahili_is_ready()
+    tab = swahili.edna.open_tab("/phrases/{swahili.phrase_id}")
+    tab.click("Put into use")
+    expect tab.has_text(css("dialog"), "If it's put into use now, Somali will lose its entry.")
+    tab.set_network(each(:ok, :lost_reply(1)))
+    tab.click("Put it into use")
+    wait(45s)
+    expect public_gets(swahili, unalipa_650, at_650) and has_no_entry(somali)
+    expect tab.texts(css(".passage")) == [at_650]
+    expect tab.texts(css("#stages .badge")) == ["English changed", "In use"]
+    expect tab.texts(css(".history strong"))
+      == ["edna put the next wording into use", "edna started a next wording"]
+  })
+}
+
+test "it isn't put into use if a language stops being ready while the editor decides"
+    with test_tabs {
+  play(() => {
+    (swahili, somali) = swahili_is_ready()
+    tab = swahili.edna.open_tab("/phrases/{swahili.phrase_id}")
+    tab.click("Put into use")
+    swahili.translate("Utalipa KSh 650 kwa kila mbuzi.")
+    swahili.turn_back(at_650)
+    wait(each(0s, 15s))
+    tab.click("Put it into use")
+    expect tab.has_text(css("body"), "changed since") and public_gets_500(swahili, somali)
+  })
+}
