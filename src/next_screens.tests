@@ -3,8 +3,8 @@ import test_tabs { css }
 import server/scenarios { wait }
 import ./main { play }
 import ./premium {
-  at_500, at_650, has_no_entry, premium_teams, public_gets, public_gets_500, swahili_is_ready,
-  unalipa_650,
+  at_500, at_650, has_no_entry, premium_teams, public_gets, public_gets_500, start_next,
+  swahili_is_ready, unalipa, unalipa_650,
 }
 
 with scenarios
@@ -91,5 +91,52 @@ test "it isn't put into use if a language stops being ready while the editor dec
     wait(each(0s, 15s))
     tab.click("Put it into use")
     expect tab.has_text(css("body"), "changed since") and public_gets_500(swahili, somali)
+  })
+}
+
+test "a translator is shown both wordings, and the rendering in use" with test_tabs {
+  play(() => {
+    (swahili, _) = premium_teams()
+    start_next(swahili)
+    tab = swahili.tito.open_tab("/translate")
+    expect tab.texts(css("#to-do .badge"))[..2] == ["In use", "Next wording to translate"]
+    tab.click("Premium in Swahili")
+    expect tab.texts(css("h2.eyebrow"))
+      == ["The next wording, to translate", "The wording in use", "In use in Swahili"]
+    expect tab.texts(css("article .passage")) == [at_650, at_500, unalipa]
+    expect tab.value("In Swahili") == unalipa
+    tab.type("In Swahili", unalipa_650)
+    tab.click("Send for checking")
+    expect tab.texts(css("#sent .badge")) == ["In use", "With checkers"]
+  })
+}
+
+test "an editor compares a rendering with the next wording, and approves it as ready"
+    with test_tabs {
+  play(() => {
+    (swahili, somali) = premium_teams()
+    start_next(swahili)
+    swahili.translate(unalipa)
+    swahili.turn_back(at_500)
+    tab = swahili.edna.open_tab("/review")
+    expect tab.texts(css("#checked .badge")) == ["2 flags"]
+    tab.click(css("#checked a"))
+    expect tab.texts(css(".there .passage")) == [at_650]
+    expect tab.texts(css(".flags li")) == ["Number missing: 650", "Number added: 500"]
+    tab.type("Why don't the flags matter?", "To try it.")
+    tab.click("Approve as ready")
+    expect tab.is_visible("Swahili is ready.") and public_gets_500(swahili, somali)
+
+    tab.click("Phrases")
+    expect tab.texts(css("tbody .badge"))[..4]
+      == ["In use", "Next wording to translate", "In use", "Ready"]
+    tab.click("Ready")
+    expect tab.texts(css(".history strong"))[..5] == [
+      "edna approved it",
+      "chege turned it back",
+      "tito sent a rendering",
+      "edna started a next wording",
+      "edna approved it",
+    ]
   })
 }

@@ -9,6 +9,7 @@ import ./english/wording
 import ./languages
 import ./languages { Language }
 import ./marking { Piece }
+import ./phrase { Original }
 import ./progress
 import ./progress { Event }
 import ./rendering { Passage, Rendering, Signature }
@@ -66,14 +67,24 @@ fn Basis.may_keep(self, db: State) -> Bool {
   @stage is :returned and @words_in_use is not none and not progress.has_next(db, @phrase_id)
 }
 
+// A wording to translate from, with a mark on all that has to come back.
+pub data Source { marked: List<Piece>, guidance: Text }
+
+fn Source.new(original: Original) -> Source {
+  Source {
+    marked: comparison.marked(original.explanation, original.required_words),
+    guidance: original.guidance,
+  }
+}
+
 pub data Worksheet {
   basis: Basis,
   may_keep: Bool,
   returns: List<Event>,
   term: Text,
   language: Text,
-  marked: List<Piece>,
-  guidance: Text,
+  original: Source,
+  next: Source?,
   last_check: Comparison?,
   history: List<Event>,
 }
@@ -83,7 +94,6 @@ export query worksheet(user: User, db: State, phrase_id: Text, language_id: Text
 
   access.permit_in(db, user, :translating, language_id)
   basis = Basis(db, phrase_id, language_id)
-  original = access.original(db, user, phrase_id)
   last = progress.in_hand(db, phrase_id, language_id)
   Worksheet {
     may_keep: basis.may_keep(db),
@@ -91,8 +101,8 @@ export query worksheet(user: User, db: State, phrase_id: Text, language_id: Text
     returns: progress.open_returns(db, phrase_id, language_id),
     term: access.phrase(db, phrase_id).term,
     language: access.language_name(db, language_id),
-    marked: comparison.marked(original.explanation, original.required_words),
-    guidance: original.guidance,
+    original: Source(access.original(db, user, phrase_id)),
+    next: access.visible_next(db, user, phrase_id).map(it => Source(it)),
     last_check: if last is some((_, row)) and row.edition == basis.edition {
       progress.compared(db, user, row)
     } else {

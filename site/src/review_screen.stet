@@ -34,6 +34,11 @@ view ReviewPage(review: Review, phrase_id: Str, language_id: Str) {
   </Heading>
   <Journey stage={review.case.stage} language={review.language}/>
   <div class="stack">
+    if review.case.is_of_next {
+      <p class="alert">
+        "This renders the next wording, so it stays out of the phrasebook until that's put into use."
+      </p>
+    }
     if review.case.compared is some(compared) { <SideBySide compared={compared}/> }
     <div class="pair">
       <article class="card stack rendering">
@@ -78,7 +83,13 @@ view Decision(review: Review) {
           class="card"
           on.submit={
             await Server.reviewing.approve(@decision.seen, form)
-            finish("It's in the {review.language} phrasebook.")
+            finish(
+              if review.case.is_of_next {
+                "{review.language} is ready."
+              } else {
+                "It's in the {review.language} phrasebook."
+              }
+            )
           }
         >
           <ApprovalFields review={review}/>
@@ -110,12 +121,14 @@ view ApprovalFields(review: Review) {
   <h2>"Approve it"</h2>
   if review.approval_refusal is some(refusal) {
     <p class="muted">{refusal}</p>
-  } else if not is_flagged(review.case) {
-    <p class="muted">"If the two texts mean the same, field agents can start using it."</p>
-  } else {
+  } else if is_flagged(review.case) {
     <div><label>"Why don't the flags matter?" <textarea name="reason"></textarea></label></div>
+  } else if review.case.is_of_next {
+    <p class="muted">"If the two texts mean the same, it's ready for the next wording."</p>
+  } else {
+    <p class="muted">"If the two texts mean the same, field agents can start using it."</p>
   }
-  if review.words_in_use is not none {
+  if review.words_in_use is not none and not review.case.is_of_next {
     <small class="muted">"It will take the place of the one in use."</small>
   }
   <footer>
@@ -123,7 +136,7 @@ view ApprovalFields(review: Review) {
       class.primary={not is_flagged(review.case)}
       disabled={review.approval_refusal is not none}
     >
-      "Approve for the phrasebook"
+      if review.case.is_of_next { "Approve as ready" } else { "Approve for the phrasebook" }
     </button>
   </footer>
 }

@@ -67,7 +67,18 @@ view WorksheetScreen(
   }
   <div class="pair">
     <div class="stack">
-      <OriginalCard marked={@sheet.marked} guidance={@sheet.guidance}/>
+      if @sheet.next is some(next) {
+        <OriginalCard
+          title="The next wording, to translate"
+          marked={next.marked}
+          guidance={next.guidance}
+        />
+      }
+      <OriginalCard
+        title={if @sheet.next is none { "The original" } else { "The wording in use" }}
+        marked={@sheet.original.marked}
+        guidance={@sheet.original.guidance}
+      />
       if @sheet.basis.words_in_use is some(words) {
         <InUseCard words={words} language={@sheet.language}>
           if @sheet.may_keep { <KeepButton basis={@sheet.basis}/> }
