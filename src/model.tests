@@ -17,132 +17,234 @@ pub type Step =
   | send_back(Tongue)
   | withdraw(Tongue)  // Returns the rendering in use.
   | reword
-  | require_word  // No back-translation has that word.
+  | require_word  // No back-translation has that word, and no next wording requires it.
   | set_retired(Bool)
+  | start_next
+  | change_next
+  | drop_next
+  | put_into_use
 
-// A rendering, which is the `count`th that was sent in its language.
-pub data Latest {
+// The `number`th explanation that was written.
+pub data Wording { number: Int = 0, text: Text = explanation }
+
+// A rendering, which is the `count`th that was sent in its language. Its `stage` is `approved`
+// whether it's in use or ready, and `outdated` if it ended with no note.
+pub data Sent {
   count: Int = 0,
+  wording: Int = 0,
   stage: Stage = :untranslated,
   checker: Checker? = none,
   is_faithful: Bool = true,
 }
 
+fn Sent.is_live(self) -> Bool { @stage is :in_check | :in_review | :approved }
+
+// One language's renderings.
+pub data Shelf {
+  sent: Int = 0,
+  in_use: Sent? = none,
+  latest: Sent = Sent {},    // the one in the works, if there is one
+  last_ended: Sent? = none,  // of the wording in use
+}
+
 pub data Model {
-  sent: List<Int> = [0, 0],                       // by Tongue: how many
-  latest: List<Latest> = [Latest {}, Latest {}],  // by Tongue
-  in_use: List<Latest?> = [none, none],           // by Tongue
-  has_seen: List<Bool> = [false, false],          // by Checker
-  rewordings: Int = 0,
+  shelves: List<Shelf> = [Shelf {}, Shelf {}],  // by Tongue
+  has_seen: List<Bool> = [false, false],        // by Checker
+  written: Int = 0,
+  wording: Wording = Wording {},
+  next: Wording? = none,
   requires_word: Bool = false,
   is_retired: Bool = false,
 }
 
-pub fn Model.of(self, tongue: Tongue) -> Latest { @latest[Int(tongue)] }
+pub fn Model.of(self, tongue: Tongue) -> Sent { @shelves[Int(tongue)].latest }
+pub fn Model.used(self, tongue: Tongue) -> Sent? { @shelves[Int(tongue)].in_use }
 
-pub fn Model.used(self, tongue: Tongue) -> Latest? { @in_use[Int(tongue)] }
+fn Model.wanted(self) -> Int { @next?.number else @wording.number }
+
+fn Model.stage(self, tongue: Tongue) -> Stage {
+  latest = @of(tongue)
+  if latest.count == 0 { return :untranslated }
+  if @next is none {
+    return if latest.wording == @wording.number { latest.stage } else { :outdated }
+  }
+
+  if latest.wording != @wanted() { return :next_wanted }
+  if latest.stage is :approved { :ready } else { latest.stage }
+}
+
+fn Model.would_lose_entry(self, tongue: Tongue) -> Bool {
+  @next is not none and @used(tongue) is not none and @stage(tongue) is not :ready
+}
 
 fn Model.is_public(self) -> Bool {
   not @is_retired
-    and @in_use.any(it => it is not none)
-    and not @latest.any(it => it.stage is :in_check)
+    and @shelves.any(it => it.in_use is not none)
+    and not @shelves.any(it => it.latest.stage is :in_check)
 }
 
 fn Model.may_check(self, checker: Checker, tongue: Tongue) -> Bool {
   not @is_retired and @of(tongue).stage is :in_check and not @has_seen[Int(checker)]
 }
 
-// This is none unless there's a check of the explanation as it is now.
-fn Model.flag_count(self, latest: Latest) -> Int? {
-  if latest.checker is none or latest.stage is :outdated { return none }
-  (if latest.is_faithful { 0 } else { 1 }) + (if @requires_word { 1 } else { 0 })
+// This is none unless there's a check of a wording that the phrase still has.
+fn Model.flag_count(self, sent: Sent) -> Int? {
+  is_of_use = sent.wording == @wording.number
+  if sent.checker is none or not (is_of_use or sent.wording == @wanted()) { return none }
+  (if sent.is_faithful { 0 } else { 1 }) + (if is_of_use and @requires_word { 1 } else { 0 })
 }
 
 fn Model.may_write(self, shown: Model, tongue: Tongue) -> Bool {
   not @is_retired
-    and @of(tongue) == shown.of(tongue)
+    and @of(tongue).count == shown.of(tongue).count
+    and @stage(tongue) == shown.stage(tongue)
     and @used(tongue) == shown.used(tongue)
-    and @rewordings == shown.rewordings
+    and @wanted() == shown.wanted()
 }
 
 // `seen` is the rendering that was on the editor's screen.
-fn Model.may_decide(self, shown: Model, tongue: Tongue, seen: Latest) -> Bool {
+fn Model.may_decide(self, shown: Model, tongue: Tongue, seen: Sent) -> Bool {
   not @is_retired
+    and seen.is_live()
     and (@of(tongue) == seen or @used(tongue) == seen)
     and @flag_count(seen) == shown.flag_count(seen)
+    and @wording == shown.wording
 }
 
 // `shown` is how things stood when the person's screen was drawn.
 fn Model.accepts(self, step: Step, shown: Model) -> Bool {
+  is_form_fresh = @wording == shown.wording and @requires_word == shown.requires_word
+  is_next_fresh = @next is not none and @next == shown.next
   match step {
     :translate(tongue) => @may_write(shown, tongue)
-    :keep(tongue) =>
-      @may_write(shown, tongue) and @of(tongue).stage is :returned and @used(tongue) is not none
+    :keep(tongue) => @may_write(shown, tongue)
+      and @stage(tongue) is :returned
+      and @used(tongue) is not none
+      and @next is none
     :check(checker, tongue, _) | :step_aside(checker, tongue) =>
       @may_check(checker, tongue) and @of(tongue).count == shown.of(tongue).count
-    :see_original(_, tongue) => @is_public()
-      and @used(tongue) is some(used)
-      and used.count == (shown.used(tongue) else shown.of(tongue)).count
+    :see_original(_, tongue) => {
+      asked = shown.asked_about(tongue)
+      @is_public()
+        and (@used(tongue)?.count == asked
+          or (@stage(tongue) is :ready and @of(tongue).count == asked))
+    }
     :approve(tongue, has_reason) => @may_decide(shown, tongue, shown.of(tongue))
-      and @of(tongue).stage is :in_review
+      and shown.of(tongue).stage is :in_review
       and (has_reason or @flag_count(@of(tongue)) == 0)
     :send_back(tongue) => @may_decide(shown, tongue, shown.of(tongue))
-      and shown.of(tongue).stage is :in_check | :in_review | :approved
     :withdraw(tongue) => shown.used(tongue) is some(seen) and @may_decide(shown, tongue, seen)
-    :reword | :require_word =>
-      @rewordings == shown.rewordings and @requires_word == shown.requires_word
+    :reword => is_form_fresh and @next is none
+    :require_word => is_form_fresh
     :set_retired(_) => true
+    :start_next => @next is none
+    :change_next | :drop_next => is_next_fresh
+    :put_into_use =>
+      is_next_fresh and Tongue.all.all(it => @would_lose_entry(it) == shown.would_lose_entry(it))
   }
+}
+
+// The count of the rendering whose original a checker would ask for.
+pub fn Model.asked_about(self, tongue: Tongue) -> Int { (@used(tongue) else @of(tongue)).count }
+
+// The explanation that an editor would write in that step. No two are alike.
+pub fn Model.text_for(self, step: Step) -> Text {
+  explanation + (if step is :reword { " Ask us." } else { " Ask soon." }).repeat(@written + 1)
 }
 
 // Returns whether the step is accepted. One that's refused changes nothing.
 pub fn Model.apply(edit self, step: Step, shown: Model) -> Bool {
   if not @accepts(step, shown) { return false }
+  (in_use, wanted) = (@wording.number, @wanted())
   match step {
     :translate(tongue) => {
-      @sent[Int(tongue)] += 1
-      @latest[Int(tongue)] = Latest { count: @sent[Int(tongue)], stage: :in_check }
+      edit shelf = @shelves[Int(tongue)]
+      shelf.sent += 1
+      shelf.latest = Sent { count: shelf.sent, wording: wanted, stage: :in_check }
     }
-    :keep(tongue) => @latest[Int(tongue)] = @used(tongue) else panic("one is in use")
-    :check(checker, tongue, is_faithful) => @latest[Int(tongue)] = Latest {
-      count: @of(tongue).count,
+    :keep(tongue) => @shelves[Int(tongue)].latest = @used(tongue) else panic("one is in use")
+    :check(checker, tongue, is_faithful) => @shelves[Int(tongue)].latest = Sent {
+      ..@of(tongue),
       stage: :in_review,
       checker,
       is_faithful,
     }
     :step_aside(checker, _) | :see_original(checker, _) => @has_seen[Int(checker)] = true
     :approve(tongue, _) => {
-      @latest[Int(tongue)].stage = :approved
-      @in_use[Int(tongue)] = @of(tongue)
+      edit shelf = @shelves[Int(tongue)]
+      shelf.latest.stage = :approved
+      if wanted == in_use { shelf.in_use = shelf.latest }
     }
-    :send_back(tongue) => @send_back(tongue, shown.of(tongue).count)
-    :withdraw(tongue) => @send_back(tongue, shown.used(tongue)?.count)
+    :send_back(tongue) => @end(tongue, shown.of(tongue), :returned)
+    :withdraw(tongue) => @end(tongue, shown.used(tongue) else panic("one is in use"), :returned)
     :reword => {
-      @in_use = [none, none]
-      @rewordings += 1
-      for edit latest in @latest {
-        if latest.count > 0 { latest.stage = :outdated }
-      }
+      @end_works()
+      @written += 1
+      @use(Wording { number: @written, text: shown.text_for(step) })
     }
     :require_word => @requires_word = true
     :set_retired(is_retired) => @is_retired = is_retired
+    :start_next | :change_next => {
+      @end_works()
+      @written += 1
+      @next = Wording { number: @written, text: shown.text_for(step) }
+    }
+    :drop_next => {
+      @end_works()
+      @next = none
+      for edit shelf in @shelves {
+        shelf.latest = shelf.in_use else shelf.last_ended else shelf.latest
+      }
+    }
+    :put_into_use => {
+      @use(@next.take() else panic("there's a next wording"))
+      @requires_word = false
+    }
   }
 
   true
 }
 
-fn Model.send_back(edit self, tongue: Tongue, count: Int?) {
-  if @of(tongue).count == count { @latest[Int(tongue)].stage = :returned }
-  if @used(tongue)?.count == count { @in_use[Int(tongue)] = none }
+fn Model.end(edit self, tongue: Tongue, take sent: Sent, stage: Stage) {
+  sent.stage = stage
+  edit shelf = @shelves[Int(tongue)]
+  if shelf.latest.count == sent.count { shelf.latest = sent }
+  if shelf.in_use?.count == sent.count { shelf.in_use = none }
+  if sent.wording == @wording.number { shelf.last_ended = sent }
+}
+
+fn Model.end_works(edit self) {
+  for tongue in Tongue.all {
+    if @of(tongue).is_live() and @used(tongue) != @of(tongue) {
+      @end(tongue, @of(tongue), :outdated)
+    }
+  }
+}
+
+// The old renderings leave the phrasebook, and the ready ones enter it.
+fn Model.use(edit self, take wording: Wording) {
+  for tongue in Tongue.all {
+    if @used(tongue) is some(used) { @end(tongue, used, :outdated) }
+    edit shelf = @shelves[Int(tongue)]
+    shelf.last_ended = if shelf.latest.wording == wording.number
+        and shelf.latest.stage is :returned {
+      shelf.latest
+    } else {
+      none
+    }
+
+    if shelf.latest.stage is :approved { shelf.in_use = shelf.latest }
+  }
+
+  @wording = wording
 }
 
 pub fn rendering_text(tongue: Tongue, count: Int) -> Text { "{tongue.name} {count}" }
 
-pub fn explanation_after(rewordings: Int) -> Text { explanation + " Ask us.".repeat(rewordings) }
-
 // All that people are shown of the phrase in one language.
 pub data Screens {
   status: Status,
+  would_lose_entry: Bool,
   flag_count: Int?,
   in_phrasebook: List<(Text, English)?>,  // for the public, and then for each checker
   to_check: List<Text?>,  // by Checker
@@ -153,14 +255,15 @@ pub fn Model.screens(self, tongue: Tongue) -> Screens {
   latest = @of(tongue)
   text = rendering_text(tongue, latest.count)
   Screens {
-    status: Status { is_in_use: @used(tongue) is not none, stage: latest.stage },
+    status: Status { is_in_use: @used(tongue) is not none, stage: @stage(tongue) },
+    would_lose_entry: @would_lose_entry(tongue),
     flag_count: if @is_retired { none } else { @flag_count(latest) },
     in_phrasebook: [none, some(Checker.chege), some(Checker.cara)].map(
       reader => @entry(tongue, reader)
     ),
     to_check: Checker.all.map(it => if @may_check(it, tongue) { some(copy text) } else { none }),
     is_compared: Checker.all.map(
-      it => latest.checker == it and @english(it) is :shown(_) and latest.stage is not :outdated
+      it => latest.checker == it and @english(it) is :shown(_) and latest.wording == @wording.number
     ),
   }
 }
@@ -174,5 +277,5 @@ fn Model.entry(self, tongue: Tongue, reader: Checker?) -> (Text, English)? {
 fn Model.english(self, reader: Checker?) -> English {
   if not @is_public() { return :hidden }
   if reader is some(checker) and not @has_seen[Int(checker)] { return :on_request }
-  :shown(explanation_after(@rewordings))
+  :shown(@wording.text)
 }

@@ -27,15 +27,57 @@ test "any two requests may arrive in either order" {
   })
 }
 
+// All that can touch a Swahili revision, or the rendering that it would replace.
+const revision_racers: List<Step> = [
+  :translate(:swahili), :keep(:swahili), :approve(:swahili, false), :send_back(:swahili),
+  :withdraw(:swahili), :reword, :start_next,
+]
+
+test "so may any two that touch a revision" {
+  set_time_limit(5m)
+  start = each(Start.revision_checked, :revision_returned)
+  steps: [Step] = [each(revision_racers), each(revision_racers)]
+  play(() => {
+    var office = Office(start, :approved)
+    office.take_in_turn(steps)
+    office.expect_models_screens()
+  })
+}
+
+// All that can touch a next wording, or its Swahili rendering.
+const next_racers: List<Step> = [
+  :translate(:swahili), :check(:chege, :swahili, true), :approve(:swahili, false),
+  :send_back(:swahili), :withdraw(:swahili), :change_next, :drop_next, :put_into_use,
+]
+
+// Both languages are in use, and the Swahili rendering of the next wording has come that far.
+fn office_with_next(start: Start) -> Office {
+  var office = Office(:approved, :approved)
+  office.take_in_turn([:start_next])
+  office.advance(start, :untranslated)
+  office
+}
+
+test "so may any two that touch a next wording" {
+  set_time_limit(5m)
+  start = each(Start.in_check, :in_review, :approved)
+  steps: [Step] = [each(next_racers), each(next_racers)]
+  play(() => {
+    var office = office_with_next(start)
+    office.take_in_turn(steps)
+    office.expect_models_screens()
+  })
+}
+
 // When each request is sent, and whether they then overlap while the disk syncs.
 data Timing { delays: [u8; 3], is_disk_slow: Bool }
 
 const orders = [[0, 1, 2], [0, 2, 1], [1, 0, 2], [1, 2, 0], [2, 0, 1], [2, 1, 0]]
 
 // Some order of the three steps has to explain both their replies and what everyone then sees.
-fn race(start: Start, steps: [Step], timing: Timing) {
+fn race(start: Start, steps: [Step], timing: Timing, has_next: Bool = false) {
   play(() => {
-    var office = Office(start, :approved)
+    var office = if has_next { office_with_next(start) } else { Office(start, :approved) }
     prepared = steps.map(step => office.prepare(step) else panic("there's no screen for it"))
     if timing.is_disk_slow { set_disk_fault(:slow(20ms)) }
     accepted = tasks.map_index(3, i => {
@@ -78,4 +120,12 @@ test "an approval with no reason races a return and a new required word" (timing
 
 test "asking for an original races a revision and a rewording" (timing: Timing) {
   race(:approved, [:see_original(:chege, :somali), :translate(:swahili), :reword], timing)
+}
+
+test "putting a wording into use races an approval and a drop" (timing: Timing) {
+  race(:in_review, [:put_into_use, :approve(:swahili, false), :drop_next], timing, has_next: true)
+}
+
+test "putting a wording into use races a new rendering and a change" (timing: Timing) {
+  race(:approved, [:put_into_use, :translate(:swahili), :change_next], timing, has_next: true)
 }

@@ -3,12 +3,13 @@ import calls { Edit, Seen }
 import server/scenarios { Call, Reply, TestClient, anonymous }
 import ./checking
 import ./main { play }
-import ./model { Checker, Model, Screens, Step, Tongue, explanation_after, rendering_text }
+import ./model { Checker, Model, Screens, Step, Tongue, rendering_text }
+import ./next_wordings { Switch, Wording }
 import ./people { invited }
 import ./phrasebook
 import ./phrases
 import ./reviewing
-import ./team { Team, faithful }
+import ./team { Team, faithful, waiting_period }
 import ./translating
 import ./languages
 
@@ -16,10 +17,9 @@ with scenarios
 
 // Everyone works in both languages.
 pub data Office {
-  teams: List<Team>,                     // by Tongue
-  checkers: List<TestClient>,            // by Checker
-  rendering_ids: List<Text> = ["", ""],  // by Tongue: the latest
-  used_ids: List<Text> = ["", ""],       // by Tongue: the last that was in use
+  teams: List<Team>,                       // by Tongue
+  checkers: List<TestClient>,              // by Checker
+  rendering_ids: Map<Text, Text> = Map(),  // by text
   model: Model = Model {},
 }
 
@@ -42,6 +42,12 @@ pub fn Office.new(swahili: Start, somali: Start) -> Office {
     checkers: Checker.all.map(it => invited("{it.name}-of-both", :checker, ids).0),
   }
 
+  office.advance(swahili, somali)
+  office
+}
+
+// Takes a new rendering that far in each language.
+pub fn Office.advance(edit self, swahili: Start, somali: Start) {
   for (tongue, start) in [(Tongue.swahili, swahili), (Tongue.somali, somali)] {
     (translate, check) = (Step.translate(tongue), Step.check(:chege, tongue, true))
     steps: [Step] = [
@@ -52,11 +58,15 @@ pub fn Office.new(swahili: Start, somali: Start) -> Office {
       check,
       :send_back(tongue),
     ]
-    for step in steps[..Int(start)] { office.take_in_turn([step]) }
+    for step in steps[..Int(start)] { @take_in_turn([step]) }
   }
-
-  office
 }
+
+fn Office.id_of(self, tongue: Tongue, count: Int) -> Text {
+  @rendering_ids.get(rendering_text(tongue, count)) else ""
+}
+
+fn Office.latest_id(self, tongue: Tongue) -> Text { @id_of(tongue, @model.of(tongue).count) }
 
 // Fills in the step's form from the screen as it is now. It's none if there's no such screen.
 pub fn Office.prepare(self, step: Step) -> Call? {
@@ -65,7 +75,7 @@ pub fn Office.prepare(self, step: Step) -> Call? {
     :translate(tongue) => {
       if @model.is_retired { return none }
       team = @teams[Int(tongue)]
-      text = rendering_text(tongue, @model.sent[Int(tongue)] + 1)
+      text = rendering_text(tongue, @model.shelves[Int(tongue)].sent + 1)
       team.tito.new_call(Server.translating.send(Seen.of(team.worksheet().basis), text))
     }
     :keep(tongue) => {
@@ -75,18 +85,13 @@ pub fn Office.prepare(self, step: Step) -> Call? {
     }
     :check(checker, tongue, is_faithful) => {
       english = if is_faithful { Text(faithful) } else { faithful.replace("thirty", "some") }
-      handing_in = Server.checking.hand_in(@rendering_ids[Int(tongue)], english, "", true)
+      handing_in = Server.checking.hand_in(@latest_id(tongue), english, "", true)
       @checkers[Int(checker)].new_call(handing_in)
     }
     :step_aside(checker, tongue) =>
-      @checkers[Int(checker)].new_call(Server.checking.step_aside(@rendering_ids[Int(tongue)]))
+      @checkers[Int(checker)].new_call(Server.checking.step_aside(@latest_id(tongue)))
     :see_original(checker, tongue) => {
-      id = if @model.used(tongue) is none {
-        @rendering_ids[Int(tongue)]
-      } else {
-        @used_ids[Int(tongue)]
-      }
-
+      id = @id_of(tongue, @model.asked_about(tongue))
       @checkers[Int(checker)].new_call(Server.checking.see_original(id))
     }
     :approve(tongue, has_reason) => {
@@ -101,7 +106,7 @@ pub fn Office.prepare(self, step: Step) -> Call? {
       saved = admin.send(Server.phrases.one(phrase_id)).details
       var edited = copy saved
       if step is :reword {
-        edited.explanation = explanation_after(@model.rewordings + 1)
+        edited.explanation = @model.text_for(step)
       } else if not @model.requires_word {
         edited.required_words.push("until")
       }
@@ -109,7 +114,22 @@ pub fn Office.prepare(self, step: Step) -> Call? {
       admin.new_call(Server.phrases.update(phrase_id, Edit.of(saved, edited)))
     }
     :set_retired(is_retired) => admin.new_call(Server.phrases.set_retired(phrase_id, is_retired))
+    :start_next => admin.new_call(Server.next_wordings.start(phrase_id, @next_wording(step)))
+    :change_next => {
+      change = Edit.of((try @switch()).next.wording, @next_wording(step))
+      admin.new_call(Server.next_wordings.change(phrase_id, change))
+    }
+    :drop_next => admin.new_call(Server.next_wordings.drop(Seen.of((try @switch()).next)))
+    :put_into_use => admin.new_call(Server.next_wordings.put_into_use(Seen.of(try @switch())))
   }
+}
+
+fn Office.next_wording(self, step: Step) -> Wording {
+  Wording { explanation: @model.text_for(step), required_words: waiting_period().required_words }
+}
+
+fn Office.switch(self) -> Switch? {
+  @teams[0].edna.send(Server.next_wordings.one(@teams[0].phrase_id)).switch
 }
 
 fn Office.case(self, tongue: Tongue) -> reviewing.Case? {
@@ -145,8 +165,7 @@ pub fn Office.take_in_turn(edit self, steps: [Step]) {
 // A retired phrase has no review screen, but it gets no new renderings either.
 pub fn Office.note_renderings(edit self) {
   for tongue in Tongue.all {
-    if @case(tongue) is some(case) { @rendering_ids[Int(tongue)] = case.id }
-    if @case_in_use(tongue) is some(case) { @used_ids[Int(tongue)] = case.id }
+    if @case(tongue) is some(case) { @rendering_ids[case.text] = case.id }
   }
 }
 
@@ -154,9 +173,11 @@ pub fn Office.screens(self, tongue: Tongue) -> Screens {
   team = @teams[Int(tongue)]
   stages = team.edna.send(Server.phrases.one(team.phrase_id)).stages
   own = stages.first_where(it => it.language.id == team.language_id) else panic("not listed")
+  case = @case(tongue)
   Screens {
     status: own.status,
-    flag_count: @case(tongue)?.compared?.flag_count,
+    would_lose_entry: @switch() is some(switch) and switch.losing.has(own.language),
+    flag_count: case?.compared?.flag_count,
     in_phrasebook: ([anonymous()] + @checkers).map(reader => {
       entries = reader.send(Server.phrasebook.read(team.language_id)).entries
       only(entries.map(it => (it.text, it.english)))
@@ -166,7 +187,7 @@ pub fn Office.screens(self, tongue: Tongue) -> Screens {
       only(waiting.filter(it => it.language == own.language.name).map(it => it.text))
     }),
     is_compared: @checkers.map(checker => {
-      id = @rendering_ids[Int(tongue)]
+      id = case?.id else @latest_id(tongue)
       id != ""
         and checker.send(Server.checking.sheet(id)).standing is :done(check)
         and check.compared is not none
@@ -186,14 +207,32 @@ pub fn Office.expect_models_screens(self) {
 type Round = List<Step> where 1 <= it.size <= 3
 type Rounds = List<Round> where it.size <= 8
 
+fn Office.play_rounds(edit self, rounds: Rounds) {
+  @expect_models_screens()
+  for round in rounds {
+    @take_in_turn(round)
+    @expect_models_screens()
+  }
+}
+
 test "the server agrees with a plain model" (swahili: Start, somali: Start, rounds: Rounds) {
   set_time_limit(5m)
   play(() => {
     var office = Office(swahili, somali)
-    office.expect_models_screens()
-    for round in rounds {
-      office.take_in_turn(round)
-      office.expect_models_screens()
-    }
+    office.play_rounds(rounds)
+  })
+}
+
+test "it agrees when a next wording is under way" (
+  old_starts: [Start; 2],
+  starts: [Start; 2],
+  rounds: Rounds,
+) {
+  set_time_limit(5m)
+  play(() => {
+    var office = Office(old_starts[0], old_starts[1])
+    office.take_in_turn([:start_next])
+    office.advance(starts[0], starts[1])
+    office.play_rounds(rounds)
   })
 }
