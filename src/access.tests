@@ -5,7 +5,7 @@ import ./account { signed_in }
 import ./main { play }
 import ./people { Job, change_role, invited }
 import ./phrases { Details }
-import ./premium { change_next, drop_next, start_next, use_next }
+import ./premium { change_next, drop_next, guess_at, start_next, use_next }
 import ./team { Team }
 import ./checking
 
@@ -24,10 +24,12 @@ test "only editors can tell what a member's email address is" with scenarios {
     job = Job { role: :checker, language_ids: [] }
     _ = worlds.secretly_either(
       owner: admin,
-      outsiders: [bo, anonymous()],
+      outsiders: [copy bo, anonymous()],
       () => admin.post_call(Server.people.invite("Ann", "ann@example.com", job)),
       () => admin.post_call(Server.people.invite("Ann", "amy@example.com", job)),
     )
+
+    guess_at("", [bo, anonymous()])
   })
 }
 

@@ -44,6 +44,7 @@ claim never uses access.visible_original except [
   next_wordings.change,
   reviewing.queue,
   reviewing.one,
+  reviewing.in_use,
   reviewing.approve,
   reviewing.send_back,
   translating.worksheet,

@@ -1,7 +1,7 @@
 // The phrase that the tests of revisions and next wordings begin with.
 import calls { Edit, Seen }
 import server/scenarios { TestClient, anonymous }
-import ./next_wordings { Switch, Wording }
+import ./next_wordings { Next, Switch, Wording }
 import ./phrasebook { English }
 import ./phrases { Details }
 import ./team { Team }
@@ -88,4 +88,21 @@ pub fn swahili_is_ready() -> (Team, Team) {
 
 pub fn public_gets_500(swahili: Team, somali: Team) -> Bool {
   public_gets(swahili, unalipa, at_500) and public_gets(somali, in_somali, at_500)
+}
+
+// Each outsider guesses at a next wording, and mustn't be told whether they were right. two_worlds
+// can't make up these calls by itself.
+pub fn guess_at(phrase_id: Text, outsiders: [TestClient]) {
+  next = Next { phrase_id, edition: 2, wording: guessed_wording() }
+  for outsider in outsiders {
+    _ = outsider.post_call(
+      Server.next_wordings.change(phrase_id, Edit.of(next.wording, next.wording))
+    )
+    _ = outsider.post_call(Server.next_wordings.drop(Seen.of(next)))
+    _ = outsider.post_call(Server.next_wordings.put_into_use(Seen.of(Switch { next, losing: [] })))
+  }
+}
+
+pub fn guessed_wording() -> Wording {
+  Wording { explanation: "Wait 30 days.", required_words: ["wait"] }
 }

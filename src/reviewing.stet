@@ -92,29 +92,34 @@ pub data Review {
   history: List<Event>,
 }
 
-// Gives the rendering in the works, unless there's none or the one in use is asked for.
-export query one(
-  user: User,
-  db: State,
-  phrase_id: Text,
-  language_id: Text,
-  wants_in_use: Bool = false,
-) -> Review {
+// Gives the rendering in the works, if there is one.
+export query one(user: User, db: State, phrase_id: Text, language_id: Text) -> Review {
   claim before access.visible_original() { access.is_writer(user) }
   claim if succeeds { is_up_to_date(result.case, db, user) }
 
   access.permit(user, :editing)
-  in_use = progress.in_use(db, phrase_id, language_id)
-  (id, row) = if wants_in_use {
-    in_use else fail calls.not_found("No rendering of that is in use.")
-  } else {
-    progress.in_hand(db, phrase_id, language_id)
-      else fail calls.not_found("That hasn't been translated yet.")
-  }
+  (id, _) = progress.in_hand(db, phrase_id, language_id)
+    else fail calls.not_found("That hasn't been translated yet.")
+  Review(db, user, id)
+}
 
+export query in_use(user: User, db: State, phrase_id: Text, language_id: Text) -> Review {
+  claim before access.visible_original() { access.is_writer(user) }
+  claim if succeeds { is_up_to_date(result.case, db, user) }
+
+  access.permit(user, :editing)
+  (id, _) = progress.in_use(db, phrase_id, language_id)
+    else fail calls.not_found("No rendering of that is in use.")
+  Review(db, user, id)
+}
+
+fn Review.new(db: State, user: User, id: Text) -> Review {
+  row = access.rendering(db, id)
+  (phrase_id, language_id) = (row.phrase_id, row.language_id)
+  listed = progress.in_use(db, phrase_id, language_id)
   Review {
     case: Case(db, user, id),
-    words_in_use: if in_use is some((used_id, used)) and used_id != id { used.text } else { none },
+    words_in_use: if listed is some((used_id, used)) and used_id != id { used.text } else { none },
     language: access.language_name(db, language_id),
     checker_remark: access.back_translation(user, row)?.remark else "",
     may_have_been_public: was_listed_before_check(db, row),

@@ -5,9 +5,13 @@ import server/scenarios { TestClient, anonymous }
 import server/two_worlds { Worlds }
 import ./checking
 import ./main { play }
+import ./next_wordings { Wording }
 import ./people { invited }
 import ./phrase { Term }
 import ./phrases { Details }
+import ./premium { drop_next, guess_at, guessed_wording }
+import ./reviewing
+import ./translating
 import ./team { Team, faithful, waiting_checks, waiting_period }
 
 with scenarios
@@ -33,6 +37,16 @@ fn write_secret(
   )
 }
 
+// Each outsider makes the calls that two_worlds can't make up, or can't try in every combination.
+fn pry(team: Team, outsiders: [TestClient]) {
+  guess_at(team.phrase_id, outsiders)
+  for outsider in outsiders {
+    _ = outsider.post_call(Server.translating.worksheet(team.phrase_id, team.language_id))
+    _ = outsider.post_call(Server.reviewing.one(team.phrase_id, team.language_id))
+    _ = outsider.post_call(Server.reviewing.in_use(team.phrase_id, team.language_id))
+  }
+}
+
 // Publishes the phrase, and has Chege ask for its original. He doesn't read it yet.
 fn publish_and_ask(team: Team) {
   team.publish()
@@ -44,9 +58,11 @@ test "nothing gives away an original while one of its checks is open" {
   two_worlds.run(play, worlds => {
     team = Team()
     somali = team.in_language("Somali")
-    write_secret(edit worlds, team, [copy team.chege, copy somali.chege, anonymous()])
+    outsiders = [copy team.chege, copy somali.chege, anonymous()]
+    write_secret(edit worlds, team, outsiders)
     somali.translate("Sug.")
     team.publish()
+    pry(team, outsiders)
   })
 }
 
@@ -63,8 +79,10 @@ test "nothing gives a public original to a checker who hasn't asked for it" {
   two_worlds.run(play, worlds => {
     team = Team()
     (cara, _) = invited("cara", :checker, [team.language_id])
-    write_secret(edit worlds, team, [copy team.chege, cara])
+    outsiders = [copy team.chege, copy cara]
+    write_secret(edit worlds, team, outsiders)
     team.publish()
+    pry(team, outsiders)
   }, except: ways_to_see)
 }
 
@@ -73,9 +91,11 @@ test "a new check hides an original again, even from a checker who had asked for
   two_worlds.run(play, worlds => {
     team = Team()
     somali = team.in_language("Somali")
-    write_secret(edit worlds, team, [copy team.chege, copy somali.chege, anonymous()])
+    outsiders = [copy team.chege, copy somali.chege, anonymous()]
+    write_secret(edit worlds, team, outsiders)
     publish_and_ask(team)
     somali.translate("Sug.")
+    pry(team, outsiders)
   })
 }
 
@@ -86,12 +106,15 @@ test "nothing gives away the original of a phrase that has left the phrasebook" 
   withdrawal = each(Withdrawal.all)
   two_worlds.run(play, worlds => {
     team = Team()
-    write_secret(edit worlds, team, [copy team.chege, anonymous()])
+    outsiders = [copy team.chege, anonymous()]
+    write_secret(edit worlds, team, outsiders)
     publish_and_ask(team)
     match withdrawal {
       :retired => team.edna.send(Server.phrases.set_retired(team.phrase_id, true))
       :returned => team.send_back()
     }
+
+    pry(team, outsiders)
   })
 }
 
@@ -102,18 +125,46 @@ test "nothing gives away the original or the term of a phrase that isn't approve
   two_worlds.run(play, worlds => {
     team = Team()
     (cara, _) = invited("cara", :checker, [team.language_id])
-    write_secret(
-      edit worlds,
-      team,
-      [copy team.chege, copy cara, anonymous()],
-      other_term: "Premium",
-    )
+    outsiders = [copy team.chege, copy cara, anonymous()]
+    write_secret(edit worlds, team, outsiders, other_term: "Premium")
     team.translate()
     team.turn_back()
     team.translate("Subiri.")
     team.chege.send(Server.checking.step_aside(waiting_checks(team.chege)[0]))
     Team { ..team, chege: cara }.turn_back()
     team.on_phrase(Details { term: "Agent", explanation: "Who helps you." }).publish("Wakala.")
+    pry(team, outsiders)
+  })
+}
+
+type Fate = in_check | ready | dropped
+
+// Chege has checked it and gone on record, so his sheet is all set to show a comparison.
+test "nothing gives away a next wording that isn't in use" {
+  set_time_limit(30m)
+  fate = each(Fate.all)
+  two_worlds.run(play, worlds => {
+    team = Team()
+    somali = team.in_language("Somali")
+    team.publish()
+    first = guessed_wording()
+    second = Wording { explanation: "Pay 500 now.", guidance: "Be gentle." }
+    outsiders = [copy team.chege, copy somali.chege, anonymous()]
+    _ = worlds.secretly_either(
+      owner: team.edna,
+      outsiders: outsiders,
+      () => team.edna.post_call(Server.next_wordings.start(team.phrase_id, first)),
+      () => team.edna.post_call(Server.next_wordings.start(team.phrase_id, second)),
+    )
+
+    publish_and_ask(team)
+    match fate {
+      :in_check => somali.translate("Sug.")
+      :ready => {}
+      :dropped => drop_next(team)
+    }
+
+    pry(team, outsiders)
   })
 }
 
@@ -124,12 +175,14 @@ test "nothing gives away another checker's English, even once it's approved" {
     (cara, _) = invited("cara", :checker, [team.language_id])
     team.translate()
     id = waiting_checks(team.chege)[0]
+    outsiders = [copy cara, anonymous()]
     _ = worlds.secretly_either(
       owner: team.chege,
-      outsiders: [cara, anonymous()],
+      outsiders: outsiders,
       () => team.chege.post_call(Server.checking.hand_in(id, faithful, "", true)),
       () => team.chege.post_call(Server.checking.hand_in(id, "Wait 3 days.", "Odd.", true)),
     )
     team.approve()
+    pry(team, outsiders)
   })
 }

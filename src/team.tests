@@ -110,7 +110,7 @@ pub fn Team.send_back(self) {
 }
 
 pub fn Team.review_in_use(self) -> Review {
-  @edna.send(Server.reviewing.one(@phrase_id, @language_id, true))
+  @edna.send(Server.reviewing.in_use(@phrase_id, @language_id))
 }
 
 // Returns the rendering in use to the translators.

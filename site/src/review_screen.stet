@@ -20,7 +20,7 @@ view InUseScreen(
   phrase_id: Text,
   language_id: Text,
 ) at "/review/{phrase_id}/{language_id}/in-use" in Layout {
-  live review = await Server.reviewing.one(phrase_id, language_id, true)
+  live review = await Server.reviewing.in_use(phrase_id, language_id)
 
   <ReviewPage review={@review} phrase_id={phrase_id} language_id={language_id}/>
 }
