@@ -4,6 +4,7 @@ import server/backend { Tx, User }
 import server/private_rows { Private }
 import ./access
 import ./comparison { Comparison }
+import ./phrasebook
 import ./progress
 import ./rendering { BackTranslation, Check, Passage, Remark, Rendering, Signature }
 import ./state { State }
@@ -81,6 +82,8 @@ export mutation hand_in(
   remark: Remark,
   is_blind: Bool,
 ) {
+  claim if succeeds { phrasebook.is_unchanged(old db, db) }
+
   row = access.open_check(db, user, id)
   if not is_blind {
     fail calls.invalid("Confirm that you haven't seen the original.", field: "is_blind")

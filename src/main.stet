@@ -51,6 +51,25 @@ claim never uses access.visible_original except [
   translating.send,
 ]
 
+// Nor can any other look at a next wording, so the phrasebook doesn't depend on one.
+claim never uses access.visible_next except [
+  checking.sheet,
+  next_wordings.one,
+  next_wordings.start,
+  next_wordings.change,
+  next_wordings.drop,
+  next_wordings.put_into_use,
+  phrases.add,
+  phrases.update,
+  reviewing.queue,
+  reviewing.one,
+  reviewing.in_use,
+  reviewing.approve,
+  reviewing.send_back,
+  translating.worksheet,
+  translating.send,
+]
+
 // Nothing else can make someone a checker, and so skip the record of what they may have seen.
 claim never uses members.set_role except [people.give_job]
 

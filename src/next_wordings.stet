@@ -1,13 +1,16 @@
 // Preparing a phrase's next wording while the one in use stays, which is the editors' work.
 import calls { Edit, Seen }
 import server/backend { Tx, User }
+import server/private_rows
 import server/private_rows { Private }
+import server/store
 import ./access
 import ./comparison
 import ./languages
 import ./languages { Language }
 import ./marking { Piece }
 import ./phrase { Explanation, Guidance, Milestone, Move, Original, Phrase, RequiredWords }
+import ./phrasebook
 import ./phrases
 import ./progress
 import ./progress { Event }
@@ -28,7 +31,17 @@ fn Wording.original(self) -> Original {
 // A phrase's next wording, as an editor sees it.
 pub data Next { phrase_id: Text, edition: Int, wording: Wording }
 
+// The proofs of `State.rules` have to be told which explanation each change has saved.
+spec fn explanation_in(saved: store.Table<Text, Private<Original>>, id: Text) -> Text? {
+  saved.row(id)?.read(private_rows.read_as(id))?.explanation
+}
+
 fn find(db: State, user: User, phrase_id: Text) -> Next? {
+  claim if result is some(next) {
+    db.phrases.row(phrase_id)?.next_edition == next.edition
+      and explanation_in(db.next_originals, phrase_id) == next.wording.explanation
+  }
+
   edition = try db.phrases.get(phrase_id)?.next_edition
   Original { explanation, required_words, guidance } = try access.visible_next(db, user, phrase_id)
   Next { phrase_id, edition, wording: Wording { explanation, required_words, guidance } }
@@ -63,9 +76,15 @@ export query one(user: User, db: State, id: Text) -> Outlook {
   }
 }
 
+// Agents have the same entries as before, and the same English for them.
+spec fn leaves_agents_alone(was: State, now: State) -> Bool {
+  phrasebook.is_unchanged(was, now) and identical(now.originals, was.originals)
+}
+
 // The revisions that are in the works go back to the translators.
 export mutation start(user: User, edit db: State, edit tx: Tx, id: Text, written: Wording) {
   claim before access.visible_original() { access.is_writer(user) }
+  claim if succeeds { leaves_agents_alone(old db, db) }
 
   access.permit(user, :editing)
   phrase = access.phrase(db, id)
@@ -75,16 +94,12 @@ export mutation start(user: User, edit db: State, edit tx: Tx, id: Text, written
 
   phrases.check_required_words(written.original())
   check_is_new(db, user, id, written.explanation)
-  for key in db.renderings.all_with_key(it => it.current, (id, phrase.edition)).keys() {
-    if db.renderings.get(key) is some(row) and row.is_pending() {
-      db.renderings.put(key, row.ended(:set_aside, tx))
-    }
-  }
-
+  phrases.end_renderings(edit db, tx, id, phrase.edition, :set_aside, spares_approved: true)
   edition = phrase.unused_edition()
   db.phrases.put(id, Phrase { ..phrase, next_edition: edition })
   db.next_originals.put(id, Private(id, written.original()))
   record(edit db, edit tx, id, :started, edition)
+  prove explanation_in(db.next_originals, id) == written.explanation
 }
 
 // If the explanation is changed, its renderings go back to the translators.
@@ -96,6 +111,7 @@ export mutation change(
   edited: Edit<Wording>,
 ) -> Wording {
   claim before access.visible_original() { access.is_writer(user) }
+  claim if succeeds { leaves_agents_alone(old db, db) }
 
   access.permit(user, :editing)
   phrase = access.phrase(db, id)
@@ -113,11 +129,14 @@ export mutation change(
   db.phrases.put(id, Phrase { ..phrase, next_edition: edition })
   db.next_originals.put(id, Private(id, written.original()))
   record(edit db, edit tx, id, :changed, edition)
+  prove explanation_in(db.next_originals, id) == written.explanation
   written
 }
 
 // Its renderings end for good, since no later wording gets their edition.
 export mutation drop(user: User, edit db: State, edit tx: Tx, seen: Seen<Next>) {
+  claim if succeeds { leaves_agents_alone(old db, db) }
+
   access.permit(user, :editing)
   id = seen.value.phrase_id
   next = find(db, user, id) else fail calls.invalid(has_none)
@@ -136,6 +155,30 @@ export mutation drop(user: User, edit db: State, edit tx: Tx, seen: Seen<Next>) 
 // The phrasebook lists the edition in use, so the ready renderings all enter it with this one
 // change.
 export mutation put_into_use(user: User, edit db: State, edit tx: Tx, seen: Seen<Switch>) {
+  spec shown = seen.value.next
+
+  // What goes into use is the saved next wording, and it's the one that the editor was shown.
+  claim if succeeds {
+    access.visible_next(old db, user, shown.phrase_id) == shown.wording.original()
+      and db.originals.row(shown.phrase_id) == Private(shown.phrase_id, shown.wording.original())
+  }
+
+  // In every language at once, the phrase's entries become just its ready renderings. No other
+  // phrase's change.
+  claim if succeeds {
+    every id: Text, language_id: Text {
+      phrasebook.belongs(db, id, language_id)
+        == if (old db.renderings).row(id) is some(row) and row.phrase_id == shown.phrase_id {
+          row.is_approved()
+            and row.language_id == language_id
+            and (old db.phrases).row(row.phrase_id)?.next_edition == row.edition
+            and (old db.phrases).row(row.phrase_id)?.is_retired == false
+        } else {
+          phrasebook.belongs(old db, id, language_id)
+        }
+    }
+  }
+
   access.permit(user, :editing)
   id = seen.value.next.phrase_id
   next = find(db, user, id) else fail calls.invalid(has_none)
@@ -146,9 +189,15 @@ export mutation put_into_use(user: User, edit db: State, edit tx: Tx, seen: Seen
   db.originals.put(id, Private(id, next.wording.original()))
   db.next_originals.remove(id)
   record(edit db, edit tx, id, :put_into_use, next.edition)
+  prove explanation_in(db.originals, id) == next.wording.explanation
 }
 
 fn check_is_new(db: State, user: User, id: Text, explanation: Str) {
+  claim if succeeds {
+    state.is_alone_in(db.originals, id, explanation)
+      and state.is_alone_in(db.next_originals, id, explanation)
+  }
+
   if explanation.trim() == access.original(db, user, id).explanation.trim() {
     fail calls.invalid("That's the explanation that's in use.", field: "explanation")
   }

@@ -25,6 +25,10 @@ pub data Phrase {
   dropped_edition: Int = 0,   // of the last one that was dropped
 } where next_edition is none or (next_edition is some(next) and next > edition)
 
+pub fn Phrase.has_edition(self, edition: Int) -> Bool {
+  edition == @edition or edition == @next_edition
+}
+
 // The edition that translators work from.
 pub fn Phrase.wanted_edition(self) -> Int { @next_edition else @edition }
 

@@ -24,7 +24,7 @@ pub data Entry {
 pub data Book { languages: List<Language>, language: Language?, entries: List<Entry> }
 
 // Whether this rendering belongs in the phrasebook for that language.
-spec fn belongs(db: State, id: Text, language_id: Text?) -> Bool {
+pub spec fn belongs(db: State, id: Text, language_id: Text?) -> Bool {
   db.renderings.row(id) is some(row)
     and row.check is not none
     and row.approval is not none
@@ -32,6 +32,16 @@ spec fn belongs(db: State, id: Text, language_id: Text?) -> Bool {
     and row.language_id == language_id
     and db.phrases.row(row.phrase_id)?.is_retired == false
     and db.phrases.row(row.phrase_id)?.edition == row.edition
+}
+
+// Whether every entry is still there with the same words, and no other has come in.
+pub spec fn is_unchanged(was: State, now: State) -> Bool {
+  every id: Text, language_id: Text {
+    belongs(now, id, language_id) == belongs(was, id, language_id)
+      and if belongs(was, id, language_id) {
+        now.renderings.row(id)?.text == was.renderings.row(id)?.text
+      }
+  }
 }
 
 spec fn is_as_saved(db: State, user: User?, entry: Entry) -> Bool {

@@ -2,7 +2,6 @@
 import calls { Edit }
 import unicode
 import server/backend { Staff, Tx, User }
-import server/private_rows
 import server/private_rows { Private }
 import ../share/stages { Status }
 import ../share/topics { Topic }
@@ -88,6 +87,12 @@ export mutation update(
     access.visible_original(old db, user, id)?.explanation != explanation
   }
 
+  // While there's a next wording, the explanation in use stays.
+  claim if succeeds and (old db.phrases).row(id)?.next_edition is not none {
+    access.visible_original(db, user, id)?.explanation
+      == access.visible_original(old db, user, id)?.explanation
+  }
+
   access.permit(user, :editing)
   saved = details(db, user, id)
   written = change.over(saved)
@@ -113,6 +118,24 @@ export mutation update(
 
 // Ends every rendering of that edition.
 pub fn end_edition(edit db: State, tx: Tx, phrase_id: Text, edition: Int, cause: Cause) {
+  claim db.renderings.count_by(it => it.current, (phrase_id, edition)) == 0
+
+  end_renderings(edit db, tx, phrase_id, edition, cause)
+
+  // The proof of `State.rules` can't tell that the loop has reached them all.
+  if db.renderings.count_by(it => it.current, (phrase_id, edition)) != 0 {
+    panic("a rendering is still current")
+  }
+}
+
+pub fn end_renderings(
+  edit db: State,
+  tx: Tx,
+  phrase_id: Text,
+  edition: Int,
+  cause: Cause,
+  spares_approved: Bool = false,
+) {
   for id in db.renderings.all_with_key(it => it.current, (phrase_id, edition)).keys() {
     invariant every key: Text {
       was = (old db.renderings).row(key)
@@ -122,17 +145,15 @@ pub fn end_edition(edit db: State, tx: Tx, phrase_id: Text, edition: Int, cause:
           and row.is_current()
           and row.phrase_id == phrase_id
           and row.edition == edition
+          and not (spares_approved and row.is_approved())
           and identical(now, some(row.ended(cause, tx))))
     }
 
-    if db.renderings.get(id) is some(row) and row.is_current() {
+    if db.renderings.get(id) is some(row)
+        and row.is_current()
+        and not (spares_approved and row.is_approved()) {
       db.renderings.put(id, row.ended(cause, tx))
     }
-  }
-
-  // The proof of `State.rules` can't tell that the loop has reached them all.
-  if db.renderings.count_by(it => it.current, (phrase_id, edition)) != 0 {
-    panic("a rendering is still current")
   }
 }
 
@@ -160,24 +181,13 @@ pub fn check_required_words(written: Original) {
 }
 
 // A twin's English could be public while this phrase is being checked. A retired one may come back.
-pub fn check_has_no_twin(db: State, user: User, id: Str, explanation: Str) {
-  claim if succeeds {
-    every other_id: Text {
-      if other_id != id
-          and db.originals.row(other_id)?.read(private_rows.read_as(other_id)) is some(other) {
-        not wording.is_same_text(explanation, other.explanation)
-      }
-    }
-  }
+pub fn check_has_no_twin(db: State, user: User, id: Text, explanation: Str) {
+  check_none_uses(db, user, id, explanation)
+  check_none_prepares(db, user, id, explanation)
+}
 
-  claim if succeeds {
-    every other_id: Text {
-      if other_id != id
-          and db.next_originals.row(other_id)?.read(private_rows.read_as(other_id)) is some(other) {
-        not wording.is_same_text(explanation, other.explanation)
-      }
-    }
-  }
+fn check_none_uses(db: State, user: User, id: Text, explanation: Str) {
+  claim if succeeds { state.is_alone_in(db.originals, id, explanation) }
 
   for other_id in db.originals.all().keys() {
     if other_id == id { continue }
@@ -186,6 +196,10 @@ pub fn check_has_no_twin(db: State, user: User, id: Str, explanation: Str) {
       fail calls.invalid("The phrase “{term}” already has that explanation.", field: "explanation")
     }
   }
+}
+
+fn check_none_prepares(db: State, user: User, id: Text, explanation: Str) {
+  claim if succeeds { state.is_alone_in(db.next_originals, id, explanation) }
 
   for other_id in db.next_originals.all().keys() {
     if other_id == id { continue }

@@ -5,6 +5,7 @@ import ../share/roles { Role }
 import ../share/stages { Stage }
 import ./access
 import ./comparison { Comparison }
+import ./phrasebook
 import ./progress
 import ./progress { Event }
 import ./rendering { Approval, Remark, Rendering, ReturnNote, Signature }
@@ -170,6 +171,7 @@ export mutation approve(
   }
 
   claim if succeeds { db.renderings.row(seen.value.id)?.approval?.reason == reason }
+  claim if succeeds and seen.value.is_of_next { phrasebook.is_unchanged(old db, db) }
 
   row = decided_on(db, user, seen)
   if access.approval_refusal(user, row) is some(refusal) { fail calls.forbidden(refusal) }

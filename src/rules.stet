@@ -86,6 +86,14 @@ pub fn approvals_are_independent(before: State, after: State, tx: Tx) -> Bool {
   })
 }
 
+pub fn approvals_stand_alone(before: State, after: State) -> Bool {
+  after.renderings.all_changes(before.renderings, (_, _, new_row) => {
+    row = new_row else return true
+    place = (row.phrase_id, row.language_id, row.edition)
+    not row.is_approved() or after.renderings.count_by(it => it.approved_version, place) <= 1
+  })
+}
+
 // A translator can only mark one as replaced.
 pub fn editors_return_renderings(before: State, after: State, tx: Tx) -> Bool {
   after.renderings.all_changes(before.renderings, (_, _, new_row) => {

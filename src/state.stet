@@ -145,6 +145,12 @@ pub State is saved_state.Stored {
     )
     proved require approving
 
+    entries = tx.keeps_rule(
+      "a wording has at most one approved rendering in each language",
+      rules.approvals_stand_alone(before, after),
+    )
+    proved require entries
+
     returning = tx.keeps_rule(
       "only an editor returns a rendering",
       rules.editors_return_renderings(before, after, tx),
@@ -230,14 +236,14 @@ pub State is saved_state.Stored {
       row = new_row else return true
       cause = row.ending?.cause else return true
       (id, language_id) = (row.phrase_id, row.language_id)
+      was_in_use = row.approval is not none and before.phrases.get(id)?.edition == row.edition
       match cause {
         :returned(_) => true
         // Only another that's approved can take the place of the one in use.
-        :replaced => if row.approval is none or before.phrases.get(id)?.edition != row.edition {
-          renderings.count_by(it => it.pending_version, (id, language_id)) > 0
-        } else {
-          renderings.count_by(it => it.approved_version, (id, language_id, row.edition)) > 0
-        }
+        :replaced => (row.approval is not none
+            and renderings.count_by(it => it.approved_version, (id, language_id, row.edition)) > 0)
+          or (not was_in_use
+            and renderings.count_by(it => it.pending_version, (id, language_id)) > 0)
         :outdated => is_reworded(before, after, id, row.edition)
         :set_aside => is_reworded(before, after, id, row.edition)
           or (row.approval is none
@@ -263,7 +269,7 @@ fn explanation_in(stored: Private<Original>?, phrase_id: Str) -> Text? {
 // This is none unless the edition is the one in use, or the next.
 fn State.original_of(self, phrase_id: Text, edition: Int) -> Original? {
   phrase = try @phrases.get(phrase_id)
-  if edition != phrase.edition and edition != phrase.next_edition { return none }
+  if not phrase.has_edition(edition) { return none }
   stored = try if edition == phrase.edition {
     @originals.get(phrase_id)
   } else {
@@ -273,31 +279,55 @@ fn State.original_of(self, phrase_id: Text, edition: Int) -> Original? {
   stored.read(private_rows.read_as(phrase_id))
 }
 
-// Whether the edition's explanation is changed or gone.
+// Whether the phrase has lost that edition, or changed its explanation.
 fn is_reworded(before: State, after: State, phrase_id: Text, edition: Int) -> Bool {
-  before.original_of(phrase_id, edition)?.explanation
-    != after.original_of(phrase_id, edition)?.explanation
+  was = before.phrases.get(phrase_id) else return false
+  now = after.phrases.get(phrase_id) else return true
+  (was.has_edition(edition) and not now.has_edition(edition))
+    or before.original_of(phrase_id, edition)?.explanation
+      != after.original_of(phrase_id, edition)?.explanation
 }
 
-// Whether each of the phrase's two editions has kept its explanation, or has no renderings left.
+// Whether each of the phrase's wordings has kept its explanation, or has no renderings left.
 fn leaves_none(before: State, after: State, phrase_id: Text) -> Bool {
   was = before.phrases.get(phrase_id) else return true
-  [was.edition, was.wanted_edition()].all(edition => {
-    not is_reworded(before, after, phrase_id, edition)
-      or after.renderings.count_by(it => it.current, (phrase_id, edition)) == 0
-  })
+  leaves_none_of(before, after, phrase_id, was.edition)
+    and leaves_none_of(before, after, phrase_id, was.wanted_edition())
+}
+
+fn leaves_none_of(before: State, after: State, phrase_id: Text, edition: Int) -> Bool {
+  after.renderings.count_by(it => it.current, (phrase_id, edition)) == 0
+    or not is_reworded(before, after, phrase_id, edition)
 }
 
 fn State.has_no_twin(self, phrase_id: Text, explanation: Str) -> Bool {
-  @originals.all()
-      .to_list()
-      .all(((id, stored)) => id == phrase_id or not is_twin(explanation, id, stored))
-    and @next_originals.all()
-      .to_list()
-      .all(((id, stored)) => id == phrase_id or not is_twin(explanation, id, stored))
+  has_no_twin_in(@originals, phrase_id, explanation)
+    and has_no_twin_in(@next_originals, phrase_id, explanation)
 }
 
-fn is_twin(explanation: Str, phrase_id: Str, stored: Private<Original>) -> Bool {
-  other = stored.read(private_rows.read_as(phrase_id)) else return false
-  wording.is_same_text(explanation, other.explanation)
+fn has_no_twin_in(
+  saved: store.Table<Text, Private<Original>>,
+  phrase_id: Text,
+  explanation: Str,
+) -> Bool {
+  claim result == is_alone_in(saved, phrase_id, explanation)
+
+  saved.all().to_list().all(((other_id, stored)) => {
+    other = stored.read(private_rows.read_as(other_id)) else return true
+    other_id == phrase_id or not wording.is_same_text(explanation, other.explanation)
+  })
+}
+
+// No other phrase has that explanation there.
+pub spec fn is_alone_in(
+  saved: store.Table<Text, Private<Original>>,
+  phrase_id: Text,
+  explanation: Str,
+) -> Bool {
+  every other_id: Text {
+    if other_id != phrase_id
+        and saved.row(other_id)?.read(private_rows.read_as(other_id)) is some(other) {
+      not wording.is_same_text(explanation, other.explanation)
+    }
+  }
 }

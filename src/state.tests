@@ -205,6 +205,7 @@ test "only an approved revision takes the place of the rendering in use" (role: 
   hand_in(edit db, "revision", "chege")
   expect not is_allowed_from(db, "ann", role, it => end(edit it, "approved", "ann", :replaced))
   expect not is_allowed_from(db, "ann", role, it => end(edit it, "revision", "ann", :replaced))
+  expect not is_allowed_from(db, "ann", role, it => approve(edit it, "revision", "ann"))
   expect role.is_editor() == is_allowed_from(db, "ann", role, it => {
     end(edit it, "approved", "ann", :replaced)
     approve(edit it, "revision", "ann")

@@ -10,6 +10,7 @@ import ./languages
 import ./languages { Language }
 import ./marking { Piece }
 import ./phrase { Original }
+import ./phrasebook
 import ./progress
 import ./progress { Event }
 import ./rendering { Passage, Rendering, Signature }
@@ -115,6 +116,7 @@ export query worksheet(user: User, db: State, phrase_id: Text, language_id: Text
 // Opens a check. Any rendering in the works ends, and the one in use stays.
 export mutation send(user: User, edit db: State, edit tx: Tx, seen: Seen<Basis>, text: Passage) {
   claim before access.visible_original() { access.is_writer(user) }
+  claim if succeeds { phrasebook.is_unchanged(old db, db) }
 
   Basis { phrase_id, language_id, edition, .. } = seen.value
   access.permit_in(db, user, :translating, language_id)
@@ -153,6 +155,8 @@ fn check_has_no_english(text: Str, explanation: Str) {
 
 // Takes a returned revision off the translators' list. The words in use have had their check.
 export mutation keep(user: User, edit db: State, edit tx: Tx, seen: Seen<Basis>) {
+  claim if succeeds { phrasebook.is_unchanged(old db, db) }
+
   Basis { phrase_id, language_id, .. } = seen.value
   access.permit_in(db, user, :translating, language_id)
   seen.check_unchanged(Basis(db, phrase_id, language_id))
