@@ -64,6 +64,13 @@ a.badge:hover { text-decoration: underline }
 .badge.ready { background: light-dark(#e5d9fa, #43336b); color: light-dark(#4a2d8f, #d9cbfd) }
 .badge.in-check { background: light-dark(#dceaf7, #1d3850); color: light-dark(#17507f, #a9d2f5) }
 
+/* Two badges stand one above the other where they'd squeeze the name beside them. */
+.badges { display: inline-flex; flex-wrap: wrap; gap: 0.25rem }
+.list .badges { flex-direction: column; align-items: end }
+@media (max-width: 40rem) {
+  .queue .badges { flex-direction: column; align-items: end }
+}
+
 /* A list of work, in which each row is a link. */
 .queue { display: grid; gap: 0.5rem; padding: 0; list-style: none }
 .queue li { margin: 0 }

@@ -21,11 +21,16 @@ table meaning(mark: Mark) -> Literal? {
   :added          => "Added on the way back"
 }
 
-pub view OriginalCard(marked: List<Piece>, guidance: Str, title: Str = "The original") {
+pub view OriginalCard(
+  marked: List<Piece>,
+  guidance: Str,
+  title: Str = "The original",
+  is_wanted: Bool = true,
+) {
   <article class="card stack original">
     <h2 class="eyebrow">{title}</h2>
     <MarkedText pieces={marked}/>
-    if marked.any(piece => piece.mark is :kept) {
+    if is_wanted and marked.any(piece => piece.mark is :kept) {
       <small class="muted">"The marked numbers and words have to come back."</small>
     }
     if not guidance.is_blank() {

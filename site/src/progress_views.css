@@ -1,5 +1,3 @@
-.badges { display: inline-flex; flex-wrap: wrap; gap: 0.25rem }
-
 .journey { display: flex; gap: 0.75rem; padding: 0 0 0.5rem; list-style: none; color: var(--muted-foreground) }
 .journey li { display: flex; align-items: center; gap: 0.5rem; margin: 0 }
 .journey li:not(:last-child) { flex: auto }

@@ -76,6 +76,7 @@ view WorksheetScreen(
       }
       <OriginalCard
         title={if @sheet.next is none { "The original" } else { "The wording in use" }}
+        is_wanted={@sheet.next is none}
         marked={@sheet.original.marked}
         guidance={@sheet.original.guidance}
       />
