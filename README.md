@@ -2,7 +2,9 @@
 
 A livestock insurer's phrasebook. An editor explains a term such as "waiting period", a translator renders it, and a checker who hasn't seen the original turns it back into English. The editor gets the two English texts side by side, with the numbers and required words marked, and approves the rendering or returns it with a note. Field agents search, enlarge and print the approved ones, with no account.
 
-NOTES.md has the rules, and the open questions.
+A rendering stays in use while its revision is checked and reviewed. To prepare a season ahead, an editor opens the phrase and chooses "Start a next wording". Its renderings wait as ready, and "Put into use" then changes every language in one step.
+
+NOTES.md has the rules, and the open question.
 
 ## Starting it
 
@@ -36,39 +38,45 @@ The app doesn't notice:
 - **Two numbers of the same unit changing places.** "Wait 30 days, and claim in 7 days" passes as "Wait 7 days, and claim in 30 days". The order of the numbers doesn't count.
 - **Shuffled groups in any other telephone number,** such as "+254 722 000 123" or "(0722) 000 123". Each group is a number of its own.
 - **A change between two units that it doesn't know,** as from "30 minutes" to "30 nights", or from "30 dry days" to "30 dry months". In "5 to 10 days" and "thirty (30) days", only the second number has a unit.
-- **The unit after a number that comes straight after a sign for shillings.** In "pay 500 KSh 30 days before", the 30 is read as shillings.
+- **The unit after a number that comes straight after a sign for shillings.** In "pay 500 KSh 30 days before", the 30 is read as shillings, so "30 months" there isn't flagged.
 - **A number that it can't read,** such as "Zone II", "a decade", "a couple", or the millions of "5 M" and "5mn". "5 M" is 5, so "KSh 5 M" passes as "KSh 5".
 - **"7 working days" coming back as "7 calendar days".**
 - **A "not" that's added or lost,** unless it's a required word that no longer comes back at all. "Not refundable" and "non-refundable" both have the required word "refundable".
 
 ## What can still give an original away
 
-A rendering is refused if it has the whole explanation, or a whole sentence of five or more words. An explanation is refused if another phrase has it. The app doesn't notice:
+A rendering is refused if it has the whole explanation, or a whole sentence of five or more words. An explanation is refused if another phrase has it. Both cover the wording in use and the next one. The app doesn't notice:
 - **A copy of the note for translators, or of an earlier wording.**
 - **A near twin:** a phrase whose explanation differs from another's by a word, a number or a symbol. One's English can be public while the other is being checked. The same goes for twins that were saved before they were refused, and nothing lists those.
+- **A next wording that's much like the one in use.** That one's English is public whenever no check is open, so a checker who read it while signed out knows most of the next. The editor is warned of this at the review.
 - **A shorter sentence, a part of one, or one with a word changed.** The full stop in "KSh. 500" ends a sentence, and one before a closing quotation mark doesn't.
 
 ## What's proved, and what's only tested
 
 | Proved | Only tested |
 |-|-|
-| Translators and editors can read an original. The public can just when its phrase is approved in some language, isn't retired and has no open check. A signed-in checker also has to be on record as having seen it. Only one function gives an original out. | That signing in finds the right person and role. |
+| Translators and editors can read an original. The public can just when its phrase has a rendering in use, isn't retired and has no open check. A signed-in checker also has to be on record as having seen it. Only one function gives an original out. | That signing in finds the right person and role. |
+| Only one function gives out a next wording, and only to translators and editors. A checker gets no comparison with a wording that isn't in use. | That nothing copies a next wording to where a checker or the public can read it. |
 | What a hidden original says makes no difference to the phrasebook or to a checker's sheet, or to their refusals. No other query or mutation looks at an original for a checker or the public. | That nothing copies an original to where they can read it, that a rendering with its whole original in it is refused, and that a checker's work never shows the term. |
-| No new rendering is saved if a sentence of its explanation is found in it. | Finding each sentence of five or more words, and that the translator is shown it. |
-| No phrase is given an explanation that's found to be the same as another's, retired or not. | Telling when two are the same, and that the editor is told the other term. |
+| No new rendering is saved if a sentence of either of its phrase's wordings is found in it. | Finding each sentence of five or more words, and that the translator is shown it. |
+| No phrase is given an explanation that's found to be the same as another's, in use or next, retired or not. | Telling when two are the same, and that the editor is told the other term. |
 | No record of having seen an original is erased, and nobody who has one can check that phrase. Only one function changes a member's role. If it's told that a new checker was a translator or an editor, it puts them on record for every phrase. | That it's told their real role, and whether they had accepted their invitation. Who may give out roles. |
 | People translate and check only in their own languages, and never a retired phrase. Nobody checks their own rendering. | Which checks a checker is offered. |
 | The one function that reads a back-translation never gives a checker someone else's. | That no other reply gives it away. |
 | Of the numbers that were found in the two texts, exactly those that are missing or added are flagged, with or without a unit. A required word is flagged just when it wasn't found. | Finding the numbers and the words. |
 | If nothing is flagged, each number that was found came back as many times as it was said, with the same known unit or with none on both sides. A number is flagged for its unit just when it came back less often in one unit and more often in another, where having no known unit counts as one. | Finding each number's unit, and that each changed mention gets one flag. |
-| A comparison is of the rendering's own check and its phrase's original. The review screen is sent all its flags, and their count. That's 0 just when, of what was found, no number is missing, added or in another unit, and no required word is missing. | That the two texts are sent whole, what's marked in them, what the page draws, and the count in the editors' queue. |
+| A comparison is of the rendering's own check and the wording that it renders. The review screen is sent all its flags, and their count. That's 0 just when, of what was found, no number is missing, added or in another unit, and no required word is missing. | That the two texts are sent whole, what's marked in them, what the page draws, and the count in the editors' queue. |
 | A rendering that's flagged when it's approved needs a reason that isn't blank. | That one with no flags needs no reason. |
-| An approval or a return is saved only if the words and the comparison that the editor sends back are still the saved ones. It keeps their reason or note, and changes no other rendering. | That the page sends back what it showed, and that a translator's out-of-date screen is refused. |
-| A rendering's words never change, and a new rendering begins with no check and no approval. No check, approval or note is altered, erased or signed for someone else. A rendering ends with no note only if another takes its place or its explanation is changed. | That a new rendering is sent just once, even through a crash. |
+| An approval or a return is saved only if the words and the comparison that the editor sends back are still the saved ones. It keeps their reason or note, and changes no other rendering, apart from the one whose place an approved revision takes. | That the page sends back what it showed, and that a translator's out-of-date screen is refused. |
+| A rendering's words never change, and a new rendering begins with no check and no approval. No check, approval or note is altered, erased or signed for someone else. A rendering ends with no note only if another takes its place, its explanation is changed or dropped, or it's in the works when a next wording is started. | That a new rendering is sent just once, even through a crash. |
 | Only an editor approves or returns a rendering. It's approved only after its check, and never by whoever translated or checked it. | That editors are told of a check that nobody can do. |
-| The phrasebook has only renderings that are checked, approved and not withdrawn, each with its own words, term, language and English. The public gets all of those in the language that they ask for. | Their order and topics, the list of languages, and which of them a checker gets. |
+| The phrasebook has only renderings that are checked, approved, not withdrawn and of the wording in use, each with its own words, term, language and English. The public gets all of those in the language that they ask for. | Their order and topics, the list of languages, and which of them a checker gets. |
+| No change leaves a wording with two approved renderings in one language. A new rendering is of the next wording if there is one, and the explanation in use can't then be edited. | That a revision with the words in use is refused, and a next wording with the explanation in use. |
+| Every entry stays in the phrasebook with the same words, and no other comes in, when a rendering is sent or checked, the words in use are kept, a rendering of a next wording is approved, or that wording is started, changed or dropped. | Where each language then stands, what's on the translators' list, and that a dropped wording's renderings are never compared with a later one. |
+| Putting a next wording into use saves the wording that the editor sent back, which is still the saved one. In that one change, the phrase's entries become just its ready renderings, in every language. | Which languages the editor is told will lose their entry, and that it's refused if those have changed. |
+| Only an editor writes a next wording, and only a translator of its language gives up a returned revision. The record of either is never altered, erased or signed for someone else. | That each step of a next wording is recorded, and the order of the history. |
 
-That no rendering stays in use after its explanation is changed is checked on every save.
+That no rendering stays in use or in the works after its explanation is changed or dropped is checked on every save.
 
 The proofs stop here:
 - A server that refused every request would meet them. That a fair one is accepted is only tested.
@@ -78,20 +86,23 @@ The proofs stop here:
 - The app can't know what a checker has read while signed out or been told by someone, so for that it has only their word. It knows accounts and not people, so an editor could invite a second address of their own as a checker.
 
 Three kinds of test cover much of the right-hand column:
-- **A plain model** (src/model.tests) follows one phrase in two languages. src/workflow.tests takes drawn steps in it and on the server, and compares each reply and what everyone is then shown.
-- **Races** (src/races.tests) send every pair of eleven requests in both orders, and five sets of three at once. The model has to explain what comes of them.
-- **Two worlds** (src/secrets.tests) play a scene twice with different secrets, and compare what every route sends to outsiders. An original is tried with a check open, hidden again, public but not asked for, retired, returned and not yet approved.
+- **A plain model** (src/model.tests) follows one phrase in two languages, with its revisions and next wordings. src/workflow.tests takes drawn steps in it and on the server, and compares each reply and what everyone is then shown.
+- **Races** (src/races.tests) send every pair of requests in both orders, from eleven that touch a new rendering, seven that touch a revision and eight that touch a next wording. They also send seven sets of three at once. The model has to explain what comes of them.
+- **Two worlds** (src/secrets.tests) play a scene twice with different secrets, and compare what every route sends to outsiders. An original is tried with a check open, hidden again, public but not asked for, retired, returned and not yet approved. A next wording is tried with a check open, ready and dropped.
 
 ## Reading the code
 
 - src/rendering.stet and src/state.stet have what's saved, and src/rules.stet says how it may change. src/access.stet says who may see and do what, and src/secrecy.stet proves that a hidden original stays hidden.
 - src/comparison.stet works out the flags, from what src/english/ finds and src/pairing.stet pairs off.
-- src/phrases, translating, checking, reviewing and phrasebook.stet follow a phrase on its way. Their screens are in site/src/.
+- src/phrases, translating, checking, reviewing and phrasebook.stet follow a phrase on its way, and src/next_wordings.stet prepares its next words. Their screens are in site/src/.
+- Each explanation has an edition number, which its renderings carry. An approved rendering is in use if that's the phrase's edition, and ready if it's the next one. src/progress.stet works out where a language stands.
 
 The page uses Stet's look, data_table, dialog, toasts, tabs, menus, tooltips and combobox. It leaves out diff_view, which marks every word that differs: a back-translation is meant to be worded differently, so that would bury the numbers and words that matter.
 
 ## Putting it online
 Stet's pages are experimental.
+
+A release from before next wordings may refuse the data that this one has saved, so take a backup before you upgrade.
 
 For a hosting service, run `stet release --verify --target x86_64-linux-gnu` and then `stet deploy docker`, which adds a Dockerfile and out/backup. Ship everything in out/, and give it these settings. `stet doc DEPLOY BACKUPS` has the rest.
 - HOST=0.0.0.0 serves other machines, and PORT is 8080 by default. HOSTS lists the names that people call it by, separated by commas, such as notes.example.com or a router's nas.lan or nas.fritz.box. The server refuses any other, apart from an address or a local name such as localhost.
