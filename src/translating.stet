@@ -33,7 +33,12 @@ export query assignments(user: User, db: State) -> List<Assignment> {
     if phrase.is_retired { continue }
     for language in spoken {
       status = progress.status(db, phrase_id, language.id)
-      returns = if status.stage is :approved | :untranslated { [] } else { progress.open_returns(db, phrase_id, language.id) }
+      returns = if status.stage is :approved | :untranslated {
+        []
+      } else {
+        progress.open_returns(db, phrase_id, language.id)
+      }
+
       found.push(Assignment { phrase_id, term: phrase.term, language, status, returns })
     }
   }
