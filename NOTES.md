@@ -1,12 +1,14 @@
 # Notes
 
 ## Open questions
-- **How far must a next wording differ from the explanation in use?** Today any change counts, apart from spaces at its ends, so that a comma can be mended without emptying the phrasebook. The English in use is then all but the next wording, and is public whenever no check is open.
+- **May an editor's note be public while its phrase is being checked?** A note that puts herders right says what the English means, so it would spoil the blind check. Today the notice stays and its note is hidden, just while a check of that phrase is open. It's also hidden while it quotes the next wording.
+- **What should a notice say of an entry that an old revision took out?** Before renderings stayed in use, sending a revision took the entry out, and neither of the two reasons is true of that. Today it says "Taken out to be revised", with no note.
+- **Are the old notes fit for agents?** Those written before notices were meant for translators, and are now public too. A note can't be altered, so only retiring its phrase or approving another rendering takes it down.
 
 ## Rules that must always hold
 
 ### Who may see and do what
-- **Anyone,** such as a field agent, reads the phrasebook with no account. It has the renderings in use and no others.
+- **Anyone,** such as a field agent, reads the phrasebook with no account. It has the renderings in use and no others, and a notice for each entry that's been lost.
 - **A checker** sees the renderings in their languages that need a check, and turns them back into English. They never see another checker's English.
 - **A translator** reads the originals, and writes the renderings in their languages.
 - **An editor** writes the phrases and their next wordings, approves or returns renderings, keeps the list of languages, invites translators and checkers, and chooses their languages.
@@ -21,9 +23,15 @@
 - An approved rendering of a next wording is ready. It stays out of the phrasebook until the wording is put into use, which happens in all languages in one step.
 - The history keeps every rendering, and says who started, changed, dropped or put into use a next wording, and when.
 
+### Notices
+- An agent gets a notice for just those phrases, not retired, that once had an entry in that language and have none now. No phrase has both a notice and an entry there.
+- A notice is about the last entry that left. It gives the term, the day and the reason, and never the old rendering.
+- The only note that's ever public is the one with which an editor returned a rendering in use.
+
 ### The blind check
 - A phrase's original is hidden from checkers and the public while any of its checks is open, in any language and of either wording. English that was public is hidden again when a check opens.
 - Checkers and the public are never shown a next wording, or a comparison with it, until it's in use.
+- A notice's note may give the English away. So the public doesn't get it while any check of its phrase is open, or while it has the next wording's explanation or a sentence of it, as a rendering may not. A signed-in checker never gets it.
 - The original is the explanation, with its required words and its note for translators. The term stays public, though a checker's work never shows it.
 - A check is open from when its rendering is sent. It's finished when it's handed in, without waiting for approval, or when the rendering ends.
 - Nobody checks a phrase whose original the app has shown them, or could have shown them in an earlier role. That goes for its next wording too.
@@ -65,6 +73,7 @@
 - A returned revision stays on the translators' list, with its note, until one of them sends another or keeps the words in use. Keeping them needs no check, and goes in the history. It isn't offered while there's a next wording.
 - If the rendering in use is returned while another is in the works, its note is on the translators' list too.
 - An editor is warned before starting a next wording or changing its explanation, and is shown which languages will lose their entry before putting it into use. That's refused if those languages have changed since, or any part of the wording has, even its note. Dropping is refused if the wording has changed.
+- Any change but spaces at its ends makes a next wording differ from the explanation in use.
 - When a next wording is put into use, its renderings that aren't ready carry on where they are, and enter the phrasebook once approved.
 - When a next wording is dropped, a language with a rendering in use has nothing left to do, even if a revision had been returned before. Any other is on the translators' list.
 - Changing a phrase's term, topic, required words or note, or its next wording's required words or note, leaves its renderings where they are.
@@ -76,8 +85,12 @@
 - A ready rendering's checker isn't offered the original on their sheet, since there's nothing to compare yet. They can ask in the phrasebook for the one in use.
 - An editor can return a rendering at any stage, which calls off its check or takes it out of the phrasebook. If there's one in use and one in the works, the other stays.
 - The phrasebook folds each original away until it's asked for, and leaves it off a printout.
-- While a phrase is waiting for a checker, they don't find it in the phrasebook in any language.
-- A retired phrase leaves the phrasebook and everyone's work, and comes back just as it was. Editors can still work on its next wording.
+- While a phrase is waiting for a checker, they don't find it in the phrasebook in any language, as an entry or as a notice.
+- Notices stand above the entries, under "Don't use for now", in the order of their terms. The search finds them by term alone, and they're on the printout with their notes.
+- A notice says "Withdrawn by an editor" if the rendering in use was returned, and the form for that says that agents can read the note. It says "The English changed" if the explanation was changed, or a next wording was put into use before that language was ready. Nothing later changes its day or its reason.
+- A ready rendering that ends before its wording is put into use was never an entry, and leaves no notice.
+- A language can be chosen if it has an entry or a notice, and the phrasebook opens at the first of those.
+- A retired phrase leaves the phrasebook and everyone's work, and comes back just as it was. Editors can still work on its next wording. It has no notice until it's brought back, and then its notices tell of what was done meanwhile as if it hadn't been retired.
 - A rendering is refused if it has every word of either explanation in order, whatever stands between them. Short of that, a translator who leaves a sentence in English is shown the first such sentence, and keeps what they typed.
 - In counting a sentence's words, "M-Pesa" is two, "can't" and "thirty" are one each, and "21st" and "5k" are figures.
 - A language can be removed only until its first rendering is sent.
