@@ -120,8 +120,19 @@ pub fn approval_refusal(editor: User, row: Rendering) -> Text? {
 
 // ## The phrasebook
 
-// The renderings that this reader finds in the phrasebook, with their ids. A checker doesn't get
-// those of a phrase that's waiting for them, since they may know that language too.
+// A checker doesn't find a phrase that's waiting for them in any language, since they may know that
+// one too.
+pub fn withheld_phrases(db: State, user: User?) -> Set<Text> {
+  waiting = if user is some(member) and does(member, :checking) {
+    checks_for(db, member.id)
+  } else {
+    []
+  }
+
+  Set.of(waiting.map(((_, row)) => row.phrase_id))
+}
+
+// The renderings that this reader finds in the phrasebook, with their ids.
 pub fn phrasebook(db: State, user: User?) -> List<(Text, Rendering)> {
   claim every listed in result {
     listed.1.check is not none and listed.1.approval is not none and listed.1.ending is none
@@ -146,13 +157,7 @@ pub fn phrasebook(db: State, user: User?) -> List<(Text, Rendering)> {
     }
   }
 
-  waiting = if user is some(member) and does(member, :checking) {
-    checks_for(db, member.id)
-  } else {
-    []
-  }
-
-  withheld = Set.of(waiting.map(((_, row)) => row.phrase_id))
+  withheld = withheld_phrases(db, user)
   approved = db.renderings.all_by(it => it.approved).to_list()
   approved.filter(((_, row)) => {
     db.phrases.get(row.phrase_id) is some(its)

@@ -5,6 +5,8 @@ import ../share/topics { Topic }
 import ./access
 import ./languages
 import ./languages { Language }
+import ./notices
+import ./notices { Notice }
 import ./rendering { Rendering }
 import ./state { State }
 
@@ -20,8 +22,13 @@ pub data Entry {
   approved_at: Moment,
 }
 
-// `languages` has those with any entries, and `language` is none if there aren't any.
-pub data Book { languages: List<Language>, language: Language?, entries: List<Entry> }
+// `languages` has those with any entries or notices, and `language` is none if there aren't any.
+pub data Book {
+  languages: List<Language>,
+  language: Language?,
+  notices: List<Notice>,
+  entries: List<Entry>,
+}
 
 // Whether this rendering belongs in the phrasebook for that language.
 pub spec fn belongs(db: State, id: Text, language_id: Text?) -> Bool {
@@ -55,7 +62,7 @@ spec fn is_as_saved(db: State, user: User?, entry: Entry) -> Bool {
     }
 }
 
-// With no `language_id`, this gives the first language that has any entries.
+// With no `language_id`, this gives the first language that has any entries or notices.
 export query read(user: User?, db: State, language_id: Text?) -> Book by anyone {
   // An agent reads only approved words, under their own term, language and English.
   claim if succeeds {
@@ -73,16 +80,25 @@ export query read(user: User?, db: State, language_id: Text?) -> Book by anyone 
   }
 
   listed = access.phrasebook(db, user)
-  in_use = languages.all(db).filter(it => listed.any(((_, row)) => row.language_id == it.id))
+  offered = languages.all(db).filter(it => {
+    listed.any(((_, row)) => row.language_id == it.id)
+      or not notices.all(db, user, it.id).is_empty()
+  })
+
   language = if language_id is some(id) {
     some(Language { id, name: access.language_name(db, id) })
   } else {
-    in_use.first()
+    offered.first()
   }
 
   chosen = listed.filter(((_, row)) => row.language_id == language?.id)
   entries = chosen.map(((id, row)) => Entry(db, user, id, row))
-  Book { languages: in_use, language, entries: by_term(entries) }
+  Book {
+    languages: offered,
+    language,
+    notices: language.map(it => notices.all(db, user, it.id)) else [],
+    entries: by_term(entries),
+  }
 }
 
 // This isn't given the State, so secrecy.stet's proof needn't look inside the sort.

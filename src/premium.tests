@@ -1,7 +1,9 @@
 // The phrase that the tests of revisions and next wordings begin with.
 import calls { Edit, Seen }
+import time
 import server/scenarios { TestClient, anonymous }
 import ./next_wordings { Next, Switch, Wording }
+import ./notices { Reason }
 import ./phrasebook { English }
 import ./phrases { Details }
 import ./team { Team }
@@ -41,6 +43,12 @@ pub fn public_gets(team: Team, text: Text, english: Text? = none) -> Bool {
 }
 
 pub fn has_no_entry(team: Team) -> Bool { book(team, anonymous()).is_empty() }
+
+// Each notice in the team's language, with its term and the day of March 2027 that its entry left.
+pub fn notices_for(team: Team, reader: TestClient) -> List<(Text, Int, Reason)> {
+  found = reader.send(Server.phrasebook.read(team.language_id)).notices
+  found.map(it => (it.term, Int(time.date(it.left_at).day), it.reason))
+}
 
 // The translator's line for the phrase.
 pub fn assignment(team: Team) -> Assignment {

@@ -1,0 +1,193 @@
+import server/private_rows { Private }
+import server/scenarios { anonymous, kill, start, wait }
+import ./main { play }
+import ./phrase { Phrase }
+import ./phrasebook
+import ./phrases { Details }
+import ./premium {
+  at_500, at_650, drop_next, has_no_entry, in_somali, notices_for, premium_teams, public_gets,
+  start_next, swahili_is_ready, unalipa_650, use_next, utalipa,
+}
+import ./rendering { Approval, BackTranslation, Check, Ending, Signature }
+import ./team { Team }
+
+with scenarios
+
+// Whether an agent gets just this notice of "Premium", and no entry. Scenes begin on day 1.
+fn agent_is_told(team: Team, reason: Reason, day: Int = 1) -> Bool {
+  notices_for(team, anonymous()) == [("Premium", day, reason)] and has_no_entry(team)
+}
+
+fn has_no_notice(team: Team) -> Bool { notices_for(team, anonymous()).is_empty() }
+
+fn set_retired(team: Team, is_retired: Bool) {
+  team.edna.send(Server.phrases.set_retired(team.phrase_id, is_retired))
+}
+
+fn languages_offered() -> List<Text> {
+  anonymous().send(Server.phrasebook.read(none)).languages.map(it => it.name)
+}
+
+test "a withdrawn entry's notice outlasts a restart, and is away while its phrase is retired" {
+  play(() => {
+    (swahili, somali) = premium_teams()
+    swahili.withdraw()
+    expect agent_is_told(swahili, :withdrawn) and languages_offered() == ["Somali", "Swahili"]
+    expect public_gets(somali, in_somali, at_500) and has_no_notice(somali)
+    wait(24h)
+    kill()
+    start([])
+    expect agent_is_told(swahili, :withdrawn)
+    set_retired(swahili, true)
+    expect has_no_notice(swahili) and has_no_notice(somali) and languages_offered().is_empty()
+    set_retired(swahili, false)
+    expect agent_is_told(swahili, :withdrawn) and has_no_notice(somali)
+  })
+}
+
+test "a notice ends with a new entry, and the next is about that one alone" {
+  play(() => {
+    (swahili, _) = premium_teams()
+    swahili.withdraw()
+    swahili.publish(utalipa)
+    expect public_gets(swahili, utalipa, at_500) and has_no_notice(swahili)
+    wait(48h)
+    swahili.withdraw()
+    expect agent_is_told(swahili, :withdrawn, day: 3)
+  })
+}
+
+test "a changed explanation leaves a notice in each language, which later work doesn't change" {
+  play(() => {
+    (swahili, somali) = premium_teams()
+    swahili.edit_phrase(it => { it.explanation = at_650 })
+    expect agent_is_told(swahili, :reworded) and agent_is_told(somali, :reworded)
+    wait(24h)
+    swahili.translate(unalipa_650)
+    expect agent_is_told(swahili, :reworded)
+    swahili.turn_back(at_650)
+    expect agent_is_told(swahili, :reworded)
+    swahili.send_back()
+    expect agent_is_told(swahili, :reworded)
+  })
+}
+
+test "putting a wording into use leaves a notice only where a language wasn't ready" {
+  play(() => {
+    (swahili, somali) = swahili_is_ready()
+    expect has_no_notice(swahili) and has_no_notice(somali)
+    wait(24h)
+    use_next(swahili)
+    expect public_gets(swahili, unalipa_650, at_650) and has_no_notice(swahili)
+    expect agent_is_told(somali, :reworded, day: 2)
+    swahili.withdraw()
+    expect agent_is_told(swahili, :withdrawn, day: 2)
+  })
+}
+
+type Harmless = revision_returned | revision_approved | ready_returned | dropped | first_returned
+
+test "no notice is given where no entry was lost" {
+  work = each(Harmless.all)
+  play(() => {
+    (swahili, somali) = if work is :ready_returned | :dropped {
+      swahili_is_ready()
+    } else {
+      premium_teams()
+    }
+
+    match work {
+      :revision_returned => {
+        swahili.translate(utalipa)
+        swahili.send_back()
+      }
+      :revision_approved => swahili.publish(utalipa)
+      :ready_returned => swahili.send_back()
+      :dropped => drop_next(swahili)
+      :first_returned => {
+        agent = swahili.on_phrase(Details { term: "Agent", explanation: "Who helps you." })
+        agent.translate("Wakala.")
+        agent.turn_back()
+        agent.send_back()
+      }
+    }
+
+    expect has_no_notice(swahili) and has_no_notice(somali)
+  })
+}
+
+type ReadyEnd = returned | replaced | dropped
+
+// Somali had an entry before it, and Borana never had one.
+test "a ready rendering that ends was never an entry, even if its wording is then put into use" {
+  end = each(ReadyEnd.all)
+  play(() => {
+    (_, somali) = premium_teams()
+    borana = somali.in_language("Borana")
+    start_next(somali)
+    for team in [copy somali, copy borana] {
+      team.publish("Ri kasta 650.")
+      if end is :returned { team.send_back() }
+      if end is :replaced { team.translate("650 ri kasta.") }
+    }
+
+    if end is :dropped {
+      drop_next(somali)
+      start_next(somali)
+    }
+
+    wait(24h)
+    use_next(somali)
+    expect agent_is_told(somali, :reworded, day: 2) and has_no_notice(borana)
+    expect languages_offered() == ["Somali", "Swahili"]
+  })
+}
+
+test "notices are in the order of their terms, whatever their topics and capitals" {
+  play(() => {
+    team = Team()
+    team.publish()
+    team.withdraw()
+    for (term, explanation) in [("Premium", "What you pay."), ("agent", "Who helps you.")] {
+      other = team.on_phrase(Details { term, topic: :help, explanation })
+      other.publish()
+      other.withdraw()
+    }
+
+    expect notices_for(team, anonymous()).map(it => it.0) == ["agent", "Premium", "Waiting period"]
+  })
+}
+
+test "a checker gets no notice of a phrase that's waiting for them, in any language" {
+  play(() => {
+    (swahili, somali) = premium_teams()
+    swahili.edit_phrase(it => { it.explanation = at_650 })
+    swahili.translate(unalipa_650)
+    expect notices_for(swahili, swahili.chege).is_empty()
+    expect notices_for(somali, swahili.chege).is_empty()
+    expect swahili.chege.send(Server.phrasebook.read(none)).languages.is_empty()
+    expect notices_for(swahili, somali.chege) == [("Premium", 1, :reworded)]
+    swahili.turn_back(at_650)
+    expect notices_for(swahili, swahili.chege) == [("Premium", 1, :reworded)]
+  })
+}
+
+// No step saves these rows today.
+test "an entry that an old release took out for its revision has a notice" {
+  signed = Signature { user_id: "tito", at: Moment.epoch() }
+  revised = Signature { ..signed, at: signed.at + 24h }
+  sent = Rendering { phrase_id: "premium", language_id: "sw", text: "Unalipa.", signed }
+  back = Private("chege", BackTranslation { english: "You pay.", remark: "" })
+  var db = State {}
+  db.phrases.put("premium", Phrase { term: "Premium", topic: :buying })
+  db.renderings.put("1", Rendering {
+    ..sent,
+    check: Check { back, signed },
+    approval: Approval { reason: "", signed },
+    ending: Ending { cause: :replaced, signed: revised },
+  })
+
+  db.renderings.put("2", Rendering { ..sent, text: utalipa, signed: revised })
+  expect all(db, none, "sw")
+    == [Notice { phrase_id: "premium", term: "Premium", left_at: revised.at, reason: :revised }]
+}
