@@ -15,6 +15,12 @@
 .finder { display: flex; flex: 0 1 24rem; gap: 0.5rem }
 .finder input { flex: 1; min-width: 0 }
 .chapters { display: grid; gap: 2rem }
+.notices { padding: 1.25rem; border: 2px solid var(--primary); border-radius: var(--radius); background: var(--card) }
+.notices h2 { display: flex; align-items: center; gap: 0.5rem; margin: 0 }
+.notices ul { display: grid; gap: 0.75rem; margin: 0; padding: 0; list-style: none }
+.notices li { display: flex; flex-wrap: wrap; align-items: baseline; gap: 0.25rem 0.75rem; margin: 0; break-inside: avoid }
+.notices :is(h3, p) { margin: 0 }
+.notices h3 { font-size: 1.15rem }
 .entries { display: grid; grid-template-columns: repeat(auto-fill, minmax(min(24rem, 100%), 1fr)); gap: 1rem }
 .entry { display: flex; flex-direction: column; align-items: stretch; gap: 0.75rem; break-inside: avoid }
 .term { display: flex; align-items: center; justify-content: space-between; gap: 1rem }

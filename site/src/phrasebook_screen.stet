@@ -7,13 +7,15 @@ import widgets/dialog
 import widgets/tabs
 import ../../share/topics { Topic }
 import ../../src/languages { Language }
+import ../../src/notices { Notice, Reason }
 import ../../src/phrasebook { Entry }
 import ./check_screens { RevealButton }
 import ./layout { Layout }
 
 view PhrasebookScreen(language: Text? = none, edit search: Text = "") at "/" in Layout {
   live book = await Server.phrasebook.read(language)
-  live found = @book.entries.filter(entry => matches(entry, @search))
+  live found = @book.entries.filter(entry => matches("{entry.term} {entry.text}", @search))
+  live notices = @book.notices.filter(notice => matches(notice.term, @search))
 
   <title>"Phrasebook · There and Back"</title>
   <Banner/>
@@ -23,9 +25,10 @@ view PhrasebookScreen(language: Text? = none, edit search: Text = "") at "/" in 
       <p class="on-paper">
         "In {chosen.name}. A rendering can be withdrawn, so print a fresh copy for each trip."
       </p>
+      <Notices notices={@notices}/>
       if @book.entries.is_empty() {
         <p class="empty">"Nothing is approved in {chosen.name} right now."</p>
-      } else if @found.is_empty() {
+      } else if @found.is_empty() and @notices.is_empty() {
         <p class="empty">"No {chosen.name} phrase matches “{@search}”."</p>
       }
       for topic in Topic.all {
@@ -37,8 +40,8 @@ view PhrasebookScreen(language: Text? = none, edit search: Text = "") at "/" in 
   }
 }
 
-fn matches(entry: Entry, search: Str) -> Bool {
-  search.words().list().all(word => text_search.contains("{entry.term} {entry.text}", word))
+fn matches(text: Str, search: Str) -> Bool {
+  search.words().list().all(word => text_search.contains(text, word))
 }
 
 view Banner() {
@@ -74,6 +77,28 @@ view Toolbar(languages: List<Language>, chosen: Language, edit search: Text) {
       <button on.click={Window.print()}><Icon name={icons.printer}/>"Print"</button>
     </div>
   </div>
+}
+
+view Notices(notices: List<Notice>) {
+  if not notices.is_empty() {
+    <section class="stack notices">
+      <h2 class="danger"><Icon name={icons.triangle_alert}/>"Don't use for now"</h2>
+      <ul>
+        for notice in notices {
+          <li>
+            <h3>{notice.term}</h3>
+            <p>"{label(notice.reason)} · {locale.moment_date(notice.left_at)}"</p>
+          </li>
+        }
+      </ul>
+    </section>
+  }
+}
+
+table label(reason: Reason) -> Str {
+  :withdrawn => "Withdrawn by an editor"
+  :reworded  => "The English changed"
+  :revised   => "Taken out to be revised"
 }
 
 view Chapter(topic: Topic, entries: List<Entry>) {

@@ -1,0 +1,52 @@
+// What an agent sees of the notices.
+import test_tabs { css, open_tab }
+import server/scenarios { wait }
+import ./main { play }
+import ./phrases { Details }
+import ./premium { at_650, in_somali, premium_teams, unalipa_650 }
+
+with scenarios
+
+const heading = "Don't use for now"
+
+test "an agent can choose a language that has only a notice, search it and print it"
+    with test_tabs {
+  play(() => {
+    (swahili, _) = premium_teams()
+    swahili.withdraw()
+    tab = open_tab("/")
+    expect tab.texts(css(".passage")) == [in_somali] and not tab.is_visible(heading)
+    tab.click("Swahili")
+    shown: List<Text> = [heading, "Premium", "Withdrawn by an editor · Mar 1, 2027"]
+    expect tab.texts(css(".notices :is(h2, h3, p)")) == shown
+    expect tab.count(css(".entry")) == 0 and not tab.screen().contains("Unalipa")
+    tab.type("Search", "herd")
+    expect not tab.is_visible(heading)
+    tab.type("Search", "prem")
+    expect tab.texts(css(".notices :is(h2, h3, p)")) == shown
+    tab.set_printing(true)
+    expect not tab.is_visible("Search") and shown.all(text => tab.is_visible(text))
+  })
+}
+
+test "notices stand above the entries, and come and go in a phrasebook that's already open"
+    with test_tabs {
+  play(() => {
+    (swahili, _) = premium_teams()
+    swahili.on_phrase(Details { term: "Agent", explanation: "Who helps you." }).publish("Wakala.")
+    wait(24h)
+    tab = open_tab("/?language={swahili.language_id}")
+    swahili.edit_phrase(it => { it.explanation = at_650 })
+    wait(2m)
+    expect tab.texts(css("h2, h3")) == [heading, "Premium", "How cover works", "Agent"]
+    expect tab.texts(css(".notices p")) == ["The English changed · Mar 2, 2027"]
+    tab.type("Search", "PREM")
+    expect tab.texts(css("h2, h3")) == [heading, "Premium"] and tab.count(css(".empty")) == 0
+    tab.type("Search", "english")
+    expect tab.texts(css(".empty")) == ["No Swahili phrase matches “english”."]
+    tab.type("Search", "")
+    swahili.publish(unalipa_650)
+    wait(2m)
+    expect tab.texts(css("h2, h3")) == ["How cover works", "Agent", "Premium"]
+  })
+}
