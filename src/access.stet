@@ -266,6 +266,18 @@ pub fn visible_next(db: State, user: User, phrase_id: Text) -> Original? {
   stored.read(private_rows.read_as(phrase_id))
 }
 
+// The note on an entry that was withdrawn may say what the English means, or what a checker made of
+// it. A checker could be asked to check that phrase later, so they never get it.
+pub fn visible_note(db: State, user: User?, row: Rendering) -> Text? {
+  note = try row.return_note()
+  if user is some(member) {
+    return if does(member, :editing) or does(member, :translating) { note } else { none }
+  }
+
+  if db.renderings.count_by(it => it.open_checks, row.phrase_id) > 0 { return none }
+  note
+}
+
 // This is the only way to a back-translation. A checker can read only their own.
 pub fn back_translation(user: User, row: Rendering) -> BackTranslation? {
   claim if result is not none and user.role == Role.checker.rank() {

@@ -3,7 +3,7 @@ import test_tabs { css, open_tab }
 import server/scenarios { wait }
 import ./main { play }
 import ./phrases { Details }
-import ./premium { at_650, in_somali, premium_teams, unalipa_650 }
+import ./premium { at_650, in_somali, premium_teams, unalipa_650, utalipa, whole_herd }
 
 with scenarios
 
@@ -13,11 +13,11 @@ test "an agent can choose a language that has only a notice, search it and print
     with test_tabs {
   play(() => {
     (swahili, _) = premium_teams()
-    swahili.withdraw()
+    swahili.withdraw(whole_herd)
     tab = open_tab("/")
     expect tab.texts(css(".passage")) == [in_somali] and not tab.is_visible(heading)
     tab.click("Swahili")
-    shown: List<Text> = [heading, "Premium", "Withdrawn by an editor · Mar 1, 2027"]
+    shown: List<Text> = [heading, "Premium", "Withdrawn by an editor · Mar 1, 2027", whole_herd]
     expect tab.texts(css(".notices :is(h2, h3, p)")) == shown
     expect tab.count(css(".entry")) == 0 and not tab.screen().contains("Unalipa")
     tab.type("Search", "herd")
@@ -48,5 +48,28 @@ test "notices stand above the entries, and come and go in a phrasebook that's al
     swahili.publish(unalipa_650)
     wait(2m)
     expect tab.texts(css("h2, h3")) == ["How cover works", "Agent", "Premium"]
+  })
+}
+
+const warning = "Agents can read your note"
+
+test "the editor is told who can read the note, and the agent is told when it's hidden"
+    with test_tabs {
+  play(() => {
+    (swahili, _) = premium_teams()
+    swahili.translate(utalipa)
+    form = swahili.edna.open_tab("/review/{swahili.phrase_id}/{swahili.language_id}")
+    expect form.is_visible("Return it") and not form.screen().contains(warning)
+    form.click("Open the one in use")
+    expect form.screen().contains(warning)
+    form.type("What should the translator change?", whole_herd)
+    form.click("Return with this note")
+
+    tab = open_tab("/?language={swahili.language_id}", browser: "agent")
+    expect tab.texts(css(".notices .note"))
+      == ["The editor's note is hidden for now, since it could give the English away."]
+    swahili.turn_back()
+    wait(2m)
+    expect tab.texts(css(".notices .note")) == [whole_herd]
   })
 }

@@ -6,7 +6,7 @@ import ./phrasebook
 import ./phrases { Details }
 import ./premium {
   at_500, at_650, drop_next, has_no_entry, in_somali, notices_for, premium_teams, public_gets,
-  start_next, swahili_is_ready, unalipa_650, use_next, utalipa,
+  start_next, swahili_is_ready, unalipa_650, use_next, utalipa, whole_herd,
 }
 import ./rendering { Approval, BackTranslation, Check, Ending, Signature }
 import ./team { Team }
@@ -31,29 +31,30 @@ fn languages_offered() -> List<Text> {
 test "a withdrawn entry's notice outlasts a restart, and is away while its phrase is retired" {
   play(() => {
     (swahili, somali) = premium_teams()
-    swahili.withdraw()
-    expect agent_is_told(swahili, :withdrawn) and languages_offered() == ["Somali", "Swahili"]
+    swahili.withdraw(whole_herd)
+    expect agent_is_told(swahili, :withdrawn(whole_herd))
+      and languages_offered() == ["Somali", "Swahili"]
     expect public_gets(somali, in_somali, at_500) and has_no_notice(somali)
     wait(24h)
     kill()
     start([])
-    expect agent_is_told(swahili, :withdrawn)
+    expect agent_is_told(swahili, :withdrawn(whole_herd))
     set_retired(swahili, true)
     expect has_no_notice(swahili) and has_no_notice(somali) and languages_offered().is_empty()
     set_retired(swahili, false)
-    expect agent_is_told(swahili, :withdrawn) and has_no_notice(somali)
+    expect agent_is_told(swahili, :withdrawn(whole_herd)) and has_no_notice(somali)
   })
 }
 
 test "a notice ends with a new entry, and the next is about that one alone" {
   play(() => {
     (swahili, _) = premium_teams()
-    swahili.withdraw()
+    swahili.withdraw(whole_herd)
     swahili.publish(utalipa)
     expect public_gets(swahili, utalipa, at_500) and has_no_notice(swahili)
     wait(48h)
-    swahili.withdraw()
-    expect agent_is_told(swahili, :withdrawn, day: 3)
+    swahili.withdraw("Use the coastal word for goat.")
+    expect agent_is_told(swahili, :withdrawn("Use the coastal word for goat."), day: 3)
   })
 }
 
@@ -80,8 +81,21 @@ test "putting a wording into use leaves a notice only where a language wasn't re
     use_next(swahili)
     expect public_gets(swahili, unalipa_650, at_650) and has_no_notice(swahili)
     expect agent_is_told(somali, :reworded, day: 2)
-    swahili.withdraw()
-    expect agent_is_told(swahili, :withdrawn, day: 2)
+    swahili.withdraw(whole_herd)
+    expect agent_is_told(swahili, :withdrawn(whole_herd), day: 2)
+  })
+}
+
+test "a withdrawal's notice keeps its day and its note, whatever is returned or reworded later" {
+  play(() => {
+    (swahili, _) = swahili_is_ready()
+    swahili.withdraw(whole_herd)
+    wait(24h)
+    swahili.send_back()
+    expect agent_is_told(swahili, :withdrawn(whole_herd))
+    use_next(swahili)
+    swahili.edit_phrase(it => { it.explanation = at_500 })
+    expect agent_is_told(swahili, :withdrawn(whole_herd))
   })
 }
 
@@ -169,6 +183,27 @@ test "a checker gets no notice of a phrase that's waiting for them, in any langu
     expect notices_for(swahili, somali.chege) == [("Premium", 1, :reworded)]
     swahili.turn_back(at_650)
     expect notices_for(swahili, swahili.chege) == [("Premium", 1, :reworded)]
+  })
+}
+
+test "the public gets no note while any check of its phrase is open, and a checker never does" {
+  play(() => {
+    (swahili, somali) = premium_teams()
+    note = "It means 500 shillings a goat."
+    swahili.withdraw(note)
+    swahili.on_phrase(Details { term: "Agent", explanation: "Who helps you." }).translate("Wakala.")
+    expect agent_is_told(swahili, :withdrawn(note))
+    expect notices_for(swahili, swahili.chege) == [("Premium", 1, :withdrawn(none))]
+
+    team = if each(true, false) { copy swahili } else { copy somali }
+    team.translate("500.")
+    expect agent_is_told(swahili, :withdrawn(none))
+    for writer in [copy swahili.edna, copy somali.tito] {
+      expect notices_for(swahili, writer) == [("Premium", 1, :withdrawn(note))]
+    }
+
+    team.turn_back(at_500)
+    expect agent_is_told(swahili, :withdrawn(note))
   })
 }
 

@@ -14,6 +14,7 @@ pub const at_650 = "You pay KSh 650 for each goat."
 pub const unalipa_650 = "Unalipa KSh 650 kwa kila mbuzi."
 pub const unalipa = "Unalipa KSh 500 kwa kila mbuzi."
 pub const utalipa = "Utalipa KSh 500 kwa kila mbuzi."
+pub const whole_herd = "Herders took this to mean the whole herd."
 pub const in_somali = "Waxaad bixisaa KSh 500 ri kasta."
 
 // Gives the Swahili team and the Somali one, each with a rendering of "Premium" in use.

@@ -168,6 +168,27 @@ test "nothing gives away a next wording that isn't in use" {
   })
 }
 
+// Edna may put any of the English in her note. The public can read it only while no check is open.
+test "nothing gives away a withdrawal's note while a check of its phrase is open" {
+  set_time_limit(10m)
+  two_worlds.run(play, worlds => {
+    team = Team()
+    somali = team.in_language("Somali")
+    publish_and_ask(team)
+    somali.translate("Sug.")
+    seen = Seen.of(team.review_in_use().case)
+    outsiders = [copy team.chege, copy somali.chege, anonymous()]
+    _ = worlds.secretly_either(
+      owner: team.edna,
+      outsiders: outsiders,
+      () => team.edna.post_call(Server.reviewing.send_back(seen, waiting_period().explanation)),
+      () => team.edna.post_call(Server.reviewing.send_back(seen, "It misleads.")),
+    )
+
+    pry(team, outsiders)
+  })
+}
+
 test "nothing gives away another checker's English, even once it's approved" {
   set_time_limit(10m)
   two_worlds.run(play, worlds => {

@@ -114,8 +114,8 @@ pub fn Team.review_in_use(self) -> Review {
 }
 
 // Returns the rendering in use to the translators.
-pub fn Team.withdraw(self) {
-  @edna.send(Server.reviewing.send_back(calls.Seen.of(@review_in_use().case), "It misleads."))
+pub fn Team.withdraw(self, note: Text = "It misleads.") {
+  @edna.send(Server.reviewing.send_back(calls.Seen.of(@review_in_use().case), note))
 }
 
 // Takes a rendering all the way into the phrasebook.

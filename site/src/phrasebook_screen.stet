@@ -88,6 +88,13 @@ view Notices(notices: List<Notice>) {
           <li>
             <h3>{notice.term}</h3>
             <p>"{label(notice.reason)} · {locale.moment_date(notice.left_at)}"</p>
+            match notice.reason {
+              :withdrawn(some(note)) => <p class="note" dir="auto">{note}</p>
+              :withdrawn(none) => <p class="note muted">
+                "The editor's note is hidden for now, since it could give the English away."
+              </p>
+              :reworded | :revised => {}
+            }
           </li>
         }
       </ul>
@@ -96,7 +103,7 @@ view Notices(notices: List<Notice>) {
 }
 
 table label(reason: Reason) -> Str {
-  :withdrawn => "Withdrawn by an editor"
+  :withdrawn(_) => "Withdrawn by an editor"
   :reworded  => "The English changed"
   :revised   => "Taken out to be revised"
 }

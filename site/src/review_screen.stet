@@ -110,7 +110,9 @@ view ReturnFields(review: Review) {
   <h2>"Return it"</h2>
   <div><label>"What should the translator change?" <textarea name="note"></textarea></label></div>
   if review.case.stage is :approved {
-    <small class="muted">"It will leave the phrasebook at once."</small>
+    <small class="muted">
+      "It will leave the phrasebook at once. Agents can read your note there, except while this phrase is being checked."
+    </small>
   } else if review.words_in_use is not none {
     <small class="muted">"The one in use will stay in the phrasebook."</small>
   }
