@@ -1,7 +1,7 @@
 # Notes
 
 ## Open questions
-- **May an editor's note be public while its phrase is being checked?** A note that puts herders right says what the English means, so it would spoil the blind check. Today the notice stays and its note is hidden, just while a check of that phrase is open. It's also hidden while it quotes the next wording.
+- **May an editor's note be public while its phrase is being checked?** A note that puts herders right says what the English means, so it would spoil the blind check. Today the notice stays and its note is hidden, just while a check of that phrase is open. A note that quotes the next wording is refused, or hidden if it's already saved.
 - **What should a notice say of an entry that an old revision took out?** Before renderings stayed in use, sending a revision took the entry out, and neither of the two reasons is true of that. Today it says "Taken out to be revised", with no note.
 - **Are the old notes fit for agents?** Those written before notices were meant for translators, and are now public too. A note can't be altered, so only retiring its phrase or approving another rendering takes it down.
 
@@ -31,7 +31,8 @@
 ### The blind check
 - A phrase's original is hidden from checkers and the public while any of its checks is open, in any language and of either wording. English that was public is hidden again when a check opens.
 - Checkers and the public are never shown a next wording, or a comparison with it, until it's in use.
-- A notice's note may give the English away. So the public doesn't get it while any check of its phrase is open, or while it has the next wording's explanation or a sentence of it, as a rendering may not. A signed-in checker never gets it.
+- A notice's note may give the English away. So the public doesn't get it while any check of its phrase is open, or while it quotes the next wording, by the test that a rendering is refused by. A signed-in checker never gets it.
+- The rendering in use isn't returned with a note that quotes the next wording in that way.
 - The original is the explanation, with its required words and its note for translators. The term stays public, though a checker's work never shows it.
 - A check is open from when its rendering is sent. It's finished when it's handed in, without waiting for approval, or when the rendering ends.
 - Nobody checks a phrase whose original the app has shown them, or could have shown them in an earlier role. That goes for its next wording too.

@@ -4,6 +4,7 @@ import calls
 import server/backend { User }
 import server/private_rows
 import ../share/roles { Role }
+import ./english/wording
 import ./phrase { Original, Phrase }
 import ./rendering { BackTranslation, Rendering }
 import ./state { LanguageName, State }
@@ -275,7 +276,11 @@ pub fn visible_note(db: State, user: User?, row: Rendering) -> Text? {
   }
 
   if db.renderings.count_by(it => it.open_checks, row.phrase_id) > 0 { return none }
-  note
+
+  // A next wording may have been written since the note, or the note before notes were public.
+  stored = db.next_originals.get(row.phrase_id) else return note
+  next = try stored.read(private_rows.read_as(row.phrase_id))
+  if wording.quotes(note, next.explanation) { none } else { note }
 }
 
 // This is the only way to a back-translation. A checker can read only their own.

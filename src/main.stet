@@ -25,10 +25,12 @@ import ./secrecy
 import ./state { database }
 import ./translating
 
-// No other code can look inside a saved original or back-translation.
+// No other code can look inside a saved original or back-translation. `visible_note` looks at a next
+// wording only to hold back a note that quotes it.
 claim never uses private_rows.read_as except [
   access.visible_original,
   access.visible_next,
+  access.visible_note,
   access.back_translation,
   state.State.rules,
 ]
@@ -51,7 +53,7 @@ claim never uses access.visible_original except [
   translating.send,
 ]
 
-// Nor can any other look at a next wording, so the phrasebook doesn't depend on one.
+// Nor can any other get a next wording.
 claim never uses access.visible_next except [
   checking.sheet,
   next_wordings.one,

@@ -1,3 +1,4 @@
+import calls { Seen }
 import server/private_rows { Private }
 import server/scenarios { anonymous, kill, start, wait }
 import ./main { play }
@@ -8,6 +9,7 @@ import ./premium {
   at_500, at_650, drop_next, has_no_entry, in_somali, notices_for, premium_teams, public_gets,
   start_next, swahili_is_ready, unalipa_650, use_next, utalipa, whole_herd,
 }
+import ./reviewing
 import ./rendering { Approval, BackTranslation, Check, Ending, Signature }
 import ./team { Team }
 
@@ -203,6 +205,39 @@ test "the public gets no note while any check of its phrase is open, and a check
     }
 
     team.turn_back(at_500)
+    expect agent_is_told(swahili, :withdrawn(note))
+  })
+}
+
+const two_sentences = "{at_650} Pay by June."
+
+test "a note that agents would read is refused if it quotes the next wording" {
+  play(() => {
+    (swahili, _) = premium_teams()
+    start_next(swahili, two_sentences)
+    quote =
+      each("Soon: YOU PAY KSh 650 for each goat", "You pay KSh 650 (for each goat), pay by June")
+    expect swahili.withdraw(quote) fails e and e.kind is :invalid
+    expect has_no_notice(swahili)
+
+    // Only translators read this one.
+    swahili.translate(unalipa_650)
+    swahili.edna.send(Server.reviewing.send_back(Seen.of(swahili.review().case), quote))
+    swahili.withdraw(at_500)
+    expect agent_is_told(swahili, :withdrawn(at_500))
+  })
+}
+
+test "a note that a later next wording is taken from is hidden until that's put into use" {
+  play(() => {
+    (swahili, somali) = premium_teams()
+    note = "It's too low. {at_650}"
+    swahili.withdraw(note)
+    somali.withdraw(whole_herd)
+    start_next(swahili, each(Text(at_650), two_sentences))
+    expect agent_is_told(swahili, :withdrawn(none))
+      and agent_is_told(somali, :withdrawn(whole_herd))
+    use_next(swahili)
     expect agent_is_told(swahili, :withdrawn(note))
   })
 }

@@ -5,6 +5,7 @@ import ../share/roles { Role }
 import ../share/stages { Stage }
 import ./access
 import ./comparison { Comparison }
+import ./english/wording
 import ./phrasebook
 import ./progress
 import ./progress { Event }
@@ -211,7 +212,16 @@ export mutation send_back(
   }
 
   row = decided_on(db, user, seen)
+  if access.is_in_use(db, row) { check_is_fit_for_agents(db, user, row.phrase_id, note) }
   db.renderings.put(seen.value.id, row.ended(:returned(note), tx))
+}
+
+// Once a next wording has been changed or dropped, nothing could tell that a note quotes it.
+fn check_is_fit_for_agents(db: State, user: User, phrase_id: Text, note: Str) {
+  next = access.visible_next(db, user, phrase_id) else return
+  if wording.quotes(note, next.explanation) {
+    fail calls.invalid("Take the next wording out, since agents can read this note.", field: "note")
+  }
 }
 
 fn decided_on(db: State, user: User, seen: Seen<Case>) -> Rendering {

@@ -47,6 +47,10 @@ pub fn copied_sentence(text: Str, original: Str) -> Text? {
   })
 }
 
+pub fn quotes(text: Str, original: Str) -> Bool {
+  has_copy(text, original) or copied_sentence(text, original) is not none
+}
+
 // A sentence ends with its line, or at ".", "!" or "?" before a space.
 fn sentences(text: Str) -> List<Text> {
   var found = List<Text>(), start = 0
