@@ -1,6 +1,7 @@
 // A plain model of one phrase in two languages, written from NOTES.md. It calls none of the
 // server's code.
 import ../share/stages { Stage, Status }
+import ./notices { Reason }
 import ./phrasebook { English }
 import ./team { explanation }
 
@@ -45,6 +46,7 @@ pub data Shelf {
   in_use: Sent? = none,
   latest: Sent = Sent {},    // the one in the works, if there is one
   last_ended: Sent? = none,  // of the wording in use
+  lost: Reason? = none,      // why the last entry left
 }
 
 pub data Model {
@@ -175,8 +177,9 @@ pub fn Model.apply(edit self, step: Step, shown: Model) -> Bool {
       shelf.latest.stage = :approved
       if wanted == in_use { shelf.in_use = shelf.latest }
     }
-    :send_back(tongue) => @end(tongue, shown.of(tongue), :returned)
-    :withdraw(tongue) => @end(tongue, shown.used(tongue) else panic("one is in use"), :returned)
+    :send_back(tongue) => @send_back(tongue, shown.of(tongue), "Try again.")
+    :withdraw(tongue) =>
+      @send_back(tongue, shown.used(tongue) else panic("one is in use"), "It misleads.")
     :reword => {
       @end_works()
       @written += 1
@@ -205,6 +208,11 @@ pub fn Model.apply(edit self, step: Step, shown: Model) -> Bool {
   true
 }
 
+fn Model.send_back(edit self, tongue: Tongue, sent: Sent, note: Text) {
+  if @used(tongue) == sent { @shelves[Int(tongue)].lost = :withdrawn(note) }
+  @end(tongue, sent, :returned)
+}
+
 fn Model.end(edit self, tongue: Tongue, take sent: Sent, stage: Stage) {
   sent.stage = stage
   edit shelf = @shelves[Int(tongue)]
@@ -224,7 +232,11 @@ fn Model.end_works(edit self) {
 // The old renderings leave the phrasebook, and the ready ones enter it.
 fn Model.use(edit self, take wording: Wording) {
   for tongue in Tongue.all {
-    if @used(tongue) is some(used) { @end(tongue, used, :outdated) }
+    if @used(tongue) is some(used) {
+      @shelves[Int(tongue)].lost = :reworded
+      @end(tongue, used, :outdated)
+    }
+
     edit shelf = @shelves[Int(tongue)]
     shelf.last_ended = if shelf.latest.wording == wording.number
         and shelf.latest.stage is :returned {
@@ -247,6 +259,7 @@ pub data Screens {
   would_lose_entry: Bool,
   flag_count: Int?,
   in_phrasebook: List<(Text, English)?>,  // for the public, and then for each checker
+  notices: List<Reason?>,  // the same
   to_check: List<Text?>,  // by Checker
   is_compared: List<Bool>,  // by Checker: whether their sheet has the original beside their English
 }
@@ -254,13 +267,13 @@ pub data Screens {
 pub fn Model.screens(self, tongue: Tongue) -> Screens {
   latest = @of(tongue)
   text = rendering_text(tongue, latest.count)
+  readers = [none, some(Checker.chege), some(Checker.cara)]
   Screens {
     status: Status { is_in_use: @used(tongue) is not none, stage: @stage(tongue) },
     would_lose_entry: @would_lose_entry(tongue),
     flag_count: if @is_retired { none } else { @flag_count(latest) },
-    in_phrasebook: [none, some(Checker.chege), some(Checker.cara)].map(
-      reader => @entry(tongue, reader)
-    ),
+    in_phrasebook: readers.map(reader => @entry(tongue, reader)),
+    notices: readers.map(reader => @notice(tongue, reader)),
     to_check: Checker.all.map(it => if @may_check(it, tongue) { some(copy text) } else { none }),
     is_compared: Checker.all.map(
       it => latest.checker == it and @english(it) is :shown(_) and latest.wording == @wording.number
@@ -268,10 +281,21 @@ pub fn Model.screens(self, tongue: Tongue) -> Screens {
   }
 }
 
-fn Model.entry(self, tongue: Tongue, reader: Checker?) -> (Text, English)? {
+fn Model.is_found_by(self, reader: Checker?) -> Bool {
   is_waiting = reader is some(checker) and Tongue.all.any(it => @may_check(checker, it))
-  if @is_retired or is_waiting { return none }
+  not @is_retired and not is_waiting
+}
+
+fn Model.entry(self, tongue: Tongue, reader: Checker?) -> (Text, English)? {
+  if not @is_found_by(reader) { return none }
   (rendering_text(tongue, (try @used(tongue)).count), @english(reader))
+}
+
+fn Model.notice(self, tongue: Tongue, reader: Checker?) -> Reason? {
+  if not @is_found_by(reader) or @used(tongue) is not none { return none }
+  reason = try @shelves[Int(tongue)].lost
+  hides_note = reader is not none or @shelves.any(it => it.latest.stage is :in_check)
+  if reason is :withdrawn(_) and hides_note { Reason.withdrawn(none) } else { reason }
 }
 
 fn Model.english(self, reader: Checker?) -> English {

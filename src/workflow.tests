@@ -174,14 +174,13 @@ pub fn Office.screens(self, tongue: Tongue) -> Screens {
   stages = team.edna.send(Server.phrases.one(team.phrase_id)).stages
   own = stages.first_where(it => it.language.id == team.language_id) else panic("not listed")
   case = @case(tongue)
+  books = ([anonymous()] + @checkers).map(it => it.send(Server.phrasebook.read(team.language_id)))
   Screens {
     status: own.status,
     would_lose_entry: @switch() is some(switch) and switch.losing.has(own.language),
     flag_count: case?.compared?.flag_count,
-    in_phrasebook: ([anonymous()] + @checkers).map(reader => {
-      entries = reader.send(Server.phrasebook.read(team.language_id)).entries
-      only(entries.map(it => (it.text, it.english)))
-    }),
+    in_phrasebook: books.map(book => only(book.entries.map(it => (it.text, it.english)))),
+    notices: books.map(book => only(book.notices.map(it => it.reason))),
     to_check: @checkers.map(checker => {
       waiting = checker.send(Server.checking.desk()).waiting
       only(waiting.filter(it => it.language == own.language.name).map(it => it.text))
