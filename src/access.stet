@@ -172,6 +172,15 @@ pub fn phrasebook(db: State, user: User?) -> List<(Text, Rendering)> {
 
 pub spec fn is_writer(user: User) -> Bool { user.role >= Role.translator.rank() }
 
+pub spec fn is_being_checked(db: State, phrase_id: Text) -> Bool {
+  any id: Text {
+    db.renderings.row(id) is some(row)
+      and row.phrase_id == phrase_id
+      and row.check is none
+      and row.ending is none
+  }
+}
+
 // Who is to be shown an original. This is written from the rows, and shares nothing with the code.
 pub spec fn is_shown_to(db: State, user: User?, phrase_id: Text) -> Bool {
   has_entry = any id: Text {
@@ -182,14 +191,9 @@ pub spec fn is_shown_to(db: State, user: User?, phrase_id: Text) -> Bool {
       and row.ending is none
   }
 
-  is_being_checked = any id: Text {
-    db.renderings.row(id) is some(row)
-      and row.phrase_id == phrase_id
-      and row.check is none
-      and row.ending is none
-  }
-
-  is_public = db.phrases.row(phrase_id)?.is_retired == false and has_entry and not is_being_checked
+  is_public = db.phrases.row(phrase_id)?.is_retired == false
+    and has_entry
+    and not is_being_checked(db, phrase_id)
   match user {
     none => is_public
     some(member) =>
@@ -270,6 +274,19 @@ pub fn visible_next(db: State, user: User, phrase_id: Text) -> Original? {
 // The note on an entry that was withdrawn may say what the English means, or what a checker made of
 // it. A checker could be asked to check that phrase later, so they never get it.
 pub fn visible_note(db: State, user: User?, row: Rendering) -> Text? {
+  spec quotes_next = db.next_originals.row(row.phrase_id) is some(saved)
+    and if saved.read(private_rows.read_as(row.phrase_id)) is some(next) {
+      row.return_note() is some(words) and wording.quotes(words, next.explanation)
+    }
+
+  spec is_shown = match user {
+    some(member) => is_writer(member)
+    none => not is_being_checked(db, row.phrase_id) and not quotes_next
+  }
+
+  // It gives the note itself or nothing, and so never a word of the next wording.
+  claim if is_shown { result == row.return_note() } else { result is none }
+
   note = try row.return_note()
   if user is some(member) {
     return if does(member, :editing) or does(member, :translating) { note } else { none }

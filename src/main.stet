@@ -25,8 +25,8 @@ import ./secrecy
 import ./state { database }
 import ./translating
 
-// No other code can look inside a saved original or back-translation. `visible_note` looks at a next
-// wording only to hold back a note that quotes it.
+// No other code can look inside a saved original or back-translation. `visible_note` looks at a
+// next wording only to hold back a note that quotes it.
 claim never uses private_rows.read_as except [
   access.visible_original,
   access.visible_next,
@@ -71,6 +71,9 @@ claim never uses access.visible_next except [
   translating.worksheet,
   translating.send,
 ]
+
+// Nothing else can learn whether a note quotes one.
+claim never uses access.visible_note except [phrasebook.read]
 
 // Nothing else can make someone a checker, and so skip the record of what they may have seen.
 claim never uses members.set_role except [people.give_job]

@@ -3,7 +3,7 @@
 import unicode
 import server/backend { User }
 import ./access
-import ./progress
+import ./phrasebook
 import ./rendering { Rendering }
 import ./state { State }
 
@@ -13,27 +13,106 @@ pub type Reason = withdrawn(note: Text?) | reworded | revised
 
 pub data Notice { key phrase_id: Text, term: Text, left_at: Moment, reason: Reason }
 
+// Whether the rendering ended while it was approved and its wording was in use. A wording with no
+// milestones was in use from the start.
+pub spec fn was_entry(db: State, row: Rendering) -> Bool {
+  was_prepared = any id: Text {
+    db.milestones.row((row.phrase_id, id))?.edition == row.edition
+  }
+
+  row.approval is not none
+    and row.ending is some(ending)
+    and if was_prepared {
+      any id: Text {
+        db.milestones.row((row.phrase_id, id)) is some(step)
+          and step.edition == row.edition
+          and step.move is :put_into_use
+          and step.signed.at < ending.signed.at
+      }
+    }
+}
+
+// Whether this rendering was once the phrase's entry in that language.
+pub spec fn has_left(db: State, id: Text, phrase_id: Text, language_id: Text) -> Bool {
+  db.renderings.row(id) is some(row)
+    and row.phrase_id == phrase_id
+    and row.language_id == language_id
+    and was_entry(db, row)
+}
+
+// Whether the phrase isn't retired, once had an entry in that language, and has none now.
+pub spec fn is_due(db: State, phrase_id: Text, language_id: Text) -> Bool {
+  has_entry = any id: Text {
+    phrasebook.belongs(db, id, language_id) and db.renderings.row(id)?.phrase_id == phrase_id
+  }
+
+  had_entry = any id: Text { has_left(db, id, phrase_id, language_id) }
+  db.phrases.row(phrase_id)?.is_retired == false and had_entry and not has_entry
+}
+
+// Whether the notice has its phrase's term, and the day and reason of the last entry that left.
+pub spec fn is_as_saved(db: State, user: User?, notice: Notice, language_id: Text) -> Bool {
+  notice.term == db.phrases.row(notice.phrase_id)?.term and any id: Text {
+    has_left(db, id, notice.phrase_id, language_id)
+      and every other: Text {
+        if has_left(db, other, notice.phrase_id, language_id) { other <= id }
+      }
+      and db.renderings.row(id) is some(row)
+      and row.ending is some(ending)
+      and notice.left_at == ending.signed.at
+      and match notice.reason {
+        :withdrawn(note) =>
+          ending.cause is :returned(_) and note == access.visible_note(db, user, row)
+        :reworded => ending.cause is :outdated | :set_aside
+        :revised => ending.cause is :replaced
+      }
+  }
+}
+
 // The notices that this reader finds in that language, in the order of their terms.
 pub fn all(db: State, user: User?, language_id: Text) -> List<Notice> {
+  claim every notice in result {
+    is_due(db, notice.phrase_id, language_id) and is_as_saved(db, user, notice, language_id)
+  }
+
+  claim if user is none {
+    every id: Text {
+      if is_due(db, id, language_id) { result.any(it => it.phrase_id == id) }
+    }
+  }
+
   withheld = access.withheld_phrases(db, user)
-  found = db.phrases.all().keys().filter_map(phrase_id => {
-    if not access.is_active(db, phrase_id) or withheld.has(phrase_id) { return none }
-    Notice(db, user, try progress.lost_entry(db, phrase_id, language_id))
+  found = db.phrases.all().keys().filter_map(id => {
+    if withheld.has(id) { none } else { find(db, user, id, language_id) }
   })
 
   by_term(found)
 }
 
 fn by_term(take notices: List<Notice>) -> List<Notice> {
+  claim is_permutation(result, old notices)
+
   notices.sort_by(notice => unicode.name_key(notice.term))
   notices
 }
 
-fn Notice.new(db: State, user: User?, row: Rendering) -> Notice {
-  ending = row.ending else panic("a lost entry has ended")
+fn find(db: State, user: User?, phrase_id: Text, language_id: Text) -> Notice? {
+  claim (result is not none) == is_due(db, phrase_id, language_id)
+  claim if result is some(notice) {
+    notice.phrase_id == phrase_id and is_as_saved(db, user, notice, language_id)
+  }
+
+  phrase = try db.phrases.get(phrase_id)
+  place = (phrase_id, language_id, phrase.edition)
+  if phrase.is_retired or db.renderings.count_by(it => it.approved_version, place) > 0 {
+    return none
+  }
+
+  (_, row) = try last_to_leave(db, phrase_id, language_id)
+  ending = row.ending else panic("an entry that left has ended")
   Notice {
-    phrase_id: row.phrase_id,
-    term: db.phrases.get(row.phrase_id)?.term else panic("only a phrase in use has a notice"),
+    phrase_id,
+    term: phrase.term,
     left_at: ending.signed.at,
     reason: match ending.cause {
       :returned(_) => :withdrawn(access.visible_note(db, user, row))
@@ -41,4 +120,33 @@ fn Notice.new(db: State, user: User?, row: Rendering) -> Notice {
       :replaced => :revised
     },
   }
+}
+
+// Only one rendering is in the works at a time, so they come into use in the order of their ids.
+fn last_to_leave(db: State, phrase_id: Text, language_id: Text) -> (Text, Rendering)? {
+  claim if result is some((id, row)) {
+    identical(db.renderings.row(id), some(row)) and has_left(db, id, phrase_id, language_id)
+  }
+
+  claim every other: Text {
+    if has_left(db, other, phrase_id, language_id) { result is some((id, _)) and other <= id }
+  }
+
+  sent = db.renderings.all_with_key(it => it.versions, (phrase_id, language_id)).to_list()
+  sent.last_where(((_, row)) => ended_in_use(db, row))
+}
+
+// An approved rendering of a next wording was only ready, unless that was put into use first.
+fn ended_in_use(db: State, row: Rendering) -> Bool {
+  claim result == was_entry(db, row)
+
+  (some(_), some(ending)) = (row.approval, row.ending) else return false
+  steps = db.milestones.all().under(row.phrase_id).to_list()
+  prove every step in steps {
+    identical(db.milestones.row((row.phrase_id, step.0.1)), some(step.1))
+  }
+
+  steps.all(((_, step)) => step.edition != row.edition) or steps.any(((_, step)) => {
+    step.edition == row.edition and step.move is :put_into_use and step.signed.at < ending.signed.at
+  })
 }

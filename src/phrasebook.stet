@@ -79,12 +79,42 @@ export query read(user: User?, db: State, language_id: Text?) -> Book by anyone 
     }
   }
 
-  listed = access.phrasebook(db, user)
-  offered = languages.all(db).filter(it => {
-    listed.any(((_, row)) => row.language_id == it.id)
-      or not notices.all(db, user, it.id).is_empty()
-  })
+  // A notice is given only for an entry that's been lost, and the public gets one for each.
+  claim if succeeds {
+    every notice in result.notices {
+      result.language is some(language)
+        and notices.is_due(db, notice.phrase_id, language.id)
+        and notices.is_as_saved(db, user, notice, language.id)
+    }
+  }
 
+  claim if succeeds and user is none and result.language is some(language) {
+    every id: Text {
+      if notices.is_due(db, id, language.id) { result.notices.any(it => it.phrase_id == id) }
+    }
+  }
+
+  // Nobody is both given a phrase and told not to use it.
+  claim if succeeds {
+    every notice in result.notices {
+      every entry in result.entries { db.renderings.row(entry.id)?.phrase_id != notice.phrase_id }
+    }
+  }
+
+  // No note can spoil a blind check.
+  claim if succeeds {
+    every notice in result.notices {
+      if notice.reason is :withdrawn(some(_)) {
+        match user {
+          some(member) => access.is_writer(member)
+          none => not access.is_being_checked(db, notice.phrase_id)
+        }
+      }
+    }
+  }
+
+  listed = access.phrasebook(db, user)
+  offered = languages_offered(db, user, listed)
   language = if language_id is some(id) {
     some(Language { id, name: access.language_name(db, id) })
   } else {
@@ -96,9 +126,16 @@ export query read(user: User?, db: State, language_id: Text?) -> Book by anyone 
   Book {
     languages: offered,
     language,
-    notices: language.map(it => notices.all(db, user, it.id)) else [],
+    notices: if language is some(it) { notices.all(db, user, it.id) } else { [] },
     entries: by_term(entries),
   }
+}
+
+pub fn languages_offered(db: State, user: User?, listed: [(Text, Rendering)]) -> List<Language> {
+  languages.all(db).filter(it => {
+    listed.any(((_, row)) => row.language_id == it.id)
+      or not notices.all(db, user, it.id).is_empty()
+  })
 }
 
 // This isn't given the State, so secrecy.stet's proof needn't look inside the sort.

@@ -15,21 +15,6 @@ pub fn in_use(db: State, phrase_id: Text, language_id: Text) -> (Text, Rendering
   db.renderings.find(it => it.approved_version, (phrase_id, language_id, edition))
 }
 
-// Returns the rendering that was last in use, if none is now.
-pub fn lost_entry(db: State, phrase_id: Text, language_id: Text) -> Rendering? {
-  if in_use(db, phrase_id, language_id) is not none { return none }
-
-  // Only one is in the works at a time, so they came into use in the order that they were sent.
-  versions(db, phrase_id, language_id).last_where(((_, row)) => ended_in_use(db, row))?.1
-}
-
-// An approved rendering of a next wording was only ready, unless that was put into use first.
-fn ended_in_use(db: State, row: Rendering) -> Bool {
-  (some(_), some(ending)) = (row.approval, row.ending) else return false
-  steps = db.milestones.all().under(row.phrase_id).values().filter(it => it.edition == row.edition)
-  steps.is_empty() or steps.any(it => it.move is :put_into_use and it.signed.at < ending.signed.at)
-}
-
 // Returns the approved rendering of the next wording.
 pub fn ready(db: State, phrase_id: Text, language_id: Text) -> (Text, Rendering)? {
   edition = try db.phrases.get(phrase_id)?.next_edition

@@ -8,6 +8,7 @@ import server/private_rows { Private }
 import ./access
 import ./checking
 import ./languages
+import ./notices
 import ./phrase { Original }
 import ./phrasebook
 import ./state { State }
@@ -33,12 +34,21 @@ pub fn hidden_original_changes_no_book(
   spec was = db
   db.originals.put(phrase_id, Private(phrase_id, other))
 
-  // The book is made from these three, and none of them has changed.
+  // The book is made from these, and none of them has changed.
   prove identical(access.phrasebook(db, user), access.phrasebook(was, user))
   prove identical(languages.all(db), languages.all(was))
   prove every id: Text {
+    identical(notices.all(db, user, id), notices.all(was, user, id))
+  }
+
+  prove every id: Text {
     identical(access.visible_original(db, user, id), access.visible_original(was, user, id))
   }
+
+  prove identical(
+    phrasebook.languages_offered(db, user, access.phrasebook(db, user)),
+    phrasebook.languages_offered(was, user, access.phrasebook(was, user)),
+  )
 
   after = outcome(() => phrasebook.read(user, db, language_id))
   proof_only(identical(before, after))

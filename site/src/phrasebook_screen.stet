@@ -104,8 +104,8 @@ view Notices(notices: List<Notice>) {
 
 table label(reason: Reason) -> Str {
   :withdrawn(_) => "Withdrawn by an editor"
-  :reworded  => "The English changed"
-  :revised   => "Taken out to be revised"
+  :reworded     => "The English changed"
+  :revised      => "Taken out to be revised"
 }
 
 view Chapter(topic: Topic, entries: List<Entry>) {
