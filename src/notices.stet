@@ -89,6 +89,14 @@ pub fn all(db: State, user: User?, language_id: Text) -> List<Notice> {
   by_term(found)
 }
 
+// This stops at the first, since testing every note for a quotation can be slow.
+pub fn has_any(db: State, user: User?, language_id: Text) -> Bool {
+  withheld = access.withheld_phrases(db, user)
+  db.phrases.all()
+    .keys()
+    .any(id => not withheld.has(id) and find(db, user, id, language_id) is not none)
+}
+
 fn by_term(take notices: List<Notice>) -> List<Notice> {
   claim is_permutation(result, old notices)
 

@@ -133,8 +133,7 @@ export query read(user: User?, db: State, language_id: Text?) -> Book by anyone 
 
 pub fn languages_offered(db: State, user: User?, listed: [(Text, Rendering)]) -> List<Language> {
   languages.all(db).filter(it => {
-    listed.any(((_, row)) => row.language_id == it.id)
-      or not notices.all(db, user, it.id).is_empty()
+    listed.any(((_, row)) => row.language_id == it.id) or notices.has_any(db, user, it.id)
   })
 }
 

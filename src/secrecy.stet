@@ -45,6 +45,10 @@ pub fn hidden_original_changes_no_book(
     identical(access.visible_original(db, user, id), access.visible_original(was, user, id))
   }
 
+  prove every id: Text {
+    notices.has_any(db, user, id) == notices.has_any(was, user, id)
+  }
+
   prove identical(
     phrasebook.languages_offered(db, user, access.phrasebook(db, user)),
     phrasebook.languages_offered(was, user, access.phrasebook(was, user)),
