@@ -20,7 +20,7 @@
 .notices ul { display: grid; gap: 0.75rem; margin: 0; padding: 0; list-style: none }
 .notices li { display: flex; flex-wrap: wrap; align-items: baseline; gap: 0.25rem 0.75rem; margin: 0; break-inside: avoid }
 .notices :is(h3, p) { margin: 0 }
-.notices .note { flex-basis: 100% }
+.notices .note { flex-basis: 100%; max-width: none }
 .notices h3 { font-size: 1.15rem }
 .entries { display: grid; grid-template-columns: repeat(auto-fill, minmax(min(24rem, 100%), 1fr)); gap: 1rem }
 .entry { display: flex; flex-direction: column; align-items: stretch; gap: 0.75rem; break-inside: avoid }
