@@ -2,7 +2,7 @@ import calls { Seen }
 import server/private_rows { Private }
 import server/scenarios { anonymous, kill, start, wait }
 import ./main { play }
-import ./phrase { Phrase }
+import ./phrase { Milestone, Phrase }
 import ./phrasebook
 import ./phrases { Details }
 import ./premium {
@@ -242,22 +242,46 @@ test "a note that a later next wording is taken from is hidden until that's put 
   })
 }
 
-// No step saves these rows today.
-test "an entry that an old release took out for its revision has a notice" {
+// "Premium", at that edition, with one Swahili rendering that was approved and then ended.
+fn state_with_ended(edition: Int, ending: Ending) -> State {
   signed = Signature { user_id: "tito", at: Moment.epoch() }
-  revised = Signature { ..signed, at: signed.at + 24h }
-  sent = Rendering { phrase_id: "premium", language_id: "sw", text: "Unalipa.", signed }
   back = Private("chege", BackTranslation { english: "You pay.", remark: "" })
   var db = State {}
-  db.phrases.put("premium", Phrase { term: "Premium", topic: :buying })
+  db.phrases.put("premium", Phrase { term: "Premium", topic: :buying, edition })
   db.renderings.put("1", Rendering {
-    ..sent,
+    phrase_id: "premium",
+    language_id: "sw",
+    edition,
+    text: "Unalipa.",
+    signed,
     check: Check { back, signed },
     approval: Approval { reason: "", signed },
-    ending: Ending { cause: :replaced, signed: revised },
+    ending,
   })
 
-  db.renderings.put("2", Rendering { ..sent, text: utalipa, signed: revised })
+  db
+}
+
+// No step saves these rows today.
+test "an entry that an old release took out for its revision has a notice" {
+  signed = Signature { user_id: "tito", at: Moment.epoch() + 24h }
+  var db = state_with_ended(1, Ending { cause: :replaced, signed })
+  revision = Rendering { phrase_id: "premium", language_id: "sw", text: utalipa, signed }
+  db.renderings.put("2", revision)
   expect all(db, none, "sw")
-    == [Notice { phrase_id: "premium", term: "Premium", left_at: revised.at, reason: :revised }]
+    == [Notice { phrase_id: "premium", term: "Premium", left_at: signed.at, reason: :revised }]
+}
+
+// A return that came second would have been refused, since its screen said "Ready".
+test "a rendering that's returned at the instant that its wording goes into use was only ready" {
+  delay = each(0ms, 1ms)
+  signed = Signature { user_id: "edna", at: Moment.epoch() + 24h }
+  ending = Ending {
+    cause: :returned(whole_herd),
+    signed: Signature { ..signed, at: signed.at + delay },
+  }
+
+  var db = state_with_ended(2, ending)
+  db.milestones.put(("premium", "2"), Milestone { move: :put_into_use, edition: 2, signed })
+  expect all(db, none, "sw").is_empty() == (delay == 0ms)
 }
