@@ -31,7 +31,7 @@
 ### The blind check
 - A phrase's original is hidden from checkers and the public while any of its checks is open, in any language and of either wording. English that was public is hidden again when a check opens.
 - Checkers and the public are never shown a next wording, or a comparison with it, until it's in use.
-- A notice's note may give the English away. So the public doesn't get it while any check of its phrase is open, or while it quotes the next wording, by the test that a rendering is refused by. A signed-in checker never gets it.
+- A notice's note may give the English away. So the public doesn't get it while any check of its phrase is open, or while it quotes the next wording: every word of its explanation in order, or a whole sentence of five or more words. A signed-in checker never gets it.
 - The rendering in use isn't returned with a note that quotes the next wording in that way.
 - The original is the explanation, with its required words and its note for translators. The term stays public, though a checker's work never shows it.
 - A check is open from when its rendering is sent. It's finished when it's handed in, without waiting for approval, or when the rendering ends.
@@ -85,6 +85,7 @@
 - A signed-in checker sees a public original only by asking for it, and then can't check that phrase again. One who has stepped aside from it, or could read it in an earlier role, needn't ask.
 - A ready rendering's checker isn't offered the original on their sheet, since there's nothing to compare yet. They can ask in the phrasebook for the one in use.
 - An editor can return a rendering at any stage, which calls off its check or takes it out of the phrasebook. If there's one in use and one in the works, the other stays.
+- A notice whose note is hidden says so. Translators and editors always get the note.
 - The phrasebook folds each original away until it's asked for, and leaves it off a printout.
 - While a phrase is waiting for a checker, they don't find it in the phrasebook in any language, as an entry or as a notice.
 - Notices stand above the entries, under "Don't use for now", in the order of their terms. The search finds them by term alone, and they're on the printout with their notes.

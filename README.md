@@ -4,7 +4,9 @@ A livestock insurer's phrasebook. An editor explains a term such as "waiting per
 
 A rendering stays in use while its revision is checked and reviewed. To prepare a season ahead, an editor opens the phrase and chooses "Start a next wording". Its renderings wait as ready, and "Put into use" then changes every language in one step.
 
-NOTES.md has the rules, and the open question.
+When a phrase loses its entry in a language, agents find a notice above the entries, under "Don't use for now". It says when and why, with the editor's note if it was withdrawn. That note is hidden while the phrase is being checked.
+
+NOTES.md has the rules, and the open questions.
 
 ## Starting it
 
@@ -49,6 +51,7 @@ A rendering is refused if it has the whole explanation, or a whole sentence of f
 - **A copy of the note for translators, or of an earlier wording.**
 - **A near twin:** a phrase whose explanation differs from another's by a word, a number or a symbol. One's English can be public while the other is being checked. The same goes for twins that were saved before they were refused, and nothing lists those.
 - **A next wording that's much like the one in use.** That one's English is public whenever no check is open, so a checker who read it while signed out knows most of the next. The editor is warned of this at the review.
+- **A notice's note that was read or printed while no check was open.** It may say what the English does, and isn't folded away. A note may also give a next wording in other words, and a saved one that quotes a next wording is shown once that's changed or dropped.
 - **A shorter sentence, a part of one, or one with a word changed.** The full stop in "KSh. 500" ends a sentence, and one before a closing quotation mark doesn't.
 
 ## What's proved, and what's only tested
@@ -56,7 +59,7 @@ A rendering is refused if it has the whole explanation, or a whole sentence of f
 | Proved | Only tested |
 |-|-|
 | Translators and editors can read an original. The public can just when its phrase has a rendering in use, isn't retired and has no open check. A signed-in checker also has to be on record as having seen it. Only one function gives an original out. | That signing in finds the right person and role. |
-| Only one function gives out a next wording, and only to translators and editors. A checker gets no comparison with a wording that isn't in use. | That nothing copies a next wording to where a checker or the public can read it. |
+| Only one function gives out a next wording, and only to translators and editors. A checker gets no comparison with a wording that isn't in use. The phrasebook looks at one only to hide a note that's found to quote it. | Finding such a quotation, and that a withdrawal with one is refused. That nothing else copies a next wording to where a checker or the public can read it. |
 | What a hidden original says makes no difference to the phrasebook or to a checker's sheet, or to their refusals. No other query or mutation looks at an original for a checker or the public. | That nothing copies an original to where they can read it, that a rendering with its whole original in it is refused, and that a checker's work never shows the term. |
 | No new rendering is saved if a sentence of either of its phrase's wordings is found in it. | Finding each sentence of five or more words, and that the translator is shown it. |
 | No phrase is given an explanation that's found to be the same as another's, in use or next, retired or not. | Telling when two are the same, and that the editor is told the other term. |
@@ -71,6 +74,8 @@ A rendering is refused if it has the whole explanation, or a whole sentence of f
 | A rendering's words never change, and a new rendering begins with no check and no approval. No check, approval or note is altered, erased or signed for someone else. A rendering ends with no note only if another takes its place, its explanation is changed or dropped, or it's in the works when a next wording is started. | That a new rendering is sent just once, even through a crash. |
 | Only an editor approves or returns a rendering. It's approved only after its check, and never by whoever translated or checked it. | That editors are told of a check that nobody can do. |
 | The phrasebook has only renderings that are checked, approved, not withdrawn and of the wording in use, each with its own words, term, language and English. The public gets all of those in the language that they ask for. | Their order and topics, the list of languages, and which of them a checker gets. |
+| The public gets a notice for just those phrases, not retired, that once had an entry in that language and have none now. It has the phrase's term, and the time and reason of the last entry that left. Nobody gets both a notice and an entry for a phrase. | That the saved times tell an entry from a rendering that was only ready, and that the last to be sent was the last to leave. That each phrase has one notice, their order, which of them a checker gets, the search and the printout. |
+| A notice's note is the one that its entry was returned with. A signed-in checker never gets it. The public gets it just when no check of its phrase is open and it isn't found to quote the next wording. | That no other reply gives it away during a check, and that the form tells the editor who can read it. |
 | No change leaves a wording with two approved renderings in one language. A new rendering is of the next wording if there is one, and the explanation in use can't then be edited. | That a revision with the words in use is refused, and a next wording with the explanation in use. |
 | Every entry stays in the phrasebook with the same words, and no other comes in, when a rendering is sent or checked, the words in use are kept, a rendering of a next wording is approved, or that wording is started, changed or dropped. | Where each language then stands, what's on the translators' list, and that a dropped wording's renderings are never compared with a later one. |
 | Putting a next wording into use saves the wording that the editor sent back, which is still the saved one. In that one change, the phrase's entries become just its ready renderings, in every language. | Which languages the editor is told will lose their entry, and that it's refused if those have changed. |
@@ -82,19 +87,20 @@ The proofs stop here:
 - A server that refused every request would meet them. That a fair one is accepted is only tested.
 - They take the store's word for its rows, and say nothing of a panic or of how long a reply takes.
 - The rules about saving cover each change that this version makes, and not rows that were saved before. So an old approval may have flags and no reason, and an old rendering may have an English sentence.
+- Notices go by the server's clock. If that's set back between putting a wording into use and ending one of its approved renderings, a notice can be missed. If it's set back between those the other way round, one can be given for a rendering that was only ready.
 - Nothing about the page, or about signing in and invitations, is proved.
 - The app can't know what a checker has read while signed out or been told by someone, so for that it has only their word. It knows accounts and not people, so an editor could invite a second address of their own as a checker.
 
 Three kinds of test cover much of the right-hand column:
-- **A plain model** (src/model.tests) follows one phrase in two languages, with its revisions and next wordings. src/workflow.tests takes drawn steps in it and on the server, and compares each reply and what everyone is then shown.
+- **A plain model** (src/model.tests) follows one phrase in two languages, with its revisions, next wordings and notices. src/workflow.tests takes drawn steps in it and on the server, and compares each reply and what everyone is then shown.
 - **Races** (src/races.tests) send every pair of requests in both orders, from eleven that touch a new rendering, seven that touch a revision and eight that touch a next wording. They also send seven sets of three at once. The model has to explain what comes of them.
-- **Two worlds** (src/secrets.tests) play a scene twice with different secrets, and compare what every route sends to outsiders. An original is tried with a check open, hidden again, public but not asked for, retired, returned and not yet approved. A next wording is tried with a check open, ready and dropped.
+- **Two worlds** (src/secrets.tests) play a scene twice with different secrets, and compare what every route sends to outsiders. An original is tried with a check open, hidden again, public but not asked for, retired, returned and not yet approved. A next wording is tried with a check open, ready and dropped, and a withdrawal's note with a check open.
 
 ## Reading the code
 
 - src/rendering.stet and src/state.stet have what's saved, and src/rules.stet says how it may change. src/access.stet says who may see and do what, and src/secrecy.stet proves that a hidden original stays hidden.
 - src/comparison.stet works out the flags, from what src/english/ finds and src/pairing.stet pairs off.
-- src/phrases, translating, checking, reviewing and phrasebook.stet follow a phrase on its way, and src/next_wordings.stet prepares its next words. Their screens are in site/src/.
+- src/phrases, translating, checking, reviewing and phrasebook.stet follow a phrase on its way, and src/next_wordings.stet prepares its next words. src/notices.stet finds the lost entries in the history. Their screens are in site/src/.
 - Each explanation has an edition number, which its renderings carry. An approved rendering is in use if that's the phrase's edition, and ready if it's the next one. src/progress.stet works out where a language stands.
 
 The page uses Stet's look, data_table, dialog, toasts, tabs, menus, tooltips and combobox. It leaves out diff_view, which marks every word that differs: a back-translation is meant to be worded differently, so that would bury the numbers and words that matter.
@@ -103,6 +109,8 @@ The page uses Stet's look, data_table, dialog, toasts, tabs, menus, tooltips and
 Stet's pages are experimental.
 
 A release from before next wordings may refuse the data that this one has saved, so take a backup before you upgrade.
+
+An upgrade from a release without notices makes old notes public, wherever a withdrawn entry hasn't been replaced. They were written for translators, so read each language's notices afterward.
 
 For a hosting service, run `stet release --verify --target x86_64-linux-gnu` and then `stet deploy docker`, which adds a Dockerfile and out/backup. Ship everything in out/, and give it these settings. `stet doc DEPLOY BACKUPS` has the rest.
 - HOST=0.0.0.0 serves other machines, and PORT is 8080 by default. HOSTS lists the names that people call it by, separated by commas, such as notes.example.com or a router's nas.lan or nas.fritz.box. The server refuses any other, apart from an address or a local name such as localhost.
