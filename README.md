@@ -56,42 +56,68 @@ A rendering is refused if it has the whole explanation, or a whole sentence of f
 
 ## What's proved, and what's only tested
 
+An *original* is the English that's in use, and an *entry* is a rendering that's in the phrasebook. Where a rule says "found", the proof covers what the app does with what it finds in a text. The finding is only tested, and it misses things: see the two sections above, and REVIEWS.md.
+
+### The blind check
+
 | Proved | Only tested |
 |-|-|
-| Translators and editors can read an original. The public can just when its phrase has a rendering in use, isn't retired and has no open check. A signed-in checker also has to be on record as having seen it. Only one function gives an original out. | That signing in finds the right person and role. |
-| Only one function gives out a next wording, and only to translators and editors. A checker gets no comparison with a wording that isn't in use. The phrasebook looks at one only to hide a note that's found to quote it. | Finding such a quotation, and that a withdrawal with one is refused. That nothing else copies a next wording to where a checker or the public can read it. |
-| What a hidden original says makes no difference to the phrasebook or to a checker's sheet, or to their refusals. No other query or mutation looks at an original for a checker or the public. | That nothing copies an original to where they can read it, that a rendering with its whole original in it is refused, and that a checker's work never shows the term. |
-| No new rendering is saved if a sentence of either of its phrase's wordings is found in it. | Finding each sentence of five or more words, and that the translator is shown it. |
-| No phrase is given an explanation that's found to be the same as another's, in use or next, retired or not. | Telling when two are the same, and that the editor is told the other term. |
-| No record of having seen an original is erased, and nobody who has one can check that phrase. Only one function changes a member's role. If it's told that a new checker was a translator or an editor, it puts them on record for every phrase. | That it's told their real role, and whether they had accepted their invitation. Who may give out roles. |
+| Translators and editors can read an original. The public can read it exactly when its phrase has an entry and no open check. A signed-in checker must also be on record as having seen it. | That signing in finds the right person and role. |
+| What a hidden original says makes no difference to the phrasebook or to a checker's sheet, even when they refuse a request. No other request reads an original for a checker or the public. | That the app copies an original nowhere else, and that a checker's work never shows the term. |
+| Only translators and editors are given a next wording, or a comparison with it. The phrasebook reads one only to hide a note that's found to quote it. | That the app copies a next wording nowhere else, and that a withdrawal whose note quotes it is refused. |
+| A new rendering isn't saved if a sentence of its phrase's English, in use or next, is found in it. | That the translator is shown the sentence, and that a copy of the whole explanation is refused. |
+| No phrase is given an explanation that's found to be the same as another's, in use or next, retired or not. | That the editor is told the other term. |
+| Nobody who's on record as having seen an original can check that phrase, and the record is never erased. | That stepping aside makes such a record. |
+| A translator or an editor who becomes a checker goes on record for every phrase so far. | Looking up their old role, and whether they had accepted their invitation. Who may give out roles. |
 | People translate and check only in their own languages, and never a retired phrase. Nobody checks their own rendering. | Which checks a checker is offered. |
-| The one function that reads a back-translation never gives a checker someone else's. | That no other reply gives it away. |
-| Of the numbers that were found in the two texts, exactly those that are missing or added are flagged, with or without a unit. A required word is flagged just when it wasn't found. | Finding the numbers and the words. |
-| If nothing is flagged, each number that was found came back as many times as it was said, with the same known unit or with none on both sides. A number is flagged for its unit just when it came back less often in one unit and more often in another, where having no known unit counts as one. | Finding each number's unit, and that each changed mention gets one flag. |
-| A comparison is of the rendering's own check and the wording that it renders. The review screen is sent all its flags, and their count. That's 0 just when, of what was found, no number is missing, added or in another unit, and no required word is missing. | That the two texts are sent whole, what's marked in them, what the page draws, and the count in the editors' queue. |
-| A rendering that's flagged when it's approved needs a reason that isn't blank. | That one with no flags needs no reason. |
-| An approval or a return is saved only if the words and the comparison that the editor sends back are still the saved ones. It keeps their reason or note, and changes no other rendering, apart from the one whose place an approved revision takes. | That the page sends back what it showed, and that a translator's out-of-date screen is refused. |
-| A rendering's words never change, and a new rendering begins with no check and no approval. No check, approval or note is altered, erased or signed for someone else. A rendering ends with no note only if another takes its place, its explanation is changed or dropped, or it's in the works when a next wording is started. | That a new rendering is sent just once, even through a crash. |
+| A checker can't read another checker's saved English. | That the app copies it nowhere else. |
+
+### Flags and approval
+
+| Proved | Only tested |
+|-|-|
+| Of the numbers found in the two texts, exactly those that are missing or added are flagged as such. A required word is flagged exactly when it isn't found in what came back. | Reading each number's value, so that different numbers aren't taken for the same. |
+| A number that's found is flagged for its unit exactly when it came back less often in one unit and more often in another. "No known unit" counts as a unit here. | Reading each number's unit, and that each changed mention gets one flag. |
+| Nothing is flagged exactly when every required word is found, and the numbers found in the two texts agree in value, in unit and in how often they're said. | The count of flags in the editors' queue. |
+| The review screen is sent every flag, and their count, from comparing a rendering's own check with the English that it renders. | Which rendering the screen is about, that the two texts are sent whole, and what's marked in them. |
 | Only an editor approves or returns a rendering. It's approved only after its check, and never by whoever translated or checked it. | That editors are told of a check that nobody can do. |
-| The phrasebook has only renderings that are checked, approved, not withdrawn and of the wording in use, each with its own words, term, language and English. The public gets all of those in the language that they ask for. | Their order and topics, the list of languages, and which of them a checker gets. |
-| The public gets a notice for just those phrases, not retired, that once had an entry in that language and have none now. It has the phrase's term, and the time and reason of the last entry that left. Nobody gets both a notice and an entry for a phrase. | That the saved times tell an entry from a rendering that was only ready, and that the last to be sent was the last to leave. That each phrase has one notice, their order, which of them a checker gets, the search and the printout. |
-| A notice's note is the one that its entry was returned with. A signed-in checker never gets it. The public gets it just when no check of its phrase is open and it isn't found to quote the next wording. | That no other reply gives it away during a check, and that the form tells the editor who can read it. |
-| No change leaves a wording with two approved renderings in one language. A new rendering is of the next wording if there is one, and the explanation in use can't then be edited. | That a revision with the words in use is refused, and a next wording with the explanation in use. |
-| Every entry stays in the phrasebook with the same words, and no other comes in, when a rendering is sent or checked, the words in use are kept, a rendering of a next wording is approved, or that wording is started, changed or dropped. | Where each language then stands, what's on the translators' list, and that a dropped wording's renderings are never compared with a later one. |
-| Putting a next wording into use saves the wording that the editor sent back, which is still the saved one. In that one change, the phrase's entries become just its ready renderings, in every language. | Which languages the editor is told will lose their entry, and that it's refused if those have changed. |
-| Only an editor writes a next wording, and only a translator of its language gives up a returned revision. The record of either is never altered, erased or signed for someone else. | That each step of a next wording is recorded, and the order of the history. |
+| A flagged rendering is approved only with a reason that isn't blank. | That one with no flags needs no reason. |
+| An approval or a return is refused if the rendering's words or its comparison differ from those that the editor's page sends back. | That the page sends back what it showed. That it's also refused if the rendering has moved on, as from ready to in use, and that a translator's out-of-date screen is refused. |
+| An approval or a return keeps the editor's reason or note. It changes no other rendering, except the one that an approved revision replaces. | |
+| A rendering's words never change, and a new one begins with no check and no approval. No check, approval or note is altered, erased or signed for someone else. | That a new rendering is sent just once, even through a crash. |
+| A rendering ends with no note only if another replaces it, its explanation is changed or dropped, or it's in the works when a next wording is started. | |
 
-That no rendering stays in use or in the works after its explanation is changed or dropped is checked on every save.
+### The phrasebook and its notices
 
-The proofs stop here:
-- A server that refused every request would meet them. That a fair one is accepted is only tested.
-- They take the store's word for its rows, and say nothing of a panic or of how long a reply takes.
-- The rules about saving cover each change that this version makes, and not rows that were saved before. So an old approval may have flags and no reason, and an old rendering may have an English sentence.
-- Notices go by the server's clock. If that's set back between putting a wording into use and ending one of its approved renderings, a notice can be missed. If it's set back between those the other way round, one can be given for a rendering that was only ready.
-- Nothing about the page, or about signing in and invitations, is proved.
-- The app can't know what a checker has read while signed out or been told by someone, so for that it has only their word. It knows accounts and not people, so an editor could invite a second address of their own as a checker.
+| Proved | Only tested |
+|-|-|
+| Every entry is checked, approved, not withdrawn and of the wording in use, and has its own words, term, language and English. The public gets every entry in the language that they ask for. | Their order, topics and dates, the list of languages, and which entries a checker gets. |
+| Going by the saved history, the public gets a notice for exactly those phrases, not retired, that had an entry in that language and have none now. It gives the phrase's present term, and when and why the last entry left. | That the history tells what really happened: which renderings were entries and which were only ready, when each left, and which left last. |
+| Nobody gets both a notice and an entry for a phrase. | That a phrase has only one notice. Their order, which of them a checker gets, the search and the printout. |
+| A notice's note is the one that its entry was returned with. The phrasebook never gives it to a signed-in checker. It gives it to the public unless a check of that phrase is open, or the note is found to quote the next wording. | That no other reply gives the note away during a check, and that the form tells the editor who can read it. |
 
-Three kinds of test cover much of the right-hand column:
+### Revisions and next wordings
+
+| Proved | Only tested |
+|-|-|
+| A wording never has two approved renderings in one language. | That a revision with the words in use is refused. |
+| While there's a next wording, every new rendering is of that wording, and the explanation in use can't be edited. | That a next wording with the explanation in use is refused. |
+| The entries and their words stay as they are when someone sends or checks a rendering, or keeps the words in use. They also stay when an editor starts, changes or drops a next wording, or approves a rendering of it. | Where each language then stands, what's on the translators' list, and that a dropped wording's renderings are never compared with a later one. |
+| A next wording is put into use only if it's still the one that the editor's page sends back. In that one step its ready renderings become the phrase's only entries, in every language. | Which languages the editor is told will lose their entry, and that it's refused if those have changed. |
+| Only an editor writes a next wording, and only a translator of that language gives up a returned revision. The record of either is never altered, erased or signed for someone else. | That each step of a next wording is recorded, and the order of the history. |
+
+One rule is checked on every save instead: no rendering stays in use or in the works after its explanation is changed or dropped.
+
+### Where the proofs stop
+- **They keep the saved English hidden, but not what people retype.** A rendering or an editor's note can repeat it, and a note can be public while the original isn't.
+- **The app can't know what a checker has read while signed out, or been told.** For that it has only their word. It knows accounts and not people, so an editor could invite a second address of their own as a checker.
+- **Nothing about the page, signing in or invitations is proved.**
+- **A server that refused every request would meet them.** That a fair one is accepted is only tested. They also say nothing of a panic or of how long a reply takes.
+- **They trust what's already saved.** The rules about saving cover the changes that this version makes. So an old approval may have flags and no reason, and an old rendering may have an English sentence.
+- **Notices trust the server's clock.** If it's set back around the time that a next wording is put into use, a notice can be missed, or be given for a rendering that agents never had.
+
+### The tests
+Three kinds of test cover much of what's only tested:
 - **A plain model** (src/model.tests) follows one phrase in two languages, with its revisions, next wordings and notices. src/workflow.tests takes drawn steps in it and on the server, and compares each reply and what everyone is then shown.
 - **Races** (src/races.tests) send every pair of requests in both orders, from eleven that touch a new rendering, seven that touch a revision and eight that touch a next wording. They also send seven sets of three at once. The model has to explain what comes of them.
 - **Two worlds** (src/secrets.tests) play a scene twice with different secrets, and compare what every route sends to outsiders. An original is tried with a check open, hidden again, public but not asked for, retired, returned and not yet approved. A next wording is tried with a check open, ready and dropped, and a withdrawal's note with a check open.
