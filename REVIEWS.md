@@ -1,5 +1,52 @@
 # Reviews
 
+## 2027-01-08, at 9c3c15e
+This one looked where the review of 33a23e4, below, didn't. The code is the same, so that one's bugs still stand.
+
+### What was tried
+- **The built page in Chromium, by clicks and keys:** every link for each role, the required words' field, the search, a printout in dark mode, inviting, passwords, and forms left open while someone else changed the phrase.
+- **Accounts and mail:** inviting someone twice or above one's rank, a disabled invitation, a role changed under an open page, and a relay that's down through a restart or refuses one address. All came out right.
+- **The saved data:** a log that's cut short, missing or swapped for an older one, a missing disk, and a second server on the same folder. Each time it refused to start, and said why.
+- **The clock set back,** by two minutes and by three hours, with and without a restart. A revision still went through. See below for what didn't hold.
+- **A large phrasebook:** 500 phrases in 12 languages, with 6,000 entries and then 3,000 open checks. The slowest query that was timed took 0.11 s.
+- **The comparison:** about 45 more pairs, mostly ordinals, codes and required words.
+- **Not tried:** the Docker release, its backups, and any browser but Chromium.
+
+### Bugs, worst first
+1. **Typing the required word "not" can save another word, so a lost "not" gets no flag.**
+   - Input: a new phrase says "You cannot claim for theft. A sick goat is not covered." Under "Required words", type `not` and press Enter, as the hint there says. It comes back as "You cannot claim for theft. A sick goat is covered."
+   - Right answer: "not" is required, since it's what the editor typed and is a word of the explanation. It's then flagged as missing.
+   - What it did: it added and saved "cannot" instead, with no warning. The review said "Nothing is flagged", and the reversed rendering went into the phrasebook with no reason asked. In the same way `not` became "another" in "Another herder’s goat is not covered.", and `pay` became "payout" in "The payout comes after you pay."
+2. **The "Phrasebook" link does nothing, for everyone who's signed in.**
+   - Input: sign in with any role, and click "Phrasebook" in the menu, on any screen.
+   - Right answer: the phrasebook opens.
+   - What it did: the screen stayed, and the page threw "this link has data that doesn't fit in its address". The app's name in the corner still leads there.
+3. **An ordinal in figures is multiplied by a "hundred" or "thousand" after it.**
+   - Input: "You bear the 1st thousand shillings." comes back as "You bear a thousand shillings."
+   - Right answer: 1 is missing, as it is when the editor writes "first". NOTES.md has "1st" match "first".
+   - What it did: no flags, while the faithful "the first thousand shillings" got one. "The 2nd hundred goats are free." also passes as "200 goats are free."
+4. **A translator is told that the English has changed when it hasn't.** This one is small.
+   - Input: a phrase's first rendering is sent and checked. An editor starts a next wording, and then drops it.
+   - Right answer: it's on the translators' list, as NOTES.md says, but with no claim that its English is different. The same words are still right.
+   - What it did: the badge said "English changed", and the form said "The English has changed since this was written. Bring it up to date."
+5. **Two slips in matching a required word.** These are small too.
+   - Input: with "can" required, "You can claim." comes back as "You can‘t claim.", or with a backtick or ´ for the apostrophe. With "ID" required, "Bring your ID." comes back as "Bring your IDs."
+   - Right answer: "can" is missing, as it is with "can't". "ID" isn't, since NOTES.md has a word match its plural.
+   - What it did: no flag for the first, and "Word missing" for the second.
+
+### For the owner to decide
+Each of these was seen, and could hurt someone, though it follows the rules as they're written.
+- **A web or postal address can make a phrase impossible to translate.** With "https://www.klip.go.ke/claims" on a line of its own, a rendering that kept it was refused with "Translate this sentence". So was one that kept "Kenya Re Plaza, Taifa Road, Nairobi." or "help.desk@klip.go.ke", or the whole of the explanation "M-Pesa Paybill 247247". The editor isn't warned when writing it.
+- **A checker can check English that the app has shown them, once it moves to another phrase.** A checker asked to see the original of "Premium". An editor then reworded that, and gave its old explanation to a new phrase, "Goat premium". The same checker was given that check, and the review had no warning that the English had been public.
+- **Setting the clock back does more than README.md says.** A next wording was put into use, the clock went back three hours, and an hour later the new entry was withdrawn with a note. Agents were told "The English changed", and got no note. With the clock set back, a revision's review also lost its warning that the English had been public, and a withdrawal's note was left off the translators' list.
+- **A retired phrase's rendering can't be withdrawn.** An editor who knows that it's wrong has to bring the phrase back first, which gives it to agents again.
+- **The history doesn't keep the English.** Once an explanation is changed, no screen shows what an old rendering was approved against.
+- **More changes that get no flag,** and that README.md doesn't name:
+  - "Your third goat is free" as "Your three goats are free", and "starts in the second season" as "lasts two seasons".
+  - "KSh 500 per goat" as "KSh 500 per camel", unless "goat" is a required word.
+  - "Five to ten thousand shillings" as "5 to 10,000 shillings".
+- **The order of numbers doesn't count, as README.md says, and that reaches dates and codes.** "05-10-2027" passes as "10-05-2027", and `*384*96#` as `*96*384#`.
+
 ## 2027-01-08, at 33a23e4
 
 ### What was tried
