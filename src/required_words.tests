@@ -1,8 +1,9 @@
 // The field where an editor chooses the required words.
 import calls { Seen }
-import test_tabs { css }
+import test_tabs { BrowserTab, css, role }
 import server/scenarios
 import ./main { play }
+import ./next_wordings { Wording }
 import ./phrases { Details }
 import ./premium { switch_shown }
 import ./team { Team }
@@ -45,5 +46,60 @@ test "a next wording gets the word that's typed, and a suggestion that's clicked
     tab.click(css("[role=option]", text: "payout"))
     tab.click("Send to translators")
     expect switch_shown(team).next.wording.required_words == ["pay", "payout"]
+  })
+}
+
+// Most of these words are inside one that comes before them.
+const nested = "another cannot not no payout pay out"
+
+type Form = new_phrase | phrase | new_next | next
+
+type Way = press_enter | leave | click | use_arrows
+
+// Returns the word that the editor asked for, which is "" if there's none.
+fn enter(tab: BrowserTab, way: Way, typed: Str, chosen: [Text]) -> Text {
+  tab.click(field)
+  tab.type(field, typed)
+  offered =
+    nested.words().list().filter(it => it.contains(typed.lower_ascii()) and not chosen.has(it))
+  match (way, offered.last()) {
+    (:click, some(word)) => {
+      tab.click(role(:option, word))
+      word
+    }
+    (:use_arrows, some(word)) => {
+      for _ in offered { tab.press_in(field, "down") }
+      tab.press_in(field, "enter")
+      word
+    }
+    else => {
+      tab.press_in(field, if way is :leave { "tab" } else { "enter" })
+      typed
+    }
+  }
+}
+
+test "every form has just the words that were typed or picked" with test_tabs {
+  (form, way) = (each(Form.all), each(Way.all))
+  play(() => {
+    team = Team().on_phrase(Details { term: "Payout", explanation: "We pay you." })
+    if form is :next {
+      team.edna.send(Server.next_wordings.start(team.phrase_id, Wording { explanation: "We pay." }))
+    }
+
+    tab = team.edna.open_tab(match form {
+      :new_phrase => "/phrases/new"
+      :phrase => "/phrases/{team.phrase_id}/edit"
+      :new_next => "/phrases/{team.phrase_id}/next/new"
+      :next => "/phrases/{team.phrase_id}/next/edit"
+    })
+
+    tab.type("Explanation", nested)
+    var chosen = List<Text>()
+    for typed in ["", "not", "not", "no", "pay", "payo", "Out", "no payout", "out", ""] {
+      word = enter(tab, way, typed, chosen)
+      if not word.is_empty() and not chosen.has(word) { chosen.push(word) }
+      expect tab.texts(css(".chip")) == chosen.map(it => "{it} ×")
+    }
   })
 }
