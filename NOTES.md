@@ -66,6 +66,7 @@
 - A whole figure keeps its leading zeros even when it's multiplied, so "05k" doesn't match "5k". A figure with a decimal point drops them.
 - A required word matches as a whole word, whatever its capitals, and in the singular or the plural. Only the likeliest irregular plurals are known, such as "calves", "oxen", "herdsmen" and "children".
 - Flags are worked out whenever the texts are shown. An approved rendering stays approved even if it now shows a flag.
+- Under "Required words", Enter adds just what was typed. A suggestion is added only if it's clicked, or reached with the arrow keys before Enter. A comma or a semicolon also ends a word.
 - A term is listed once, whatever its capitals, and each required word has to be in its explanation.
 - An editor whose explanation another phrase has is told that phrase's term. Twins that are already saved stay, and their other fields can be changed. A twin's explanation can be changed only to one that no other phrase has.
 - In telling twins apart, a figure's decimal point counts, and so do "%" and symbols such as "$". An apostrophe doesn't, and nor does the comma in "5,000".

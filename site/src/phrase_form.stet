@@ -117,16 +117,30 @@ view RequiredWordsField(explanation: Str, chosen: List<Text>, on.change: List<Te
   var search = ""
   live offered = words_in(explanation).filter(word => text_search.contains(word, @search))
 
+  // Enter takes a MultiSelect's first option, so that's always what was typed. Its value is no
+  // word's, or it would be left out once that word was chosen.
+  live typed = combobox.Option { value: "", label: @search.trim() }
+
   <div class="titled">
     <label for="required-words">"Required words"</label>
     <combobox.MultiSelect
       id="required-words"
       allows_custom={true}
       chosen={chosen.map(as_option)}
-      options={@offered.map(as_option)}
+      options={[@typed] + @offered.map(as_option)}
       on.search={@search = value}
-      on.change={on.change(value.map(option => option.value))}
-    />
+      on.change={on.change(words_of(value))}
+    >
+      view row(option) {
+        if not option.value.is_empty() {
+          {option.label}
+        } else if option.label.is_empty() {
+          <span class="muted">"Type a word, or choose one"</span>
+        } else {
+          "Add “{option.label}”"
+        }
+      }
+    </combobox.MultiSelect>
     <small class="muted">
       "The words that carry the meaning, such as “not” or “drought”. Press Enter after each."
     </small>
@@ -134,6 +148,15 @@ view RequiredWordsField(explanation: Str, chosen: List<Text>, on.change: List<Te
 }
 
 fn as_option(word: Text) -> combobox.Option { combobox.Option { value: word, label: word } }
+
+fn words_of(options: [combobox.Option]) -> List<Text> {
+  var words = List<Text>()
+  for option in options {
+    if not option.label.is_empty() and not words.has(option.label) { words.push(option.label) }
+  }
+
+  words
+}
 
 fn words_in(text: Str) -> List<Text> {
   var plain = text.lower_ascii(), found = List<Text>()
