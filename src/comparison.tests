@@ -213,6 +213,35 @@ test "a required word may still be one group of a telephone number" {
   expect flags("Call 0722 000 123.", ["0722"], "Call 0722-000-123.") == Flags {}
 }
 
+test "a date that changes is flagged whole" {
+  (sent, returned, missing, added) = each(
+    ("15.10.2027", "15.1.2027", "15.10.2027", "15.1.2027"),
+    ("15.10.27", "15.1.27", "15.10.27", "15.1.27"),
+    ("05-10-2027", "10-05-2027", "5.10.2027", "10.5.2027"),
+    ("15/10/2027", "15/10/2028", "15.10.2027", "15.10.2028"),
+  )
+
+  compared = compare("Sales close on {sent}.", [], "Sales close on {returned}.")
+  expect compared.flags == Flags { missing_numbers: [missing], added_numbers: [added] }
+  expect drawn(compared.original) == "Sales close on [missing: {sent}]."
+  expect drawn(compared.back) == "Sales close on [added: {returned}]."
+}
+
+test "a date may come back with other signs, and other figures aren't dates" {
+  for (sent, returned) in [
+    ("15.10.2027", "15/10/2027"),
+    ("31/01/2027", "31-1-2027"),
+    ("KSh 4.50", "KSh 4.5"),
+    ("2 1/2 months", "two and a half months"),
+    ("0722.000.123", "0722 000 123"),
+  ] {
+    expect flags(sent, [], returned) == Flags {}
+  }
+
+  expect flags("30/60/90 days", [], "30/60/90 months")
+    == Flags { changed_units: [change("90", "days", "months")] }
+}
+
 test "the M of M-Pesa isn't a million" {
   expect flags(
     "Pay KSh 500 by M-Pesa. The fund holds KSh 3m.",
