@@ -227,6 +227,35 @@ test "a date that changes is flagged whole" {
   expect drawn(compared.back) == "Sales close on [added: {returned}]."
 }
 
+data WrittenDate { day: u8, month: u8, year: u8, sign: u8, has_zeros: (Bool, Bool) }
+
+// With so few of each, two dates often differ only by a zero, or in their order.
+fn WrittenDate.meaning(self) -> (Int, Int, Str) {
+  years = ["01", "10", "27", "2010", "2027"]
+  ([1, 2, 10, 11, 12, 20, 31][@day % 7], [1, 2, 10, 11, 12][@month % 5], years[@year % 5])
+}
+
+fn WrittenDate.text(self) -> Text {
+  (day, month, year) = @meaning()
+  groups: List<Text> = [
+    day.zero_pad(if @has_zeros.0 { 2 } else { 1 }),
+    month.zero_pad(if @has_zeros.1 { 2 } else { 1 }),
+    year,
+  ]
+
+  groups.join([".", "/", "-", "\u{2011}"][@sign % 4])
+}
+
+test "a date is flagged just when it comes back as another" (sent: WrittenDate, form: WrittenDate) {
+  for choice in 0..7 * 5 * 5 {
+    returned = WrittenDate { ..form, day: u8(choice / 25), month: u8(choice / 5), year: u8(choice) }
+    found = flags("Pay by {sent.text()}.", [], "Pay by {returned.text()}.")
+    count = if sent.meaning() == returned.meaning() { 0 } else { 1 }
+    expect (found.missing_numbers.size, found.added_numbers.size) == (count, count)
+    expect found.changed_units.is_empty()
+  }
+}
+
 test "a date may come back with other signs, and other figures aren't dates" {
   for (sent, returned) in [
     ("15.10.2027", "15/10/2027"),

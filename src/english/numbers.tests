@@ -189,6 +189,56 @@ test "other groups of figures stay apart" {
 
 expect values("020 123 456 1,000 or 0.0123456789") == ["020", "123", "456", "1000", "0.0123456789"]
 
+test "a date is one number, whatever is beside it" (day: u8, month: u8, year: u16) {
+  digits = each(2, 4)
+  value = "{day % 31 + 1}.{month % 12 + 1}.{(Int(year) % 10.pow(digits)).zero_pad(digits)}"
+  for (sign, other) in [(".", "-"), ("/", "-"), ("-", "/")] {
+    written = value.replace(".", sign)
+    for before in ["", "on.", "(", "Zone 2 ", "two ", "1 / ", "1{other}", "{written}{other}"] {
+      for after in ["", ".", sign, " 24", "{other}24", " / 4", ", 500", " ½", " and a half"] {
+        expect values(before + written + after) == values(before) + [value] + values(after)
+      }
+    }
+
+    expect find("By {written}.") == [Number { value, unit: none, start: 3, end: 3 + written.size }]
+  }
+}
+
+test "groups that don't make a date are read as figures and fractions" {
+  for (text, read) in [
+    ("0.10.2027", "0.1 2027"),
+    ("32/10/2027", "32/10 2027"),
+    ("015-10-27", "015 10 27"),
+    ("15-0-2027", "15 0 2027"),
+    ("10/13/2027", "10/13 2027"),
+    ("15-010-27", "15 010 27"),
+    ("15-10-7", "15 10 7"),
+    ("15-10-027", "15 10 027"),
+    ("15-10-20277", "15 10 20277"),
+    ("2027-10-15", "2027 10 15"),
+    ("15.10/2027", "15.10/2027"),
+    ("15/10-2027", "15/10 2027"),
+    ("15 - 10 - 2027", "15 10 2027"),
+    ("15. 10. 2027", "15 10 2027"),
+    ("15--10--2027", "15 10 2027"),
+    ("1-5-10-20", "1 5 10 20"),
+    ("1/5/10/2027", "1/5 10/2027"),
+    ("10.10.10.10", "10.1 10.1"),
+    ("15.10.2027.1", "15.1 2027.1"),
+    ("5-10-12.5", "5 10 12.5"),
+    ("5-10-15,000", "5 10 15000"),
+    ("5-10-20k", "5 10 20000"),
+    ("0722 10-11-12", "0722101112"),
+  ] {
+    expect values(text).join(" ") == read
+  }
+}
+
+// A list of choices can look like a date.
+expect quantities("3/6/12 months, or KSh 5/10/20") == ["3.6.12 months", "5.10.20 shillings"]
+expect values("15/10/2027,500 or 15/10/2027.5") == ["15.10.2027", "500", "15.10.2027", "5"]
+expect values("2 1/2/27, ١٥/١٠/٢٠٢٧ million") == ["2", "1.2.27", "15.10.2027", "1000000"]
+
 const periods: [Str] = ["hour", "day", "week", "month", "season", "year"]
 
 // What may stand between a number and its unit.
@@ -326,7 +376,7 @@ expect quantities("a cow, a shilling, a monthly fee, a full payout, plan A").is_
 const vocabulary: [Str] = [
   "a", "and", "half", "one", "twenty", "third", "hundred", "thousand", "billion", "thousands", "7",
   "0.50", "1,000", "/", ".", ",", "½", "k", "no", "days", "/-", "KSh", "full", "year", "point",
-  "that", "1/2",
+  "that", "1/2", "-", "1.2.27",
 ]
 
 test "no digit is passed over, whatever is around it" (choices: List<u8>) {
