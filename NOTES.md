@@ -1,6 +1,7 @@
 # Notes
 
 ## Open questions
+- **Is "15.10.27" the same date as "15.10.2027"?** Only a zero before the day or month is said to make no difference, so today they're flagged as different.
 - **May an editor's note be public while its phrase is being checked?** A note that puts herders right says what the English means, so it would spoil the blind check. Today the notice stays and its note is hidden, just while a check of that phrase is open. A note that quotes the next wording is refused, or hidden if it's already saved.
 - **What should a notice say of an entry that an old revision took out?** Before renderings stayed in use, sending a revision took the entry out, and neither of the two reasons is true of that. Today it says "Taken out to be revised", with no note.
 - **Are the old notes fit for agents?** Those written before notices were meant for translators, and are now public too. A note can't be altered, so only retiring its phrase or approving another rendering takes it down.
@@ -43,6 +44,7 @@
 ### The comparison
 - Every number that's missing or added on the way back is flagged.
 - "Nothing is flagged" means that each number came back as many times as it was said, with the same known unit or with none on both sides.
+- A date in figures that comes back as any other date is flagged.
 - Every required word that doesn't come back is flagged.
 
 ### Approval
@@ -62,7 +64,9 @@
 - A sign for shillings before a number outranks a unit after it, so "KSh 500 goat cover" is in shillings. But "a month" and "half a year" are always periods, as in "500 KSh a month".
 - A sign for shillings straight after a number belongs to it and not to the next, unless the number has a sign already or the sign leads straight into another amount, as in "in 2027 KSh 500". One that's followed by a full stop and a space doesn't lead straight on. "A month", "twice" and "a fortnight" are never amounts. What may stand before any other unit may stand before the sign, as in "(500) KSh".
 - "½ a year", "1/2 a year", "a half a year" and "one half a year" are the same as "half a year".
-- Groups of figures that make exactly ten digits are one telephone number, if the first begins with 0 and has three digits or more, and one space, hyphen or full stop stands between each two. It matches only those ten digits, however they're grouped, and its flag shows them. It's never part of a fraction, so "0722 000 123 / 0733 000 456" is two of them.
+- Groups of figures that make exactly ten digits are one telephone number, if the first begins with 0 and has three digits or more, and one space, hyphen or full stop stands between each two. It matches only those ten digits, however they're grouped, and its flag shows them. It's never part of a fraction, so "0722 000 123 / 0733 000 456" is two of them. It takes no group from a date, so "0722 10-11-12" isn't one.
+- A date in figures is one number. It's exactly three groups, joined by two full stops, two slashes or two hyphens, with no spaces: a day from 1 to 31, a month from 1 to 12, and a year of two or four digits. It matches only a date with the same day, month and year, whichever sign joins them, and a zero before the day or month makes no difference.
+- A date's flag shows it with full stops, as in "5.10.2027". It's never multiplied or part of a fraction, but it has a unit as any number does, so "3/6/12 months" can't come back as weeks. Two digits that only begin a figure, as in "5-10-12.5", "5-10-15,000" or "5-10-20k", aren't a year.
 - A whole figure keeps its leading zeros even when it's multiplied, so "05k" doesn't match "5k". A figure with a decimal point drops them.
 - A required word matches as a whole word, whatever its capitals, and in the singular or the plural. Only the likeliest irregular plurals are known, such as "calves", "oxen", "herdsmen" and "children".
 - Flags are worked out whenever the texts are shown. An approved rendering stays approved even if it now shows a flag.

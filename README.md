@@ -31,6 +31,8 @@ No rule reads all English rightly, so an editor still has to read both texts. Th
 
 A whole figure of two or more digits that begins with 0, as in a telephone number, matches only those same digits. Groups that make ten such digits are one number, so "0722 000 123" matches "0722.000.123" and "0722000123", and not "0722 123 000".
 
+A date in figures is one number, so "15.10.2027" matches "15/10/2027" and no other date. It doesn't match one with its month in words, or with a year of another length, so it's flagged needlessly against "15 October 2027" and "15.10.27". A date with its year first, or two that run together as in "1-10-2027-5-10-2027", is read as separate numbers, whose order doesn't count.
+
 The letters k, m and bn multiply a figure only when they touch it, and the M of M-Pesa never does. A comma after "thousand", "million" or "billion" doesn't end a number that would have gone on without it, so "two thousand, five hundred" is 2,500 even where it was meant as a list.
 
 "Point" before a number in words is a decimal point, even in "the trigger point twenty percent". Some rarer forms match only the same wording, and are flagged needlessly against a plain figure: "two dozen", "2¼", "a million and a half", "5 hundred thousand" and "one hundred and twentieth". "Between five hundred and two thousand" is read as 502,000.

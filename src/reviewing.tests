@@ -300,3 +300,14 @@ test "a check isn't compared with an explanation that was written after it" {
     expect team.stage() is :outdated and team.review().case.compared is none
   })
 }
+
+test "an editor is shown the whole of a date that has changed" with test_tabs {
+  play(() => {
+    team = Team().on_phrase(Details { term: "Sales", explanation: "Sales close on 15.10.2027." })
+    team.translate()
+    team.turn_back("Sales close on 15/1/2027.")
+    tab = team.edna.open_tab("/review/{team.phrase_id}/{team.language_id}")
+    expect tab.texts(css(".passage mark")) == ["15.10.2027", "15/1/2027"]
+    expect tab.texts(css(".flags li")) == ["Number missing: 15.10.2027", "Number added: 15.1.2027"]
+  })
+}

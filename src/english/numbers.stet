@@ -2,7 +2,7 @@
 import unicode
 import ./number_words { Decimals, after_comma, scale, word_at }
 import ./tokens
-import ./tokens { is_figure, is_telephone }
+import ./tokens { is_date, is_figure, is_telephone }
 import ./units
 
 // `value` is the same however the number was written, so "5,000" and "five thousand" are both
@@ -16,7 +16,7 @@ data Reading { value: Text, unit: Text? = none, length: Int = 1 }
 data Mention { value: Text, unit: Text?, start: Int, end: Int }
 
 pub fn find(text: Str) -> List<Number> {
-  parts = tokens.split(text, joins_telephones: true)
+  parts = tokens.split(text, joins_groups: true)
 
   // A hyphen isn't a token, but "/-" needs its own, or "500/- 30 days" would have a fraction.
   var words: List<Text> =
@@ -78,10 +78,13 @@ fn begins_with(words: [Text], wanted: [Str]) -> Bool {
   true
 }
 
+// It's never multiplied, or part of a fraction.
+fn stands_alone(word: Str) -> Bool { is_telephone(word) or is_date(word) }
+
 // Reads a number with what may follow it, as in "2 and a half million" or "half a million".
 // `touches_next` says that nothing stands between the first two tokens.
 fn read_number(words: [Text], touches_next: Bool) -> Reading? {
-  if is_telephone(words[0]) { return Reading { value: words[0] } }
+  if stands_alone(words[0]) { return Reading { value: words[0] } }
 
   // Nothing adds to an ordinal, so "the first hundred days" has two numbers.
   if number_words.ordinal(words) is some(ordinal) {
@@ -178,7 +181,7 @@ fn fraction(words: [Text]) -> Reading? {
     return Reading { value: ratio(above, below), length: 1 }
   }
 
-  if is_figure(first) and second == "/" and is_figure(third) and not is_telephone(third) {
+  if is_figure(first) and second == "/" and is_figure(third) and not stands_alone(third) {
     return Reading { value: ratio(first, third), length: 3 }
   }
 

@@ -155,16 +155,34 @@ fn telephone_number(drawn: [(u8, u8)]) -> (Text, Text) {
   (digits, written)
 }
 
+// Short groups can happen to make a date, which is then read as one.
+fn has_date(text: Str) -> Bool {
+  plain = text.replace("\u{2011}", "-")
+  ['.', '-'].any(
+    sign => unicode.split_where(plain, c => not c.is_digit() and c != sign).any(run => {
+      [day, month, year] =
+        unicode.split_where(run, c => c == sign).filter(it => it != "") else return false
+      day.size <= 2
+        and month.size <= 2
+        and year.size is 2 | 4
+        and day.to_int() is some(1..=31)
+        and month.to_int() is some(1..=12)
+    })
+  )
+}
+
 test "a telephone number is its ten digits, however they're grouped and whatever is beside them" (
   drawn: [(u8, u8); 9],
 ) {
   (digits, written) = telephone_number(drawn)
   for before in ["", "Tel.", "(", "Zone 2 ", "24/", "{written} ", "{written}.", "{written} / "] {
     for after in ["", ".", " 24 hours", "-24", "/4", ", 500", " and a half", " ½", " million"] {
+      if has_date(before + written + after) { continue }
       expect values(before + written + after) == values(before) + [digits] + values(after)
     }
   }
 
+  if has_date(written) { return }
   expect find("Call {written}.")
     == [Number { value: digits, unit: none, start: 5, end: 5 + written.size }]
 }
@@ -175,7 +193,7 @@ test "other groups of figures stay apart" {
     "0722 000 1234",
     "7220 000 123",
     "07 22 00 01 23",
-    "08-01-2027 10",
+    "08 01 2027 10",
     "0722  000 123",
     "0722 - 000 123",
     "0722, 000 123",
@@ -194,8 +212,18 @@ test "a date is one number, whatever is beside it" (day: u8, month: u8, year: u1
   value = "{day % 31 + 1}.{month % 12 + 1}.{(Int(year) % 10.pow(digits)).zero_pad(digits)}"
   for (sign, other) in [(".", "-"), ("/", "-"), ("-", "/")] {
     written = value.replace(".", sign)
-    for before in ["", "on.", "(", "Zone 2 ", "two ", "1 / ", "1{other}", "{written}{other}"] {
-      for after in ["", ".", sign, " 24", "{other}24", " / 4", ", 500", " ½", " and a half"] {
+    for before in [
+      "",
+      "on.",
+      "(",
+      "Zone 2 ",
+      "007 ",
+      "two ",
+      "1 / ",
+      "1{other}",
+      "{written}{other}",
+    ] {
+      for after in ["", ".", sign, "’s", " 24", "{other}24", " / 4", ", 500", " ½", " and a half"] {
         expect values(before + written + after) == values(before) + [value] + values(after)
       }
     }
@@ -228,11 +256,13 @@ test "groups that don't make a date are read as figures and fractions" {
     ("5-10-12.5", "5 10 12.5"),
     ("5-10-15,000", "5 10 15000"),
     ("5-10-20k", "5 10 20000"),
-    ("0722 10-11-12", "0722101112"),
+    ("0722-10-11-12", "0722101112"),
   ] {
     expect values(text).join(" ") == read
   }
 }
+
+expect values("08-01-2027 10, 0722 10-11-12") == ["8.1.2027", "10", "0722", "10.11.12"]
 
 // A list of choices can look like a date.
 expect quantities("3/6/12 months, or KSh 5/10/20") == ["3.6.12 months", "5.10.20 shillings"]

@@ -6,12 +6,12 @@ import unicode
 pub data Token { text: Text, start: Int, end: Int }
 
 // Spaces and hyphens only separate tokens, so "twenty-one" is the same as "twenty one".
-// With `joins_telephones`, the groups of "0722 000 123" are one token.
-pub fn split(text: Str, joins_telephones: Bool = false) -> List<Token> {
+// With `joins_groups`, "0722 000 123" is one token, and so is "15/10/2027".
+pub fn split(text: Str, joins_groups: Bool = false) -> List<Token> {
   var tokens = List<Token>(), start = 0
   while first_char(text[start..]) is some(first) {
-    telephone = if joins_telephones { telephone_at(text, start) } else { none }
-    token = telephone else token_at(text, start, first)
+    joined = if joins_groups { telephone_at(text, start) else date_at(text, start) } else { none }
+    token = joined else token_at(text, start, first)
     start = token.end
     if not is_separator(first) { tokens.push(token) }
   }
@@ -42,7 +42,8 @@ pub fn is_telephone(word: Str) -> Bool {
   word.size == telephone_digits and word.starts_with("0") and not word.has('.')
 }
 
-// Its first group begins with 0 and has three digits or more, so that "08-01-2027 10" isn't one.
+// Its first group begins with 0 and has three digits or more, so that "08 01 2027 10" isn't one.
+// It takes nothing from a date, or "007 1.11.2027" would be the same as "007 11.1.2027".
 fn telephone_at(text: Str, start: Int) -> Token? {
   first = leading_digits(text[start..])
   var digits = plain_figure(first), end = start + first.size
@@ -52,7 +53,7 @@ fn telephone_at(text: Str, start: Int) -> Token? {
     if not (joint == '.' or is_hyphen(joint) or is_space_in_line(joint)) { return none }
     end += "{joint}".size
     group = leading_digits(text[end..])
-    if group.is_empty() { return none }
+    if group.is_empty() or date_at(text, end) is not none { return none }
     digits.add(plain_figure(group))
     end += group.size
   }
@@ -60,6 +61,47 @@ fn telephone_at(text: Str, start: Int) -> Token? {
   // The 1 of "020 123 456 1,000" isn't a group.
   if digits.size > telephone_digits or begins_with_thousands(text[end..]) { return none }
   Token { text: digits, start, end }
+}
+
+pub fn is_date(word: Str) -> Bool { word.bytes.count(byte => byte == '.') == 2 }
+
+// Its text is as in "5.10.2027", whichever sign joins its groups.
+fn date_at(text: Str, start: Int) -> Token? {
+  (day, after_day) = try group_up_to(31, text[start..])
+  sign = try first_char(after_day)
+  if not (sign is '.' | '/' or is_hyphen(sign)) { return none }
+  (month, after_month) = try group_up_to(12, try past_sign(after_day, sign))
+  (year, rest) = unicode.split_prefix_where(try past_sign(after_month, sign), is_digit)
+  end = text.size - rest.size
+  is_year = year.char_count() == 4 or (year.char_count() == 2 and not goes_on(text, end))
+  if not is_year or has_fourth_group(text[..start], rest, sign) { return none }
+  Token { text: "{day}.{month}.{plain_figure(year)}", start, end }
+}
+
+// Reads one or two digits that make a number from 1 to `highest`, and gives what follows them.
+fn group_up_to(highest: Int, text: Str) -> (Int, Str)? {
+  (group, rest) = unicode.split_prefix_where(text, is_digit)
+  value = try plain_figure(group).to_int()
+  if group.char_count() <= 2 and 1 <= value <= highest { (value, rest) } else { none }
+}
+
+fn is_same_sign(c: Char, sign: Char) -> Bool { c == sign or (is_hyphen(c) and is_hyphen(sign)) }
+
+fn past_sign(text: Str, sign: Char) -> Str? {
+  first = try first_char(text)
+  if is_same_sign(first, sign) { text["{first}".size..] } else { none }
+}
+
+// Whether the digits before `at` only begin a figure, as in "12.5", "15,000" or "20k".
+fn goes_on(text: Str, at: Int) -> Bool {
+  (letters, _) = unicode.split_prefix_where(text[at..], unicode.is_letter)
+  figure_end(text, at) > at or plain_word(letters) is "k" | "m" | "bn"
+}
+
+fn has_fourth_group(before: Str, after: Str, sign: Char) -> Bool {
+  (earlier, signs) = unicode.split_suffix_where(before, c => is_same_sign(c, sign))
+  (signs.char_count() == 1 and not unicode.split_suffix_where(earlier, is_digit).1.is_empty())
+    or (past_sign(after, sign) is some(rest) and not leading_digits(rest).is_empty())
 }
 
 fn first_char(text: Str) -> Char? {

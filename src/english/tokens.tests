@@ -9,7 +9,7 @@ expect texts("'٣٠ days'") == ["'", "30", "days", "'"]
 
 test "tokens come in order, and leave out nothing but separators" (text: Text) {
   var position = 0
-  for token in split(text, joins_telephones: each(false, true)) {
+  for token in split(text, joins_groups: each(false, true)) {
     expect position <= token.start < token.end
     expect unicode.trim_where(text[position..token.start], is_separator).is_empty()
     position = token.end

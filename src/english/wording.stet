@@ -121,7 +121,7 @@ fn is_space_or_punctuation(c: Char) -> Bool {
 // groups.
 fn figures(text: Str) -> List<Text> {
   apart = tokens.split(text).map(token => token.text).filter(word => tokens.is_figure(word))
-  tokens.split(apart.join(" "), joins_telephones: true).map(token => token.text)
+  tokens.split(apart.join(" "), joins_groups: true).map(token => token.text)
 }
 
 fn is_sign(token: tokens.Token) -> Bool {
