@@ -3,7 +3,10 @@ import test_tabs { css, open_tab }
 import server/scenarios { wait }
 import ./main { play }
 import ./phrases { Details }
-import ./premium { at_650, in_somali, premium_teams, unalipa_650, utalipa, whole_herd }
+import ./premium {
+  at_500, at_650, drop_next, in_somali, premium_teams, start_next, unalipa_650, use_next, utalipa,
+  whole_herd,
+}
 
 with scenarios
 
@@ -71,5 +74,59 @@ test "the editor is told who can read the note, and the agent is told when it's 
     swahili.turn_back()
     wait(2m)
     expect tab.texts(css(".notices .note")) == [whole_herd]
+  })
+}
+
+const old_price = "Tell herders it is KSh 500 a goat, not a herd."
+const changed_since = "The English has changed since."
+
+test "a notice stops giving its note once a next wording is in use, but not if that's dropped"
+    with test_tabs {
+  is_dropped = each(false, true)
+  play(() => {
+    (swahili, somali) = premium_teams()
+    swahili.withdraw(old_price)
+    start_next(swahili)
+    somali.publish("Waxaad bixisaa KSh 650 ri kasta.")
+    address = "/?language={swahili.language_id}"
+    expect open_tab(address).texts(css(".notices .note")) == [old_price]
+    wait(24h)
+    if is_dropped { drop_next(swahili) } else { use_next(swahili) }
+    for tab in [open_tab(address, browser: "agent"), swahili.edna.open_tab(address)] {
+      for is_printing in [false, true] {
+        tab.set_printing(is_printing)
+        expect tab.texts(css(".notices p")) == [
+          "Withdrawn by an editor · Mar 1, 2027",
+          if is_dropped { old_price } else { changed_since },
+        ]
+        expect tab.screen().contains("KSh 500") == is_dropped
+      }
+    }
+
+    for history in [swahili.review().history, swahili.worksheet().history] {
+      expect history.any(event => event.words == old_price)
+    }
+  })
+}
+
+test "an edit to the explanation takes a notice's note away for good, and no other edit does"
+    with test_tabs {
+  play(() => {
+    (swahili, _) = premium_teams()
+    swahili.withdraw(old_price)
+    swahili.edit_phrase(it => { it.term = "Contribution" })
+    swahili.edit_phrase(it => { it.required_words = ["pay"] })
+    tab = open_tab("/?language={swahili.language_id}")
+    expect tab.texts(css(".notices .note")) == [old_price]
+    for explanation in [at_650, at_500] {
+      swahili.edit_phrase(it => { it.explanation = explanation })
+      tab.reload()
+      expect tab.texts(css(".notices .note")) == [changed_since]
+    }
+
+    swahili.publish(utalipa)
+    swahili.withdraw("Use the coastal word for goat.")
+    tab.reload()
+    expect tab.texts(css(".notices .note")) == ["Use the coastal word for goat."]
   })
 }
