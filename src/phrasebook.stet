@@ -101,6 +101,20 @@ export query read(user: User?, db: State, language_id: Text?) -> Book by anyone 
     }
   }
 
+  // No note is about an explanation that's no longer in use.
+  claim if succeeds {
+    every notice in result.notices {
+      if notice.reason is :withdrawn(some(note)) {
+        any id: Text {
+          db.renderings.row(id) is some(row)
+            and row.phrase_id == notice.phrase_id
+            and row.return_note() == note
+            and db.phrases.row(row.phrase_id)?.edition == row.edition
+        }
+      }
+    }
+  }
+
   // No note can spoil a blind check.
   claim if succeeds {
     every notice in result.notices {

@@ -211,6 +211,23 @@ pub State is saved_state.Stored {
     rewording = tx.keeps_rule("no rendering outlives a change to its explanation", none_are_left)
     proved require rewording
 
+    // This is how a notice can tell that the English has changed, even if the old words are back.
+    are_numbered = phrases.all_changes(before.phrases, (_, old_row, new_row) => {
+      was = old_row else return true
+      new_row is some(now) and now.edition >= was.edition
+    })
+      and originals.all_changes(before.originals, (id, old_row, new_row) => {
+        explanation_in(old_row, id) == explanation_in(new_row, id)
+          or before.phrases.get(id) is none
+          or before.phrases.get(id)?.edition != phrases.get(id)?.edition
+      })
+
+    numbering = tx.keeps_rule(
+      "a new explanation in use has a later edition, and no edition comes back",
+      are_numbered,
+    )
+    proved require numbering
+
     // Twins that were saved before this rule stay, until one's explanation is changed. A next
     // wording was tested when it was written.
     are_unique = originals.all_changes(before.originals, (id, old_row, new_row) => {

@@ -245,12 +245,22 @@ test "people translate and check only in their own languages, and no retired phr
 
 test "no rendering outlives a change to its explanation" {
   spared = each("", "open", "checked", "approved")
-  expect spared.is_empty() == is_allowed("edna", :editor, db => {
-    explain(edit db, "You pay 600.")
-    for id in ["open", "checked", "approved"] {
-      if id != spared { end(edit db, id, "edna", :outdated) }
-    }
-  })
+  expect spared.is_empty()
+    == is_allowed("edna", :editor, db => { reword(edit db, "You pay 600.", spared: spared) })
+}
+
+fn reword(edit db: State, explanation: Text, edition: Int = 2, spared: Str = "") {
+  explain(edit db, explanation)
+  _ = db.phrases.update("phrase", phrase => { phrase.edition = edition })
+  for id in ["open", "checked", "approved"] {
+    if id != spared { end(edit db, id, "edna", :outdated) }
+  }
+}
+
+test "a new explanation in use has a later edition, and no edition comes back" {
+  edition = each(0, 1, 2)
+  expect is_allowed("edna", :editor, db => reword(edit db, "You pay 600.", edition: edition))
+    == (edition == 2)
 }
 
 // Gives the phrase a next wording, or changes it.
