@@ -28,6 +28,7 @@
 - An agent gets a notice for just those phrases, not retired, that once had an entry in that language and have none now. No phrase has both a notice and an entry there.
 - A notice is about the last entry that left. It gives the term, the day and the reason, and never the old rendering.
 - The only note that's ever public is the one with which an editor returned a rendering in use.
+- No notice gives a note about an explanation that's no longer in use.
 
 ### The blind check
 - A phrase's original is hidden from checkers and the public while any of its checks is open, in any language and of either wording. English that was public is hidden again when a check opens.
@@ -90,7 +91,8 @@
 - A signed-in checker sees a public original only by asking for it, and then can't check that phrase again. One who has stepped aside from it, or could read it in an earlier role, needn't ask.
 - A ready rendering's checker isn't offered the original on their sheet, since there's nothing to compare yet. They can ask in the phrasebook for the one in use.
 - An editor can return a rendering at any stage, which calls off its check or takes it out of the phrasebook. If there's one in use and one in the works, the other stays.
-- A notice whose note is hidden says so. Translators and editors always get the note.
+- A notice whose note is hidden says so. It's never hidden from translators and editors.
+- Once the explanation in use has changed since a withdrawal, by an edit or by a next wording, the notice says "The English has changed since." in place of its note, to every reader. That's for good, even if the old words are put back. Translators and editors still find the note outside the phrasebook.
 - The phrasebook folds each original away until it's asked for, and leaves it off a printout.
 - While a phrase is waiting for a checker, they don't find it in the phrasebook in any language, as an entry or as a notice.
 - Notices stand above the entries, under "Don't use for now", in the order of their terms. The search finds them by term alone, and they're on the printout with their notes.

@@ -4,7 +4,7 @@ A livestock insurer's phrasebook. An editor explains a term such as "waiting per
 
 A rendering stays in use while its revision is checked and reviewed. To prepare a season ahead, an editor opens the phrase and chooses "Start a next wording". Its renderings wait as ready, and "Put into use" then changes every language in one step.
 
-When a phrase loses its entry in a language, agents find a notice above the entries, under "Don't use for now". It says when and why, with the editor's note if it was withdrawn. That note is hidden while the phrase is being checked.
+When a phrase loses its entry in a language, agents find a notice above the entries, under "Don't use for now". It says when and why, with the editor's note if it was withdrawn. That note is hidden while the phrase is being checked, and gives way to "The English has changed since." once the explanation in use changes.
 
 NOTES.md has the rules, and the open questions.
 

@@ -238,6 +238,7 @@ fn Model.use(edit self, take wording: Wording) {
     }
 
     edit shelf = @shelves[Int(tongue)]
+    if shelf.lost is some(:withdrawn(_)) { shelf.lost = :withdrawn_then_reworded }
     shelf.last_ended = if shelf.latest.wording == wording.number
         and shelf.latest.stage is :returned {
       shelf.latest

@@ -7,9 +7,10 @@ import ./phrasebook
 import ./rendering { Rendering }
 import ./state { State }
 
-// The editor's `note` is none if it's hidden from the reader. Only an old release took an entry out
-// to be `revised`, as soon as its revision was sent.
-pub type Reason = withdrawn(note: Text?) | reworded | revised
+// The editor's `note` is none if it's hidden from the reader. Nobody gets it once the explanation
+// has changed, since it may give an old price. Only an old release took an entry out to be
+// `revised`, as soon as its revision was sent.
+pub type Reason = withdrawn(note: Text?) | withdrawn_then_reworded | reworded | revised
 
 pub data Notice { key phrase_id: Text, term: Text, left_at: Moment, reason: Reason }
 
@@ -61,8 +62,11 @@ pub spec fn is_as_saved(db: State, user: User?, notice: Notice, language_id: Tex
       and row.ending is some(ending)
       and notice.left_at == ending.signed.at
       and match notice.reason {
-        :withdrawn(note) =>
-          ending.cause is :returned(_) and note == access.visible_note(db, user, row)
+        :withdrawn(note) => ending.cause is :returned(_)
+          and db.phrases.row(row.phrase_id)?.edition == row.edition
+          and note == access.visible_note(db, user, row)
+        :withdrawn_then_reworded =>
+          ending.cause is :returned(_) and db.phrases.row(row.phrase_id)?.edition != row.edition
         :reworded => ending.cause is :outdated | :set_aside
         :revised => ending.cause is :replaced
       }
@@ -123,6 +127,7 @@ fn find(db: State, user: User?, phrase_id: Text, language_id: Text) -> Notice? {
     term: phrase.term,
     left_at: ending.signed.at,
     reason: match ending.cause {
+      :returned(_) if row.edition != phrase.edition => :withdrawn_then_reworded
       :returned(_) => :withdrawn(access.visible_note(db, user, row))
       :outdated | :set_aside => :reworded
       :replaced => :revised

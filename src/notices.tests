@@ -88,16 +88,22 @@ test "putting a wording into use leaves a notice only where a language wasn't re
   })
 }
 
-test "a withdrawal's notice keeps its day and its note, whatever is returned or reworded later" {
+test "a withdrawal's notice keeps its day, and its note until the English is changed" {
   play(() => {
-    (swahili, _) = swahili_is_ready()
+    (swahili, somali) = swahili_is_ready()
     swahili.withdraw(whole_herd)
     wait(24h)
     swahili.send_back()
     expect agent_is_told(swahili, :withdrawn(whole_herd))
     use_next(swahili)
     swahili.edit_phrase(it => { it.explanation = at_500 })
-    expect agent_is_told(swahili, :withdrawn(whole_herd))
+    expect agent_is_told(swahili, :withdrawn_then_reworded)
+
+    // There's no note left to hide from a checker, or while a check is open.
+    somali.translate(in_somali)
+    for reader in [anonymous(), copy swahili.chege, copy swahili.tito, copy swahili.edna] {
+      expect notices_for(swahili, reader) == [("Premium", 1, :withdrawn_then_reworded)]
+    }
   })
 }
 
@@ -228,7 +234,7 @@ test "a note that agents would read is refused if it quotes the next wording" {
   })
 }
 
-test "a note that a later next wording is taken from is hidden until that's put into use" {
+test "a note that a later next wording is taken from is hidden while there's that wording" {
   play(() => {
     (swahili, somali) = premium_teams()
     note = "It's too low. {at_650}"
@@ -237,8 +243,12 @@ test "a note that a later next wording is taken from is hidden until that's put 
     start_next(swahili, each(Text(at_650), two_sentences))
     expect agent_is_told(swahili, :withdrawn(none))
       and agent_is_told(somali, :withdrawn(whole_herd))
-    use_next(swahili)
-    expect agent_is_told(swahili, :withdrawn(note))
+    is_dropped = each(false, true)
+    if is_dropped { drop_next(swahili) } else { use_next(swahili) }
+    expect agent_is_told(
+      swahili,
+      if is_dropped { :withdrawn(note) } else { :withdrawn_then_reworded },
+    )
   })
 }
 

@@ -93,6 +93,7 @@ view Notices(notices: List<Notice>) {
               :withdrawn(none) => <p class="note muted">
                 "The editor's note is hidden for now, since it could give the English away."
               </p>
+              :withdrawn_then_reworded => <p class="note muted">"The English has changed since."</p>
               :reworded | :revised => {}
             }
           </li>
@@ -103,7 +104,7 @@ view Notices(notices: List<Notice>) {
 }
 
 table label(reason: Reason) -> Str {
-  :withdrawn(_) => "Withdrawn by an editor"
+  :withdrawn(_) or :withdrawn_then_reworded => "Withdrawn by an editor"
   :reworded     => "The English changed"
   :revised      => "Taken out to be revised"
 }
