@@ -1,10 +1,12 @@
 // Spaces at the ends of a text are no change to it.
 import test_tabs { css }
 import server/scenarios { anonymous }
+import ../share/spaces
 import ./main { play }
+import ./next_wordings { Wording }
 import ./premium {
-  at_500, at_650, notices_for, premium_teams, public_gets_500, start_next, swahili_is_ready,
-  unalipa,
+  at_500, at_650, change_next, notices_for, premium_teams, public_gets_500, start_next,
+  swahili_is_ready, switch_shown, unalipa, unalipa_650, utalipa,
 }
 import ./team { waiting_checks }
 
@@ -48,5 +50,60 @@ test "a no-break space makes neither a revision nor a next wording" {
     expect waiting_checks(swahili.chege).is_empty()
     expect start_next(swahili, "{at_500}\u{a0}") fails e
       and e.message == "That's the explanation that's in use."
+  })
+}
+
+const kinds: [Str] = [
+  " ", "\t", "\n", "\r\n", "\u{b}", "\u{85}", "\u{a0}", "\u{2007}", "\u{2009}", "\u{200b}",
+  "\u{2028}", "\u{202f}", "\u{3000}", "\u{feff}",
+]
+
+type Choices = List<u8> where it.size <= 4
+data Padding { before: Choices, after: Choices }
+
+fn Padding.around(self, text: Str) -> Text { spelled(@before) + text + spelled(@after) }
+
+fn spelled(choices: Choices) -> Text { choices.map(it => kinds[it % kinds.size]).join("") }
+
+test "two texts are the same just when they differ only by spaces at their ends" (
+  one: Padding,
+  other: Padding,
+) {
+  texts = ["Pay 5 now.", "Pay 5 now", "pay 5 now.", "Pay  5 now.", "Pay\u{a0}5 now.", ".Pay 5 now."]
+  for first in texts {
+    for second in texts {
+      expect spaces.is_same_inside(one.around(first), other.around(second)) == (first == second)
+    }
+  }
+}
+
+test "no form takes spaces at the ends for a change, whether they're added or taken away" {
+  all_kinds = kinds.join("")
+  (saved, typed) = each(("", Text(all_kinds)), (Text(all_kinds), ""))
+  play(() => {
+    (team, _) = premium_teams()
+    explanation = "{saved}You pay KSh 600 for each goat.{saved}"
+    again = "{typed}You pay KSh 600 for each goat.{typed}"
+    team.edit_phrase(it => { it.explanation = explanation })
+    team.publish("{saved}{unalipa}{saved}")
+    team.translate("{saved}{utalipa}{saved}")
+    team.edit_phrase(it => { it.explanation = again })
+    for words in [unalipa, utalipa] {
+      expect team.translate("{typed}{words}{typed}") fails e and e.kind is :invalid
+    }
+
+    expect start_next(team, again) fails e and e.kind is :invalid
+    expect team.stage() is :in_check and notices_for(team, anonymous()).is_empty()
+
+    start_next(team, "{saved}{at_650}{saved}")
+    team.publish("{saved}{unalipa_650}{saved}")
+    team.edit_phrase(it => { it.explanation = again })
+    change_next(team, it => {
+      it = Wording { explanation: "{typed}{at_650}{typed}", guidance: "Soon." }
+    })
+
+    expect change_next(team, it => { it.explanation = again }) fails e and e.kind is :invalid
+    expect team.translate("{typed}{unalipa_650}{typed}") fails e and e.kind is :invalid
+    expect team.stage() is :ready and switch_shown(team).next.wording.guidance == "Soon."
   })
 }

@@ -5,6 +5,7 @@ import server/private_rows { Private }
 import server/saved_state
 import server/store
 import ../share/roles { Role }
+import ../share/spaces
 import ./comparison
 import ./english/wording
 import ./phrase { Milestone, Original, Phrase }
@@ -274,6 +275,16 @@ pub State is saved_state.Stored {
       causes_are_true,
     )
     proved require ending
+
+    spare_renderings = renderings.all_changes(before.renderings, (_, _, new_row) => {
+      row = new_row else return true
+      row.ending?.cause is not some(:outdated | :set_aside)
+        or not is_only_respaced(before, after, row.phrase_id, row.edition)
+    })
+
+    spacing =
+      tx.keeps_rule("spaces at the ends of an explanation never end a rendering", spare_renderings)
+    proved require spacing
   }
 }
 
@@ -303,6 +314,19 @@ fn is_reworded(before: State, after: State, phrase_id: Text, edition: Int) -> Bo
   (was.has_edition(edition) and not now.has_edition(edition))
     or before.original_of(phrase_id, edition)?.explanation
       != after.original_of(phrase_id, edition)?.explanation
+}
+
+// Whether translators now work from that edition's explanation, apart from spaces at its ends. A
+// next wording that's dropped has nothing in its place.
+fn is_only_respaced(before: State, after: State, phrase_id: Text, edition: Int) -> Bool {
+  now = after.phrases.get(phrase_id) else return false
+  if now.next_edition is none and before.phrases.get(phrase_id)?.next_edition == edition {
+    return false
+  }
+
+  before.original_of(phrase_id, edition) is some(was)
+    and after.original_of(phrase_id, now.wanted_edition()) is some(wanted)
+    and spaces.is_same_inside(was.explanation, wanted.explanation)
 }
 
 // Whether each of the phrase's wordings has kept its explanation, or has no renderings left.

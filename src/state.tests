@@ -263,6 +263,24 @@ test "a new explanation in use has a later edition, and no edition comes back" {
     == (edition == 2)
 }
 
+test "spaces at the ends of an explanation never end a rendering" {
+  (end_of_text, is_change) = each((" ", false), ("\u{a0}\n", false), (" Now.", true))
+  expect is_allowed("edna", :editor, db => reword(edit db, "You pay 500.{end_of_text}"))
+    == is_change
+  expect is_change == is_allowed("edna", :editor, db => {
+    prepare(edit db, "You pay 500.{end_of_text}")
+    end(edit db, "open", "edna", :set_aside)
+  })
+
+  var db = sample_state()
+  prepare(edit db, "You pay 650.")
+  send_next(edit db, "new")
+  expect is_change == is_allowed_from(db, "edna", :editor, it => {
+    prepare(edit it, "You pay 650.{end_of_text}", edition: 3)
+    end(edit it, "new", "edna", :set_aside)
+  })
+}
+
 // Gives the phrase a next wording, or changes it.
 fn prepare(edit db: State, explanation: Text, edition: Int = 2) {
   _ = db.phrases.update("phrase", phrase => { phrase.next_edition = edition })
