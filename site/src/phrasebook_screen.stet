@@ -105,8 +105,8 @@ view Notices(notices: List<Notice>) {
 
 table label(reason: Reason) -> Str {
   :withdrawn(_) or :withdrawn_then_reworded => "Withdrawn by an editor"
-  :reworded     => "The English changed"
-  :revised      => "Taken out to be revised"
+  :reworded                                 => "The English changed"
+  :revised                                  => "Taken out to be revised"
 }
 
 view Chapter(topic: Topic, entries: List<Entry>) {
