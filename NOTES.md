@@ -53,6 +53,7 @@
 - A flagged rendering may be approved, but only with a written reason.
 - A rendering that's changed needs a new check and a new approval.
 - When an explanation is changed, each of its renderings ends, whether it's in use or in the works. Starting a next wording ends those in the works, and dropping one ends its own for good.
+- Spaces at the ends of an explanation, in use or next, are no change to it, and never end a rendering.
 - An editor decides only on the texts that were on their screen.
 - A rendering is never returned without a note. It ends in no other way, unless it's replaced, its explanation is changed or dropped, or it's in the works when a next wording is started.
 - Nobody can alter or erase a rendering, a check, an approval or a note once it's been handed in, or sign one with someone else's name.
@@ -80,7 +81,8 @@
 - A returned revision stays on the translators' list, with its note, until one of them sends another or keeps the words in use. Keeping them needs no check, and goes in the history. It isn't offered while there's a next wording.
 - If the rendering in use is returned while another is in the works, its note is on the translators' list too.
 - An editor is warned before starting a next wording or changing its explanation, and is shown which languages will lose their entry before putting it into use. That's refused if those languages have changed since, or any part of the wording has, even its note. Dropping is refused if the wording has changed.
-- Any change but spaces at its ends makes a next wording differ from the explanation in use.
+- Any change but spaces at its ends makes a next wording differ from the explanation in use. One that's already saved and doesn't differ can be changed or dropped, but not put into use.
+- Spaces at the ends of a text include new lines, and no-break and zero-width spaces. A save that changes only those in an explanation brings no warning, keeps the explanation as it was, and saves the other fields.
 - When a next wording is put into use, its renderings that aren't ready carry on where they are, and enter the phrasebook once approved.
 - When a next wording is dropped, a language with a rendering in use has nothing left to do, even if a revision had been returned before. Any other is on the translators' list.
 - Changing a phrase's term, topic, required words or note, or its next wording's required words or note, leaves its renderings where they are.

@@ -44,6 +44,7 @@ claim never uses access.visible_original except [
   phrases.update,
   next_wordings.start,
   next_wordings.change,
+  next_wordings.put_into_use,
   reviewing.queue,
   reviewing.one,
   reviewing.in_use,

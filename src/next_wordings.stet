@@ -1,9 +1,8 @@
 // Preparing a phrase's next wording while the one in use stays, which is the editors' work.
 import calls { Edit, Seen }
 import server/backend { Tx, User }
-import server/private_rows
 import server/private_rows { Private }
-import server/store
+import ../share/spaces
 import ./access
 import ./comparison
 import ./languages
@@ -12,6 +11,7 @@ import ./marking { Piece }
 import ./phrase { Explanation, Guidance, Milestone, Move, Original, Phrase, RequiredWords }
 import ./phrasebook
 import ./phrases
+import ./phrases { explanation_in }
 import ./progress
 import ./progress { Event }
 import ./rendering { Signature }
@@ -30,11 +30,6 @@ fn Wording.original(self) -> Original {
 
 // A phrase's next wording, as an editor sees it.
 pub data Next { phrase_id: Text, edition: Int, wording: Wording }
-
-// The proofs of `State.rules` have to be told which explanation each change has saved.
-spec fn explanation_in(saved: store.Table<Text, Private<Original>>, id: Text) -> Text? {
-  saved.row(id)?.read(private_rows.read_as(id))?.explanation
-}
 
 fn find(db: State, user: User, phrase_id: Text) -> Next? {
   claim if result is some(next) {
@@ -116,7 +111,11 @@ export mutation change(
   access.permit(user, :editing)
   phrase = access.phrase(db, id)
   saved = find(db, user, id) else fail calls.invalid(has_none)
-  written = edited.over(saved.wording)
+  var written = edited.over(saved.wording)
+  if spaces.is_same_inside(written.explanation, saved.wording.explanation) {
+    written.explanation = saved.wording.explanation
+  }
+
   if written == saved.wording { return written }
   phrases.check_required_words(written.original())
   var edition = saved.edition
@@ -157,6 +156,8 @@ export mutation drop(user: User, edit db: State, edit tx: Tx, seen: Seen<Next>) 
 export mutation put_into_use(user: User, edit db: State, edit tx: Tx, seen: Seen<Switch>) {
   spec shown = seen.value.next
 
+  claim before access.visible_original() { access.is_writer(user) }
+
   // What goes into use is the saved next wording, and it's the one that the editor was shown.
   claim if succeeds {
     access.visible_next(old db, user, shown.phrase_id) == shown.wording.original()
@@ -183,6 +184,12 @@ export mutation put_into_use(user: User, edit db: State, edit tx: Tx, seen: Seen
   id = seen.value.next.phrase_id
   next = find(db, user, id) else fail calls.invalid(has_none)
   seen.check_unchanged(Switch(db, next))
+
+  // An earlier release accepted one that only added a no-break space.
+  if is_in_use(db, user, id, next.wording.explanation) {
+    fail calls.invalid("This next wording is the explanation that's in use. Change it or drop it.")
+  }
+
   phrase = access.phrase(db, id)
   phrases.end_edition(edit db, tx, id, phrase.edition, :set_aside)
   db.phrases.put(id, Phrase { ..phrase, edition: next.edition, next_edition: none })
@@ -198,11 +205,15 @@ fn check_is_new(db: State, user: User, id: Text, explanation: Str) {
       and state.is_alone_in(db.next_originals, id, explanation)
   }
 
-  if explanation.trim() == access.original(db, user, id).explanation.trim() {
+  if is_in_use(db, user, id, explanation) {
     fail calls.invalid("That's the explanation that's in use.", field: "explanation")
   }
 
   phrases.check_has_no_twin(db, user, id, explanation)
+}
+
+fn is_in_use(db: State, user: User, id: Text, explanation: Str) -> Bool {
+  spaces.is_same_inside(explanation, access.original(db, user, id).explanation)
 }
 
 fn record(edit db: State, edit tx: Tx, phrase_id: Text, move: Move, edition: Int) {

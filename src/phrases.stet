@@ -2,7 +2,10 @@
 import calls { Edit }
 import unicode
 import server/backend { Staff, Tx, User }
+import server/private_rows
 import server/private_rows { Private }
+import server/store
+import ../share/spaces
 import ../share/stages { Status }
 import ../share/topics { Topic }
 import ./access
@@ -37,6 +40,11 @@ pub data ShownPhrase {
   is_retired: Bool,
   has_next: Bool,
   stages: List<LanguageStage>,
+}
+
+// The proofs of `State.rules` have to be told which explanation each change has saved.
+pub spec fn explanation_in(saved: store.Table<Text, Private<Original>>, id: Text) -> Text? {
+  saved.row(id)?.read(private_rows.read_as(id))?.explanation
 }
 
 fn details(db: State, user: User, id: Str) -> Details {
@@ -95,7 +103,11 @@ export mutation update(
 
   access.permit(user, :editing)
   saved = details(db, user, id)
-  written = change.over(saved)
+  var written = change.over(saved)
+  if spaces.is_same_inside(written.explanation, saved.explanation) {
+    written.explanation = saved.explanation
+  }
+
   check_details(db, id, written)
   var phrase = Phrase { ..access.phrase(db, id), term: written.term, topic: written.topic }
   if written.explanation != saved.explanation {
@@ -107,12 +119,15 @@ export mutation update(
     }
 
     check_has_no_twin(db, user, id, written.explanation)
+    prove not spaces.is_same_inside(saved.explanation, written.explanation)
     end_edition(edit db, tx, id, phrase.edition, :outdated)
     phrase.edition = phrase.unused_edition()
   }
 
   db.phrases.put(id, phrase)
   db.originals.put(id, Private(id, written.original()))
+  prove explanation_in(old db.originals, id) == saved.explanation
+  prove explanation_in(db.originals, id) == written.explanation
   written
 }
 

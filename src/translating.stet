@@ -1,6 +1,7 @@
 // A translator's work.
 import calls { Seen }
 import server/backend { Tx, User }
+import ../share/spaces
 import ../share/stages { Stage, Status }
 import ./access
 import ./comparison
@@ -129,12 +130,12 @@ export mutation send(user: User, edit db: State, edit tx: Tx, seen: Seen<Basis>,
   check_has_no_english(text, access.original(db, user, phrase_id).explanation)
   if access.visible_next(db, user, phrase_id) is some(next) {
     check_has_no_english(text, next.explanation)
-  } else if seen.value.words_in_use?.trim() == text.trim() {
+  } else if seen.value.words_in_use is some(words) and spaces.is_same_inside(words, text) {
     fail calls.invalid("Those words are already in use.", field: "text")
   }
 
   if progress.in_the_works(db, phrase_id, language_id) is some((id, current)) {
-    if current.text.trim() == text.trim() {
+    if spaces.is_same_inside(current.text, text) {
       fail calls.invalid("You haven't changed anything.", field: "text")
     }
 

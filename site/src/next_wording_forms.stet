@@ -1,6 +1,7 @@
 // The screens where an editor starts a phrase's next wording, or changes it.
 import editing { Draft }
 import router
+import ../../share/spaces
 import ../../src/next_wordings { Next, Wording }
 import ../../src/phrases
 import ./layout { Heading, Layout }
@@ -72,7 +73,7 @@ view EditNextForm(next: Next) {
       required_words={edit @draft.required_words}
       guidance={edit @draft.guidance}
     />
-    if @draft.explanation.text() != next.wording.explanation {
+    if not spaces.is_same_inside(@draft.explanation.text(), next.wording.explanation) {
       <p class="alert warning">
         "Changing the explanation sends the renderings in the works back to the translators, even those that are ready."
       </p>

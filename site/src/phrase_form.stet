@@ -3,6 +3,7 @@ import editing { Draft }
 import router
 import text_search
 import widgets/combobox
+import ../../share/spaces
 import ../../share/topics { Topic }
 import ../../src/account
 import ../../src/phrase { Explanation, Guidance, RequiredWords }
@@ -54,7 +55,7 @@ view EditPhraseScreen(id: Text) at "/phrases/{id}/edit" in Layout {
       <p class="alert">
         "The explanation in use can't be changed while there's a next wording. The rest can."
       </p>
-    } else if @draft.explanation.text() != @phrase.details.explanation {
+    } else if not spaces.is_same_inside(@draft.explanation.text(), @phrase.details.explanation) {
       <p class="alert warning">
         "Changing the explanation takes each rendering out of the phrasebook, to be translated and checked again. To keep them in use meanwhile, start a next wording instead."
       </p>
