@@ -42,18 +42,18 @@ pub view Layout(children: view()) {
 view MemberBar(me: Me) {
   <nav>
     if me.role is :checker {
-      <NavLink to="check"><Icon name={icons.undo_2}/>"Check"</NavLink>
+      <NavLink to="/check"><Icon name={icons.undo_2}/>"Check"</NavLink>
     }
     if me.role is :translator {
-      <NavLink to="translate"><Icon name={icons.pen_line}/>"Translate"</NavLink>
+      <NavLink to="/translate"><Icon name={icons.pen_line}/>"Translate"</NavLink>
     }
     if me.role.is_editor() {
-      <NavLink to="phrases"><Icon name={icons.list_checks}/>"Phrases"</NavLink>
-      <NavLink to="review"><Icon name={icons.columns_2}/>"Review"</NavLink>
-      <NavLink to="languages"><Icon name={icons.languages}/>"Languages"</NavLink>
-      <NavLink to="people"><Icon name={icons.users}/>"People"</NavLink>
+      <NavLink to="/phrases"><Icon name={icons.list_checks}/>"Phrases"</NavLink>
+      <NavLink to="/review"><Icon name={icons.columns_2}/>"Review"</NavLink>
+      <NavLink to="/languages"><Icon name={icons.languages}/>"Languages"</NavLink>
+      <NavLink to="/people"><Icon name={icons.users}/>"People"</NavLink>
     }
-    <NavLink to=""><Icon name={icons.book_open}/>"Phrasebook"</NavLink>
+    <NavLink to="/"><Icon name={icons.book_open}/>"Phrasebook"</NavLink>
   </nav>
   <div class="row">
     <a href="/account" aria-label="Your account" class="account"><Avatar name={me.name}/></a>
@@ -61,8 +61,8 @@ view MemberBar(me: Me) {
   </div>
 }
 
-view NavLink(to: Str, children: view()) {
-  <a href="/{to}" aria-current={if (router.segments().first() else "") == to { "page" }}>
+view NavLink(to: Href, children: view()) {
+  <a href={to} aria-current={if "{to}" == "/{router.segments().first() else ""}" { "page" }}>
     children()
   </a>
 }
