@@ -2,9 +2,6 @@
 
 ## Open questions
 - **Is "15.10.27" the same date as "15.10.2027"?** Only a zero before the day or month is said to make no difference, so today they're flagged as different.
-- **May an editor's note be public while its phrase is being checked?** A note that puts herders right says what the English means, so it would spoil the blind check. Today the notice stays and its note is hidden, just while a check of that phrase is open. A note that quotes the next wording is refused, or hidden if it's already saved.
-- **What should a notice say of an entry that an old revision took out?** Before renderings stayed in use, sending a revision took the entry out, and neither of the two reasons is true of that. Today it says "Taken out to be revised", with no note.
-- **Are the old notes fit for agents?** Those written before notices were meant for translators, and are now public too. A note can't be altered, so only retiring its phrase or approving another rendering takes it down.
 
 ## Rules that must always hold
 
@@ -94,11 +91,12 @@
 - A ready rendering's checker isn't offered the original on their sheet, since there's nothing to compare yet. They can ask in the phrasebook for the one in use.
 - An editor can return a rendering at any stage, which calls off its check or takes it out of the phrasebook. If there's one in use and one in the works, the other stays.
 - A notice whose note is hidden says so. It's never hidden from translators and editors.
-- Once the explanation in use has changed since a withdrawal, by an edit or by a next wording, the notice says "The English has changed since." in place of its note, to every reader. That's for good, even if the old words are put back. Translators and editors still find the note outside the phrasebook.
+- Once the explanation in use has changed since a withdrawal, by an edit or by a next wording, the notice says "The English has changed since." in place of its note, to every reader. That's for good, even if the old words are put back. Translators and editors still find the note outside the phrasebook. A stray space that an old release took for a change counts as one here, and the entries that it ended stay lost.
 - The phrasebook folds each original away until it's asked for, and leaves it off a printout.
 - While a phrase is waiting for a checker, they don't find it in the phrasebook in any language, as an entry or as a notice.
 - Notices stand above the entries, under "Don't use for now", in the order of their terms. The search finds them by term alone, and they're on the printout with their notes.
 - A notice says "Withdrawn by an editor" if the rendering in use was returned, and the form for that says that agents can read the note. It says "The English changed" if the explanation was changed, or a next wording was put into use before that language was ready. Nothing later changes its day or its reason.
+- An entry that an old release took out when its revision was sent has the notice "Taken out to be revised", with no note. A note that was written before there were notices is given like any other.
 - A ready rendering that ends before its wording is put into use was never an entry, and leaves no notice.
 - A language can be chosen if it has an entry or a notice, and the phrasebook opens at the first of those.
 - A retired phrase leaves the phrasebook and everyone's work, and comes back just as it was. Editors can still work on its next wording. It has no notice until it's brought back, and then its notices tell of what was done meanwhile as if it hadn't been retired.

@@ -6,7 +6,7 @@ A rendering stays in use while its revision is checked and reviewed. To prepare 
 
 When a phrase loses its entry in a language, agents find a notice above the entries, under "Don't use for now". It says when and why, with the editor's note if it was withdrawn. That note is hidden while the phrase is being checked, and gives way to "The English has changed since." once the explanation in use changes.
 
-NOTES.md has the rules, and the open questions.
+NOTES.md has the rules, and any open question.
 
 ## Starting it
 
@@ -39,26 +39,53 @@ The letters k, m and bn multiply a figure only when they touch it, and the M of 
 
 The app doesn't notice:
 - **One number standing in for another of the same value,** if neither has a known unit. "Zone 1" passes as "your first payment".
-- **Two numbers of the same unit changing places.** "Wait 30 days, and claim in 7 days" passes as "Wait 7 days, and claim in 30 days". The order of the numbers doesn't count.
+- **An ordinal coming back as a count.** "Your third goat" passes as "your three goats", and "the second season" as "two seasons".
+- **An ordinal in figures before "hundred" or "thousand",** which multiplies it. "The 1st thousand shillings" passes as "a thousand shillings", and "the 2nd hundred goats" as "200 goats". The faithful "the first thousand shillings" is flagged.
+- **Two numbers of the same unit changing places.** "Wait 30 days, and claim in 7 days" passes as "Wait 7 days, and claim in 30 days". The order of the numbers doesn't count, so two whole dates can change places too, and `*384*96#` passes as `*96*384#`.
+- **Zeros at the end, after a full stop.** "Clause 4.10" passes as "clause 4.1", and "10.000 shillings" as "10 shillings".
+- **A "thousand" that two numbers share.** "Five to ten thousand shillings" passes as "5 to 10,000 shillings".
 - **Shuffled groups in any other telephone number,** such as "+254 722 000 123" or "(0722) 000 123". Each group is a number of its own.
 - **A change between two units that it doesn't know,** as from "30 minutes" to "30 nights", or from "30 dry days" to "30 dry months". In "5 to 10 days" and "thirty (30) days", only the second number has a unit.
 - **The unit after a number that comes straight after a sign for shillings.** In "pay 500 KSh 30 days before", the 30 is read as shillings, so "30 months" there isn't flagged.
+- **The unit after a price and a slash.** "KSh 500/6 months" passes as "KSh 500/6 weeks", and "KSh 500/5 goats" as "KSh 500/5 camels".
+- **A period, an animal or a time that has no number of its own,** unless it's a required word. "KSh 500 per month" passes as "per year", "per goat" as "per camel", "monthly" as "yearly", "1 March" as "1 May", "8 am" as "8 pm", and "30 days" as "30 days, and a further month".
 - **A number that it can't read,** such as "Zone II", "a decade", "a couple", or the millions of "5 M" and "5mn". "5 M" is 5, so "KSh 5 M" passes as "KSh 5".
 - **"7 working days" coming back as "7 calendar days".**
 - **A "not" that's added or lost,** unless it's a required word that no longer comes back at all. "Not refundable" and "non-refundable" both have the required word "refundable".
+- **"Can't" with an odd apostrophe.** The required word "can" is found in "can‘t", and with a backtick or ´ for the apostrophe.
+
+A required word of one or two letters has no regular plural, so "ID" is flagged, needlessly, if it comes back as "IDs".
 
 ## What can still give an original away
 
 A rendering is refused if it has the whole explanation, or a whole sentence of five or more words. An explanation is refused if another phrase has it. Both cover the wording in use and the next one. The app doesn't notice:
 - **A copy of the note for translators, or of an earlier wording.**
+- **English that moves to another phrase.** A checker who has been shown an explanation can check it once an editor gives it to a different phrase, and the review has no warning.
 - **A near twin:** a phrase whose explanation differs from another's by a word, a number or a symbol. One's English can be public while the other is being checked. The same goes for twins that were saved before they were refused, and nothing lists those.
 - **A next wording that's much like the one in use.** That one's English is public whenever no check is open, so a checker who read it while signed out knows most of the next. The editor is warned of this at the review.
-- **A notice's note that was read or printed while no check was open.** It may say what the English does, and isn't folded away. A note may also give a next wording in other words, and a saved one that quotes a next wording is shown once that's changed or dropped.
+- **A notice's note that was read or printed while no check was open.** It may say what the English does, even when no language has an entry, and isn't folded away. A note may also give a next wording in other words, and a saved one that quotes a next wording is shown once that's changed or dropped.
 - **A shorter sentence, a part of one, or one with a word changed.** The full stop in "KSh. 500" ends a sentence, and one before a closing quotation mark doesn't.
+
+## Other limits
+
+For agents:
+- **A printout made during a search leaves out the notices that don't match,** and doesn't say that it's partial.
+- **A notice has only the phrase's present term.** Once a phrase is renamed, nothing ties its notice to an old printout.
+- **A note is hidden as soon as any rendering of its phrase is sent,** until that's checked.
+- **An open phrasebook can change language by itself,** if no tab has been pressed and an earlier language gets its first entry or notice.
+
+For the team:
+- **A note can't be corrected.** It's also hidden or refused for a sentence that's already public, if the next wording keeps that sentence.
+- **An address can make a phrase impossible to translate.** A rendering is refused if it keeps a web, email or postal address of five or more words that stands as its own sentence, or the whole of an explanation such as "M-Pesa Paybill 247247". The editor isn't warned.
+- **A retired phrase's rendering can't be withdrawn** until the phrase is brought back, which gives it to agents again.
+- **The history doesn't keep the English.** Once an explanation is changed, no screen shows what an old rendering was approved against.
+- **A translator can be told that the English has changed when it hasn't.** That happens if a language's first rendering was in the works when a next wording was started, and the wording is then dropped.
+- **Setting the server's clock back muddles the history.** Around the time that a next wording is put into use, a notice can be missed, be given for a rendering that agents never had, or say "The English changed" of a withdrawal and lose its note. A review can lose its warning that the English was public, and a withdrawal's note can be left off the translators' list.
+- **Very long lists are slow.** The editors' queue took 5 s with 600 of the longest texts waiting, and a translator's list of 6,000 took 22 s in a slow browser.
 
 ## What's proved, and what's only tested
 
-An *original* is the English that's in use, and an *entry* is a rendering that's in the phrasebook. Where a rule says "found", the proof covers what the app does with what it finds in a text. The finding is only tested, and it misses things: see the two sections above, and REVIEWS.md.
+An *original* is the English that's in use, and an *entry* is a rendering that's in the phrasebook. Where a rule says "found", the proof covers what the app does with what it finds in a text. The finding is only tested, and it misses things: see the sections above.
 
 ### The blind check
 
@@ -78,7 +105,7 @@ An *original* is the English that's in use, and an *entry* is a rendering that's
 
 | Proved | Only tested |
 |-|-|
-| Of the numbers found in the two texts, exactly those that are missing or added are flagged as such. A required word is flagged exactly when it isn't found in what came back. | Reading each number's value, so that different numbers aren't taken for the same. |
+| Of the numbers found in the two texts, exactly those that are missing or added are flagged as such. A required word is flagged exactly when it isn't found in what came back. | Reading each number's value, so that different numbers or dates aren't taken for the same. That the required words are those that the editor typed or picked. |
 | A number that's found is flagged for its unit exactly when it came back less often in one unit and more often in another. "No known unit" counts as a unit here. | Reading each number's unit, and that each changed mention gets one flag. |
 | Nothing is flagged exactly when every required word is found, and the numbers found in the two texts agree in value, in unit and in how often they're said. | The count of flags in the editors' queue. |
 | The review screen is sent every flag, and their count, from comparing a rendering's own check with the English that it renders. | Which rendering the screen is about, that the two texts are sent whole, and what's marked in them. |
@@ -96,12 +123,14 @@ An *original* is the English that's in use, and an *entry* is a rendering that's
 | Every entry is checked, approved, not withdrawn and of the wording in use, and has its own words, term, language and English. The public gets every entry in the language that they ask for. | Their order, topics and dates, the list of languages, and which entries a checker gets. |
 | Going by the saved history, the public gets a notice for exactly those phrases, not retired, that had an entry in that language and have none now. It gives the phrase's present term, and when and why the last entry left. | That the history tells what really happened: which renderings were entries and which were only ready, when each left, and which left last. |
 | Nobody gets both a notice and an entry for a phrase. | That a phrase has only one notice. Their order, which of them a checker gets, the search and the printout. |
-| A notice's note is the one that its entry was returned with. The phrasebook never gives it to a signed-in checker. It gives it to the public unless a check of that phrase is open, or the note is found to quote the next wording. | That no other reply gives the note away during a check, and that the form tells the editor who can read it. |
+| A notice's note is the one that its entry was returned with. The phrasebook never gives it to a signed-in checker. It gives it to the public unless a check of that phrase is open, the note is found to quote the next wording, or the explanation has changed. | That no other reply gives the note away during a check, and that the form tells the editor who can read it. |
+| Once the explanation in use has changed since a withdrawal, no reader's notice has its note, even if the old words are put back. The notice is marked as changed instead. | That the page then says "The English has changed since.", and that the note is still in the history. |
 
 ### Revisions and next wordings
 
 | Proved | Only tested |
 |-|-|
+| No rendering ends because its explanation, in use or next, gave way to one that's found to differ only by spaces at its ends. | Which characters are spaces. That such a save brings no warning, and saves its other fields. |
 | A wording never has two approved renderings in one language. | That a revision with the words in use is refused. |
 | While there's a next wording, every new rendering is of that wording, and the explanation in use can't be edited. | That a next wording with the explanation in use is refused. |
 | The entries and their words stay as they are when someone sends or checks a rendering, or keeps the words in use. They also stay when an editor starts, changes or drops a next wording, or approves a rendering of it. | Where each language then stands, what's on the translators' list, and that a dropped wording's renderings are never compared with a later one. |
@@ -115,8 +144,8 @@ One rule is checked on every save instead: no rendering stays in use or in the w
 - **The app can't know what a checker has read while signed out, or been told.** For that it has only their word. It knows accounts and not people, so an editor could invite a second address of their own as a checker.
 - **Nothing about the page, signing in or invitations is proved.**
 - **A server that refused every request would meet them.** That a fair one is accepted is only tested. They also say nothing of a panic or of how long a reply takes.
-- **They trust what's already saved.** The rules about saving cover the changes that this version makes. So an old approval may have flags and no reason, and an old rendering may have an English sentence.
-- **Notices trust the server's clock.** If it's set back around the time that a next wording is put into use, a notice can be missed, or be given for a rendering that agents never had.
+- **They trust what's already saved.** The rules about saving cover the changes that this version makes. So an old approval may have flags and no reason, and an old rendering may have an English sentence. A required word that an old release put in place of the one that was typed stays until an editor corrects it.
+- **Notices trust the server's clock.** "Other limits" says what can go wrong if it's set back.
 
 ### The tests
 Three kinds of test cover much of what's only tested:
