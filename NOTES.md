@@ -1,8 +1,5 @@
 # Notes
 
-## Open questions
-- **Is "15.10.27" the same date as "15.10.2027"?** Only a zero before the day or month is said to make no difference, so today they're flagged as different.
-
 ## Rules that must always hold
 
 ### Who may see and do what
@@ -64,7 +61,7 @@
 - A sign for shillings straight after a number belongs to it and not to the next, unless the number has a sign already or the sign leads straight into another amount, as in "in 2027 KSh 500". One that's followed by a full stop and a space doesn't lead straight on. "A month", "twice" and "a fortnight" are never amounts. What may stand before any other unit may stand before the sign, as in "(500) KSh".
 - "½ a year", "1/2 a year", "a half a year" and "one half a year" are the same as "half a year".
 - Groups of figures that make exactly ten digits are one telephone number, if the first begins with 0 and has three digits or more, and one space, hyphen or full stop stands between each two. It matches only those ten digits, however they're grouped, and its flag shows them. It's never part of a fraction, so "0722 000 123 / 0733 000 456" is two of them. It takes no group from a date, so "0722 10-11-12" isn't one.
-- A date in figures is one number. It's exactly three groups, joined by two full stops, two slashes or two hyphens, with no spaces: a day from 1 to 31, a month from 1 to 12, and a year of two or four digits. It matches only a date with the same day, month and year, whichever sign joins them, and a zero before the day or month makes no difference.
+- A date in figures is one number. It's exactly three groups, joined by two full stops, two slashes or two hyphens, with no spaces: a day from 1 to 31, a month from 1 to 12, and a year of two or four digits. It matches only a date with the same day, month and year, whichever sign joins them, and a zero before the day or month makes no difference. "15.10.27" isn't "15.10.2027".
 - A date's flag shows it with full stops, as in "5.10.2027". It's never multiplied or part of a fraction, but it has a unit as any number does, so "3/6/12 months" can't come back as weeks. Two digits that only begin a figure, as in "5-10-12.5", "5-10-15,000" or "5-10-20k", aren't a year.
 - A whole figure keeps its leading zeros even when it's multiplied, so "05k" doesn't match "5k". A figure with a decimal point drops them.
 - A required word matches as a whole word, whatever its capitals, and in the singular or the plural. Only the likeliest irregular plurals are known, such as "calves", "oxen", "herdsmen" and "children".
