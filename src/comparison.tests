@@ -227,6 +227,14 @@ test "a date that changes is flagged whole" {
   expect drawn(compared.back) == "Sales close on [added: {returned}]."
 }
 
+test "a date doesn't match one with a shorter year, or with its month in words" {
+  original = "Sales close on 15.10.2027."
+  expect flags(original, [], "Sales close on 15.10.27.")
+    == Flags { missing_numbers: ["15.10.2027"], added_numbers: ["15.10.27"] }
+  expect flags(original, [], "Sales close on 15 October 2027.")
+    == Flags { missing_numbers: ["15.10.2027"], added_numbers: ["15", "2027"] }
+}
+
 data WrittenDate { day: u8, month: u8, year: u8, sign: u8, has_zeros: (Bool, Bool) }
 
 // With so few of each, two dates often differ only by a zero, or in their order.

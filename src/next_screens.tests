@@ -1,10 +1,10 @@
 // What each person is shown of a next wording.
 import test_tabs { css }
-import server/scenarios { wait }
+import server/scenarios { anonymous, wait }
 import ./main { play }
 import ./premium {
-  at_500, at_650, has_no_entry, premium_teams, public_gets, public_gets_500, start_next,
-  swahili_is_ready, unalipa, unalipa_650,
+  at_500, at_650, has_no_entry, notices_for, premium_teams, public_gets, public_gets_500,
+  start_next, swahili_is_ready, unalipa, unalipa_650,
 }
 
 with scenarios
@@ -138,5 +138,24 @@ test "an editor compares a rendering with the next wording, and approves it as r
       "edna started a next wording",
       "edna approved it",
     ]
+  })
+}
+
+test "a withdrawal is said to be of the rendering in use only if another is in the works"
+    with test_tabs {
+  (is_ready, in_history, on_list) = each(
+    (false, "edna returned it", "edna returned this: Too stiff."),
+    (true, "edna returned the rendering in use", "edna returned the rendering in use: Too stiff."),
+  )
+
+  play(() => {
+    (swahili, _) = if is_ready { swahili_is_ready() } else { premium_teams() }
+    swahili.withdraw("Too stiff.")
+    tab = swahili.tito.open_tab("/translate")
+    expect tab.texts(css(".note")) == [on_list]
+    tab.click("Premium in Swahili")
+    expect tab.texts(css(".history strong"))[0] == in_history
+    expect swahili.stage() == if is_ready { :ready } else { :returned }
+    expect notices_for(swahili, anonymous()) == [("Premium", 1, :withdrawn("Too stiff."))]
   })
 }

@@ -5,9 +5,9 @@ import ./comparison { Flags }
 import ./main { play }
 import ./phrases { Details }
 import ./premium {
-  assignment, at_500, at_650, book, change_next, drop_next, has_no_entry, in_somali, switch_shown,
-  use_next, premium_teams, public_gets, public_gets_500, start_next, swahili_is_ready, unalipa,
-  unalipa_650, utalipa,
+  assignment, at_500, at_650, book, change_next, drop_next, has_no_entry, in_somali, notices_for,
+  switch_shown, use_next, premium_teams, public_gets, public_gets_500, start_next, swahili_is_ready,
+  unalipa, unalipa_650, utalipa,
 }
 import ./reviewing
 import ./team { Team, waiting_checks }
@@ -276,6 +276,27 @@ test "a phrase that's only ready has never been public" {
     use_next(team)
     expect not somali.review().may_have_been_public
     somali.translate(in_somali)
+    expect somali.review().may_have_been_public
+  })
+}
+
+test "a dropped wording's rendering was never public, but an entry that has left was" {
+  play(() => {
+    swahili = Team().on_phrase(Details { term: "Premium", explanation: at_500 })
+    somali = swahili.in_language("Somali")
+    start_next(swahili)
+    swahili.publish(unalipa_650)
+    drop_next(swahili)
+    swahili.translate(unalipa)
+    swahili.turn_back(at_500)
+    expect not swahili.review().may_have_been_public
+    expect notices_for(swahili, anonymous()).is_empty()
+
+    swahili.approve()
+    swahili.withdraw()
+    swahili.edit_phrase(it => { it.explanation = at_650 })
+    somali.translate(somali_650)
+    somali.turn_back(at_650)
     expect somali.review().may_have_been_public
   })
 }

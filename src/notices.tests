@@ -48,6 +48,22 @@ test "a withdrawn entry's notice outlasts a restart, and is away while its phras
   })
 }
 
+test "a phrase that's brought back has notices of what was done while it was retired" {
+  play(() => {
+    (swahili, somali) = premium_teams()
+    swahili.withdraw("Too stiff.")
+    set_retired(swahili, true)
+    wait(24h)
+    swahili.edit_phrase(it => { it.term = "Contribution" })
+    swahili.edit_phrase(it => { it.explanation = at_650 })
+    expect has_no_notice(swahili) and has_no_notice(somali)
+    wait(24h)
+    set_retired(swahili, false)
+    expect notices_for(swahili, anonymous()) == [("Contribution", 1, :withdrawn_then_reworded)]
+    expect notices_for(somali, anonymous()) == [("Contribution", 2, :reworded)]
+  })
+}
+
 test "a notice ends with a new entry, and the next is about that one alone" {
   play(() => {
     (swahili, _) = premium_teams()

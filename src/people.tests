@@ -95,3 +95,25 @@ test "an editor chooses a checker's languages, but can't change their role"
     expect change_role(ann, "ann", :admin) fails e and e.kind is :forbidden
   })
 }
+
+test "someone whose invitation is withdrawn can't get in until they're invited again"
+    with scenarios, test_tabs {
+  play(() => {
+    (admin, since) = (signed_in("admin"), checkpoint())
+    job = Job { role: :checker, language_ids: [] }
+    admin.send(Server.people.invite("Cara", "cara@example.com", job))
+    code = mailed_code("cara", since)
+    tab = admin.open_tab("/people")
+    tab.click("Change Cara")
+    tab.click("Withdraw invitation")
+    expect tab.texts(css("tbody strong")) == ["Admin"]
+    expect anonymous().send(Server.reset.set_password(code, "a-password")) fails _
+    joining = Server.account.join("Cara", "cara@example.com", "a-password", none)
+    expect anonymous().send(joining) fails e
+      and e.kind is :forbidden
+      and e.message == "You need an invitation to join."
+
+    (cara, _) = invited("cara", :checker)
+    expect cara.send(Server.account.signed_in_as()).role is :checker
+  })
+}

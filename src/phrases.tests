@@ -159,3 +159,30 @@ test "one editor's save doesn't overwrite another's" with test_tabs {
     expect tab.texts(css("mark")) == ["cover", "30", "no payout"]
   })
 }
+
+test "an explanation may have 1,000 characters, and 20 required words" with test_tabs {
+  (length, word_count, refusal) = each<(Int, Int, Text?)>(
+    (1_000, 20, none),
+    (1_001, 20, "Explain it in up to 1,000 characters."),
+    (1_000, 21, "Required words: Choose up to 20, each of up to 80 characters."),
+  )
+
+  play(() => {
+    tab = Team().edna.open_tab("/phrases/new")
+    words = List.filled_by(word_count, i => "é".repeat(i + 1))
+    start = words.join(" ") + " "
+    tab.type("Term", "Long")
+    tab.type("Explanation", start + "é".repeat(length - start.char_count()))
+    for word in words {
+      tab.type("Required words", word)
+      tab.press_in("Required words", "enter")
+    }
+
+    tab.click("Send to translators")
+    if refusal is some(message) {
+      expect tab.is_visible(message)
+    } else {
+      expect tab.texts(css("h1")) == ["Long"] and tab.texts(css("mark")) == words
+    }
+  })
+}

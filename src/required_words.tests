@@ -49,6 +49,19 @@ test "a next wording gets the word that's typed, and a suggestion that's clicked
   })
 }
 
+test "a comma or a semicolon ends a word" with test_tabs {
+  play(() => {
+    tab = Team().edna.open_tab("/phrases/new")
+    tab.type("Term", "Exclusions")
+    tab.type("Explanation", "Drought is covered. Theft is not. Illness is not.")
+    tab.type(field, "drought, not; theft")
+    tab.press_in(field, "enter")
+    expect tab.texts(css(".chip")) == ["drought ×", "not ×", "theft ×"]
+    tab.click("Send to translators")
+    expect tab.texts(css("mark")) == ["Drought", "Theft", "not", "not"]
+  })
+}
+
 // Most of these words are inside one that comes before them.
 const nested = "another cannot not no payout pay out"
 

@@ -311,3 +311,22 @@ test "an editor is shown the whole of a date that has changed" with test_tabs {
     expect tab.texts(css(".flags li")) == ["Number missing: 15.10.2027", "Number added: 15.1.2027"]
   })
 }
+
+test "a required word may be the year of a date" with test_tabs {
+  (year, flags) = each<(Int, List<Text>)>(
+    (2027, []),
+    (2028, ["Number missing: 15.10.2027", "Number added: 15.10.2028", "Word missing: 2027"]),
+  )
+
+  play(() => {
+    team = Team().on_phrase(Details {
+      term: "Deadline",
+      explanation: "Pay 500/- by 15/10/2027.",
+      required_words: ["2027"],
+    })
+
+    team.translate()
+    team.turn_back("Pay 500 KSh. By 15-10-{year}.")
+    expect flags_shown(team) == flags
+  })
+}

@@ -226,3 +226,16 @@ test "the same words can be sent again after a return or a rewording, and need a
     expect team.stage() is :in_check and team.review().case.compared is none
   })
 }
+
+test "a rendering may have 3,000 characters" with test_tabs {
+  play(() => {
+    team = Team().on_phrase(Details { term: "Long", explanation: "é".repeat(1_000) })
+    tab = team.tito.open_tab("/translate/{team.phrase_id}/{team.language_id}")
+    tab.type("In Swahili", "é".repeat(3_001))
+    tab.click("Send for checking")
+    expect tab.is_visible("Write it in up to 3,000 characters.")
+    tab.type("In Swahili", "é".repeat(3_000))
+    tab.click("Send for checking")
+    expect team.stage() is :in_check
+  })
+}
