@@ -15,6 +15,7 @@ import ./phrases { explanation_in }
 import ./progress
 import ./progress { Event }
 import ./rendering { Signature }
+import ./rules
 import ./state { State }
 
 // What an editor writes.
@@ -201,8 +202,8 @@ export mutation put_into_use(user: User, edit db: State, edit tx: Tx, seen: Seen
 
 fn check_is_new(db: State, user: User, id: Text, explanation: Str) {
   claim if succeeds {
-    state.is_alone_in(db.originals, id, explanation)
-      and state.is_alone_in(db.next_originals, id, explanation)
+    rules.is_alone_in(db.originals, id, explanation)
+      and rules.is_alone_in(db.next_originals, id, explanation)
   }
 
   if is_in_use(db, user, id, explanation) {

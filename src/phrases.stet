@@ -16,6 +16,7 @@ import ./marking { Piece }
 import ./phrase { Explanation, Guidance, Original, Phrase, RequiredWords, Term }
 import ./progress
 import ./rendering { Cause }
+import ./rules
 import ./state { State }
 
 // What an editor writes.
@@ -202,7 +203,7 @@ pub fn check_has_no_twin(db: State, user: User, id: Text, explanation: Str) {
 }
 
 fn check_none_uses(db: State, user: User, id: Text, explanation: Str) {
-  claim if succeeds { state.is_alone_in(db.originals, id, explanation) }
+  claim if succeeds { rules.is_alone_in(db.originals, id, explanation) }
 
   for other_id in db.originals.all().keys() {
     if other_id == id { continue }
@@ -214,7 +215,7 @@ fn check_none_uses(db: State, user: User, id: Text, explanation: Str) {
 }
 
 fn check_none_prepares(db: State, user: User, id: Text, explanation: Str) {
-  claim if succeeds { state.is_alone_in(db.next_originals, id, explanation) }
+  claim if succeeds { rules.is_alone_in(db.next_originals, id, explanation) }
 
   for other_id in db.next_originals.all().keys() {
     if other_id == id { continue }

@@ -1,6 +1,7 @@
 // These tests break each rule in `State.rules` on purpose. The mutations never do, so nothing else
 // would notice if a rule were weakened or removed.
 import ./access
+import ./comparison
 import ./progress
 import ./rendering { Approval, BackTranslation, Cause, Check, Ending, Passage, Remark, Signature }
 
