@@ -5,8 +5,8 @@ import server/private_rows { Private }
 import ./access
 import ./comparison { Comparison }
 import ./phrasebook
-import ./progress
 import ./rendering { BackTranslation, Check, Passage, Remark, Rendering, Signature }
+import ./side_by_side
 import ./state { State }
 
 pub type Outcome = waiting | approved | not_used
@@ -65,7 +65,7 @@ fn standing(db: State, user: User, row: Rendering) -> Standing {
       english: back.english,
       // A ready one would have nothing to be compared with.
       may_reveal: access.may_reveal(db, row) and access.is_in_use(db, row),
-      compared: progress.compared(db, user, row),
+      compared: side_by_side.compared(db, user, row),
     })
   }
 

@@ -5,6 +5,7 @@ import server/private_rows { Private }
 import ../share/spaces
 import ./access
 import ./comparison
+import ./history { Event }
 import ./languages
 import ./languages { Language }
 import ./marking { Piece }
@@ -13,7 +14,6 @@ import ./phrasebook
 import ./phrases
 import ./phrases { explanation_in }
 import ./progress
-import ./progress { Event }
 import ./rendering { Signature }
 import ./rules
 import ./state { State }
@@ -68,7 +68,7 @@ export query one(user: User, db: State, id: Text) -> Outlook {
     marked: next.map(it => comparison.marked(it.wording.explanation, it.wording.required_words))
       else [],
     switch: next.map(it => Switch(db, it)),
-    history: progress.milestones(db, id).reversed(),
+    history: history.milestones(db, id).reversed(),
   }
 }
 

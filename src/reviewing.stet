@@ -6,10 +6,11 @@ import ../share/stages { Stage }
 import ./access
 import ./comparison { Comparison }
 import ./english/wording
+import ./history { Event }
 import ./phrasebook
 import ./progress
-import ./progress { Event }
 import ./rendering { Approval, Remark, Rendering, ReturnNote, Signature }
+import ./side_by_side
 import ./state { database, State }
 
 // `since` is when it began to wait.
@@ -35,7 +36,7 @@ export query queue(user: User, db: State) -> List<Checked> {
   var found = List<Checked>()
   for row in db.renderings.all_by(it => it.to_review).values() {
     if not access.is_active(db, row.phrase_id) { continue }
-    compared = progress.compared(db, user, row) else panic("an editor can read both texts")
+    compared = side_by_side.compared(db, user, row) else panic("an editor can read both texts")
     found.push(Checked { waiting: Waiting(db, row), flag_count: compared.flag_count })
   }
 
@@ -72,7 +73,7 @@ fn Case.new(db: State, user: User, id: Text) -> Case {
     text: row.text,
     stage: progress.stage_of(db, row),
     is_of_next: db.phrases.get(row.phrase_id)?.next_edition == row.edition,
-    compared: progress.compared(db, user, row),
+    compared: side_by_side.compared(db, user, row),
   }
 }
 
@@ -80,7 +81,7 @@ fn Case.new(db: State, user: User, id: Text) -> Case {
 spec fn is_up_to_date(case: Case, db: State, user: User) -> Bool {
   db.renderings.row(case.id) is some(row)
     and case.text == row.text
-    and case.compared == progress.compared(db, user, row)
+    and case.compared == side_by_side.compared(db, user, row)
 }
 
 // `words_in_use` is there if the case is about another rendering than the one in use.
@@ -126,7 +127,7 @@ fn Review.new(db: State, user: User, id: Text) -> Review {
     checker_remark: access.back_translation(user, row)?.remark else "",
     may_have_been_public: was_listed_before_check(db, row),
     approval_refusal: access.approval_refusal(user, row),
-    history: progress.history(db, user, phrase_id, language_id),
+    history: history.of_language(db, user, phrase_id, language_id),
   }
 }
 
@@ -176,7 +177,7 @@ export mutation approve(
 
   row = decided_on(db, user, seen)
   if access.approval_refusal(user, row) is some(refusal) { fail calls.forbidden(refusal) }
-  if progress.compared(db, user, row)?.flag_count != 0 and reason.is_blank() {
+  if side_by_side.compared(db, user, row)?.flag_count != 0 and reason.is_blank() {
     fail calls.invalid("Say why the flags don't matter.", field: "reason")
   }
 

@@ -7,14 +7,15 @@ import ./access
 import ./comparison
 import ./comparison { Comparison }
 import ./english/wording
+import ./history { Event }
 import ./languages
 import ./languages { Language }
 import ./marking { Piece }
 import ./phrase { Original }
 import ./phrasebook
 import ./progress
-import ./progress { Event }
 import ./rendering { Passage, Rendering, Signature }
+import ./side_by_side
 import ./state { State }
 
 pub data Assignment {
@@ -37,7 +38,7 @@ export query assignments(user: User, db: State) -> List<Assignment> {
       returns = if status.stage is :approved | :untranslated {
         []
       } else {
-        progress.open_returns(db, phrase_id, language.id)
+        history.open_returns(db, phrase_id, language.id)
       }
 
       found.push(Assignment { phrase_id, term: phrase.term, language, status, returns })
@@ -105,17 +106,17 @@ export query worksheet(user: User, db: State, phrase_id: Text, language_id: Text
   Worksheet {
     may_keep: basis.may_keep(db),
     basis,
-    returns: progress.open_returns(db, phrase_id, language_id),
+    returns: history.open_returns(db, phrase_id, language_id),
     term: access.phrase(db, phrase_id).term,
     language: access.language_name(db, language_id),
     original: Source(access.original(db, user, phrase_id)),
     next: access.visible_next(db, user, phrase_id).map(it => Source(it)),
     last_check: if last is some((_, row)) and row.edition == basis.edition {
-      progress.compared(db, user, row)
+      side_by_side.compared(db, user, row)
     } else {
       none
     },
-    history: progress.history(db, user, phrase_id, language_id),
+    history: history.of_language(db, user, phrase_id, language_id),
   }
 }
 

@@ -2,7 +2,7 @@
 import icons { Icon }
 import widgets/relative_time { RelativeTime }
 import ../../share/stages { Stage, Status }
-import ../../src/progress { Deed, Event }
+import ../../src/history { Deed, Event }
 
 pub view StageBadge(stage: Stage) { <span class="badge {stage.tone}">{stage.label}</span> }
 
