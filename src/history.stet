@@ -2,6 +2,7 @@
 import server/backend { User }
 import ./access
 import ./account
+import ./past_use
 import ./phrase { Move }
 import ./progress
 import ./rendering { Rendering, Signature }
@@ -33,8 +34,11 @@ pub fn open_returns(db: State, phrase_id: Text, language_id: Text) -> List<Event
     signed = try other.ending?.signed
     note = try other.return_note()
     if other_id == id { return Event(db, :returned, signed, note) }
-    was_in_use = other.approval is not none and db.phrases.get(phrase_id)?.edition == other.edition
-    if was_in_use and signed.at > row.signed.at { Event(db, :withdrew, signed, note) } else { none }
+    if past_use.left_use_after(db, other, row.signed.at) {
+      Event(db, :withdrew, signed, note)
+    } else {
+      none
+    }
   })
 }
 
@@ -86,12 +90,10 @@ fn events(db: State, user: User, row: Rendering, followed_at: Moment?) -> List<E
   }
 
   ending = row.ending else return found
-
-  // It stayed in use while the later one was in the works.
-  is_overtaken = followed_at is some(at) and at < ending.signed.at
+  stayed_in_use = followed_at is some(at) and past_use.outlasted(row, at)
   match ending.cause {
     :returned(note) =>
-      found.push(Event(db, if is_overtaken { :withdrew } else { :returned }, ending.signed, note))
+      found.push(Event(db, if stayed_in_use { :withdrew } else { :returned }, ending.signed, note))
     :outdated => found.push(Event(db, :reworded, ending.signed, ""))
     :replaced | :set_aside => {}
   }

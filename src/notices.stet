@@ -3,6 +3,7 @@
 import unicode
 import server/backend { User }
 import ./access
+import ./past_use
 import ./phrasebook
 import ./rendering { Rendering }
 import ./state { State }
@@ -146,20 +147,5 @@ fn last_to_leave(db: State, phrase_id: Text, language_id: Text) -> (Text, Render
   }
 
   sent = db.renderings.all_with_key(it => it.versions, (phrase_id, language_id)).to_list()
-  sent.last_where(((_, row)) => ended_in_use(db, row))
-}
-
-// An approved rendering of a next wording was only ready, unless that was put into use first.
-fn ended_in_use(db: State, row: Rendering) -> Bool {
-  claim result == was_entry(db, row)
-
-  (some(_), some(ending)) = (row.approval, row.ending) else return false
-  steps = db.milestones.all().under(row.phrase_id).to_list()
-  prove every step in steps {
-    identical(db.milestones.row((row.phrase_id, step.0.1)), some(step.1))
-  }
-
-  steps.all(((_, step)) => step.edition != row.edition) or steps.any(((_, step)) => {
-    step.edition == row.edition and step.move is :put_into_use and step.signed.at < ending.signed.at
-  })
+  sent.last_where(((_, row)) => past_use.ended_as_entry(db, row))
 }

@@ -7,6 +7,7 @@ import ./access
 import ./comparison { Comparison }
 import ./english/wording
 import ./history { Event }
+import ./past_use
 import ./phrasebook
 import ./progress
 import ./rendering { Approval, Remark, Rendering, ReturnNote, Signature }
@@ -125,25 +126,10 @@ fn Review.new(db: State, user: User, id: Text) -> Review {
     words_in_use: if listed is some((used_id, used)) and used_id != id { used.text } else { none },
     language: access.language_name(db, language_id),
     checker_remark: access.back_translation(user, row)?.remark else "",
-    may_have_been_public: was_listed_before_check(db, row),
+    may_have_been_public: past_use.may_have_been_listed_before(db, row),
     approval_refusal: access.approval_refusal(user, row),
     history: history.of_language(db, user, phrase_id, language_id),
   }
-}
-
-// If the phrase was already in the phrasebook, the checker could have read it there without signing
-// in.
-fn was_listed_before_check(db: State, row: Rendering) -> Bool {
-  others = db.renderings.all_by(it => it.versions).under(row.phrase_id).values()
-  milestones = db.milestones.all().under(row.phrase_id).values()
-  others.any(other => {
-    // One of a next wording wasn't listed until that was put into use.
-    last = milestones.last_where(it => it.edition == other.edition)
-    other.approval is some(approval)
-      and approval.signed.at <= row.signed.at
-      and (last is none
-        or (last is some(it) and it.move is :put_into_use and it.signed.at <= row.signed.at))
-  })
 }
 
 // A revision takes the place of the rendering in use. One of a next wording becomes ready.
