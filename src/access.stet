@@ -4,7 +4,7 @@ import calls
 import server/backend { User }
 import server/private_rows
 import ../share/roles { Role }
-import ./english/wording
+import ./english/copies
 import ./phrase { Original, Phrase }
 import ./rendering { BackTranslation, Rendering }
 import ./state { LanguageName, State }
@@ -276,7 +276,7 @@ pub fn visible_next(db: State, user: User, phrase_id: Text) -> Original? {
 pub fn visible_note(db: State, user: User?, row: Rendering) -> Text? {
   spec quotes_next = db.next_originals.row(row.phrase_id) is some(saved)
     and if saved.read(private_rows.read_as(row.phrase_id)) is some(next) {
-      row.return_note() is some(words) and wording.quotes(words, next.explanation)
+      row.return_note() is some(words) and copies.quotes(words, next.explanation)
     }
 
   spec is_shown = match user {
@@ -297,7 +297,7 @@ pub fn visible_note(db: State, user: User?, row: Rendering) -> Text? {
   // A next wording may have been written since the note, or the note before notes were public.
   stored = db.next_originals.get(row.phrase_id) else return note
   next = try stored.read(private_rows.read_as(row.phrase_id))
-  if wording.quotes(note, next.explanation) { none } else { note }
+  if copies.quotes(note, next.explanation) { none } else { note }
 }
 
 // This is the only way to a back-translation. A checker can read only their own.

@@ -1,6 +1,6 @@
 // Compares an explanation with the English that came back from its rendering.
 import ./english/numbers
-import ./english/wording
+import ./english/word_search
 import ./marking
 import ./marking { Highlight, Piece }
 import ./pairing { Pair, Pairing }
@@ -45,7 +45,7 @@ spec fn all_came_back(original: Str, required_words: [Text], back: Str) -> Bool 
     mentions_in_unit(original, value, unit) == mentions_in_unit(back, value, unit)
   }
 
-  keeps_words = every word in required_words { not wording.find(back, word).is_empty() }
+  keeps_words = every word in required_words { not word_search.find(back, word).is_empty() }
   keeps_numbers and keeps_units and keeps_words
 }
 
@@ -75,7 +75,7 @@ pub fn flags(original: Str, required_words: [Text], back: Str) -> Flags {
   }
 
   claim every word in required_words {
-    result.missing_words.has(word) == wording.find(back, word).is_empty()
+    result.missing_words.has(word) == word_search.find(back, word).is_empty()
   }
 
   claim every word in result.missing_words { required_words.has(word) }
@@ -92,7 +92,7 @@ pub fn flags(original: Str, required_words: [Text], back: Str) -> Flags {
     missing_numbers: paired.own_left.map(number => number.value),
     added_numbers: paired.others_left.map(number => number.value),
     changed_units: paired.changed.map(pair => ChangedUnit(pair)),
-    missing_words: required_words.filter(word => wording.find(back, word).is_empty()),
+    missing_words: required_words.filter(word => word_search.find(back, word).is_empty()),
   }
 
   prove every value in found.missing_numbers { mentions(original, value) > mentions(back, value) }
@@ -163,8 +163,8 @@ fn marked_against(
   })
 
   for word in required_words {
-    mark = if wording.find(other, word).is_empty() { alone } else { :kept }
-    for span in wording.find(text, word) {
+    mark = if word_search.find(other, word).is_empty() { alone } else { :kept }
+    for span in word_search.find(text, word) {
       highlights.push(Highlight { start: span.start, end: span.end, mark })
     }
   }

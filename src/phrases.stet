@@ -10,7 +10,8 @@ import ../share/stages { Status }
 import ../share/topics { Topic }
 import ./access
 import ./comparison
-import ./english/wording
+import ./english/twins
+import ./english/word_search
 import ./languages
 import ./marking { Piece }
 import ./phrase { Explanation, Guidance, Original, Phrase, RequiredWords, Term }
@@ -190,7 +191,7 @@ fn check_details(db: State, id: Str, written: Details) {
 
 pub fn check_required_words(written: Original) {
   for word in written.required_words {
-    if wording.find(written.explanation, word).is_empty() {
+    if word_search.find(written.explanation, word).is_empty() {
       fail calls.invalid("“{word}” is required, but it isn't in the explanation.")
     }
   }
@@ -207,7 +208,7 @@ fn check_none_uses(db: State, user: User, id: Text, explanation: Str) {
 
   for other_id in db.originals.all().keys() {
     if other_id == id { continue }
-    if wording.is_same_text(explanation, access.original(db, user, other_id).explanation) {
+    if twins.is_same_text(explanation, access.original(db, user, other_id).explanation) {
       term = access.phrase(db, other_id).term
       fail calls.invalid("The phrase “{term}” already has that explanation.", field: "explanation")
     }
@@ -220,7 +221,7 @@ fn check_none_prepares(db: State, user: User, id: Text, explanation: Str) {
   for other_id in db.next_originals.all().keys() {
     if other_id == id { continue }
     next = access.visible_next(db, user, other_id) else panic("an editor can read a next wording")
-    if wording.is_same_text(explanation, next.explanation) {
+    if twins.is_same_text(explanation, next.explanation) {
       term = access.phrase(db, other_id).term
       fail calls.invalid(
         "The phrase “{term}” already has that as its next wording.",

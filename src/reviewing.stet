@@ -5,7 +5,7 @@ import ../share/roles { Role }
 import ../share/stages { Stage }
 import ./access
 import ./comparison { Comparison }
-import ./english/wording
+import ./english/copies
 import ./history { Event }
 import ./past_use
 import ./phrasebook
@@ -206,7 +206,7 @@ export mutation send_back(
 // Once a next wording has been changed or dropped, nothing could tell that a note quotes it.
 fn check_is_fit_for_agents(db: State, user: User, phrase_id: Text, note: Str) {
   next = access.visible_next(db, user, phrase_id) else return
-  if wording.quotes(note, next.explanation) {
+  if copies.quotes(note, next.explanation) {
     fail calls.invalid("Take the next wording out, since agents can read this note.", field: "note")
   }
 }

@@ -6,7 +6,8 @@ import server/store
 import ../share/roles { Role }
 import ../share/spaces
 import ./comparison
-import ./english/wording
+import ./english/copies
+import ./english/twins
 import ./phrase { Original }
 import ./rendering { Rendering }
 import ./state { State }
@@ -158,9 +159,9 @@ pub fn renderings_copy_no_sentence(before: State, after: State) -> Bool {
     (none, some(sent)) = (old_row, new_row) else return true
     id = sent.phrase_id
     in_use = explanation_in(after.originals.get(id), id) else return false
-    if wording.copied_sentence(sent.text, in_use) is not none { return false }
+    if copies.copied_sentence(sent.text, in_use) is not none { return false }
     next = explanation_in(after.next_originals.get(id), id) else return true
-    wording.copied_sentence(sent.text, next) is none
+    copies.copied_sentence(sent.text, next) is none
   })
 }
 
@@ -230,7 +231,7 @@ fn has_no_twin_in(
 
   saved.all().to_list().all(((other_id, stored)) => {
     other = stored.read(private_rows.read_as(other_id)) else return true
-    other_id == phrase_id or not wording.is_same_text(explanation, other.explanation)
+    other_id == phrase_id or not twins.is_same_text(explanation, other.explanation)
   })
 }
 
@@ -243,7 +244,7 @@ pub spec fn is_alone_in(
   every other_id: Text {
     if other_id != phrase_id
         and saved.row(other_id)?.read(private_rows.read_as(other_id)) is some(other) {
-      not wording.is_same_text(explanation, other.explanation)
+      not twins.is_same_text(explanation, other.explanation)
     }
   }
 }

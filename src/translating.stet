@@ -6,7 +6,7 @@ import ../share/stages { Stage, Status }
 import ./access
 import ./comparison
 import ./comparison { Comparison }
-import ./english/wording
+import ./english/copies
 import ./history { Event }
 import ./languages
 import ./languages { Language }
@@ -148,11 +148,11 @@ export mutation send(user: User, edit db: State, edit tx: Tx, seen: Seen<Basis>,
 }
 
 fn check_has_no_english(text: Str, explanation: Str) {
-  if wording.has_copy(text, explanation) {
+  if copies.has_copy(text, explanation) {
     fail calls.invalid("Take the original out, since the checker mustn't see it.", field: "text")
   }
 
-  if wording.copied_sentence(text, explanation) is some(sentence) {
+  if copies.copied_sentence(text, explanation) is some(sentence) {
     fail calls.invalid(
       "Translate this sentence, since the checker mustn't see it in English: “{sentence}”",
       field: "text",
