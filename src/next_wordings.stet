@@ -9,7 +9,7 @@ import ./history { Event }
 import ./languages
 import ./languages { Language }
 import ./marking { Piece }
-import ./phrase { Explanation, Guidance, Milestone, Move, Original, Phrase, RequiredWords }
+import ./phrase { Milestone, Move, Phrase, Wording }
 import ./phrasebook
 import ./phrases
 import ./phrases { explanation_in }
@@ -17,17 +17,6 @@ import ./progress
 import ./rendering { Signature }
 import ./rules
 import ./state { State }
-
-// What an editor writes.
-pub data Wording {
-  explanation: Explanation,
-  required_words: RequiredWords = [],
-  guidance: Guidance = "",
-}
-
-fn Wording.original(self) -> Original {
-  Original { explanation: @explanation, required_words: @required_words, guidance: @guidance }
-}
 
 // A phrase's next wording, as an editor sees it.
 pub data Next { phrase_id: Text, edition: Int, wording: Wording }
@@ -39,8 +28,7 @@ fn find(db: State, user: User, phrase_id: Text) -> Next? {
   }
 
   edition = try db.phrases.get(phrase_id)?.next_edition
-  Original { explanation, required_words, guidance } = try access.visible_next(db, user, phrase_id)
-  Next { phrase_id, edition, wording: Wording { explanation, required_words, guidance } }
+  Next { phrase_id, edition, wording: Wording(try access.visible_next(db, user, phrase_id)) }
 }
 
 const has_none = "This phrase no longer has a next wording."
@@ -187,7 +175,7 @@ export mutation put_into_use(user: User, edit db: State, edit tx: Tx, seen: Seen
   seen.check_unchanged(Switch(db, next))
 
   // An earlier release accepted one that only added a no-break space.
-  if is_in_use(db, user, id, next.wording.explanation) {
+  if repeats_explanation_in_use(db, user, id, next.wording.explanation) {
     fail calls.invalid("This next wording is the explanation that's in use. Change it or drop it.")
   }
 
@@ -206,14 +194,14 @@ fn check_is_new(db: State, user: User, id: Text, explanation: Str) {
       and rules.is_alone_in(db.next_originals, id, explanation)
   }
 
-  if is_in_use(db, user, id, explanation) {
+  if repeats_explanation_in_use(db, user, id, explanation) {
     fail calls.invalid("That's the explanation that's in use.", field: "explanation")
   }
 
   phrases.check_has_no_twin(db, user, id, explanation)
 }
 
-fn is_in_use(db: State, user: User, id: Text, explanation: Str) -> Bool {
+fn repeats_explanation_in_use(db: State, user: User, id: Text, explanation: Str) -> Bool {
   spaces.is_same_inside(explanation, access.original(db, user, id).explanation)
 }
 

@@ -34,11 +34,28 @@ pub fn Phrase.wanted_edition(self) -> Int { @next_edition else @edition }
 
 pub fn Phrase.unused_edition(self) -> Int { max(@wanted_edition(), @dropped_edition) + 1 }
 
-// What a checker mustn't see. A next wording is one of these too.
+// A wording as it's saved, whether it's in use or next. A checker mustn't see it.
 pub data Original {
   explanation: Explanation,
   required_words: RequiredWords = [],
   guidance: Guidance = "",
+}
+
+// A wording as an editor's page gets it and sends it. Stet won't send or accept a saved row, since
+// a field that was added to it later would then reach the page, and could be set from there.
+pub data Wording {
+  explanation: Explanation,
+  required_words: RequiredWords = [],
+  guidance: Guidance = "",
+}
+
+pub fn Wording.new(take saved: Original) -> Wording {
+  Original { explanation, required_words, guidance } = take saved
+  Wording { explanation, required_words, guidance }
+}
+
+pub fn Wording.original(self) -> Original {
+  Original { explanation: @explanation, required_words: @required_words, guidance: @guidance }
 }
 
 // What an editor did about a next wording, and the edition that it then had.

@@ -20,7 +20,7 @@ import ./rendering { Cause }
 import ./rules
 import ./state { State }
 
-// What an editor writes.
+// What an editor writes on a phrase's form: its term and topic, and the wording in use.
 pub data Details {
   term: Term,
   topic: Topic = :cover,

@@ -2,8 +2,9 @@
 import calls { Edit, Seen }
 import time
 import server/scenarios { TestClient, anonymous }
-import ./next_wordings { Next, Switch, Wording }
+import ./next_wordings { Next, Switch }
 import ./notices { Reason }
+import ./phrase { Wording }
 import ./phrasebook { English }
 import ./phrases { Details }
 import ./team { Team }

@@ -3,7 +3,8 @@ import calls { Seen }
 import test_tabs { BrowserTab, css, role }
 import server/scenarios
 import ./main { play }
-import ./next_wordings { Wording }
+import ./next_wordings
+import ./phrase { Wording }
 import ./phrases { Details }
 import ./premium { switch_shown }
 import ./team { Team }

@@ -5,9 +5,9 @@ import server/scenarios { TestClient, anonymous }
 import server/two_worlds { Worlds }
 import ./checking
 import ./main { play }
-import ./next_wordings { Wording }
+import ./next_wordings
 import ./people { invited }
-import ./phrase { Term }
+import ./phrase { Term, Wording }
 import ./phrases { Details }
 import ./premium { drop_next, guess_at, guessed_wording }
 import ./reviewing

@@ -3,7 +3,7 @@ import test_tabs { css }
 import server/scenarios { anonymous }
 import ../share/spaces
 import ./main { play }
-import ./next_wordings { Wording }
+import ./phrase { Wording }
 import ./premium {
   at_500, at_650, change_next, notices_for, premium_teams, public_gets_500, start_next,
   swahili_is_ready, switch_shown, unalipa, unalipa_650, utalipa,

@@ -4,8 +4,9 @@ import server/scenarios { Call, Reply, TestClient, anonymous }
 import ./checking
 import ./main { play }
 import ./model { Checker, Model, Screens, Step, Tongue, rendering_text }
-import ./next_wordings { Switch, Wording }
+import ./next_wordings { Switch }
 import ./people { invited }
+import ./phrase { Wording }
 import ./phrasebook
 import ./phrases
 import ./reviewing

@@ -2,7 +2,8 @@
 import editing { Draft }
 import router
 import ../../share/spaces
-import ../../src/next_wordings { Next, Wording }
+import ../../src/next_wordings { Next }
+import ../../src/phrase { Wording }
 import ../../src/phrases
 import ./layout { Heading, Layout }
 import ./phrase_form { WordingFields }
