@@ -11,12 +11,11 @@ import ./languages { Language }
 import ./marking { Piece }
 import ./phrase { Milestone, Move, Phrase, Wording }
 import ./phrasebook
-import ./phrases
-import ./phrases { explanation_in }
 import ./progress
 import ./rendering { Signature }
 import ./rules
 import ./state { State }
+import ./wordings { explanation_in }
 
 // A phrase's next wording, as an editor sees it.
 pub data Next { phrase_id: Text, edition: Int, wording: Wording }
@@ -76,14 +75,16 @@ export mutation start(user: User, edit db: State, edit tx: Tx, id: Text, written
     fail calls.invalid("This phrase already has a next wording.")
   }
 
-  phrases.check_required_words(written.original())
+  wordings.check_required_words(written.original())
   check_is_new(db, user, id, written.explanation)
-  phrases.end_renderings(edit db, tx, id, phrase.edition, :set_aside, spares_approved: true)
+  wordings.set_aside_pending(edit db, tx, id, phrase.edition)
   edition = phrase.unused_edition()
   db.phrases.put(id, Phrase { ..phrase, next_edition: edition })
   db.next_originals.put(id, Private(id, written.original()))
   record(edit db, edit tx, id, :started, edition)
   prove explanation_in(db.next_originals, id) == written.explanation
+  prove explanation_in(old db.originals, id) is some(was)
+    and not spaces.is_same_inside(was, written.explanation)
 }
 
 // If the explanation is changed, its renderings go back to the translators.
@@ -101,16 +102,13 @@ export mutation change(
   phrase = access.phrase(db, id)
   saved = find(db, user, id) else fail calls.invalid(has_none)
   var written = edited.over(saved.wording)
-  if spaces.is_same_inside(written.explanation, saved.wording.explanation) {
-    written.explanation = saved.wording.explanation
-  }
-
+  written.explanation = wordings.explanation_to_save(written.explanation, saved.wording.explanation)
   if written == saved.wording { return written }
-  phrases.check_required_words(written.original())
+  wordings.check_required_words(written.original())
   var edition = saved.edition
   if written.explanation != saved.wording.explanation {
     check_is_new(db, user, id, written.explanation)
-    phrases.end_edition(edit db, tx, id, edition, :set_aside)
+    wordings.end_edition(edit db, tx, id, edition, :set_aside)
     edition = phrase.unused_edition()
   }
 
@@ -129,7 +127,7 @@ export mutation drop(user: User, edit db: State, edit tx: Tx, seen: Seen<Next>) 
   id = seen.value.phrase_id
   next = find(db, user, id) else fail calls.invalid(has_none)
   seen.check_unchanged(next)
-  phrases.end_edition(edit db, tx, id, next.edition, :set_aside)
+  wordings.end_edition(edit db, tx, id, next.edition, :set_aside)
   db.phrases.put(id, Phrase {
     ..access.phrase(db, id),
     next_edition: none,
@@ -180,7 +178,7 @@ export mutation put_into_use(user: User, edit db: State, edit tx: Tx, seen: Seen
   }
 
   phrase = access.phrase(db, id)
-  phrases.end_edition(edit db, tx, id, phrase.edition, :set_aside)
+  wordings.end_edition(edit db, tx, id, phrase.edition, :set_aside)
   db.phrases.put(id, Phrase { ..phrase, edition: next.edition, next_edition: none })
   db.originals.put(id, Private(id, next.wording.original()))
   db.next_originals.remove(id)
@@ -198,7 +196,7 @@ fn check_is_new(db: State, user: User, id: Text, explanation: Str) {
     fail calls.invalid("That's the explanation that's in use.", field: "explanation")
   }
 
-  phrases.check_has_no_twin(db, user, id, explanation)
+  wordings.check_has_no_twin(db, user, id, explanation)
 }
 
 fn repeats_explanation_in_use(db: State, user: User, id: Text, explanation: Str) -> Bool {

@@ -49,8 +49,8 @@ pub data Wording {
   guidance: Guidance = "",
 }
 
-pub fn Wording.new(take saved: Original) -> Wording {
-  Original { explanation, required_words, guidance } = take saved
+pub fn Wording.new(saved: Original) -> Wording {
+  Original { explanation, required_words, guidance } = saved
   Wording { explanation, required_words, guidance }
 }
 

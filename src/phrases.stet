@@ -2,23 +2,18 @@
 import calls { Edit }
 import unicode
 import server/backend { Staff, Tx, User }
-import server/private_rows
 import server/private_rows { Private }
-import server/store
 import ../share/spaces
 import ../share/stages { Status }
 import ../share/topics { Topic }
 import ./access
 import ./comparison
-import ./english/twins
-import ./english/word_search
 import ./languages
 import ./marking { Piece }
 import ./phrase { Explanation, Guidance, Original, Phrase, RequiredWords, Term }
 import ./progress
-import ./rendering { Cause }
-import ./rules
 import ./state { State }
+import ./wordings { explanation_in }
 
 // What an editor writes on a phrase's form: its term and topic, and the wording in use.
 pub data Details {
@@ -42,11 +37,6 @@ pub data ShownPhrase {
   is_retired: Bool,
   has_next: Bool,
   stages: List<LanguageStage>,
-}
-
-// The proofs of `State.rules` have to be told which explanation each change has saved.
-pub spec fn explanation_in(saved: store.Table<Text, Private<Original>>, id: Text) -> Text? {
-  saved.row(id)?.read(private_rows.read_as(id))?.explanation
 }
 
 fn details(db: State, user: User, id: Str) -> Details {
@@ -77,7 +67,7 @@ export mutation add(staff: Staff, edit db: State, edit tx: Tx, written: Details)
   access.permit(user, :editing)
   id = tx.new_id()
   check_details(db, id, written)
-  check_has_no_twin(db, user, id, written.explanation)
+  wordings.check_has_no_twin(db, user, id, written.explanation)
   db.phrases.insert(id, Phrase { term: written.term, topic: written.topic })
   db.originals.insert(id, Private(id, written.original()))
   id
@@ -93,7 +83,7 @@ export mutation update(
   claim before access.visible_original() { access.is_writer(user) }
 
   // A twin that's already saved can still have its other fields changed.
-  claim before check_has_no_twin(_, _, _, explanation) {
+  claim before wordings.check_has_no_twin(_, _, _, explanation) {
     access.visible_original(old db, user, id)?.explanation != explanation
   }
 
@@ -106,10 +96,7 @@ export mutation update(
   access.permit(user, :editing)
   saved = details(db, user, id)
   var written = change.over(saved)
-  if spaces.is_same_inside(written.explanation, saved.explanation) {
-    written.explanation = saved.explanation
-  }
-
+  written.explanation = wordings.explanation_to_save(written.explanation, saved.explanation)
   check_details(db, id, written)
   var phrase = Phrase { ..access.phrase(db, id), term: written.term, topic: written.topic }
   if written.explanation != saved.explanation {
@@ -120,9 +107,9 @@ export mutation update(
       )
     }
 
-    check_has_no_twin(db, user, id, written.explanation)
+    wordings.check_has_no_twin(db, user, id, written.explanation)
     prove not spaces.is_same_inside(saved.explanation, written.explanation)
-    end_edition(edit db, tx, id, phrase.edition, :outdated)
+    wordings.end_edition(edit db, tx, id, phrase.edition, :outdated)
     phrase.edition = phrase.unused_edition()
   }
 
@@ -131,47 +118,6 @@ export mutation update(
   prove explanation_in(old db.originals, id) == saved.explanation
   prove explanation_in(db.originals, id) == written.explanation
   written
-}
-
-// Ends every rendering of that edition.
-pub fn end_edition(edit db: State, tx: Tx, phrase_id: Text, edition: Int, cause: Cause) {
-  claim db.renderings.count_by(it => it.current, (phrase_id, edition)) == 0
-
-  end_renderings(edit db, tx, phrase_id, edition, cause)
-
-  // The proof of `State.rules` can't tell that the loop has reached them all.
-  if db.renderings.count_by(it => it.current, (phrase_id, edition)) != 0 {
-    panic("a rendering is still current")
-  }
-}
-
-pub fn end_renderings(
-  edit db: State,
-  tx: Tx,
-  phrase_id: Text,
-  edition: Int,
-  cause: Cause,
-  spares_approved: Bool = false,
-) {
-  for id in db.renderings.all_with_key(it => it.current, (phrase_id, edition)).keys() {
-    invariant every key: Text {
-      was = (old db.renderings).row(key)
-      now = db.renderings.row(key)
-      identical(now, was)
-        or (was is some(row)
-          and row.is_current()
-          and row.phrase_id == phrase_id
-          and row.edition == edition
-          and not (spares_approved and row.is_approved())
-          and identical(now, some(row.ended(cause, tx))))
-    }
-
-    if db.renderings.get(id) is some(row)
-        and row.is_current()
-        and not (spares_approved and row.is_approved()) {
-      db.renderings.put(id, row.ended(cause, tx))
-    }
-  }
 }
 
 // A retired phrase leaves the phrasebook and everyone's work, and keeps its history.
@@ -186,47 +132,5 @@ fn check_details(db: State, id: Str, written: Details) {
     }
   }
 
-  check_required_words(written.original())
-}
-
-pub fn check_required_words(written: Original) {
-  for word in written.required_words {
-    if word_search.find(written.explanation, word).is_empty() {
-      fail calls.invalid("“{word}” is required, but it isn't in the explanation.")
-    }
-  }
-}
-
-// A twin's English could be public while this phrase is being checked. A retired one may come back.
-pub fn check_has_no_twin(db: State, user: User, id: Text, explanation: Str) {
-  check_none_uses(db, user, id, explanation)
-  check_none_prepares(db, user, id, explanation)
-}
-
-fn check_none_uses(db: State, user: User, id: Text, explanation: Str) {
-  claim if succeeds { rules.is_alone_in(db.originals, id, explanation) }
-
-  for other_id in db.originals.all().keys() {
-    if other_id == id { continue }
-    if twins.is_same_text(explanation, access.original(db, user, other_id).explanation) {
-      term = access.phrase(db, other_id).term
-      fail calls.invalid("The phrase “{term}” already has that explanation.", field: "explanation")
-    }
-  }
-}
-
-fn check_none_prepares(db: State, user: User, id: Text, explanation: Str) {
-  claim if succeeds { rules.is_alone_in(db.next_originals, id, explanation) }
-
-  for other_id in db.next_originals.all().keys() {
-    if other_id == id { continue }
-    next = access.visible_next(db, user, other_id) else panic("an editor can read a next wording")
-    if twins.is_same_text(explanation, next.explanation) {
-      term = access.phrase(db, other_id).term
-      fail calls.invalid(
-        "The phrase “{term}” already has that as its next wording.",
-        field: "explanation",
-      )
-    }
-  }
+  wordings.check_required_words(written.original())
 }
