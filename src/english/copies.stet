@@ -1,11 +1,12 @@
 // Finds an explanation, or one of its sentences, in a text that mustn't give it away.
 import unicode
+import ./number_words { is_ordinal_ending, letter_scale }
 import ./tokens
 import ./word_search { is_same_word }
 
 // Whether `text` has every word and figure of `original` in order, whatever stands between them.
 pub fn has_copy(text: Str, original: Str) -> Bool {
-  wanted = tokens.split(original).filter(token => not is_sign(token))
+  wanted = tokens.split(original).filter(token => token.kind is not :sign)
   var matched = 0
   for token in tokens.split(text) {
     if wanted.get(matched) is some(next) and is_same_word(token.text, next.text) { matched += 1 }
@@ -52,8 +53,9 @@ fn sentences(text: Str) -> List<Text> {
 fn word_count(text: Str) -> Int {
   tokens.split(text).count(token => {
     follows_digit = token.start > 0 and text[token.start - 1].is_digit()
-    is_ending = follows_digit and token.text is "st" | "nd" | "rd" | "th" | "k" | "m" | "bn"
-    not is_ending and not is_sign(token) and not tokens.is_figure(token.text)
+    is_ending =
+      follows_digit and (is_ordinal_ending(token.text) or letter_scale(token.text) is not none)
+    token.kind is :word and not is_ending
   })
 }
 
@@ -76,10 +78,6 @@ fn has_run(parts: [Text], wanted: Str) -> Bool {
   }
 
   false
-}
-
-fn is_sign(token: tokens.Token) -> Bool {
-  unicode.trim_where(token.text, c => not unicode.is_word_char(c)).is_empty()
 }
 
 expect has_copy(`Say "it's paid" now`, "“It’s paid.”")

@@ -33,6 +33,17 @@ pub table scale(word: Str) -> Int? {
   else       => none
 }
 
+// The same for the letters that may end a figure, as in "5k".
+pub table letter_scale(letters: Str) -> Int? {
+  "k"  => 3
+  "m"  => 6
+  "bn" => 9
+  else => none
+}
+
+// As in "21st".
+pub fn is_ordinal_ending(letters: Str) -> Bool { letters is "st" | "nd" | "rd" | "th" }
+
 // This is "" past the end.
 pub fn word_at(words: [Text], index: Int) -> Str { words.get(index) else "" }
 

@@ -1,8 +1,7 @@
 // Finds the numbers in English text, whether they're in figures or in words.
 import unicode
 import ./number_words { Decimals, after_comma, scale, word_at }
-import ./tokens
-import ./tokens { is_date, is_figure, is_telephone }
+import ./tokens { Token }
 import ./units
 
 // `value` is the same however the number was written, so "5,000" and "five thousand" are both
@@ -16,11 +15,8 @@ data Reading { value: Text, unit: Text? = none, length: Int = 1 }
 data Mention { value: Text, unit: Text?, start: Int, end: Int }
 
 pub fn find(text: Str) -> List<Number> {
-  parts = tokens.split(text, joins_groups: true)
-
-  // A hyphen isn't a token, but "/-" needs its own, or "500/- 30 days" would have a fraction.
-  var words: List<Text> =
-    parts.map(it => if text[it.start..].starts_with("/-") { "/-" } else { it.text })
+  parts = tokens.split_for_numbers(text)
+  var words = parts.map(it => it.text)
   mentions = read_numbers(words, parts)
   var found = List<Number>()
   for index, Mention { value, unit, start, end } in mentions {
@@ -47,11 +43,11 @@ pub fn find(text: Str) -> List<Number> {
   found
 }
 
-fn read_numbers(words: [Text], parts: [tokens.Token]) -> List<Mention> {
+// `words` has the text of each of the `parts`, here and below.
+fn read_numbers(words: [Text], parts: [Token]) -> List<Mention> {
   var found = List<Mention>(), index = 0
   while index < words.size {
-    touches_next = parts.get(index + 1)?.start == parts[index].end
-    Reading { value, unit, length } = read_number(words[index..], touches_next) else {
+    Reading { value, unit, length } = read_number(words[index..], parts[index..]) else {
       // "At that point two cows die" has no decimal.
       index += if words[index..] is ["this" | "that" | "which", "point", ..] { 2 } else { 1 }
       continue
@@ -78,13 +74,10 @@ fn begins_with(words: [Text], wanted: [Str]) -> Bool {
   true
 }
 
-// It's never multiplied, or part of a fraction.
-fn stands_alone(word: Str) -> Bool { is_telephone(word) or is_date(word) }
-
 // Reads a number with what may follow it, as in "2 and a half million" or "half a million".
-// `touches_next` says that nothing stands between the first two tokens.
-fn read_number(words: [Text], touches_next: Bool) -> Reading? {
-  if stands_alone(words[0]) { return Reading { value: words[0] } }
+fn read_number(words: [Text], parts: [Token]) -> Reading? {
+  // Neither is ever multiplied, or part of a fraction.
+  if parts[0].kind is :telephone | :date { return Reading { value: words[0] } }
 
   // Nothing adds to an ordinal, so "the first hundred days" has two numbers.
   if number_words.ordinal(words) is some(ordinal) {
@@ -92,7 +85,7 @@ fn read_number(words: [Text], touches_next: Bool) -> Reading? {
   }
 
   if period_count(words) is some(count) { return count }
-  var number = try (fraction(words) else figure(words, touches_next) else spelled(words))
+  var number = try (fraction(words, parts) else figure(words, parts) else spelled(words))
   if number.unit is not none or number.value.has('/') or not number.value[0].is_digit() {
     return number
   }
@@ -133,15 +126,18 @@ fn period_count(words: [Text]) -> Reading? {
 }
 
 // As in "2,500", "2.5k" or "21st".
-fn figure(words: [Text], touches_next: Bool) -> Reading? {
-  if not is_figure(words[0]) { return none }
-  multiplies = touches_next and not begins_with(words[1..], ["m", "pesa"])
-  match word_at(words, 1) {
-    "k" if multiplies => Reading { value: shifted(words[0], 3), length: 2 }
-    "m" if multiplies => Reading { value: shifted(words[0], 6), length: 2 }
-    "bn" if multiplies => Reading { value: shifted(words[0], 9), length: 2 }
-    "st" | "nd" | "rd" | "th" => Reading { value: shifted(words[0], 0), length: 2 }
-    else => Reading { value: shifted(words[0], 0), length: 1 }
+fn figure(words: [Text], parts: [Token]) -> Reading? {
+  if parts[0].kind is not :figure { return none }
+  ending = word_at(words, 1)
+  if number_words.letter_scale(ending) is some(zeros)
+      and parts[1].start == parts[0].end
+      and not begins_with(words[1..], ["m", "pesa"]) {
+    return Reading { value: shifted(words[0], zeros), length: 2 }
+  }
+
+  Reading {
+    value: shifted(words[0], 0),
+    length: if number_words.is_ordinal_ending(ending) { 2 } else { 1 },
   }
 }
 
@@ -175,13 +171,13 @@ table other_number_word(word: Str) -> Reading? {
 }
 
 // As in "½", "2/3", "a third" or "three quarters".
-fn fraction(words: [Text]) -> Reading? {
+fn fraction(words: [Text], parts: [Token]) -> Reading? {
   (first, second, third) = (word_at(words, 0), word_at(words, 1), word_at(words, 2))
   if unicode.nfkc(first).cut_text("\u{2044}") is (above, some(below)) {
     return Reading { value: ratio(above, below), length: 1 }
   }
 
-  if is_figure(first) and second == "/" and is_figure(third) and not stands_alone(third) {
+  if parts[0].kind is :figure and second == "/" and parts.get(2)?.kind is some(:figure) {
     return Reading { value: ratio(first, third), length: 3 }
   }
 

@@ -1,53 +1,78 @@
 // Splits English text into words, figures and signs.
 import unicode
+import ./number_words
+
+pub type Kind = word | figure | telephone | date | sign
 
 // `start` and `end` are offsets in the text, in bytes. `text` is in a standard form: a word is in
 // lower case, and a figure has only ASCII digits and a decimal point.
-pub data Token { text: Text, start: Int, end: Int }
+pub data Token { kind: Kind, text: Text, start: Int, end: Int }
 
-// Spaces and hyphens only separate tokens, so "twenty-one" is the same as "twenty one".
-// With `joins_groups`, "0722 000 123" is one token, and so is "15/10/2027".
-pub fn split(text: Str, joins_groups: Bool = false) -> List<Token> {
+pub fn Token.has_digits(self) -> Bool { @kind is :figure | :telephone | :date }
+
+// Spaces and hyphens only separate tokens, so "twenty-one" is the same as "twenty one". Each group
+// of a date or a telephone number is a token of its own, since it may be a required word.
+pub fn split(text: Str) -> List<Token> { split_with(text, _ => none) }
+
+// The same, except that "0722 000 123", "15/10/2027" and "/-" are one token each.
+pub fn split_for_numbers(text: Str) -> List<Token> {
+  split_with(text, at => telephone_at(text, at) else date_at(text, at) else slash_dash_at(text, at))
+}
+
+fn split_with(text: Str, longer_token_at: fn(Int) -> Token?) -> List<Token> {
   var tokens = List<Token>(), start = 0
   while first_char(text[start..]) is some(first) {
-    joined = if joins_groups { telephone_at(text, start) else date_at(text, start) } else { none }
-    token = joined else token_at(text, start, first)
+    if is_separator(first) {
+      start += "{first}".size
+      continue
+    }
+
+    token = longer_token_at(start) else token_at(text, start, first)
     start = token.end
-    if not is_separator(first) { tokens.push(token) }
+    tokens.push(token)
   }
 
   tokens
 }
 
-pub fn is_figure(word: Str) -> Bool { word.bytes.any(byte => byte.is_digit()) }
-
 fn token_at(text: Str, start: Int, first: Char) -> Token {
-  if is_digit(first) or is_leading_point(text, start) {
-    end = figure_end(text, start)
-    return Token { text: plain_figure(text[start..end]), start, end }
-  }
-
+  if is_digit(first) or is_leading_point(text, start) { return figure_at(text, start) }
   if unicode.is_letter(first) {
     end = word_end(text, start)
-    return Token { text: plain_word(text[start..end]), start, end }
+    return Token { kind: :word, text: plain_word(text[start..end]), start, end }
   }
 
-  sign: Text = "{first}"
-  Token { start, end: start + sign.size, text: sign }
+  // An accent that stands by itself, or a numeral such as Ⅷ, is no letter but counts as a word.
+  alone: Text = "{first}"
+  kind: Kind = if unicode.is_word_char(first) { :word } else { :sign }
+  Token { kind, start, end: start + alone.size, text: alone }
 }
 
-const telephone_digits = 10
-
-pub fn is_telephone(word: Str) -> Bool {
-  word.size == telephone_digits and word.starts_with("0") and not word.has('.')
+// A telephone number may be written as one figure, even with commas.
+fn figure_at(text: Str, start: Int) -> Token {
+  point = whole_end(text, start)
+  end = decimals_end(text, point)
+  digits = plain_figure(text[start..end])
+  is_telephone = end == point and digits.size == telephone_digits and begins_telephone(digits)
+  Token { kind: if is_telephone { :telephone } else { :figure }, text: digits, start, end }
 }
 
-// Its first group begins with 0 and has three digits or more, so that "08 01 2027 10" isn't one.
+// This sign for shillings needs its hyphen, or "500/- 30 days" would have a fraction.
+fn slash_dash_at(text: Str, start: Int) -> Token? {
+  if not text[start..].starts_with("/-") { return none }
+  Token { kind: :sign, text: "/-", start, end: start + 2 }
+}
+
+pub const telephone_digits = 10
+
+// The first group begins with 0 and has three digits or more, so that "08 01 2027 10" isn't one.
+pub fn begins_telephone(group: Str) -> Bool { group.size >= 3 and group.starts_with("0") }
+
 // It takes nothing from a date, or "007 1.11.2027" would be the same as "007 11.1.2027".
 fn telephone_at(text: Str, start: Int) -> Token? {
   first = leading_digits(text[start..])
   var digits = plain_figure(first), end = start + first.size
-  if digits.size < 3 or not digits.starts_with("0") { return none }
+  if not begins_telephone(digits) { return none }
   while digits.size < telephone_digits {
     joint = try first_char(text[end..])
     if not (joint == '.' or is_hyphen(joint) or is_space_in_line(joint)) { return none }
@@ -60,10 +85,8 @@ fn telephone_at(text: Str, start: Int) -> Token? {
 
   // The 1 of "020 123 456 1,000" isn't a group.
   if digits.size > telephone_digits or begins_with_thousands(text[end..]) { return none }
-  Token { text: digits, start, end }
+  Token { kind: :telephone, text: digits, start, end }
 }
-
-pub fn is_date(word: Str) -> Bool { word.bytes.count(byte => byte == '.') == 2 }
 
 // Its text is as in "5.10.2027", whichever sign joins its groups.
 fn date_at(text: Str, start: Int) -> Token? {
@@ -75,7 +98,7 @@ fn date_at(text: Str, start: Int) -> Token? {
   end = text.size - rest.size
   is_year = year.char_count() == 4 or (year.char_count() == 2 and not goes_on(text, end))
   if not is_year or has_fourth_group(text[..start], rest, sign) { return none }
-  Token { text: "{day}.{month}.{plain_figure(year)}", start, end }
+  Token { kind: :date, text: "{day}.{month}.{plain_figure(year)}", start, end }
 }
 
 // Reads one or two digits that make a number from 1 to `highest`, and gives what follows them.
@@ -95,7 +118,8 @@ fn past_sign(text: Str, sign: Char) -> Str? {
 // Whether the digits before `at` only begin a figure, as in "12.5", "15,000" or "20k".
 fn goes_on(text: Str, at: Int) -> Bool {
   (letters, _) = unicode.split_prefix_where(text[at..], unicode.is_letter)
-  figure_end(text, at) > at or plain_word(letters) is "k" | "m" | "bn"
+  decimals_end(text, whole_end(text, at)) > at
+    or number_words.letter_scale(plain_word(letters)) is not none
 }
 
 fn has_fourth_group(before: Str, after: Str, sign: Char) -> Bool {
@@ -147,15 +171,16 @@ fn begins_with_thousands(text: Str) -> Bool {
   text.strip_prefix(",") is some(rest) and leading_digits(rest).char_count() == 3
 }
 
-fn figure_end(text: Str, start: Int) -> Int {
+fn whole_end(text: Str, start: Int) -> Int {
   var end = start + leading_digits(text[start..]).size
   while begins_with_thousands(text[end..]) { end += 1 + leading_digits(text[end + 1..]).size }
-
-  if text[end..].strip_prefix(".") is some(rest) and not leading_digits(rest).is_empty() {
-    end += 1 + leading_digits(rest).size
-  }
-
   end
+}
+
+// This is `point` if no decimals begin there.
+fn decimals_end(text: Str, point: Int) -> Int {
+  decimals = leading_digits(text[point..].strip_prefix(".") else return point)
+  if decimals.is_empty() { point } else { point + 1 + decimals.size }
 }
 
 fn plain_figure(written: Str) -> Text {
