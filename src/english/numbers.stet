@@ -1,5 +1,6 @@
 // Finds the numbers in English text, whether they're in figures or in words.
 import unicode
+import ./amounts { Amount }
 import ./number_words { Decimals, after_comma, scale, word_at }
 import ./tokens { Token }
 import ./units
@@ -8,33 +9,34 @@ import ./units
 // "5000". It's text so that no figure is too long for it. `start` and `end` are offsets in bytes.
 pub data Number { value: Text, unit: Text?, start: Int, end: Int }
 
+// Only an amount can be added to or multiplied. A date, "2/3" or "thousands" is `fixed`.
+type Value = amount(Amount) | fixed(Text)
+
+fn whole(count: Int) -> Value { :amount(Amount { whole: "{count}" }) }
+
+fn below_one(decimals: Str) -> Value { :amount(amounts.with_point("0", decimals)) }
+
+fn Value.text(take self) -> Text {
+  match take self {
+    :amount(amount) => amount.text()
+    :fixed(text) => text
+  }
+}
+
 // `length` is how many tokens it took. It has a `unit` only if those tokens say what they count.
-data Reading { value: Text, unit: Text? = none, length: Int = 1 }
+data Reading { value: Value, unit: Text? = none, length: Int = 1 }
 
 // A reading of the tokens from `start` up to `end`.
 data Mention { value: Text, unit: Text?, start: Int, end: Int }
 
 pub fn find(text: Str) -> List<Number> {
   parts = tokens.split_for_numbers(text)
-  var words = parts.map(it => it.text)
-  mentions = read_numbers(words, parts)
+  words = parts.map(it => it.text)
+  var mentions = read_numbers(words, parts)
+  give_units(edit mentions, words, parts, text)
   var found = List<Number>()
-  for index, Mention { value, unit, start, end } in mentions {
-    // Once a sign is spelled out, it's this number's unit and can't be the next one's.
-    if unit is none and units.sign_after(words, start, end) is some(sign) {
-      leads_on = mentions.get(index + 1) is some(next)
-        and next.unit is none
-        and units.sign_before(words, next.start, next.end) == sign
-        and not tokens.begins_with_full_stop(text[parts[sign].end..])
-      if not leads_on { words[sign] = "shillings" }
-    }
-
-    number = Number {
-      value,
-      unit: unit else units.of_number(words, start, end),
-      start: parts[start].start,
-      end: parts[end - 1].end,
-    }
+  for Mention { value, unit, start, end } in take mentions {
+    number = Number { value, unit, start: parts[start].start, end: parts[end - 1].end }
 
     is_no_one = word_at(words, start - 1) == "no" and words[start..end] == ["one"]
     if not (is_no_one and means_nobody(text, number)) { found.push(number) }
@@ -53,11 +55,34 @@ fn read_numbers(words: [Text], parts: [Token]) -> List<Mention> {
       continue
     }
 
-    found.push(Mention { value, unit, start: index, end: index + length })
+    found.push(Mention { value: value.text(), unit, start: index, end: index + length })
     index += length
   }
 
   found
+}
+
+// A sign for shillings belongs to just one number. It outranks the word after that number, so
+// "KSh 500 goat cover" isn't goats.
+fn give_units(edit mentions: List<Mention>, words: [Text], parts: [Token], text: Str) {
+  var taken: Int? = none  // where the last sign is that went with the number before it
+  for index in 0..mentions.size {
+    if mentions[index].unit is not none { continue }
+    (start, end) = (mentions[index].start, mentions[index].end)
+    mentions[index].unit = if units.sign_before(words, start, end) is some(sign) and sign != taken {
+      "shillings"
+    } else if units.sign_after(words, end) is some(sign) {
+      leads_on = mentions.get(index + 1) is some(next)
+        and next.unit is none
+        and units.sign_before(words, next.start, next.end) == sign
+        and not tokens.begins_with_full_stop(text[parts[sign].end..])
+      if leads_on { continue }
+      taken = sign
+      "shillings"
+    } else {
+      units.at_start(words[end..])
+    }
+  }
 }
 
 // As in "no one pays" or "no one's goats", but not "no one year limit" or "no one-off fee".
@@ -77,28 +102,38 @@ fn begins_with(words: [Text], wanted: [Str]) -> Bool {
 // Reads a number with what may follow it, as in "2 and a half million" or "half a million".
 fn read_number(words: [Text], parts: [Token]) -> Reading? {
   // Neither is ever multiplied, or part of a fraction.
-  if parts[0].kind is :telephone | :date { return Reading { value: words[0] } }
+  if parts[0].kind is :telephone | :date { return Reading { value: :fixed(words[0]) } }
 
   // Nothing adds to an ordinal, so "the first hundred days" has two numbers.
   if number_words.ordinal(words) is some(ordinal) {
-    return Reading { value: "{ordinal.value}", length: ordinal.length }
+    return Reading { value: whole(ordinal.value), length: ordinal.length }
   }
 
   if period_count(words) is some(count) { return count }
-  var number = try (fraction(words, parts) else figure(words, parts) else spelled(words))
-  if number.unit is not none or number.value.has('/') or not number.value[0].is_digit() {
-    return number
+  number = try (fraction(words, parts) else figure(words, parts) else spelled(words))
+  if number.unit is none and number.value is :amount(amount) {
+    if read_on(amount, words, number.length) is some(longer) { return longer }
   }
 
-  var at = after_comma(words, number.length)
-  if not number.value.has('.') and fractional_part(words[at..]) is some(part) {
-    at += part.length
-    number = Reading { value: shifted("{number.value}.{part.digits}", 0), length: at }
+  number
+}
+
+// Takes in the fractional part and the scale that follow an amount of `length` words. This is none
+// if it has neither.
+fn read_on(amount: Amount, words: [Text], length: Int) -> Reading? {
+  at = after_comma(words, length)
+  if amount.is_whole() and fractional_part(words[at..]) is some(part) {
+    (mixed, end) = (amounts.with_point(amount.whole, part.digits), at + part.length)
+    return scaled(mixed, words, end) else Reading { value: :amount(mixed), length: end }
   }
 
-  if begins_with(words, ["half", "a"]) { at += 1 }
-  zeros = scale(word_at(words, at)) else return number
-  Reading { value: shifted(number.value, zeros), length: at + 1 }
+  scaled(amount, words, if begins_with(words, ["half", "a"]) { at + 1 } else { at })
+}
+
+// Multiplies an amount by the word at `index`, if that's one such as "million".
+fn scaled(amount: Amount, words: [Text], index: Int) -> Reading? {
+  zeros = try scale(word_at(words, index))
+  Reading { value: :amount(amount.shifted(zeros)), length: index + 1 }
 }
 
 // What a whole number may go on with, as in "2½" or "two point five".
@@ -113,7 +148,7 @@ fn fractional_part(words: [Text]) -> Decimals? {
 
 // As in "a month" or "half a year". The period itself is left, to be read as the unit.
 fn period_count(words: [Text]) -> Reading? {
-  if units.begins_one_period(words) { return Reading { value: "1", length: 1 } }
+  if units.begins_one_period(words) { return Reading { value: whole(1) } }
   half_length = match words {
     ["half" | "½", ..] => 1
     ["a" | "one", "half", ..] => 2
@@ -122,34 +157,34 @@ fn period_count(words: [Text]) -> Reading? {
   }
 
   if not units.begins_one_period(words[half_length..]) { return none }
-  Reading { value: "0.5", length: half_length + 1 }
+  Reading { value: below_one("5"), length: half_length + 1 }
 }
 
 // As in "2,500", "2.5k" or "21st".
 fn figure(words: [Text], parts: [Token]) -> Reading? {
   if parts[0].kind is not :figure { return none }
-  ending = word_at(words, 1)
+  (amount, ending) = (amounts.of_figure(words[0]), word_at(words, 1))
   if number_words.letter_scale(ending) is some(zeros)
       and parts[1].start == parts[0].end
       and not begins_with(words[1..], ["m", "pesa"]) {
-    return Reading { value: shifted(words[0], zeros), length: 2 }
+    return Reading { value: :amount(amount.shifted(zeros)), length: 2 }
   }
 
   Reading {
-    value: shifted(words[0], 0),
+    value: :amount(amount),
     length: if number_words.is_ordinal_ending(ending) { 2 } else { 1 },
   }
 }
 
 fn spelled(words: [Text]) -> Reading? {
   if other_number_word(words[0]) is some(number) { return number }
-  if is_inexact(words[0]) { return Reading { value: words[0], length: 1 } }
+  if is_inexact(words[0]) { return Reading { value: :fixed(words[0]) } }
   if number_words.decimals(words) is some(part) {
-    return Reading { value: shifted(".{part.digits}", 0), length: part.length }
+    return Reading { value: below_one(part.digits), length: part.length }
   }
 
   number = try number_words.cardinal(words)
-  Reading { value: "{number.value}", length: number.length }
+  Reading { value: whole(number.value), length: number.length }
 }
 
 // A word such as "thousands" or "thirds" isn't given a value, so it matches only itself.
@@ -160,13 +195,13 @@ fn is_inexact(word: Str) -> Bool {
 }
 
 table other_number_word(word: Str) -> Reading? {
-  "half" or "halved"                => Reading { value: "0.5" }
-  "quarter"                         => Reading { value: "0.25" }
-  "once"                            => Reading { value: "1", unit: "times" }
-  "twice" or "double" or "doubled"  => Reading { value: "2", unit: "times" }
-  "thrice" or "triple" or "tripled" => Reading { value: "3", unit: "times" }
-  "dozen"                           => Reading { value: "12" }
-  "fortnight"                       => Reading { value: "14", unit: "days" }
+  "half" or "halved"                => Reading { value: below_one("5") }
+  "quarter"                         => Reading { value: below_one("25") }
+  "once"                            => Reading { value: whole(1), unit: "times" }
+  "twice" or "double" or "doubled"  => Reading { value: whole(2), unit: "times" }
+  "thrice" or "triple" or "tripled" => Reading { value: whole(3), unit: "times" }
+  "dozen"                           => Reading { value: whole(12) }
+  "fortnight"                       => Reading { value: whole(14), unit: "days" }
   else                              => none
 }
 
@@ -186,23 +221,11 @@ fn fraction(words: [Text], parts: [Token]) -> Reading? {
   if count < divisor { Reading { value: ratio("{count}", "{divisor}"), length: 2 } } else { none }
 }
 
-fn ratio(above: Str, below: Str) -> Text {
+fn ratio(above: Str, below: Str) -> Value {
   match (above, below) {
-    ("1", "2") => "0.5"
-    ("1", "4") => "0.25"
-    ("3", "4") => "0.75"
-    else => "{above}/{below}"
+    ("1", "2") => below_one("5")
+    ("1", "4") => below_one("25")
+    ("3", "4") => below_one("75")
+    else => :fixed("{above}/{below}")
   }
-}
-
-// Moves a figure's decimal point to the right, and drops the zeros that make no difference. A whole
-// figure keeps those in front, since it may be part of a telephone number.
-fn shifted(written: Str, places: Int) -> Text {
-  (before_point, after_point) = written.cut('.')
-  if after_point is none and written != "0" { return "{written}{"0".repeat(places)}" }
-  decimals = (after_point else "").pad_end(places, fill: '0')
-  digits = "{before_point}{decimals[..places]}.{decimals[places..]}"
-  trimmed = unicode.trim_where(digits, c => c == '0')
-  padded: Text = if trimmed.starts_with(".") { "0{trimmed}" } else { trimmed }
-  padded.strip_suffix(".") else padded
 }

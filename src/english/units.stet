@@ -2,14 +2,8 @@
 import unicode
 import ./number_words { scale, word_at }
 
-// The number is `words[start..end]`, here and below. A sign for shillings outranks the word after
-// it, so "KSh 500 goat cover" isn't goats.
-pub fn of_number(words: [Text], start: Int, end: Int) -> Text? {
-  if sign_before(words, start, end) is none { at_start(words[end..]) } else { "shillings" }
-}
-
-// Where the sign for shillings is that leads into the number. The "a" of "500 KSh a month" is only
-// a number because of its period, so it's no amount.
+// Where the sign for shillings is that leads into the number at `words[start..end]`. The "a" of
+// "500 KSh a month" is only a number because of its period, so it's no amount.
 pub fn sign_before(words: [Text], start: Int, end: Int) -> Int? {
   if begins_one_period(words[end - 1..]) { return none }
   has_article = word_at(words, start - 1) == "a" and scale(words[start]) is not none  // "a million"
@@ -18,9 +12,8 @@ pub fn sign_before(words: [Text], start: Int, end: Int) -> Int? {
   if is_shilling_sign(word_at(words, at)) { at } else { none }
 }
 
-// Where the sign for shillings is that follows the number, unless that has a sign already.
-pub fn sign_after(words: [Text], start: Int, end: Int) -> Int? {
-  if sign_before(words, start, end) is not none { return none }
+// Where the sign for shillings is that follows the number that ends at `end`.
+pub fn sign_after(words: [Text], end: Int) -> Int? {
   at = words.size - past_gap(words[end..]).size
   if is_shilling_sign(word_at(words, at)) { at } else { none }
 }
@@ -34,7 +27,8 @@ pub fn begins_one_period(words: [Text]) -> Bool {
       | "year"
 }
 
-fn at_start(words: [Text]) -> Text? {
+// The unit that these words name, if they follow a number.
+pub fn at_start(words: [Text]) -> Text? {
   match past_gap(words) {
     ["/", "=", ..] | ["/-", ..] => "shillings"
     ["per", "cent", ..] => "percent"
