@@ -2,10 +2,11 @@ import server/access_test { Customer }
 import server/scenarios { anonymous }
 import server/two_worlds
 import ./account { signed_in }
+import ./guessing { guess_at }
 import ./main { play }
 import ./people { Job, change_role, invited }
 import ./phrases { Details }
-import ./premium { change_next, drop_next, guess_at, start_next, use_next }
+import ./premium { goat_wording }
 import ./team { Team }
 import ./checking
 
@@ -66,13 +67,13 @@ fn set_up_users(name: Str) -> Customer {
   public = Details { term: "Premium {name}", explanation: "What you pay, {name}." }
   priced = team.on_phrase(public)
   priced.publish("Unacholipa.")
-  start_next(priced, "What you pay for a goat, {name}.")
-  drop_next(priced)
-  start_next(priced, "What you pay for a goat, {name}.")
+  priced.start_next(goat_wording("What you pay for a goat, {name}."))
+  priced.drop_next()
+  priced.start_next(goat_wording("What you pay for a goat, {name}."))
   priced.publish("Unacholipa kwa mbuzi.")
-  use_next(priced)
-  start_next(priced, "What you pay for each goat, {name}.")
-  change_next(priced, it => { it.guidance = "Ask {name}." })
+  priced.use_next()
+  priced.start_next(goat_wording("What you pay for each goat, {name}."))
+  priced.change_next(it => { it.guidance = "Ask {name}." })
   Customer {
     people: [team.admin, team.edna, team.tito, team.chege],
     refused: [

@@ -3,8 +3,8 @@ import test_tabs { css }
 import server/scenarios { anonymous, wait }
 import ./main { play }
 import ./premium {
-  at_500, at_650, has_no_entry, notices_for, premium_teams, public_gets, public_gets_500,
-  start_next, swahili_is_ready, unalipa, unalipa_650,
+  at_500, at_650, goat_wording, premium_teams, public_gets_500, swahili_is_ready, unalipa,
+  unalipa_650,
 }
 
 with scenarios
@@ -72,7 +72,7 @@ test "an editor is shown who will lose an entry, and puts the wording into use o
     tab.set_network(each(:ok, :lost_reply(1)))
     tab.click("Put it into use")
     wait(45s)
-    expect public_gets(swahili, unalipa_650, at_650) and has_no_entry(somali)
+    expect swahili.public_gets(unalipa_650, at_650) and somali.has_no_entry()
     expect tab.texts(css(".passage")) == [at_650]
     expect tab.texts(css("#stages .badge")) == ["English changed", "In use"]
     expect tab.texts(css(".history strong"))
@@ -97,7 +97,7 @@ test "it isn't put into use if a language stops being ready while the editor dec
 test "a translator is shown both wordings, and the rendering in use" with test_tabs {
   play(() => {
     (swahili, _) = premium_teams()
-    start_next(swahili)
+    swahili.start_next(goat_wording())
     tab = swahili.tito.open_tab("/translate")
     expect tab.texts(css("#to-do .badge"))[..2] == ["In use", "Next wording to translate"]
     tab.click("Premium in Swahili")
@@ -115,7 +115,7 @@ test "an editor compares a rendering with the next wording, and approves it as r
     with test_tabs {
   play(() => {
     (swahili, somali) = premium_teams()
-    start_next(swahili)
+    swahili.start_next(goat_wording())
     swahili.translate(unalipa)
     swahili.turn_back(at_500)
     tab = swahili.edna.open_tab("/review")
@@ -156,6 +156,6 @@ test "a withdrawal is said to be of the rendering in use only if another is in t
     tab.click("Premium in Swahili")
     expect tab.texts(css(".history strong"))[0] == in_history
     expect swahili.stage() == if is_ready { :ready } else { :returned }
-    expect notices_for(swahili, anonymous()) == [("Premium", 1, :withdrawn("Too stiff."))]
+    expect swahili.notices(anonymous()) == [("Premium", 1, :withdrawn("Too stiff."))]
   })
 }

@@ -5,8 +5,7 @@ import ./comparison { Flags }
 import ./main { play }
 import ./phrases { Details }
 import ./premium {
-  assignment, at_500, at_650, book, change_next, drop_next, has_no_entry, in_somali, notices_for,
-  switch_shown, use_next, premium_teams, public_gets, public_gets_500, start_next, swahili_is_ready,
+  at_500, at_650, goat_wording, in_somali, premium_teams, public_gets_500, swahili_is_ready,
   unalipa, unalipa_650, utalipa,
 }
 import ./reviewing
@@ -18,14 +17,14 @@ test "starting a next wording calls off a revision, and each rendering is then c
   play(() => {
     (swahili, somali) = premium_teams()
     swahili.translate(utalipa)
-    start_next(swahili)
+    swahili.start_next(goat_wording())
     expect waiting_checks(swahili.chege).is_empty() and public_gets_500(swahili, somali)
     for team in [copy swahili, copy somali] {
-      expect assignment(team).status == Status { is_in_use: true, stage: :next_wanted }
+      expect team.assignment().status == Status { is_in_use: true, stage: :next_wanted }
     }
 
     swahili.translate(unalipa)
-    expect public_gets(swahili, unalipa) and book(swahili, swahili.chege).is_empty()
+    expect swahili.public_gets(unalipa) and swahili.entries(swahili.chege).is_empty()
     swahili.turn_back(at_500)
     expect swahili.review().case.compared?.flags
       == Flags { missing_numbers: ["650"], added_numbers: ["500"] }
@@ -40,13 +39,12 @@ test "an approved rendering of a next wording is ready, and stays out of the phr
     expect swahili.stage() is :ready and public_gets_500(swahili, somali)
 
     swahili.chege.send(Server.checking.see_original(swahili.review_in_use().case.id))
-    expect book(swahili, swahili.chege) == [(unalipa, :shown(at_500))]
+    expect swahili.entries(swahili.chege).map(it => (it.text, it.english))
+      == [(unalipa, :shown(at_500))]
     sheet = swahili.chege.send(Server.checking.sheet(swahili.review().case.id))
     expect sheet.standing is :done(own) and own.compared is none and not own.may_reveal
 
-    for is_retired in [true, false] {
-      swahili.edna.send(Server.phrases.set_retired(swahili.phrase_id, is_retired))
-    }
+    for is_retired in [true, false] { swahili.set_retired(is_retired) }
 
     kill()
     scenarios.start([])
@@ -58,7 +56,7 @@ test "whoever can't check a phrase can't check its next wording" {
   play(() => {
     (swahili, _) = premium_teams()
     swahili.chege.send(Server.checking.see_original(swahili.review().case.id))
-    start_next(swahili)
+    swahili.start_next(goat_wording())
     swahili.translate(unalipa_650)
     expect waiting_checks(swahili.chege).is_empty()
   })
@@ -67,11 +65,11 @@ test "whoever can't check a phrase can't check its next wording" {
 test "a ready rendering goes back to the translators only if the next explanation is changed" {
   play(() => {
     (swahili, somali) = swahili_is_ready()
-    change_next(swahili, it => { it.guidance = "From March." })
-    change_next(swahili, it => { it.required_words.push("pay") })
+    swahili.change_next(it => { it.guidance = "From March." })
+    swahili.change_next(it => { it.required_words.push("pay") })
     expect swahili.stage() is :ready
     expect swahili.translate(unalipa_650) fails e and e.message == "You haven't changed anything."
-    change_next(swahili, it => { it.explanation = at_650.replace("650", "700") })
+    swahili.change_next(it => { it.explanation = at_650.replace("650", "700") })
     expect swahili.stage() is :next_wanted and swahili.review().case.compared is none
     expect public_gets_500(swahili, somali)
   })
@@ -81,7 +79,7 @@ test "the words in use can't be kept in place of a next wording's" {
   play(() => {
     (swahili, _) = swahili_is_ready()
     swahili.send_back()
-    expect swahili.stage() is :returned and public_gets(swahili, unalipa, at_500)
+    expect swahili.stage() is :returned and swahili.public_gets(unalipa, at_500)
     expect swahili.keep() fails e and e.kind is :invalid
   })
 }
@@ -94,11 +92,12 @@ test "a phrase has one next wording, which differs from the one in use and has i
       ("You pay KSh 650.", "“goat” is required, but it isn't in the explanation."),
     )
 
-    expect start_next(swahili, explanation) fails e and e.message == refusal
-    start_next(swahili)
-    expect change_next(swahili, it => { it.explanation = explanation }) fails e
+    expect swahili.start_next(goat_wording(explanation)) fails e and e.message == refusal
+    swahili.start_next(goat_wording())
+    expect swahili.change_next(it => { it.explanation = explanation }) fails e
       and e.message == refusal
-    expect start_next(swahili) fails e and e.message == "This phrase already has a next wording."
+    expect swahili.start_next(goat_wording()) fails e
+      and e.message == "This phrase already has a next wording."
   })
 }
 
@@ -123,7 +122,7 @@ test "while there's a next wording, all but the explanation in use can be change
 test "no two phrases have the same explanation, in use or next" {
   play(() => {
     (swahili, _) = premium_teams()
-    start_next(swahili)
+    swahili.start_next(goat_wording())
     swahili.edit_phrase(it => { it.term = "Goat premium" })
     other = swahili.on_phrase(Details { term: "Fee", explanation: "What a goat costs." })
     (explanation, refusal) = each(
@@ -138,9 +137,9 @@ test "no two phrases have the same explanation, in use or next" {
       and e.message == refusal
     expect other.edit_phrase(it => { it.explanation = explanation }) fails e
       and e.message == refusal
-    expect start_next(other, explanation) fails e and e.message == refusal
-    start_next(other, "What a goat costs!")
-    expect change_next(other, it => { it.explanation = explanation }) fails e
+    expect other.start_next(goat_wording(explanation)) fails e and e.message == refusal
+    other.start_next(goat_wording("What a goat costs!"))
+    expect other.change_next(it => { it.explanation = explanation }) fails e
       and e.message == refusal
   })
 }
@@ -148,10 +147,10 @@ test "no two phrases have the same explanation, in use or next" {
 test "a rendering is refused if it has the English of either wording" {
   play(() => {
     (swahili, _) = premium_teams()
-    start_next(swahili)
+    swahili.start_next(goat_wording())
     expect swahili.translate("Kwa mbuzi: you pay KSh {each(500, 650)} for each goat.") fails e
       and e.message == "Take the original out, since the checker mustn't see it."
-    change_next(swahili, it => { it.explanation += " Ask your agent about the rest." })
+    swahili.change_next(it => { it.explanation += " Ask your agent about the rest." })
     expect swahili.translate("{unalipa_650} Ask your agent about the rest.") fails e
       and e.message.ends_with("in English: “Ask your agent about the rest.”")
   })
@@ -163,13 +162,13 @@ test "a next wording is put into use in all languages, and the rest carry on" {
   play(() => {
     (swahili, somali) = swahili_is_ready()
     somali.translate(somali_650)
-    expect switch_shown(swahili).losing.map(it => it.name) == ["Somali"]
-    use_next(swahili)
-    expect public_gets(swahili, unalipa_650) and has_no_entry(somali)
+    expect swahili.switch_shown().losing.map(it => it.name) == ["Somali"]
+    swahili.use_next()
+    expect swahili.public_gets(unalipa_650) and somali.has_no_entry()
     somali.turn_back(at_650)
-    expect public_gets(swahili, unalipa_650, at_650) and has_no_entry(somali)
+    expect swahili.public_gets(unalipa_650, at_650) and somali.has_no_entry()
     somali.approve()
-    expect public_gets(somali, somali_650, at_650)
+    expect somali.public_gets(somali_650, at_650)
   })
 }
 
@@ -178,24 +177,24 @@ type Meanwhile = revised | made_ready | withdrawn | noted | reworded | started_a
 test "it isn't put into use from a screen whose wording or languages have changed" {
   play(() => {
     (swahili, somali) = swahili_is_ready()
-    seen = Seen.of(switch_shown(swahili))
+    seen = Seen.of(swahili.switch_shown())
     meanwhile = each(Meanwhile.all)
     match meanwhile {
       :revised => swahili.translate("Utalipa KSh 650 kwa kila mbuzi.")
       :made_ready => somali.publish(somali_650)
       :withdrawn => somali.withdraw()
-      :noted => change_next(swahili, it => { it.guidance = "From March." })
-      :reworded => change_next(swahili, it => { it.explanation += " Ask us." })
+      :noted => swahili.change_next(it => { it.guidance = "From March." })
+      :reworded => swahili.change_next(it => { it.explanation += " Ask us." })
       :started_again => {
-        drop_next(swahili)
-        start_next(swahili)
+        swahili.drop_next()
+        swahili.start_next(goat_wording())
       }
     }
 
     expect swahili.edna.send(Server.next_wordings.put_into_use(seen)) fails e
       and e.code == "changed_elsewhere"
-    expect book(swahili, anonymous()).map(it => it.0) == [unalipa]
-    expect meanwhile is :withdrawn or book(somali, anonymous()).map(it => it.0) == [in_somali]
+    expect swahili.entries(anonymous()).map(it => it.text) == [unalipa]
+    expect meanwhile is :withdrawn or somali.entries(anonymous()).map(it => it.text) == [in_somali]
   })
 }
 
@@ -205,7 +204,7 @@ test "an approval is refused if the wording has gone into use since it was shown
     somali.translate(somali_650)
     somali.turn_back(at_650)
     seen = Seen.of(somali.review().case)
-    use_next(swahili)
+    swahili.use_next()
     expect somali.edna.send(Server.reviewing.approve(seen, "")) fails e
       and e.code == "changed_elsewhere"
   })
@@ -220,22 +219,22 @@ test "a dropped wording's renderings end for good, and leave nothing to do" {
     }
 
     ready_id = swahili.review().case.id
-    drop_next(swahili)
+    swahili.drop_next()
     for team in [copy swahili, copy somali] {
-      expect assignment(team).status == Status { is_in_use: true, stage: :approved }
-      expect assignment(team).returns.is_empty()
+      expect team.assignment().status == Status { is_in_use: true, stage: :approved }
+      expect team.assignment().returns.is_empty()
     }
 
     expect swahili.worksheet().basis.last_text == unalipa and public_gets_500(swahili, somali)
     if each(true, false) {
-      start_next(swahili)
+      swahili.start_next(goat_wording())
       expect swahili.stage() is :next_wanted and public_gets_500(swahili, somali)
-      use_next(swahili)
+      swahili.use_next()
     } else {
       swahili.edit_phrase(it => { it.explanation = at_650 })
     }
 
-    expect has_no_entry(swahili) and swahili.stage() is :outdated
+    expect swahili.has_no_entry() and swahili.stage() is :outdated
     swahili.publish(unalipa_650)
     swahili.chege.send(Server.checking.see_original(swahili.review().case.id))
     expect swahili.chege.send(Server.checking.sheet(ready_id)).standing is :done(own)
@@ -248,15 +247,15 @@ test "a drop clears a revision that was returned before, but not one that's retu
     (swahili, somali) = premium_teams()
     swahili.translate(utalipa)
     swahili.send_back()
-    start_next(swahili)
+    swahili.start_next(goat_wording())
     somali.translate(somali_650)
     somali.withdraw()
-    drop_next(swahili)
+    swahili.drop_next()
     expect swahili.stage() is :approved
 
     // Somali has nothing in use, so it's back to the words that were returned.
     expect somali.stage() is :returned and somali.worksheet().basis.last_text == in_somali
-    expect assignment(somali).returns.map(it => it.words) == ["It misleads."]
+    expect somali.assignment().returns.map(it => it.words) == ["It misleads."]
     swahili.translate(utalipa)
     swahili.send_back()
     expect swahili.stage() is :returned
@@ -267,13 +266,13 @@ test "a phrase that's only ready has never been public" {
   play(() => {
     team = Team().on_phrase(Details { term: "Premium", explanation: at_500 })
     somali = team.in_language("Somali")
-    start_next(team)
+    team.start_next(goat_wording())
     team.publish(unalipa_650)
-    expect has_no_entry(team)
+    expect team.has_no_entry()
     expect team.chege.send(Server.checking.see_original(team.review().case.id)) fails e
       and e.kind is :forbidden
     somali.translate(somali_650)
-    use_next(team)
+    team.use_next()
     expect not somali.review().may_have_been_public
     somali.translate(in_somali)
     expect somali.review().may_have_been_public
@@ -284,13 +283,13 @@ test "a dropped wording's rendering was never public, but an entry that has left
   play(() => {
     swahili = Team().on_phrase(Details { term: "Premium", explanation: at_500 })
     somali = swahili.in_language("Somali")
-    start_next(swahili)
+    swahili.start_next(goat_wording())
     swahili.publish(unalipa_650)
-    drop_next(swahili)
+    swahili.drop_next()
     swahili.translate(unalipa)
     swahili.turn_back(at_500)
     expect not swahili.review().may_have_been_public
-    expect notices_for(swahili, anonymous()).is_empty()
+    expect swahili.notices(anonymous()).is_empty()
 
     swahili.approve()
     swahili.withdraw()
@@ -305,7 +304,7 @@ test "a translator or a checker can't start, change, drop or put into use a next
   play(() => {
     (swahili, somali) = swahili_is_ready()
     outsider = if each(true, false) { swahili.tito } else { swahili.chege }
-    switch = switch_shown(swahili)
+    switch = swahili.switch_shown()
     (id, saved) = (swahili.phrase_id, switch.next.wording)
     replies = [
       outsider.post_call(Server.next_wordings.start(id, saved)),
@@ -318,7 +317,7 @@ test "a translator or a checker can't start, change, drop or put into use a next
     ]
 
     expect replies.all(reply => reply.status() == 403)
-    expect switch_shown(swahili) == switch and public_gets_500(swahili, somali)
+    expect swahili.switch_shown() == switch and public_gets_500(swahili, somali)
   })
 }
 
@@ -326,9 +325,9 @@ test "a crash never leaves one language with the old premium and another with th
   play(() => {
     (swahili, somali) = swahili_is_ready()
     somali.publish(somali_650)
-    switching = Server.next_wordings.put_into_use(Seen.of(switch_shown(swahili)))
+    switching = Server.next_wordings.put_into_use(Seen.of(swahili.switch_shown()))
     _ = simulate(() => swahili.edna.post_call(switching))
     expect public_gets_500(swahili, somali)
-      or (public_gets(swahili, unalipa_650, at_650) and public_gets(somali, somali_650, at_650))
+      or (swahili.public_gets(unalipa_650, at_650) and somali.public_gets(somali_650, at_650))
   })
 }

@@ -4,8 +4,7 @@ import server/scenarios { wait }
 import ./main { play }
 import ./phrases { Details }
 import ./premium {
-  at_500, at_650, drop_next, in_somali, premium_teams, start_next, unalipa_650, use_next, utalipa,
-  whole_herd,
+  at_500, at_650, goat_wording, in_somali, premium_teams, unalipa_650, utalipa, whole_herd,
 }
 
 with scenarios
@@ -61,7 +60,7 @@ test "the editor is told who can read the note, and the agent is told when it's 
   play(() => {
     (swahili, _) = premium_teams()
     swahili.translate(utalipa)
-    form = swahili.edna.open_tab("/review/{swahili.phrase_id}/{swahili.language_id}")
+    form = swahili.open_review()
     expect form.is_visible("Return it") and not form.screen().contains(warning)
     form.click("Open the one in use")
     expect form.screen().contains(warning)
@@ -86,12 +85,12 @@ test "a notice stops giving its note once a next wording is in use, but not if t
   play(() => {
     (swahili, somali) = premium_teams()
     swahili.withdraw(old_price)
-    start_next(swahili)
+    swahili.start_next(goat_wording())
     somali.publish("Waxaad bixisaa KSh 650 ri kasta.")
     address = "/?language={swahili.language_id}"
     expect open_tab(address).texts(css(".notices .note")) == [old_price]
     wait(24h)
-    if is_dropped { drop_next(swahili) } else { use_next(swahili) }
+    if is_dropped { swahili.drop_next() } else { swahili.use_next() }
     for tab in [open_tab(address, browser: "agent"), swahili.edna.open_tab(address)] {
       for is_printing in [false, true] {
         tab.set_printing(is_printing)

@@ -6,8 +6,8 @@ import ./phrase { Milestone, Phrase }
 import ./phrasebook
 import ./phrases { Details }
 import ./premium {
-  at_500, at_650, drop_next, has_no_entry, in_somali, notices_for, premium_teams, public_gets,
-  start_next, swahili_is_ready, unalipa_650, use_next, utalipa, whole_herd,
+  at_500, at_650, goat_wording, in_somali, premium_teams, swahili_is_ready, unalipa_650, utalipa,
+  whole_herd,
 }
 import ./reviewing
 import ./rendering { Approval, BackTranslation, Check, Ending, Signature }
@@ -17,14 +17,10 @@ with scenarios
 
 // Whether an agent gets just this notice of "Premium", and no entry. Scenes begin on day 1.
 fn agent_is_told(team: Team, reason: Reason, day: Int = 1) -> Bool {
-  notices_for(team, anonymous()) == [("Premium", day, reason)] and has_no_entry(team)
+  team.notices(anonymous()) == [("Premium", day, reason)] and team.has_no_entry()
 }
 
-fn has_no_notice(team: Team) -> Bool { notices_for(team, anonymous()).is_empty() }
-
-fn set_retired(team: Team, is_retired: Bool) {
-  team.edna.send(Server.phrases.set_retired(team.phrase_id, is_retired))
-}
+fn has_no_notice(team: Team) -> Bool { team.notices(anonymous()).is_empty() }
 
 fn languages_offered() -> List<Text> {
   anonymous().send(Server.phrasebook.read(none)).languages.map(it => it.name)
@@ -36,14 +32,14 @@ test "a withdrawn entry's notice outlasts a restart, and is away while its phras
     swahili.withdraw(whole_herd)
     expect agent_is_told(swahili, :withdrawn(whole_herd))
       and languages_offered() == ["Somali", "Swahili"]
-    expect public_gets(somali, in_somali, at_500) and has_no_notice(somali)
+    expect somali.public_gets(in_somali, at_500) and has_no_notice(somali)
     wait(24h)
     kill()
     start([])
     expect agent_is_told(swahili, :withdrawn(whole_herd))
-    set_retired(swahili, true)
+    swahili.set_retired(true)
     expect has_no_notice(swahili) and has_no_notice(somali) and languages_offered().is_empty()
-    set_retired(swahili, false)
+    swahili.set_retired(false)
     expect agent_is_told(swahili, :withdrawn(whole_herd)) and has_no_notice(somali)
   })
 }
@@ -52,15 +48,15 @@ test "a phrase that's brought back has notices of what was done while it was ret
   play(() => {
     (swahili, somali) = premium_teams()
     swahili.withdraw("Too stiff.")
-    set_retired(swahili, true)
+    swahili.set_retired(true)
     wait(24h)
     swahili.edit_phrase(it => { it.term = "Contribution" })
     swahili.edit_phrase(it => { it.explanation = at_650 })
     expect has_no_notice(swahili) and has_no_notice(somali)
     wait(24h)
-    set_retired(swahili, false)
-    expect notices_for(swahili, anonymous()) == [("Contribution", 1, :withdrawn_then_reworded)]
-    expect notices_for(somali, anonymous()) == [("Contribution", 2, :reworded)]
+    swahili.set_retired(false)
+    expect swahili.notices(anonymous()) == [("Contribution", 1, :withdrawn_then_reworded)]
+    expect somali.notices(anonymous()) == [("Contribution", 2, :reworded)]
   })
 }
 
@@ -69,7 +65,7 @@ test "a notice ends with a new entry, and the next is about that one alone" {
     (swahili, _) = premium_teams()
     swahili.withdraw(whole_herd)
     swahili.publish(utalipa)
-    expect public_gets(swahili, utalipa, at_500) and has_no_notice(swahili)
+    expect swahili.public_gets(utalipa, at_500) and has_no_notice(swahili)
     wait(48h)
     swahili.withdraw("Use the coastal word for goat.")
     expect agent_is_told(swahili, :withdrawn("Use the coastal word for goat."), day: 3)
@@ -96,8 +92,8 @@ test "putting a wording into use leaves a notice only where a language wasn't re
     (swahili, somali) = swahili_is_ready()
     expect has_no_notice(swahili) and has_no_notice(somali)
     wait(24h)
-    use_next(swahili)
-    expect public_gets(swahili, unalipa_650, at_650) and has_no_notice(swahili)
+    swahili.use_next()
+    expect swahili.public_gets(unalipa_650, at_650) and has_no_notice(swahili)
     expect agent_is_told(somali, :reworded, day: 2)
     swahili.withdraw(whole_herd)
     expect agent_is_told(swahili, :withdrawn(whole_herd), day: 2)
@@ -111,14 +107,14 @@ test "a withdrawal's notice keeps its day, and its note until the English is cha
     wait(24h)
     swahili.send_back()
     expect agent_is_told(swahili, :withdrawn(whole_herd))
-    use_next(swahili)
+    swahili.use_next()
     swahili.edit_phrase(it => { it.explanation = at_500 })
     expect agent_is_told(swahili, :withdrawn_then_reworded)
 
     // There's no note left to hide from a checker, or while a check is open.
     somali.translate(in_somali)
     for reader in [anonymous(), copy swahili.chege, copy swahili.tito, copy swahili.edna] {
-      expect notices_for(swahili, reader) == [("Premium", 1, :withdrawn_then_reworded)]
+      expect swahili.notices(reader) == [("Premium", 1, :withdrawn_then_reworded)]
     }
   })
 }
@@ -141,7 +137,7 @@ test "no notice is given where no entry was lost" {
       }
       :revision_approved => swahili.publish(utalipa)
       :ready_returned => swahili.send_back()
-      :dropped => drop_next(swahili)
+      :dropped => swahili.drop_next()
       :first_returned => {
         agent = swahili.on_phrase(Details { term: "Agent", explanation: "Who helps you." })
         agent.translate("Wakala.")
@@ -162,7 +158,7 @@ test "a ready rendering that ends was never an entry, even if its wording is the
   play(() => {
     (_, somali) = premium_teams()
     borana = somali.in_language("Borana")
-    start_next(somali)
+    somali.start_next(goat_wording())
     for team in [copy somali, copy borana] {
       team.publish("Ri kasta 650.")
       if end is :returned { team.send_back() }
@@ -170,12 +166,12 @@ test "a ready rendering that ends was never an entry, even if its wording is the
     }
 
     if end is :dropped {
-      drop_next(somali)
-      start_next(somali)
+      somali.drop_next()
+      somali.start_next(goat_wording())
     }
 
     wait(24h)
-    use_next(somali)
+    somali.use_next()
     expect agent_is_told(somali, :reworded, day: 2) and has_no_notice(borana)
     expect languages_offered() == ["Somali", "Swahili"]
   })
@@ -192,7 +188,7 @@ test "notices are in the order of their terms, whatever their topics and capital
       other.withdraw()
     }
 
-    expect notices_for(team, anonymous()).map(it => it.0) == ["agent", "Premium", "Waiting period"]
+    expect team.notices(anonymous()).map(it => it.0) == ["agent", "Premium", "Waiting period"]
   })
 }
 
@@ -201,12 +197,12 @@ test "a checker gets no notice of a phrase that's waiting for them, in any langu
     (swahili, somali) = premium_teams()
     swahili.edit_phrase(it => { it.explanation = at_650 })
     swahili.translate(unalipa_650)
-    expect notices_for(swahili, swahili.chege).is_empty()
-    expect notices_for(somali, swahili.chege).is_empty()
+    expect swahili.notices(swahili.chege).is_empty()
+    expect somali.notices(swahili.chege).is_empty()
     expect swahili.chege.send(Server.phrasebook.read(none)).languages.is_empty()
-    expect notices_for(swahili, somali.chege) == [("Premium", 1, :reworded)]
+    expect swahili.notices(somali.chege) == [("Premium", 1, :reworded)]
     swahili.turn_back(at_650)
-    expect notices_for(swahili, swahili.chege) == [("Premium", 1, :reworded)]
+    expect swahili.notices(swahili.chege) == [("Premium", 1, :reworded)]
   })
 }
 
@@ -217,13 +213,13 @@ test "the public gets no note while any check of its phrase is open, and a check
     swahili.withdraw(note)
     swahili.on_phrase(Details { term: "Agent", explanation: "Who helps you." }).translate("Wakala.")
     expect agent_is_told(swahili, :withdrawn(note))
-    expect notices_for(swahili, swahili.chege) == [("Premium", 1, :withdrawn(none))]
+    expect swahili.notices(swahili.chege) == [("Premium", 1, :withdrawn(none))]
 
     team = if each(true, false) { copy swahili } else { copy somali }
     team.translate("500.")
     expect agent_is_told(swahili, :withdrawn(none))
     for writer in [copy swahili.edna, copy somali.tito] {
-      expect notices_for(swahili, writer) == [("Premium", 1, :withdrawn(note))]
+      expect swahili.notices(writer) == [("Premium", 1, :withdrawn(note))]
     }
 
     team.turn_back(at_500)
@@ -236,7 +232,7 @@ const two_sentences = "{at_650} Pay by June."
 test "a note that agents would read is refused if it quotes the next wording" {
   play(() => {
     (swahili, _) = premium_teams()
-    start_next(swahili, two_sentences)
+    swahili.start_next(goat_wording(two_sentences))
     quote =
       each("Soon: YOU PAY KSh 650 for each goat", "You pay KSh 650 (for each goat), pay by June")
     expect swahili.withdraw(quote) fails e and e.kind is :invalid
@@ -256,11 +252,11 @@ test "a note that a later next wording is taken from is hidden while there's tha
     note = "It's too low. {at_650}"
     swahili.withdraw(note)
     somali.withdraw(whole_herd)
-    start_next(swahili, each(Text(at_650), two_sentences))
+    swahili.start_next(goat_wording(each(Text(at_650), two_sentences)))
     expect agent_is_told(swahili, :withdrawn(none))
       and agent_is_told(somali, :withdrawn(whole_herd))
     is_dropped = each(false, true)
-    if is_dropped { drop_next(swahili) } else { use_next(swahili) }
+    if is_dropped { swahili.drop_next() } else { swahili.use_next() }
     expect agent_is_told(
       swahili,
       if is_dropped { :withdrawn(note) } else { :withdrawn_then_reworded },

@@ -36,7 +36,7 @@ test "the overview has each phrase's stage in each language, and adds them up" w
     expect tab.texts(css("#stages strong")) == ["Borana", "Somali", "Swahili"]
     expect tab.texts(css("#stages .badge")) == badges[3..6]
     tab.click("Returned")
-    expect tab.address() == "/review/{premium.phrase_id}/{team.language_id}"
+    expect tab.address() == premium.review_address()
   })
 }
 

@@ -1,15 +1,11 @@
 import test_tabs { css, open_tab }
-import server/scenarios { TestClient, anonymous, kill, start, wait }
+import server/scenarios { anonymous, kill, start, wait }
 import ./checking
 import ./main { play }
 import ./phrases { Details }
 import ./team { Team, explanation, in_swahili }
 
 with scenarios
-
-fn entries(reader: TestClient, language_id: Text) -> List<Entry> {
-  reader.send(Server.phrasebook.read(language_id)).entries
-}
 
 test "an agent finds the approved renderings by language, topic and search" with test_tabs {
   play(() => {
@@ -52,18 +48,18 @@ test "the English is hidden until the last open check is finished" {
     kill()
     start([])
     for reader in [anonymous(), copy team.chege] {
-      expect entries(reader, team.language_id)[0].english is :hidden
+      expect team.entries(reader)[0].english is :hidden
     }
 
     expect team.chege.send(Server.checking.see_original(team.review().case.id)) fails e
       and e.kind is :forbidden
 
     if each(true, false) { borana.turn_back() } else { borana.send_back() }
-    expect entries(anonymous(), team.language_id)[0].english == :shown(explanation)
-    expect entries(team.chege, team.language_id)[0].english is :on_request
+    expect team.entries(anonymous())[0].english == :shown(explanation)
+    expect team.entries(team.chege)[0].english is :on_request
 
     somali.translate("Sug 30 maalmood.")
-    expect entries(anonymous(), team.language_id)[0].english is :hidden
+    expect team.entries(anonymous())[0].english is :hidden
   })
 }
 
@@ -73,9 +69,9 @@ test "a checker isn't shown other renderings of a phrase that's waiting for them
     team.publish()
     team.on_phrase(Details { term: "Premium", explanation: "What you pay." }).publish("Unacholipa.")
     somali = team.in_language("Somali")
-    expect entries(somali.chege, team.language_id).size == 2
+    expect team.entries(somali.chege).size == 2
     somali.translate("Sug.")
-    expect entries(somali.chege, team.language_id).map(it => it.term) == ["Premium"]
+    expect team.entries(somali.chege).map(it => it.term) == ["Premium"]
   })
 }
 
@@ -84,7 +80,7 @@ test "a rendering that's been checked isn't listed until it's approved" {
     team = Team()
     team.translate()
     team.turn_back()
-    expect entries(anonymous(), team.language_id).is_empty()
+    expect team.entries(anonymous()).is_empty()
   })
 }
 
@@ -100,7 +96,7 @@ test "a rendering that's withdrawn leaves a phrasebook that's already open" with
     match each(Withdrawal.all) {
       :returned => team.send_back()
       :reworded => team.edit_phrase(it => { it.explanation += " Ask us." })
-      :retired => team.edna.send(Server.phrases.set_retired(team.phrase_id, true))
+      :retired => team.set_retired(true)
     }
 
     wait(2m)

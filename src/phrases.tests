@@ -40,7 +40,7 @@ fn twin_of(term: Str) -> Text { "The phrase “{term}” already has that explan
 test "an explanation is only listed once, even if its phrase is retired" with test_tabs {
   play(() => {
     team = Team().on_phrase(Details { term: "Excess", explanation: excess })
-    team.edna.send(Server.phrases.set_retired(team.phrase_id, each(false, true)))
+    team.set_retired(each(false, true))
     tab = team.edna.open_tab("/phrases/new")
     tab.type("Term", "Deductible")
     tab.type("Explanation", "you bear the first KSh 500 of each loss")
@@ -98,7 +98,7 @@ test "a phrase is refused just when another has its explanation" (steps: Writing
         :add(wording) => (teams.size, wording)
         :reword(choice, wording) => (choice % teams.size, wording)
         :retire(choice) => {
-          team.edna.send(Server.phrases.set_retired(teams[choice % teams.size].phrase_id, true))
+          teams[choice % teams.size].set_retired(true)
           continue
         }
       }

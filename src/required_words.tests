@@ -3,10 +3,8 @@ import calls { Seen }
 import test_tabs { BrowserTab, css, role }
 import server/scenarios
 import ./main { play }
-import ./next_wordings
 import ./phrase { Wording }
 import ./phrases { Details }
-import ./premium { switch_shown }
 import ./team { Team }
 import ./reviewing
 
@@ -46,7 +44,7 @@ test "a next wording gets the word that's typed, and a suggestion that's clicked
     tab.type(field, "payo")
     tab.click(css("[role=option]", text: "payout"))
     tab.click("Send to translators")
-    expect switch_shown(team).next.wording.required_words == ["pay", "payout"]
+    expect team.switch_shown().next.wording.required_words == ["pay", "payout"]
   })
 }
 
@@ -97,9 +95,7 @@ test "every form has just the words that were typed or picked" with test_tabs {
   (form, way) = (each(Form.all), each(Way.all))
   play(() => {
     team = Team().on_phrase(Details { term: "Payout", explanation: "We pay you." })
-    if form is :next {
-      team.edna.send(Server.next_wordings.start(team.phrase_id, Wording { explanation: "We pay." }))
-    }
+    if form is :next { team.start_next(Wording { explanation: "We pay." }) }
 
     tab = team.edna.open_tab(match form {
       :new_phrase => "/phrases/new"

@@ -51,7 +51,7 @@ test "a flagged rendering is approved only with a reason, which is kept" with te
     team.translate()
     back = faithful.replace("days", "months")
     team.turn_back(back)
-    tab = team.edna.open_tab("/review/{team.phrase_id}/{team.language_id}")
+    tab = team.open_review()
     expect tab.texts(css(".flags li")) == ["Unit changed: 30 days → months"]
     expect tab.has_text(css(".journey [aria-current]"), "Editor's approval")
     tab.click("Approve for the phrasebook")
@@ -82,7 +82,7 @@ test "a percentage that comes back in shillings isn't approved without a reason"
       "You bear KSh 10 of the loss. Report it within 7 weeks.",
     )
 
-    tab = team.edna.open_tab("/review/{team.phrase_id}/{team.language_id}")
+    tab = team.open_review()
     expect tab.texts(css(".flags li"))
       == ["Unit changed: 10 percent → shillings", "Unit changed: 7 days → weeks"]
     expect tab.texts(css(".back .mark-changed")) == ["10", "7"]
@@ -92,9 +92,7 @@ test "a percentage that comes back in shillings isn't approved without a reason"
 }
 
 // The flags that the editor is shown.
-fn flags_shown(team: Team) -> List<Text> {
-  team.edna.open_tab("/review/{team.phrase_id}/{team.language_id}").texts(css(".flags li"))
-}
+fn flags_shown(team: Team) -> List<Text> { team.open_review().texts(css(".flags li")) }
 
 test "a number that loses or gains its unit isn't approved without a reason" with test_tabs {
   play(() => {
@@ -122,7 +120,7 @@ test "shillings can't come back as dollars, or hours as minutes" with test_tabs 
 test "a telephone number's flags show its digits as they were written" with test_tabs {
   play(() => {
     team = came_back("Call 0722 000 123 or 0733000456.", "Call 0722 00 123 or 073300456.")
-    tab = team.edna.open_tab("/review/{team.phrase_id}/{team.language_id}")
+    tab = team.open_review()
     expect tab.texts(css(".flags li")) == [
       "Number missing: 0722000123",
       "Number missing: 0733000456",
@@ -189,8 +187,7 @@ test "someone who becomes an editor can't approve their own work" with test_tabs
     name = each("tito", "chege")
     change_role(team.admin, name, :editor)
     promoted = if name == "tito" { team.tito } else { team.chege }
-    expect promoted.open_tab("/review/{team.phrase_id}/{team.language_id}")
-      .is_disabled("Approve for the phrasebook")
+    expect promoted.open_tab(team.review_address()).is_disabled("Approve for the phrasebook")
     expect Team { ..team, edna: promoted }.approve() fails e
       and e.message.contains("another editor")
   })
@@ -306,7 +303,7 @@ test "an editor is shown the whole of a date that has changed" with test_tabs {
     team = Team().on_phrase(Details { term: "Sales", explanation: "Sales close on 15.10.2027." })
     team.translate()
     team.turn_back("Sales close on 15/1/2027.")
-    tab = team.edna.open_tab("/review/{team.phrase_id}/{team.language_id}")
+    tab = team.open_review()
     expect tab.texts(css(".passage mark")) == ["15.10.2027", "15/1/2027"]
     expect tab.texts(css(".flags li")) == ["Number missing: 15.10.2027", "Number added: 15.1.2027"]
   })

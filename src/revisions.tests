@@ -2,9 +2,7 @@
 import test_tabs { css }
 import server/scenarios
 import ./main { play }
-import ./premium {
-  assignment, at_500, book, has_no_entry, in_somali, premium_teams, public_gets, unalipa, utalipa,
-}
+import ./premium { at_500, in_somali, premium_teams, unalipa, utalipa }
 import ./team { waiting_checks }
 
 with scenarios
@@ -13,12 +11,12 @@ test "the words in use stay public until their revision is approved" {
   play(() => {
     (swahili, somali) = premium_teams()
     swahili.translate(utalipa)
-    expect public_gets(swahili, unalipa) and public_gets(somali, in_somali)
-    expect book(swahili, swahili.chege).is_empty()
+    expect swahili.public_gets(unalipa) and somali.public_gets(in_somali)
+    expect swahili.entries(swahili.chege).is_empty()
     swahili.turn_back(at_500)
-    expect public_gets(swahili, unalipa, at_500) and public_gets(somali, in_somali, at_500)
+    expect swahili.public_gets(unalipa, at_500) and somali.public_gets(in_somali, at_500)
     swahili.approve()
-    expect public_gets(swahili, utalipa, at_500)
+    expect swahili.public_gets(utalipa, at_500)
   })
 }
 
@@ -37,12 +35,12 @@ test "an editor returns a revision, and the one in use stays" with test_tabs {
   play(() => {
     (swahili, _) = premium_teams()
     swahili.translate(utalipa)
-    tab = swahili.edna.open_tab("/review/{swahili.phrase_id}/{swahili.language_id}")
+    tab = swahili.open_review()
     expect tab.texts(css(".rendering .passage")) == [utalipa]
     expect tab.texts(css(".in-use .passage")) == [unalipa]
     tab.type("What should the translator change?", "The old tense was right.")
     tab.click("Return with this note")
-    expect public_gets(swahili, unalipa, at_500) and swahili.stage() is :returned
+    expect swahili.public_gets(unalipa, at_500) and swahili.stage() is :returned
   })
 }
 
@@ -50,17 +48,17 @@ test "an editor returns the one in use, and its revision's check stays open" wit
   play(() => {
     (swahili, _) = premium_teams()
     swahili.translate(utalipa)
-    tab = swahili.edna.open_tab("/review/{swahili.phrase_id}/{swahili.language_id}")
+    tab = swahili.open_review()
     tab.click("Open the one in use")
     expect tab.texts(css(".rendering .passage")) == [unalipa]
     tab.type("What should the translator change?", "It misleads.")
     tab.click("Return with this note")
-    expect has_no_entry(swahili) and waiting_checks(swahili.chege).size == 1
+    expect swahili.has_no_entry() and waiting_checks(swahili.chege).size == 1
 
     swahili.turn_back(at_500)
     swahili.approve()
-    expect public_gets(swahili, utalipa, at_500)
-    tab.visit("/review/{swahili.phrase_id}/{swahili.language_id}")
+    expect swahili.public_gets(utalipa, at_500)
+    tab.visit(swahili.review_address())
     expect tab.texts(css(".history strong"))[..5] == [
       "edna approved it",
       "chege turned it back",
@@ -85,7 +83,7 @@ test "a translator keeps the words in use, which clears their list and opens no 
     tab.click("Keep the words in use")
     expect tab.texts(css("#to-do .titled > strong")) == ["Waiting period"]
     expect tab.count(css(".note")) == 0 and waiting_checks(swahili.chege).is_empty()
-    expect public_gets(swahili, unalipa, at_500)
+    expect swahili.public_gets(unalipa, at_500)
 
     tab.click("Premium in Swahili")
     expect tab.value("In Swahili") == unalipa and not tab.is_visible("Keep the words in use")
@@ -114,11 +112,11 @@ test "the translators get the notes of both renderings, if both are returned" {
     (swahili, _) = premium_teams()
     swahili.translate(utalipa)
     swahili.withdraw()
-    expect assignment(swahili).returns.map(it => it.words) == ["It misleads."]
+    expect swahili.assignment().returns.map(it => it.words) == ["It misleads."]
     swahili.send_back()
-    expect assignment(swahili).returns.map(it => it.words) == ["It misleads.", "Try again."]
+    expect swahili.assignment().returns.map(it => it.words) == ["It misleads.", "Try again."]
     swahili.translate(unalipa)
-    expect assignment(swahili).returns.is_empty()
+    expect swahili.assignment().returns.is_empty()
   })
 }
 
@@ -129,8 +127,8 @@ test "words that were kept can be returned in their turn" {
     swahili.send_back()
     swahili.keep()
     swahili.send_back()
-    expect has_no_entry(swahili) and swahili.stage() is :returned
-    expect swahili.worksheet().basis.last_text == unalipa and assignment(swahili).returns.size == 1
+    expect swahili.has_no_entry() and swahili.stage() is :returned
+    expect swahili.worksheet().basis.last_text == unalipa and swahili.assignment().returns.size == 1
   })
 }
 
@@ -139,7 +137,7 @@ test "a changed explanation ends both renderings" {
     (swahili, _) = premium_teams()
     swahili.translate(utalipa)
     swahili.edit_phrase(it => { it.explanation = it.explanation.replace("500", "650") })
-    expect has_no_entry(swahili) and waiting_checks(swahili.chege).is_empty()
+    expect swahili.has_no_entry() and waiting_checks(swahili.chege).is_empty()
     expect swahili.stage() is :outdated
     expect swahili.worksheet().history.count(it => it.deed is :reworded) == 1
   })

@@ -4,12 +4,12 @@ import calls { Edit, Seen }
 import server/scenarios { TestClient, anonymous }
 import server/two_worlds { Worlds }
 import ./checking
+import ./guessing { guess_at, guessed_wording }
 import ./main { play }
 import ./next_wordings
 import ./people { invited }
 import ./phrase { Term, Wording }
 import ./phrases { Details }
-import ./premium { drop_next, guess_at, guessed_wording }
 import ./reviewing
 import ./translating
 import ./team { Team, faithful, waiting_checks, waiting_period }
@@ -110,7 +110,7 @@ test "nothing gives away the original of a phrase that has left the phrasebook" 
     write_secret(edit worlds, team, outsiders)
     publish_and_ask(team)
     match withdrawal {
-      :retired => team.edna.send(Server.phrases.set_retired(team.phrase_id, true))
+      :retired => team.set_retired(true)
       :returned => team.send_back()
     }
 
@@ -161,7 +161,7 @@ test "nothing gives away a next wording that isn't in use" {
     match fate {
       :in_check => somali.translate("Sug.")
       :ready => {}
-      :dropped => drop_next(team)
+      :dropped => team.drop_next()
     }
 
     pry(team, outsiders)

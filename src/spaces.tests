@@ -5,8 +5,8 @@ import ../share/spaces
 import ./main { play }
 import ./phrase { Wording }
 import ./premium {
-  at_500, at_650, change_next, notices_for, premium_teams, public_gets_500, start_next,
-  swahili_is_ready, switch_shown, unalipa, unalipa_650, utalipa,
+  at_500, at_650, goat_wording, premium_teams, public_gets_500, swahili_is_ready, unalipa,
+  unalipa_650, utalipa,
 }
 import ./team { waiting_checks }
 
@@ -26,7 +26,7 @@ test "a stray space in the explanation brings no warning and ends nothing, and t
     expect tab.count(css(".alert")) == 0
     tab.click("Save")
     expect tab.is_visible("For translators: Per goat.") and public_gets_500(swahili, somali)
-    for team in [copy swahili, copy somali] { expect notices_for(team, anonymous()).is_empty() }
+    for team in [copy swahili, copy somali] { expect team.notices(anonymous()).is_empty() }
   })
 }
 
@@ -48,7 +48,7 @@ test "a no-break space makes neither a revision nor a next wording" {
     expect swahili.translate("{unalipa}\u{a0}") fails e
       and e.message == "Those words are already in use."
     expect waiting_checks(swahili.chege).is_empty()
-    expect start_next(swahili, "{at_500}\u{a0}") fails e
+    expect swahili.start_next(goat_wording("{at_500}\u{a0}")) fails e
       and e.message == "That's the explanation that's in use."
   })
 }
@@ -92,18 +92,18 @@ test "no form takes spaces at the ends for a change, whether they're added or ta
       expect team.translate("{typed}{words}{typed}") fails e and e.kind is :invalid
     }
 
-    expect start_next(team, again) fails e and e.kind is :invalid
-    expect team.stage() is :in_check and notices_for(team, anonymous()).is_empty()
+    expect team.start_next(goat_wording(again)) fails e and e.kind is :invalid
+    expect team.stage() is :in_check and team.notices(anonymous()).is_empty()
 
-    start_next(team, "{saved}{at_650}{saved}")
+    team.start_next(goat_wording("{saved}{at_650}{saved}"))
     team.publish("{saved}{unalipa_650}{saved}")
     team.edit_phrase(it => { it.explanation = again })
-    change_next(team, it => {
+    team.change_next(it => {
       it = Wording { explanation: "{typed}{at_650}{typed}", guidance: "Soon." }
     })
 
-    expect change_next(team, it => { it.explanation = again }) fails e and e.kind is :invalid
+    expect team.change_next(it => { it.explanation = again }) fails e and e.kind is :invalid
     expect team.translate("{typed}{unalipa_650}{typed}") fails e and e.kind is :invalid
-    expect team.stage() is :ready and switch_shown(team).next.wording.guidance == "Soon."
+    expect team.stage() is :ready and team.switch_shown().next.wording.guidance == "Soon."
   })
 }

@@ -1,14 +1,20 @@
-// The people and the phrase that most scenes begin with.
+// The people and the phrase that most scenes begin with, and each step that they can take.
 import calls
-import server/scenarios { TestClient }
+import test_tabs { BrowserTab }
+import time
+import server/scenarios { TestClient, anonymous }
 import ../share/stages { Stage }
 import ./account { signed_in }
 import ./checking
 import ./languages
+import ./next_wordings { Switch }
+import ./notices { Reason }
 import ./people { invited }
+import ./phrase { Wording }
+import ./phrasebook { English, Entry }
 import ./phrases { Details }
 import ./reviewing { Review }
-import ./translating { Worksheet }
+import ./translating { Assignment, Worksheet }
 
 pub const explanation = "Your cover starts 30 days after you pay. Until then there is no payout."
 pub const in_swahili = "Bima yako inaanza siku 30 baada ya kulipa. Kabla ya hapo hakuna fidia."
@@ -67,11 +73,25 @@ pub fn Team.in_language(self, name: Str) -> Team {
   }
 }
 
+// ## Writing
+
 pub fn Team.edit_phrase(self, change: fn(edit Details)) {
   saved = @edna.send(Server.phrases.one(@phrase_id)).details
   var edited = copy saved
   change(edit edited)
   _ = @edna.send(Server.phrases.update(@phrase_id, calls.Edit.of(saved, edited)))
+}
+
+pub fn Team.set_retired(self, is_retired: Bool) {
+  @edna.send(Server.phrases.set_retired(@phrase_id, is_retired))
+}
+
+// ## Translating and checking
+
+// The translator's line for the phrase.
+pub fn Team.assignment(self) -> Assignment {
+  listed = @tito.send(Server.translating.assignments())
+  listed.first_where(it => it.phrase_id == @phrase_id) else panic("it isn't listed")
 }
 
 pub fn Team.worksheet(self) -> Worksheet {
@@ -99,6 +119,12 @@ pub fn Team.turn_back(self, english: Str = faithful, remark: Str = "") {
   @chege.send(Server.checking.hand_in(id, english, remark, true))
 }
 
+// ## Reviewing
+
+pub fn Team.review_address(self) -> Text { "/review/{@phrase_id}/{@language_id}" }
+
+pub fn Team.open_review(self) -> BrowserTab { @edna.open_tab(@review_address()) }
+
 pub fn Team.review(self) -> Review { @edna.send(Server.reviewing.one(@phrase_id, @language_id)) }
 
 pub fn Team.approve(self) {
@@ -123,4 +149,49 @@ pub fn Team.publish(self, text: Str = in_swahili) {
   @translate(text)
   @turn_back()
   @approve()
+}
+
+// ## Next wordings
+
+pub fn Team.start_next(self, written: Wording) {
+  @edna.send(Server.next_wordings.start(@phrase_id, written))
+}
+
+pub fn Team.switch_shown(self) -> Switch {
+  @edna.send(Server.next_wordings.one(@phrase_id)).switch else panic("it has no next wording")
+}
+
+pub fn Team.change_next(self, change: fn(edit Wording)) {
+  saved = @switch_shown().next.wording
+  var edited = copy saved
+  change(edit edited)
+  _ = @edna.send(Server.next_wordings.change(@phrase_id, calls.Edit.of(saved, edited)))
+}
+
+pub fn Team.drop_next(self) {
+  @edna.send(Server.next_wordings.drop(calls.Seen.of(@switch_shown().next)))
+}
+
+pub fn Team.use_next(self) {
+  @edna.send(Server.next_wordings.put_into_use(calls.Seen.of(@switch_shown())))
+}
+
+// ## The phrasebook in the team's language
+
+pub fn Team.entries(self, reader: TestClient) -> List<Entry> {
+  reader.send(Server.phrasebook.read(@language_id)).entries
+}
+
+pub fn Team.has_no_entry(self) -> Bool { @entries(anonymous()).is_empty() }
+
+// Whether the public gets just this entry. Its English is hidden if none is given.
+pub fn Team.public_gets(self, text: Text, english: Text? = none) -> Bool {
+  shown: English = if english is some(words) { :shown(words) } else { :hidden }
+  @entries(anonymous()).map(it => (it.text, it.english)) == [(text, shown)]
+}
+
+// Each notice's term, the day of March 2027 that its entry left, and its reason.
+pub fn Team.notices(self, reader: TestClient) -> List<(Text, Int, Reason)> {
+  found = reader.send(Server.phrasebook.read(@language_id)).notices
+  found.map(it => (it.term, Int(time.date(it.left_at).day), it.reason))
 }
