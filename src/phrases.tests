@@ -2,6 +2,7 @@ import tasks
 import test_tabs { css }
 import server/scenarios { wait }
 import ./main { play }
+import ./retyping { retyped }
 import ./team { Team, waiting_period }
 
 with scenarios
@@ -68,24 +69,18 @@ const amounts: [Str] = ["2.5 %", "25 %", "2 5 %", ".25 %", "25"]
 // What may stand between two words, or after the last.
 const joints: [Str] = [" ", "  ", "\n", "\u{a0}", ", ", ". ", "-", " – ", "” “", " (", "!"]
 
-data Wording { amount: u8, choices: [u8; 9] }
+data Typing { amount: u8, choices: [u8; 9] }
 
-fn Wording.meaning(self) -> Int { @amount % amounts.size }
+fn Typing.meaning(self) -> Int { @amount % amounts.size }
 
-fn Wording.text(self) -> Text {
-  var text = ""
-  words = "You bear {amounts[@meaning()]} of each loss".words().list()
-  for index, word in words {
-    choice = @choices[index]
-    text.add(if choice < 128 { Text(word) } else { word.upper_ascii() })
-    text.add(joints[choice % joints.size])
-    if words.get(index + 1) == ".25" { text.add(" ") }
-  }
-
-  text
+// The point of ".25" needs a space before it, or it could be a full stop.
+fn Typing.text(self) -> Text {
+  sentence = "You bear {amounts[@meaning()]} of each loss"
+  words = sentence.words().list().map(word => if word == ".25" { " .25" } else { word })
+  retyped(words, @choices, joints)
 }
 
-type Writing = add(Wording) | reword(u8, Wording) | retire(u8)
+type Writing = add(Typing) | reword(u8, Typing) | retire(u8)
 type Writings = List<Writing> where it.size <= 12
 
 test "a phrase is refused just when another has its explanation" (steps: Writings) {
@@ -94,23 +89,23 @@ test "a phrase is refused just when another has its explanation" (steps: Writing
     team = Team()
     var teams: List<Team> = [copy team], meanings: List<Int?> = [none]  // by the term's number
     for step in steps {
-      (index, wording) = match step {
-        :add(wording) => (teams.size, wording)
-        :reword(choice, wording) => (choice % teams.size, wording)
+      (index, typing) = match step {
+        :add(typing) => (teams.size, typing)
+        :reword(choice, typing) => (choice % teams.size, typing)
         :retire(choice) => {
           teams[choice % teams.size].set_retired(true)
           continue
         }
       }
 
-      written = Details { term: "Term {index}", explanation: wording.text() }
-      twin = meanings.find(wording.meaning())
+      written = Details { term: "Term {index}", explanation: typing.text() }
+      twin = meanings.find(typing.meaning())
       if twin is some(other) and other != index {
         expect write(edit teams, index, written) fails e and e.message == twin_of("Term {other}")
       } else {
         write(edit teams, index, written)
         if index == meanings.size { meanings.push(none) }
-        meanings[index] = wording.meaning()
+        meanings[index] = typing.meaning()
       }
     }
   })

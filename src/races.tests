@@ -8,6 +8,25 @@ import ./workflow { Office, Start, is_accepted }
 
 with scenarios
 
+// Somali is in use, and the Swahili rendering has come that far. With `has_next`, both are in use,
+// and it's the Swahili rendering of a next wording that has.
+fn office_at(start: Start, has_next: Bool) -> Office {
+  if not has_next { return Office(start, :approved) }
+  var office = Office(:approved, :approved)
+  office.take_in_turn([:start_next])
+  office.advance(start, :untranslated)
+  office
+}
+
+// The store makes one change at a time, so a race comes down to which request gets there first.
+fn arrive_in_turn(start: Start, steps: [Step], has_next: Bool = false) {
+  play(() => {
+    var office = office_at(start, has_next)
+    office.take_in_turn(steps)
+    office.expect_models_screens()
+  })
+}
+
 // All that can touch a Swahili rendering, or its original, while it's on its way.
 const racers: List<Step> = [
   :translate(:swahili), :translate(:somali), :check(:chege, :swahili, true),
@@ -15,16 +34,9 @@ const racers: List<Step> = [
   :approve(:swahili, false), :send_back(:swahili), :reword, :require_word, :set_retired(true),
 ]
 
-// The store makes one change at a time, so a race comes down to which request gets there first.
 test "any two requests may arrive in either order" {
   set_time_limit(5m)
-  start = each(Start.in_check, :in_review, :approved)
-  steps: [Step] = [each(racers), each(racers)]
-  play(() => {
-    var office = Office(start, :approved)
-    office.take_in_turn(steps)
-    office.expect_models_screens()
-  })
+  arrive_in_turn(each(Start.in_check, :in_review, :approved), [each(racers), each(racers)])
 }
 
 // All that can touch a Swahili revision, or the rendering that it would replace.
@@ -36,12 +48,7 @@ const revision_racers: List<Step> = [
 test "so may any two that touch a revision" {
   set_time_limit(5m)
   start = each(Start.revision_checked, :revision_returned)
-  steps: [Step] = [each(revision_racers), each(revision_racers)]
-  play(() => {
-    var office = Office(start, :approved)
-    office.take_in_turn(steps)
-    office.expect_models_screens()
-  })
+  arrive_in_turn(start, [each(revision_racers), each(revision_racers)])
 }
 
 // All that can touch a next wording, or its Swahili rendering.
@@ -50,23 +57,10 @@ const next_racers: List<Step> = [
   :send_back(:swahili), :withdraw(:swahili), :change_next, :drop_next, :put_into_use,
 ]
 
-// Both languages are in use, and the Swahili rendering of the next wording has come that far.
-fn office_with_next(start: Start) -> Office {
-  var office = Office(:approved, :approved)
-  office.take_in_turn([:start_next])
-  office.advance(start, :untranslated)
-  office
-}
-
 test "so may any two that touch a next wording" {
   set_time_limit(5m)
   start = each(Start.in_check, :in_review, :approved)
-  steps: [Step] = [each(next_racers), each(next_racers)]
-  play(() => {
-    var office = office_with_next(start)
-    office.take_in_turn(steps)
-    office.expect_models_screens()
-  })
+  arrive_in_turn(start, [each(next_racers), each(next_racers)], has_next: true)
 }
 
 // When each request is sent, and whether they then overlap while the disk syncs.
@@ -77,7 +71,7 @@ const orders = [[0, 1, 2], [0, 2, 1], [1, 0, 2], [1, 2, 0], [2, 0, 1], [2, 1, 0]
 // Some order of the three steps has to explain both their replies and what everyone then sees.
 fn race(start: Start, steps: [Step], timing: Timing, has_next: Bool = false) {
   play(() => {
-    var office = if has_next { office_with_next(start) } else { Office(start, :approved) }
+    var office = office_at(start, has_next)
     prepared = steps.map(step => office.prepare(step) else panic("there's no screen for it"))
     if timing.is_disk_slow { set_disk_fault(:slow(20ms)) }
     accepted = tasks.map_index(3, i => {

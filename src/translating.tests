@@ -3,6 +3,7 @@ import server/scenarios { wait }
 import ./main { play }
 import ./people { invited }
 import ./phrases { Details }
+import ./retyping { retyped }
 import ./team { Team, explanation, in_swahili, waiting_checks }
 
 with scenarios
@@ -102,13 +103,7 @@ const leavings: [Str] = [" ", "\n", ", ", ". ", " – ", "” “", " (siku 7) "
 test "no rendering gives its checker every word of the original in order" (choices: [u8; 14]) {
   play(() => {
     team = Team()
-    var pasted = ""
-    for index, word in explanation.replace(".", "").words() {
-      choice = choices[index]
-      pasted.add(if choice < 128 { Text(word) } else { word.upper_ascii() })
-      pasted.add(leavings[choice % leavings.size])
-    }
-
+    pasted = retyped(explanation.replace(".", "").words().list(), choices, leavings)
     expect team.translate(pasted) fails e and e.field == "text"
     expect waiting_checks(team.chege).is_empty()
 
@@ -156,18 +151,6 @@ const endings: [Str] = [". ", "! ", "? ", "?!\u{a0}", "\n", ".\n", "\r\n", " \n\
 // What a translator may put between two words without hiding them.
 const joints: [Str] = [" ", "\n", ", ", ".", ". ", "-", " – ", "” “", " (", "/", "_", "* *"]
 
-// Writes the words with drawn capitals and punctuation.
-fn retyped(words: [Str], choices: [u8]) -> Text {
-  var text = ""
-  for index, word in words {
-    choice = choices[index]
-    text.add(if choice < 128 { Text(word) } else { word.upper_ascii().replace("’", "'") })
-    text.add(joints[choice % joints.size])
-  }
-
-  text
-}
-
 test "a rendering is refused just when it has a whole sentence of five words" (
   ends: [u8; 4],
   choices: [u8; 9],
@@ -178,7 +161,7 @@ test "a rendering is refused just when it has a whole sentence of five words" (
     team = Team().on_phrase(Details { term: "Claim", explanation: ended.join("") })
     for index, (sentence, word_count) in sentences {
       words = sentence.words().list()
-      whole = "{each("", "Bima ")}{retyped(words, choices)}sasa"
+      whole = "{each("", "Bima ")}{retyped(words, choices, joints)}sasa"
       if word_count < 5 {
         team.translate(whole)
       } else {
@@ -191,7 +174,7 @@ test "a rendering is refused just when it has a whole sentence of five words" (
       at = choices[0] % words.size
       for other in ["hapo", "ku{words[at]}", "{words[at]}ni"] {
         changed[at] = other
-        team.translate(retyped(changed, choices))
+        team.translate(retyped(changed, choices, joints))
       }
     }
   })
