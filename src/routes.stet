@@ -15,7 +15,6 @@ import ./reviewing
 import ./state { database }
 import ./translating
 
-// To keep one user from filling the server, add `calls_per_tenant` (`stet doc OVERLOAD`).
 pub fn config() -> http.Config {
   http.Config {
     logged_params: ["id"],  // The log shows each mutation's id, so it mustn't be a secret.
@@ -36,7 +35,6 @@ pub fn add(edit router: backend.Router) {
   reviewing.add_routes(edit router)
   translating.add_routes(edit router)
   backend.add_sign_out(edit router, database)
-  router.background(() => account_mail.send_codes(database))
   router.background(() => account_mail.send_links(database))
 }
 
