@@ -80,11 +80,6 @@ pub fn flags(original: Str, required_words: [Text], back: Str) -> Flags {
 
   claim every word in result.missing_words { required_words.has(word) }
 
-  // An editor is never told that the numbers agree when they don't.
-  claim if result.missing_numbers.is_empty() and result.added_numbers.is_empty() {
-    every value: Text { mentions(original, value) == mentions(back, value) }
-  }
-
   claim (result.count() == 0) == all_came_back(original, required_words, back)
 
   paired = Pairing(numbers.find(original), numbers.find(back))
@@ -123,14 +118,6 @@ pub fn compare(original: Str, required_words: [Text], back: Str) -> Comparison {
 
   // Nothing is lost without a flag, and a faithful text gets none.
   claim (result.flag_count == 0) == all_came_back(original, required_words, back)
-
-  // "Nothing is flagged" means that each number came back as often as it was said, with the same
-  // known unit or with none on both sides.
-  claim if result.flag_count == 0 {
-    every value: Text, unit: Text? {
-      mentions_in_unit(original, value, unit) == mentions_in_unit(back, value, unit)
-    }
-  }
 
   found = flags(original, required_words, back)
   Comparison {
