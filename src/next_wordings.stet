@@ -151,6 +151,14 @@ export mutation put_into_use(user: User, edit db: State, edit tx: Tx, seen: Seen
       and db.originals.row(shown.phrase_id) == Private(shown.phrase_id, shown.wording.original())
   }
 
+  // Its explanation differs from the last one by more than spaces at its ends.
+  claim if succeeds {
+    explanation_in(db.originals, shown.phrase_id) is some(now)
+      and explanation_in(old db.next_originals, shown.phrase_id) == now
+      and explanation_in(old db.originals, shown.phrase_id) is some(was)
+      and not spaces.is_same_inside(was, now)
+  }
+
   // In every language at once, the phrase's entries become just its ready renderings. No other
   // phrase's change.
   claim if succeeds {
