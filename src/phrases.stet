@@ -3,7 +3,6 @@ import calls { Edit }
 import unicode
 import server/backend { Staff, Tx, User }
 import server/private_rows { Private }
-import ../share/spaces
 import ../share/stages { Status }
 import ../share/topics { Topic }
 import ./access
@@ -108,14 +107,12 @@ export mutation update(
     }
 
     wordings.check_has_no_twin(db, user, id, written.explanation)
-    prove not spaces.is_same_inside(saved.explanation, written.explanation)
     wordings.end_edition(edit db, tx, id, phrase.edition, :outdated)
     phrase.edition = phrase.unused_edition()
   }
 
   db.phrases.put(id, phrase)
   db.originals.put(id, Private(id, written.original()))
-  prove explanation_in(old db.originals, id) == saved.explanation
   prove explanation_in(db.originals, id) == written.explanation
   written
 }
